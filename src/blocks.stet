@@ -1,0 +1,77 @@
+// Splits an NC1 file into blocks. A block opens with a two-character code in the first column, and
+// its data lines are indented.
+import ./findings { Rejection, malformed }
+
+pub data Line { number: Int, text: Text }
+
+// The body keeps its blank lines, since a blank line in the header is an empty field.
+pub data Block { line: Int, code: Text, body: List<Line> = [] }
+
+pub data Layout { blocks: List<Block>, rejections: List<Rejection> }
+
+pub fn is_supported(code: Str) -> Bool { code is "ST" | "EN" }
+
+fn is_code(text: Str) -> Bool {
+  text.size == 2 and text[0] is 'A'..='Z' and text[1] is 'A'..='Z' | '0'..='9'
+}
+
+fn is_comment(text: Str) -> Bool { text.trim_start().starts_with("**") }
+
+pub fn split(lines: [Str]) -> Layout {
+  var blocks = List<Block>(), rejections = List<Rejection>()
+  for index, text in lines {
+    number = index + 1
+    if is_code(text.trim_end()) {
+      blocks.push(Block { line: number, code: text.trim_end() })
+    } else if not is_comment(text) {
+      if misplacement(text, blocks.last()?.code) is some(why) {
+        rejections.push(malformed(number, why))
+      }
+
+      if edit blocks.last() is some(block) { block.body.push(Line { number, text: text.trim() }) }
+    }
+  }
+
+  Layout { rejections: rejections + order_rejections(blocks, max(lines.size, 1)), blocks }
+}
+
+// Says why a line that isn't a code or a comment can't stand in the block that it's in.
+fn misplacement(text: Str, block_code: Str?) -> Str? {
+  if text.is_blank() { return none }
+  code = block_code else return "this line comes before the ST that starts the part"
+  if code == "EN" { return "this line comes after the EN that ends the part" }
+  if not text[0].is_space() { return "expected a block code or an indented data line" }
+
+  // Otherwise these holes or contours would pass for the data of the unchecked block above them.
+  if not is_supported(code) and text.trim() is "BO" | "AK" | "IK" {
+    return "a block code has to start in the first column"
+  }
+
+  none
+}
+
+// A file is one part, from ST to EN. Only the EN shows that it wasn't cut short.
+fn order_rejections(blocks: [Block], last_line: Int) -> List<Rejection> {
+  if blocks.is_empty() {
+    return [malformed(1, "there's no ST block, so this isn't an NC1 file")]
+  }
+
+  var rejections = List<Rejection>(), has_ended = false
+  for index, block in blocks {
+    if has_ended {
+      rejections.push(malformed(block.line, "this block comes after the EN that ends the part"))
+    } else if index == 0 and block.code != "ST" {
+      rejections.push(malformed(block.line, "the first block has to be the ST header"))
+    } else if index > 0 and block.code == "ST" {
+      rejections.push(malformed(block.line, "only the first block can be an ST header"))
+    }
+
+    if block.code == "EN" { has_ended = true }
+  }
+
+  if not has_ended {
+    rejections.push(malformed(last_line, "the file ends without EN, so it may be cut short"))
+  }
+
+  rejections
+}

@@ -1,0 +1,12 @@
+// What an inspection can say about a line of the file.
+
+pub type Reason = malformed(Text)
+
+pub data Rejection { line: Int, reason: Reason }
+
+// Something that the file holds and this program can't judge. It doesn't get the file rejected.
+pub type Gap = block(code: Text)
+
+pub data Unchecked { line: Int, gap: Gap }
+
+pub fn malformed(line: Int, why: Str) -> Rejection { Rejection { line, reason: :malformed(why) } }
