@@ -1,6 +1,6 @@
 // What an inspection can say about a line of the file.
 
-pub type Reason = malformed(Text)
+pub type Reason = malformed(Text) | unsupported_shape(code: Text)
 
 pub data Rejection { line: Int, reason: Reason }
 

@@ -2,17 +2,20 @@
 // that it can.
 import ./blocks
 import ./findings { Rejection, Unchecked }
+import ./part { Part }
 
 // Both lists are in the order of the file's lines.
-pub data Inspection { rejections: List<Rejection>, unchecked: List<Unchecked> }
+pub data Inspection { part: Part, rejections: List<Rejection>, unchecked: List<Unchecked> }
 
 pub fn Inspection.is_accepted(self) -> Bool { @rejections.is_empty() }
 
 pub fn inspect(text: Str) -> Inspection {
   layout = blocks.split(text.lines())
+  part = Part.from_blocks(layout.blocks)
+  rejections = layout.rejections + part.unreadable
   unchecked = layout.blocks
     .filter(block => not blocks.is_supported(block.code))
     .map(block => Unchecked { line: block.line, gap: :block(block.code) })
 
-  Inspection { rejections: layout.rejections.sorted_by(rejection => rejection.line), unchecked }
+  Inspection { part, rejections: rejections.sorted_by(rejection => rejection.line), unchecked }
 }

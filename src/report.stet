@@ -1,10 +1,13 @@
 // Words an inspection for the shop checker.
 import printf
 import ./findings { Gap, Reason }
+import ./header { Header }
 import ./inspection { Inspection }
+import ./numbers { show }
 
 pub fn render(inspection: Inspection) -> Text {
   var lines = List<Text>()
+  if inspection.part.header is some(header) { lines += header_section(header) }
   lines += section(
     "Unchecked",
     inspection.unchecked.map(it => "line {it.line}: {gap_text(it.gap)}"),
@@ -29,6 +32,16 @@ fn section(title: Str, lines: [Text]) -> List<Text> {
 
 fn indented(lines: [Text]) -> List<Text> { lines.map(line => "  {line}") }
 
+fn header_section(header: Header) -> List<Text> {
+  size = header.dimensions
+  section("Piece {header.piece}", [
+    "order {header.order}, drawing {header.drawing}, phase {header.phase}",
+    "{header.profile} ({header.shape.title}), {header.grade}, quantity {header.quantity}",
+    "{show(size.length)} mm long, {show(size.height)} high, "
+      + "flanges {show(size.flange_width)} by {show(size.flange_thickness)}",
+  ])
+}
+
 fn verdict(inspection: Inspection) -> Text {
   var text = "ACCEPTED"
   if not inspection.is_accepted() {
@@ -45,6 +58,7 @@ fn verdict(inspection: Inspection) -> Text {
 fn reason_text(reason: Reason) -> Text {
   match reason {
     :malformed(why) => why
+    :unsupported_shape(code) => "the profile code '{code}' isn't supported, only I and U are"
   }
 }
 

@@ -1,0 +1,108 @@
+// Reads the ST block, which has one field on each line.
+import ./blocks { Block, Line }
+import ./findings { Rejection, malformed }
+import ./numbers { Number }
+
+// Both shapes have one web, with a flange above it and one below.
+pub table Shape | code: Str | title: Str {
+  i_section     | "I"       | "I section"
+  channel       | "U"       | "channel"
+}
+
+pub data Dimensions {
+  length: Number,
+  height: Number,
+  flange_width: Number,
+  flange_thickness: Number,
+}
+
+pub data Header {
+  order: Text,
+  drawing: Text,
+  phase: Text,
+  piece: Text,
+  grade: Text,
+  quantity: Int,
+  profile: Text,
+  shape: Shape,
+  dimensions: Dimensions,
+  // The lines that give an end an angle other than 0.
+  skewed_cut_lines: List<Int>,
+}
+
+const required_fields = 20
+const free_text_fields = 4
+
+// Fails with the first fault, since a missing line would shift every field after it.
+pub fn parse(block: Block) -> Header fails Rejection {
+  fields = block.body
+  if fields.size < required_fields {
+    fail malformed(block.line, "the header has only {fields.size} of its {required_fields} fields")
+  }
+
+  quantity = fields[5].text.parse_digits(10)
+    else fail malformed(fields[5].number, "the quantity has to be a whole number")
+  shape = Shape.all.first_where(shape => shape.code == fields[7].text)
+    else fail Rejection { line: fields[7].number, reason: :unsupported_shape(fields[7].text) }
+  dimensions = parse_dimensions(fields[8], fields[9], fields[10], fields[11])
+
+  // No check needs these, but text in their place means that the fields are out of step.
+  for index, name in ["the web thickness", "the root radius", "the weight", "the painted area"] {
+    _ = number(fields[12 + index], name)
+  }
+
+  var skewed_cut_lines = List<Int>()
+  for cut in fields[16..required_fields] {
+    if number(cut, "the end cut's angle") != 0 { skewed_cut_lines.push(cut.number) }
+  }
+
+  for index, field in fields {
+    if index >= required_fields + free_text_fields and not field.text.is_empty() {
+      fail malformed(field.number, "the header has already ended, so a block code is missing")
+    }
+  }
+
+  Header {
+    order: fields[0].text,
+    drawing: fields[1].text,
+    phase: fields[2].text,
+    piece: fields[3].text,
+    grade: fields[4].text,
+    quantity,
+    profile: fields[6].text,
+    shape,
+    dimensions,
+    skewed_cut_lines,
+  }
+}
+
+fn parse_dimensions(length: Line, height: Line, width: Line, thickness: Line) -> Dimensions {
+  // A saw length may follow the finished length, after a comma.
+  (finished, sawn) = length.text.cut(',')
+  if sawn is some(text) {
+    _ = number(Line { ..length, text: text.trim() }, "the saw length")
+  }
+
+  dimensions = Dimensions {
+    length: positive(Line { ..length, text: finished.trim() }, "the length"),
+    height: positive(height, "the height"),
+    flange_width: positive(width, "the flange width"),
+    flange_thickness: positive(thickness, "the flange thickness"),
+  }
+
+  if dimensions.flange_thickness * 2 >= dimensions.height {
+    fail malformed(thickness.number, "flanges this thick leave no room for a web")
+  }
+
+  dimensions
+}
+
+fn number(field: Line, name: Str) -> Number {
+  numbers.parse(field.text, name) catch e { fail malformed(field.number, e.why) }
+}
+
+fn positive(field: Line, name: Str) -> Number {
+  value = number(field, name)
+  if value <= 0 { fail malformed(field.number, "{name} has to be above 0") }
+  value
+}

@@ -1,0 +1,49 @@
+import ./samples { beam, header_fields, header_with }
+
+fn parsed(fields: [Text]) -> Header { parse(blocks.split(beam("SI", fields).lines()).blocks[0]) }
+
+test "each field is read from its own line" {
+  expect parsed(header_fields) == Header {
+    order: "1042",
+    drawing: "D7",
+    phase: "1",
+    piece: "B12",
+    grade: "S355",
+    quantity: 2,
+    profile: "HEB400",
+    shape: :i_section,
+    dimensions: Dimensions { length: 2000, height: 400, flange_width: 300, flange_thickness: 24 },
+    skewed_cut_lines: [],
+  }
+
+  expect parsed(header_with(9, "U")).shape == :channel
+  expect parsed(header_with(10, "1990.5, 2010")).dimensions.length == 1990.5
+
+  line = each(18..=21)
+  expect parsed(header_with(line, "-15")).skewed_cut_lines == [line]
+}
+
+test "the free text at the end may be missing, but nothing else" {
+  expect parsed(header_fields[..20]) == parsed(header_fields)
+  expect parsed(header_fields[..19]) fails Rejection { line: 1, .. }
+}
+
+test "a bad field is rejected at its own line" {
+  line = each(7, 10, 11, 12, 13, 14, 15, 16, 17, 18, 19, 20, 21)
+  _ = parsed(header_with(line, each("", "x", "1,x"))) catch e {
+    expect e.line == line
+    return
+  }
+
+  panic("the field was accepted")
+}
+
+test "a beam has to have a size and a supported shape" {
+  expect parsed(header_with(10, each("0", "-1"))) fails Rejection { line: 10, .. }
+  expect parsed(header_with(13, "200")) fails Rejection { line: 13, .. }
+  expect parsed(header_with(9, "RO")) fails Rejection { line: 9, reason: :unsupported_shape("RO") }
+}
+
+test "holes that lost their BO aren't taken for header text" {
+  expect parsed(header_fields + ["v 100o 100 22"]) fails Rejection { line: 26, .. }
+}

@@ -1,0 +1,19 @@
+// Files for the tests. The beam is 2000 long and 400 high, and its flanges are 300 by 24.
+
+pub const header_fields: List<Text> = [
+  "1042", "D7", "1", "B12", "S355", "2", "HEB400", "I",
+  "2000.00", "400.00", "300.00", "24.00", "13.50", "27.00", "155.000", "1.930",
+  "0.000", "0.000", "0.000", "0.000", "", "", "", "",
+]
+
+// The header takes lines 1 to 25, so `blocks` starts on line 26.
+pub fn beam(blocks: Str, fields: [Text] = header_fields) -> Text {
+  "ST\n" + fields.map(field => "  {field}\n").join("") + "{blocks}\nEN\n"
+}
+
+// The header's fields, with another text on one line of the file.
+pub fn header_with(line: Int, text: Str) -> List<Text> {
+  var fields = copy header_fields
+  fields[line - 2] = text
+  fields
+}
