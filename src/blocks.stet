@@ -7,9 +7,11 @@ pub data Line { number: Int, text: Text }
 // The body keeps its blank lines, since a blank line in the header is an empty field.
 pub data Block { line: Int, code: Text, body: List<Line> = [] }
 
+pub fn Block.data_lines(self) -> List<Line> { @body.filter(line => not line.text.is_empty()) }
+
 pub data Layout { blocks: List<Block>, rejections: List<Rejection> }
 
-pub fn is_supported(code: Str) -> Bool { code is "ST" | "EN" }
+pub fn is_supported(code: Str) -> Bool { code is "ST" | "BO" | "EN" }
 
 fn is_code(text: Str) -> Bool {
   text.size == 2 and text[0] is 'A'..='Z' and text[1] is 'A'..='Z' | '0'..='9'

@@ -11,6 +11,15 @@ test "unsupported blocks are reported as unchecked, even in a rejected file" wit
     expect run_command("beam.nc1") == CommandResult {
       exit_code: 1,
       stdout: """
+        Face v: web
+          no holes or contours
+
+        Face o: top flange
+          no holes or contours
+
+        Face u: bottom flange
+          no holes or contours
+
         Unchecked
           line 2: the SI block (numbering) isn't supported
           line 4: the Z9 block (unknown kind) isn't supported
@@ -26,14 +35,40 @@ test "unsupported blocks are reported as unchecked, even in a rejected file" wit
   })
 }
 
-test "a plain beam is accepted, and its header is listed" with scenarios {
-  with_file(beam(""), () => {
+test "a sound beam is accepted, and listed by face" with scenarios {
+  blocks = """
+    BO
+      v  450.00o  280.00  24.00
+      o  100.00s   60.00g 20.00  12.00
+      v 1512.00o  144.00  24.00   0.00l  100.00  0.00  10.00
+      h  700.00o  200.00m  0.00
+    """
+  with_file(beam(blocks), () => {
     expect run_command("beam.nc1") == CommandResult {
       stdout: """
         Piece B12
           order 1042, drawing D7, phase 1
           HEB400 (I section), S355, quantity 2
           2000.00 mm long, 400.00 high, flanges 300.00 by 24.00
+
+        Face v: web
+          Holes
+            line        x       y  mark  diameter
+              27   450.00  280.00     o     24.00
+              29  1512.00  144.00     o     24.00  slot 100.00 by 0.00 at 10.00 degrees
+
+        Face o: top flange
+          Holes
+            line       x      y  mark  diameter
+              28  100.00  60.00     s     20.00  threaded, 12.00 deep
+
+        Face u: bottom flange
+          no holes or contours
+
+        Face h: back of the web
+          Holes
+            line       x       y  mark  diameter
+              30  700.00  200.00     o      0.00  mark only
 
         ACCEPTED
 

@@ -1,15 +1,21 @@
 // Reads the blocks of a file into the part that they describe.
 import ./blocks { Block }
-import ./findings { Rejection }
+import ./fields { Carried }
+import ./findings { Rejection, malformed }
 import ./header { Header }
+import ./holes { Hole }
 
 // All that could be read, and a rejection for each line that couldn't.
-pub data Part { header: Header? = none, unreadable: List<Rejection> = [] }
+pub data Part { header: Header? = none, holes: List<Hole> = [], unreadable: List<Rejection> = [] }
 
 pub fn Part.from_blocks(blocks: [Block]) -> Part {
   var part = Part {}
   for index, block in blocks {
-    if block.code == "ST" and index == 0 { part.read_header(block) }
+    match block.code {
+      "ST" if index == 0 => part.read_header(block)
+      "BO" => part.read_holes(block)
+      else => {}
+    }
   }
 
   part
@@ -19,5 +25,14 @@ fn Part.read_header(edit self, block: Block) {
   @header = header.parse(block) catch rejection {
     @unreadable.push(rejection)
     return
+  }
+}
+
+fn Part.read_holes(edit self, block: Block) {
+  var carried = Carried()
+  for line in block.data_lines() {
+    @holes.push(holes.parse(line, edit carried)) catch e {
+      @unreadable.push(malformed(line.number, e.why))
+    }
   }
 }

@@ -1,13 +1,17 @@
 // Words an inspection for the shop checker.
 import printf
+import unicode
+import ./faces { Face, Position }
 import ./findings { Gap, Reason }
 import ./header { Header }
+import ./holes { Hole }
 import ./inspection { Inspection }
 import ./numbers { show }
 
 pub fn render(inspection: Inspection) -> Text {
   var lines = List<Text>()
   if inspection.part.header is some(header) { lines += header_section(header) }
+  for face in Face.all { lines += face_section(inspection, face) }
   lines += section(
     "Unchecked",
     inspection.unchecked.map(it => "line {it.line}: {gap_text(it.gap)}"),
@@ -40,6 +44,49 @@ fn header_section(header: Header) -> List<Text> {
     "{show(size.length)} mm long, {show(size.height)} high, "
       + "flanges {show(size.flange_width)} by {show(size.flange_thickness)}",
   ])
+}
+
+fn face_section(inspection: Inspection, face: Face) -> List<Text> {
+  var lines = hole_table(inspection.part.holes.filter(hole => hole.at.face == face))
+  if lines.is_empty() {
+    if face == :web_back { return [] }  // Few files use it.
+    lines.push("no holes or contours")
+  }
+
+  section("Face {face.letter}: {face.title}", lines)
+}
+
+fn hole_table(holes: [Hole]) -> List<Text> {
+  if holes.is_empty() { return [] }
+  rows = holes.map(hole => position_cells(hole.at) + [show(hole.diameter), hole_details(hole)])
+  titled_table("Holes", ["line", "x", "y", "mark", "diameter", ""], rows)
+}
+
+fn position_cells(at: Position) -> List<Text> {
+  mark = if at.mark is :written(edge) { edge.letter } else { "" }
+  ["{at.line}", show(at.x), show(at.y), mark]
+}
+
+fn hole_details(hole: Hole) -> Text {
+  var details = List<Text>()
+  if hole.kind != :plain { details.push(hole.kind.title) }
+  if hole.depth != 0 { details.push("{show(hole.depth)} deep") }
+  if hole.slot is some(slot) {
+    details.push("slot {show(slot.length)} by {show(slot.width)} at {show(slot.angle)} degrees")
+  }
+
+  details.join(", ")
+}
+
+// The last column holds words, and the others hold numbers.
+fn titled_table(title: Str, headings: List<Text>, rows: List<List<Text>>) -> List<Text> {
+  alignments = List.filled(headings.size - 1, unicode.Align.right)
+  var lines: List<Text> = [title]
+  for line in unicode.format_table([headings] + rows, alignments).lines() {
+    lines.push("  {line.trim_end()}")
+  }
+
+  lines
 }
 
 fn verdict(inspection: Inspection) -> Text {

@@ -1,0 +1,25 @@
+// The faces of a beam, and the places on them.
+import ./numbers { Number }
+
+// One flat piece of steel. The web is one plate with two faces.
+pub type Plate = web | top_flange | bottom_flange
+
+pub table Face  | letter: Str | plate: Plate   | title: Str {
+  web_front     | "v"         | :web           | "web"
+  top_flange    | "o"         | :top_flange    | "top flange"
+  bottom_flange | "u"         | :bottom_flange | "bottom flange"
+  web_back      | "h"         | :web           | "back of the web"
+}
+
+// An edge of a face as it's drawn, with y rising from its bottom to its top.
+pub table Edge | letter: Str | title: Str {
+  top          | "o"         | "top edge"
+  center       | "s"         | "center line"
+  bottom       | "u"         | "bottom edge"
+}
+
+// A line with no mark of its own inherits the last one in its block, unless the face has changed.
+pub type Mark = written(Edge) | inherited | missing
+
+// x runs along the beam, and y up from the face's bottom edge, whichever edge is marked.
+pub data Position { line: Int, face: Face, x: Number, y: Number, mark: Mark }

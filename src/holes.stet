@@ -1,0 +1,49 @@
+// Reads a line of a BO block: `[face] x [mark] y [kind] diameter [depth] [l length width angle]`.
+import ./blocks { Line }
+import ./faces { Position }
+import ./fields { Carried, Fields }
+import ./numbers { Number, Unreadable }
+
+pub table Kind | letter: Str? | title: Str {
+  plain        | none         | "plain"
+  thread       | "g"          | "threaded"
+  left_thread  | "l"          | "left-threaded"
+  countersink  | "s"          | "countersunk"
+  center_mark  | "m"          | "mark only"
+}
+
+// The drill starts at the hole's position, and its center sweeps a rectangle of this size. That's
+// turned counterclockwise about the start by `angle` degrees.
+pub data Slot { length: Number, width: Number, angle: Number }
+
+// A depth of 0 goes right through.
+pub data Hole { at: Position, kind: Kind, diameter: Number, depth: Number, slot: Slot? }
+
+pub fn parse(line: Line, edit carried: Carried) -> Hole {
+  var fields = Fields(line)
+  at = fields.position(edit carried)
+  kind = parse_kind(edit fields)
+  diameter = fields.size("the diameter")
+  if diameter == 0 and kind != :center_mark { fail Unreadable { why: "the diameter is 0" } }
+
+  depth: Number = if fields.is_finished() { 0 } else { fields.size("the depth") }
+  var slot: Slot? = none
+  if fields.accept("l") {
+    slot = Slot {
+      length: fields.size("the slot's length"),
+      width: fields.size("the slot's width"),
+      angle: fields.number("the slot's angle"),
+    }
+  }
+
+  fields.finish()
+  Hole { at, kind, diameter, depth, slot }
+}
+
+fn parse_kind(edit fields: Fields) -> Kind {
+  for kind in Kind.all {
+    if kind.letter is some(letter) and fields.accept(letter) { return kind }
+  }
+
+  :plain
+}
