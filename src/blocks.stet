@@ -11,7 +11,7 @@ pub fn Block.data_lines(self) -> List<Line> { @body.filter(line => not line.text
 
 pub data Layout { blocks: List<Block>, rejections: List<Rejection> }
 
-pub fn is_supported(code: Str) -> Bool { code is "ST" | "BO" | "EN" }
+pub fn is_supported(code: Str) -> Bool { code is "ST" | "BO" | "AK" | "IK" | "EN" }
 
 fn is_code(text: Str) -> Bool {
   text.size == 2 and text[0] is 'A'..='Z' and text[1] is 'A'..='Z' | '0'..='9'

@@ -1,11 +1,15 @@
 // What an inspection can say about a line of the file.
+import ./faces { Position }
 
-pub type Reason = malformed(Text) | unsupported_shape(code: Text)
+pub type Reason =
+  | malformed(Text)
+  | unsupported_shape(code: Text)
+  | open_contour(first: Position, last: Position)
 
 pub data Rejection { line: Int, reason: Reason }
 
 // Something that the file holds and this program can't judge. It doesn't get the file rejected.
-pub type Gap = block(code: Text)
+pub type Gap = block(code: Text) | bevel | notch
 
 pub data Unchecked { line: Int, gap: Gap }
 

@@ -1,8 +1,9 @@
 // Reads a whole file and judges it. A fault never stops the inspection, so that one run finds all
 // that it can.
-import ./blocks
+import ./blocks { Block }
 import ./findings { Rejection, Unchecked }
 import ./part { Part }
+import ./rules
 
 // Both lists are in the order of the file's lines.
 pub data Inspection { part: Part, rejections: List<Rejection>, unchecked: List<Unchecked> }
@@ -12,10 +13,35 @@ pub fn Inspection.is_accepted(self) -> Bool { @rejections.is_empty() }
 pub fn inspect(text: Str) -> Inspection {
   layout = blocks.split(text.lines())
   part = Part.from_blocks(layout.blocks)
-  rejections = layout.rejections + part.unreadable
-  unchecked = layout.blocks
+  rejections = layout.rejections + part.unreadable + rules.rejections(part)
+  unchecked = unsupported_blocks(layout.blocks) + unchecked_details(part)
+  Inspection {
+    part,
+    rejections: rejections.sorted_by(it => it.line),
+    unchecked: unchecked.sorted_by(it => it.line),
+  }
+}
+
+fn unsupported_blocks(all: [Block]) -> List<Unchecked> {
+  all
     .filter(block => not blocks.is_supported(block.code))
     .map(block => Unchecked { line: block.line, gap: :block(block.code) })
+}
 
-  Inspection { part, rejections: rejections.sorted_by(rejection => rejection.line), unchecked }
+// What the supported blocks hold that no rule can judge.
+fn unchecked_details(part: Part) -> List<Unchecked> {
+  var unchecked = List<Unchecked>()
+  for contour in part.contours {
+    for notch in contour.notches {
+      unchecked.push(Unchecked { line: notch.at.line, gap: :notch })
+    }
+
+    for point in contour.points {
+      if point.has_bevel {
+        unchecked.push(Unchecked { line: point.at.line, gap: :bevel })
+      }
+    }
+  }
+
+  unchecked
 }

@@ -42,6 +42,10 @@ test "a sound beam is accepted, and listed by face" with scenarios {
       o  100.00s   60.00g 20.00  12.00
       v 1512.00o  144.00  24.00   0.00l  100.00  0.00  10.00
       h  700.00o  200.00m  0.00
+    IK
+      v  900.00o  150.00  50.00
+         900.00   250.00  50.00
+         900.00   150.00   0.00
     """
   with_file(beam(blocks), () => {
     expect run_command("beam.nc1") == CommandResult {
@@ -52,13 +56,18 @@ test "a sound beam is accepted, and listed by face" with scenarios {
           2000.00 mm long, 400.00 high, flanges 300.00 by 24.00
 
         Face v: web
-          Holes
+          holes
             line        x       y  mark  diameter
               27   450.00  280.00     o     24.00
               29  1512.00  144.00     o     24.00  slot 100.00 by 0.00 at 10.00 degrees
+          inner contour from line 31, closed
+            line       x       y  mark  radius
+              32  900.00  150.00     o   50.00
+              33  900.00  250.00         50.00
+              34  900.00  150.00          0.00
 
         Face o: top flange
-          Holes
+          holes
             line       x      y  mark  diameter
               28  100.00  60.00     s     20.00  threaded, 12.00 deep
 
@@ -66,7 +75,7 @@ test "a sound beam is accepted, and listed by face" with scenarios {
           no holes or contours
 
         Face h: back of the web
-          Holes
+          holes
             line       x       y  mark  diameter
               30  700.00  200.00     o      0.00  mark only
 

@@ -1,12 +1,18 @@
 // Reads the blocks of a file into the part that they describe.
 import ./blocks { Block }
+import ./contours { Contour, Side }
 import ./fields { Carried }
 import ./findings { Rejection, malformed }
 import ./header { Header }
 import ./holes { Hole }
 
 // All that could be read, and a rejection for each line that couldn't.
-pub data Part { header: Header? = none, holes: List<Hole> = [], unreadable: List<Rejection> = [] }
+pub data Part {
+  header: Header? = none,
+  holes: List<Hole> = [],
+  contours: List<Contour> = [],
+  unreadable: List<Rejection> = [],
+}
 
 pub fn Part.from_blocks(blocks: [Block]) -> Part {
   var part = Part {}
@@ -14,6 +20,8 @@ pub fn Part.from_blocks(blocks: [Block]) -> Part {
     match block.code {
       "ST" if index == 0 => part.read_header(block)
       "BO" => part.read_holes(block)
+      "AK" => part.read_contour(block, :outer)
+      "IK" => part.read_contour(block, :inner)
       else => {}
     }
   }
@@ -35,4 +43,8 @@ fn Part.read_holes(edit self, block: Block) {
       @unreadable.push(malformed(line.number, e.why))
     }
   }
+}
+
+fn Part.read_contour(edit self, block: Block, side: Side) {
+  @contours.push(contours.parse(block, side)) catch rejection { @unreadable.push(rejection) }
 }

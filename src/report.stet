@@ -1,12 +1,14 @@
 // Words an inspection for the shop checker.
 import printf
 import unicode
+import ./contours { Contour, Point }
 import ./faces { Face, Position }
 import ./findings { Gap, Reason }
 import ./header { Header }
 import ./holes { Hole }
 import ./inspection { Inspection }
 import ./numbers { show }
+import ./rules
 
 pub fn render(inspection: Inspection) -> Text {
   var lines = List<Text>()
@@ -48,6 +50,10 @@ fn header_section(header: Header) -> List<Text> {
 
 fn face_section(inspection: Inspection, face: Face) -> List<Text> {
   var lines = hole_table(inspection.part.holes.filter(hole => hole.at.face == face))
+  for contour in inspection.part.contours {
+    if contour.face == face { lines += contour_table(contour) }
+  }
+
   if lines.is_empty() {
     if face == :web_back { return [] }  // Few files use it.
     lines.push("no holes or contours")
@@ -59,7 +65,21 @@ fn face_section(inspection: Inspection, face: Face) -> List<Text> {
 fn hole_table(holes: [Hole]) -> List<Text> {
   if holes.is_empty() { return [] }
   rows = holes.map(hole => position_cells(hole.at) + [show(hole.diameter), hole_details(hole)])
-  titled_table("Holes", ["line", "x", "y", "mark", "diameter", ""], rows)
+  titled_table("holes", ["line", "x", "y", "mark", "diameter", ""], rows)
+}
+
+fn contour_table(contour: Contour) -> List<Text> {
+  var labeled = contour.points.map(point => (point, if point.has_bevel { "bevel" } else { "" }))
+  labeled += contour.notches.map(notch => (notch, "notch"))
+  labeled.sort_by(((point, _)) => point.at.line)
+  rows = labeled.map(((point, label)) => position_cells(point.at) + [show(point.radius), label])
+
+  state = if rules.is_closed(contour) { "closed" } else { "OPEN" }
+  titled_table(
+    "{contour.side.title} from line {contour.line}, {state}",
+    ["line", "x", "y", "mark", "radius", ""],
+    rows,
+  )
 }
 
 fn position_cells(at: Position) -> List<Text> {
@@ -106,12 +126,18 @@ fn reason_text(reason: Reason) -> Text {
   match reason {
     :malformed(why) => why
     :unsupported_shape(code) => "the profile code '{code}' isn't supported, only I and U are"
+    :open_contour(first, last) => "the contour is open: it ends at {place(last)}, "
+      + "but starts at {place(first)} on line {first.line}"
   }
 }
+
+fn place(at: Position) -> Text { "x {show(at.x)}, y {show(at.y)}" }
 
 fn gap_text(gap: Gap) -> Text {
   match gap {
     :block(code) => "the {code} block ({block_purpose(code)}) isn't supported"
+    :bevel => "weld bevels aren't supported"
+    :notch => "the notch isn't compared with the contour's points"
   }
 }
 

@@ -1,0 +1,72 @@
+// Reads an AK or an IK block, which is one contour. Each line is
+// `[face] x [mark] y [notch] [radius] [up to two bevels, each an angle and a depth]`.
+import ./blocks { Block, Line }
+import ./faces { Face, Position }
+import ./fields { Carried, Fields }
+import ./findings { Rejection, malformed }
+import ./numbers { Number }
+
+// An outer contour is the face's outline, and an inner one is a cut-out.
+pub table Side | title: Str {
+  outer        | "outer contour"
+  inner        | "inner contour"
+}
+
+// A radius other than 0 makes the way to the next point an arc of at most half a circle, which runs
+// counterclockwise if the radius is positive.
+pub data Point { at: Position, radius: Number, has_bevel: Bool }
+
+// Two arcs make a circle, so three points are the fewest that can enclose anything.
+pub type Points = List<Point> where it.size >= 3
+
+pub data Contour {
+  line: Int,
+  side: Side,
+  face: Face,
+  points: Points,
+  // A line marked t or w describes the notch that the points around it cut. The cut itself doesn't
+  // pass through it.
+  notches: List<Point>,
+}
+
+pub fn Contour.first(self) -> Position { @points[0].at }
+pub fn Contour.last(self) -> Position { @points[@points.size - 1].at }
+
+// Fails with the first fault, since a contour that lacks a point has a different shape.
+pub fn parse(block: Block, side: Side) -> Contour fails Rejection {
+  var carried = Carried(), points = List<Point>(), notches = List<Point>()
+  var block_face: Face? = none
+  for line in block.data_lines() {
+    (point, is_notch) = parse_line(line, edit carried) catch e {
+      fail malformed(line.number, e.why)
+    }
+
+    if block_face is some(face) and face != point.at.face {
+      fail malformed(line.number, "the contour moves to another face")
+    }
+
+    block_face = point.at.face
+    if is_notch { notches.push(point) } else { points.push(point) }
+  }
+
+  if points.size < 3 {
+    fail malformed(block.line, "a closed contour needs at least 3 points")
+  }
+
+  Contour { line: block.line, side, face: points[0].at.face, points, notches }
+}
+
+fn parse_line(line: Line, edit carried: Carried) -> (Point, Bool) {
+  var fields = Fields(line)
+  at = fields.position(edit carried)
+  is_notch = fields.accept("t") or fields.accept("w")
+  radius: Number = if fields.is_finished() { 0 } else { fields.number("the radius") }
+
+  var has_bevel = false
+  for _ in 0..4 {
+    if not fields.is_finished() and fields.number("the bevel") != 0 { has_bevel = true }
+  }
+
+  fields.finish()
+  (Point { at, radius, has_bevel }, is_notch)
+}

@@ -1,0 +1,25 @@
+fn parsed(lines: [Str]) -> Contour {
+  body = lines.map(line => "  {line}\n").join("")
+  parse(blocks.split("IK\n{body}".lines()).blocks[0], :inner)
+}
+
+test "points have radii and bevels, and a notch isn't one of them" {
+  contour = parsed(["o 1s 2", "3 4 -10 0 0 0 0", "", "5 6{each("t", "w")} -10", "o 7 8 0 0 0 30 5"])
+  expect contour.face == :top_flange
+  expect contour.points.map(it => (it.at.line, it.radius.units, it.has_bevel))
+    == [(2, 0, false), (3, -10_000_000, false), (6, 0, true)]
+  expect contour.notches.map(it => it.at.line) == [5]
+}
+
+test "a contour needs three points on one face" {
+  expect parsed([]) fails Rejection { line: 1, .. }
+  expect parsed(["v 1o 2", "1 2"]) fails Rejection { line: 1, .. }
+  expect parsed(["v 1o 2", "3 4", "u 5 6", "1 2"]) fails Rejection { line: 4, .. }
+}
+
+test "a line that can't be read is named" {
+  expect parsed(["v 1o 2", each("3", "3 4 x", "3 4 0 0 0 0 0 0"), "1 2"]) fails Rejection {
+    line: 3,
+    ..,
+  }
+}
