@@ -18,6 +18,17 @@ pub table Edge | letter: Str | title: Str {
   bottom       | "u"         | "bottom edge"
 }
 
+// The edge that the shop measures each plate from.
+pub data ShopRule { web: Edge, top_flange: Edge, bottom_flange: Edge }
+
+pub fn ShopRule.edge(self, face: Face) -> Edge {
+  match face.plate {
+    :web => @web
+    :top_flange => @top_flange
+    :bottom_flange => @bottom_flange
+  }
+}
+
 // A line with no mark of its own inherits the last one in its block, unless the face has changed.
 pub type Mark = written(Edge) | inherited | missing
 

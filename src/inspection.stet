@@ -1,22 +1,29 @@
 // Reads a whole file and judges it. A fault never stops the inspection, so that one run finds all
 // that it can.
 import ./blocks { Block }
+import ./faces { ShopRule }
 import ./findings { Rejection, Unchecked }
 import ./part { Part }
 import ./rules
 
 // Both lists are in the order of the file's lines.
-pub data Inspection { part: Part, rejections: List<Rejection>, unchecked: List<Unchecked> }
+pub data Inspection {
+  part: Part,
+  rule: ShopRule,
+  rejections: List<Rejection>,
+  unchecked: List<Unchecked>,
+}
 
 pub fn Inspection.is_accepted(self) -> Bool { @rejections.is_empty() }
 
-pub fn inspect(text: Str) -> Inspection {
+pub fn inspect(text: Str, rule: ShopRule) -> Inspection {
   layout = blocks.split(text.lines())
   part = Part.from_blocks(layout.blocks)
-  rejections = layout.rejections + part.unreadable + rules.rejections(part)
+  rejections = layout.rejections + part.unreadable + rules.rejections(part, rule)
   unchecked = unsupported_blocks(layout.blocks) + unchecked_details(part)
   Inspection {
     part,
+    rule,
     rejections: rejections.sorted_by(it => it.line),
     unchecked: unchecked.sorted_by(it => it.line),
   }
@@ -31,6 +38,10 @@ fn unsupported_blocks(all: [Block]) -> List<Unchecked> {
 // What the supported blocks hold that no rule can judge.
 fn unchecked_details(part: Part) -> List<Unchecked> {
   var unchecked = List<Unchecked>()
+  for at in part.positions() {
+    if at.mark is :missing { unchecked.push(Unchecked { line: at.line, gap: :no_mark }) }
+  }
+
   for contour in part.contours {
     for notch in contour.notches {
       unchecked.push(Unchecked { line: notch.at.line, gap: :notch })

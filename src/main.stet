@@ -1,6 +1,7 @@
 // The command: reads one NC1 file, prints its report, and exits with the verdict.
 import cli
 import io
+import ./faces { Edge, ShopRule }
 import ./inspection
 import ./report
 
@@ -10,9 +11,17 @@ const unreadable: u8 = 2
 const output_lost: u8 = 3
 
 // Lists the holes and contours of a DSTV NC1 beam file by face, and checks them.
-data Options { file: cli.File }
+// In the file, the top edge is marked o, the center line s, and the bottom edge u.
+data Options {
+  file: cli.File,
+  web: Edge,            // where the shop measures the web from (faces v and h)
+  top_flange: Edge,     // where it measures the top flange from (face o)
+  bottom_flange: Edge,  // where it measures the bottom flange from (face u)
+}
 
-Options is cli.Cli { file as "FILE" }
+Options is cli.Cli {
+  file as "FILE", web as "--web", top_flange as "--top-flange", bottom_flange as "--bottom-flange"
+}
 
 // Older CAD programs write Latin-1.
 fn decode(bytes: [u8]) -> Text {
@@ -20,9 +29,15 @@ fn decode(bytes: [u8]) -> Text {
 }
 
 fn main() -> u8 {
-  options = cli.read<Options>("dstv-inspect") catch e { return cli.report(e) }
+  options = cli.read<Options>("dstv-inspect", reject_repeats: true) catch e { return cli.report(e) }
   bytes = io.read(options.file.path()) catch e { return io.report(unreadable, "dstv-inspect: {e}") }
-  found = inspection.inspect(decode(bytes))
+  rule = ShopRule {
+    web: options.web,
+    top_flange: options.top_flange,
+    bottom_flange: options.bottom_flange,
+  }
+
+  found = inspection.inspect(decode(bytes), rule)
   io.write_stdout(report.render(found)) catch e {
     return io.report(output_lost, "dstv-inspect: the report is incomplete: {e}")
   }

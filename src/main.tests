@@ -2,22 +2,24 @@
 import server/scenarios { CommandResult, run_command, start_command }
 import ./samples { beam, header_with }
 
+const rule = "--web top --top-flange center --bottom-flange bottom"
+
 fn with_file(contents: [u8], scene: fn()) {
   scenarios.run(main, autostart: false, files: [("beam.nc1", contents)], scene)
 }
 
 test "unsupported blocks are reported as unchecked, even in a rejected file" with scenarios {
   with_file("ST\nSI\nEN\nZ9\n", () => {
-    expect run_command("beam.nc1") == CommandResult {
+    expect run_command("beam.nc1 {rule}") == CommandResult {
       exit_code: 1,
       stdout: """
-        Face v: web
+        Face v: web, to be marked from its top edge (o)
           no holes or contours
 
-        Face o: top flange
+        Face o: top flange, to be marked from its center line (s)
           no holes or contours
 
-        Face u: bottom flange
+        Face u: bottom flange, to be marked from its bottom edge (u)
           no holes or contours
 
         Unchecked
@@ -48,14 +50,14 @@ test "a sound beam is accepted, and listed by face" with scenarios {
          900.00   150.00   0.00
     """
   with_file(beam(blocks), () => {
-    expect run_command("beam.nc1") == CommandResult {
+    expect run_command("beam.nc1 {rule}") == CommandResult {
       stdout: """
         Piece B12
           order 1042, drawing D7, phase 1
           HEB400 (I section), S355, quantity 2
           2000.00 mm long, 400.00 high, flanges 300.00 by 24.00
 
-        Face v: web
+        Face v: web, to be marked from its top edge (o)
           holes
             line        x       y  mark  diameter
               27   450.00  280.00     o     24.00
@@ -66,15 +68,15 @@ test "a sound beam is accepted, and listed by face" with scenarios {
               33  900.00  250.00         50.00
               34  900.00  150.00          0.00
 
-        Face o: top flange
+        Face o: top flange, to be marked from its center line (s)
           holes
             line       x      y  mark  diameter
               28  100.00  60.00     s     20.00  threaded, 12.00 deep
 
-        Face u: bottom flange
+        Face u: bottom flange, to be marked from its bottom edge (u)
           no holes or contours
 
-        Face h: back of the web
+        Face h: back of the web, to be marked from its top edge (o)
           holes
             line       x       y  mark  diameter
               30  700.00  200.00     o      0.00  mark only
@@ -90,20 +92,33 @@ test "Latin-1 is read, and control characters aren't passed on" with scenarios {
   contents =
     beam("", header_with(5, "Tr?ger\u{1b}[2J")).bytes.map(b => if b == '?' { 0xe4 } else { b })
   with_file(contents, () => {
-    expect run_command("beam.nc1").stdout.starts_with("Piece Träger\u{fffd}[2J\n")
+    expect run_command("beam.nc1 {rule}").stdout.starts_with("Piece Träger\u{fffd}[2J\n")
+  })
+}
+
+test "the shop's whole rule has to be given, once" with scenarios {
+  with_file(beam(""), () => {
+    run = run_command(
+      each(
+        "beam.nc1 --web top --top-flange center",
+        "beam.nc1 --web left --top-flange center --bottom-flange bottom",
+        "beam.nc1 {rule} --web bottom",
+      )
+    )
+    expect run.exit_code == 2 and run.stdout == ""
   })
 }
 
 test "a missing file exits with 2" with scenarios {
   with_file("", () => {
-    expect run_command("x")
+    expect run_command("x {rule}")
       == CommandResult { exit_code: 2, stderr: "dstv-inspect: \"x\": no such file or folder\n" }
   })
 }
 
 test "a report that nobody got exits with 3" with scenarios {
   with_file("", () => {
-    process = start_command("beam.nc1")
+    process = start_command("beam.nc1 {rule}")
     process.close_output()
     expect process.wait_for_exit(1m) == 3
   })

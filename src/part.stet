@@ -1,6 +1,7 @@
 // Reads the blocks of a file into the part that they describe.
 import ./blocks { Block }
 import ./contours { Contour, Side }
+import ./faces { Position }
 import ./fields { Carried }
 import ./findings { Rejection, malformed }
 import ./header { Header }
@@ -12,6 +13,13 @@ pub data Part {
   holes: List<Hole> = [],
   contours: List<Contour> = [],
   unreadable: List<Rejection> = [],
+}
+
+// Every coordinate of every hole and contour.
+pub fn Part.positions(self) -> List<Position> {
+  @holes.map(hole => hole.at)
+    + @contours.flat_map(contour => contour.points.map(point => point.at))
+    + @contours.flat_map(contour => contour.notches.map(notch => notch.at))
 }
 
 pub fn Part.from_blocks(blocks: [Block]) -> Part {

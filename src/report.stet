@@ -2,7 +2,7 @@
 import printf
 import unicode
 import ./contours { Contour, Point }
-import ./faces { Face, Position }
+import ./faces { Edge, Face, Position }
 import ./findings { Gap, Reason }
 import ./header { Header }
 import ./holes { Hole }
@@ -59,7 +59,8 @@ fn face_section(inspection: Inspection, face: Face) -> List<Text> {
     lines.push("no holes or contours")
   }
 
-  section("Face {face.letter}: {face.title}", lines)
+  edge = edge_text(inspection.rule.edge(face))
+  section("Face {face.letter}: {face.title}, to be marked from its {edge}", lines)
 }
 
 fn hole_table(holes: [Hole]) -> List<Text> {
@@ -128,14 +129,19 @@ fn reason_text(reason: Reason) -> Text {
     :unsupported_shape(code) => "the profile code '{code}' isn't supported, only I and U are"
     :open_contour(first, last) => "the contour is open: it ends at {place(last)}, "
       + "but starts at {place(first)} on line {first.line}"
+    :wrong_edge(face, marked, expected) => "marked as measured from the {edge_text(marked)}, "
+      + "but the shop measures the {face.title} from its {edge_text(expected)}"
   }
 }
+
+fn edge_text(edge: Edge) -> Text { "{edge.title} ({edge.letter})" }
 
 fn place(at: Position) -> Text { "x {show(at.x)}, y {show(at.y)}" }
 
 fn gap_text(gap: Gap) -> Text {
   match gap {
     :block(code) => "the {code} block ({block_purpose(code)}) isn't supported"
+    :no_mark => "no mark says which edge this is measured from"
     :bevel => "weld bevels aren't supported"
     :notch => "the notch isn't compared with the contour's points"
   }

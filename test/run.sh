@@ -18,11 +18,13 @@ expect_text() {
   grep -qF -- "$2" "$1" || { echo "expected '$2' in $1, but got: $(cat "$1")"; exit 1; }
 }
 
+rule='--web top --top-flange center --bottom-flange center'
+
 printf 'ST\nSI\n' > short.nc1
-expect_exit 1 "$PROGRAM" short.nc1
+expect_exit 1 "$PROGRAM" short.nc1 $rule
 expect_text out 'line 2: the file ends without EN'
 
-expect_exit 2 "$PROGRAM" missing
+expect_exit 2 "$PROGRAM" missing $rule
 expect_text err 'no such file or folder'
 
 expect_exit 0 "$PROGRAM" --help
