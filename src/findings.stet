@@ -1,16 +1,27 @@
 // What an inspection can say about a line of the file.
 import ./faces { Edge, Face, Position }
+import ./numbers { Exact }
+
+// What a hole reaches past, with its x or y. The flanges bound the web.
+pub type Boundary =
+  | start
+  | end(x: Exact)
+  | bottom_edge
+  | top_edge(y: Exact)
+  | bottom_flange(y: Exact)
+  | top_flange(y: Exact)
 
 pub type Reason =
   | malformed(Text)
   | unsupported_shape(code: Text)
   | open_contour(first: Position, last: Position)
   | wrong_edge(face: Face, marked: Edge, expected: Edge)
+  | off_face(at: Position, crossed: Boundary)
 
 pub data Rejection { line: Int, reason: Reason }
 
 // Something that the file holds and this program can't judge. It doesn't get the file rejected.
-pub type Gap = block(code: Text) | bevel | notch | no_mark
+pub type Gap = block(code: Text) | bevel | notch | no_mark | skewed_cut | holes_without_header
 
 pub data Unchecked { line: Int, gap: Gap }
 

@@ -2,7 +2,7 @@
 import ./blocks { Line }
 import ./faces { Position }
 import ./fields { Carried, Fields }
-import ./numbers { Number, Unreadable }
+import ./numbers { Exact, Number, Unreadable }
 
 pub table Kind | letter: Str? | title: Str {
   plain        | none         | "plain"
@@ -18,6 +18,33 @@ pub data Slot { length: Number, width: Number, angle: Number }
 
 // A depth of 0 goes right through.
 pub data Hole { at: Position, kind: Kind, diameter: Number, depth: Number, slot: Slot? }
+
+pub data Center { x: Exact, y: Exact }
+
+// Where the drill's center goes: the hole's position, or the corners of a slot's rectangle in turn.
+pub fn Hole.centers(self) -> List<Center> {
+  start = Center { x: @at.x, y: @at.y }
+  slot = @slot else return [start]
+  [
+    start,
+    start.moved(slot.length, 0, slot.angle),
+    start.moved(slot.length, slot.width, slot.angle),
+    start.moved(0, slot.width, slot.angle),
+  ]
+}
+
+fn Center.moved(self, along: Number, across: Number, degrees: Number) -> Center {
+  angle = F64(degrees).to_radians()
+  Center {
+    x: @x + nearest(F64(along) * angle.cos() - F64(across) * angle.sin()),
+    y: @y + nearest(F64(along) * angle.sin() + F64(across) * angle.cos()),
+  }
+}
+
+fn nearest(offset: F64) -> Exact {
+  Exact.from_float(offset, :half_even)
+    else panic("a slot's sides are Numbers, so its diagonal fits")
+}
 
 pub fn parse(line: Line, edit carried: Carried) -> Hole {
   var fields = Fields(line)

@@ -26,6 +26,12 @@ test "kinds, depths and slots" {
   expect holes[4].slot == Slot { length: 40, width: 10, angle: -90 }
 }
 
+test "a slot turns counterclockwise about its first center" {
+  centers = parsed(["v 100 200 22 0l 40 10 90"])[0].centers()
+  expect centers.map(it => "{numbers.show(it.x)} {numbers.show(it.y)}")
+    == ["100.00 200.00", "100.00 240.00", "90.00 240.00", "90.00 200.00"]
+}
+
 test "a face is handed on, and so is a mark until the face changes" {
   holes = parsed(["v 1 2 3", "1o 2 3", "1 2 3", "v 1 2 3", "o 1 2 3"])
   expect holes.map(hole => hole.at.face.letter).join("") == "vvvvo"

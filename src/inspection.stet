@@ -38,6 +38,12 @@ fn unsupported_blocks(all: [Block]) -> List<Unchecked> {
 // What the supported blocks hold that no rule can judge.
 fn unchecked_details(part: Part) -> List<Unchecked> {
   var unchecked = List<Unchecked>()
+  if part.header is some(header) {
+    for line in header.skewed_cut_lines { unchecked.push(Unchecked { line, gap: :skewed_cut }) }
+  } else if part.holes.first() is some(hole) {
+    unchecked.push(Unchecked { line: hole.at.line, gap: :holes_without_header })
+  }
+
   for at in part.positions() {
     if at.mark is :missing { unchecked.push(Unchecked { line: at.line, gap: :no_mark }) }
   }

@@ -3,7 +3,7 @@ import printf
 import unicode
 import ./contours { Contour, Point }
 import ./faces { Edge, Face, Position }
-import ./findings { Gap, Reason }
+import ./findings { Boundary, Gap, Reason }
 import ./header { Header }
 import ./holes { Hole }
 import ./inspection { Inspection }
@@ -131,6 +131,19 @@ fn reason_text(reason: Reason) -> Text {
       + "but starts at {place(first)} on line {first.line}"
     :wrong_edge(face, marked, expected) => "marked as measured from the {edge_text(marked)}, "
       + "but the shop measures the {face.title} from its {edge_text(expected)}"
+    :off_face(at, crossed) =>
+      "the hole at {place(at)} is off the {at.face.title}: " + "it reaches {boundary_text(crossed)}"
+  }
+}
+
+fn boundary_text(boundary: Boundary) -> Text {
+  match boundary {
+    :start => "past the beam's start at x 0.00"
+    :end(x) => "past the beam's end at x {show(x)}"
+    :bottom_edge => "past the bottom edge at y 0.00"
+    :top_edge(y) => "past the top edge at y {show(y)}"
+    :bottom_flange(y) => "below y {show(y)}, where the bottom flange begins"
+    :top_flange(y) => "above y {show(y)}, where the top flange begins"
   }
 }
 
@@ -142,6 +155,8 @@ fn gap_text(gap: Gap) -> Text {
   match gap {
     :block(code) => "the {code} block ({block_purpose(code)}) isn't supported"
     :no_mark => "no mark says which edge this is measured from"
+    :skewed_cut => "holes aren't compared with this angled end cut, unless a contour draws it"
+    :holes_without_header => "without a usable header, no hole is compared with its face"
     :bevel => "weld bevels aren't supported"
     :notch => "the notch isn't compared with the contour's points"
   }

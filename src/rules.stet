@@ -1,15 +1,17 @@
 // The rules that a part has to keep, once it has been read.
 import ./contours { Contour }
-import ./faces { Position, ShopRule }
-import ./findings { Rejection }
-import ./numbers { Exact }
+import ./faces { Plate, Position, ShopRule }
+import ./findings { Boundary, Rejection }
+import ./header { Dimensions }
+import ./holes { Center, Hole }
+import ./numbers { Exact, Number }
 import ./part { Part }
 
 // Files are written to two decimals, so this allows for one step of rounding.
 const closing_tolerance: Exact = 0.01
 
 pub fn rejections(part: Part, rule: ShopRule) -> List<Rejection> {
-  open_contours(part.contours) + wrong_marks(part.positions(), rule)
+  open_contours(part.contours) + wrong_marks(part.positions(), rule) + holes_off_faces(part)
 }
 
 pub fn is_closed(contour: Contour) -> Bool {
@@ -33,4 +35,41 @@ fn wrong_marks(positions: [Position], rule: ShopRule) -> List<Rejection> {
     if marked == expected { return none }
     Rejection { line: at.line, reason: :wrong_edge(at.face, marked, expected) }
   })
+}
+
+fn holes_off_faces(part: Part) -> List<Rejection> {
+  header = part.header else return []
+  part.holes.filter_map(hole => {
+    crossed = try crossed_beam_edge(hole, header.dimensions)
+    Rejection { line: hole.at.line, reason: :off_face(hole.at, crossed) }
+  })
+}
+
+// The face of the uncut beam is a rectangle, so a slot is on it if the drill is at each corner.
+fn crossed_beam_edge(hole: Hole, size: Dimensions) -> Boundary? {
+  for center in hole.centers() {
+    if crossed_by_drill(center, hole.diameter, hole.at.face.plate, size) is some(crossed) {
+      return crossed
+    }
+  }
+
+  none
+}
+
+// Distances are doubled, since halving the diameter could round.
+fn crossed_by_drill(center: Center, diameter: Number, plate: Plate, size: Dimensions) -> Boundary? {
+  if center.x * 2 < diameter { return :start }
+  if (size.length - center.x) * 2 < diameter { return :end(size.length) }
+
+  if plate == :web {
+    bottom = size.flange_thickness
+    top = size.height - size.flange_thickness
+    if (center.y - bottom) * 2 < diameter { return :bottom_flange(bottom) }
+    if (top - center.y) * 2 < diameter { return :top_flange(top) }
+  } else {
+    if center.y * 2 < diameter { return :bottom_edge }
+    if (size.flange_width - center.y) * 2 < diameter { return :top_edge(size.flange_width) }
+  }
+
+  none
 }
