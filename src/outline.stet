@@ -1,0 +1,116 @@
+// Closed shapes of straight lines and arcs. Arcs are worked out as arcs, and not as chords, since a
+// hole in the rounded corner of a cope lies between the two.
+import math { pi, tau }
+import vectors { Vec2, vec2 }
+
+pub type Spot = Vec2<F64>
+
+// The radius belongs to the side that leaves this corner. It's 0 for a straight one, positive for a
+// counterclockwise arc and negative for a clockwise one. No arc is more than half a circle.
+pub data Corner { spot: Spot, radius: F64 = 0 }
+
+// `turn` is 1 for counterclockwise, and -1 for clockwise.
+data Arc { center: Spot, radius: F64, turn: F64 }
+data Side { start: Spot, end: Spot, arc: Arc? = none }
+
+pub type Outline { sides: List<Side> }
+
+// The last corner is joined to the first.
+pub fn Outline.new(corners: [Corner]) -> Outline {
+  var sides = List<Side>()
+  for index, corner in corners {
+    sides.push(side_from(corner, corners[(index + 1) % corners.size].spot))
+  }
+
+  Outline { sides }
+}
+
+fn side_from(corner: Corner, end: Spot) -> Side {
+  start = corner.spot
+  chord = end - start
+  half = chord.length() / 2
+  if corner.radius == 0 or half == 0 { return Side { start, end } }
+
+  // Rounding can leave a half circle's radius just short of half its chord.
+  radius = max(corner.radius.abs(), half)
+  turn = if corner.radius > 0 { 1.0 } else { -1.0 }
+  left = vec2(-chord.y, chord.x) / chord.length()
+  center = start + chord / 2 + left * (turn * ((radius - half) * (radius + half)).sqrt())
+  Side { start, end, arc: Arc { center, radius, turn } }
+}
+
+// A spot is inside if the outline winds around it. One on the outline may go either way.
+pub fn Outline.encloses(self, spot: Spot) -> Bool {
+  var total = 0.0
+  for side in @sides { total += side.angle_seen_from(spot) }
+  total.abs() > pi
+}
+
+fn Side.angle_seen_from(self, spot: Spot) -> F64 {
+  to_start = @start - spot
+  to_end = @end - spot
+  angle = to_start.cross(to_end).atan2(to_start.dot(to_end))
+
+  // From inside its circle, an arc is always seen to run the way that it turns.
+  if @arc is some(arc) and (spot - arc.center).length() < arc.radius and angle * arc.turn < 0 {
+    return angle + arc.turn * tau
+  }
+
+  angle
+}
+
+// Whether the outline passes less than `reach` from the straight path between two spots.
+pub fn Outline.comes_within(self, reach: F64, start: Spot, end: Spot) -> Bool {
+  path = Side { start, end }
+  @sides.any(side => side.distance_to_path(path) < reach)
+}
+
+// The two are closest at an end of either, where they cross, or where the path is nearest to an
+// arc's center.
+fn Side.distance_to_path(self, path: Side) -> F64 {
+  if path.start == path.end { return @distance_to(path.start) }
+
+  var least = min(
+    min(@distance_to(path.start), @distance_to(path.end)),
+    min(path.distance_to(@start), path.distance_to(@end)),
+  )
+  direction = path.end - path.start
+  if @arc is some(arc) {
+    nearest = path.fraction_nearest(arc.center)
+    offset = (path.start + direction * nearest - arc.center).length_squared()
+    to_circle = (max(arc.radius * arc.radius - offset, 0) / direction.length_squared()).sqrt()
+    for fraction in [nearest - to_circle, nearest, nearest + to_circle] {
+      least = min(least, @distance_to(path.spot_at(fraction)))
+    }
+  } else {
+    chord = @end - @start
+    if direction.cross(chord) != 0 {
+      crossing = (@start - path.start).cross(chord) / direction.cross(chord)
+      least = min(least, @distance_to(path.spot_at(crossing)))
+    }
+  }
+
+  least
+}
+
+fn Side.distance_to(self, spot: Spot) -> F64 {
+  arc = @arc else return (spot - @spot_at(@fraction_nearest(spot))).length()
+
+  // The nearest spot of the whole circle is on the arc if it's on the side that the arc bulges to.
+  outward = spot - arc.center
+  on_circle = arc.center + outward.normalize_or_zero() * arc.radius
+  if (@end - @start).cross(on_circle - @start) * arc.turn < 0 {
+    return (outward.length() - arc.radius).abs()
+  }
+
+  min((spot - @start).length(), (spot - @end).length())
+}
+
+// How far along the line through a straight side the spot is, from 0 at its start to 1 at its end.
+fn Side.fraction_nearest(self, spot: Spot) -> F64 {
+  if @start == @end { return 0 }
+  (spot - @start).dot(@end - @start) / (@end - @start).length_squared()
+}
+
+// A fraction beyond either end of a straight side gives that end.
+fn Side.spot_at(self, fraction: F64) -> Spot { @start + (@end - @start) * fraction.clamp(0, 1) }

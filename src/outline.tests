@@ -1,0 +1,96 @@
+fn corner(x: F64, y: F64, radius: F64 = 0) -> Corner { Corner { spot: vec2(x, y), radius } }
+
+fn is_at_distance(outline: Outline, distance: F64, start: Spot, end: Spot) -> Bool {
+  outline.comes_within(distance + 0.0001, start, end)
+    and not outline.comes_within(distance - 0.0001, start, end)
+}
+
+test "two half circles make a circle, whichever way they run" {
+  radius = each(50.0, -50.0, 49.99)
+  circle = Outline([corner(-50, 0, radius), corner(50, 0, radius)])
+  expect circle.encloses(each(vec2(0.0, 0.0), vec2(20.0, 0.0), vec2(0.0, 49.0), vec2(35.0, -35.0)))
+  expect not circle.encloses(each(vec2(51.0, 0.0), vec2(36.0, 36.0)))
+  expect is_at_distance(circle, 50, vec2(0.0, 0.0), vec2(0.0, 0.0))
+  expect is_at_distance(circle, 10, vec2(-99.0, 60.0), vec2(99.0, 60.0))
+  expect is_at_distance(circle, 0, vec2(-99.0, 30.0), vec2(99.0, 30.0))
+}
+
+test "a positive radius bulges to the right of its chord, and a negative one to the left" {
+  rounded = Outline([corner(0, 0), corner(100, 0, 100), corner(0, 100)])
+  hollowed = Outline([corner(0, 0), corner(100, 0, -100), corner(0, 100)])
+  expect rounded.encloses(vec2(70.0, 70.0)) and not rounded.encloses(vec2(71.0, 71.0))
+  expect hollowed.encloses(vec2(29.0, 29.0)) and not hollowed.encloses(vec2(30.0, 30.0))
+}
+
+// A small grid makes shared corners, parallel lines and half circles common.
+type Grid = Int where -4 <= it <= 4
+data GridSpot { x: Grid, y: Grid }
+
+fn GridSpot.spot(self) -> Spot { vec2(F64(@x), F64(@y)) }
+
+// The model walks the outline in tiny straight steps. It finds an arc by its heading and its
+// curvature, and never works out a center.
+fn walked(corners: [Corner]) -> List<Spot> {
+  steps = 200
+  var spots = List<Spot>()
+  for index, from in corners {
+    chord = corners[(index + 1) % corners.size].spot - from.spot
+    half_angle = if from.radius == 0 {
+      0.0
+    } else {
+      (chord.length() / 2 / from.radius).clamp(-1, 1).asin()
+    }
+
+    for step in 0..steps {
+      part = F64(step) / F64(steps)
+      scale = if half_angle == 0 { part } else { (half_angle * part).sin() / half_angle.sin() }
+      heading = chord.y.atan2(chord.x) - half_angle * (1 - part)
+      spots.push(from.spot + vec2(heading.cos(), heading.sin()) * (chord.length() * scale))
+    }
+  }
+
+  spots
+}
+
+fn winding_by_ray(spots: [Spot], at: Spot) -> Int {
+  var winding = 0
+  for index, a in spots {
+    b = spots[(index + 1) % spots.size]
+    if (a.y > at.y) != (b.y > at.y) and a.x + (at.y - a.y) / (b.y - a.y) * (b.x - a.x) > at.x {
+      winding += if b.y > a.y { 1 } else { -1 }
+    }
+  }
+
+  winding
+}
+
+fn distance_by_steps(spots: [Spot], start: Spot, end: Spot) -> F64 {
+  var least = F64.infinity()
+  for step in 0..=100 {
+    on_path = start.mix(end, F64(step) / 100)
+    for spot in spots { least = min(least, (spot - on_path).length_squared()) }
+  }
+
+  least.sqrt()
+}
+
+test "an outline agrees with a walk along it" (
+  shape: [(GridSpot, Grid); 4],
+  start: GridSpot,
+  end: GridSpot,
+) {
+  corners = shape.map(((at, radius)) => Corner { spot: at.spot(), radius: F64(radius) * 1.5 })
+  outline = Outline(corners)
+  spots = walked(corners)
+
+  // The steps are at most 0.12 long on the path, and 0.09 on the outline.
+  for to in [start.spot(), end.spot()] {
+    distance = distance_by_steps(spots, start.spot(), to)
+    expect outline.comes_within(distance + 0.0001, start.spot(), to)
+    expect not outline.comes_within(distance - 0.11, start.spot(), to)
+  }
+
+  if not outline.comes_within(0.01, start.spot(), start.spot()) {
+    expect outline.encloses(start.spot()) == (winding_by_ray(spots, start.spot()) != 0)
+  }
+}
