@@ -53,7 +53,22 @@ pub fn parse(block: Block, side: Side) -> Contour fails Rejection {
     fail malformed(block.line, "a closed contour needs at least 3 points")
   }
 
+  for index in 1..points.size {
+    if not arc_reaches(points[index - 1], points[index].at) {
+      fail malformed(points[index - 1].at.line, "the radius is too small to reach the next point")
+    }
+  }
+
   Contour { line: block.line, side, face: points[0].at.face, points, notches }
+}
+
+// Rounding a half circle's ends and radius to two decimals can leave it this many millimeters
+// short.
+const radius_rounding = 0.02
+
+fn arc_reaches(point: Point, next: Position) -> Bool {
+  chord = F64(next.x - point.at.x).hypot(F64(next.y - point.at.y))
+  point.radius == 0 or F64(point.radius).abs() + radius_rounding >= chord / 2
 }
 
 fn parse_line(line: Line, edit carried: Carried) -> (Point, Bool) {

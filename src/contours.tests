@@ -23,3 +23,11 @@ test "a line that can't be read is named" {
     ..,
   }
 }
+
+test "an arc has to be able to reach the next point" {
+  expect parsed(["v 0o 0 -49.99", "60 80 50", "0 0"]).points.size == 3
+  expect parsed(["v 0o 0 50", "60 80 {each("49.9", "-49.9")}", "0 0"]) fails Rejection {
+    line: 3,
+    ..,
+  }
+}

@@ -10,6 +10,8 @@ pub type Boundary =
   | top_edge(y: Exact)
   | bottom_flange(y: Exact)
   | top_flange(y: Exact)
+  | outer_contour(line: Int)
+  | inner_contour(line: Int)
 
 pub type Reason =
   | malformed(Text)

@@ -104,3 +104,53 @@ test "holes that can't be compared with the real face are reported as unchecked"
   expect not tube.is_accepted()
   expect tube.unchecked == [Unchecked { line: 27, gap: :holes_without_header }]
 }
+
+// The top of the web is cut away for the first 200 mm, down to y 300, with a corner of radius 50.
+const coped_web = "AK | v 0o 0 | 2000 0 | 2000 400 | 200 400 | 200 350 -50 | 150 300 | 0 300 | 0 0"
+
+test "a hole in a cope is off the web, from either side" {
+  face = each("v", "h")
+  expect crossed("{face} 100o 350 22", coped_web) == :outer_contour(28)
+  expect crossed("{face} 100o 289.01 22", coped_web) == :outer_contour(28)
+  expect crossed("{face} 100o 289 22", coped_web) is none
+  expect crossed("o 100s 289 22", coped_web) is none
+}
+
+test "a cope's corner is followed as an arc" {
+  expect crossed("v 180o 320 4", coped_web) == :outer_contour(28)
+  expect crossed("v 186o 302 20", coped_web) is none
+  expect crossed("v 186o 302 20.01", coped_web) == :outer_contour(28)
+}
+
+test "a slot can't cut across a cope between its ends" {
+  expect crossed("v 50o 250 22 0l 300 0 0", coped_web) is none
+  expect crossed("v 20o 285 22 0l 250 0 15", coped_web) == :outer_contour(28)
+}
+
+test "a hole has to keep clear of a cut-out" {
+  round = "IK | v 900o 150 50 | 900 250 50 | 900 150"
+  expect crossed("v 961o 200 22", round) is none
+  expect crossed(
+    each(
+      "v 900o 200 22",
+      "v 960.99o 200 22",
+      "v 900o 200 150",
+      "v 950o 200m 0",
+      "v 800o 200 22 0l 200 0 0",
+      "v 800o 100 22 0l 200 200 0",
+    ),
+    round,
+  ) == :inner_contour(28)
+}
+
+test "an open contour is rejected without blaming the holes" {
+  expect rejected("BO | v 900o 200 22 | AK | v 0o 0 | 100 0 | 100 100")
+    is [(31, :open_contour(_, _))]
+}
+
+test "a hook-shaped notch, whose cut runs around the notch's own point" {
+  notched = "AK | v 200o 0 | 2000 0 | 2000 400 | 0 400 | 0 100 | 190 100 -10 | 200 100w -10"
+    + " | 200 110 -10 | 200 90 | 200 0"
+  expect crossed("v 215o 100 10", notched) is none
+  expect crossed("v 205o 100 2", notched) == :outer_contour(28)
+}

@@ -144,6 +144,8 @@ fn boundary_text(boundary: Boundary) -> Text {
     :top_edge(y) => "past the top edge at y {show(y)}"
     :bottom_flange(y) => "below y {show(y)}, where the bottom flange begins"
     :top_flange(y) => "above y {show(y)}, where the top flange begins"
+    :outer_contour(line) => "outside the outer contour from line {line}"
+    :inner_contour(line) => "into the cut-out from line {line}"
   }
 }
 

@@ -1,5 +1,6 @@
 // The rules that a part has to keep, once it has been read.
 import ./contours { Contour }
+import ./cuts { Cut }
 import ./faces { Plate, Position, ShopRule }
 import ./findings { Boundary, Rejection }
 import ./header { Dimensions }
@@ -39,8 +40,11 @@ fn wrong_marks(positions: [Position], rule: ShopRule) -> List<Rejection> {
 
 fn holes_off_faces(part: Part) -> List<Rejection> {
   header = part.header else return []
+
+  // An open contour has no inside, and is rejected already.
+  cuts = part.contours.filter(is_closed).map(contour => Cut(contour))
   part.holes.filter_map(hole => {
-    crossed = try crossed_beam_edge(hole, header.dimensions)
+    crossed = try (crossed_beam_edge(hole, header.dimensions) else crossed_contour(hole, cuts))
     Rejection { line: hole.at.line, reason: :off_face(hole.at, crossed) }
   })
 }
@@ -72,4 +76,12 @@ fn crossed_by_drill(center: Center, diameter: Number, plate: Plate, size: Dimens
   }
 
   none
+}
+
+fn crossed_contour(hole: Hole, cuts: [Cut]) -> Boundary? {
+  cut = try cuts.first_where(cut => cut.removes_part_of(hole))
+  match cut.side {
+    :outer => :outer_contour(cut.line)
+    :inner => :inner_contour(cut.line)
+  }
 }

@@ -1,0 +1,53 @@
+// Finds holes in steel that a contour cuts away.
+import vectors { vec2 }
+import ./contours { Contour, Side }
+import ./faces { Plate }
+import ./holes { Hole }
+import ./outline { Corner, Outline, Spot }
+
+// Arcs are worked out in floating point, so a hole may overlap a contour by this many millimeters.
+// That lets one that just touches it pass.
+const slack = 0.001
+
+// A closed contour, in the form that holes are compared with.
+pub type Cut {
+  pub readonly line: Int,
+  pub readonly side: Side,
+  plate: Plate,
+  start: Spot,
+  outline: Outline,
+}
+
+pub fn Cut.new(contour: Contour) -> Cut {
+  corners = contour.points.map(point => Corner {
+    spot: vec2(F64(point.at.x), F64(point.at.y)),
+    radius: F64(point.radius),
+  })
+
+  Cut {
+    line: contour.line,
+    side: contour.side,
+    plate: contour.face.plate,
+    start: corners[0].spot,
+    outline: Outline(corners),
+  }
+}
+
+// A cut goes right through its plate, so one on either face of the web applies to both.
+pub fn Cut.removes_part_of(self, hole: Hole) -> Bool {
+  if hole.at.face.plate != @plate { return false }
+
+  // Even a mark with no diameter has to stay off the line of the cut.
+  reach = max(F64(hole.diameter) / 2 - slack, slack)
+  centers = hole.centers().map(center => vec2(F64(center.x), F64(center.y)))
+  for index, center in centers {
+    if @outline.comes_within(reach, center, centers[(index + 1) % centers.size]) { return true }
+  }
+
+  // The two don't cross, so they're apart, or one is wholly inside the other.
+  match @side {
+    :outer => not @outline.encloses(centers[0])
+    :inner => @outline.encloses(centers[0])
+      or Outline(centers.map(spot => Corner { spot })).encloses(@start)
+  }
+}
