@@ -20,6 +20,8 @@ fn is_code(text: Str) -> Bool {
 fn is_comment(text: Str) -> Bool { text.trim_start().starts_with("**") }
 
 pub fn split(lines: [Str]) -> Layout {
+  claim if result.rejections.is_empty() { result.blocks.size > 0 and result.blocks[0].code == "ST" }
+
   var blocks = List<Block>(), rejections = List<Rejection>()
   for index, text in lines {
     number = index + 1
@@ -54,12 +56,16 @@ fn misplacement(text: Str, block_code: Str?) -> Str? {
 
 // A file is one part, from ST to EN. Only the EN shows that it wasn't cut short.
 fn order_rejections(blocks: [Block], last_line: Int) -> List<Rejection> {
+  claim if result.is_empty() { blocks.size > 0 and blocks[0].code == "ST" }
+
   if blocks.is_empty() {
     return [malformed(1, "there's no ST block, so this isn't an NC1 file")]
   }
 
   var rejections = List<Rejection>(), has_ended = false
   for index, block in blocks {
+    invariant if index == 0 { not has_ended } else { blocks[0].code == "ST" or rejections.size > 0 }
+
     if has_ended {
       rejections.push(malformed(block.line, "this block comes after the EN that ends the part"))
     } else if index == 0 and block.code != "ST" {

@@ -2,7 +2,7 @@
 // are told apart by their order. A letter needs no space around it, as in `v 100.00o 50.00`.
 import ./blocks { Line }
 import ./faces { Edge, Face, Mark, Position }
-import ./numbers { Number, Unreadable }
+import ./numbers { NotNegative, Number, Unreadable }
 
 pub type Fields { line: Int, words: List<Text>, next: Size = 0 }
 
@@ -30,10 +30,8 @@ pub fn Fields.number(edit self, name: Str) -> Number {
   numbers.parse(@words[@next - 1], name)
 }
 
-pub fn Fields.size(edit self, name: Str) -> Number {
-  value = @number(name)
-  if value < 0 { fail Unreadable { why: "{name} can't be negative" } }
-  value
+pub fn Fields.size(edit self, name: Str) -> NotNegative {
+  NotNegative.of(@number(name)) else fail Unreadable { why: "{name} can't be negative" }
 }
 
 pub fn Fields.finish(self) {

@@ -1,7 +1,7 @@
 // Reads the ST block, which has one field on each line.
 import ./blocks { Block, Line }
 import ./findings { Rejection, malformed }
-import ./numbers { Number }
+import ./numbers { Number, Positive }
 
 // Both shapes have one web, with a flange above it and one below.
 pub table Shape | code: Str | title: Str {
@@ -10,10 +10,10 @@ pub table Shape | code: Str | title: Str {
 }
 
 pub data Dimensions {
-  length: Number,
-  height: Number,
-  flange_width: Number,
-  flange_thickness: Number,
+  length: Positive,
+  height: Positive,
+  flange_width: Positive,
+  flange_thickness: Positive,
 }
 
 pub data Header {
@@ -101,8 +101,6 @@ fn number(field: Line, name: Str) -> Number {
   numbers.parse(field.text, name) catch e { fail malformed(field.number, e.why) }
 }
 
-fn positive(field: Line, name: Str) -> Number {
-  value = number(field, name)
-  if value <= 0 { fail malformed(field.number, "{name} has to be above 0") }
-  value
+fn positive(field: Line, name: Str) -> Positive {
+  Positive.of(number(field, name)) else fail malformed(field.number, "{name} has to be above 0")
 }

@@ -2,7 +2,7 @@
 import ./blocks { Line }
 import ./faces { Position }
 import ./fields { Carried, Fields }
-import ./numbers { Exact, Number, Unreadable }
+import ./numbers { Exact, NotNegative, Number, Unreadable }
 
 pub table Kind | letter: Str? | title: Str {
   plain        | none         | "plain"
@@ -17,12 +17,15 @@ pub table Kind | letter: Str? | title: Str {
 pub data Slot { length: Number, width: Number, angle: Number }
 
 // A depth of 0 goes right through.
-pub data Hole { at: Position, kind: Kind, diameter: Number, depth: Number, slot: Slot? }
+pub data Hole { at: Position, kind: Kind, diameter: NotNegative, depth: Number, slot: Slot? }
 
 pub data Center { x: Exact, y: Exact }
 
 // Where the drill's center goes: the hole's position, or the corners of a slot's rectangle in turn.
 pub fn Hole.centers(self) -> List<Center> {
+  claim result.size == if @slot is none { 1 } else { 4 }
+  claim result[0].x == @at.x and result[0].y == @at.y
+
   start = Center { x: @at.x, y: @at.y }
   slot = @slot else return [start]
   [

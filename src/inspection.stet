@@ -5,6 +5,10 @@ import ./faces { ShopRule }
 import ./findings { Rejection, Unchecked }
 import ./part { Part }
 import ./rules
+import ./soundness {
+  drill_fits, has_wrong_mark, is_over_beam, reports_hole, reports_mark, reports_open,
+  returns_to_start,
+}
 
 // Both lists are in the order of the file's lines.
 pub data Inspection {
@@ -17,6 +21,30 @@ pub data Inspection {
 pub fn Inspection.is_accepted(self) -> Bool { @rejections.is_empty() }
 
 pub fn inspect(text: Str, rule: ShopRule) -> Inspection {
+  // Each open contour is rejected at its last point.
+  claim every contour in result.part.contours {
+    returns_to_start(contour) or reports_open(result.rejections, contour)
+  }
+
+  // Each wrong mark is rejected at its line.
+  claim every at in result.part.positions() {
+    if has_wrong_mark(at, rule) { reports_mark(result.rejections, at) }
+  }
+
+  // Each hole that reaches past the uncut beam is rejected at its line.
+  claim if result.part.header is some(header) {
+    every hole in result.part.holes {
+      reports_hole(result.rejections, hole)
+        or every center in hole.centers() { drill_fits(center, hole, header.dimensions) }
+    }
+  }
+
+  // An accepted file has a header, and never sends the drill to a spot where there's no beam.
+  claim if result.is_accepted() {
+    result.part.header is some(header)
+      and every hole in result.part.holes { is_over_beam(hole.at, header.dimensions) }
+  }
+
   layout = blocks.split(text.lines())
   part = Part.from_blocks(layout.blocks)
   rejections = layout.rejections + part.unreadable + rules.rejections(part, rule)

@@ -3,6 +3,8 @@ pub type Exact = Decimal(6)
 
 // A kilometer is beyond any beam, and keeps every sum of a few numbers in range.
 pub type Number = Exact where -1_000_000 <= it <= 1_000_000
+pub type NotNegative = Number where it >= 0
+pub type Positive = Number where it > 0
 
 // The failure of every reader of a line. Its caller adds the line's number.
 pub data Unreadable { why: Text }

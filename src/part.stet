@@ -17,14 +17,31 @@ pub data Part {
 
 // Every coordinate of every hole and contour.
 pub fn Part.positions(self) -> List<Position> {
+  claim every hole in @holes { result.has(hole.at) }
+  claim every contour in @contours {
+    every point in contour.points { result.has(point.at) }
+  }
+
+  claim every contour in @contours {
+    every notch in contour.notches { result.has(notch.at) }
+  }
+
   @holes.map(hole => hole.at)
     + @contours.flat_map(contour => contour.points.map(point => point.at))
     + @contours.flat_map(contour => contour.notches.map(notch => notch.at))
 }
 
 pub fn Part.from_blocks(blocks: [Block]) -> Part {
+  claim if blocks.size > 0 and blocks[0].code == "ST" {
+    result.header is not none or result.unreadable.size > 0
+  }
+
   var part = Part {}
   for index, block in blocks {
+    invariant if index > 0 and blocks[0].code == "ST" {
+      part.header is not none or part.unreadable.size > 0
+    }
+
     match block.code {
       "ST" if index == 0 => part.read_header(block)
       "BO" => part.read_holes(block)

@@ -7,21 +7,45 @@ import ./header { Dimensions }
 import ./holes { Center, Hole }
 import ./numbers { Exact, Number }
 import ./part { Part }
+import ./soundness {
+  drill_fits, end_line, has_wrong_mark, is_over_beam, reports_hole, reports_mark, reports_open,
+  returns_to_start,
+}
 
 // Files are written to two decimals, so this allows for one step of rounding.
 const closing_tolerance: Exact = 0.01
 
 pub fn rejections(part: Part, rule: ShopRule) -> List<Rejection> {
+  // No contour is called open, and no mark wrong, unless it is.
+  claim every it in result {
+    if it.reason is :open_contour(_, _) {
+      any contour in part.contours {
+        it.line == end_line(contour) and not returns_to_start(contour)
+      }
+    }
+  }
+
+  claim every it in result {
+    if it.reason is :wrong_edge(_, _, _) {
+      any at in part.positions() { it.line == at.line and has_wrong_mark(at, rule) }
+    }
+  }
+
   open_contours(part.contours) + wrong_marks(part.positions(), rule) + holes_off_faces(part)
 }
 
 pub fn is_closed(contour: Contour) -> Bool {
+  claim result == returns_to_start(contour)
+
   first = contour.first()
   last = contour.last()
   (last.x - first.x).abs() <= closing_tolerance and (last.y - first.y).abs() <= closing_tolerance
 }
 
 fn open_contours(contours: [Contour]) -> List<Rejection> {
+  claim every contour in contours { returns_to_start(contour) or reports_open(result, contour) }
+  claim result.size == contours.count(contour => not returns_to_start(contour))
+
   contours.filter(contour => not is_closed(contour)).map(contour => Rejection {
     line: contour.last().line,
     reason: :open_contour(contour.first(), contour.last()),
@@ -30,6 +54,12 @@ fn open_contours(contours: [Contour]) -> List<Rejection> {
 
 // A wrong mark is rejected where it's written, and not again on each line that inherits it.
 fn wrong_marks(positions: [Position], rule: ShopRule) -> List<Rejection> {
+  claim every at in positions {
+    if has_wrong_mark(at, rule) { reports_mark(result, at) }
+  }
+
+  claim result.size == positions.count(at => has_wrong_mark(at, rule))
+
   positions.filter_map(at => {
     :written(marked) = at.mark else return none
     expected = rule.edge(at.face)
@@ -39,6 +69,17 @@ fn wrong_marks(positions: [Position], rule: ShopRule) -> List<Rejection> {
 }
 
 fn holes_off_faces(part: Part) -> List<Rejection> {
+  claim if part.header is some(header) {
+    every hole in part.holes {
+      reports_hole(result, hole)
+        or every center in hole.centers() { drill_fits(center, hole, header.dimensions) }
+    }
+  }
+
+  claim if part.header is some(header) and result.is_empty() {
+    every hole in part.holes { is_over_beam(hole.at, header.dimensions) }
+  }
+
   header = part.header else return []
 
   // An open contour has no inside, and is rejected already.
@@ -51,6 +92,9 @@ fn holes_off_faces(part: Part) -> List<Rejection> {
 
 // The face of the uncut beam is a rectangle, so a slot is on it if the drill is at each corner.
 fn crossed_beam_edge(hole: Hole, size: Dimensions) -> Boundary? {
+  claim (result is none) == every center in hole.centers() { drill_fits(center, hole, size) }
+  claim if result is none { is_over_beam(hole.at, size) }
+
   for center in hole.centers() {
     if crossed_by_drill(center, hole.diameter, hole.at.face.plate, size) is some(crossed) {
       return crossed

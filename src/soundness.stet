@@ -1,0 +1,61 @@
+// What the claims mean by a sound part. These are written apart from the rules that they judge, and
+// share no helper or constant with them. A number's `units` are millionths of a millimeter.
+import ./contours { Contour }
+import ./faces { Face, Position, ShopRule }
+import ./findings { Rejection, Unchecked }
+import ./header { Dimensions }
+import ./holes { Center, Hole }
+
+pub spec fn end_line(contour: Contour) -> Int { contour.points[contour.points.size - 1].at.line }
+
+pub spec fn returns_to_start(contour: Contour) -> Bool {
+  first = contour.points[0].at
+  last = contour.points[contour.points.size - 1].at
+  -10_000 <= last.x.units - first.x.units <= 10_000
+    and -10_000 <= last.y.units - first.y.units <= 10_000
+}
+
+pub spec fn has_wrong_mark(at: Position, rule: ShopRule) -> Bool {
+  :written(edge) = at.mark else return false
+  match at.face {
+    :web_front | :web_back => edge != rule.web
+    :top_flange => edge != rule.top_flange
+    :bottom_flange => edge != rule.bottom_flange
+  }
+}
+
+// Whether the drill, at this center, is wholly on the face of the uncut beam.
+pub spec fn drill_fits(center: Center, hole: Hole, size: Dimensions) -> Bool {
+  is_web = hole.at.face is :web_front | :web_back
+  low = if is_web { size.flange_thickness.units } else { 0 }
+  high = if is_web {
+    size.height.units - size.flange_thickness.units
+  } else {
+    size.flange_width.units
+  }
+
+  spans_within(center.x.units, hole.diameter.units, 0, size.length.units)
+    and spans_within(center.y.units, hole.diameter.units, low, high)
+}
+
+spec fn spans_within(middle: Int, width: Int, low: Int, high: Int) -> Bool {
+  2 * low <= 2 * middle - width and 2 * middle + width <= 2 * high
+}
+
+pub spec fn is_over_beam(at: Position, size: Dimensions) -> Bool {
+  0 <= at.x <= size.length and 0 <= at.y <= max(size.height, size.flange_width)
+}
+
+pub spec fn reports_open(rejections: [Rejection], contour: Contour) -> Bool {
+  any it in rejections {
+    it.line == end_line(contour) and it.reason is :open_contour(_, _)
+  }
+}
+
+pub spec fn reports_mark(rejections: [Rejection], at: Position) -> Bool {
+  any it in rejections { it.line == at.line and it.reason is :wrong_edge(_, _, _) }
+}
+
+pub spec fn reports_hole(rejections: [Rejection], hole: Hole) -> Bool {
+  any it in rejections { it.line == hole.at.line and it.reason is :off_face(_, _) }
+}
