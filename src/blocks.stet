@@ -1,6 +1,7 @@
 // Splits an NC1 file into blocks. A block opens with a two-character code in the first column, and
 // its data lines are indented.
 import ./findings { Rejection, malformed }
+import ./soundness { has_block, opens_block }
 
 pub data Line { number: Int, text: Text }
 
@@ -20,10 +21,18 @@ fn is_code(text: Str) -> Bool {
 fn is_comment(text: Str) -> Bool { text.trim_start().starts_with("**") }
 
 pub fn split(lines: [Str]) -> Layout {
+  claim every index, text in lines {
+    if opens_block(text) { has_block(result.blocks, index + 1, text.trim_end()) }
+  }
+
   claim if result.rejections.is_empty() { result.blocks.size > 0 and result.blocks[0].code == "ST" }
 
   var blocks = List<Block>(), rejections = List<Rejection>()
   for index, text in lines {
+    invariant every done in 0..index {
+      if opens_block(lines[done]) { has_block(blocks, done + 1, lines[done].trim_end()) }
+    }
+
     number = index + 1
     if is_code(text.trim_end()) {
       blocks.push(Block { line: number, code: text.trim_end() })

@@ -6,8 +6,8 @@ import ./findings { Rejection, Unchecked }
 import ./part { Part }
 import ./rules
 import ./soundness {
-  drill_fits, has_wrong_mark, is_over_beam, reports_hole, reports_mark, reports_open,
-  returns_to_start,
+  drill_fits, has_wrong_mark, is_over_beam, is_understood, opens_block, reports_block, reports_hole,
+  reports_mark, reports_open, returns_to_start,
 }
 
 // Both lists are in the order of the file's lines.
@@ -39,6 +39,13 @@ pub fn inspect(text: Str, rule: ShopRule) -> Inspection {
     }
   }
 
+  // Each unsupported block is reported, whatever else the file holds.
+  claim every index, line in text.lines() {
+    if opens_block(line) and not is_understood(line.trim_end()) {
+      reports_block(result.unchecked, index + 1, line.trim_end())
+    }
+  }
+
   // An accepted file has a header, and never sends the drill to a spot where there's no beam.
   claim if result.is_accepted() {
     result.part.header is some(header)
@@ -48,19 +55,23 @@ pub fn inspect(text: Str, rule: ShopRule) -> Inspection {
   layout = blocks.split(text.lines())
   part = Part.from_blocks(layout.blocks)
   rejections = layout.rejections + part.unreadable + rules.rejections(part, rule)
-  unchecked = unsupported_blocks(layout.blocks) + unchecked_details(part)
   Inspection {
     part,
     rule,
     rejections: rejections.sorted_by(it => it.line),
-    unchecked: unchecked.sorted_by(it => it.line),
+    unchecked: all_unchecked(layout.blocks, part),
   }
 }
 
-fn unsupported_blocks(all: [Block]) -> List<Unchecked> {
-  all
+fn all_unchecked(all: [Block], part: Part) -> List<Unchecked> {
+  claim every block in all {
+    is_understood(block.code) or reports_block(result, block.line, block.code)
+  }
+
+  unsupported = all
     .filter(block => not blocks.is_supported(block.code))
     .map(block => Unchecked { line: block.line, gap: :block(block.code) })
+  (unsupported + unchecked_details(part)).sorted_by(it => it.line)
 }
 
 // What the supported blocks hold that no rule can judge.

@@ -29,6 +29,11 @@ fn decode(bytes: [u8]) -> Text {
 }
 
 fn main() -> u8 {
+  // A script that drills on exit code 0 never drills a rejected file.
+  claim if result == 0 {
+    any inspection.inspect(_, _) returned found { found.rejections.is_empty() }
+  }
+
   options = cli.read<Options>("dstv-inspect", reject_repeats: true) catch e { return cli.report(e) }
   bytes = io.read(options.file.path()) catch e { return io.report(unreadable, "dstv-inspect: {e}") }
   rule = ShopRule {

@@ -1,5 +1,6 @@
 // What the claims mean by a sound part. These are written apart from the rules that they judge, and
 // share no helper or constant with them. A number's `units` are millionths of a millimeter.
+import ./blocks { Block }
 import ./contours { Contour }
 import ./faces { Face, Position, ShopRule }
 import ./findings { Rejection, Unchecked }
@@ -58,4 +59,24 @@ pub spec fn reports_mark(rejections: [Rejection], at: Position) -> Bool {
 
 pub spec fn reports_hole(rejections: [Rejection], hole: Hole) -> Bool {
   any it in rejections { it.line == hole.at.line and it.reason is :off_face(_, _) }
+}
+
+// A capital, and then a capital or a digit, alone at the start of a line.
+pub spec fn opens_block(line: Str) -> Bool {
+  code = line.trim_end()
+  code.size == 2 and 'A' <= code[0] <= 'Z' and ('A' <= code[1] <= 'Z' or '0' <= code[1] <= '9')
+}
+
+pub spec fn is_understood(code: Str) -> Bool {
+  code == "ST" or code == "BO" or code == "AK" or code == "IK" or code == "EN"
+}
+
+pub spec fn has_block(blocks: [Block], line: Int, code: Str) -> Bool {
+  any block in blocks { block.line == line and block.code == code }
+}
+
+pub spec fn reports_block(unchecked: [Unchecked], line: Int, code: Str) -> Bool {
+  any it in unchecked {
+    it.line == line and it.gap is :block(named) and named == code
+  }
 }
