@@ -28,6 +28,8 @@ pub data Header {
   dimensions: Dimensions,
   // The lines that give an end an angle other than 0.
   skewed_cut_lines: List<Int>,
+  // The free text at the end, without its blank lines.
+  remarks: List<Text>,
 }
 
 const required_fields = 20
@@ -73,6 +75,7 @@ pub fn parse(block: Block) -> Header fails Rejection {
     shape,
     dimensions,
     skewed_cut_lines,
+    remarks: fields[required_fields..].map(field => field.text).filter(text => not text.is_empty()),
   }
 }
 

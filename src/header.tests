@@ -14,6 +14,7 @@ test "each field is read from its own line" {
     shape: :i_section,
     dimensions: Dimensions { length: 2000, height: 400, flange_width: 300, flange_thickness: 24 },
     skewed_cut_lines: [],
+    remarks: [],
   }
 
   expect parsed(header_with(9, "U")).shape == :channel

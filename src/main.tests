@@ -49,13 +49,14 @@ test "a sound beam is accepted, and listed by face" with scenarios {
          900.00   250.00  50.00
          900.00   150.00   0.00
     """
-  with_file(beam(blocks), () => {
+  with_file(beam(blocks, header_with(23, "ROOF BEAM")), () => {
     expect run_command("beam.nc1 {rule}") == CommandResult {
       stdout: """
         Piece B12
           order 1042, drawing D7, phase 1
           HEB400 (I section), S355, quantity 2
           2000.00 mm long, 400.00 high, flanges 300.00 by 24.00
+          remark: ROOF BEAM
 
         Face v: web, to be marked from its top edge (o)
           holes

@@ -40,12 +40,13 @@ fn indented(lines: [Text]) -> List<Text> { lines.map(line => "  {line}") }
 
 fn header_section(header: Header) -> List<Text> {
   size = header.dimensions
-  section("Piece {header.piece}", [
+  facts: List<Text> = [
     "order {header.order}, drawing {header.drawing}, phase {header.phase}",
     "{header.profile} ({header.shape.title}), {header.grade}, quantity {header.quantity}",
     "{show(size.length)} mm long, {show(size.height)} high, "
       + "flanges {show(size.flange_width)} by {show(size.flange_thickness)}",
-  ])
+  ]
+  section("Piece {header.piece}", facts + header.remarks.map(text => "remark: {text}"))
 }
 
 fn face_section(inspection: Inspection, face: Face) -> List<Text> {
