@@ -89,6 +89,29 @@ test "a sound beam is accepted, and listed by face" with scenarios {
   })
 }
 
+const sound_example: [u8] = embed "../examples/sound.nc1"
+const faulty_example: [u8] = embed "../examples/faulty.nc1"
+
+test "the examples in the README" with scenarios {
+  files = [("sound.nc1", sound_example), ("faulty.nc1", faulty_example)]
+  options = "--web top --top-flange center --bottom-flange center"
+  scenarios.run(main, autostart: false, files: files, () => {
+    sound = run_command("sound.nc1 {options}")
+    expect sound.exit_code == 0 and sound.stdout.ends_with("\nACCEPTED, with 1 item unchecked\n")
+
+    faulty = run_command("faulty.nc1 {options}")
+    expect faulty.exit_code == 1 and faulty.stdout.contains("inner contour from line 48, OPEN")
+    expect faulty.stdout.cut_text("\nRejected\n").1 == """
+        line 29: the hole at x 50.00, y 330.00 is off the web: it reaches outside the outer contour from line 33
+        line 32: marked as measured from the bottom edge (u), but the shop measures the bottom flange from its center line (s)
+        line 51: the contour is open: it ends at x 900.00, y 155.00, but starts at x 900.00, y 150.00 on line 49
+
+      REJECTED for 3 problems, with 1 item unchecked
+
+      """
+  })
+}
+
 test "Latin-1 is read, and control characters aren't passed on" with scenarios {
   contents =
     beam("", header_with(5, "Tr?ger\u{1b}[2J")).bytes.map(b => if b == '?' { 0xe4 } else { b })

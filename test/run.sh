@@ -24,6 +24,27 @@ printf 'ST\nSI\n' > short.nc1
 expect_exit 1 "$PROGRAM" short.nc1 $rule
 expect_text out 'line 2: the file ends without EN'
 
+# Far more than a real beam has: 20,000 holes, against 500 round openings and a 1,000-point outline.
+awk 'BEGIN {
+  print "ST"
+  count = split("1 1 1 B1 S355 1 HEB400 I 100000 400 300 24 13.5 27 155 1.9 0 0 0 0", fields, " ")
+  for (i = 1; i <= count; i++) print "  " fields[i]
+  print "BO"
+  for (i = 0; i < 20000; i++) print "  v " (100 + i * 4) "o 60 3"
+  print "  v 100o 200 22"
+  print "AK"
+  for (i = 0; i <= 1000; i++) print "  v " (i * 100) "o " (i % 2 * 10)
+  print "  100000 400\n  0 400\n  0 0"
+  for (i = 0; i < 500; i++) {
+    x = 100 + i * 190
+    print "IK\n  v " x "o 150 50\n  " x " 250 50\n  " x " 150"
+  }
+  print "EN"
+}' > large.nc1
+expect_exit 1 "$PROGRAM" large.nc1 $rule
+expect_text out 'line 20023: the hole at x 100.00, y 200.00 is off the web'
+expect_text out 'REJECTED for 1 problem'
+
 expect_exit 2 "$PROGRAM" missing $rule
 expect_text err 'no such file or folder'
 
