@@ -21,3 +21,24 @@
 5. Nothing is skipped in silence. Every unsupported block is reported as unchecked, even in a
    rejected file, and a line that can't be read gets the file rejected.
 6. Every hole and contour that was read is listed under its own face, with the file's numbers.
+
+## Other rules
+
+- Unchecked items don't get a file rejected.
+- A file is one part. It starts with ST and ends with EN, and only comments and blank lines lie outside.
+- A block code stands alone in the first column, and data lines are indented. `**` starts a comment line.
+- A file is read as UTF-8, or else as Latin-1.
+- The header needs its first 20 fields. Its four lines of free text may be left out.
+- A number has at most 6 decimals, and lies within 1,000,000 of 0.
+- A line that leaves out its face or its mark takes the last one in its block. A new face drops the mark.
+- A wrong mark is rejected on the line that writes it, and not on those that inherit it.
+- One edge rule holds for a face's holes and its contours alike.
+- The back of the web (`h`) has the same edge rule, coordinates and contours as its front (`v`).
+- Only a mark (`m`) may have a diameter of 0.
+- A slot's position is the center of its first end. Its length and width are the distances that the
+  drill's center travels, and it's turned counterclockwise about that position.
+- An AK or IK block is one contour of at least 3 points, on one face. Notch lines aren't points.
+- A radius bends the way to the next point, counterclockwise if it's positive, by at most half a
+  circle. One that's more than 0.02 mm too small for that is rejected.
+- A hole may overlap a contour by 0.001 mm. Holes aren't compared with an open contour.
+- A header or a contour that can't be read gets one rejection, for its first fault, and isn't listed.
