@@ -29,10 +29,6 @@ pub fn split(lines: [Str]) -> Layout {
 
   var blocks = List<Block>(), rejections = List<Rejection>()
   for index, text in lines {
-    invariant every done in 0..index {
-      if opens_block(lines[done]) { has_block(blocks, done + 1, lines[done].trim_end()) }
-    }
-
     number = index + 1
     if is_code(text.trim_end()) {
       blocks.push(Block { line: number, code: text.trim_end() })

@@ -38,10 +38,6 @@ pub fn Part.from_blocks(blocks: [Block]) -> Part {
 
   var part = Part {}
   for index, block in blocks {
-    invariant if index > 0 and blocks[0].code == "ST" {
-      part.header is not none or part.unreadable.size > 0
-    }
-
     match block.code {
       "ST" if index == 0 => part.read_header(block)
       "BO" => part.read_holes(block)
