@@ -25,10 +25,40 @@ Options is cli.Cli {
 
 // Older CAD programs write Latin-1.
 fn decode(bytes: [u8]) -> Text {
+  claim if bytes.utf8() is none { result == Text.from_latin1(bytes) } else { result.bytes == bytes }
+
   if bytes.utf8() is some(text) { text } else { Text.from_latin1(bytes) }
 }
 
+spec fn is_rule_of(given: Options, rule: ShopRule) -> Bool {
+  rule.web == given.web
+    and rule.top_flange == given.top_flange
+    and rule.bottom_flange == given.bottom_flange
+}
+
 fn main() -> u8 {
+  // What's inspected is the file that the command line names, by the rule that it gives.
+  claim before inspection.inspect(text, used) {
+    any cli.read<Options>(_, _, _, _, _) returned given {
+      is_rule_of(given, used) and any io.read(path, _) returned contents {
+        path == given.file.path() and text == decode(contents)
+      }
+    }
+  }
+
+  claim inspection.inspect.calls.size <= 1
+
+  // That inspection's report is printed, and the exit code is its verdict.
+  claim not inspection.inspect called
+    or (result == 3 and io.write_stdout failed _)
+    or any inspection.inspect(_, _) returned found {
+      io.printed() == report.render(found).bytes
+        and result == if found.rejections.is_empty() { 0 } else { 1 }
+    }
+
+  // Only bad options, or a file that can't be read, keep it from being inspected.
+  claim inspection.inspect called or cli.read<Options> failed _ or io.read failed _
+
   // A script that drills on exit code 0 never drills a rejected file.
   claim if result == 0 {
     any inspection.inspect(_, _) returned found { found.rejections.is_empty() }
