@@ -1,7 +1,7 @@
 // Splits an NC1 file into blocks. A block opens with a two-character code in the first column, and
 // its data lines are indented.
 import ./findings { Rejection, malformed }
-import ./soundness { has_block, opens_block }
+import ./soundness { comes_from, has_block, has_data, is_data_of, is_in_block, opens_block }
 
 pub data Line { number: Int, text: Text }
 
@@ -25,10 +25,26 @@ pub fn split(lines: [Str]) -> Layout {
     if opens_block(text) { has_block(result.blocks, index + 1, text.trim_end()) }
   }
 
+  claim every block in result.blocks { comes_from(block, lines) }
+  claim every block in result.blocks {
+    every number in 1..=lines.size {
+      if is_data_of(lines, block.line, number) { has_data(block, number) }
+    }
+  }
+
   claim if result.rejections.is_empty() { result.blocks.size > 0 and result.blocks[0].code == "ST" }
 
   var blocks = List<Block>(), rejections = List<Rejection>()
   for index, text in lines {
+    invariant if blocks.last() is some(open) { is_in_block(lines, open.line, index) }
+    invariant every at in 0..blocks.size - 1 { blocks[at].line < blocks[blocks.size - 1].line }
+    invariant every block in blocks { comes_from(block, lines) }
+    invariant every block in blocks {
+      every done in 1..=index {
+        if is_data_of(lines, block.line, done) { has_data(block, done) }
+      }
+    }
+
     number = index + 1
     if is_code(text.trim_end()) {
       blocks.push(Block { line: number, code: text.trim_end() })

@@ -50,6 +50,8 @@ fn nearest(offset: F64) -> Exact {
 }
 
 pub fn parse(line: Line, edit carried: Carried) -> Hole {
+  claim if succeeds { result.at.line == line.number }
+
   var fields = Fields(line)
   at = fields.position(edit carried)
   kind = parse_kind(edit fields)

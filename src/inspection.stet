@@ -7,7 +7,7 @@ import ./part { Part }
 import ./rules
 import ./soundness {
   drill_fits, has_wrong_mark, is_over_beam, is_understood, opens_block, reports_block, reports_hole,
-  reports_mark, reports_open, returns_to_start,
+  is_data_of, lists_hole, reports_unreadable, reports_mark, reports_open, returns_to_start,
 }
 
 // Both lists are in the order of the file's lines.
@@ -46,6 +46,15 @@ pub fn inspect(text: Str, rule: ShopRule) -> Inspection {
     }
   }
 
+  // Each data line of a BO block is read as a hole, or else rejected.
+  claim every start in 1..=text.lines().size {
+    every number in 1..=text.lines().size {
+      if is_data_of(text.lines(), start, number) and text.lines()[start - 1].trim_end() == "BO" {
+        lists_hole(result.part.holes, number) or reports_unreadable(result.rejections, number)
+      }
+    }
+  }
+
   // An accepted file has a header, and never sends the drill to a spot where there's no beam.
   claim if result.is_accepted() {
     result.part.header is some(header)
@@ -54,13 +63,25 @@ pub fn inspect(text: Str, rule: ShopRule) -> Inspection {
 
   layout = blocks.split(text.lines())
   part = Part.from_blocks(layout.blocks)
-  rejections = layout.rejections + part.unreadable + rules.rejections(part, rule)
   Inspection {
     part,
     rule,
-    rejections: rejections.sorted_by(it => it.line),
+    rejections: merged(layout.rejections, part.unreadable, rules.rejections(part, rule)),
     unchecked: all_unchecked(layout.blocks, part),
   }
+}
+
+fn merged(
+  misplaced: [Rejection],
+  unreadable: [Rejection],
+  unsound: [Rejection],
+) -> List<Rejection> {
+  claim every it in misplaced { result.has(it) }
+  claim every it in unreadable { result.has(it) }
+  claim every it in unsound { result.has(it) }
+  claim every it in result { misplaced.has(it) or unreadable.has(it) or unsound.has(it) }
+
+  (misplaced + unreadable + unsound).sorted_by(it => it.line)
 }
 
 fn all_unchecked(all: [Block], part: Part) -> List<Unchecked> {

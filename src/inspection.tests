@@ -34,6 +34,12 @@ test "a notch's line can't close a contour" {
   expect rejected("IK | v 100o 100 | 200 100 | 200 200 | 100 100w 5") is [(29, :open_contour(_, _))]
 }
 
+test "a hole's line that can't be read is rejected, and the lines around it are still read" {
+  found = inspected("BO | v 100o 100 22 | {each("v 200o 1OO 22", "200 100", "SI 1")} | 300 100 22")
+  expect found.rejections is [Rejection { line: 28, reason: :malformed(_) }]
+  expect found.part.holes.map(hole => hole.at.line) == [27, 29]
+}
+
 test "bevels and notches are reported as unchecked" {
   expect unchecked("AK | v 0o 0 0 30 5 | 200 0 | 200 50t 5 | 200 200 0 0 0 | 0 0")
     == [(27, :bevel), (29, :notch)]

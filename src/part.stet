@@ -6,6 +6,7 @@ import ./fields { Carried }
 import ./findings { Rejection, malformed }
 import ./header { Header }
 import ./holes { Hole }
+import ./soundness { lists_hole, reports_unreadable }
 
 // All that could be read, and a rejection for each line that couldn't.
 pub data Part {
@@ -31,13 +32,29 @@ pub fn Part.positions(self) -> List<Position> {
     + @contours.flat_map(contour => contour.notches.map(notch => notch.at))
 }
 
+pub spec fn accounts_for_holes(part: Part, block: Block) -> Bool {
+  every line in block.body {
+    line.text.is_empty()
+      or lists_hole(part.holes, line.number)
+      or reports_unreadable(part.unreadable, line.number)
+  }
+}
+
 pub fn Part.from_blocks(blocks: [Block]) -> Part {
   claim if blocks.size > 0 and blocks[0].code == "ST" {
     result.header is not none or result.unreadable.size > 0
   }
 
+  claim every block in blocks {
+    if block.code == "BO" { accounts_for_holes(result, block) }
+  }
+
   var part = Part {}
   for index, block in blocks {
+    invariant every done in blocks[..index] {
+      if done.code == "BO" { accounts_for_holes(part, done) }
+    }
+
     match block.code {
       "ST" if index == 0 => part.read_header(block)
       "BO" => part.read_holes(block)
@@ -50,7 +67,16 @@ pub fn Part.from_blocks(blocks: [Block]) -> Part {
   part
 }
 
+// Reading a block never loses what an earlier one gave.
+spec fn keeps(before: Part, after: Part) -> Bool {
+  every hole in before.holes { after.holes.has(hole) }
+    and every contour in before.contours { after.contours.has(contour) }
+    and every it in before.unreadable { after.unreadable.has(it) }
+}
+
 fn Part.read_header(edit self, block: Block) {
+  claim keeps(old self, self)
+
   @header = header.parse(block) catch rejection {
     @unreadable.push(rejection)
     return
@@ -58,6 +84,9 @@ fn Part.read_header(edit self, block: Block) {
 }
 
 fn Part.read_holes(edit self, block: Block) {
+  claim keeps(old self, self)
+  claim accounts_for_holes(self, block)
+
   var carried = Carried()
   for line in block.data_lines() {
     @holes.push(holes.parse(line, edit carried)) catch e {
@@ -67,5 +96,7 @@ fn Part.read_holes(edit self, block: Block) {
 }
 
 fn Part.read_contour(edit self, block: Block, side: Side) {
+  claim keeps(old self, self)
+
   @contours.push(contours.parse(block, side)) catch rejection { @unreadable.push(rejection) }
 }

@@ -80,3 +80,38 @@ pub spec fn reports_block(unchecked: [Unchecked], line: Int, code: Str) -> Bool 
     it.line == line and it.gap is :block(named) and named == code
   }
 }
+
+// A line that isn't blank, a comment or a block's code.
+pub spec fn holds_data(line: Str) -> Bool {
+  not line.trim().is_empty() and not line.trim_start().starts_with("**") and not opens_block(line)
+}
+
+// Whether the line with this number belongs to the block that line `start` opens.
+pub spec fn is_in_block(lines: [Str], start: Int, number: Int) -> Bool {
+  1 <= start <= number <= lines.size
+    and opens_block(lines[start - 1])
+    and every index in start..number { not opens_block(lines[index]) }
+}
+
+pub spec fn is_data_of(lines: [Str], start: Int, number: Int) -> Bool {
+  is_in_block(lines, start, number) and holds_data(lines[number - 1])
+}
+
+// The block is one that the text opens, and has no line of another block.
+pub spec fn comes_from(block: Block, lines: [Str]) -> Bool {
+  is_in_block(lines, block.line, block.line)
+    and block.code == lines[block.line - 1].trim_end()
+    and every line in block.body { is_in_block(lines, block.line, line.number) }
+}
+
+pub spec fn has_data(block: Block, number: Int) -> Bool {
+  any line in block.body { line.number == number and not line.text.is_empty() }
+}
+
+pub spec fn lists_hole(holes: [Hole], number: Int) -> Bool {
+  any hole in holes { hole.at.line == number }
+}
+
+pub spec fn reports_unreadable(rejections: [Rejection], number: Int) -> Bool {
+  any it in rejections { it.line == number and it.reason is :malformed(_) }
+}
