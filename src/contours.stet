@@ -5,6 +5,7 @@ import ./faces { Face, Position }
 import ./fields { Carried, Fields }
 import ./findings { Rejection, malformed }
 import ./numbers { Number }
+import ./soundness { has_all_points, has_line, has_point }
 
 // An outer contour is the face's outline, and an inner one is a cut-out.
 pub table Side | title: Str {
@@ -34,9 +35,19 @@ pub fn Contour.last(self) -> Position { @points[@points.size - 1].at }
 
 // Fails with the first fault, since a contour that lacks a point has a different shape.
 pub fn parse(block: Block, side: Side) -> Contour fails Rejection {
+  claim if succeeds { result.side == side and has_all_points(result, block) }
+  claim if fails rejection {
+    has_line(block, rejection.line) and rejection.reason is :malformed(_)
+  }
+
   var carried = Carried(), points = List<Point>(), notches = List<Point>()
   var block_face: Face? = none
-  for line in block.data_lines() {
+  lines = block.data_lines()
+  for index, line in lines {
+    invariant every done in lines[..index] {
+      has_point(points, done.number) or has_point(notches, done.number)
+    }
+
     (point, is_notch) = parse_line(line, edit carried) catch e {
       fail malformed(line.number, e.why)
     }
@@ -72,6 +83,8 @@ fn arc_reaches(point: Point, next: Position) -> Bool {
 }
 
 fn parse_line(line: Line, edit carried: Carried) -> (Point, Bool) {
+  claim if succeeds { result.0.at.line == line.number }
+
   var fields = Fields(line)
   at = fields.position(edit carried)
   is_notch = fields.accept("t") or fields.accept("w")

@@ -1,13 +1,15 @@
 // Reads a whole file and judges it. A fault never stops the inspection, so that one run finds all
 // that it can.
 import ./blocks { Block }
+import ./contours { Side }
 import ./faces { ShopRule }
 import ./findings { Rejection, Unchecked }
 import ./part { Part }
 import ./rules
 import ./soundness {
   drill_fits, has_wrong_mark, is_over_beam, is_understood, opens_block, reports_block, reports_hole,
-  is_data_of, lists_hole, reports_unreadable, reports_mark, reports_open, returns_to_start,
+  is_data_of, is_whole_block, lists_hole, opens_contour, rejects_block, reports_unreadable,
+  reports_mark, reports_open, returns_to_start,
 }
 
 // Both lists are in the order of the file's lines.
@@ -51,6 +53,18 @@ pub fn inspect(text: Str, rule: ShopRule) -> Inspection {
     every number in 1..=text.lines().size {
       if is_data_of(text.lines(), start, number) and text.lines()[start - 1].trim_end() == "BO" {
         lists_hole(result.part.holes, number) or reports_unreadable(result.rejections, number)
+      }
+    }
+  }
+
+  // Each AK or IK block is read whole, as an outer or an inner contour, or else rejected.
+  claim every index, line in text.lines() {
+    every side: Side {
+      if opens_contour(line.trim_end(), side) {
+        rejects_block(result.rejections, text.lines(), index + 1)
+          or any contour in result.part.contours {
+            contour.side == side and is_whole_block(contour, text.lines(), index + 1)
+          }
       }
     }
   }

@@ -40,6 +40,19 @@ test "a hole's line that can't be read is rejected, and the lines around it are 
   expect found.part.holes.map(hole => hole.at.line) == [27, 29]
 }
 
+test "a contour that can't be read is rejected, and the next one is still read" {
+  (points, line) = each(
+    ("", 26),
+    ("v 100o 100 | 200 100", 26),
+    ("v 100o 100 | 200 1OO | 200 200 | 100 100", 28),
+    ("v 100o 100 | 200 100 | o 200s 200 | 100 100", 29),
+    ("v 100o 100 | 200 100 5 | 200 200 | 100 100", 28),
+  )
+  found = inspected("{each("AK", "IK")} | {points} | IK | u 0u 0 | 90 0 | 0 90 | 0 0")
+  expect found.rejections is [Rejection { line: at, reason: :malformed(_) }] and at == line
+  expect found.part.contours.map(contour => contour.face) == [:bottom_flange]
+}
+
 test "bevels and notches are reported as unchecked" {
   expect unchecked("AK | v 0o 0 0 30 5 | 200 0 | 200 50t 5 | 200 200 0 0 0 | 0 0")
     == [(27, :bevel), (29, :notch)]

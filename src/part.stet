@@ -6,7 +6,7 @@ import ./fields { Carried }
 import ./findings { Rejection, malformed }
 import ./header { Header }
 import ./holes { Hole }
-import ./soundness { lists_hole, reports_unreadable }
+import ./soundness { has_all_points, has_line, lists_hole, opens_contour, reports_unreadable }
 
 // All that could be read, and a rejection for each line that couldn't.
 pub data Part {
@@ -40,6 +40,11 @@ pub spec fn accounts_for_holes(part: Part, block: Block) -> Bool {
   }
 }
 
+pub spec fn accounts_for_contour(part: Part, block: Block, side: Side) -> Bool {
+  any contour in part.contours { contour.side == side and has_all_points(contour, block) }
+    or any it in part.unreadable { has_line(block, it.line) and it.reason is :malformed(_) }
+}
+
 pub fn Part.from_blocks(blocks: [Block]) -> Part {
   claim if blocks.size > 0 and blocks[0].code == "ST" {
     result.header is not none or result.unreadable.size > 0
@@ -49,10 +54,22 @@ pub fn Part.from_blocks(blocks: [Block]) -> Part {
     if block.code == "BO" { accounts_for_holes(result, block) }
   }
 
+  claim every block in blocks {
+    every side: Side {
+      if opens_contour(block.code, side) { accounts_for_contour(result, block, side) }
+    }
+  }
+
   var part = Part {}
   for index, block in blocks {
     invariant every done in blocks[..index] {
       if done.code == "BO" { accounts_for_holes(part, done) }
+    }
+
+    invariant every done in blocks[..index] {
+      every side: Side {
+        if opens_contour(done.code, side) { accounts_for_contour(part, done, side) }
+      }
     }
 
     match block.code {
@@ -97,6 +114,7 @@ fn Part.read_holes(edit self, block: Block) {
 
 fn Part.read_contour(edit self, block: Block, side: Side) {
   claim keeps(old self, self)
+  claim accounts_for_contour(self, block, side)
 
   @contours.push(contours.parse(block, side)) catch rejection { @unreadable.push(rejection) }
 }

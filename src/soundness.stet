@@ -1,7 +1,7 @@
 // What the claims mean by a sound part. These are written apart from the rules that they judge, and
 // share no helper or constant with them. A number's `units` are millionths of a millimeter.
 import ./blocks { Block }
-import ./contours { Contour }
+import ./contours { Contour, Point, Side }
 import ./faces { Face, Position, ShopRule }
 import ./findings { Rejection, Unchecked }
 import ./header { Dimensions }
@@ -114,4 +114,38 @@ pub spec fn lists_hole(holes: [Hole], number: Int) -> Bool {
 
 pub spec fn reports_unreadable(rejections: [Rejection], number: Int) -> Bool {
   any it in rejections { it.line == number and it.reason is :malformed(_) }
+}
+
+pub spec fn has_point(points: [Point], number: Int) -> Bool {
+  any point in points { point.at.line == number }
+}
+
+pub spec fn lists_point(contour: Contour, number: Int) -> Bool {
+  has_point(contour.points, number) or has_point(contour.notches, number)
+}
+
+pub spec fn opens_contour(code: Str, side: Side) -> Bool {
+  (code == "AK" and side is :outer) or (code == "IK" and side is :inner)
+}
+
+// The contour is the block that line `start` opens, with none of its data lines left out.
+pub spec fn is_whole_block(contour: Contour, lines: [Str], start: Int) -> Bool {
+  contour.line == start and every number in 1..=lines.size {
+    if is_data_of(lines, start, number) { lists_point(contour, number) }
+  }
+}
+
+pub spec fn rejects_block(rejections: [Rejection], lines: [Str], start: Int) -> Bool {
+  any it in rejections {
+    is_in_block(lines, start, it.line) and it.reason is :malformed(_)
+  }
+}
+
+pub spec fn has_line(block: Block, number: Int) -> Bool {
+  number == block.line or any line in block.body { line.number == number }
+}
+
+pub spec fn has_all_points(contour: Contour, block: Block) -> Bool {
+  contour.line == block.line
+    and every line in block.body { line.text.is_empty() or lists_point(contour, line.number) }
 }
