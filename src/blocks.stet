@@ -32,6 +32,7 @@ pub fn split(lines: [Str]) -> Layout {
     }
   }
 
+  claim every it in result.rejections { it.reason is :malformed(_) }
   claim if result.rejections.is_empty() { result.blocks.size > 0 and result.blocks[0].code == "ST" }
 
   var blocks = List<Block>(), rejections = List<Rejection>()

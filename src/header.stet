@@ -2,6 +2,7 @@
 import ./blocks { Block, Line }
 import ./findings { Rejection, malformed }
 import ./numbers { Number, Positive }
+import ./soundness { is_unreadable }
 
 // Both shapes have one web, with a flange above it and one below.
 pub table Shape | code: Str | title: Str {
@@ -37,6 +38,8 @@ const free_text_fields = 4
 
 // Fails with the first fault, since a missing line would shift every field after it.
 pub fn parse(block: Block) -> Header fails Rejection {
+  claim if fails rejection { is_unreadable(rejection) }
+
   fields = block.body
   if fields.size < required_fields {
     fail malformed(block.line, "the header has only {fields.size} of its {required_fields} fields")

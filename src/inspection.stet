@@ -8,8 +8,8 @@ import ./part { Part }
 import ./rules
 import ./soundness {
   drill_fits, has_wrong_mark, is_over_beam, is_understood, opens_block, reports_block, reports_hole,
-  is_data_of, is_whole_block, lists_hole, opens_contour, rejects_block, reports_unreadable,
-  reports_mark, reports_open, returns_to_start,
+  is_data_of, is_whole_block, is_deserved, is_unreadable, lists_hole, opens_contour, rejects_block,
+  reports_unreadable, reports_mark, reports_open, returns_to_start,
 }
 
 // Both lists are in the order of the file's lines.
@@ -68,6 +68,9 @@ pub fn inspect(text: Str, rule: ShopRule) -> Inspection {
       }
     }
   }
+
+  // Nothing that could be read is rejected unless it has the fault that's named.
+  claim every it in result.rejections { is_unreadable(it) or is_deserved(it, result.part, rule) }
 
   // An accepted file has a header, and never sends the drill to a spot where there's no beam.
   claim if result.is_accepted() {

@@ -6,7 +6,9 @@ import ./fields { Carried }
 import ./findings { Rejection, malformed }
 import ./header { Header }
 import ./holes { Hole }
-import ./soundness { has_all_points, has_line, lists_hole, opens_contour, reports_unreadable }
+import ./soundness {
+  has_all_points, has_line, is_unreadable, lists_hole, opens_contour, reports_unreadable,
+}
 
 // All that could be read, and a rejection for each line that couldn't.
 pub data Part {
@@ -60,6 +62,8 @@ pub fn Part.from_blocks(blocks: [Block]) -> Part {
     }
   }
 
+  claim every it in result.unreadable { is_unreadable(it) }
+
   var part = Part {}
   for index, block in blocks {
     invariant every done in blocks[..index] {
@@ -84,15 +88,16 @@ pub fn Part.from_blocks(blocks: [Block]) -> Part {
   part
 }
 
-// Reading a block never loses what an earlier one gave.
-spec fn keeps(before: Part, after: Part) -> Bool {
+// Reading a block never loses what an earlier one gave, and rejects only what it can't read.
+spec fn builds_on(after: Part, before: Part) -> Bool {
   every hole in before.holes { after.holes.has(hole) }
     and every contour in before.contours { after.contours.has(contour) }
     and every it in before.unreadable { after.unreadable.has(it) }
+    and every it in after.unreadable { before.unreadable.has(it) or is_unreadable(it) }
 }
 
 fn Part.read_header(edit self, block: Block) {
-  claim keeps(old self, self)
+  claim builds_on(self, old self)
 
   @header = header.parse(block) catch rejection {
     @unreadable.push(rejection)
@@ -101,7 +106,7 @@ fn Part.read_header(edit self, block: Block) {
 }
 
 fn Part.read_holes(edit self, block: Block) {
-  claim keeps(old self, self)
+  claim builds_on(self, old self)
   claim accounts_for_holes(self, block)
 
   var carried = Carried()
@@ -113,7 +118,7 @@ fn Part.read_holes(edit self, block: Block) {
 }
 
 fn Part.read_contour(edit self, block: Block, side: Side) {
-  claim keeps(old self, self)
+  claim builds_on(self, old self)
   claim accounts_for_contour(self, block, side)
 
   @contours.push(contours.parse(block, side)) catch rejection { @unreadable.push(rejection) }

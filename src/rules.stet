@@ -8,28 +8,15 @@ import ./holes { Center, Hole }
 import ./numbers { Exact, Number }
 import ./part { Part }
 import ./soundness {
-  drill_fits, end_line, has_wrong_mark, is_over_beam, reports_hole, reports_mark, reports_open,
-  returns_to_start,
+  drill_fits, drill_passes, is_deserved, reaches_past, has_wrong_mark, is_over_beam, reports_hole,
+  reports_mark, reports_open, returns_to_start,
 }
 
 // Files are written to two decimals, so this allows for one step of rounding.
 const closing_tolerance: Exact = 0.01
 
 pub fn rejections(part: Part, rule: ShopRule) -> List<Rejection> {
-  // No contour is called open, and no mark wrong, unless it is.
-  claim every it in result {
-    if it.reason is :open_contour(_, _) {
-      any contour in part.contours {
-        it.line == end_line(contour) and not returns_to_start(contour)
-      }
-    }
-  }
-
-  claim every it in result {
-    if it.reason is :wrong_edge(_, _, _) {
-      any at in part.positions() { it.line == at.line and has_wrong_mark(at, rule) }
-    }
-  }
+  claim every it in result { is_deserved(it, part, rule) }
 
   open_contours(part.contours) + wrong_marks(part.positions(), rule) + holes_off_faces(part)
 }
@@ -80,6 +67,12 @@ fn holes_off_faces(part: Part) -> List<Rejection> {
     every hole in part.holes { is_over_beam(hole.at, header.dimensions) }
   }
 
+  claim every it in result {
+    it.reason is :off_face(at, boundary)
+      and it.line == at.line
+      and any hole in part.holes { at == hole.at and reaches_past(hole, boundary, part) }
+  }
+
   header = part.header else return []
 
   // An open contour has no inside, and is rejected already.
@@ -94,6 +87,9 @@ fn holes_off_faces(part: Part) -> List<Rejection> {
 fn crossed_beam_edge(hole: Hole, size: Dimensions) -> Boundary? {
   claim (result is none) == every center in hole.centers() { drill_fits(center, hole, size) }
   claim if result is none { is_over_beam(hole.at, size) }
+  claim if result is some(edge) {
+    any center in hole.centers() { drill_passes(center, hole, size, edge) }
+  }
 
   for center in hole.centers() {
     if crossed_by_drill(center, hole.diameter, hole.at.face.plate, size) is some(crossed) {

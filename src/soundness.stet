@@ -2,10 +2,12 @@
 // share no helper or constant with them. A number's `units` are millionths of a millimeter.
 import ./blocks { Block }
 import ./contours { Contour, Point, Side }
-import ./faces { Face, Position, ShopRule }
-import ./findings { Rejection, Unchecked }
+import ./cuts { Cut }
+import ./faces { Edge, Face, Position, ShopRule }
+import ./findings { Boundary, Rejection, Unchecked }
 import ./header { Dimensions }
 import ./holes { Center, Hole }
+import ./part { Part }
 
 pub spec fn end_line(contour: Contour) -> Int { contour.points[contour.points.size - 1].at.line }
 
@@ -16,13 +18,16 @@ pub spec fn returns_to_start(contour: Contour) -> Bool {
     and -10_000 <= last.y.units - first.y.units <= 10_000
 }
 
-pub spec fn has_wrong_mark(at: Position, rule: ShopRule) -> Bool {
-  :written(edge) = at.mark else return false
-  match at.face {
-    :web_front | :web_back => edge != rule.web
-    :top_flange => edge != rule.top_flange
-    :bottom_flange => edge != rule.bottom_flange
+spec fn shop_edge(rule: ShopRule, face: Face) -> Edge {
+  match face {
+    :web_front | :web_back => rule.web
+    :top_flange => rule.top_flange
+    :bottom_flange => rule.bottom_flange
   }
+}
+
+pub spec fn has_wrong_mark(at: Position, rule: ShopRule) -> Bool {
+  at.mark is :written(edge) and edge != shop_edge(rule, at.face)
 }
 
 // Whether the drill, at this center, is wholly on the face of the uncut beam.
@@ -41,6 +46,77 @@ pub spec fn drill_fits(center: Center, hole: Hole, size: Dimensions) -> Bool {
 
 spec fn spans_within(middle: Int, width: Int, low: Int, high: Int) -> Bool {
   2 * low <= 2 * middle - width and 2 * middle + width <= 2 * high
+}
+
+// Whether the drill, at this center, passes that edge of the uncut beam, and the edge lies where
+// the boundary says.
+pub spec fn drill_passes(center: Center, hole: Hole, size: Dimensions, edge: Boundary) -> Bool {
+  is_web = hole.at.face is :web_front | :web_back
+  left = 2 * center.x.units - hole.diameter.units
+  right = 2 * center.x.units + hole.diameter.units
+  low = 2 * center.y.units - hole.diameter.units
+  high = 2 * center.y.units + hole.diameter.units
+  match edge {
+    :start => left < 0
+    :end(x) => x == size.length and right > 2 * x.units
+    :bottom_edge => not is_web and low < 0
+    :top_edge(y) => not is_web and y == size.flange_width and high > 2 * y.units
+    :bottom_flange(y) => is_web and y == size.flange_thickness and low < 2 * y.units
+    :top_flange(y) =>
+      is_web and y.units == size.height.units - size.flange_thickness.units and high > 2 * y.units
+    :outer_contour(_) | :inner_contour(_) => false
+  }
+}
+
+pub spec fn shares_plate(a: Face, b: Face) -> Bool {
+  a == b or (a is :web_front | :web_back and b is :web_front | :web_back)
+}
+
+// This one does rest on the code. The geometry is in floating point, and is only tested.
+pub spec fn cuts_into(contour: Contour, hole: Hole) -> Bool { Cut(contour).removes_part_of(hole) }
+
+pub spec fn names_contour(boundary: Boundary, contour: Contour) -> Bool {
+  match contour.side {
+    :outer => boundary is :outer_contour(line) and line == contour.line
+    :inner => boundary is :inner_contour(line) and line == contour.line
+  }
+}
+
+pub spec fn reaches_past(hole: Hole, boundary: Boundary, part: Part) -> Bool {
+  header = part.header else return false
+  any contour in part.contours {
+    names_contour(boundary, contour)
+      and returns_to_start(contour)
+      and shares_plate(contour.face, hole.at.face)
+      and cuts_into(contour, hole)
+  } or any center in hole.centers() { drill_passes(center, hole, header.dimensions, boundary) }
+}
+
+// Whether the part has the fault that the rejection names, at the line that it names.
+pub spec fn is_deserved(rejection: Rejection, part: Part, rule: ShopRule) -> Bool {
+  match rejection.reason {
+    :open_contour(first, last) => any contour in part.contours {
+      not returns_to_start(contour)
+        and rejection.line == end_line(contour)
+        and first == contour.points[0].at
+        and last == contour.points[contour.points.size - 1].at
+    }
+    :wrong_edge(face, marked, expected) => any at in part.positions() {
+      has_wrong_mark(at, rule)
+        and rejection.line == at.line
+        and face == at.face
+        and at.mark == :written(marked)
+        and expected == shop_edge(rule, face)
+    }
+    :off_face(at, boundary) => any hole in part.holes {
+      reaches_past(hole, boundary, part) and rejection.line == at.line and at == hole.at
+    }
+    :malformed(_) | :unsupported_shape(_) => false
+  }
+}
+
+pub spec fn is_unreadable(rejection: Rejection) -> Bool {
+  rejection.reason is :malformed(_) | :unsupported_shape(_)
 }
 
 pub spec fn is_over_beam(at: Position, size: Dimensions) -> Bool {
