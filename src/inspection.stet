@@ -7,9 +7,9 @@ import ./findings { Rejection, Unchecked }
 import ./part { Part }
 import ./rules
 import ./soundness {
-  drill_fits, has_wrong_mark, is_over_beam, is_understood, opens_block, reports_block, reports_hole,
-  is_data_of, is_whole_block, is_deserved, is_unreadable, lists_hole, opens_contour, rejects_block,
-  reports_unreadable, reports_mark, reports_open, returns_to_start,
+  clears_contours, drill_fits, has_wrong_mark, is_over_beam, is_understood, opens_block,
+  reports_block, reports_hole, is_data_of, is_whole_block, is_deserved, is_unreadable, lists_hole,
+  opens_contour, rejects_block, reports_unreadable, reports_mark, reports_open, returns_to_start,
 }
 
 // Both lists are in the order of the file's lines.
@@ -38,6 +38,13 @@ pub fn inspect(text: Str, rule: ShopRule) -> Inspection {
     every hole in result.part.holes {
       reports_hole(result.rejections, hole)
         or every center in hole.centers() { drill_fits(center, hole, header.dimensions) }
+    }
+  }
+
+  // So is each hole that any closed contour cuts into, wherever in the file that contour is.
+  claim if result.part.header is not none {
+    every hole in result.part.holes {
+      reports_hole(result.rejections, hole) or clears_contours(hole, result.part.contours)
     }
   }
 

@@ -8,8 +8,8 @@ import ./holes { Center, Hole }
 import ./numbers { Exact, Number }
 import ./part { Part }
 import ./soundness {
-  drill_fits, drill_passes, is_deserved, reaches_past, has_wrong_mark, is_over_beam, reports_hole,
-  reports_mark, reports_open, returns_to_start,
+  clears_contours, drill_fits, drill_passes, is_deserved, reaches_past, has_wrong_mark,
+  is_over_beam, reports_hole, reports_mark, reports_open, returns_to_start,
 }
 
 // Files are written to two decimals, so this allows for one step of rounding.
@@ -60,6 +60,12 @@ fn holes_off_faces(part: Part) -> List<Rejection> {
     every hole in part.holes {
       reports_hole(result, hole)
         or every center in hole.centers() { drill_fits(center, hole, header.dimensions) }
+    }
+  }
+
+  claim if part.header is not none {
+    every hole in part.holes {
+      reports_hole(result, hole) or clears_contours(hole, part.contours)
     }
   }
 

@@ -75,7 +75,13 @@ pub spec fn shares_plate(a: Face, b: Face) -> Bool {
 // This one does rest on the code. The geometry is in floating point, and is only tested.
 pub spec fn cuts_into(contour: Contour, hole: Hole) -> Bool { Cut(contour).removes_part_of(hole) }
 
-pub spec fn names_contour(boundary: Boundary, contour: Contour) -> Bool {
+pub spec fn clears_contours(hole: Hole, contours: [Contour]) -> Bool {
+  every contour in contours {
+    if returns_to_start(contour) { not cuts_into(contour, hole) }
+  }
+}
+
+spec fn names_contour(boundary: Boundary, contour: Contour) -> Bool {
   match contour.side {
     :outer => boundary is :outer_contour(line) and line == contour.line
     :inner => boundary is :inner_contour(line) and line == contour.line
