@@ -1,7 +1,9 @@
 // Splits an NC1 file into blocks. A block opens with a two-character code in the first column, and
 // its data lines are indented.
 import ./findings { Rejection, malformed }
-import ./soundness { comes_from, has_block, has_data, is_data_of, is_in_block, opens_block }
+import ./soundness {
+  comes_from, has_block, has_data, holds_data, is_in_place, is_data_of, is_in_block, opens_block,
+}
 
 pub data Line { number: Int, text: Text }
 
@@ -35,6 +37,12 @@ pub fn split(lines: [Str]) -> Layout {
   claim every it in result.rejections { it.reason is :malformed(_) }
   claim if result.rejections.is_empty() { result.blocks.size > 0 and result.blocks[0].code == "ST" }
 
+  claim if result.rejections.is_empty() {
+    every index, text in lines {
+      if holds_data(text) and not text.is_blank() { is_in_place(lines, index + 1) }
+    }
+  }
+
   var blocks = List<Block>(), rejections = List<Rejection>()
   for index, text in lines {
     invariant if blocks.last() is some(open) { is_in_block(lines, open.line, index) }
@@ -43,6 +51,20 @@ pub fn split(lines: [Str]) -> Layout {
     invariant every block in blocks {
       every done in 1..=index {
         if is_data_of(lines, block.line, done) { has_data(block, done) }
+      }
+    }
+
+    invariant every done in 0..index {
+      if opens_block(lines[done]) { blocks.size > 0 and blocks[0].line <= done + 1 }
+    }
+
+    invariant if rejections.is_empty() {
+      every done in 0..index {
+        if holds_data(lines[done]) and not lines[done].is_blank() {
+          any block in blocks {
+            block.code != "EN" and is_in_block(lines, block.line, done + 1)
+          }
+        }
       }
     }
 
@@ -79,6 +101,10 @@ fn misplacement(text: Str, block_code: Str?) -> Str? {
 // A file is one part, from ST to EN. Only the EN shows that it wasn't cut short.
 fn order_rejections(blocks: [Block], last_line: Int) -> List<Rejection> {
   claim if result.is_empty() { blocks.size > 0 and blocks[0].code == "ST" }
+
+  claim if result.is_empty() {
+    every index in 1..blocks.size { blocks[index].code != "ST" }
+  }
 
   if blocks.is_empty() {
     return [malformed(1, "there's no ST block, so this isn't an NC1 file")]

@@ -1,15 +1,16 @@
 // Reads a whole file and judges it. A fault never stops the inspection, so that one run finds all
 // that it can.
 import ./blocks { Block }
-import ./contours { Side }
+import ./contours { Contour, Side }
 import ./faces { ShopRule }
 import ./findings { Rejection, Unchecked }
 import ./part { Part }
 import ./rules
 import ./soundness {
-  clears_contours, drill_fits, has_wrong_mark, is_over_beam, is_understood, opens_block,
-  reports_block, reports_hole, is_data_of, is_whole_block, is_deserved, is_unreadable, lists_hole,
-  opens_contour, rejects_block, reports_unreadable, reports_mark, reports_open, returns_to_start,
+  clears_contours, drill_fits, holds_data, is_in_place, reports_details, reports_gaps_of,
+  has_wrong_mark, is_over_beam, is_understood, opens_block, reports_block, reports_hole, is_data_of,
+  is_whole_block, is_deserved, is_unreadable, lists_hole, opens_contour, rejects_block,
+  reports_unreadable, reports_mark, reports_open, returns_to_start,
 }
 
 // Both lists are in the order of the file's lines.
@@ -52,6 +53,16 @@ pub fn inspect(text: Str, rule: ShopRule) -> Inspection {
   claim every index, line in text.lines() {
     if opens_block(line) and not is_understood(line.trim_end()) {
       reports_block(result.unchecked, index + 1, line.trim_end())
+    }
+  }
+
+  // So is each coordinate with no mark, and each bevel, notch and angled end cut.
+  claim reports_details(result.unchecked, result.part)
+
+  // In an accepted file, no text stands outside the blocks, or in a second header.
+  claim if result.is_accepted() {
+    every index, line in text.lines() {
+      if holds_data(line) and not line.is_blank() { is_in_place(text.lines(), index + 1) }
     }
   }
 
@@ -113,6 +124,8 @@ fn all_unchecked(all: [Block], part: Part) -> List<Unchecked> {
     is_understood(block.code) or reports_block(result, block.line, block.code)
   }
 
+  claim reports_details(result, part)
+
   unsupported = all
     .filter(block => not blocks.is_supported(block.code))
     .map(block => Unchecked { line: block.line, gap: :block(block.code) })
@@ -121,28 +134,27 @@ fn all_unchecked(all: [Block], part: Part) -> List<Unchecked> {
 
 // What the supported blocks hold that no rule can judge.
 fn unchecked_details(part: Part) -> List<Unchecked> {
-  var unchecked = List<Unchecked>()
+  claim reports_details(result, part)
+
+  unmarked = part.positions().filter(at => at.mark is :missing)
+  header_gaps(part)
+    + unmarked.map(at => Unchecked { line: at.line, gap: :no_mark })
+    + part.contours.flat_map(contour_gaps)
+}
+
+fn header_gaps(part: Part) -> List<Unchecked> {
   if part.header is some(header) {
-    for line in header.skewed_cut_lines { unchecked.push(Unchecked { line, gap: :skewed_cut }) }
-  } else if part.holes.first() is some(hole) {
-    unchecked.push(Unchecked { line: hole.at.line, gap: :holes_without_header })
+    return header.skewed_cut_lines.map(line => Unchecked { line, gap: :skewed_cut })
   }
 
-  for at in part.positions() {
-    if at.mark is :missing { unchecked.push(Unchecked { line: at.line, gap: :no_mark }) }
-  }
+  hole = part.holes.first() else return []
+  [Unchecked { line: hole.at.line, gap: :holes_without_header }]
+}
 
-  for contour in part.contours {
-    for notch in contour.notches {
-      unchecked.push(Unchecked { line: notch.at.line, gap: :notch })
-    }
+fn contour_gaps(contour: Contour) -> List<Unchecked> {
+  claim reports_gaps_of(result, contour)
 
-    for point in contour.points {
-      if point.has_bevel {
-        unchecked.push(Unchecked { line: point.at.line, gap: :bevel })
-      }
-    }
-  }
-
-  unchecked
+  beveled = contour.points.filter(point => point.has_bevel)
+  contour.notches.map(notch => Unchecked { line: notch.at.line, gap: :notch })
+    + beveled.map(point => Unchecked { line: point.at.line, gap: :bevel })
 }

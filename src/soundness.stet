@@ -4,7 +4,7 @@ import ./blocks { Block }
 import ./contours { Contour, Point, Side }
 import ./cuts { Cut }
 import ./faces { Edge, Face, Position, ShopRule }
-import ./findings { Boundary, Rejection, Unchecked }
+import ./findings { Boundary, Gap, Rejection, Unchecked }
 import ./header { Dimensions }
 import ./holes { Center, Hole }
 import ./part { Part }
@@ -163,6 +163,27 @@ pub spec fn reports_block(unchecked: [Unchecked], line: Int, code: Str) -> Bool 
   }
 }
 
+spec fn reports_gap(unchecked: [Unchecked], line: Int, gap: Gap) -> Bool {
+  any it in unchecked { it.line == line and it.gap == gap }
+}
+
+pub spec fn reports_gaps_of(unchecked: [Unchecked], contour: Contour) -> Bool {
+  every notch in contour.notches { reports_gap(unchecked, notch.at.line, :notch) }
+    and every point in contour.points {
+      if point.has_bevel { reports_gap(unchecked, point.at.line, :bevel) }
+    }
+}
+
+pub spec fn reports_details(unchecked: [Unchecked], part: Part) -> Bool {
+  every contour in part.contours { reports_gaps_of(unchecked, contour) }
+    and every at in part.positions() {
+      if at.mark is :missing { reports_gap(unchecked, at.line, :no_mark) }
+    }
+    and if part.header is some(header) {
+      every line in header.skewed_cut_lines { reports_gap(unchecked, line, :skewed_cut) }
+    }
+}
+
 // A line that isn't blank, a comment or a block's code.
 pub spec fn holds_data(line: Str) -> Bool {
   not line.trim().is_empty() and not line.trim_start().starts_with("**") and not opens_block(line)
@@ -177,6 +198,17 @@ pub spec fn is_in_block(lines: [Str], start: Int, number: Int) -> Bool {
 
 pub spec fn is_data_of(lines: [Str], start: Int, number: Int) -> Bool {
   is_in_block(lines, start, number) and holds_data(lines[number - 1])
+}
+
+// The line is in a block that can hold data. That's any but EN, and any ST after the first block.
+pub spec fn is_in_place(lines: [Str], number: Int) -> Bool {
+  any start in 1..=lines.size {
+    is_in_block(lines, start, number)
+      and lines[start - 1].trim_end() != "EN"
+      and if lines[start - 1].trim_end() == "ST" {
+        every index in 0..start - 1 { not opens_block(lines[index]) }
+      }
+  }
 }
 
 // The block is one that the text opens, and has no line of another block.
