@@ -29,6 +29,7 @@
 - A block code stands alone in the first column, and data lines are indented. `**` starts a comment line.
 - A file is read as UTF-8, or else as Latin-1.
 - The header needs its first 20 fields. Its four lines of free text may be left out.
+- Free text that starts like a coordinate, with a face's letter and two numbers, is rejected.
 - A number has at most 6 decimals, and lies within 1,000,000 of 0.
 - A line that leaves out its face or its mark takes the last one in its block. A new face drops the mark.
 - A wrong mark is rejected on the line that writes it, and not on those that inherit it.

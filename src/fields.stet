@@ -60,6 +60,13 @@ pub fn Fields.position(edit self, edit carried: Carried) -> Position {
   Position { line: @line, face, x, y: @number("y"), mark }
 }
 
+// Whether a block of holes, or a contour, could begin with this line.
+pub fn starts_with_position(line: Line) -> Bool {
+  var fields = Fields(line), carried = Carried()
+  _ = fields.position(edit carried) catch _ { return false }
+  true
+}
+
 fn Fields.face(edit self) -> Face? {
   for face in Face.all {
     if @accept(face.letter) { return face }

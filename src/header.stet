@@ -1,5 +1,6 @@
 // Reads the ST block, which has one field on each line.
 import ./blocks { Block, Line }
+import ./fields { starts_with_position }
 import ./findings { Rejection, malformed }
 import ./numbers { Number, Positive }
 import ./soundness { is_unreadable }
@@ -64,6 +65,11 @@ pub fn parse(block: Block) -> Header fails Rejection {
   for index, field in fields {
     if index >= required_fields + free_text_fields and not field.text.is_empty() {
       fail malformed(field.number, "the header has already ended, so a block code is missing")
+    }
+
+    // Otherwise holes that lost their BO would pass for free text, and go unchecked.
+    if index >= required_fields and starts_with_position(field) {
+      fail malformed(field.number, "this coordinate is in the header, so a block code is missing")
     }
   }
 

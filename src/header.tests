@@ -48,3 +48,15 @@ test "a beam has to have a size and a supported shape" {
 test "holes that lost their BO aren't taken for header text" {
   expect parsed(header_fields + ["v 100o 100 22"]) fails Rejection { line: 26, .. }
 }
+
+test "nor are they when the header leaves out its free text" {
+  stray = each("v 5000u 100 22", "o 0s 0 0", "u 0 0")
+  expect parsed(header_fields[..20] + [stray]) fails Rejection { line: 22, .. }
+  expect parsed(header_fields[..20] + ["BO", stray]) fails Rejection { line: 23, .. }
+  expect parsed(header_with(25, stray)) fails Rejection { line: 25, .. }
+}
+
+test "free text may look a little like a block or a hole" {
+  text = each("AK", "v 2", "h 300 x 150", "100 200 22", "use 2 3")
+  expect parsed(header_with(22, text)).remarks == [text]
+}
