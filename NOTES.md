@@ -28,6 +28,7 @@
 - A file is one part. It starts with ST and ends with EN, and only comments and blank lines lie outside.
 - A block code stands alone in the first column, and data lines are indented. `**` starts a comment line.
 - A file is read as UTF-8, or else as Latin-1.
+- Lines end with LF or CR LF. A line with a lone CR in it is rejected, even if it's a comment.
 - The header needs its first 20 fields. Its four lines of free text may be left out.
 - Free text that starts like a coordinate, with a face's letter and two numbers, is rejected.
 - A number has at most 6 decimals, and lies within 1,000,000 of 0.

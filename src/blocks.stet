@@ -2,7 +2,7 @@
 // its data lines are indented.
 import ./findings { Rejection, malformed }
 import ./soundness {
-  comes_from, has_block, has_data, holds_data, is_in_place, is_data_of, is_in_block, opens_block,
+  comes_from, is_split_of, has_data, holds_data, is_in_place, is_data_of, is_in_block, opens_block,
 }
 
 pub data Line { number: Int, text: Text }
@@ -23,17 +23,7 @@ fn is_code(text: Str) -> Bool {
 fn is_comment(text: Str) -> Bool { text.trim_start().starts_with("**") }
 
 pub fn split(lines: [Str]) -> Layout {
-  claim every index, text in lines {
-    if opens_block(text) { has_block(result.blocks, index + 1, text.trim_end()) }
-  }
-
-  claim every block in result.blocks { comes_from(block, lines) }
-  claim every block in result.blocks {
-    every number in 1..=lines.size {
-      if is_data_of(lines, block.line, number) { has_data(block, number) }
-    }
-  }
-
+  claim is_split_of(result.blocks, lines)
   claim every it in result.rejections { it.reason is :malformed(_) }
   claim if result.rejections.is_empty() { result.blocks.size > 0 and result.blocks[0].code == "ST" }
 
@@ -69,6 +59,14 @@ pub fn split(lines: [Str]) -> Layout {
     }
 
     number = index + 1
+
+    // A machine may take this for two lines, and drill a hole that we took for part of a comment.
+    if text.trim_end().has('\r') {
+      rejections.push(
+        malformed(number, "this line is broken by a carriage return with no line feed")
+      )
+    }
+
     if is_code(text.trim_end()) {
       blocks.push(Block { line: number, code: text.trim_end() })
     } else if not is_comment(text) {

@@ -34,3 +34,9 @@ test "a mistyped code can't hide its data in an unchecked block" {
   expect rejections("ST\nSI\n  {each("BO", "AK", "IK")}\nEN")
     == [malformed(3, "a block code has to start in the first column")]
 }
+
+test "a lone carriage return can't hide a line in a comment or an unchecked block" {
+  expect rejections("ST\n{each("BO\n** note", "SI\n  v 1o 2 0 10 B12\rBO")}\r  v 5000u 100 22\nEN")
+    == [malformed(3, "this line is broken by a carriage return with no line feed")]
+  expect rejections("ST\r\r\nEN\r") == []
+}

@@ -1,16 +1,16 @@
 // Reads a whole file and judges it. A fault never stops the inspection, so that one run finds all
 // that it can.
 import ./blocks { Block }
-import ./contours { Contour, Side }
+import ./contours { Contour }
 import ./faces { ShopRule }
 import ./findings { Rejection, Unchecked }
 import ./part { Part }
 import ./rules
 import ./soundness {
-  clears_contours, drill_fits, holds_data, is_in_place, reports_details, reports_gaps_of,
-  has_wrong_mark, is_over_beam, is_understood, opens_block, reports_block, reports_hole, is_data_of,
-  is_whole_block, is_deserved, is_unreadable, lists_hole, opens_contour, rejects_block,
-  reports_unreadable, reports_mark, reports_open, returns_to_start,
+  accounts_for, clears_contours, covers_contour_blocks, covers_hole_lines, drill_fits,
+  has_wrong_mark, holds_data, is_deserved, is_in_place, is_over_beam, is_split_of, is_understood,
+  is_unreadable, opens_block, reports_block, reports_details, reports_gaps_of, reports_hole,
+  reports_mark, reports_open, returns_to_start,
 }
 
 // Both lists are in the order of the file's lines.
@@ -67,25 +67,10 @@ pub fn inspect(text: Str, rule: ShopRule) -> Inspection {
   }
 
   // Each data line of a BO block is read as a hole, or else rejected.
-  claim every start in 1..=text.lines().size {
-    every number in 1..=text.lines().size {
-      if is_data_of(text.lines(), start, number) and text.lines()[start - 1].trim_end() == "BO" {
-        lists_hole(result.part.holes, number) or reports_unreadable(result.rejections, number)
-      }
-    }
-  }
+  claim covers_hole_lines(result.part.holes, result.rejections, text.lines())
 
   // Each AK or IK block is read whole, as an outer or an inner contour, or else rejected.
-  claim every index, line in text.lines() {
-    every side: Side {
-      if opens_contour(line.trim_end(), side) {
-        rejects_block(result.rejections, text.lines(), index + 1)
-          or any contour in result.part.contours {
-            contour.side == side and is_whole_block(contour, text.lines(), index + 1)
-          }
-      }
-    }
-  }
+  claim covers_contour_blocks(result.part.contours, result.rejections, text.lines())
 
   // Nothing that could be read is rejected unless it has the fault that's named.
   claim every it in result.rejections { is_unreadable(it) or is_deserved(it, result.part, rule) }
@@ -98,12 +83,20 @@ pub fn inspect(text: Str, rule: ShopRule) -> Inspection {
 
   layout = blocks.split(text.lines())
   part = Part.from_blocks(layout.blocks)
-  Inspection {
-    part,
-    rule,
-    rejections: merged(layout.rejections, part.unreadable, rules.rejections(part, rule)),
-    unchecked: all_unchecked(layout.blocks, part),
-  }
+  rejections = merged(layout.rejections, part.unreadable, rules.rejections(part, rule))
+
+  // Without this, the proof of those two claims is slow, and small edits lose it.
+  proof no_line_is_lost(text.lines(), layout.blocks, part, rejections)
+  Inspection { part, rule, rejections, unchecked: all_unchecked(layout.blocks, part) }
+}
+
+// The blocks have all of the text's data, and the part accounts for all of the blocks'.
+proof fn no_line_is_lost(lines: [Str], all: [Block], part: Part, rejections: [Rejection]) {
+  require is_split_of(all, lines), accounts_for(part, all)
+  require every it in part.unreadable { rejections.has(it) }
+
+  claim covers_hole_lines(part.holes, rejections, lines)
+  claim covers_contour_blocks(part.contours, rejections, lines)
 }
 
 fn merged(

@@ -7,7 +7,7 @@ import ./findings { Rejection, malformed }
 import ./header { Header }
 import ./holes { Hole }
 import ./soundness {
-  has_all_points, has_line, is_unreadable, lists_hole, opens_contour, reports_unreadable,
+  accounts_for, accounts_for_contour, accounts_for_holes, is_unreadable, opens_contour,
 }
 
 // All that could be read, and a rejection for each line that couldn't.
@@ -34,34 +34,12 @@ pub fn Part.positions(self) -> List<Position> {
     + @contours.flat_map(contour => contour.notches.map(notch => notch.at))
 }
 
-pub spec fn accounts_for_holes(part: Part, block: Block) -> Bool {
-  every line in block.body {
-    line.text.is_empty()
-      or lists_hole(part.holes, line.number)
-      or reports_unreadable(part.unreadable, line.number)
-  }
-}
-
-pub spec fn accounts_for_contour(part: Part, block: Block, side: Side) -> Bool {
-  any contour in part.contours { contour.side == side and has_all_points(contour, block) }
-    or any it in part.unreadable { has_line(block, it.line) and it.reason is :malformed(_) }
-}
-
 pub fn Part.from_blocks(blocks: [Block]) -> Part {
   claim if blocks.size > 0 and blocks[0].code == "ST" {
     result.header is not none or result.unreadable.size > 0
   }
 
-  claim every block in blocks {
-    if block.code == "BO" { accounts_for_holes(result, block) }
-  }
-
-  claim every block in blocks {
-    every side: Side {
-      if opens_contour(block.code, side) { accounts_for_contour(result, block, side) }
-    }
-  }
-
+  claim accounts_for(result, blocks)
   claim every it in result.unreadable { is_unreadable(it) }
 
   var part = Part {}

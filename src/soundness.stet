@@ -263,3 +263,65 @@ pub spec fn has_all_points(contour: Contour, block: Block) -> Bool {
   contour.line == block.line
     and every line in block.body { line.text.is_empty() or lists_point(contour, line.number) }
 }
+
+pub spec fn is_split_of(blocks: [Block], lines: [Str]) -> Bool {
+  every index, text in lines {
+    if opens_block(text) { has_block(blocks, index + 1, text.trim_end()) }
+  }
+    and every block in blocks { comes_from(block, lines) }
+    and every block in blocks {
+      every number in 1..=lines.size {
+        if is_data_of(lines, block.line, number) { has_data(block, number) }
+      }
+    }
+}
+
+pub spec fn accounts_for_holes(part: Part, block: Block) -> Bool {
+  every line in block.body {
+    line.text.is_empty()
+      or lists_hole(part.holes, line.number)
+      or reports_unreadable(part.unreadable, line.number)
+  }
+}
+
+pub spec fn accounts_for_contour(part: Part, block: Block, side: Side) -> Bool {
+  any contour in part.contours { contour.side == side and has_all_points(contour, block) }
+    or any it in part.unreadable { has_line(block, it.line) and it.reason is :malformed(_) }
+}
+
+pub spec fn accounts_for(part: Part, blocks: [Block]) -> Bool {
+  every block in blocks {
+    if block.code == "BO" { accounts_for_holes(part, block) }
+  }
+    and every block in blocks {
+      every side: Side {
+        if opens_contour(block.code, side) { accounts_for_contour(part, block, side) }
+      }
+    }
+}
+
+pub spec fn covers_hole_lines(holes: [Hole], rejections: [Rejection], lines: [Str]) -> Bool {
+  every start in 1..=lines.size {
+    every number in 1..=lines.size {
+      if is_data_of(lines, start, number) and lines[start - 1].trim_end() == "BO" {
+        lists_hole(holes, number) or reports_unreadable(rejections, number)
+      }
+    }
+  }
+}
+
+pub spec fn covers_contour_blocks(
+  contours: [Contour],
+  rejections: [Rejection],
+  lines: [Str],
+) -> Bool {
+  every index, line in lines {
+    every side: Side {
+      if opens_contour(line.trim_end(), side) {
+        rejects_block(rejections, lines, index + 1) or any contour in contours {
+          contour.side == side and is_whole_block(contour, lines, index + 1)
+        }
+      }
+    }
+  }
+}
