@@ -1,9 +1,9 @@
 // Splits an NC1 file into blocks. A block opens with a two-character code in the first column, and
 // its data lines are indented.
-import ./findings { Rejection, malformed }
-import ./soundness {
-  comes_from, is_split_of, has_data, holds_data, is_in_place, is_data_of, is_in_block, opens_block,
+import ./coverage {
+  comes_from, has_data, holds_data, is_data_of, is_in_block, is_in_place, is_split_of, opens_block,
 }
+import ./findings { Rejection, malformed }
 
 pub data Line { number: Int, text: Text }
 

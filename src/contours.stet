@@ -1,11 +1,11 @@
 // Reads an AK or an IK block, which is one contour. Each line is
 // `[face] x [mark] y [notch] [radius] [up to two bevels, each an angle and a depth]`.
 import ./blocks { Block, Line }
+import ./coverage { has_all_points, has_line, has_point }
 import ./faces { Face, Position }
 import ./fields { Carried, Fields }
 import ./findings { Rejection, malformed }
 import ./numbers { Number }
-import ./soundness { has_all_points, has_line, has_point }
 
 // An outer contour is the face's outline, and an inner one is a cut-out.
 pub table Side | title: Str {

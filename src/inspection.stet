@@ -2,15 +2,17 @@
 // that it can.
 import ./blocks { Block }
 import ./contours { Contour }
+import ./coverage {
+  accounts_for, covers_contour_blocks, covers_hole_lines, holds_data, is_in_place, is_split_of,
+  is_understood, opens_block, reports_block, reports_details, reports_gaps_of,
+}
 import ./faces { ShopRule }
 import ./findings { Rejection, Unchecked }
 import ./part { Part }
 import ./rules
 import ./soundness {
-  accounts_for, clears_contours, covers_contour_blocks, covers_hole_lines, drill_fits,
-  has_wrong_mark, holds_data, is_deserved, is_in_place, is_over_beam, is_split_of, is_understood,
-  is_unreadable, opens_block, reports_block, reports_details, reports_gaps_of, reports_hole,
-  reports_mark, reports_open, returns_to_start,
+  clears_contours, drill_fits, has_wrong_mark, is_deserved, is_over_beam, is_unreadable,
+  reports_hole, reports_mark, reports_open, returns_to_start,
 }
 
 // Both lists are in the order of the file's lines.
@@ -85,7 +87,7 @@ pub fn inspect(text: Str, rule: ShopRule) -> Inspection {
   part = Part.from_blocks(layout.blocks)
   rejections = merged(layout.rejections, part.unreadable, rules.rejections(part, rule))
 
-  // Without this, the proof of those two claims is slow, and small edits lose it.
+  // Without this, the proof of the `covers` claims is slow, and small edits lose it.
   proof no_line_is_lost(text.lines(), layout.blocks, part, rejections)
   Inspection { part, rule, rejections, unchecked: all_unchecked(layout.blocks, part) }
 }

@@ -1,14 +1,13 @@
 // Reads the blocks of a file into the part that they describe.
 import ./blocks { Block }
 import ./contours { Contour, Side }
+import ./coverage { accounts_for, accounts_for_contour, accounts_for_holes, opens_contour }
 import ./faces { Position }
 import ./fields { Carried }
 import ./findings { Rejection, malformed }
 import ./header { Header }
 import ./holes { Hole }
-import ./soundness {
-  accounts_for, accounts_for_contour, accounts_for_holes, is_unreadable, opens_contour,
-}
+import ./soundness { is_unreadable }
 
 // All that could be read, and a rejection for each line that couldn't.
 pub data Part {

@@ -8,14 +8,22 @@ import ./holes { Center, Hole }
 import ./numbers { Exact, Number }
 import ./part { Part }
 import ./soundness {
-  clears_contours, drill_fits, drill_passes, is_deserved, reaches_past, has_wrong_mark,
-  is_over_beam, reports_hole, reports_mark, reports_open, returns_to_start,
+  clears_contours, drill_fits, drill_passes, has_wrong_mark, is_deserved, is_over_beam,
+  reaches_past, reports_hole, reports_mark, reports_open, returns_to_start,
 }
 
 // Files are written to two decimals, so this allows for one step of rounding.
 const closing_tolerance: Exact = 0.01
 
 pub fn rejections(part: Part, rule: ShopRule) -> List<Rejection> {
+  claim every contour in part.contours {
+    returns_to_start(contour) or reports_open(result, contour)
+  }
+
+  claim every at in part.positions() {
+    if has_wrong_mark(at, rule) { reports_mark(result, at) }
+  }
+
   claim every it in result { is_deserved(it, part, rule) }
 
   open_contours(part.contours) + wrong_marks(part.positions(), rule) + holes_off_faces(part)
