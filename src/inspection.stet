@@ -26,6 +26,8 @@ pub data Inspection {
 pub fn Inspection.is_accepted(self) -> Bool { @rejections.is_empty() }
 
 pub fn inspect(text: Str, rule: ShopRule) -> Inspection {
+  claim result.rule == rule
+
   // Each open contour is rejected at its last point.
   claim every contour in result.part.contours {
     returns_to_start(contour) or reports_open(result.rejections, contour)

@@ -28,6 +28,12 @@ pub fn Part.positions(self) -> List<Position> {
     every notch in contour.notches { result.has(notch.at) }
   }
 
+  claim every at in result {
+    any hole in @holes { hole.at == at } or any contour in @contours {
+      contour.points.any(point => point.at == at) or contour.notches.any(notch => notch.at == at)
+    }
+  }
+
   @holes.map(hole => hole.at)
     + @contours.flat_map(contour => contour.points.map(point => point.at))
     + @contours.flat_map(contour => contour.notches.map(notch => notch.at))

@@ -11,6 +11,21 @@ import ./numbers { show }
 import ./rules
 
 pub fn render(inspection: Inspection) -> Text {
+  // The file's own text is in these lines, and mustn't be able to redraw the terminal.
+  report_lines(inspection).map(line => printf.replace_control_chars(line) + "\n").join("")
+}
+
+fn report_lines(inspection: Inspection) -> List<Text> {
+  // Every finding has a line in the report, which starts with its line in the file.
+  claim every it in inspection.rejections {
+    result.has("  line {it.line}: {reason_text(it.reason)}")
+  }
+
+  claim every it in inspection.unchecked { result.has("  line {it.line}: {gap_text(it.gap)}") }
+
+  claim result.last() is some(last)
+    and last.starts_with(if inspection.rejections.is_empty() { "ACCEPTED" } else { "REJECTED" })
+
   var lines = List<Text>()
   if inspection.part.header is some(header) { lines += header_section(header) }
   for face in Face.all { lines += face_section(inspection, face) }
@@ -23,9 +38,7 @@ pub fn render(inspection: Inspection) -> Text {
     inspection.rejections.map(it => "line {it.line}: {reason_text(it.reason)}"),
   )
   lines.push(verdict(inspection))
-
-  // The file's own text is in these lines, and mustn't be able to redraw the terminal.
-  lines.map(line => printf.replace_control_chars(line) + "\n").join("")
+  lines
 }
 
 fn section(title: Str, lines: [Text]) -> List<Text> {
