@@ -1,0 +1,219 @@
+// Holes and contours for the generated tests, and a plain model of whether they overlap. Each is a
+// rounded rectangle, so the model needs no arcs, sides or winding, and shares nothing with the
+// code.
+import vectors { Vec2, vec2 }
+
+// Sizes are in steps of 25 mm, so that shapes often touch exactly.
+const step = 25
+type Steps = Int where 0 <= it <= 4
+type Place = Int where 0 <= it <= 14
+
+// A rectangle, which may be just a line or a point, and all that's within `radius` of it.
+data Pad { start: Vec2<F64>, along: Vec2<F64>, length: Int, width: Int, radius: Int }
+
+fn level_pad(x: Int, y: Int, length: Int, width: Int, radius: Int) -> Pad {
+  Pad { start: vec2(F64(x), F64(y)), along: vec2(1.0, 0.0), length, width, radius }
+}
+
+fn Pad.across(self) -> Vec2<F64> { vec2(-@along.y, @along.x) }
+
+// Counterclockwise from the start.
+fn Pad.corners(self) -> [Vec2<F64>; 4] {
+  (ahead, aside) = (@along * F64(@length), @across() * F64(@width))
+  [@start, @start + ahead, @start + ahead + aside, @start + aside]
+}
+
+// The way that the side from each corner faces.
+fn Pad.normals(self) -> [Vec2<F64>; 4] { [-@across(), @along, @across(), -@along] }
+
+fn Pad.reach(self, direction: Vec2<F64>) -> F64 {
+  var farthest = -F64.infinity()
+  for corner in @corners() { farthest = max(farthest, corner.dot(direction)) }
+  farthest + F64(@radius)
+}
+
+// The widest empty strip between the two, which is negative if they overlap. It faces along a
+// side's normal, or from one corner to another.
+fn Pad.gap_to(self, other: Pad) -> F64 {
+  var directions = List<Vec2<F64>>()
+  directions.extend(@normals())
+  directions.extend(other.normals())
+  for from in @corners() {
+    for to in other.corners() {
+      if to != from { directions.push((to - from) / (to - from).length()) }
+    }
+  }
+
+  var widest = -F64.infinity()
+  for direction in directions {
+    widest = max(widest, -other.reach(-direction) - @reach(direction))
+  }
+
+  widest
+}
+
+// How far the other is inside this one, which is negative if it sticks out.
+fn Pad.margin_around(self, other: Pad) -> F64 {
+  var least = F64.infinity()
+  for corner in other.corners() {
+    depth = -@gap_to(Pad { ..other, start: corner, length: 0, width: 0, radius: 0 })
+    least = min(least, depth - F64(other.radius))
+  }
+
+  least
+}
+
+// A contour's point, with the radius of the way to the next.
+pub data Vertex { x: Int, y: Int, radius: Int = 0 }
+
+fn whole(value: F64) -> Int { value.round().to_int() else panic("the shapes are small") }
+
+fn vertex(spot: Vec2<F64>, radius: Int) -> Vertex {
+  Vertex { x: whole(spot.x), y: whole(spot.y), radius }
+}
+
+// Counterclockwise. An end with no width is one half circle.
+fn Pad.vertices(self) -> List<Vertex> {
+  var all = List<Vertex>()
+  for side, normal in @normals() {
+    if @width == 0 and side % 2 == 1 { continue }
+    out = normal * F64(@radius)
+    all.push(vertex(@corners()[side] + out, 0))
+    if @radius > 0 { all.push(vertex(@corners()[(side + 1) % 4] + out, @radius)) }
+  }
+
+  all
+}
+
+type Fifteenths = Int where -24 <= it <= 24
+pub data Sweep { length: Steps, width: Steps, turn: Fifteenths }
+
+pub table Bit | diameter: Int {
+  bolt        | 22
+  pipe        | 50
+  duct        | 150
+  mark        | 0
+}
+
+// A round hole, or a slot if it has a sweep.
+pub data Drill { bit: Bit, sweep: Sweep? }
+
+// The slot's length, width and angle.
+pub fn Drill.slot(self) -> (Int, Int, Int)? {
+  @sweep.map(sweep => (sweep.length * step, sweep.width * step, sweep.turn * 15))
+}
+
+// What follows the y on a hole's line.
+pub fn Drill.fields(self) -> Text {
+  size = if @bit == :mark { "m 0" } else { " {@bit.diameter}" }
+  (length, width, angle) = @slot() else return size
+  "{size} 0l {length} {width} {angle}"
+}
+
+fn Drill.pad(self, x: Int, y: Int) -> Pad {
+  (length, width, angle) = @slot() else (0, 0, 0)
+  along = vec2(F64(angle).to_radians().cos(), F64(angle).to_radians().sin())
+  Pad { ..level_pad(x, y, length, width, @bit.diameter / 2), along }
+}
+
+pub const beam_length = 500
+
+// How the report names each edge of the uncut beam that the hole passes.
+pub fn Drill.passed_edges(self, x: Int, y: Int, is_web: Bool) -> List<Text> {
+  limits: List<(Vec2<F64>, Int, Text)> = [
+    (vec2(-1.0, 0.0), 0, "past the beam's start at x 0.00"),
+    (vec2(1.0, 0.0), beam_length, "past the beam's end at x 500.00"),
+  ]
+    + if is_web {
+      [
+        (vec2(0.0, -1.0), -24, "below y 24.00, where the bottom flange begins"),
+        (vec2(0.0, 1.0), 376, "above y 376.00, where the top flange begins"),
+      ]
+    } else {
+      [
+        (vec2(0.0, -1.0), 0, "past the bottom edge at y 0.00"),
+        (vec2(0.0, 1.0), 300, "past the top edge at y 300.00"),
+      ]
+    }
+
+  pad = @pad(x, y)
+  limits.filter(it => pad.reach(it.0) > F64(it.1) + 0.0000005).map(it => it.2)
+}
+
+// A cut-out is a rectangle, a circle or anything between, and a tilted one rises by 3 in 4.
+pub data CutOut { x: Place, y: Place, length: Steps, width: Steps, radius: Steps, is_tilted: Bool }
+
+fn CutOut.pad(self) -> Pad {
+  least = if @radius == 0 { 1 } else { 0 }
+  (length, width) = (max(@length, least) * step, max(@width, least) * step)
+  level = level_pad(@x * step, @y * step, length, width, @radius * step)
+  if @is_tilted { Pad { ..level, along: vec2(0.8, 0.6) } } else { level }
+}
+
+// An outline with rounded corners, whose top left one may be coped. The cope's own corner is
+// `cope_radius` round, and hollow.
+pub data Sheet { left: Steps, bottom: Steps, radius: Steps, cope_radius: Steps? }
+
+const sheet_right = 450
+const sheet_top = 350
+const cope_right = 225
+const cope_bottom = 225
+
+fn Sheet.pad(self) -> Pad {
+  (left, bottom, radius) = (@left * step, @bottom * step, @radius * step)
+  (length, width) = (sheet_right - left - 2 * radius, sheet_top - bottom - 2 * radius)
+  level_pad(left + radius, bottom + radius, length, width, radius)
+}
+
+fn Sheet.cope(self) -> Pad? {
+  radius = try @cope_radius * step
+  level_pad(cope_right - radius - 1000, cope_bottom + radius, 1000, 1000, radius)
+}
+
+fn Sheet.vertices(self) -> List<Vertex> {
+  all = @pad().vertices()
+  cope = @cope() else return all
+  (before, after) = if @radius == 0 { (3, 4) } else { (5, 7) }
+  var coped = copy all[..before]
+  coped.extend([
+    Vertex { x: cope_right, y: sheet_top },
+    Vertex { x: cope_right, y: cope_bottom + cope.radius, radius: -cope.radius },
+    Vertex { x: cope_right - cope.radius, y: cope_bottom },
+    Vertex { x: @left * step, y: cope_bottom },
+  ])
+  coped + all[after..]
+}
+
+pub type Shape = outer(Sheet) | inner(CutOut)
+
+// The same shape can be drawn from any of its points, and either way around.
+pub data Drawing { shape: Shape, first: u8, is_clockwise: Bool }
+
+pub fn Drawing.code(self) -> Str {
+  if @shape is :outer(_) { "AK" } else { "IK" }
+}
+
+// The last one is the first again.
+pub fn Drawing.vertices(self) -> List<Vertex> {
+  all = match @shape {
+    :outer(sheet) => sheet.vertices()
+    :inner(cut_out) => cut_out.pad().vertices()
+  }
+
+  List.filled_by(all.size + 1, count => {
+    index = (Int(@first) + if @is_clockwise { -count } else { count }).floor_mod(all.size)
+    backward = -all[(index - 1).floor_mod(all.size)].radius
+    Vertex { ..all[index], radius: if @is_clockwise { backward } else { all[index].radius } }
+  })
+}
+
+// A hole may overlap a contour by 0.001 mm, but a mark has to stay that far from it.
+pub fn Drawing.cuts_into(self, drill: Drill, x: Int, y: Int) -> Bool {
+  hole = drill.pad(x, y)
+  needed = if drill.bit == :mark { 0.001 } else { -0.001 }
+  match @shape {
+    :outer(sheet) => sheet.pad().margin_around(hole) < needed
+      or (sheet.cope() is some(cope) and cope.gap_to(hole) < needed)
+    :inner(cut_out) => cut_out.pad().gap_to(hole) < needed
+  }
+}
