@@ -1,94 +1,230 @@
 // Writes whole files from generated steps, and compares the report with what a plain model expects.
 import ./faces { ShopRule }
 import ./inspection { inspect }
-import ./samples { beam }
+import ./samples { beam, header_with }
+import ./shapes { Drawing, Drill, Vertex, beam_length }
 
-// Coordinates are in steps of 50 mm, so that holes often touch an edge or a cut-out exactly.
-type Column = Int where -1 <= it <= 9
-type Radius = Int where 1 <= it <= 4  // in steps of 25 mm
+// Coordinates are in steps of 25 mm, so that holes often touch an edge or a contour exactly.
+type Column = Int where -1 <= it <= 21
+type Row = Int where -1 <= it <= 17
+
+// What a line writes of its face and its mark. It inherits what it leaves out.
+data Letters { face: Face?, mark: Edge? }
+
+// A contour's first line names its face, and every other line is written in one way.
+data Pen { face: Face, first_mark: Edge?, repeats_face: Bool, later_mark: Edge? }
+type Quirk = plain | left_open | beveled | notched | garbled | two_points
 
 type Step =
-  | hole(face: Face, mark: Edge?, x: Column, y: Column, radius: Radius)
-  | square_cut_out(face: Face, mark: Edge?, x: Column, y: Column, is_open: Bool)
+  | hole(letters: Letters, x: Column, y: Row, drill: Drill)
+  | garbled_hole(Letters)
+  | contour(pen: Pen, drawing: Drawing, quirk: Quirk)
+  | new_hole_block
   | numbering
   | comment
+  | blank_line
 
-data Drilled { line: Int, face: Face, x: Int, y: Int, radius: Int }
-data Square { face: Face, x: Int, y: Int }
+data Drilled { line: Int, face: Face, x: Int, y: Int, drill: Drill }
+data Closed { line: Int, face: Face, drawing: Drawing }
+
+// A hole that passes several edges may be rejected for any one of them.
+data Finding { line: Int, texts: List<Text> }
+
+// All that the report should say of the lines so far.
+data Expected {
+  hole_rows: List<(Face, Text)> = [],
+  contour_rows: List<(Face, Text)> = [],
+  rejected: List<Finding> = [],
+  unchecked: List<Finding> = [],
+}
 
 type Model {
   rule: ShopRule,
   lines: List<Text> = [],
+  block: Text = "ST",
+  face: Face? = none,
+  has_mark: Bool = false,
   holes: List<Drilled> = [],
-  closed_squares: List<Square> = [],
-  rows: List<(Face, Text)> = [],
-  rejected: List<Int> = [],
-  unchecked: List<Int> = [],
+  closed: List<Closed> = [],
+  expected: Expected = Expected {},
 }
 
-fn Model.write(edit self, text: Str) -> Int {
-  @lines.push(text)
-  25 + @lines.size
+fn Model.line(self) -> Int { 25 + @lines.size }
+
+fn Model.open_block(edit self, code: Str) {
+  @lines.push(code)
+  (@block, @face, @has_mark) = (code, none, false)
+}
+
+fn Model.reject(edit self, text: Str) {
+  @expected.rejected.push(Finding { line: @line(), texts: [text] })
+}
+
+fn Model.leave_unchecked(edit self, text: Str) {
+  @expected.unchecked.push(Finding { line: @line(), texts: [text] })
 }
 
 fn is_web(face: Face) -> Bool { face.letter is "v" | "h" }
 
-// Writes a coordinate and one more number. A step with no mark has none on any of its lines.
-fn Model.write_point(edit self, face: Face, mark: Edge?, x: Int, y: Int, last: Int) -> Int {
-  letter = mark?.letter else ""
-  line = @write("  {face.letter} {x}{letter} {y} {last}")
-  @rows.push((face, "{line} {x}.00 {y}.00 {letter} {last}.00".words().list().join(" ")))
+table face_name(face: Face) -> Str {
+  :web_front     => "web"
+  :web_back      => "back of the web"
+  :top_flange    => "top flange"
+  :bottom_flange => "bottom flange"
+}
 
-  right = if is_web(face) {
-    @rule.web
-  } else if face.letter == "o" {
-    @rule.top_flange
-  } else {
-    @rule.bottom_flange
+table edge_name(edge: Edge) -> Str {
+  :top    => "top edge (o)"
+  :center => "center line (s)"
+  :bottom => "bottom edge (u)"
+}
+
+fn Model.right_edge(self, face: Face) -> Edge {
+  if is_web(face) { return @rule.web }
+  if face.letter == "o" { @rule.top_flange } else { @rule.bottom_flange }
+}
+
+// Writes a line, and keeps what it hands on to the next.
+fn Model.write(edit self, letters: Letters, x: Int, rest: Str) {
+  @lines.push("  {letters.face?.letter else ""} {x}{letters.mark?.letter else ""} {rest}")
+  if letters.face is not none and letters.face != @face {
+    (@face, @has_mark) = (letters.face, false)
   }
 
-  if mark is none { @unchecked.push(line) } else if mark != right { @rejected.push(line) }
-  line
+  if letters.mark is not none { @has_mark = true }
+}
+
+// Judges the mark of the line just written, and returns how its row starts.
+fn Model.read_position(edit self, face: Face, mark: Edge?, x: Int, y: Int) -> Text {
+  if not @has_mark {
+    @leave_unchecked("no mark says which edge this is measured from")
+  }
+
+  edge = mark else return "{@line()} {x}.00 {y}.00"
+  right = @right_edge(face)
+  if edge != right {
+    @reject(
+      "marked as measured from the {edge_name(edge)}, "
+        + "but the shop measures the {face_name(face)} from its {edge_name(right)}"
+    )
+  }
+
+  "{@line()} {x}.00 {y}.00 {edge.letter}"
+}
+
+const faceless = "expected the letter of a face: v, o, u or h"
+const garbled_y = "y has to be a number with at most 6 decimals, not '1OO'"
+
+fn Model.add_hole(edit self, letters: Letters, x: Int, y: Int, drill: Drill) {
+  if @block != "BO" { @open_block("BO") }
+  @write(letters, x, "{y}{drill.fields()}")
+  face = @face else return @reject(faceless)
+
+  var details = List<Text>()
+  if drill.bit == :mark { details.push("mark only") }
+  if drill.slot() is some((length, width, angle)) {
+    details.push("slot {length}.00 by {width}.00 at {angle}.00 degrees")
+  }
+
+  row = "{@read_position(face, letters.mark, x, y)} {drill.bit.diameter}.00 {details.join(", ")}"
+  @expected.hole_rows.push((face, row.trim_end()))
+  @holes.push(Drilled { line: @line(), face, x, y, drill })
+}
+
+fn Pen.letters(self, index: Int) -> Letters {
+  if index == 0 { return Letters { face: @face, mark: @first_mark } }
+  Letters { face: if @repeats_face { @face } else { none }, mark: @later_mark }
+}
+
+// It gets one rejection, and none of its lines is listed or judged.
+fn Model.add_unreadable_contour(edit self, pen: Pen, vertices: [Vertex], is_garbled: Bool) {
+  if not is_garbled { @reject("a closed contour needs at least 3 points") }
+  for index, it in if is_garbled { vertices } else { vertices[..2] } {
+    is_spoiled = is_garbled and index == 2
+    @write(pen.letters(index), it.x, if is_spoiled { "1OO" } else { "{it.y}" })
+    if is_spoiled { @reject(garbled_y) }
+  }
+}
+
+fn Model.add_contour(edit self, pen: Pen, drawing: Drawing, quirk: Quirk) {
+  @open_block(drawing.code())
+  var vertices = drawing.vertices()
+  if quirk is :garbled | :two_points {
+    return @add_unreadable_contour(pen, vertices, quirk == :garbled)
+  }
+
+  if quirk == :left_open { _ = vertices.pop() }
+
+  (start, first, last) = (@line(), vertices[0], vertices[vertices.size - 1])
+  is_closed = first.x == last.x and first.y == last.y
+  side = if @block == "AK" { "outer" } else { "inner" }
+  state = if is_closed { "closed" } else { "OPEN" }
+  @expected.contour_rows.push((pen.face, "{side} contour from line {start}, {state}"))
+
+  for index, it in vertices {
+    letters = pen.letters(index)
+    has_bevel = quirk == :beveled and index == 1
+    @write(letters, it.x, "{it.y} {it.radius}" + if has_bevel { " 30 5" } else { "" })
+    row = "{@read_position(pen.face, letters.mark, it.x, it.y)} {it.radius}.00"
+    @expected.contour_rows.push((pen.face, if has_bevel { "{row} bevel" } else { row }))
+    if has_bevel { @leave_unchecked("weld bevels aren't supported") }
+
+    if quirk == :notched and index == 1 {
+      @write(letters, 7, "9t 5")
+      notch = "{@read_position(pen.face, letters.mark, 7, 9)} 5.00 notch"
+      @expected.contour_rows.push((pen.face, notch))
+      @leave_unchecked("the notch isn't compared with the contour's points")
+    }
+  }
+
+  if is_closed {
+    @closed.push(Closed { line: start, face: pen.face, drawing })
+  } else {
+    @reject(
+      "the contour is open: it ends at x {last.x}.00, y {last.y}.00, "
+        + "but starts at x {first.x}.00, y {first.y}.00 on line {start + 1}"
+    )
+  }
 }
 
 fn Model.apply(edit self, step: Step) {
   match step {
-    :hole(face, mark, x, y, radius) => {
-      _ = @write("BO")
-      line = @write_point(face, mark, x * 50, y * 50, radius * 50)
-      @holes.push(Drilled { line, face, x: x * 50, y: y * 50, radius: radius * 25 })
+    :hole(letters, x, y, drill) => @add_hole(letters, x * 25, y * 25, drill)
+    :garbled_hole(letters) => {
+      if @block != "BO" { @open_block("BO") }
+      @write(letters, 100, "1OO 22")
+      @reject(if @face is none { faceless } else { garbled_y })
     }
-    :square_cut_out(face, mark, x, y, is_open) => {
-      _ = @write("IK")
-      for (right, up) in [(0, 0), (100, 0), (100, 100), (0, 100)] {
-        _ = @write_point(face, mark, x * 50 + right, y * 50 + up, 0)
-      }
-
-      if is_open {
-        @rejected.push(25 + @lines.size)
-      } else {
-        _ = @write_point(face, mark, x * 50, y * 50, 0)
-        @closed_squares.push(Square { face, x: x * 50, y: y * 50 })
-      }
-    }
+    :contour(pen, drawing, quirk) => @add_contour(pen, drawing, quirk)
+    :new_hole_block => @open_block("BO")
     :numbering => {
-      @unchecked.push(@write("SI"))
-      _ = @write("  v 9999u 9999 0 10 B12")
+      @open_block("SI")
+      @leave_unchecked("the SI block (numbering) isn't supported")
+      @lines.push("  v 9999u 9999 0 10 B12")
     }
-    :comment => { _ = @write("** BO") }
+    :comment => @lines.push("** BO")
+    :blank_line => @lines.push("")
   }
 }
 
-fn Model.is_on_steel(self, hole: Drilled) -> Bool {
-  (low, high) = if is_web(hole.face) { (24, 376) } else { (0, 300) }
-  hole.x >= hole.radius
-    and low + hole.radius <= hole.y <= high - hole.radius
-    and not @closed_squares.any(square => {
-      across = hole.x - hole.x.clamp(square.x, square.x + 100)
-      up = hole.y - hole.y.clamp(square.y, square.y + 100)
-      (square.face == hole.face or (is_web(square.face) and is_web(hole.face)))
-        and across * across + up * up < hole.radius * hole.radius
-    })
+fn Model.off_face(self, hole: Drilled) -> Finding? {
+  var passed = hole.drill.passed_edges(hole.x, hole.y, is_web(hole.face))
+  for it in @closed {
+    shares_plate = it.face == hole.face or (is_web(it.face) and is_web(hole.face))
+    if shares_plate and it.drawing.cuts_into(hole.drill, hole.x, hole.y) {
+      what = if it.drawing.code() == "AK" {
+        "outside the outer contour"
+      } else {
+        "into the cut-out"
+      }
+
+      passed.push("{what} from line {it.line}")
+    }
+  }
+
+  if passed.is_empty() { return none }
+  place = "the hole at x {hole.x}.00, y {hole.y}.00 is off the {face_name(hole.face)}"
+  Finding { line: hole.line, texts: passed.map(edge => "{place}: it reaches {edge}") }
 }
 
 // The lines under the heading that starts with `title`, with single spaces.
@@ -103,20 +239,53 @@ fn named_lines(report: Str, title: Str) -> List<Int> {
   })
 }
 
-test "a report matches a plain model" (rule: ShopRule, steps: List<Step>) {
+fn expect_findings(report: Str, title: Str, findings: [Finding]) {
+  expect named_lines(report, title) == findings.map(it => it.line).sorted()
+  printed = lines_under(report, title)
+  for it in findings {
+    expect it.texts.any(text => printed.has("line {it.line}: {text}"))
+  }
+}
+
+fn expect_report_of(rule: ShopRule, steps: [Step]) {
   var model = Model { rule }
   for step in steps { model.apply(step) }
-  misplaced = model.holes.filter(hole => not model.is_on_steel(hole)).map(hole => hole.line)
-  rejected = (model.rejected + misplaced).sorted()
+  expected = model.expected
+  rejected = expected.rejected + model.holes.filter_map(hole => model.off_face(hole))
 
-  report = render(inspect(beam(model.lines.join("\n")), rule))
-  expect named_lines(report, "Rejected") == rejected
-  expect named_lines(report, "Unchecked") == model.unchecked
+  report = render(inspect(beam(model.lines.join("\n"), header_with(10, "{beam_length}")), rule))
+  expect_findings(report, "Rejected", rejected)
+  expect_findings(report, "Unchecked", expected.unchecked)
   expect report.contains("\nACCEPTED") == rejected.is_empty()
   for face in Face.all {
-    listed = lines_under(report, "Face {face.letter}").filter(line => line[0].is_digit())
-    expect listed.sorted() == model.rows.filter(row => row.0 == face).map(row => row.1).sorted()
+    title = "Face {face.letter}: {face_name(face)}, to be marked from its {edge_name(model.right_edge(face))}"
+    listed =
+      lines_under(report, title).filter(line => line[0].is_digit() or line.contains(" from "))
+    rows = (expected.hole_rows + expected.contour_rows).filter(row => row.0 == face)
+    expect listed == rows.map(row => row.1)
   }
+}
+
+test "a report matches a plain model" (rule: ShopRule, steps: List<Step>) {
+  expect_report_of(rule, steps)
+}
+
+// Generated steps seldom put a hole near a contour of its own plate, and even less often near two.
+test "and so does one with holes on every face, between two contours" (
+  rule: ShopRule,
+  before: (Pen, Drawing),
+  after: (Pen, Drawing),
+  drill: Drill,
+) {
+  var steps: List<Step> = [:contour(before.0, before.1, :plain)]
+  for face in Face.all {
+    for x in 2..=18 by 4 {
+      for y in 2..=14 by 4 { steps.push(:hole(Letters { face, mark: none }, x, y, drill)) }
+    }
+  }
+
+  steps.push(:contour(after.0, after.1, :plain))
+  expect_report_of(rule, steps)
 }
 
 const every_kind_of_block = """
