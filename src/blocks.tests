@@ -40,3 +40,8 @@ test "a lone carriage return can't hide a line in a comment or an unchecked bloc
     == [malformed(3, "this line is broken by a carriage return with no line feed")]
   expect rejections("ST\r\r\nEN\r") == []
 }
+
+test "a code is out of place however it's indented" {
+  expect rejections("ST\nSI\n{each(" BO", "\tAK ", "    IK")}\nEN")
+    == [malformed(3, "a block code has to start in the first column")]
+}

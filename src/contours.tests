@@ -31,3 +31,14 @@ test "an arc has to be able to reach the next point" {
     ..,
   }
 }
+
+test "a radius may be 0.02 mm too small, on the first side as on any other" {
+  sign = each("", "-")
+  expect parsed(["v 0o 0 {sign}49.9801", "60 80", "0 0"]).points.size == 3
+  expect parsed(["v 0o 0 {sign}49.9799", "60 80", "0 0"]) fails Rejection { line: 2, .. }
+}
+
+test "any of a bevel's four numbers shows that there is one" {
+  bevel = each("-30", "0 -5", "0 0 -30", "0 0 0 0.01")
+  expect parsed(["v 0o 0 0 {bevel}", "60 80", "0 0"]).points[0].has_bevel
+}

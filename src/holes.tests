@@ -47,6 +47,9 @@ test "a line that can't be read says why" {
     ("v 1o 2", "the diameter is missing"),
     ("v 1o 2 0", "the diameter is 0"),
     ("v 1o 2 -3", "the diameter can't be negative"),
+    ("v 1o 2 3 -1", "the depth can't be negative"),
+    ("v 1o 2 3 0l -40 0 0", "the slot's length can't be negative"),
+    ("v 1o 2 3 0l 40 -1 0", "the slot's width can't be negative"),
     ("v 1o 2 3 0l 40 0", "the slot's angle is missing"),
     ("v 1o 2 3 0 40 0 0", "unexpected '40' after the last field"),
   )

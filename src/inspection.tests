@@ -162,6 +162,17 @@ test "a hole has to keep clear of a cut-out" {
   ) == :inner_contour(28)
 }
 
+test "a hole may overlap a contour by 0.001 mm, and a mark has to stay that far away" {
+  square = "IK | v 100o 100 | 200 100 | 200 200 | 100 200 | 100 100"
+  expect crossed(each("v 210.9991o 150 22", "v 200.0011o 150m 0"), square) is none
+  expect crossed(each("v 210.9989o 150 22", "v 200.0009o 150m 0"), square) == :inner_contour(28)
+}
+
+test "one star doesn't make a comment" {
+  expect rejected("BO | * v 5000o 100 22") is [(27, :malformed(_))]
+  expect rejected("BO | ** v 5000o 100 22") == []
+}
+
 test "an open contour is rejected without blaming the holes" {
   expect rejected("BO | v 900o 200 22 | AK | v 0o 0 | 100 0 | 100 100")
     is [(31, :open_contour(_, _))]

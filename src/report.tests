@@ -312,6 +312,13 @@ const every_kind_of_block = """
 
 const shop_rule = ShopRule { web: :top, top_flange: :center, bottom_flange: :center }
 
+test "a shallow hole isn't listed as a through one, and an angled end cut is named" {
+  report = render(inspect(beam("BO\n  v 100o 100 22 0.005", header_with(18, "15")), shop_rule))
+  expect lines_under(report, "Face v").has("27 100.00 100.00 o 22.00 0.005 deep")
+  expect lines_under(report, "Unchecked")
+    == ["line 18: holes aren't compared with this angled end cut, unless a contour draws it"]
+}
+
 test "a file that's cut short anywhere is rejected" {
   text = beam(every_kind_of_block).trim_end()
   expect inspect(text, shop_rule).is_accepted()
