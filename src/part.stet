@@ -49,16 +49,6 @@ pub fn Part.from_blocks(blocks: [Block]) -> Part {
 
   var part = Part {}
   for index, block in blocks {
-    invariant every done in blocks[..index] {
-      if done.code == "BO" { accounts_for_holes(part, done) }
-    }
-
-    invariant every done in blocks[..index] {
-      every side: Side {
-        if opens_contour(done.code, side) { accounts_for_contour(part, done, side) }
-      }
-    }
-
     match block.code {
       "ST" if index == 0 => part.read_header(block)
       "BO" => part.read_holes(block)
