@@ -135,6 +135,10 @@ test "a hole in a cope is off the web, from either side" {
   expect crossed("o 100s 289 22", coped_web) is none
 }
 
+test "a hole in a flange that only the web's outline cuts away is reported as unchecked" {
+  expect unchecked("BO | o 100s 75 22 | {coped_web}").map(it => it.0) == [27]
+}
+
 test "a cope's corner is followed as an arc" {
   expect crossed("v 180o 320 4", coped_web) == :outer_contour(28)
   expect crossed("v 186o 302 20", coped_web) is none
