@@ -27,3 +27,50 @@ test "a hole is rejected just where a plain model has it off the steel" (
   found = inspect(beam(lines.join("\n"), header_with(10, "{beam_length}")), shop_rule)
   expect found.rejections.map(it => lines[it.line - 26]) == misplaced
 }
+
+// A stretch of the beam, in steps of 25 mm, which may run to either end.
+type Station = Int where 0 <= it <= 19
+data Stretch { first: Station, last: Station }
+
+fn Stretch.ends(self) -> (Int, Int) { (min(@first, @last) * 25, max(@first, @last) * 25 + 25) }
+
+// The web's outline, with a bite 100 mm deep out of its top or its bottom.
+fn bitten_web(face: Str, bite: Stretch, is_top: Bool) -> List<Text> {
+  (left, right) = bite.ends()
+  (whole, inside, bitten) = if is_top { (0, 300, 400) } else { (400, 100, 0) }
+  var points: List<(Int, Int)> = [(0, whole), (beam_length, whole)]
+  if right < beam_length { points.extend([(beam_length, bitten), (right, bitten)]) }
+  points.extend([(right, inside), (left, inside)])
+  if left > 0 { points.extend([(left, bitten), (0, bitten)]) }
+  points.push(points[0])
+
+  var lines: List<Text> = ["AK"]
+  lines += points.map(((x, y)) => "  {face} {x}o {y}")
+  lines
+}
+
+test "a flange's hole is unchecked just where the web's outline lacks that flange" (
+  bite: Stretch,
+  is_top: Bool,
+  drill: Drill,
+) {
+  var lines = bitten_web(each("v", "h"), bite, is_top)
+  lines.push("BO")
+
+  (left, right) = bite.ends()
+  var doubtful = List<Text>()
+  for face in ["o", "u"] {
+    for x in 0..=beam_length by 25 {
+      lines.push("  {face} {x}o 150{drill.fields()}")
+      (low, high) = drill.extent(x)
+      is_past_end = min(low, F64(beam_length) - high) < drill.clearance()
+      is_over_bite = max(F64(left) - high, low - F64(right)) < drill.clearance()
+      if is_past_end or (is_over_bite and is_top == (face == "o")) {
+        doubtful.push(lines[lines.size - 1])
+      }
+    }
+  }
+
+  found = inspect(beam(lines.join("\n"), header_with(10, "{beam_length}")), shop_rule)
+  expect found.unchecked.map(it => lines[it.line - 26]) == doubtful
+}

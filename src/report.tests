@@ -227,6 +227,24 @@ fn Model.off_face(self, hole: Drilled) -> Finding? {
   Finding { line: hole.line, texts: passed.map(edge => "{place}: it reaches {edge}") }
 }
 
+fn Model.lacks_flange(self, hole: Drilled) -> Finding? {
+  has_outline = @closed.any(it => it.face == hole.face and it.drawing.code() == "AK")
+  if is_web(hole.face) or has_outline { return none }
+
+  lacking = @closed.filter(it => {
+    is_web(it.face) and it.drawing.lacks_flange(hole.drill, hole.x, hole.face.letter == "o")
+  })
+
+  if lacking.is_empty() { return none }
+  Finding {
+    line: hole.line,
+    texts: lacking.map(it => {
+      "the flange may be cut away at this hole, since the web's outer contour from line {it.line} "
+        + "leaves it out"
+    }),
+  }
+}
+
 // The lines under the heading that starts with `title`, with single spaces.
 fn lines_under(report: Str, title: Str) -> List<Text> {
   found = report.split_text("\n\n").first_where(part => part.starts_with(title)) else return []
@@ -252,10 +270,11 @@ fn expect_report_of(rule: ShopRule, steps: [Step]) {
   for step in steps { model.apply(step) }
   expected = model.expected
   rejected = expected.rejected + model.holes.filter_map(hole => model.off_face(hole))
+  unchecked = expected.unchecked + model.holes.filter_map(hole => model.lacks_flange(hole))
 
   report = render(inspect(beam(model.lines.join("\n"), header_with(10, "{beam_length}")), rule))
   expect_findings(report, "Rejected", rejected)
-  expect_findings(report, "Unchecked", expected.unchecked)
+  expect_findings(report, "Unchecked", unchecked)
   expect report.contains("\nACCEPTED") == rejected.is_empty()
   for face in Face.all {
     title = "Face {face.letter}: {face_name(face)}, to be marked from its {edge_name(model.right_edge(face))}"

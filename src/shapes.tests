@@ -116,6 +116,17 @@ fn Drill.pad(self, x: Int, y: Int) -> Pad {
   Pad { ..level_pad(x, y, length, width, @bit.diameter / 2), along }
 }
 
+// The least and the greatest x of the hole.
+pub fn Drill.extent(self, x: Int) -> (F64, F64) {
+  pad = @pad(x, 0)
+  (-pad.reach(vec2(-1.0, 0.0)), pad.reach(vec2(1.0, 0.0)))
+}
+
+// A hole may overlap a contour by 0.001 mm, but a mark has to stay that far from it.
+pub fn Drill.clearance(self) -> F64 {
+  if @bit == :mark { 0.001 } else { -0.001 }
+}
+
 pub const beam_length = 500
 
 // How the report names each edge of the uncut beam that the hole passes.
@@ -207,13 +218,23 @@ pub fn Drawing.vertices(self) -> List<Vertex> {
   })
 }
 
-// A hole may overlap a contour by 0.001 mm, but a mark has to stay that far from it.
 pub fn Drawing.cuts_into(self, drill: Drill, x: Int, y: Int) -> Bool {
   hole = drill.pad(x, y)
-  needed = if drill.bit == :mark { 0.001 } else { -0.001 }
+  needed = drill.clearance()
   match @shape {
     :outer(sheet) => sheet.pad().margin_around(hole) < needed
       or (sheet.cope() is some(cope) and cope.gap_to(hole) < needed)
     :inner(cut_out) => cut_out.pad().gap_to(hole) < needed
   }
+}
+
+// Whether this, as the web's outline, lacks the middle of the flange anywhere that the hole is. A
+// sheet never reaches the top flange, and has no dent along the bottom one.
+pub fn Drawing.lacks_flange(self, drill: Drill, x: Int, is_top: Bool) -> Bool {
+  :outer(sheet) = @shape else return false
+  (left, right) = drill.extent(x)
+  is_top or [left, right].any(end => {
+    spot = Pad { ..level_pad(0, 0, 0, 0, 0), start: vec2(end, 12.0) }
+    sheet.pad().margin_around(spot) < drill.clearance()
+  })
 }
