@@ -2,6 +2,9 @@
 
 ## Open questions for the owner
 
+- **Should a flange's hole be rejected where only the web's outer contour cuts that flange away?**
+  If the flange has no outer contour of its own, the file doesn't say whether it goes with the web.
+  We report such a hole as unchecked, so the file can still be accepted.
 - **Does the edge mark change what y means?** We take it that it doesn't. As we know DSTV, y always
   counts up from the face's bottom edge, and the mark (`o`, `s` or `u`) only tells the machine which
   edge to measure from on the real beam. A file that writes y as an offset from the center line is
@@ -46,5 +49,6 @@
 - A radius bends the way to the next point, counterclockwise if it's positive, by at most half a
   circle. One that's more than 0.02 mm too small for that is rejected.
 - A hole may overlap a contour by 0.001 mm, but a mark with no diameter has to stay that far from it.
+- The web's outer contour leaves a flange out where it doesn't reach halfway through that flange.
 - Holes aren't compared with an open contour.
 - A header or a contour that can't be read gets one rejection, for its first fault, and isn't listed.

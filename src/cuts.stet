@@ -2,6 +2,7 @@
 import vectors { vec2 }
 import ./contours { Contour, Side }
 import ./faces { Plate }
+import ./header { Dimensions }
 import ./holes { Hole }
 import ./outline { Corner, Outline, Spot }
 
@@ -13,7 +14,7 @@ const slack = 0.001
 pub type Cut {
   pub readonly line: Int,
   pub readonly side: Side,
-  plate: Plate,
+  pub readonly plate: Plate,
   start: Spot,
   outline: Outline,
 }
@@ -50,4 +51,23 @@ pub fn Cut.removes_part_of(self, hole: Hole) -> Bool {
     :inner => @outline.encloses(centers[0])
       or Outline(centers.map(spot => Corner { spot })).encloses(@start)
   }
+}
+
+// The web's outer contour is the beam seen from the side, flanges and all. There, a flange's hole
+// is a level line halfway through that flange.
+pub fn Cut.lacks_flange_at(self, hole: Hole, size: Dimensions) -> Bool {
+  if @plate != :web or @side != :outer { return false }
+
+  half = F64(size.flange_thickness) / 2
+  y = match hole.at.face.plate {
+    :web => return false
+    :top_flange => F64(size.height) - half
+    :bottom_flange => half
+  }
+
+  // The line stops short, so that it's `slack` away from a contour that it overlaps by `slack`.
+  reach = max(F64(hole.diameter) / 2 - 2 * slack, 0)
+  xs = hole.centers().map(center => center.x).sorted()
+  (left, right) = (vec2(F64(xs[0]) - reach, y), vec2(F64(xs[xs.size - 1]) + reach, y))
+  @outline.comes_within(slack, left, right) or not @outline.encloses(left)
 }

@@ -23,7 +23,14 @@ pub type Reason =
 pub data Rejection { line: Int, reason: Reason }
 
 // Something that the file holds and this program can't judge. It doesn't get the file rejected.
-pub type Gap = block(code: Text) | bevel | notch | no_mark | skewed_cut | holes_without_header
+pub type Gap =
+  | block(code: Text)
+  | bevel
+  | notch
+  | no_mark
+  | skewed_cut
+  | holes_without_header
+  | missing_flange(web_contour_line: Int)
 
 pub data Unchecked { line: Int, gap: Gap }
 

@@ -137,6 +137,7 @@ fn unchecked_details(part: Part) -> List<Unchecked> {
   header_gaps(part)
     + unmarked.map(at => Unchecked { line: at.line, gap: :no_mark })
     + part.contours.flat_map(contour_gaps)
+    + rules.holes_in_doubt(part)
 }
 
 fn header_gaps(part: Part) -> List<Unchecked> {

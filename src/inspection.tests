@@ -136,7 +136,20 @@ test "a hole in a cope is off the web, from either side" {
 }
 
 test "a hole in a flange that only the web's outline cuts away is reported as unchecked" {
-  expect unchecked("BO | o 100s 75 22 | {coped_web}").map(it => it.0) == [27]
+  expect unchecked("BO | o 100s 75 22 | {coped_web}") == [(27, :missing_flange(28))]
+}
+
+test "a flange's own outline settles where it's cut" {
+  flange = "AK | o 50s 0 | 2000 0 | 2000 300 | 50 300 | 50 0"
+  expect unchecked("BO | o 100s 75 22 | {coped_web} | {flange}") == []
+}
+
+test "a flange is in doubt once half of its thickness is gone" {
+  (face, rim, inward) = each(("o 100s", 400, -1), ("u 100u", 0, 1))
+  depth = each(11, 13)
+  (cut, far) = (rim + inward * depth, 400 - rim)
+  web = "AK | v 0o {far} | 2000 {far} | 2000 {rim} | 200 {rim} | 200 {cut} | 0 {cut} | 0 {far}"
+  expect unchecked("BO | {face} 75 22 | {web}").is_empty() == (depth == 11)
 }
 
 test "a cope's corner is followed as an arc" {

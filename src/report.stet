@@ -173,6 +173,8 @@ fn gap_text(gap: Gap) -> Text {
     :no_mark => "no mark says which edge this is measured from"
     :skewed_cut => "holes aren't compared with this angled end cut, unless a contour draws it"
     :holes_without_header => "without a usable header, no hole is compared with its face"
+    :missing_flange(line) => "the flange may be cut away at this hole, "
+      + "since the web's outer contour from line {line} leaves it out"
     :bevel => "weld bevels aren't supported"
     :notch => "the notch isn't compared with the contour's points"
   }

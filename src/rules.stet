@@ -2,7 +2,7 @@
 import ./contours { Contour }
 import ./cuts { Cut }
 import ./faces { Plate, Position, ShopRule }
-import ./findings { Boundary, Rejection }
+import ./findings { Boundary, Rejection, Unchecked }
 import ./header { Dimensions }
 import ./holes { Center, Hole }
 import ./numbers { Exact, Number }
@@ -138,4 +138,16 @@ fn crossed_contour(hole: Hole, cuts: [Cut]) -> Boundary? {
     :outer => :outer_contour(cut.line)
     :inner => :inner_contour(cut.line)
   }
+}
+
+// A flange's own outer contour says where it's cut. Without one, the file doesn't say whether the
+// flange goes with the web or stays, so a hole where the web's outline lacks it can't be judged.
+pub fn holes_in_doubt(part: Part) -> List<Unchecked> {
+  header = part.header else return []
+  outlines = part.contours.filter(it => it.side == :outer and is_closed(it)).map(it => Cut(it))
+  part.holes.filter_map(hole => {
+    if outlines.any(cut => cut.plate == hole.at.face.plate) { return none }
+    web = try outlines.first_where(cut => cut.lacks_flange_at(hole, header.dimensions))
+    Unchecked { line: hole.at.line, gap: :missing_flange(web.line) }
+  })
 }
