@@ -201,3 +201,12 @@ test "a hook-shaped notch, whose cut runs around the notch's own point" {
   expect crossed("v 215o 100 10", notched) is none
   expect crossed("v 205o 100 2", notched) == :outer_contour(28)
 }
+
+// The top flange is cut away from x 900 to 1100, which leaves two pieces, each with its outline.
+const split_flange = "AK | o 0s 0 | 900 0 | 900 300 | 0 300 | 0 0"
+  + " | AK | o 1100s 0 | 2000 0 | 2000 300 | 1100 300 | 1100 0"
+
+test "a hole may be in either piece of a flange that's cut in two, but not between them" {
+  expect crossed(each("o 100s 75 22", "o 1900s 75 22"), split_flange) is none
+  expect crossed(each("o 889.01s 75 22", "o 1000s 75 22"), split_flange) == :outer_contour(28)
+}
