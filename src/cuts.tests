@@ -1,7 +1,7 @@
 import ./faces { ShopRule }
 import ./inspection { inspect }
 import ./samples { beam, header_with }
-import ./shapes { Drawing, Drill, beam_length }
+import ./shapes { Drawing, Drill, Piece, beam_length }
 
 const shop_rule = ShopRule { web: :top, top_flange: :top, bottom_flange: :top }
 
@@ -73,4 +73,44 @@ test "a flange's hole is unchecked just where the web's outline lacks that flang
 
   found = inspect(beam(lines.join("\n"), header_with(10, "{beam_length}")), shop_rule)
   expect found.unchecked.map(it => lines[it.line - 26]) == doubtful
+}
+
+// Outlines that meet disagree about one piece of steel, so there a hole has to be inside both.
+fn expect_holes_in_pieces(face: Str, pieces: [Piece], drill: Drill) {
+  var lines = List<Text>()
+  for piece in pieces {
+    lines.push("AK")
+    for it in piece.vertices() { lines.push("  {face} {it.x}o {it.y} {it.radius}") }
+  }
+
+  lines.push("BO")
+  var misplaced = List<Text>()
+  for (middle, y) in pieces.map(piece => piece.middle()) {
+    for x in [middle, middle + 25, middle + 75] {
+      lines.push("  {face} {x}o {y}{drill.fields()}")
+      homes = pieces.filter(piece => piece.holds(drill, x, y))
+      is_on_steel = pieces.all(piece => {
+        homes.has(piece) or (face != "v" and homes.any(home => home.is_apart_from(piece)))
+      })
+
+      if drill.passed_edges(x, y, face == "v").size > 0 or not is_on_steel {
+        misplaced.push(lines[lines.size - 1])
+      }
+    }
+  }
+
+  found = inspect(beam(lines.join("\n"), header_with(10, "{beam_length}")), shop_rule)
+  expect found.rejections.map(it => lines[it.line - 26]) == misplaced
+}
+
+// Most generated holes are too big for a piece, so a bolt's is always tried.
+test "a flange's hole has to be inside one outline, and every other that isn't apart from it" (
+  pieces: [Piece; 3],
+  drill: Drill,
+) {
+  bolt = Drill { bit: :bolt, sweep: none }
+  expect_holes_in_pieces("o", pieces[..2], bolt)
+  expect_holes_in_pieces("u", pieces, bolt)
+  expect_holes_in_pieces("u", pieces[..2], drill)
+  expect_holes_in_pieces("v", pieces[..2], bolt)
 }

@@ -238,3 +238,25 @@ pub fn Drawing.lacks_flange(self, drill: Drill, x: Int, is_top: Bool) -> Bool {
     sheet.pad().margin_around(spot) < drill.clearance()
   })
 }
+
+// An outer contour of any size and place, which has the shape that a cut-out would have.
+pub data Piece { shape: CutOut, first: u8, is_clockwise: Bool }
+
+pub fn Piece.vertices(self) -> List<Vertex> {
+  Drawing { shape: :inner(@shape), first: @first, is_clockwise: @is_clockwise }.vertices()
+}
+
+pub fn Piece.middle(self) -> (Int, Int) {
+  corners = @shape.pad().corners()
+  spot = (corners[0] + corners[2]) / 2
+  (whole(spot.x), whole(spot.y))
+}
+
+pub fn Piece.holds(self, drill: Drill, x: Int, y: Int) -> Bool {
+  @shape.pad().margin_around(drill.pad(x, y)) >= drill.clearance()
+}
+
+// Pieces that touch aren't apart.
+pub fn Piece.is_apart_from(self, other: Piece) -> Bool {
+  @shape.pad().gap_to(other.shape.pad()) >= 0.001
+}
