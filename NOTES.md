@@ -14,9 +14,6 @@
   report a missing one as unchecked.
 - **May a hole break through an edge on purpose,** as a relief hole in the corner of a cope does? We
   can't tell one from a misplaced hole, so we reject it.
-- **Can the web or a flange have two outer contours that lie apart,** as a flange that's cut away in
-  the middle might? We want a hole inside every outer contour of its plate, so each hole on such a
-  plate is rejected.
 
 ## Rules that must always hold
 
@@ -49,6 +46,8 @@
 - A radius bends the way to the next point, counterclockwise if it's positive, by at most half a
   circle. One that's more than 0.02 mm too small for that is rejected.
 - A hole may overlap a contour by 0.001 mm, but a mark with no diameter has to stay that far from it.
+- Outer contours of a flange that lie apart are its pieces, and a hole may be in any one. Where they
+  touch or overlap, and always on the web, a hole has to be inside them all.
 - The web's outer contour leaves a flange out where it doesn't reach halfway through that flange.
 - Holes aren't compared with an open contour.
 - A header or a contour that can't be read gets one rejection, for its first fault, and isn't listed.

@@ -53,6 +53,13 @@ pub fn Cut.removes_part_of(self, hole: Hole) -> Bool {
   }
 }
 
+// Whether the two neither touch nor lie one inside the other.
+pub fn Cut.is_apart_from(self, other: Cut) -> Bool {
+  not (@outline.encloses(other.start)
+    or other.outline.encloses(@start)
+    or @outline.comes_near(slack, other.outline))
+}
+
 // The web's outer contour is the beam seen from the side, flanges and all. There, a flange's hole
 // is a level line halfway through that flange.
 pub fn Cut.lacks_flange_at(self, hole: Hole, size: Dimensions) -> Bool {

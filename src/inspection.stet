@@ -46,7 +46,8 @@ pub fn inspect(text: Str, rule: ShopRule) -> Inspection {
     }
   }
 
-  // So is each hole that any closed contour cuts into, wherever in the file that contour is.
+  // So is each hole that any closed contour cuts into, wherever in the file that contour is, unless
+  // the contour only goes around another piece of the hole's flange.
   claim if result.part.header is not none {
     every hole in result.part.holes {
       reports_hole(result.rejections, hole) or clears_contours(hole, result.part.contours)

@@ -210,3 +210,9 @@ test "a hole may be in either piece of a flange that's cut in two, but not betwe
   expect crossed(each("o 100s 75 22", "o 1900s 75 22"), split_flange) is none
   expect crossed(each("o 889.01s 75 22", "o 1000s 75 22"), split_flange) == :outer_contour(28)
 }
+
+test "a hole in one piece of a flange still has to clear a cut-out, even one that's written as AK" {
+  (code, boundary) = each(("IK", Boundary.inner_contour(40)), ("AK", Boundary.outer_contour(40)))
+  opening = "{code} | o 1500s 100 50 | 1500 200 50 | 1500 100"
+  expect crossed("o 1550s 150 22", "{split_flange} | {opening}") == boundary
+}

@@ -65,6 +65,36 @@ pub fn Outline.comes_within(self, reach: F64, start: Spot, end: Spot) -> Bool {
   @sides.any(side => side.distance_to_path(path) < reach)
 }
 
+// Whether the two outlines pass less than `reach` from each other.
+pub fn Outline.comes_near(self, reach: F64, other: Outline) -> Bool {
+  @sides.any(side => other.sides.any(facing => side.distance_to_side(facing) < reach))
+}
+
+// Two arcs are closest at an end of either, where they cross, or in line with both centers.
+fn Side.distance_to_side(self, other: Side) -> F64 {
+  facing = other.arc else return @distance_to_path(other)
+  arc = @arc else return other.distance_to_path(self)
+
+  var spots: List<Spot> = [@start, @end, other.start, other.end]
+  between = facing.center - arc.center
+  span = between.length()
+  if span > 0 {
+    // The circles cross this far along the way between their centers, and this far to each side.
+    along = (span * span + arc.radius * arc.radius - facing.radius * facing.radius) / (2 * span)
+    aside = max(arc.radius * arc.radius - along * along, 0).sqrt()
+    for (ahead, left) in [(along, aside), (along, -aside), (arc.radius, 0.0), (-arc.radius, 0.0)] {
+      spots.push(arc.center + (between * ahead + vec2(-between.y, between.x) * left) / span)
+    }
+  }
+
+  var least = F64.infinity()
+  for spot in spots {
+    least = min(least, @distance_to(spot) + other.distance_to(spot))
+  }
+
+  least
+}
+
 // The two are closest at an end of either, where they cross, or where the path is nearest to an
 // arc's center.
 fn Side.distance_to_path(self, path: Side) -> F64 {

@@ -94,3 +94,26 @@ test "an outline agrees with a walk along it" (
     expect outline.encloses(start.spot()) == (winding_by_ray(spots, start.spot()) != 0)
   }
 }
+
+test "two outlines are as far apart as walks along them" (shapes: [[(GridSpot, Grid); 2]; 2]) {
+  corners = shapes.map(shape => {
+    shape.map(((at, radius)) => Corner { spot: at.spot(), radius: F64(radius) * 1.5 })
+  })
+
+  var least = F64.infinity()
+  facing = walked(corners[1])
+  for spot in walked(corners[0]) {
+    for other in facing { least = min(least, (spot - other).length_squared()) }
+  }
+
+  // The steps are at most 0.09 long.
+  expect Outline(corners[0]).comes_near(least.sqrt() + 0.0001, Outline(corners[1]))
+  expect not Outline(corners[0]).comes_near(least.sqrt() - 0.09, Outline(corners[1]))
+}
+
+test "two arcs can cross or touch far from their ends" {
+  circle = Outline([corner(0, -50, 50), corner(0, 50, 50)])
+  (x, gap) = each((90.0, 0.0), (100.0, 0.0), (110.0, 10.0), (-110.0, 10.0))
+  other = Outline([corner(x, -50, 50), corner(x, 50, 50)])
+  expect circle.comes_near(gap + 0.0001, other) and not circle.comes_near(gap - 0.0001, other)
+}

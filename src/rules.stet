@@ -133,11 +133,26 @@ fn crossed_by_drill(center: Center, diameter: Number, plate: Plate, size: Dimens
 }
 
 fn crossed_contour(hole: Hole, cuts: [Cut]) -> Boundary? {
-  cut = try cuts.first_where(cut => cut.removes_part_of(hole))
+  cut = try cuts.first_where(cut => {
+    cut.removes_part_of(hole) and not outlines_another_piece(cut, hole, cuts)
+  })
+
   match cut.side {
     :outer => :outer_contour(cut.line)
     :inner => :inner_contour(cut.line)
   }
+}
+
+// A flange may be cut into pieces, each with its own outer contour. The web holds them together,
+// and so can't be in pieces itself.
+fn outlines_another_piece(cut: Cut, hole: Hole, cuts: [Cut]) -> Bool {
+  plate = hole.at.face.plate
+  plate != :web and cut.side == :outer and cuts.any(home => {
+    home.side == :outer
+      and home.plate == plate
+      and not home.removes_part_of(hole)
+      and home.is_apart_from(cut)
+  })
 }
 
 // A flange's own outer contour says where it's cut. Without one, the file doesn't say whether the

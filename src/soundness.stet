@@ -1,6 +1,6 @@
 // What the claims mean by a sound part. These are written apart from the rules that they judge, and
-// share no helper or constant with them, but for `Part.positions`, `Hole.centers` and `cuts_into`.
-// A number's `units` are millionths of a millimeter.
+// share no helper or constant with them, but for `Part.positions`, `Hole.centers` and the
+// geometry of a `Cut`. A number's `units` are millionths of a millimeter.
 import ./contours { Contour }
 import ./cuts { Cut }
 import ./faces { Edge, Face, Position, ShopRule }
@@ -72,12 +72,26 @@ spec fn shares_plate(a: Face, b: Face) -> Bool {
   a == b or (a is :web_front | :web_back and b is :web_front | :web_back)
 }
 
-// This one does rest on the code. The geometry is in floating point, and is only tested.
+// These two do rest on the code. The geometry is in floating point, and is only tested.
 spec fn cuts_into(contour: Contour, hole: Hole) -> Bool { Cut(contour).removes_part_of(hole) }
+spec fn lie_apart(a: Contour, b: Contour) -> Bool { Cut(a).is_apart_from(Cut(b)) }
+
+// The hole is wholly inside one piece of its flange, and this contour goes around another.
+spec fn is_other_piece(contour: Contour, hole: Hole, contours: [Contour]) -> Bool {
+  hole.at.face is :top_flange | :bottom_flange and contour.side is :outer and any home in contours {
+    home.side is :outer
+      and home.face == hole.at.face
+      and returns_to_start(home)
+      and not cuts_into(home, hole)
+      and lie_apart(home, contour)
+  }
+}
 
 pub spec fn clears_contours(hole: Hole, contours: [Contour]) -> Bool {
   every contour in contours {
-    if returns_to_start(contour) { not cuts_into(contour, hole) }
+    if returns_to_start(contour) and cuts_into(contour, hole) {
+      is_other_piece(contour, hole, contours)
+    }
   }
 }
 
@@ -95,6 +109,7 @@ pub spec fn reaches_past(hole: Hole, boundary: Boundary, part: Part) -> Bool {
       and returns_to_start(contour)
       and shares_plate(contour.face, hole.at.face)
       and cuts_into(contour, hole)
+      and not is_other_piece(contour, hole, part.contours)
   } or any center in hole.centers() { drill_passes(center, hole, header.dimensions, boundary) }
 }
 
