@@ -1,7 +1,8 @@
 // Splits an NC1 file into blocks. A block opens with a two-character code in the first column, and
 // its data lines are indented.
 import ./coverage {
-  comes_from, has_data, holds_data, is_data_of, is_in_block, is_in_place, is_split_of, opens_block,
+  can_hold, comes_from, has_data, holds_data, is_data_of, is_in_block, is_in_place, is_split_of,
+  opens_block,
 }
 import ./findings { Rejection, malformed }
 
@@ -52,7 +53,7 @@ pub fn split(lines: [Str]) -> Layout {
       every done in 0..index {
         if holds_data(lines[done]) and not lines[done].is_blank() {
           any block in blocks {
-            block.code != "EN" and is_in_block(lines, block.line, done + 1)
+            can_hold(block.code, lines[done]) and is_in_block(lines, block.line, done + 1)
           }
         }
       }

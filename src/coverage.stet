@@ -63,11 +63,17 @@ pub spec fn is_data_of(lines: [Str], start: Int, number: Int) -> Bool {
   is_in_block(lines, start, number) and holds_data(lines[number - 1])
 }
 
-// The line is in a block that can hold data. That's any but EN, and any ST after the first block.
+// EN has no data. An unsupported block's is never read, so an indented code there would hide a
+// block.
+pub spec fn can_hold(code: Str, line: Str) -> Bool {
+  code != "EN" and (is_understood(code) or not opens_block(line.trim()))
+}
+
+// The line is in a block that can hold it, which isn't an ST after the first block.
 pub spec fn is_in_place(lines: [Str], number: Int) -> Bool {
   any start in 1..=lines.size {
     is_in_block(lines, start, number)
-      and lines[start - 1].trim_end() != "EN"
+      and can_hold(lines[start - 1].trim_end(), lines[number - 1])
       and if lines[start - 1].trim_end() == "ST" {
         every index in 0..start - 1 { not opens_block(lines[index]) }
       }

@@ -64,7 +64,8 @@ pub fn inspect(text: Str, rule: ShopRule) -> Inspection {
   // So is each coordinate with no mark, and each bevel, notch and angled end cut.
   claim reports_details(result.unchecked, result.part)
 
-  // In an accepted file, no text stands outside the blocks, or in a second header.
+  // In an accepted file, no text stands outside the blocks, or in a second header, and no block
+  // passes for the data of an unsupported one.
   claim if result.is_accepted() {
     every index, line in text.lines() {
       if holds_data(line) and not line.is_blank() { is_in_place(text.lines(), index + 1) }
