@@ -30,6 +30,7 @@
 - Unchecked items don't get a file rejected.
 - A file is one part. It starts with ST and ends with EN, and only comments and blank lines lie outside.
 - A block code stands alone in the first column, and data lines are indented. `**` starts a comment line.
+- In an unsupported block, a line that's just an indented block code is rejected.
 - A file is read as UTF-8, or else as Latin-1.
 - Lines end with LF or CR LF. A line with a lone CR in it is rejected, even if it's a comment.
 - The header needs its first 20 fields. Its four lines of free text may be left out.

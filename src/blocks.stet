@@ -89,8 +89,8 @@ fn misplacement(text: Str, block_code: Str?) -> Str? {
   if code == "EN" { return "this line comes after the EN that ends the part" }
   if not text[0].is_space() { return "expected a block code or an indented data line" }
 
-  // Otherwise these holes or contours would pass for the data of the unchecked block above them.
-  if not is_supported(code) and text.trim() is "BO" | "AK" | "IK" {
+  // Otherwise this block would pass for the data of the unchecked one above it.
+  if not is_supported(code) and is_code(text.trim()) {
     return "a block code has to start in the first column"
   }
 
