@@ -58,6 +58,11 @@ test "bevels and notches are reported as unchecked" {
     == [(27, :bevel), (29, :notch)]
 }
 
+test "a bevel on a notch's line is reported too" {
+  expect unchecked("AK | v 0o 0 | 200 0 | 200 50t 5 30 5 | 200 200 | 0 0")
+    == [(29, :notch), (29, :bevel)]
+}
+
 test "each face takes just the mark that the shop's rule gives it" {
   (face, right) = each(("v", "o"), ("h", "o"), ("o", "s"), ("u", "u"))
   mark = each("o", "s", "u")
