@@ -32,7 +32,7 @@ spec fn reports_gap(unchecked: [Unchecked], line: Int, gap: Gap) -> Bool {
 
 pub spec fn reports_gaps_of(unchecked: [Unchecked], contour: Contour) -> Bool {
   every notch in contour.notches { reports_gap(unchecked, notch.at.line, :notch) }
-    and every point in contour.points {
+    and every point in contour.points + contour.notches {
       if point.has_bevel { reports_gap(unchecked, point.at.line, :bevel) }
     }
 }

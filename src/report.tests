@@ -13,7 +13,7 @@ data Letters { face: Face?, mark: Edge? }
 
 // A contour's first line names its face, and every other line is written in one way.
 data Pen { face: Face, first_mark: Edge?, repeats_face: Bool, later_mark: Edge? }
-type Quirk = plain | left_open | beveled | notched | garbled | two_points
+type Quirk = plain | left_open | beveled | notched | beveled_notch | garbled | two_points
 
 type Step =
   | hole(letters: Letters, x: Column, y: Row, drill: Drill)
@@ -146,6 +146,14 @@ fn Model.add_unreadable_contour(edit self, pen: Pen, vertices: [Vertex], is_garb
   }
 }
 
+fn Model.add_notch(edit self, face: Face, letters: Letters, has_bevel: Bool) {
+  @write(letters, 7, if has_bevel { "9t 5 30 5" } else { "9t 5" })
+  row = "{@read_position(face, letters.mark, 7, 9)} 5.00 notch"
+  @expected.contour_rows.push((face, if has_bevel { "{row}, bevel" } else { row }))
+  @leave_unchecked("the notch isn't compared with the contour's points")
+  if has_bevel { @leave_unchecked("weld bevels aren't supported") }
+}
+
 fn Model.add_contour(edit self, pen: Pen, drawing: Drawing, quirk: Quirk) {
   @open_block(drawing.code())
   var vertices = drawing.vertices()
@@ -169,11 +177,8 @@ fn Model.add_contour(edit self, pen: Pen, drawing: Drawing, quirk: Quirk) {
     @expected.contour_rows.push((pen.face, if has_bevel { "{row} bevel" } else { row }))
     if has_bevel { @leave_unchecked("weld bevels aren't supported") }
 
-    if quirk == :notched and index == 1 {
-      @write(letters, 7, "9t 5")
-      notch = "{@read_position(pen.face, letters.mark, 7, 9)} 5.00 notch"
-      @expected.contour_rows.push((pen.face, notch))
-      @leave_unchecked("the notch isn't compared with the contour's points")
+    if quirk is :notched | :beveled_notch and index == 1 {
+      @add_notch(pen.face, letters, quirk == :beveled_notch)
     }
   }
 
