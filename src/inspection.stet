@@ -154,7 +154,7 @@ fn header_gaps(part: Part) -> List<Unchecked> {
 fn contour_gaps(contour: Contour) -> List<Unchecked> {
   claim reports_gaps_of(result, contour)
 
-  beveled = contour.points.filter(point => point.has_bevel)
+  beveled = (contour.points + contour.notches).filter(point => point.has_bevel)
   contour.notches.map(notch => Unchecked { line: notch.at.line, gap: :notch })
     + beveled.map(point => Unchecked { line: point.at.line, gap: :bevel })
 }

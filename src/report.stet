@@ -85,7 +85,7 @@ fn hole_table(holes: [Hole]) -> List<Text> {
 
 fn contour_table(contour: Contour) -> List<Text> {
   var labeled = contour.points.map(point => (point, if point.has_bevel { "bevel" } else { "" }))
-  labeled += contour.notches.map(notch => (notch, "notch"))
+  labeled += contour.notches.map(it => (it, if it.has_bevel { "notch, bevel" } else { "notch" }))
   labeled.sort_by(((point, _)) => point.at.line)
   rows = labeled.map(((point, label)) => position_cells(point.at) + [show(point.radius), label])
 
