@@ -132,27 +132,46 @@ fn crossed_by_drill(center: Center, diameter: Number, plate: Plate, size: Dimens
   none
 }
 
+// A step towards `clears_contours` and `reaches_past`, in terms of Cuts.
+spec fn counts_against(cut: Cut, hole: Hole, cuts: [Cut]) -> Bool {
+  cut.removes_part_of(hole)
+    and not (hole.at.face.plate != :web and cut.side == :outer and any home in cuts {
+      home.side == :outer
+        and home.plate == hole.at.face.plate
+        and not home.removes_part_of(hole)
+        and home.is_apart_from(cut)
+    })
+}
+
 fn crossed_contour(hole: Hole, cuts: [Cut]) -> Boundary? {
+  claim if result is none {
+    every cut in cuts { not counts_against(cut, hole, cuts) }
+  }
+
+  claim if result is some(crossed) {
+    any cut in cuts {
+      counts_against(cut, hole, cuts)
+        and crossed
+          == if cut.side == :outer { :outer_contour(cut.line) } else { :inner_contour(cut.line) }
+    }
+  }
+
+  // A flange may be cut into pieces, each with its own outer contour, and a hole needs only one.
+  // The web holds them together, and so can't be in pieces itself.
+  plate = hole.at.face.plate
+  homes = cuts.filter(cut => {
+    plate != :web and cut.plate == plate and cut.side == :outer and not cut.removes_part_of(hole)
+  })
+
   cut = try cuts.first_where(cut => {
-    cut.removes_part_of(hole) and not outlines_another_piece(cut, hole, cuts)
+    cut.removes_part_of(hole)
+      and not (cut.side == :outer and homes.any(home => home.is_apart_from(cut)))
   })
 
   match cut.side {
     :outer => :outer_contour(cut.line)
     :inner => :inner_contour(cut.line)
   }
-}
-
-// A flange may be cut into pieces, each with its own outer contour. The web holds them together,
-// and so can't be in pieces itself.
-fn outlines_another_piece(cut: Cut, hole: Hole, cuts: [Cut]) -> Bool {
-  plate = hole.at.face.plate
-  plate != :web and cut.side == :outer and cuts.any(home => {
-    home.side == :outer
-      and home.plate == plate
-      and not home.removes_part_of(hole)
-      and home.is_apart_from(cut)
-  })
 }
 
 // A flange's own outer contour says where it's cut. Without one, the file doesn't say whether the
