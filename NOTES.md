@@ -2,9 +2,23 @@
 
 ## Open questions for the owner
 
-- **Should a flange's hole be rejected where only the web's outer contour cuts that flange away?**
-  If the flange has no outer contour of its own, the file doesn't say whether it goes with the web.
-  We report such a hole as unchecked, so the file can still be accepted.
+- **Should a file be rejected when we can't tell whether a hole is on its face?** In these cases it's
+  accepted, with exit code 0 and an unchecked item, though the hole may be off the steel:
+  - Only the web's outer contour cuts a flange away, and the hole is in that flange. The file doesn't
+    say whether the flange goes with the web or stays.
+  - The header gives an end an angle, and no contour draws it. We don't know which way it leans.
+  - A cope's corner is given only by a notch line (`t`, `w`). We join the points on either side, so
+    half of the cope passes for steel.
+  - The holes follow an unsupported block, and their BO is missing. They pass for its data.
+- **Should a hole that's on its face but unwise be reported?** Nothing is said of holes that overlap
+  or repeat, one in the root radius, a flange's hole over the web, or a depth beyond the steel.
+- **Should an odd contour be rejected?** Nothing is said of one that crosses itself, lies beyond the
+  beam or encloses nothing. A radius between two equal points is ignored, so a circle that's written
+  that way protects no hole. A half circle whose radius was rounded up is read as written, which
+  makes a 324 mm opening about 1 mm narrower on each side.
+- **Can the shop's headers leave out their free text?** If not, we could require it. Today a short
+  block with an indented code can pass for that text, and is listed as remarks, unless it has a
+  readable coordinate. And a real remark that starts like one, such as "v2 2027", is rejected.
 - **Does the edge mark change what y means?** We take it that it doesn't. As we know DSTV, y always
   counts up from the face's bottom edge, and the mark (`o`, `s` or `u`) only tells the machine which
   edge to measure from on the real beam. A file that writes y as an offset from the center line is
@@ -19,7 +33,8 @@
 
 1. A file with a contour that doesn't return to its start is never accepted.
 2. A file with a coordinate that's marked from the wrong edge, by my shop's rule, is never accepted.
-3. A file that puts any part of a hole off its face is never accepted.
+3. A file that puts any part of a hole off its face is never accepted. The open questions list the
+   cases where we can't tell.
 4. Every rejection tells me the line and the reason, and a sound file isn't rejected.
 5. Nothing is skipped in silence. Every unsupported block is reported as unchecked, even in a
    rejected file, and a line that can't be read gets the file rejected.
@@ -40,6 +55,7 @@
 - A wrong mark is rejected on the line that writes it, and not on those that inherit it.
 - One edge rule holds for a face's holes and its contours alike.
 - The back of the web (`h`) has the same edge rule, coordinates and contours as its front (`v`).
+- A slot's line has to give a depth, even if it's 0.
 - Only a mark (`m`) may have a diameter of 0.
 - A slot's position is the center of its first end. Its length and width are the distances that the
   drill's center travels, and it's turned counterclockwise about that position.

@@ -1,4 +1,4 @@
-// Reads a line of a BO block: `[face] x [mark] y [kind] diameter [depth] [l length width angle]`.
+// Reads a line of a BO block: `[face] x [mark] y [kind] diameter [depth [l length width angle]]`.
 import ./blocks { Line }
 import ./faces { Position }
 import ./fields { Carried, Fields }
