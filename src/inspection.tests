@@ -1,14 +1,11 @@
 import ./faces { Edge }
 import ./findings { Boundary, Gap, Reason }
-import ./samples { beam, header_with }
+import ./samples { beam, header_with, unfolded }
 
 const shop_rule = ShopRule { web: :top, top_flange: :center, bottom_flange: :bottom }
 
-// Blocks are written on one line here, with " | " between their lines. The first is line 26.
-fn inspected(blocks: Str) -> Inspection {
-  lines = blocks.split_text(" | ").map(line => if line.size == 2 { "{line}" } else { "  {line}" })
-  inspect(beam(lines.join("\n")), shop_rule)
-}
+// The first of the blocks' lines is line 26.
+fn inspected(blocks: Str) -> Inspection { inspect(beam(unfolded(blocks)), shop_rule) }
 
 fn rejected(blocks: Str) -> List<(Int, Reason)> {
   inspected(blocks).rejections.map(it => (it.line, it.reason))

@@ -1,6 +1,6 @@
 // These tests run the real main on a simulated machine.
 import server/scenarios { CommandResult, run_command, start_command }
-import ./samples { beam, header_with }
+import ./samples { beam, header_with, unfolded }
 
 const rule = "--web top --top-flange center --bottom-flange bottom"
 
@@ -87,6 +87,29 @@ test "a sound beam is accepted, and listed by face" with scenarios {
         """,
     }
   })
+}
+
+// `ending` is the report from one of its blank lines on.
+fn expect_verdict(contents: Str, exit_code: Int, ending: Str) {
+  with_file(contents, () => {
+    run = run_command("beam.nc1 --web top --top-flange center --bottom-flange center")
+    expect run.stdout.last_bytes(ending.size + 3) == "\n\n{ending}\n"
+    expect run.exit_code == exit_code
+  })
+}
+
+test "a hole in a flange that only the web's outline cuts away is rejected" with scenarios {
+  blocks = "BO | o 100s 75 22 | o 210s 225 22 | o 211s 75 22 | u 100s 75 22 | o 100s 295 22"
+    + " | AK | v 0o 0 0 | 2000 0 0 | 2000 400 0 | 200 400 0 | 200 300 0 | 0 300 0 | 0 0 0"
+  ending = """
+    Rejected
+      line 27: the hole at x 100.00, y 75.00 may be off the top flange: the web's outer contour from line 32 leaves the flange out there
+      line 28: the hole at x 210.00, y 225.00 may be off the top flange: the web's outer contour from line 32 leaves the flange out there
+      line 31: the hole at x 100.00, y 295.00 is off the top flange: it reaches past the top edge at y 300.00
+
+    REJECTED for 3 problems
+    """
+  expect_verdict(beam(unfolded(blocks)), 1, ending)
 }
 
 const sound_example: [u8] = embed "../examples/sound.nc1"

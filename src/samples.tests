@@ -11,6 +11,13 @@ pub fn beam(blocks: Str, fields: [Text] = header_fields) -> Text {
   "ST\n" + fields.map(field => "  {field}\n").join("") + "{blocks}\nEN\n"
 }
 
+// Blocks that are written on one line, with " | " between their lines.
+pub fn unfolded(blocks: Str) -> Text {
+  blocks.split_text(" | ")
+    .map(line => if line.size == 2 { "{line}" } else { "  {line}" })
+    .join("\n")
+}
+
 // The header's fields, with another text on one line of the file.
 pub fn header_with(line: Int, text: Str) -> List<Text> {
   var fields = copy header_fields
