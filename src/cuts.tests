@@ -49,7 +49,7 @@ fn bitten_web(face: Str, bite: Stretch, is_top: Bool) -> List<Text> {
   lines
 }
 
-test "a flange's hole is unchecked just where the web's outline lacks that flange" (
+test "a flange's hole is rejected just where the web's outline lacks that flange" (
   bite: Stretch,
   is_top: Bool,
   drill: Drill,
@@ -65,14 +65,16 @@ test "a flange's hole is unchecked just where the web's outline lacks that flang
       (low, high) = drill.extent(x)
       is_past_end = min(low, F64(beam_length) - high) < drill.clearance()
       is_over_bite = max(F64(left) - high, low - F64(right)) < drill.clearance()
-      if is_past_end or (is_over_bite and is_top == (face == "o")) {
+      is_off_beam = drill.passed_edges(x, 150, false).size > 0
+      if is_off_beam or is_past_end or (is_over_bite and is_top == (face == "o")) {
         doubtful.push(lines[lines.size - 1])
       }
     }
   }
 
   found = inspect(beam(lines.join("\n"), header_with(10, "{beam_length}")), shop_rule)
-  expect found.unchecked.map(it => lines[it.line - 26]) == doubtful
+  expect found.rejections.map(it => lines[it.line - 26]) == doubtful
+  expect found.unchecked == []
 }
 
 // Outlines that meet disagree about one piece of steel, so there a hole has to be inside both.

@@ -11,8 +11,8 @@ import ./findings { Rejection, Unchecked }
 import ./part { Part }
 import ./rules
 import ./soundness {
-  clears_contours, drill_fits, has_wrong_mark, is_deserved, is_over_beam, is_unreadable,
-  reports_hole, reports_mark, reports_open, returns_to_start,
+  clears_contours, drill_fits, has_wrong_mark, is_beyond_doubt, is_deserved, is_over_beam,
+  is_unreadable, reports_hole, reports_mark, reports_open, returns_to_start,
 }
 
 // Both lists are in the order of the file's lines.
@@ -51,6 +51,13 @@ pub fn inspect(text: Str, rule: ShopRule) -> Inspection {
   claim if result.part.header is not none {
     every hole in result.part.holes {
       reports_hole(result.rejections, hole) or clears_contours(hole, result.part.contours)
+    }
+  }
+
+  // And so is each hole that the file leaves in doubt.
+  claim if result.part.header is some(header) {
+    every hole in result.part.holes {
+      reports_hole(result.rejections, hole) or is_beyond_doubt(hole, header, result.part.contours)
     }
   }
 

@@ -241,14 +241,15 @@ fn Model.lacks_flange(self, hole: Drilled) -> Finding? {
   })
 
   if lacking.is_empty() { return none }
-  Finding {
-    line: hole.line,
-    texts: lacking.map(it => {
-      "the flange may be cut away at this hole, since the web's outer contour from line {it.line} "
-        + "leaves it out"
-    }),
-  }
+  in_doubt(hole, "the web's outer contour from line {lacking[0].line} leaves the flange out there")
 }
+
+fn in_doubt(hole: Drilled, why: Str) -> Finding {
+  place = "the hole at x {hole.x}.00, y {hole.y}.00"
+  Finding { line: hole.line, texts: ["{place} may be off the {face_name(hole.face)}: {why}"] }
+}
+
+fn Model.misplaced(self, hole: Drilled) -> Finding? { @off_face(hole) else @lacks_flange(hole) }
 
 // The lines under the heading that starts with `title`, with single spaces.
 fn lines_under(report: Str, title: Str) -> List<Text> {
@@ -274,12 +275,11 @@ fn expect_report_of(rule: ShopRule, steps: [Step]) {
   var model = Model { rule }
   for step in steps { model.apply(step) }
   expected = model.expected
-  rejected = expected.rejected + model.holes.filter_map(hole => model.off_face(hole))
-  unchecked = expected.unchecked + model.holes.filter_map(hole => model.lacks_flange(hole))
+  rejected = expected.rejected + model.holes.filter_map(hole => model.misplaced(hole))
 
   report = render(inspect(beam(model.lines.join("\n"), header_with(10, "{beam_length}")), rule))
   expect_findings(report, "Rejected", rejected)
-  expect_findings(report, "Unchecked", unchecked)
+  expect_findings(report, "Unchecked", expected.unchecked)
   expect report.contains("\nACCEPTED") == rejected.is_empty()
   for face in Face.all {
     title = "Face {face.letter}: {face_name(face)}, to be marked from its {edge_name(model.right_edge(face))}"

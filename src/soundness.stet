@@ -5,7 +5,7 @@ import ./contours { Contour }
 import ./cuts { Cut }
 import ./faces { Edge, Face, Position, ShopRule }
 import ./findings { Boundary, Rejection }
-import ./header { Dimensions }
+import ./header { Dimensions, Header }
 import ./holes { Center, Hole }
 import ./part { Part }
 
@@ -72,9 +72,13 @@ spec fn shares_plate(a: Face, b: Face) -> Bool {
   a == b or (a is :web_front | :web_back and b is :web_front | :web_back)
 }
 
-// These two do rest on the code. The geometry is in floating point, and is only tested.
+// These three do rest on the code. The geometry is in floating point, and is only tested.
 spec fn cuts_into(contour: Contour, hole: Hole) -> Bool { Cut(contour).removes_part_of(hole) }
 spec fn lie_apart(a: Contour, b: Contour) -> Bool { Cut(a).is_apart_from(Cut(b)) }
+
+spec fn lacks_flange(contour: Contour, hole: Hole, size: Dimensions) -> Bool {
+  Cut(contour).lacks_flange_at(hole, size)
+}
 
 // The hole is wholly inside one piece of its flange, and this contour goes around another.
 spec fn is_other_piece(contour: Contour, hole: Hole, contours: [Contour]) -> Bool {
@@ -111,6 +115,30 @@ pub spec fn reaches_past(hole: Hole, boundary: Boundary, part: Part) -> Bool {
       and cuts_into(contour, hole)
       and not is_other_piece(contour, hole, part.contours)
   } or any center in hole.centers() { drill_passes(center, hole, header.dimensions, boundary) }
+}
+
+spec fn outlines(contour: Contour, face: Face) -> Bool {
+  contour.side is :outer and returns_to_start(contour) and shares_plate(contour.face, face)
+}
+
+spec fn has_outline(face: Face, contours: [Contour]) -> Bool {
+  any contour in contours { outlines(contour, face) }
+}
+
+// The contour is the web's outline, and lacks the hole's flange, which has no outline of its own.
+spec fn leaves_flange_out(contour: Contour, hole: Hole, size: Dimensions, all: [Contour]) -> Bool {
+  outlines(contour, :web_front)
+    and not has_outline(hole.at.face, all)
+    and lacks_flange(contour, hole, size)
+}
+
+spec fn keeps_flange(hole: Hole, size: Dimensions, contours: [Contour]) -> Bool {
+  every contour in contours { not leaves_flange_out(contour, hole, size, contours) }
+}
+
+// Nothing in the file leaves it open whether the hole is on the steel.
+pub spec fn is_beyond_doubt(hole: Hole, header: Header, contours: [Contour]) -> Bool {
+  keeps_flange(hole, header.dimensions, contours)
 }
 
 // Whether the part has the fault that the rejection names, at the line that it names.
