@@ -4,8 +4,6 @@
 
 - **Should a file be rejected when we can't tell whether a hole is on its face?** In these cases it's
   accepted, with exit code 0 and an unchecked item, though the hole may be off the steel:
-  - Only the web's outer contour cuts a flange away, and the hole is in that flange. The file doesn't
-    say whether the flange goes with the web or stays.
   - The header gives an end an angle, and no contour draws it. We don't know which way it leans.
   - A cope's corner is given only by a notch line (`t`, `w`). We join the points on either side, so
     half of the cope passes for steel.
@@ -65,6 +63,5 @@
 - A hole may overlap a contour by 0.001 mm, but a mark with no diameter has to stay that far from it.
 - Outer contours of a flange that lie apart are its pieces, and a hole may be in any one. Where they
   touch or overlap, and always on the web, a hole has to be inside them all.
-- The web's outer contour leaves a flange out where it doesn't reach halfway through that flange.
 - Holes aren't compared with an open contour.
 - A header or a contour that can't be read gets one rejection, for its first fault, and isn't listed.

@@ -13,24 +13,21 @@ pub type Boundary =
   | outer_contour(line: Int)
   | inner_contour(line: Int)
 
+// Why the file leaves it open whether a hole is on the steel.
+pub type Doubt = | missing_flange(web_contour_line: Int)
+
 pub type Reason =
   | malformed(Text)
   | unsupported_shape(code: Text)
   | open_contour(first: Position, last: Position)
   | wrong_edge(face: Face, marked: Edge, expected: Edge)
   | off_face(at: Position, crossed: Boundary)
+  | maybe_off_face(at: Position, doubt: Doubt)
 
 pub data Rejection { line: Int, reason: Reason }
 
 // Something that the file holds and this program can't judge. It doesn't get the file rejected.
-pub type Gap =
-  | block(code: Text)
-  | bevel
-  | notch
-  | no_mark
-  | skewed_cut
-  | holes_without_header
-  | missing_flange(web_contour_line: Int)
+pub type Gap = block(code: Text) | bevel | notch | no_mark | skewed_cut | holes_without_header
 
 pub data Unchecked { line: Int, gap: Gap }
 

@@ -12,7 +12,7 @@ import ./part { Part }
 import ./rules
 import ./soundness {
   clears_contours, drill_fits, has_wrong_mark, is_beyond_doubt, is_deserved, is_over_beam,
-  is_unreadable, reports_hole, reports_mark, reports_open, returns_to_start,
+  is_unreadable, reports_doubt, reports_hole, reports_mark, reports_open, returns_to_start,
 }
 
 // Both lists are in the order of the file's lines.
@@ -57,7 +57,9 @@ pub fn inspect(text: Str, rule: ShopRule) -> Inspection {
   // And so is each hole that the file leaves in doubt.
   claim if result.part.header is some(header) {
     every hole in result.part.holes {
-      reports_hole(result.rejections, hole) or is_beyond_doubt(hole, header, result.part.contours)
+      reports_hole(result.rejections, hole)
+        or reports_doubt(result.rejections, hole)
+        or is_beyond_doubt(hole, header, result.part.contours)
     }
   }
 
@@ -146,7 +148,6 @@ fn unchecked_details(part: Part) -> List<Unchecked> {
   header_gaps(part)
     + unmarked.map(at => Unchecked { line: at.line, gap: :no_mark })
     + part.contours.flat_map(contour_gaps)
-    + rules.holes_in_doubt(part)
 }
 
 fn header_gaps(part: Part) -> List<Unchecked> {

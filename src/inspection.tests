@@ -1,5 +1,5 @@
 import ./faces { Edge }
-import ./findings { Boundary, Gap, Reason }
+import ./findings { Boundary, Doubt, Gap, Reason }
 import ./samples { beam, header_with, unfolded }
 
 const shop_rule = ShopRule { web: :top, top_flange: :center, bottom_flange: :bottom }
@@ -92,6 +92,14 @@ fn crossed(hole: Str, contours: Str = "") -> Boundary? {
   boundary
 }
 
+// Why the one hole on this line may be off its face, after any contours.
+fn doubted(hole: Str, contours: Str) -> Doubt? {
+  found = rejected("BO | {hole} | {contours}")
+  if found.is_empty() { return none }
+  [(27, :maybe_off_face(_, doubt))] = found else panic("expected only the hole to be in doubt")
+  doubt
+}
+
 test "a hole may touch its face's edge, but not pass it" {
   expect crossed(each("v 11o 35 22", "h 1989o 365 22", "o 11s 11 22", "u 1989u 289 22")) is none
   expect crossed("v 10.99o 200 22") == :start
@@ -134,16 +142,18 @@ test "a hole in a cope is off the web, from either side" {
   expect crossed("{face} 100o 350 22", coped_web) == :outer_contour(28)
   expect crossed("{face} 100o 289.01 22", coped_web) == :outer_contour(28)
   expect crossed("{face} 100o 289 22", coped_web) is none
-  expect crossed("o 100s 289 22", coped_web) is none
+  expect crossed("u 100u 289 22", coped_web) is none
 }
 
-test "a hole in a flange that only the web's outline cuts away is reported as unchecked" {
-  expect unchecked("BO | o 100s 75 22 | {coped_web}") == [(27, :missing_flange(28))]
+test "a hole in a flange that only the web's outline cuts away is in doubt" {
+  expect doubted(each("o 100s 289 22", "o 210.9989s 75 22"), coped_web) == :missing_flange(28)
+  expect doubted("o 210.9991s 75 22", coped_web) is none
+  expect unchecked("BO | o 100s 75 22 | {coped_web}") == []
 }
 
 test "a flange's own outline settles where it's cut" {
   flange = "AK | o 50s 0 | 2000 0 | 2000 300 | 50 300 | 50 0"
-  expect unchecked("BO | o 100s 75 22 | {coped_web} | {flange}") == []
+  expect doubted("o 100s 75 22", "{coped_web} | {flange}") is none
 }
 
 test "a flange is in doubt once half of its thickness is gone" {
@@ -151,7 +161,7 @@ test "a flange is in doubt once half of its thickness is gone" {
   depth = each(11, 13)
   (cut, far) = (rim + inward * depth, 400 - rim)
   web = "AK | v 0o {far} | 2000 {far} | 2000 {rim} | 200 {rim} | 200 {cut} | 0 {cut} | 0 {far}"
-  expect unchecked("BO | {face} 75 22 | {web}").is_empty() == (depth == 11)
+  expect doubted("{face} 75 22", web) == if depth == 11 { none } else { Doubt.missing_flange(28) }
 }
 
 test "a cope's corner is followed as an arc" {

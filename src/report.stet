@@ -3,7 +3,7 @@ import printf
 import unicode
 import ./contours { Contour, Point }
 import ./faces { Edge, Face, Position }
-import ./findings { Boundary, Gap, Reason }
+import ./findings { Boundary, Doubt, Gap, Reason }
 import ./header { Header }
 import ./holes { Hole }
 import ./inspection { Inspection }
@@ -147,6 +147,14 @@ fn reason_text(reason: Reason) -> Text {
       + "but the shop measures the {face.title} from its {edge_text(expected)}"
     :off_face(at, crossed) =>
       "the hole at {place(at)} is off the {at.face.title}: " + "it reaches {boundary_text(crossed)}"
+    :maybe_off_face(at, doubt) =>
+      "the hole at {place(at)} may be off the {at.face.title}: {doubt_text(doubt)}"
+  }
+}
+
+fn doubt_text(doubt: Doubt) -> Text {
+  match doubt {
+    :missing_flange(line) => "the web's outer contour from line {line} leaves the flange out there"
   }
 }
 
@@ -173,8 +181,6 @@ fn gap_text(gap: Gap) -> Text {
     :no_mark => "no mark says which edge this is measured from"
     :skewed_cut => "holes aren't compared with this angled end cut, unless a contour draws it"
     :holes_without_header => "without a usable header, no hole is compared with its face"
-    :missing_flange(line) => "the flange may be cut away at this hole, "
-      + "since the web's outer contour from line {line} leaves it out"
     :bevel => "weld bevels aren't supported"
     :notch => "the notch isn't compared with the contour's points"
   }

@@ -2,14 +2,15 @@
 import ./contours { Contour }
 import ./cuts { Cut }
 import ./faces { Plate, Position, ShopRule }
-import ./findings { Boundary, Rejection, Unchecked }
-import ./header { Dimensions }
+import ./findings { Boundary, Doubt, Rejection }
+import ./header { Dimensions, Header }
 import ./holes { Center, Hole }
 import ./numbers { Exact, Number }
 import ./part { Part }
 import ./soundness {
-  clears_contours, drill_fits, drill_passes, has_wrong_mark, is_deserved, is_over_beam,
-  reaches_past, reports_hole, reports_mark, reports_open, returns_to_start,
+  clears_contours, drill_fits, drill_passes, has_wrong_mark, is_beyond_doubt, is_deserved,
+  is_in_doubt, is_over_beam, reports_doubt, reaches_past, reports_hole, reports_mark, reports_open,
+  returns_to_start,
 }
 
 // Files are written to two decimals, so this allows for one step of rounding.
@@ -77,14 +78,26 @@ fn holes_off_faces(part: Part) -> List<Rejection> {
     }
   }
 
+  claim if part.header is some(header) {
+    every hole in part.holes {
+      reports_hole(result, hole)
+        or reports_doubt(result, hole)
+        or is_beyond_doubt(hole, header, part.contours)
+    }
+  }
+
   claim if part.header is some(header) and result.is_empty() {
     every hole in part.holes { is_over_beam(hole.at, header.dimensions) }
   }
 
   claim every it in result {
-    it.reason is :off_face(at, boundary)
-      and it.line == at.line
-      and any hole in part.holes { at == hole.at and reaches_past(hole, boundary, part) }
+    any hole in part.holes {
+      it.line == hole.at.line and match it.reason {
+        :off_face(at, boundary) => at == hole.at and reaches_past(hole, boundary, part)
+        :maybe_off_face(at, doubt) => at == hole.at and is_in_doubt(hole, doubt, part)
+        else => false
+      }
+    }
   }
 
   header = part.header else return []
@@ -92,8 +105,13 @@ fn holes_off_faces(part: Part) -> List<Rejection> {
   // An open contour has no inside, and is rejected already.
   cuts = part.contours.filter(is_closed).map(contour => Cut(contour))
   part.holes.filter_map(hole => {
-    crossed = try (crossed_beam_edge(hole, header.dimensions) else crossed_contour(hole, cuts))
-    Rejection { line: hole.at.line, reason: :off_face(hole.at, crossed) }
+    if (crossed_beam_edge(hole, header.dimensions) else crossed_contour(hole, cuts))
+        is some(crossed) {
+      return Rejection { line: hole.at.line, reason: :off_face(hole.at, crossed) }
+    }
+
+    doubt = try first_doubt(hole, header, cuts)
+    Rejection { line: hole.at.line, reason: :maybe_off_face(hole.at, doubt) }
   })
 }
 
@@ -174,14 +192,17 @@ fn crossed_contour(hole: Hole, cuts: [Cut]) -> Boundary? {
   }
 }
 
-// A flange's own outer contour says where it's cut. Without one, the file doesn't say whether the
-// flange goes with the web or stays, so a hole where the web's outline lacks it can't be judged.
-pub fn holes_in_doubt(part: Part) -> List<Unchecked> {
-  header = part.header else return []
-  outlines = part.contours.filter(it => it.side == :outer and is_closed(it)).map(it => Cut(it))
-  part.holes.filter_map(hole => {
-    if outlines.any(cut => cut.plate == hole.at.face.plate) { return none }
-    web = try outlines.first_where(cut => cut.lacks_flange_at(hole, header.dimensions))
-    Unchecked { line: hole.at.line, gap: :missing_flange(web.line) }
-  })
+fn first_doubt(hole: Hole, header: Header, cuts: [Cut]) -> Doubt? {
+  :missing_flange(try web_lacking_flange(hole, header.dimensions, cuts))
+}
+
+fn is_outlined(plate: Plate, cuts: [Cut]) -> Bool {
+  cuts.any(cut => cut.side == :outer and cut.plate == plate)
+}
+
+// The line of the web's first outline that lacks the hole's flange. A flange's own outline says
+// where it's cut. Without one, the file doesn't say whether the flange goes with the web or stays.
+fn web_lacking_flange(hole: Hole, size: Dimensions, cuts: [Cut]) -> Int? {
+  if is_outlined(hole.at.face.plate, cuts) { return none }
+  cuts.first_where(cut => cut.lacks_flange_at(hole, size))?.line
 }

@@ -4,7 +4,7 @@
 import ./contours { Contour }
 import ./cuts { Cut }
 import ./faces { Edge, Face, Position, ShopRule }
-import ./findings { Boundary, Rejection }
+import ./findings { Boundary, Doubt, Rejection }
 import ./header { Dimensions, Header }
 import ./holes { Center, Hole }
 import ./part { Part }
@@ -141,6 +141,19 @@ pub spec fn is_beyond_doubt(hole: Hole, header: Header, contours: [Contour]) -> 
   keeps_flange(hole, header.dimensions, contours)
 }
 
+// The hole isn't surely off its face, and this is the first doubt about it.
+pub spec fn is_in_doubt(hole: Hole, doubt: Doubt, part: Part) -> Bool {
+  header = part.header else return false
+  size = header.dimensions
+  every center in hole.centers() { drill_fits(center, hole, size) }
+    and clears_contours(hole, part.contours)
+    and match doubt {
+      :missing_flange(line) => any contour in part.contours {
+        contour.line == line and leaves_flange_out(contour, hole, size, part.contours)
+      }
+    }
+}
+
 // Whether the part has the fault that the rejection names, at the line that it names.
 pub spec fn is_deserved(rejection: Rejection, part: Part, rule: ShopRule) -> Bool {
   match rejection.reason {
@@ -159,6 +172,9 @@ pub spec fn is_deserved(rejection: Rejection, part: Part, rule: ShopRule) -> Boo
     }
     :off_face(at, boundary) => any hole in part.holes {
       reaches_past(hole, boundary, part) and rejection.line == at.line and at == hole.at
+    }
+    :maybe_off_face(at, doubt) => any hole in part.holes {
+      is_in_doubt(hole, doubt, part) and rejection.line == at.line and at == hole.at
     }
     :malformed(_) | :unsupported_shape(_) => false
   }
@@ -184,4 +200,10 @@ pub spec fn reports_mark(rejections: [Rejection], at: Position) -> Bool {
 
 pub spec fn reports_hole(rejections: [Rejection], hole: Hole) -> Bool {
   any it in rejections { it.line == hole.at.line and it.reason is :off_face(_, _) }
+}
+
+pub spec fn reports_doubt(rejections: [Rejection], hole: Hole) -> Bool {
+  any it in rejections {
+    it.line == hole.at.line and it.reason is :maybe_off_face(_, _)
+  }
 }
