@@ -1,6 +1,6 @@
 // These tests run the real main on a simulated machine.
 import server/scenarios { CommandResult, run_command, start_command }
-import ./samples { beam, header_with, unfolded }
+import ./samples { beam, header_with, header_with_angles, unfolded }
 
 const rule = "--web top --top-flange center --bottom-flange bottom"
 
@@ -110,6 +110,54 @@ test "a hole in a flange that only the web's outline cuts away is rejected" with
     REJECTED for 3 problems
     """
   expect_verdict(beam(unfolded(blocks)), 1, ending)
+}
+
+test "a hole near an angled end that no contour draws is rejected" with scenarios {
+  blocks = "BO | v 50o 200 22 | v 411o 200 22 | o 410s 75 22 | v 1950o 200 22"
+  ending = """
+    Unchecked
+      line 18: holes aren't compared with this angled end cut, unless a contour draws it
+
+    Rejected
+      line 27: the hole at x 50.00, y 200.00 may be off the web: no contour draws the angled cut at the beam's start
+      line 29: the hole at x 410.00, y 75.00 may be off the top flange: no contour draws the angled cut at the beam's start
+
+    REJECTED for 2 problems, with 1 item unchecked
+    """
+  expect_verdict(beam(unfolded(blocks), header_with_angles("45 0 0 0")), 1, ending)
+}
+
+test "an end's two angles add up, whatever their signs" with scenarios {
+  blocks = "BO | v 50o 200 22 | v 1289o 100 22 | v 1290o 200 22 | u 1260s 75 22 0l 30 0 0"
+  ending = """
+    Unchecked
+      line 19: holes aren't compared with this angled end cut, unless a contour draws it
+      line 21: holes aren't compared with this angled end cut, unless a contour draws it
+
+    Rejected
+      line 29: the hole at x 1290.00, y 200.00 may be off the web: no contour draws the angled cut at the beam's end
+      line 30: the hole at x 1260.00, y 75.00 may be off the bottom flange: no contour draws the angled cut at the beam's end
+
+    REJECTED for 2 problems, with 2 items unchecked
+    """
+  expect_verdict(beam(unfolded(blocks), header_with_angles("0 45 0 -45")), 1, ending)
+}
+
+test "the web's outline draws an end for the flanges too, unless they're angled" with scenarios {
+  blocks = "BO | u 50s 75 22 | o 50s 75 22 | v 1950o 200 22 | u 1950s 75 22"
+    + " | AK | v 0o 0 0 | 2000 0 0 | 2000 400 0 | 107.18 400 0 | 0 0 0"
+  ending = """
+    Unchecked
+      line 18: holes aren't compared with this angled end cut, unless a contour draws it
+      line 21: holes aren't compared with this angled end cut, unless a contour draws it
+
+    Rejected
+      line 28: the hole at x 50.00, y 75.00 may be off the top flange: the web's outer contour from line 31 leaves the flange out there
+      line 30: the hole at x 1950.00, y 75.00 may be off the bottom flange: no contour draws the angled cut at the beam's end
+
+    REJECTED for 2 problems, with 2 items unchecked
+    """
+  expect_verdict(beam(unfolded(blocks), header_with_angles("15 0 0 10")), 1, ending)
 }
 
 const sound_example: [u8] = embed "../examples/sound.nc1"

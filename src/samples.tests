@@ -24,3 +24,8 @@ pub fn header_with(line: Int, text: Str) -> List<Text> {
   fields[line - 2] = text
   fields
 }
+
+// The same, with the angles of the web's start and end, and then the flanges', on lines 18 to 21.
+pub fn header_with_angles(angles: Str, fields: [Text] = header_fields) -> List<Text> {
+  fields[..16] + angles.words().map(angle => Text(angle)) + fields[20..]
+}
