@@ -1,6 +1,6 @@
 import ./faces { ShopRule }
 import ./inspection { inspect }
-import ./samples { beam, header_with }
+import ./samples { beam, header_with, header_with_angles }
 import ./shapes { Drawing, Drill, Piece, beam_length }
 
 const shop_rule = ShopRule { web: :top, top_flange: :top, bottom_flange: :top }
@@ -115,4 +115,34 @@ test "a flange's hole has to be inside one outline, and every other that isn't a
   expect_holes_in_pieces("u", pieces, bolt)
   expect_holes_in_pieces("u", pieces[..2], drill)
   expect_holes_in_pieces("v", pieces[..2], bolt)
+}
+
+type Degrees = Int where -89 <= it <= 89
+
+// This knows nothing of the stretch in doubt. It saws the beam in each way that the header allows.
+test "no hole that's accepted is in what a saw takes off, whichever way it leans" (
+  web: Degrees,
+  flanges: Degrees,
+  is_start: Bool,
+) {
+  var lines: List<Text> = ["BO"]
+  for (face, y) in [("v", 35), ("h", 365), ("o", 11), ("o", 289), ("u", 11), ("u", 289)] {
+    for x in 11..=1989 by 23 { lines.push("  {face} {x}o {y} 22") }
+  }
+
+  angles = if is_start { "{web} 0 {flanges} 0" } else { "0 {web} 0 {flanges}" }
+  found = inspect(beam(lines.join("\n"), header_with_angles(angles)), shop_rule)
+  rejected = Set.of(found.rejections.map(it => it.line))
+  (rise, run) = (F64(web).to_radians().tan().abs(), F64(flanges).to_radians().tan().abs())
+  for hole in found.part.holes.filter(hole => not rejected.has(hole.at.line)) {
+    (x, y) = (F64(hole.at.x), F64(hole.at.y))
+    (up, across) = match hole.at.face.plate {
+      :web => (y, 150.0)
+      :top_flange => (400.0, y)
+      :bottom_flange => (0.0, y)
+    }
+
+    sawn = max(up, 400 - up) * rise + max(across, 300 - across) * run
+    expect (if is_start { x } else { 2000 - x }) - 11 >= sawn - 0.001
+  }
 }

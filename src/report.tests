@@ -1,8 +1,8 @@
 // Writes whole files from generated steps, and compares the report with what a plain model expects.
 import ./faces { ShopRule }
 import ./inspection { inspect }
-import ./samples { beam, header_with }
-import ./shapes { Drawing, Drill, Vertex, beam_length }
+import ./samples { beam, header_with, header_with_angles }
+import ./shapes { Drawing, Drill, Saws, Vertex, beam_length }
 
 // Coordinates are in steps of 25 mm, so that holes often touch an edge or a contour exactly.
 type Column = Int where -1 <= it <= 21
@@ -40,6 +40,7 @@ data Expected {
 
 type Model {
   rule: ShopRule,
+  saws: Saws,
   lines: List<Text> = [],
   block: Text = "ST",
   face: Face? = none,
@@ -65,6 +66,8 @@ fn Model.leave_unchecked(edit self, text: Str) {
 }
 
 fn is_web(face: Face) -> Bool { face.letter is "v" | "h" }
+
+fn shares_plate(a: Face, b: Face) -> Bool { a == b or (is_web(a) and is_web(b)) }
 
 table face_name(face: Face) -> Str {
   :web_front     => "web"
@@ -215,8 +218,7 @@ fn Model.apply(edit self, step: Step) {
 fn Model.off_face(self, hole: Drilled) -> Finding? {
   var passed = hole.drill.passed_edges(hole.x, hole.y, is_web(hole.face))
   for it in @closed {
-    shares_plate = it.face == hole.face or (is_web(it.face) and is_web(hole.face))
-    if shares_plate and it.drawing.cuts_into(hole.drill, hole.x, hole.y) {
+    if shares_plate(it.face, hole.face) and it.drawing.cuts_into(hole.drill, hole.x, hole.y) {
       what = if it.drawing.code() == "AK" {
         "outside the outer contour"
       } else {
@@ -232,9 +234,12 @@ fn Model.off_face(self, hole: Drilled) -> Finding? {
   Finding { line: hole.line, texts: passed.map(edge => "{place}: it reaches {edge}") }
 }
 
+fn Model.has_outline(self, face: Face) -> Bool {
+  @closed.any(it => shares_plate(it.face, face) and it.drawing.code() == "AK")
+}
+
 fn Model.lacks_flange(self, hole: Drilled) -> Finding? {
-  has_outline = @closed.any(it => it.face == hole.face and it.drawing.code() == "AK")
-  if is_web(hole.face) or has_outline { return none }
+  if is_web(hole.face) or @has_outline(hole.face) { return none }
 
   lacking = @closed.filter(it => {
     is_web(it.face) and it.drawing.lacks_flange(hole.drill, hole.x, hole.face.letter == "o")
@@ -244,12 +249,27 @@ fn Model.lacks_flange(self, hole: Drilled) -> Finding? {
   in_doubt(hole, "the web's outer contour from line {lacking[0].line} leaves the flange out there")
 }
 
+fn Model.near_angled_end(self, hole: Drilled) -> Finding? {
+  (left, right) = hole.drill.extent(hole.x)
+  ends = [("start", @saws.start, left), ("end", @saws.end, F64(beam_length) - right)]
+  for (name, saw, distance) in ends {
+    is_drawn = @has_outline(hole.face) or (@has_outline(:web_front) and saw.flanges == 0)
+    if saw.may_reach(distance) and not is_drawn {
+      return in_doubt(hole, "no contour draws the angled cut at the beam's {name}")
+    }
+  }
+
+  none
+}
+
 fn in_doubt(hole: Drilled, why: Str) -> Finding {
   place = "the hole at x {hole.x}.00, y {hole.y}.00"
   Finding { line: hole.line, texts: ["{place} may be off the {face_name(hole.face)}: {why}"] }
 }
 
-fn Model.misplaced(self, hole: Drilled) -> Finding? { @off_face(hole) else @lacks_flange(hole) }
+fn Model.misplaced(self, hole: Drilled) -> Finding? {
+  @off_face(hole) else @lacks_flange(hole) else @near_angled_end(hole)
+}
 
 // The lines under the heading that starts with `title`, with single spaces.
 fn lines_under(report: Str, title: Str) -> List<Text> {
@@ -271,13 +291,22 @@ fn expect_findings(report: Str, title: Str, findings: [Finding]) {
   }
 }
 
-fn expect_report_of(rule: ShopRule, steps: [Step]) {
-  var model = Model { rule }
+fn expect_report_of(rule: ShopRule, saws: Saws, steps: [Step]) {
+  var model = Model { rule, saws }
+  for index, angle in saws.angles() {
+    text = "holes aren't compared with this angled end cut, unless a contour draws it"
+    if angle != 0 {
+      model.expected.unchecked.push(Finding { line: 18 + index, texts: [text] })
+    }
+  }
+
   for step in steps { model.apply(step) }
   expected = model.expected
   rejected = expected.rejected + model.holes.filter_map(hole => model.misplaced(hole))
 
-  report = render(inspect(beam(model.lines.join("\n"), header_with(10, "{beam_length}")), rule))
+  angles = saws.angles().map(angle => "{angle}").join(" ")
+  fields = header_with_angles(angles, header_with(10, "{beam_length}"))
+  report = render(inspect(beam(model.lines.join("\n"), fields), rule))
   expect_findings(report, "Rejected", rejected)
   expect_findings(report, "Unchecked", expected.unchecked)
   expect report.contains("\nACCEPTED") == rejected.is_empty()
@@ -290,8 +319,8 @@ fn expect_report_of(rule: ShopRule, steps: [Step]) {
   }
 }
 
-test "a report matches a plain model" (rule: ShopRule, steps: List<Step>) {
-  expect_report_of(rule, steps)
+test "a report matches a plain model" (rule: ShopRule, steps: List<Step>, saws: Saws?) {
+  expect_report_of(rule, saws else Saws {}, steps)
 }
 
 // Generated steps seldom put a hole near a contour of its own plate, and even less often near two.
@@ -300,6 +329,7 @@ test "and so does one with holes on every face, between two contours" (
   before: (Pen, Drawing),
   after: (Pen, Drawing),
   drill: Drill,
+  saws: Saws?,
 ) {
   var steps: List<Step> = [:contour(before.0, before.1, :plain)]
   for face in Face.all {
@@ -309,7 +339,7 @@ test "and so does one with holes on every face, between two contours" (
   }
 
   steps.push(:contour(after.0, after.1, :plain))
-  expect_report_of(rule, steps)
+  expect_report_of(rule, saws else Saws {}, steps)
 }
 
 const every_kind_of_block = """

@@ -151,6 +151,26 @@ pub fn Drill.passed_edges(self, x: Int, y: Int, is_web: Bool) -> List<Text> {
   limits.filter(it => pad.reach(it.0) > F64(it.1) + 0.0000005).map(it => it.2)
 }
 
+// The angles of one end, in steps of 5 degrees.
+type Fives = Int where -20 <= it <= 20
+pub data Saw { web: Fives = 0, flanges: Fives = 0 }
+
+// The beam's two ends, which are square unless they're given.
+pub data Saws { start: Saw = Saw {}, end: Saw = Saw {} }
+
+// In the header's order.
+pub fn Saws.angles(self) -> List<Int> {
+  [@start.web, @end.web, @start.flanges, @end.flanges].map(fives => fives * 5)
+}
+
+fn slope(fives: Fives) -> F64 { F64(fives.abs() * 5).to_radians().tan() }
+
+// Whether the cut, leaning one way or another, takes steel that's this far from its end.
+pub fn Saw.may_reach(self, distance: F64) -> Bool {
+  max(@web.abs(), @flanges.abs()) * 5 >= 90
+    or 400 * slope(@web) + 300 * slope(@flanges) > distance + 0.001
+}
+
 // A cut-out is a rectangle, a circle or anything between, and a tilted one rises by 3 in 4.
 pub data CutOut { x: Place, y: Place, length: Steps, width: Steps, radius: Steps, is_tilted: Bool }
 
