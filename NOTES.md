@@ -4,7 +4,6 @@
 
 - **Should a file be rejected when we can't tell whether a hole is on its face?** In these cases it's
   accepted, with exit code 0 and an unchecked item, though the hole may be off the steel:
-  - The header gives an end an angle, and no contour draws it. We don't know which way it leans.
   - A cope's corner is given only by a notch line (`t`, `w`). We join the points on either side, so
     half of the cope passes for steel.
   - The holes follow an unsupported block, and their BO is missing. They pass for its data.

@@ -18,6 +18,9 @@ pub table Edge | letter: Str | title: Str {
   bottom       | "u"         | "bottom edge"
 }
 
+// x is 0 at the beam's start.
+pub type End = start | end
+
 // The edge that the shop measures each plate from.
 pub data ShopRule { web: Edge, top_flange: Edge, bottom_flange: Edge }
 

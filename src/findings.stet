@@ -1,5 +1,5 @@
 // What an inspection can say about a line of the file.
-import ./faces { Edge, Face, Position }
+import ./faces { Edge, End, Face, Position }
 import ./numbers { Exact }
 
 // What a hole reaches past, with its x or y. The flanges bound the web.
@@ -14,7 +14,7 @@ pub type Boundary =
   | inner_contour(line: Int)
 
 // Why the file leaves it open whether a hole is on the steel.
-pub type Doubt = | missing_flange(web_contour_line: Int)
+pub type Doubt = missing_flange(web_contour_line: Int) | angled_cut(End)
 
 pub type Reason =
   | malformed(Text)

@@ -2,7 +2,7 @@
 import ./blocks { Block, Line }
 import ./fields { starts_with_position }
 import ./findings { Rejection, malformed }
-import ./numbers { Number, Positive }
+import ./numbers { Exact, Number, Positive }
 import ./soundness { is_unreadable }
 
 // Both shapes have one web, with a flange above it and one below.
@@ -18,6 +18,22 @@ pub data Dimensions {
   flange_thickness: Positive,
 }
 
+// The angles of one end, in degrees from square. We don't know which way a sign leans.
+pub data EndCut { web: Number, flanges: Number }
+
+// How far along the beam the cut may reach from its end, or none if it may take the whole beam.
+pub fn EndCut.stretch(self, size: Dimensions) -> Number? {
+  claim if @web.abs() >= 90 or @flanges.abs() >= 90 { result is none }
+
+  if @web.abs() >= 90 or @flanges.abs() >= 90 { return none }
+  stretch = F64(size.height) * slope(@web) + F64(size.flange_width) * slope(@flanges)
+
+  // One that's too long to be a Number is longer than any beam.
+  Number.of(try Exact.from_float(stretch, :half_even))
+}
+
+fn slope(degrees: Number) -> F64 { F64(degrees).abs().to_radians().tan() }
+
 pub data Header {
   order: Text,
   drawing: Text,
@@ -28,6 +44,8 @@ pub data Header {
   profile: Text,
   shape: Shape,
   dimensions: Dimensions,
+  start_cut: EndCut,
+  end_cut: EndCut,
   // The lines that give an end an angle other than 0.
   skewed_cut_lines: List<Int>,
   // The free text at the end, without its blank lines.
@@ -57,9 +75,11 @@ pub fn parse(block: Block) -> Header fails Rejection {
     _ = number(fields[12 + index], name)
   }
 
-  var skewed_cut_lines = List<Int>()
+  var angles = List<Number>(), skewed_cut_lines = List<Int>()
   for cut in fields[16..required_fields] {
-    if number(cut, "the end cut's angle") != 0 { skewed_cut_lines.push(cut.number) }
+    angle = number(cut, "the end cut's angle")
+    angles.push(angle)
+    if angle != 0 { skewed_cut_lines.push(cut.number) }
   }
 
   for index, field in fields {
@@ -83,6 +103,8 @@ pub fn parse(block: Block) -> Header fails Rejection {
     profile: fields[6].text,
     shape,
     dimensions,
+    start_cut: EndCut { web: angles[0], flanges: angles[2] },
+    end_cut: EndCut { web: angles[1], flanges: angles[3] },
     skewed_cut_lines,
     remarks: fields[required_fields..].map(field => field.text).filter(text => not text.is_empty()),
   }

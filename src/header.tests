@@ -1,4 +1,4 @@
-import ./samples { beam, header_fields, header_with }
+import ./samples { beam, header_fields, header_with, header_with_angles }
 
 fn parsed(fields: [Text]) -> Header { parse(blocks.split(beam("SI", fields).lines()).blocks[0]) }
 
@@ -13,6 +13,8 @@ test "each field is read from its own line" {
     profile: "HEB400",
     shape: :i_section,
     dimensions: Dimensions { length: 2000, height: 400, flange_width: 300, flange_thickness: 24 },
+    start_cut: EndCut { web: 0, flanges: 0 },
+    end_cut: EndCut { web: 0, flanges: 0 },
     skewed_cut_lines: [],
     remarks: [],
   }
@@ -22,6 +24,10 @@ test "each field is read from its own line" {
 
   line = each(18..=21)
   expect parsed(header_with(line, "-15")).skewed_cut_lines == [line]
+
+  angled = parsed(header_with_angles("1 2 3 -4"))
+  expect angled.start_cut == EndCut { web: 1, flanges: 3 }
+  expect angled.end_cut == EndCut { web: 2, flanges: -4 }
 }
 
 test "the free text at the end may be missing, but nothing else" {

@@ -1,6 +1,6 @@
 import ./faces { Edge }
 import ./findings { Boundary, Doubt, Gap, Reason }
-import ./samples { beam, header_with, unfolded }
+import ./samples { beam, header_with, header_with_angles, unfolded }
 
 const shop_rule = ShopRule { web: :top, top_flange: :center, bottom_flange: :bottom }
 
@@ -93,8 +93,9 @@ fn crossed(hole: Str, contours: Str = "") -> Boundary? {
 }
 
 // Why the one hole on this line may be off its face, after any contours.
-fn doubted(hole: Str, contours: Str) -> Doubt? {
-  found = rejected("BO | {hole} | {contours}")
+fn doubted(hole: Str, contours: Str = "", angles: Str = "0 0 0 0") -> Doubt? {
+  text = beam(unfolded("BO | {hole} | {contours}"), header_with_angles(angles))
+  found = inspect(text, shop_rule).rejections.map(it => (it.line, it.reason))
   if found.is_empty() { return none }
   [(27, :maybe_off_face(_, doubt))] = found else panic("expected only the hole to be in doubt")
   doubt
@@ -162,6 +163,33 @@ test "a flange is in doubt once half of its thickness is gone" {
   (cut, far) = (rim + inward * depth, 400 - rim)
   web = "AK | v 0o {far} | 2000 {far} | 2000 {rim} | 200 {rim} | 200 {cut} | 0 {cut} | 0 {far}"
   expect doubted("{face} 75 22", web) == if depth == 11 { none } else { Doubt.missing_flange(28) }
+}
+
+test "a hole may reach 0.001 mm into the stretch of an angled cut, and no more" {
+  angles = each("45 -45 0 0", "-45 45 0 0")
+  expect doubted(each("v 410.999o 200 22", "v 1589.001o 200 22"), angles: angles) is none
+  expect doubted("v 410.998999o 200 22", angles: angles) == :angled_cut(:start)
+  expect doubted("v 1589.001001o 200 22", angles: angles) == :angled_cut(:end)
+  expect doubted("v 500o 200 22 0l 90 0 180", angles: angles) == :angled_cut(:start)
+}
+
+test "an angle of 90 or more, or nearly that, leaves the whole beam in doubt" {
+  angle = each("90", "-90", "135", "180", "-360", "1000000", "89.999999")
+  hole = each("v 11o 200 22", "o 0s 75m 0", "u 2000u 75m 0")
+  expect doubted(hole, angles: each("{angle} 90 0 0", "0 0 {angle} 0")) == :angled_cut(:start)
+  expect doubted(hole, angles: "0 {angle} 0 0") == :angled_cut(:end)
+}
+
+test "only a closed outer contour draws an angled cut" {
+  flange = "AK | o 0s 0 | 2000 0 | 2000 300 | 0 300"
+  expect doubted("o 50s 75 22", "{flange} | 0 0", "90 0 90 0") is none
+  expect doubted(each("u 50u 75 22", "v 50o 75 22"), "{flange} | 0 0", "45 0 0 0")
+    == :angled_cut(:start)
+  expect doubted("o 50s 75 22", "IK | o 900s 100 50 | 900 200 50 | 900 100", "45 0 0 0")
+    == :angled_cut(:start)
+
+  open = beam(unfolded("BO | o 50s 75 22 | {flange}"), header_with_angles("45 0 0 0"))
+  expect inspect(open, shop_rule).rejections.map(it => it.line) == [27, 32]
 }
 
 test "a cope's corner is followed as an arc" {

@@ -155,6 +155,7 @@ fn reason_text(reason: Reason) -> Text {
 fn doubt_text(doubt: Doubt) -> Text {
   match doubt {
     :missing_flange(line) => "the web's outer contour from line {line} leaves the flange out there"
+    :angled_cut(which) => "no contour draws the angled cut at the beam's {which.name}"
   }
 }
 

@@ -1,7 +1,7 @@
 // The rules that a part has to keep, once it has been read.
 import ./contours { Contour }
 import ./cuts { Cut }
-import ./faces { Plate, Position, ShopRule }
+import ./faces { End, Plate, Position, ShopRule }
 import ./findings { Boundary, Doubt, Rejection }
 import ./header { Dimensions, Header }
 import ./holes { Center, Hole }
@@ -15,6 +15,9 @@ import ./soundness {
 
 // Files are written to two decimals, so this allows for one step of rounding.
 const closing_tolerance: Exact = 0.01
+
+// A hole may reach this far into the stretch that an angled cut leaves in doubt.
+const stretch_tolerance: Exact = 0.001
 
 pub fn rejections(part: Part, rule: ShopRule) -> List<Rejection> {
   claim every contour in part.contours {
@@ -193,7 +196,13 @@ fn crossed_contour(hole: Hole, cuts: [Cut]) -> Boundary? {
 }
 
 fn first_doubt(hole: Hole, header: Header, cuts: [Cut]) -> Doubt? {
-  :missing_flange(try web_lacking_flange(hole, header.dimensions, cuts))
+  if web_lacking_flange(hole, header.dimensions, cuts) is some(line) {
+    return :missing_flange(line)
+  }
+
+  if is_in_undrawn_cut(hole, :start, header, cuts) { return :angled_cut(:start) }
+  if is_in_undrawn_cut(hole, :end, header, cuts) { return :angled_cut(:end) }
+  none
 }
 
 fn is_outlined(plate: Plate, cuts: [Cut]) -> Bool {
@@ -205,4 +214,20 @@ fn is_outlined(plate: Plate, cuts: [Cut]) -> Bool {
 fn web_lacking_flange(hole: Hole, size: Dimensions, cuts: [Cut]) -> Int? {
   if is_outlined(hole.at.face.plate, cuts) { return none }
   cuts.first_where(cut => cut.lacks_flange_at(hole, size))?.line
+}
+
+fn is_in_undrawn_cut(hole: Hole, end: End, header: Header, cuts: [Cut]) -> Bool {
+  cut = if end == :start { header.start_cut } else { header.end_cut }
+  if cut.web == 0 and cut.flanges == 0 { return false }
+
+  // The web's outline is the beam seen from the side, which doesn't show the flanges' angle.
+  if is_outlined(hole.at.face.plate, cuts) or (cut.flanges == 0 and is_outlined(:web, cuts)) {
+    return false
+  }
+
+  stretch = cut.stretch(header.dimensions) else return true
+  hole.centers().any(center => {
+    distance = if end == :start { center.x } else { header.dimensions.length - center.x }
+    (distance - stretch + stretch_tolerance) * 2 < hole.diameter
+  })
 }

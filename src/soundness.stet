@@ -1,9 +1,9 @@
 // What the claims mean by a sound part. These are written apart from the rules that they judge, and
-// share no helper or constant with them, but for `Part.positions`, `Hole.centers` and the
-// geometry of a `Cut`. A number's `units` are millionths of a millimeter.
+// share no helper or constant with them, but for `Part.positions`, `Hole.centers`,
+// `EndCut.stretch` and the geometry of a `Cut`. A number's `units` are millionths of a millimeter.
 import ./contours { Contour }
 import ./cuts { Cut }
-import ./faces { Edge, Face, Position, ShopRule }
+import ./faces { Edge, End, Face, Position, ShopRule }
 import ./findings { Boundary, Doubt, Rejection }
 import ./header { Dimensions, Header }
 import ./holes { Center, Hole }
@@ -136,9 +136,33 @@ spec fn keeps_flange(hole: Hole, size: Dimensions, contours: [Contour]) -> Bool 
   every contour in contours { not leaves_flange_out(contour, hole, size, contours) }
 }
 
+// The end is angled, and the drill goes more than 0.001 mm into what its cut may take.
+spec fn reaches_angled_cut(hole: Hole, end: End, header: Header) -> Bool {
+  cut = if end is :start { header.start_cut } else { header.end_cut }
+  if cut.web.units == 0 and cut.flanges.units == 0 { return false }
+  stretch = cut.stretch(header.dimensions) else return true
+  any center in hole.centers() {
+    left = 2 * center.x.units - hole.diameter.units
+    right = 2 * center.x.units + hole.diameter.units
+    match end {
+      :start => left < 2 * (stretch.units - 1000)
+      :end => right > 2 * (header.dimensions.length.units - stretch.units + 1000)
+    }
+  }
+}
+
+spec fn clears_end(hole: Hole, end: End, header: Header, contours: [Contour]) -> Bool {
+  flanges = if end is :start { header.start_cut.flanges } else { header.end_cut.flanges }
+  has_outline(hole.at.face, contours)
+    or (has_outline(:web_front, contours) and flanges.units == 0)
+    or not reaches_angled_cut(hole, end, header)
+}
+
 // Nothing in the file leaves it open whether the hole is on the steel.
 pub spec fn is_beyond_doubt(hole: Hole, header: Header, contours: [Contour]) -> Bool {
   keeps_flange(hole, header.dimensions, contours)
+    and clears_end(hole, :start, header, contours)
+    and clears_end(hole, :end, header, contours)
 }
 
 // The hole isn't surely off its face, and this is the first doubt about it.
@@ -151,6 +175,9 @@ pub spec fn is_in_doubt(hole: Hole, doubt: Doubt, part: Part) -> Bool {
       :missing_flange(line) => any contour in part.contours {
         contour.line == line and leaves_flange_out(contour, hole, size, part.contours)
       }
+      :angled_cut(which) => keeps_flange(hole, size, part.contours)
+        and (which is :start or clears_end(hole, :start, header, part.contours))
+        and not clears_end(hole, which, header, part.contours)
     }
 }
 
