@@ -160,6 +160,36 @@ test "the web's outline draws an end for the flanges too, unless they're angled"
   expect_verdict(beam(unfolded(blocks), header_with_angles("15 0 0 10")), 1, ending)
 }
 
+test "a hole in a cope whose corner is only a notch's line is rejected" with scenarios {
+  blocks = "BO | v 170o 330 22 | v 170o 250 22 | o 190s 75 22"
+    + " | AK | v 0o 0 0 | 2000 0 0 | 2000 400 0 | 200 400 0 | 200 300t -10 | 0 300 0 | 0 0 0"
+  ending = """
+    Unchecked
+      line 35: the notch isn't compared with the contour's points
+
+    Rejected
+      line 27: the hole at x 170.00, y 330.00 may be off the web: the notches of the contour from line 30 may cut it away
+      line 29: the hole at x 190.00, y 75.00 may be off the top flange: the notches of the contour from line 30 may cut it away
+
+    REJECTED for 2 problems, with 1 item unchecked
+    """
+  expect_verdict(beam(unfolded(blocks)), 1, ending)
+}
+
+test "holes that are clear of a notch, either way it's read, are accepted" with scenarios {
+  blocks = "BO | v 50o 250 22 | v 240o 330 22 | o 100s 75 22"
+    + " | AK | v 0o 0 0 | 2000 0 0 | 2000 400 0 | 200 400 0"
+    + " | 200 310 -10 | 200 300t -10 | 190 300 0 | 0 300 0 | 0 0 0"
+    + " | AK | o 0s 0 0 | 2000 0 0 | 2000 300 0 | 0 300 0 | 0 0 0"
+  ending = """
+    Unchecked
+      line 36: the notch isn't compared with the contour's points
+
+    ACCEPTED, with 1 item unchecked
+    """
+  expect_verdict(beam(unfolded(blocks)), 0, ending)
+}
+
 const sound_example: [u8] = embed "../examples/sound.nc1"
 const faulty_example: [u8] = embed "../examples/faulty.nc1"
 
