@@ -1,7 +1,8 @@
 import ./faces { ShopRule }
+import ./findings { Rejection }
 import ./inspection { inspect }
 import ./samples { beam, header_with, header_with_angles }
-import ./shapes { Drawing, Drill, Piece, beam_length }
+import ./shapes { Drawing, Drill, Piece, Vertex, beam_length }
 
 const shop_rule = ShopRule { web: :top, top_flange: :top, bottom_flange: :top }
 
@@ -144,5 +145,46 @@ test "no hole that's accepted is in what a saw takes off, whichever way it leans
 
     sawn = max(up, 400 - up) * rise + max(across, 300 - across) * run
     expect (if is_start { x } else { 2000 - x }) - 11 >= sawn - 0.001
+  }
+}
+
+// A notch's line may stand anywhere in its block, even first or last.
+data Notch { before: u8, x: Station, y: Station }
+
+// The rejections of holes all over the beam, by a contour with these lines.
+fn rejections_by(code: Str, face: Str, contour: [Text], drill: Drill) -> List<Rejection> {
+  var lines: List<Text> = ["BO"]
+  for x in 25..beam_length by 50 {
+    for y in 75..=325 by 50 { lines.push("  {face} {x}o {y}{drill.fields()}") }
+    lines.push("  u {x}o 150{drill.fields()}")
+  }
+
+  lines.push(code)
+  lines += contour.map(line => "  {face} {line}")
+  inspect(beam(lines.join("\n"), header_with(10, "{beam_length}")), shop_rule).rejections
+}
+
+fn point_line(it: Vertex) -> Text { "{it.x}o {it.y} {it.radius}" }
+
+// The other tests check contours that have no notches, so this one can rest on those.
+test "a hole has to pass both without a contour's notches, and with a corner at each" (
+  drawing: Drawing,
+  notches: [Notch; 3],
+  drill: Drill,
+  is_web: Bool,
+) {
+  (code, face) = (drawing.code(), if is_web { "h" } else { "o" })
+  var corners = drawing.vertices(), notched = drawing.vertices().map(point_line)
+  drawn = rejections_by(code, face, notched, drill)
+  for notch in notches {
+    at = Int(notch.before) % (corners.size + 1)
+    corners[(at - 1).floor_mod(corners.size)].radius = 0
+    corners.insert(at, Vertex { x: notch.x * 25, y: notch.y * 25 })
+    notched.insert(at, "{notch.x * 25}o {notch.y * 25}t -10")
+    sharp = rejections_by(code, face, (corners + [corners[0]]).map(point_line), drill)
+
+    found = rejections_by(code, face, notched, drill)
+    expect Set.of(found.map(it => it.line)) == Set.of((drawn + sharp).map(it => it.line))
+    expect found.filter(it => drawn.any(other => other.line == it.line)) == drawn
   }
 }

@@ -2,7 +2,7 @@
 import ./faces { ShopRule }
 import ./inspection { inspect }
 import ./samples { beam, header_with, header_with_angles }
-import ./shapes { Drawing, Drill, Saws, Vertex, beam_length }
+import ./shapes { Drawing, Drill, Saws, Vertex, beam_length, notch }
 
 // Coordinates are in steps of 25 mm, so that holes often touch an edge or a contour exactly.
 type Column = Int where -1 <= it <= 21
@@ -25,7 +25,7 @@ type Step =
   | blank_line
 
 data Drilled { line: Int, face: Face, x: Int, y: Int, drill: Drill }
-data Closed { line: Int, face: Face, drawing: Drawing }
+data Closed { line: Int, face: Face, drawing: Drawing, has_notch: Bool }
 
 // A hole that passes several edges may be rejected for any one of them.
 data Finding { line: Int, texts: List<Text> }
@@ -150,8 +150,8 @@ fn Model.add_unreadable_contour(edit self, pen: Pen, vertices: [Vertex], is_garb
 }
 
 fn Model.add_notch(edit self, face: Face, letters: Letters, has_bevel: Bool) {
-  @write(letters, 7, if has_bevel { "9t 5 30 5" } else { "9t 5" })
-  row = "{@read_position(face, letters.mark, 7, 9)} 5.00 notch"
+  @write(letters, notch.x, "{notch.y}t 5" + if has_bevel { " 30 5" } else { "" })
+  row = "{@read_position(face, letters.mark, notch.x, notch.y)} 5.00 notch"
   @expected.contour_rows.push((face, if has_bevel { "{row}, bevel" } else { row }))
   @leave_unchecked("the notch isn't compared with the contour's points")
   if has_bevel { @leave_unchecked("weld bevels aren't supported") }
@@ -172,6 +172,7 @@ fn Model.add_contour(edit self, pen: Pen, drawing: Drawing, quirk: Quirk) {
   state = if is_closed { "closed" } else { "OPEN" }
   @expected.contour_rows.push((pen.face, "{side} contour from line {start}, {state}"))
 
+  has_notch = quirk is :notched | :beveled_notch
   for index, it in vertices {
     letters = pen.letters(index)
     has_bevel = quirk == :beveled and index == 1
@@ -180,13 +181,11 @@ fn Model.add_contour(edit self, pen: Pen, drawing: Drawing, quirk: Quirk) {
     @expected.contour_rows.push((pen.face, if has_bevel { "{row} bevel" } else { row }))
     if has_bevel { @leave_unchecked("weld bevels aren't supported") }
 
-    if quirk is :notched | :beveled_notch and index == 1 {
-      @add_notch(pen.face, letters, quirk == :beveled_notch)
-    }
+    if has_notch and index == 1 { @add_notch(pen.face, letters, quirk == :beveled_notch) }
   }
 
   if is_closed {
-    @closed.push(Closed { line: start, face: pen.face, drawing })
+    @closed.push(Closed { line: start, face: pen.face, drawing, has_notch })
   } else {
     @reject(
       "the contour is open: it ends at x {last.x}.00, y {last.y}.00, "
@@ -262,13 +261,28 @@ fn Model.near_angled_end(self, hole: Drilled) -> Finding? {
   none
 }
 
+fn Model.near_notch(self, hole: Drilled) -> Finding? {
+  failed = try @closed.first_where(it => {
+    it.has_notch
+      and if shares_plate(it.face, hole.face) {
+        it.drawing.notch_cuts_into(hole.drill, hole.x, hole.y)
+      } else {
+        is_web(it.face)
+          and not @has_outline(hole.face)
+          and it.drawing.notch_takes_flange(hole.drill, hole.x)
+      }
+  })
+
+  in_doubt(hole, "the notches of the contour from line {failed.line} may cut it away")
+}
+
 fn in_doubt(hole: Drilled, why: Str) -> Finding {
   place = "the hole at x {hole.x}.00, y {hole.y}.00"
   Finding { line: hole.line, texts: ["{place} may be off the {face_name(hole.face)}: {why}"] }
 }
 
 fn Model.misplaced(self, hole: Drilled) -> Finding? {
-  @off_face(hole) else @lacks_flange(hole) else @near_angled_end(hole)
+  @off_face(hole) else @lacks_flange(hole) else @near_angled_end(hole) else @near_notch(hole)
 }
 
 // The lines under the heading that starts with `title`, with single spaces.
@@ -326,19 +340,19 @@ test "a report matches a plain model" (rule: ShopRule, steps: List<Step>, saws: 
 // Generated steps seldom put a hole near a contour of its own plate, and even less often near two.
 test "and so does one with holes on every face, between two contours" (
   rule: ShopRule,
-  before: (Pen, Drawing),
-  after: (Pen, Drawing),
+  before: (Pen, Drawing, Bool),
+  after: (Pen, Drawing, Bool),
   drill: Drill,
   saws: Saws?,
 ) {
-  var steps: List<Step> = [:contour(before.0, before.1, :plain)]
+  var steps: List<Step> = [:contour(before.0, before.1, if before.2 { :notched } else { :plain })]
   for face in Face.all {
     for x in 2..=18 by 4 {
       for y in 2..=14 by 4 { steps.push(:hole(Letters { face, mark: none }, x, y, drill)) }
     }
   }
 
-  steps.push(:contour(after.0, after.1, :plain))
+  steps.push(:contour(after.0, after.1, if after.2 { :notched } else { :plain }))
   expect_report_of(rule, saws else Saws {}, steps)
 }
 

@@ -1,6 +1,6 @@
 // Holes and contours for the generated tests, and a plain model of whether they overlap. Each is a
-// rounded rectangle, so the model needs no arcs, sides or winding, and shares nothing with the
-// code.
+// rounded rectangle, so the model needs arcs, sides and winding only at a notch, and shares nothing
+// with the code.
 import vectors { Vec2, vec2 }
 
 // Sizes are in steps of 25 mm, so that shapes often touch exactly.
@@ -9,17 +9,23 @@ type Steps = Int where 0 <= it <= 4
 type Place = Int where 0 <= it <= 14
 
 // A rectangle, which may be just a line or a point, and all that's within `radius` of it.
-data Pad { start: Vec2<F64>, along: Vec2<F64>, length: Int, width: Int, radius: Int }
+data Pad { start: Vec2<F64>, along: Vec2<F64>, length: F64, width: Int, radius: Int }
 
 fn level_pad(x: Int, y: Int, length: Int, width: Int, radius: Int) -> Pad {
-  Pad { start: vec2(F64(x), F64(y)), along: vec2(1.0, 0.0), length, width, radius }
+  Pad { start: vec2(F64(x), F64(y)), along: vec2(1.0, 0.0), length: F64(length), width, radius }
+}
+
+fn line_pad(from: Vec2<F64>, to: Vec2<F64>) -> Pad {
+  length = (to - from).length()
+  along = if length == 0 { vec2(1.0, 0.0) } else { (to - from) / length }
+  Pad { start: from, along, length, width: 0, radius: 0 }
 }
 
 fn Pad.across(self) -> Vec2<F64> { vec2(-@along.y, @along.x) }
 
 // Counterclockwise from the start.
 fn Pad.corners(self) -> [Vec2<F64>; 4] {
-  (ahead, aside) = (@along * F64(@length), @across() * F64(@width))
+  (ahead, aside) = (@along * @length, @across() * F64(@width))
   [@start, @start + ahead, @start + ahead + aside, @start + aside]
 }
 
@@ -257,6 +263,56 @@ pub fn Drawing.lacks_flange(self, drill: Drill, x: Int, is_top: Bool) -> Bool {
     spot = Pad { ..level_pad(0, 0, 0, 0, 0), start: vec2(end, 12.0) }
     sheet.pad().margin_around(spot) < drill.clearance()
   })
+}
+
+fn Vertex.spot(self) -> Vec2<F64> { vec2(F64(@x), F64(@y)) }
+
+// Where a drawing's notch is. Its line follows the second point's.
+pub const notch = Vertex { x: 7, y: 9 }
+
+// 1 inside a counterclockwise triangle, -1 inside a clockwise one, and 0 outside.
+fn triangle_winding(corners: [Vec2<F64>; 3], spot: Vec2<F64>) -> Int {
+  lefts = [0, 1, 2].count(at => (corners[(at + 1) % 3] - corners[at]).cross(spot - corners[at]) > 0)
+  if lefts == 3 { 1 } else if lefts == 0 { -1 } else { 0 }
+}
+
+// The same, for what lies between an arc and its chord.
+fn bulge_winding(from: Vertex, to: Vertex, spot: Vec2<F64>) -> Int {
+  if from.radius == 0 { return 0 }
+  (chord, radius) = (line_pad(from.spot(), to.spot()), F64(from.radius))
+  inward = chord.across() * F64(from.radius.sign())
+  depth = max(radius * radius - chord.length * chord.length / 4, 0).sqrt()
+  center = (from.spot() + to.spot()) / 2 + inward * depth
+  is_inside = (spot - center).length() < radius.abs() and (spot - from.spot()).dot(inward) < 0
+  if is_inside { from.radius.sign() } else { 0 }
+}
+
+// Whether a pad that's on the steel as it's drawn is off it once the cut detours through the notch.
+fn Drawing.detour_cuts(self, pad: Pad, clearance: F64) -> Bool {
+  (from, to) = (@vertices()[1], @vertices()[2])
+  if [from, to].any(end => line_pad(end.spot(), notch.spot()).gap_to(pad) < clearance) {
+    return true
+  }
+
+  // This is nudged off the chord, where the triangle and the bulge meet.
+  spot = pad.start + vec2(0.00001, 0.000017)
+  drawn = if @shape is :inner(_) { 0 } else if @is_clockwise { -1 } else { 1 }
+  sharp = drawn
+    - bulge_winding(from, to, spot)
+    + triangle_winding([from.spot(), notch.spot(), to.spot()], spot)
+  (sharp == 0) != (drawn == 0)
+}
+
+pub fn Drawing.notch_cuts_into(self, drill: Drill, x: Int, y: Int) -> Bool {
+  @detour_cuts(drill.pad(x, y), drill.clearance())
+}
+
+// The same, for a hole in the bottom flange, which is a level line as the web's outline sees it.
+pub fn Drawing.notch_takes_flange(self, drill: Drill, x: Int) -> Bool {
+  (left, right) = drill.extent(x)
+  short = 0.001 - drill.clearance()
+  @shape is :outer(_)
+    and @detour_cuts(line_pad(vec2(left + short, 12.0), vec2(right - short, 12.0)), 0.001)
 }
 
 // An outer contour of any size and place, which has the shape that a cut-out would have.
