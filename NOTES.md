@@ -4,8 +4,6 @@
 
 - **Should a file be rejected when we can't tell whether a hole is on its face?** In these cases it's
   accepted, with exit code 0 and an unchecked item, though the hole may be off the steel:
-  - A cope's corner is given only by a notch line (`t`, `w`). We join the points on either side, so
-    half of the cope passes for steel.
   - The holes follow an unsupported block, and their BO is missing. They pass for its data.
 - **Should a hole that's on its face but unwise be reported?** Nothing is said of holes that overlap
   or repeat, one in the root radius, a flange's hole over the web, or a depth beyond the steel.

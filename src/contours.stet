@@ -25,13 +25,33 @@ pub data Contour {
   side: Side,
   face: Face,
   points: Points,
-  // A line marked t or w describes the notch that the points around it cut. The cut itself doesn't
-  // pass through it.
+  // A line marked t or w describes the notch that the points around it cut. Some files give a
+  // corner by that line alone, so the cut may or may not pass through it.
   notches: List<Point>,
 }
 
 pub fn Contour.first(self) -> Position { @points[0].at }
 pub fn Contour.last(self) -> Position { @points[@points.size - 1].at }
+
+// A contour as its points draw it, or with each notch's line as a sharp corner too.
+pub type Reading = drawn | sharp
+
+// Where the cut goes, in turn. The last corner is joined to the first.
+pub fn Contour.corners(self, reading: Reading) -> List<Point> {
+  if reading == :drawn { return @points }
+
+  // The way to a notch is straight, and so is the way on from it.
+  var corners = @points.map(point => (point, false)) + @notches.map(notch => (notch, true))
+  corners.sort_by(((point, _)) => point.at.line)
+  List.filled_by(corners.size, index => {
+    (point, is_notch) = corners[index]
+    if is_notch or corners[(index + 1) % corners.size].1 {
+      Point { ..point, radius: 0 }
+    } else {
+      point
+    }
+  })
+}
 
 // Fails with the first fault, since a contour that lacks a point has a different shape.
 pub fn parse(block: Block, side: Side) -> Contour fails Rejection {

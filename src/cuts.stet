@@ -1,6 +1,6 @@
 // Finds holes in steel that a contour cuts away.
 import vectors { vec2 }
-import ./contours { Contour, Side }
+import ./contours { Contour, Reading, Side }
 import ./faces { Plate }
 import ./header { Dimensions }
 import ./holes { Hole }
@@ -19,8 +19,8 @@ pub type Cut {
   outline: Outline,
 }
 
-pub fn Cut.new(contour: Contour) -> Cut {
-  corners = contour.points.map(point => Corner {
+pub fn Cut.new(contour: Contour, reading: Reading) -> Cut {
+  corners = contour.corners(reading).map(point => Corner {
     spot: vec2(F64(point.at.x), F64(point.at.y)),
     radius: F64(point.radius),
   })

@@ -14,7 +14,10 @@ pub type Boundary =
   | inner_contour(line: Int)
 
 // Why the file leaves it open whether a hole is on the steel.
-pub type Doubt = missing_flange(web_contour_line: Int) | angled_cut(End)
+pub type Doubt =
+  | missing_flange(web_contour_line: Int)
+  | angled_cut(End)
+  | notches(contour_line: Int)
 
 pub type Reason =
   | malformed(Text)

@@ -50,7 +50,7 @@ pub fn inspect(text: Str, rule: ShopRule) -> Inspection {
   // the contour only goes around another piece of the hole's flange.
   claim if result.part.header is not none {
     every hole in result.part.holes {
-      reports_hole(result.rejections, hole) or clears_contours(hole, result.part.contours)
+      reports_hole(result.rejections, hole) or clears_contours(hole, result.part.contours, :drawn)
     }
   }
 

@@ -256,3 +256,27 @@ test "a hole in one piece of a flange still has to clear a cut-out, even one tha
   opening = "{code} | o 1500s 100 50 | 1500 200 50 | 1500 100"
   expect crossed("o 1550s 150 22", "{split_flange} | {opening}") == boundary
 }
+
+// The cope's corner is given only by its notch. This takes 8 lines.
+const notched_web = "AK | v 0o 0 | 2000 0 | 2000 400 | 200 400 | 200 300t -10 | 0 300 | 0 0"
+
+test "a hole that's only off once notches are corners names the first contour that it fails" {
+  notched_opening = "IK | o 300s 50 | 400 50 | 400 150 | 190 75w 5 | 300 150 | 300 50"
+  expect doubted("o 190s 75 22", "{notched_web} | {notched_opening}") == :notches(28)
+  expect doubted("o 190s 75 22", "{notched_opening} | {notched_web}") == :notches(28)
+  expect doubted("o 190s 250 22", "{notched_opening} | {notched_web}") == :notches(35)
+}
+
+test "a notch is the last of the reasons to reject a hole" {
+  expect crossed("v 50o 360 22", notched_web) == :outer_contour(28)
+  expect doubted("o 100s 75 22", notched_web, "0 0 45 0") == :missing_flange(28)
+  expect doubted("o 190s 75 22", notched_web, "0 0 45 0") == :angled_cut(:start)
+  expect doubted("o 190s 75 22", notched_web) == :notches(28)
+}
+
+test "a flange may still be in pieces once its notches are corners" {
+  pieces = "AK | o 0s 0 | 900 0 | 700 150t 5 | 900 300 | 0 300 | 0 0"
+    + " | AK | o 1100s 0 | 2000 0 | 1800 150t 5 | 2000 300 | 1100 300 | 1100 0"
+  expect doubted(each("o 100s 150 22", "o 1500s 150 22"), pieces) is none
+  expect doubted(each("o 800s 150 22", "o 1900s 150 22"), pieces) == :notches(28)
+}

@@ -156,6 +156,7 @@ fn doubt_text(doubt: Doubt) -> Text {
   match doubt {
     :missing_flange(line) => "the web's outer contour from line {line} leaves the flange out there"
     :angled_cut(which) => "no contour draws the angled cut at the beam's {which.name}"
+    :notches(line) => "the notches of the contour from line {line} may cut it away"
   }
 }
 

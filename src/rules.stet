@@ -77,7 +77,7 @@ fn holes_off_faces(part: Part) -> List<Rejection> {
 
   claim if part.header is not none {
     every hole in part.holes {
-      reports_hole(result, hole) or clears_contours(hole, part.contours)
+      reports_hole(result, hole) or clears_contours(hole, part.contours, :drawn)
     }
   }
 
@@ -106,14 +106,19 @@ fn holes_off_faces(part: Part) -> List<Rejection> {
   header = part.header else return []
 
   // An open contour has no inside, and is rejected already.
-  cuts = part.contours.filter(is_closed).map(contour => Cut(contour))
+  closed = part.contours.filter(is_closed)
+  cuts = closed.map(contour => Cut(contour, :drawn))
+
+  // Without a notch, the second reading would only repeat the first.
+  has_notch = closed.any(contour => not contour.notches.is_empty())
+  sharp_cuts = if has_notch { closed.map(contour => Cut(contour, :sharp)) } else { List<Cut>() }
   part.holes.filter_map(hole => {
     if (crossed_beam_edge(hole, header.dimensions) else crossed_contour(hole, cuts))
         is some(crossed) {
       return Rejection { line: hole.at.line, reason: :off_face(hole.at, crossed) }
     }
 
-    doubt = try first_doubt(hole, header, cuts)
+    doubt = try first_doubt(hole, header, cuts, sharp_cuts)
     Rejection { line: hole.at.line, reason: :maybe_off_face(hole.at, doubt) }
   })
 }
@@ -195,14 +200,22 @@ fn crossed_contour(hole: Hole, cuts: [Cut]) -> Boundary? {
   }
 }
 
-fn first_doubt(hole: Hole, header: Header, cuts: [Cut]) -> Doubt? {
+fn first_doubt(hole: Hole, header: Header, cuts: [Cut], sharp_cuts: [Cut]) -> Doubt? {
   if web_lacking_flange(hole, header.dimensions, cuts) is some(line) {
     return :missing_flange(line)
   }
 
   if is_in_undrawn_cut(hole, :start, header, cuts) { return :angled_cut(:start) }
   if is_in_undrawn_cut(hole, :end, header, cuts) { return :angled_cut(:end) }
-  none
+  :notches(try first_failed_contour(hole, header.dimensions, sharp_cuts))
+}
+
+// The line of the first contour that cuts into the hole, or lacks its flange.
+fn first_failed_contour(hole: Hole, size: Dimensions, cuts: [Cut]) -> Int? {
+  lacking = web_lacking_flange(hole, size, cuts)
+  some(:outer_contour(line) | :inner_contour(line)) =
+    crossed_contour(hole, cuts) else return lacking
+  min(line, lacking else line)
 }
 
 fn is_outlined(plate: Plate, cuts: [Cut]) -> Bool {

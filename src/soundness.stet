@@ -1,7 +1,7 @@
 // What the claims mean by a sound part. These are written apart from the rules that they judge, and
 // share no helper or constant with them, but for `Part.positions`, `Hole.centers`,
 // `EndCut.stretch` and the geometry of a `Cut`. A number's `units` are millionths of a millimeter.
-import ./contours { Contour }
+import ./contours { Contour, Reading }
 import ./cuts { Cut }
 import ./faces { Edge, End, Face, Position, ShopRule }
 import ./findings { Boundary, Doubt, Rejection }
@@ -73,30 +73,37 @@ spec fn shares_plate(a: Face, b: Face) -> Bool {
 }
 
 // These three do rest on the code. The geometry is in floating point, and is only tested.
-spec fn cuts_into(contour: Contour, hole: Hole) -> Bool { Cut(contour).removes_part_of(hole) }
-spec fn lie_apart(a: Contour, b: Contour) -> Bool { Cut(a).is_apart_from(Cut(b)) }
+spec fn cuts_into(contour: Contour, hole: Hole, reading: Reading) -> Bool {
+  Cut(contour, reading).removes_part_of(hole)
+}
 
-spec fn lacks_flange(contour: Contour, hole: Hole, size: Dimensions) -> Bool {
-  Cut(contour).lacks_flange_at(hole, size)
+spec fn lie_apart(a: Contour, b: Contour, reading: Reading) -> Bool {
+  Cut(a, reading).is_apart_from(Cut(b, reading))
+}
+
+spec fn lacks_flange(contour: Contour, hole: Hole, size: Dimensions, reading: Reading) -> Bool {
+  Cut(contour, reading).lacks_flange_at(hole, size)
 }
 
 // The hole is wholly inside one piece of its flange, and this contour goes around another.
-spec fn is_other_piece(contour: Contour, hole: Hole, contours: [Contour]) -> Bool {
-  hole.at.face is :top_flange | :bottom_flange and contour.side is :outer and any home in contours {
+spec fn is_other_piece(contour: Contour, hole: Hole, all: [Contour], reading: Reading) -> Bool {
+  hole.at.face is :top_flange | :bottom_flange and contour.side is :outer and any home in all {
     home.side is :outer
       and home.face == hole.at.face
       and returns_to_start(home)
-      and not cuts_into(home, hole)
-      and lie_apart(home, contour)
+      and not cuts_into(home, hole, reading)
+      and lie_apart(home, contour, reading)
   }
 }
 
-pub spec fn clears_contours(hole: Hole, contours: [Contour]) -> Bool {
-  every contour in contours {
-    if returns_to_start(contour) and cuts_into(contour, hole) {
-      is_other_piece(contour, hole, contours)
-    }
-  }
+spec fn cuts_away(contour: Contour, hole: Hole, all: [Contour], reading: Reading) -> Bool {
+  returns_to_start(contour)
+    and cuts_into(contour, hole, reading)
+    and not is_other_piece(contour, hole, all, reading)
+}
+
+pub spec fn clears_contours(hole: Hole, contours: [Contour], reading: Reading) -> Bool {
+  every contour in contours { not cuts_away(contour, hole, contours, reading) }
 }
 
 spec fn names_contour(boundary: Boundary, contour: Contour) -> Bool {
@@ -110,10 +117,8 @@ pub spec fn reaches_past(hole: Hole, boundary: Boundary, part: Part) -> Bool {
   header = part.header else return false
   any contour in part.contours {
     names_contour(boundary, contour)
-      and returns_to_start(contour)
       and shares_plate(contour.face, hole.at.face)
-      and cuts_into(contour, hole)
-      and not is_other_piece(contour, hole, part.contours)
+      and cuts_away(contour, hole, part.contours, :drawn)
   } or any center in hole.centers() { drill_passes(center, hole, header.dimensions, boundary) }
 }
 
@@ -126,14 +131,22 @@ spec fn has_outline(face: Face, contours: [Contour]) -> Bool {
 }
 
 // The contour is the web's outline, and lacks the hole's flange, which has no outline of its own.
-spec fn leaves_flange_out(contour: Contour, hole: Hole, size: Dimensions, all: [Contour]) -> Bool {
+spec fn leaves_flange_out(
+  contour: Contour,
+  hole: Hole,
+  size: Dimensions,
+  all: [Contour],
+  reading: Reading,
+) -> Bool {
   outlines(contour, :web_front)
     and not has_outline(hole.at.face, all)
-    and lacks_flange(contour, hole, size)
+    and lacks_flange(contour, hole, size, reading)
 }
 
-spec fn keeps_flange(hole: Hole, size: Dimensions, contours: [Contour]) -> Bool {
-  every contour in contours { not leaves_flange_out(contour, hole, size, contours) }
+spec fn keeps_flange(hole: Hole, size: Dimensions, contours: [Contour], reading: Reading) -> Bool {
+  every contour in contours {
+    not leaves_flange_out(contour, hole, size, contours, reading)
+  }
 }
 
 // The end is angled, and the drill goes more than 0.001 mm into what its cut may take.
@@ -158,27 +171,49 @@ spec fn clears_end(hole: Hole, end: End, header: Header, contours: [Contour]) ->
     or not reaches_angled_cut(hole, end, header)
 }
 
+spec fn has_notches(contours: [Contour]) -> Bool {
+  any contour in contours { returns_to_start(contour) and contour.notches.size > 0 }
+}
+
 // Nothing in the file leaves it open whether the hole is on the steel.
 pub spec fn is_beyond_doubt(hole: Hole, header: Header, contours: [Contour]) -> Bool {
-  keeps_flange(hole, header.dimensions, contours)
+  keeps_flange(hole, header.dimensions, contours, :drawn)
     and clears_end(hole, :start, header, contours)
     and clears_end(hole, :end, header, contours)
+    and if has_notches(contours) {
+      clears_contours(hole, contours, :sharp)
+        and keeps_flange(hole, header.dimensions, contours, :sharp)
+    }
+}
+
+// The hole has this doubt, and none that comes before it.
+pub spec fn is_first_doubt(doubt: Doubt, hole: Hole, header: Header, all: [Contour]) -> Bool {
+  size = header.dimensions
+  match doubt {
+    :missing_flange(line) => any contour in all {
+      contour.line == line and leaves_flange_out(contour, hole, size, all, :drawn)
+    }
+    :angled_cut(which) => keeps_flange(hole, size, all, :drawn)
+      and (which is :start or clears_end(hole, :start, header, all))
+      and not clears_end(hole, which, header, all)
+    :notches(line) => keeps_flange(hole, size, all, :drawn)
+      and clears_end(hole, :start, header, all)
+      and clears_end(hole, :end, header, all)
+      and has_notches(all)
+      and any contour in all {
+        contour.line == line
+          and (cuts_away(contour, hole, all, :sharp)
+            or leaves_flange_out(contour, hole, size, all, :sharp))
+      }
+  }
 }
 
 // The hole isn't surely off its face, and this is the first doubt about it.
 pub spec fn is_in_doubt(hole: Hole, doubt: Doubt, part: Part) -> Bool {
   header = part.header else return false
-  size = header.dimensions
-  every center in hole.centers() { drill_fits(center, hole, size) }
-    and clears_contours(hole, part.contours)
-    and match doubt {
-      :missing_flange(line) => any contour in part.contours {
-        contour.line == line and leaves_flange_out(contour, hole, size, part.contours)
-      }
-      :angled_cut(which) => keeps_flange(hole, size, part.contours)
-        and (which is :start or clears_end(hole, :start, header, part.contours))
-        and not clears_end(hole, which, header, part.contours)
-    }
+  every center in hole.centers() { drill_fits(center, hole, header.dimensions) }
+    and clears_contours(hole, part.contours, :drawn)
+    and is_first_doubt(doubt, hole, header, part.contours)
 }
 
 // Whether the part has the fault that the rejection names, at the line that it names.
