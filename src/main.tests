@@ -190,6 +190,35 @@ test "holes that are clear of a notch, either way it's read, are accepted" with 
   expect_verdict(beam(unfolded(blocks)), 0, ending)
 }
 
+test "a round opening whose radius was rounded up keeps its whole width" with scenarios {
+  blocks = "BO | v 1172.5o 200 22 | v 827o 200 22"
+    + " | IK | v 1000o 38.05 161.96 | 1000 361.95 161.96 | 1000 38.05 0"
+  ending = """
+    Face v: web, to be marked from its top edge (o)
+      holes
+        line        x       y  mark  diameter
+          27  1172.50  200.00     o     22.00
+          28   827.00  200.00     o     22.00
+      inner contour from line 29, closed
+        line        x       y  mark  radius
+          30  1000.00   38.05     o  161.96
+          31  1000.00  361.95        161.96
+          32  1000.00   38.05          0.00
+
+    Face o: top flange, to be marked from its center line (s)
+      no holes or contours
+
+    Face u: bottom flange, to be marked from its center line (s)
+      no holes or contours
+
+    Rejected
+      line 27: the hole at x 1172.50, y 200.00 is off the web: it reaches into the cut-out from line 29
+
+    REJECTED for 1 problem
+    """
+  expect_verdict(beam(unfolded(blocks)), 1, ending)
+}
+
 const sound_example: [u8] = embed "../examples/sound.nc1"
 const faulty_example: [u8] = embed "../examples/faulty.nc1"
 
