@@ -1,6 +1,7 @@
 import ./faces { ShopRule }
 import ./findings { Rejection }
 import ./inspection { inspect }
+import ./numbers { Exact }
 import ./samples { beam, header_with, header_with_angles }
 import ./shapes { Drawing, Drill, Piece, Vertex, beam_length }
 
@@ -187,4 +188,31 @@ test "a hole has to pass both without a contour's notches, and with a corner at 
     expect Set.of(found.map(it => it.line)) == Set.of((drawn + sharp).map(it => it.line))
     expect found.filter(it => drawn.any(other => other.line == it.line)) == drawn
   }
+}
+
+// In hundredths of a millimeter.
+type Radius = Int where 1200 <= it <= 15_000
+type Shift = Int where 0 <= it <= 100_000
+
+fn hundredths(count: Int) -> Exact { Exact.units(count * 10_000) }
+
+// Holes touch the circle where its arcs bulge most, or overlap it there by 0.01 mm.
+test "a circle keeps its size with any radius within 0.02 mm of the true one" (
+  radius: Radius,
+  shift: Shift,
+  is_clockwise: Bool,
+) {
+  (code, room) = each(("IK", 1100), ("AK", -1100))
+  middle = 50_000 + shift
+  written = hundredths((radius + each(-2..=2)) * if is_clockwise { -1 } else { 1 })
+  (x, low, high) = (hundredths(middle), hundredths(20_000 - radius), hundredths(20_000 + radius))
+  var lines: List<Text> = ["BO"]
+  for offset in [radius + room, radius + room - room.sign()] {
+    for side in [-1, 1] {
+      lines.push("  v {hundredths(middle + side * offset)}o 200 22")
+    }
+  }
+
+  lines.extend([code, "  v {x}o {low} {written}", "  {x} {high} {written}", "  {x} {low}"])
+  expect inspect(beam(lines.join("\n")), shop_rule).rejections.map(it => it.line) == [29, 30]
 }
