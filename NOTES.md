@@ -9,8 +9,7 @@
   or repeat, one in the root radius, a flange's hole over the web, or a depth beyond the steel.
 - **Should an odd contour be rejected?** Nothing is said of one that crosses itself, lies beyond the
   beam or encloses nothing. A radius between two equal points is ignored, so a circle that's written
-  that way protects no hole. A half circle whose radius was rounded up is read as written, which
-  makes a 324 mm opening about 1 mm narrower on each side.
+  that way protects no hole.
 - **Can the shop's headers leave out their free text?** If not, we could require it. Today a short
   block with an indented code can pass for that text, and is listed as remarks, unless it has a
   readable coordinate. And a real remark that starts like one, such as "v2 2027", is rejected.

@@ -6,6 +6,7 @@ import ./faces { Face, Position }
 import ./fields { Carried, Fields }
 import ./findings { Rejection, malformed }
 import ./numbers { Number }
+import ./outline { radius_rounding }
 
 // An outer contour is the face's outline, and an inner one is a cut-out.
 pub table Side | title: Str {
@@ -92,10 +93,6 @@ pub fn parse(block: Block, side: Side) -> Contour fails Rejection {
 
   Contour { line: block.line, side, face: points[0].at.face, points, notches }
 }
-
-// Rounding a half circle's ends and radius to two decimals can leave it this many millimeters
-// short.
-const radius_rounding = 0.02
 
 fn arc_reaches(point: Point, next: Position) -> Bool {
   chord = F64(next.x - point.at.x).hypot(F64(next.y - point.at.y))

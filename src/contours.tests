@@ -36,6 +36,9 @@ test "a radius may be 0.02 mm too small, on the first side as on any other" {
   sign = each("", "-")
   expect parsed(["v 0o 0 {sign}49.9801", "60 80", "0 0"]).points.size == 3
   expect parsed(["v 0o 0 {sign}49.9799", "60 80", "0 0"]) fails Rejection { line: 2, .. }
+
+  // In floating point, 12.04 + 0.02 is less than 12.06.
+  expect parsed(["v 0o 0 {sign}12.04", "0 24.12", "0 0"]).points.size == 3
 }
 
 test "any of a bevel's four numbers shows that there is one" {

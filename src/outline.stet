@@ -9,6 +9,10 @@ pub type Spot = Vec2<F64>
 // counterclockwise arc and negative for a clockwise one. No arc is more than half a circle.
 pub data Corner { spot: Spot, radius: F64 = 0 }
 
+// Rounding a half circle's ends and radius to two decimals can leave the radius 0.02 mm from half
+// its chord, either way. The last digit keeps floating point from putting just 0.02 over that.
+pub const radius_rounding = 0.020_000_001
+
 // `turn` is 1 for counterclockwise, and -1 for clockwise.
 data Arc { center: Spot, radius: F64, turn: F64 }
 data Side { start: Spot, end: Spot, arc: Arc? = none }
@@ -31,8 +35,8 @@ fn side_from(corner: Corner, end: Spot) -> Side {
   half = chord.length() / 2
   if corner.radius == 0 or half == 0 { return Side { start, end } }
 
-  // Rounding can leave a half circle's radius just short of half its chord.
-  radius = max(corner.radius.abs(), half)
+  // Taken as written, a radius that's 0.01 mm too large can flatten a half circle by millimeters.
+  radius = if corner.radius.abs() <= half + radius_rounding { half } else { corner.radius.abs() }
   turn = if corner.radius > 0 { 1.0 } else { -1.0 }
   left = vec2(-chord.y, chord.x) / chord.length()
   center = start + chord / 2 + left * (turn * ((radius - half) * (radius + half)).sqrt())

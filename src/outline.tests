@@ -15,6 +15,12 @@ test "two half circles make a circle, whichever way they run" {
   expect is_at_distance(circle, 0, vec2(-99.0, 30.0), vec2(99.0, 30.0))
 }
 
+test "a radius more than 0.02 mm over half its chord is taken as written" {
+  (radius, rise) = each((50.02, 50.0), (50.020001, 48.6056))
+  lens = Outline([corner(-50, 0, radius), corner(50, 0, radius)])
+  expect is_at_distance(lens, 60 - rise, vec2(0.0, 60.0), vec2(0.0, 60.0))
+}
+
 test "a positive radius bulges to the right of its chord, and a negative one to the left" {
   rounded = Outline([corner(0, 0), corner(100, 0, 100), corner(0, 100)])
   hollowed = Outline([corner(0, 0), corner(100, 0, -100), corner(0, 100)])
