@@ -219,6 +219,28 @@ test "a round opening whose radius was rounded up keeps its whole width" with sc
   expect_verdict(beam(unfolded(blocks)), 1, ending)
 }
 
+test "a circle that's written as three equal points is rejected, and isn't listed" with scenarios {
+  blocks = "BO | v 1000o 200 22 | IK | v 1000o 150 50 | 1000 150 50 | 1000 150 0"
+  ending = """
+    Face v: web, to be marked from its top edge (o)
+      holes
+        line        x       y  mark  diameter
+          27  1000.00  200.00     o     22.00
+
+    Face o: top flange, to be marked from its center line (s)
+      no holes or contours
+
+    Face u: bottom flange, to be marked from its center line (s)
+      no holes or contours
+
+    Rejected
+      line 28: the contour has all of its points at one place
+
+    REJECTED for 1 problem
+    """
+  expect_verdict(beam(unfolded(blocks)), 1, ending)
+}
+
 const sound_example: [u8] = embed "../examples/sound.nc1"
 const faulty_example: [u8] = embed "../examples/faulty.nc1"
 
