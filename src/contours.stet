@@ -7,6 +7,7 @@ import ./fields { Carried, Fields }
 import ./findings { Rejection, malformed }
 import ./numbers { Number }
 import ./outline { radius_rounding }
+import ./soundness { leaves_start }
 
 // An outer contour is the face's outline, and an inner one is a cut-out.
 pub table Side | title: Str {
@@ -57,6 +58,7 @@ pub fn Contour.corners(self, reading: Reading) -> List<Point> {
 // Fails with the first fault, since a contour that lacks a point has a different shape.
 pub fn parse(block: Block, side: Side) -> Contour fails Rejection {
   claim if succeeds { result.side == side and has_all_points(result, block) }
+  claim if succeeds { leaves_start(result) }
   claim if fails rejection {
     has_line(block, rejection.line) and rejection.reason is :malformed(_)
   }

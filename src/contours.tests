@@ -1,3 +1,5 @@
+import ./numbers { Exact }
+
 fn parsed(lines: [Str]) -> Contour {
   body = lines.map(line => "  {line}\n").join("")
   parse(blocks.split("IK\n{body}".lines()).blocks[0], :inner)
@@ -44,4 +46,20 @@ test "a radius may be 0.02 mm too small, on the first side as on any other" {
 test "any of a bevel's four numbers shows that there is one" {
   bevel = each("-30", "0 -5", "0 0 -30", "0 0 0 0.01")
   expect parsed(["v 0o 0 0 {bevel}", "60 80", "0 0"]).points[0].has_bevel
+}
+
+// Distances from a contour's first point, on both sides of 0.01 mm.
+const offsets: List<Exact> = [0, 0.01, -0.01, 0.010001, -0.010001]
+
+test "a contour is rejected just if all of its points are within 0.01 mm of its first" {
+  (right, up) = (offsets[each(0..5)], offsets[each(0..5)])
+  var lines: List<Text> = ["v 100o 200 50", "100.01 199.99 50", "500 500t 5", "100 200"]
+  lines.insert(each(1..=4), "{100 + right} {200 + up} 50")
+  if right.abs() <= 0.01 and up.abs() <= 0.01 {
+    why = "the contour has all of its points at one place"
+    expect parsed(lines.map(line => line[..])) fails Rejection { line: 1, reason: :malformed(text) }
+      and text == why
+  } else {
+    expect parsed(lines.map(line => line[..])).points.size == 4
+  }
 }

@@ -12,7 +12,8 @@ import ./part { Part }
 import ./rules
 import ./soundness {
   clears_contours, drill_fits, has_wrong_mark, is_beyond_doubt, is_deserved, is_over_beam,
-  is_unreadable, reports_doubt, reports_hole, reports_mark, reports_open, returns_to_start,
+  is_unreadable, leaves_start, reports_doubt, reports_hole, reports_mark, reports_open,
+  returns_to_start,
 }
 
 // Both lists are in the order of the file's lines.
@@ -86,6 +87,9 @@ pub fn inspect(text: Str, rule: ShopRule) -> Inspection {
 
   // Each AK or IK block is read whole, as an outer or an inner contour, or else rejected.
   claim covers_contour_blocks(result.part.contours, result.rejections, text.lines())
+
+  // One whose points are all at one place is never read, so it's rejected.
+  claim every contour in result.part.contours { leaves_start(contour) }
 
   // Nothing that could be read is rejected unless it has the fault that's named.
   claim every it in result.rejections { is_unreadable(it) or is_deserved(it, result.part, rule) }

@@ -7,7 +7,7 @@ import ./fields { Carried }
 import ./findings { Rejection, malformed }
 import ./header { Header }
 import ./holes { Hole }
-import ./soundness { is_unreadable }
+import ./soundness { is_unreadable, leaves_start }
 
 // All that could be read, and a rejection for each line that couldn't.
 pub data Part {
@@ -46,6 +46,7 @@ pub fn Part.from_blocks(blocks: [Block]) -> Part {
 
   claim accounts_for(result, blocks)
   claim every it in result.unreadable { is_unreadable(it) }
+  claim every contour in result.contours { leaves_start(contour) }
 
   var part = Part {}
   for index, block in blocks {
@@ -61,12 +62,14 @@ pub fn Part.from_blocks(blocks: [Block]) -> Part {
   part
 }
 
-// Reading a block never loses what an earlier one gave, and rejects only what it can't read.
+// Reading a block never loses what an earlier one gave, rejects only what it can't read, and adds
+// no contour that stays at one place.
 spec fn builds_on(after: Part, before: Part) -> Bool {
   every hole in before.holes { after.holes.has(hole) }
     and every contour in before.contours { after.contours.has(contour) }
     and every it in before.unreadable { after.unreadable.has(it) }
     and every it in after.unreadable { before.unreadable.has(it) or is_unreadable(it) }
+    and every it in after.contours { before.contours.has(it) or leaves_start(it) }
 }
 
 fn Part.read_header(edit self, block: Block) {

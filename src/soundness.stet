@@ -18,6 +18,14 @@ pub spec fn returns_to_start(contour: Contour) -> Bool {
     and -10_000 <= last.y.units - first.y.units <= 10_000
 }
 
+pub spec fn leaves_start(contour: Contour) -> Bool {
+  first = contour.points[0].at
+  any point in contour.points {
+    (point.at.x.units - first.x.units).abs() > 10_000
+      or (point.at.y.units - first.y.units).abs() > 10_000
+  }
+}
+
 spec fn shop_edge(rule: ShopRule, face: Face) -> Edge {
   match face {
     :web_front | :web_back => rule.web
