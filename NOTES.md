@@ -8,8 +8,7 @@
 - **Should a hole that's on its face but unwise be reported?** Nothing is said of holes that overlap
   or repeat, one in the root radius, a flange's hole over the web, or a depth beyond the steel.
 - **Should an odd contour be rejected?** Nothing is said of one that crosses itself, lies beyond the
-  beam or encloses nothing. A radius between two equal points is ignored, so a circle that's written
-  that way protects no hole.
+  beam or encloses nothing.
 - **Can the shop's headers leave out their free text?** If not, we could require it. Today a short
   block with an indented code can pass for that text, and is listed as remarks, unless it has a
   readable coordinate. And a real remark that starts like one, such as "v2 2027", is rejected.

@@ -87,6 +87,11 @@ pub fn parse(block: Block, side: Side) -> Contour fails Rejection {
     fail malformed(block.line, "a closed contour needs at least 3 points")
   }
 
+  // With a radius, it may mean a circle, but it doesn't say where that lies.
+  if points.all(point => point.at.is_same_place(points[0].at)) {
+    fail malformed(block.line, "the contour has all of its points at one place")
+  }
+
   for index in 1..points.size {
     if not arc_reaches(points[index - 1], points[index].at) {
       fail malformed(points[index - 1].at.line, "the radius is too small to reach the next point")

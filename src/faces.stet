@@ -1,5 +1,5 @@
 // The faces of a beam, and the places on them.
-import ./numbers { Number }
+import ./numbers { Exact, Number }
 
 // One flat piece of steel. The web is one plate with two faces.
 pub type Plate = web | top_flange | bottom_flange
@@ -37,3 +37,10 @@ pub type Mark = written(Edge) | inherited | missing
 
 // x runs along the beam, and y up from the face's bottom edge, whichever edge is marked.
 pub data Position { line: Int, face: Face, x: Number, y: Number, mark: Mark }
+
+// Files are written to two decimals, so this allows for one step of rounding.
+const place_tolerance: Exact = 0.01
+
+pub fn Position.is_same_place(self, other: Position) -> Bool {
+  (@x - other.x).abs() <= place_tolerance and (@y - other.y).abs() <= place_tolerance
+}

@@ -13,9 +13,6 @@ import ./soundness {
   returns_to_start,
 }
 
-// Files are written to two decimals, so this allows for one step of rounding.
-const closing_tolerance: Exact = 0.01
-
 // A hole may reach this far into the stretch that an angled cut leaves in doubt.
 const stretch_tolerance: Exact = 0.001
 
@@ -36,9 +33,7 @@ pub fn rejections(part: Part, rule: ShopRule) -> List<Rejection> {
 pub fn is_closed(contour: Contour) -> Bool {
   claim result == returns_to_start(contour)
 
-  first = contour.first()
-  last = contour.last()
-  (last.x - first.x).abs() <= closing_tolerance and (last.y - first.y).abs() <= closing_tolerance
+  contour.last().is_same_place(contour.first())
 }
 
 fn open_contours(contours: [Contour]) -> List<Rejection> {
