@@ -20,6 +20,10 @@ pub type Cut {
 }
 
 pub fn Cut.new(contour: Contour, reading: Reading) -> Cut {
+  claim result.line == contour.line
+    and result.side == contour.side
+    and result.plate == contour.face.plate
+
   corners = contour.corners(reading).map(point => Corner {
     spot: vec2(F64(point.at.x), F64(point.at.y)),
     radius: F64(point.radius),

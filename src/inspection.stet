@@ -102,7 +102,9 @@ pub fn inspect(text: Str, rule: ShopRule) -> Inspection {
 
   layout = blocks.split(text.lines())
   part = Part.from_blocks(layout.blocks)
-  rejections = merged(layout.rejections, part.unreadable, rules.rejections(part, rule))
+  unsound = rules.rejections(part, rule)
+  rejections = merged(layout.rejections, part.unreadable, unsound)
+  proof all_are_deserved(rejections, unsound, part, rule)
 
   // Without this, the proof of the `covers` claims is slow, and small edits lose it.
   proof no_line_is_lost(text.lines(), layout.blocks, part, rejections)
@@ -116,6 +118,14 @@ proof fn no_line_is_lost(lines: [Str], all: [Block], part: Part, rejections: [Re
 
   claim covers_hole_lines(part.holes, rejections, lines)
   claim covers_contour_blocks(part.contours, rejections, lines)
+}
+
+// The search for this reaches its limit among all that `inspect` knows.
+proof fn all_are_deserved(all: [Rejection], unsound: [Rejection], part: Part, rule: ShopRule) {
+  require every it in unsound { is_deserved(it, part, rule) }
+  require every it in all { is_unreadable(it) or unsound.has(it) }
+
+  claim every it in all { is_unreadable(it) or is_deserved(it, part, rule) }
 }
 
 fn merged(

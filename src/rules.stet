@@ -1,16 +1,17 @@
 // The rules that a part has to keep, once it has been read.
-import ./contours { Contour }
+import ./contours { Contour, Reading }
 import ./cuts { Cut }
-import ./faces { End, Plate, Position, ShopRule }
-import ./findings { Boundary, Doubt, Rejection }
+import ./faces { End, Face, Plate, Position, ShopRule }
+import ./findings { Boundary, Doubt, Reason, Rejection }
 import ./header { Dimensions, Header }
 import ./holes { Center, Hole }
 import ./numbers { Exact, Number }
 import ./part { Part }
 import ./soundness {
-  clears_contours, drill_fits, drill_passes, has_wrong_mark, is_beyond_doubt, is_deserved,
-  is_in_doubt, is_over_beam, reports_doubt, reaches_past, reports_hole, reports_mark, reports_open,
-  returns_to_start,
+  blames_hole, clears_contours, clears_end, cuts_away, drill_fits, drill_passes, fails_contour,
+  has_notches, has_outline, has_wrong_mark, is_beyond_doubt, is_deserved, is_first_doubt,
+  is_in_doubt, is_over_beam, keeps_flange, leaves_flange_out, names_contour, reaches_past,
+  reports_doubt, reports_hole, reports_mark, reports_open, returns_to_start, shares_plate,
 }
 
 // A hole may reach this far into the stretch that an angled cut leaves in doubt.
@@ -25,9 +26,42 @@ pub fn rejections(part: Part, rule: ShopRule) -> List<Rejection> {
     if has_wrong_mark(at, rule) { reports_mark(result, at) }
   }
 
+  claim if part.header is some(header) {
+    every hole in part.holes {
+      reports_hole(result, hole)
+        or every center in hole.centers() { drill_fits(center, hole, header.dimensions) }
+    }
+  }
+
+  claim if part.header is not none {
+    every hole in part.holes {
+      reports_hole(result, hole) or clears_contours(hole, part.contours, :drawn)
+    }
+  }
+
+  claim if part.header is some(header) {
+    every hole in part.holes {
+      reports_hole(result, hole)
+        or reports_doubt(result, hole)
+        or is_beyond_doubt(hole, header, part.contours)
+    }
+  }
+
+  claim if part.header is some(header) and result.is_empty() {
+    every hole in part.holes { is_over_beam(hole.at, header.dimensions) }
+  }
+
   claim every it in result { is_deserved(it, part, rule) }
 
-  open_contours(part.contours) + wrong_marks(part.positions(), rule) + holes_off_faces(part)
+  open = open_contours(part.contours)
+  mismarked = wrong_marks(part.positions(), rule)
+  misplaced = holes_off_faces(part)
+
+  // Without these, the last claim needs the longer search.
+  prove every it in open { is_deserved(it, part, rule) }
+  prove every it in mismarked { is_deserved(it, part, rule) }
+  prove every it in misplaced { is_deserved(it, part, rule) }
+  open + mismarked + misplaced
 }
 
 pub fn is_closed(contour: Contour) -> Bool {
@@ -89,33 +123,57 @@ fn holes_off_faces(part: Part) -> List<Rejection> {
   }
 
   claim every it in result {
-    any hole in part.holes {
-      it.line == hole.at.line and match it.reason {
-        :off_face(at, boundary) => at == hole.at and reaches_past(hole, boundary, part)
-        :maybe_off_face(at, doubt) => at == hole.at and is_in_doubt(hole, doubt, part)
-        else => false
-      }
-    }
+    it.reason is :off_face(_, _) | :maybe_off_face(_, _) and blames_hole(it, part)
   }
 
   header = part.header else return []
-
-  // An open contour has no inside, and is rejected already.
-  closed = part.contours.filter(is_closed)
-  cuts = closed.map(contour => Cut(contour, :drawn))
+  drawn = Cuts(part.contours, :drawn)
 
   // Without a notch, the second reading would only repeat the first.
-  has_notch = closed.any(contour => not contour.notches.is_empty())
-  sharp_cuts = if has_notch { closed.map(contour => Cut(contour, :sharp)) } else { List<Cut>() }
-  part.holes.filter_map(hole => {
-    if (crossed_beam_edge(hole, header.dimensions) else crossed_contour(hole, cuts))
-        is some(crossed) {
-      return Rejection { line: hole.at.line, reason: :off_face(hole.at, crossed) }
+  has_notch = part.contours.any(contour => is_closed(contour) and contour.notches.size > 0)
+  sharp: Cuts? = if has_notch { Cuts(part.contours, :sharp) } else { none }
+  var found = List<Rejection>()
+  for index, hole in part.holes {
+    invariant every it in found {
+      it.reason is :off_face(_, _) | :maybe_off_face(_, _) and blames_hole(it, part)
     }
 
-    doubt = try first_doubt(hole, header, cuts, sharp_cuts)
-    Rejection { line: hole.at.line, reason: :maybe_off_face(hole.at, doubt) }
-  })
+    invariant every done in part.holes[..index] {
+      reports_hole(found, done)
+        or reports_doubt(found, done)
+        or is_beyond_doubt(done, header, part.contours)
+    }
+
+    if misplacement(hole, header, drawn, sharp) is some(reason) {
+      found.push(Rejection { line: hole.at.line, reason })
+    }
+  }
+
+  found
+}
+
+// A hole gets at most one rejection for where it is.
+fn misplacement(hole: Hole, header: Header, drawn: Cuts, sharp: Cuts?) -> Reason? {
+  proved require are_both_readings(drawn, sharp)
+
+  claim match result {
+    some(:off_face(at, boundary)) =>
+      at == hole.at and reaches_past(hole, boundary, header.dimensions, drawn.contours)
+    some(:maybe_off_face(at, doubt)) =>
+      at == hole.at and is_in_doubt(hole, doubt, header, drawn.contours)
+    some(_) => false
+    none =>
+      is_beyond_doubt(hole, header, drawn.contours) and is_over_beam(hole.at, header.dimensions)
+  }
+
+  claim if result is not some(:off_face(_, _)) {
+    clears_contours(hole, drawn.contours, :drawn)
+      and every center in hole.centers() { drill_fits(center, hole, header.dimensions) }
+  }
+
+  if crossed_beam_edge(hole, header.dimensions) is some(edge) { return :off_face(hole.at, edge) }
+  if drawn.crossed_by(hole) is some(contour) { return :off_face(hole.at, contour) }
+  :maybe_off_face(hole.at, try first_doubt(hole, header, drawn, sharp))
 }
 
 // The face of the uncut beam is a rectangle, so a slot is on it if the drill is at each corner.
@@ -153,38 +211,52 @@ fn crossed_by_drill(center: Center, diameter: Number, plate: Plate, size: Dimens
   none
 }
 
-// A step towards `clears_contours` and `reaches_past`, in terms of Cuts.
-spec fn counts_against(cut: Cut, hole: Hole, cuts: [Cut]) -> Bool {
-  cut.removes_part_of(hole)
-    and not (hole.at.face.plate != :web and cut.side == :outer and any home in cuts {
-      home.side == :outer
-        and home.plate == hole.at.face.plate
-        and not home.removes_part_of(hole)
-        and home.is_apart_from(cut)
-    })
-}
-
-fn crossed_contour(hole: Hole, cuts: [Cut]) -> Boundary? {
-  claim if result is none {
-    every cut in cuts { not counts_against(cut, hole, cuts) }
+// A part's closed contours, in one reading. An open one has no inside, and is rejected already.
+type Cuts { contours: [Contour], reading: Reading, all: List<Cut> }
+  claim every contour in @contours {
+    if returns_to_start(contour) {
+      Cut(contour, @reading) returns _
+        and any cut in @all { identical(cut, Cut(contour, @reading)) }
+    }
+  }
+  claim every cut in @all {
+    any contour in @contours {
+      returns_to_start(contour)
+        and Cut(contour, @reading) returns _
+        and identical(cut, Cut(contour, @reading))
+    }
   }
 
+fn Cuts.new(contours: [Contour], reading: Reading) -> Cuts {
+  claim result.contours == contours and result.reading == reading
+
+  Cuts { contours, reading, all: contours.filter(is_closed).map(contour => Cut(contour, reading)) }
+}
+
+spec fn are_both_readings(drawn: Cuts, sharp: Cuts?) -> Bool {
+  drawn.reading == :drawn
+    and (sharp is not none) == has_notches(drawn.contours)
+    and if sharp is some(it) { it.reading == :sharp and it.contours == drawn.contours }
+}
+
+fn Cuts.crossed_by(self, hole: Hole) -> Boundary? {
+  claim if result is none { clears_contours(hole, @contours, @reading) }
   claim if result is some(crossed) {
-    any cut in cuts {
-      counts_against(cut, hole, cuts)
-        and crossed
-          == if cut.side == :outer { :outer_contour(cut.line) } else { :inner_contour(cut.line) }
+    any contour in @contours {
+      names_contour(crossed, contour)
+        and shares_plate(contour.face, hole.at.face)
+        and cuts_away(contour, hole, @contours, @reading)
     }
   }
 
   // A flange may be cut into pieces, each with its own outer contour, and a hole needs only one.
   // The web holds them together, and so can't be in pieces itself.
   plate = hole.at.face.plate
-  homes = cuts.filter(cut => {
+  homes = @all.filter(cut => {
     plate != :web and cut.plate == plate and cut.side == :outer and not cut.removes_part_of(hole)
   })
 
-  cut = try cuts.first_where(cut => {
+  cut = try @all.first_where(cut => {
     cut.removes_part_of(hole)
       and not (cut.side == :outer and homes.any(home => home.is_apart_from(cut)))
   })
@@ -195,41 +267,60 @@ fn crossed_contour(hole: Hole, cuts: [Cut]) -> Boundary? {
   }
 }
 
-fn first_doubt(hole: Hole, header: Header, cuts: [Cut], sharp_cuts: [Cut]) -> Doubt? {
-  if web_lacking_flange(hole, header.dimensions, cuts) is some(line) {
-    return :missing_flange(line)
-  }
+fn Cuts.outlines(self, face: Face) -> Bool {
+  claim result == has_outline(face, @contours)
 
-  if is_in_undrawn_cut(hole, :start, header, cuts) { return :angled_cut(:start) }
-  if is_in_undrawn_cut(hole, :end, header, cuts) { return :angled_cut(:end) }
-  :notches(try first_failed_contour(hole, header.dimensions, sharp_cuts))
-}
-
-// The line of the first contour that cuts into the hole, or lacks its flange.
-fn first_failed_contour(hole: Hole, size: Dimensions, cuts: [Cut]) -> Int? {
-  lacking = web_lacking_flange(hole, size, cuts)
-  some(:outer_contour(line) | :inner_contour(line)) =
-    crossed_contour(hole, cuts) else return lacking
-  min(line, lacking else line)
-}
-
-fn is_outlined(plate: Plate, cuts: [Cut]) -> Bool {
-  cuts.any(cut => cut.side == :outer and cut.plate == plate)
+  @all.any(cut => cut.side == :outer and cut.plate == face.plate)
 }
 
 // The line of the web's first outline that lacks the hole's flange. A flange's own outline says
 // where it's cut. Without one, the file doesn't say whether the flange goes with the web or stays.
-fn web_lacking_flange(hole: Hole, size: Dimensions, cuts: [Cut]) -> Int? {
-  if is_outlined(hole.at.face.plate, cuts) { return none }
-  cuts.first_where(cut => cut.lacks_flange_at(hole, size))?.line
+fn Cuts.lacking_flange(self, hole: Hole, size: Dimensions) -> Int? {
+  claim if result is none { keeps_flange(hole, size, @contours, @reading) }
+  claim if result is some(line) {
+    any contour in @contours {
+      contour.line == line and leaves_flange_out(contour, hole, size, @contours, @reading)
+    }
+  }
+
+  if @outlines(hole.at.face) { return none }
+  @all.first_where(cut => cut.lacks_flange_at(hole, size))?.line
 }
 
-fn is_in_undrawn_cut(hole: Hole, end: End, header: Header, cuts: [Cut]) -> Bool {
+// The line of the first contour that cuts into the hole, or lacks its flange.
+fn Cuts.first_failed(self, hole: Hole, size: Dimensions) -> Int? {
+  claim if result is none {
+    clears_contours(hole, @contours, @reading) and keeps_flange(hole, size, @contours, @reading)
+  }
+
+  claim if result is some(line) { fails_contour(line, hole, size, @contours, @reading) }
+
+  lacking = @lacking_flange(hole, size)
+  some(:outer_contour(line) | :inner_contour(line)) = @crossed_by(hole) else return lacking
+  min(line, lacking else line)
+}
+
+fn first_doubt(hole: Hole, header: Header, drawn: Cuts, sharp: Cuts?) -> Doubt? {
+  proved require are_both_readings(drawn, sharp)
+
+  claim if result is none { is_beyond_doubt(hole, header, drawn.contours) }
+  claim if result is some(doubt) { is_first_doubt(doubt, hole, header, drawn.contours) }
+
+  if drawn.lacking_flange(hole, header.dimensions) is some(line) { return :missing_flange(line) }
+  if is_in_undrawn_cut(hole, :start, header, drawn) { return :angled_cut(:start) }
+  if is_in_undrawn_cut(hole, :end, header, drawn) { return :angled_cut(:end) }
+  cuts = try sharp
+  :notches(try cuts.first_failed(hole, header.dimensions))
+}
+
+fn is_in_undrawn_cut(hole: Hole, end: End, header: Header, cuts: Cuts) -> Bool {
+  claim result != clears_end(hole, end, header, cuts.contours)
+
   cut = if end == :start { header.start_cut } else { header.end_cut }
   if cut.web == 0 and cut.flanges == 0 { return false }
 
   // The web's outline is the beam seen from the side, which doesn't show the flanges' angle.
-  if is_outlined(hole.at.face.plate, cuts) or (cut.flanges == 0 and is_outlined(:web, cuts)) {
+  if cuts.outlines(hole.at.face) or (cut.flanges == 0 and cuts.outlines(:web_front)) {
     return false
   }
 

@@ -76,7 +76,7 @@ pub spec fn drill_passes(center: Center, hole: Hole, size: Dimensions, edge: Bou
   }
 }
 
-spec fn shares_plate(a: Face, b: Face) -> Bool {
+pub spec fn shares_plate(a: Face, b: Face) -> Bool {
   a == b or (a is :web_front | :web_back and b is :web_front | :web_back)
 }
 
@@ -104,42 +104,43 @@ spec fn is_other_piece(contour: Contour, hole: Hole, all: [Contour], reading: Re
   }
 }
 
-spec fn cuts_away(contour: Contour, hole: Hole, all: [Contour], reading: Reading) -> Bool {
+pub spec fn cuts_away(contour: Contour, hole: Hole, all: [Contour], reading: Reading) -> Bool {
   returns_to_start(contour)
     and cuts_into(contour, hole, reading)
     and not is_other_piece(contour, hole, all, reading)
 }
 
 pub spec fn clears_contours(hole: Hole, contours: [Contour], reading: Reading) -> Bool {
+  opaque
   every contour in contours { not cuts_away(contour, hole, contours, reading) }
 }
 
-spec fn names_contour(boundary: Boundary, contour: Contour) -> Bool {
+pub spec fn names_contour(boundary: Boundary, contour: Contour) -> Bool {
   match contour.side {
     :outer => boundary is :outer_contour(line) and line == contour.line
     :inner => boundary is :inner_contour(line) and line == contour.line
   }
 }
 
-pub spec fn reaches_past(hole: Hole, boundary: Boundary, part: Part) -> Bool {
-  header = part.header else return false
-  any contour in part.contours {
+pub spec fn reaches_past(hole: Hole, boundary: Boundary, size: Dimensions, all: [Contour]) -> Bool {
+  opaque
+  any contour in all {
     names_contour(boundary, contour)
       and shares_plate(contour.face, hole.at.face)
-      and cuts_away(contour, hole, part.contours, :drawn)
-  } or any center in hole.centers() { drill_passes(center, hole, header.dimensions, boundary) }
+      and cuts_away(contour, hole, all, :drawn)
+  } or any center in hole.centers() { drill_passes(center, hole, size, boundary) }
 }
 
 spec fn outlines(contour: Contour, face: Face) -> Bool {
   contour.side is :outer and returns_to_start(contour) and shares_plate(contour.face, face)
 }
 
-spec fn has_outline(face: Face, contours: [Contour]) -> Bool {
+pub spec fn has_outline(face: Face, contours: [Contour]) -> Bool {
   any contour in contours { outlines(contour, face) }
 }
 
 // The contour is the web's outline, and lacks the hole's flange, which has no outline of its own.
-spec fn leaves_flange_out(
+pub spec fn leaves_flange_out(
   contour: Contour,
   hole: Hole,
   size: Dimensions,
@@ -151,7 +152,12 @@ spec fn leaves_flange_out(
     and lacks_flange(contour, hole, size, reading)
 }
 
-spec fn keeps_flange(hole: Hole, size: Dimensions, contours: [Contour], reading: Reading) -> Bool {
+pub spec fn keeps_flange(
+  hole: Hole,
+  size: Dimensions,
+  contours: [Contour],
+  reading: Reading,
+) -> Bool {
   every contour in contours {
     not leaves_flange_out(contour, hole, size, contours, reading)
   }
@@ -172,19 +178,34 @@ spec fn reaches_angled_cut(hole: Hole, end: End, header: Header) -> Bool {
   }
 }
 
-spec fn clears_end(hole: Hole, end: End, header: Header, contours: [Contour]) -> Bool {
+pub spec fn clears_end(hole: Hole, end: End, header: Header, contours: [Contour]) -> Bool {
   flanges = if end is :start { header.start_cut.flanges } else { header.end_cut.flanges }
   has_outline(hole.at.face, contours)
     or (has_outline(:web_front, contours) and flanges.units == 0)
     or not reaches_angled_cut(hole, end, header)
 }
 
-spec fn has_notches(contours: [Contour]) -> Bool {
+pub spec fn fails_contour(
+  line: Int,
+  hole: Hole,
+  size: Dimensions,
+  all: [Contour],
+  reading: Reading,
+) -> Bool {
+  any contour in all {
+    contour.line == line
+      and (cuts_away(contour, hole, all, reading)
+        or leaves_flange_out(contour, hole, size, all, reading))
+  }
+}
+
+pub spec fn has_notches(contours: [Contour]) -> Bool {
   any contour in contours { returns_to_start(contour) and contour.notches.size > 0 }
 }
 
 // Nothing in the file leaves it open whether the hole is on the steel.
 pub spec fn is_beyond_doubt(hole: Hole, header: Header, contours: [Contour]) -> Bool {
+  opaque
   keeps_flange(hole, header.dimensions, contours, :drawn)
     and clears_end(hole, :start, header, contours)
     and clears_end(hole, :end, header, contours)
@@ -208,24 +229,36 @@ pub spec fn is_first_doubt(doubt: Doubt, hole: Hole, header: Header, all: [Conto
       and clears_end(hole, :start, header, all)
       and clears_end(hole, :end, header, all)
       and has_notches(all)
-      and any contour in all {
-        contour.line == line
-          and (cuts_away(contour, hole, all, :sharp)
-            or leaves_flange_out(contour, hole, size, all, :sharp))
-      }
+      and fails_contour(line, hole, size, all, :sharp)
   }
 }
 
 // The hole isn't surely off its face, and this is the first doubt about it.
-pub spec fn is_in_doubt(hole: Hole, doubt: Doubt, part: Part) -> Bool {
-  header = part.header else return false
+pub spec fn is_in_doubt(hole: Hole, doubt: Doubt, header: Header, all: [Contour]) -> Bool {
+  opaque
   every center in hole.centers() { drill_fits(center, hole, header.dimensions) }
-    and clears_contours(hole, part.contours, :drawn)
-    and is_first_doubt(doubt, hole, header, part.contours)
+    and clears_contours(hole, all, :drawn)
+    and is_first_doubt(doubt, hole, header, all)
+}
+
+// The hole on the rejection's line is off its face, or in doubt, for the reason that it gives.
+pub spec fn blames_hole(rejection: Rejection, part: Part) -> Bool {
+  opaque
+  header = part.header else return false
+  any hole in part.holes {
+    rejection.line == hole.at.line and match rejection.reason {
+      :off_face(at, boundary) =>
+        at == hole.at and reaches_past(hole, boundary, header.dimensions, part.contours)
+      :maybe_off_face(at, doubt) =>
+        at == hole.at and is_in_doubt(hole, doubt, header, part.contours)
+      else => false
+    }
+  }
 }
 
 // Whether the part has the fault that the rejection names, at the line that it names.
 pub spec fn is_deserved(rejection: Rejection, part: Part, rule: ShopRule) -> Bool {
+  opaque
   match rejection.reason {
     :open_contour(first, last) => any contour in part.contours {
       not returns_to_start(contour)
@@ -240,12 +273,7 @@ pub spec fn is_deserved(rejection: Rejection, part: Part, rule: ShopRule) -> Boo
         and at.mark == :written(marked)
         and expected == shop_edge(rule, face)
     }
-    :off_face(at, boundary) => any hole in part.holes {
-      reaches_past(hole, boundary, part) and rejection.line == at.line and at == hole.at
-    }
-    :maybe_off_face(at, doubt) => any hole in part.holes {
-      is_in_doubt(hole, doubt, part) and rejection.line == at.line and at == hole.at
-    }
+    :off_face(_, _) | :maybe_off_face(_, _) => blames_hole(rejection, part)
     :malformed(_) | :unsupported_shape(_) => false
   }
 }
