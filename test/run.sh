@@ -45,6 +45,12 @@ expect_exit 1 "$PROGRAM" large.nc1 $rule
 expect_text out 'line 20023: the hole at x 100.00, y 200.00 is off the web'
 expect_text out 'REJECTED for 1 problem'
 
+# One notch has every hole judged twice. This one takes the first three.
+awk '$0 == "  0 0" { print "  110 60t 5" } { print }' large.nc1 > notched.nc1
+expect_exit 1 "$PROGRAM" notched.nc1 $rule
+expect_text out 'line 25: the hole at x 108.00, y 60.00 may be off the web: the notches of'
+expect_text out 'REJECTED for 4 problems, with 1 item unchecked'
+
 expect_exit 2 "$PROGRAM" missing $rule
 expect_text err 'no such file or folder'
 
