@@ -137,6 +137,7 @@ fn merged(
   claim every it in unreadable { result.has(it) }
   claim every it in unsound { result.has(it) }
   claim every it in result { misplaced.has(it) or unreadable.has(it) or unsound.has(it) }
+  claim result.size == misplaced.size + unreadable.size + unsound.size
 
   (misplaced + unreadable + unsound).sorted_by(it => it.line)
 }

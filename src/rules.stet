@@ -61,6 +61,7 @@ pub fn rejections(part: Part, rule: ShopRule) -> List<Rejection> {
   prove every it in open { is_deserved(it, part, rule) }
   prove every it in mismarked { is_deserved(it, part, rule) }
   prove every it in misplaced { is_deserved(it, part, rule) }
+  prove every it in open + mismarked { is_deserved(it, part, rule) }
   open + mismarked + misplaced
 }
 
