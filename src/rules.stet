@@ -56,13 +56,17 @@ pub fn rejections(part: Part, rule: ShopRule) -> List<Rejection> {
   open = open_contours(part.contours)
   mismarked = wrong_marks(part.positions(), rule)
   misplaced = holes_off_faces(part)
-
-  // Without these, the last claim needs the longer search.
-  prove every it in open { is_deserved(it, part, rule) }
-  prove every it in mismarked { is_deserved(it, part, rule) }
-  prove every it in misplaced { is_deserved(it, part, rule) }
-  prove every it in open + mismarked { is_deserved(it, part, rule) }
+  proof stay_deserved(open, mismarked, misplaced, part, rule)
   open + mismarked + misplaced
+}
+
+// Among all that `rejections` knows, this needs the longer search.
+proof fn stay_deserved(a: [Rejection], b: [Rejection], c: [Rejection], part: Part, rule: ShopRule) {
+  require every it in a { is_deserved(it, part, rule) }
+  require every it in b { is_deserved(it, part, rule) }
+  require every it in c { is_deserved(it, part, rule) }
+
+  claim every it in a + b + c { is_deserved(it, part, rule) }
 }
 
 pub fn is_closed(contour: Contour) -> Bool {
