@@ -2,27 +2,27 @@
 
 ## Open questions for the owner
 
-Both of these are accepted, as the rules stand, but they strain rule 3 below.
-
-- **Should an outer contour excuse an angled end that it doesn't draw?** Any closed one on the hole's
-  web or flange does. So with the web's start at 45 degrees, and a plain rectangle for its contour, a
-  hole at x 50 passes. It also passes if it's the flanges that are angled.
-- **Should a flange's hole need the flange's whole thickness?** We look at the web's contour only
-  halfway through the flange. If that contour cuts a HEB400 at 45 degrees, so that the top surface
-  starts at x 400, a 22 mm hole at x 400 passes, though half of it starts on the sawn slope. Asking
-  for the whole thickness would also reject holes in a flange that's only been thinned.
+- **Should a countersink that's a slot be let off its clearances?** It is, like any other, if it starts
+  at the x and y of a plain or threaded hole. That holds even if that hole is round, so that the rest
+  of the slot is never measured.
 
 ## Rules that must always hold
 
 1. A file with a contour that doesn't return to its start is never accepted.
 2. A file with a coordinate that's marked from the wrong edge, by my shop's rule, is never accepted.
-3. A file that puts any part of a hole off its face is never accepted.
+3. A file that puts any part of a hole off its face is never accepted. README.md gives the two
+   limits on where a face is taken to end.
 4. Every rejection tells me the line and the reason. A sound file isn't rejected, unless it leaves a
-   hole in one of the doubts that README.md lists. A hole that's clear of all those doubts is never
-   rejected for them.
+   hole in one of the doubts that README.md lists, or falls short of a clearance that I give. A hole
+   that's clear of all those doubts is never rejected for them.
 5. Nothing is skipped in silence. Every unsupported block is reported as unchecked, even in a
    rejected file, and a line that can't be read gets the file rejected.
 6. Every hole and contour that was read is listed under its own face, with the file's numbers.
+7. When I give a clearance, a file with a hole that lacks it is never accepted, in whatever order its
+   holes and blocks come.
+8. A hole that has its clearances is never rejected for them.
+9. The clearance options never get a rejected file accepted, and without them no clearance is checked
+   or reported.
 
 ## Other rules
 
@@ -56,3 +56,9 @@ Both of these are accepted, as the rules stand, but they strain rule 3 below.
   piece, with or without the notches, is rejected by the first, even if another is nearer.
 - Holes aren't compared with an open contour.
 - A header or a contour that can't be read gets one rejection, for its first fault, and isn't listed.
+- A clearance is read like a number in the file, by its value, so `2.500` and `25e-1` are both 2.5.
+- Two edges tie if their distances are the same once they're rounded.
+- A countersink is only let off its clearances at exactly the x and y of its hole. That hole may come
+  before it or after, may have a left thread, and may be rejected itself.
+- A hole with a wrong mark still has its clearances checked, and still counts as a neighbor.
+- Along a flange, the web's outer contour counts wherever it crosses or just touches the flange's middle.
