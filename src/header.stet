@@ -44,6 +44,9 @@ pub data Header {
   profile: Text,
   shape: Shape,
   dimensions: Dimensions,
+  // Only the root gap needs these two, so without it they may be any number.
+  web_thickness: Number,
+  root_radius: Number,
   start_cut: EndCut,
   end_cut: EndCut,
   // The lines that give an end an angle other than 0.
@@ -56,7 +59,7 @@ const required_fields = 20
 const free_text_fields = 4
 
 // Fails with the first fault, since a missing line would shift every field after it.
-pub fn parse(block: Block) -> Header fails Rejection {
+pub fn parse(block: Block, needs_root: Bool) -> Header fails Rejection {
   claim if fails rejection { is_unreadable(rejection) }
 
   fields = block.body
@@ -70,10 +73,18 @@ pub fn parse(block: Block) -> Header fails Rejection {
     else fail Rejection { line: fields[7].number, reason: :unsupported_shape(fields[7].text) }
   dimensions = parse_dimensions(fields[8], fields[9], fields[10], fields[11])
 
-  // No check needs these, but text in their place means that the fields are out of step.
-  for index, name in ["the web thickness", "the root radius", "the weight", "the painted area"] {
-    _ = number(fields[12 + index], name)
+  web_thickness = number(fields[12], "the web thickness")
+  if needs_root and web_thickness <= 0 {
+    fail malformed(fields[12].number, "the web thickness has to be above 0")
   }
+
+  root_radius = number(fields[13], "the root radius")
+  if needs_root and root_radius < 0 {
+    fail malformed(fields[13].number, "the root radius can't be negative")
+  }
+
+  // No check needs these, but text in their place means that the fields are out of step.
+  for index, name in ["the weight", "the painted area"] { _ = number(fields[14 + index], name) }
 
   var angles = List<Number>(), skewed_cut_lines = List<Int>()
   for cut in fields[16..required_fields] {
@@ -103,6 +114,8 @@ pub fn parse(block: Block) -> Header fails Rejection {
     profile: fields[6].text,
     shape,
     dimensions,
+    web_thickness,
+    root_radius,
     start_cut: EndCut { web: angles[0], flanges: angles[2] },
     end_cut: EndCut { web: angles[1], flanges: angles[3] },
     skewed_cut_lines,

@@ -1,6 +1,8 @@
 import ./samples { beam, header_fields, header_with, header_with_angles }
 
-fn parsed(fields: [Text]) -> Header { parse(blocks.split(beam("SI", fields).lines()).blocks[0]) }
+fn parsed(fields: [Text], needs_root: Bool = false) -> Header {
+  parse(blocks.split(beam("SI", fields).lines()).blocks[0], needs_root)
+}
 
 test "each field is read from its own line" {
   expect parsed(header_fields) == Header {
@@ -13,6 +15,8 @@ test "each field is read from its own line" {
     profile: "HEB400",
     shape: :i_section,
     dimensions: Dimensions { length: 2000, height: 400, flange_width: 300, flange_thickness: 24 },
+    web_thickness: 13.5,
+    root_radius: 27,
     start_cut: EndCut { web: 0, flanges: 0 },
     end_cut: EndCut { web: 0, flanges: 0 },
     skewed_cut_lines: [],
@@ -50,6 +54,27 @@ test "a beam has to have a size and a supported shape" {
   expect parsed(header_with(13, "200")) fails Rejection { line: 13, .. }
   expect parsed(header_with(9, "RO")) fails Rejection { line: 9, reason: :unsupported_shape("RO") }
 }
+
+test "the web and its root only have to have a size if the root is needed" {
+  (line, text, why) = each(
+    (14, "0", "the web thickness has to be above 0"),
+    (14, "-1", "the web thickness has to be above 0"),
+    (15, "-0.000001", "the root radius can't be negative"),
+  )
+  var fields = header_with(line, text)
+  expect parsed(fields).piece == "B12"
+
+  // It's the first fault, though the weight can't be read either.
+  fields[14] = each("155", "x")
+  _ = parsed(fields, needs_root: true) catch e {
+    expect e == malformed(line, why)
+    return
+  }
+
+  panic("the field was accepted")
+}
+
+expect parsed(header_with(15, "0"), needs_root: true).root_radius == 0
 
 test "holes that lost their BO aren't taken for header text" {
   expect parsed(header_fields + ["v 100o 100 22"]) fails Rejection { line: 26, .. }

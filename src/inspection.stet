@@ -101,7 +101,7 @@ pub fn inspect(text: Str, rule: ShopRule) -> Inspection {
   }
 
   layout = blocks.split(text.lines())
-  part = Part.from_blocks(layout.blocks)
+  part = Part.from_blocks(layout.blocks, needs_root: false)
   unsound = rules.rejections(part, rule)
   rejections = merged(layout.rejections, part.unreadable, unsound)
   proof all_are_deserved(rejections, unsound, part, rule)

@@ -39,7 +39,7 @@ pub fn Part.positions(self) -> List<Position> {
     + @contours.flat_map(contour => contour.notches.map(notch => notch.at))
 }
 
-pub fn Part.from_blocks(blocks: [Block]) -> Part {
+pub fn Part.from_blocks(blocks: [Block], needs_root: Bool) -> Part {
   claim if blocks.size > 0 and blocks[0].code == "ST" {
     result.header is not none or result.unreadable.size > 0
   }
@@ -51,7 +51,7 @@ pub fn Part.from_blocks(blocks: [Block]) -> Part {
   var part = Part {}
   for index, block in blocks {
     match block.code {
-      "ST" if index == 0 => part.read_header(block)
+      "ST" if index == 0 => part.read_header(block, needs_root)
       "BO" => part.read_holes(block)
       "AK" => part.read_contour(block, :outer)
       "IK" => part.read_contour(block, :inner)
@@ -72,10 +72,10 @@ spec fn builds_on(after: Part, before: Part) -> Bool {
     and every it in after.contours { before.contours.has(it) or leaves_start(it) }
 }
 
-fn Part.read_header(edit self, block: Block) {
+fn Part.read_header(edit self, block: Block, needs_root: Bool) {
   claim builds_on(self, old self)
 
-  @header = header.parse(block) catch rejection {
+  @header = header.parse(block, needs_root) catch rejection {
     @unreadable.push(rejection)
     return
   }
