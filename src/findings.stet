@@ -1,6 +1,6 @@
 // What an inspection can say about a line of the file.
 import ./faces { Edge, End, Face, Position }
-import ./numbers { Exact }
+import ./numbers { Exact, Hundredths }
 
 // What a hole reaches past, with its x or y. The flanges bound the web.
 pub type Boundary =
@@ -19,6 +19,11 @@ pub type Doubt =
   | angled_cut(End)
   | notches(contour_line: Int)
 
+// What a hole has to keep its distance from.
+pub type Obstacle = | root
+
+pub data Shortfall { obstacle: Obstacle, distance: Hundredths, need: Hundredths }
+
 pub type Reason =
   | malformed(Text)
   | unsupported_shape(code: Text)
@@ -26,6 +31,7 @@ pub type Reason =
   | wrong_edge(face: Face, marked: Edge, expected: Edge)
   | off_face(at: Position, crossed: Boundary)
   | maybe_off_face(at: Position, doubt: Doubt)
+  | too_near(at: Position, shortfall: Shortfall)
 
 pub data Rejection { line: Int, reason: Reason }
 

@@ -36,6 +36,23 @@ pub fn Hole.centers(self) -> List<Center> {
   ]
 }
 
+// The least and the greatest x and y that the drill's center reaches.
+pub data Extent { left: Exact, right: Exact, bottom: Exact, top: Exact }
+
+pub fn Hole.extent(self) -> Extent {
+  var extent = Extent { left: @at.x, right: @at.x, bottom: @at.y, top: @at.y }
+  for center in @centers() {
+    extent = Extent {
+      left: min(extent.left, center.x),
+      right: max(extent.right, center.x),
+      bottom: min(extent.bottom, center.y),
+      top: max(extent.top, center.y),
+    }
+  }
+
+  extent
+}
+
 fn Center.moved(self, along: Number, across: Number, degrees: Number) -> Center {
   angle = F64(degrees).to_radians()
   Center {

@@ -1,6 +1,7 @@
 // Reads a whole file and judges it. A fault never stops the inspection, so that one run finds all
 // that it can.
 import ./blocks { Block }
+import ./clearances { Clearances }
 import ./contours { Contour }
 import ./coverage {
   accounts_for, covers_contour_blocks, covers_hole_lines, holds_data, is_in_place, is_split_of,
@@ -20,13 +21,14 @@ import ./soundness {
 pub data Inspection {
   part: Part,
   rule: ShopRule,
+  clearances: Clearances,
   rejections: List<Rejection>,
   unchecked: List<Unchecked>,
 }
 
 pub fn Inspection.is_accepted(self) -> Bool { @rejections.is_empty() }
 
-pub fn inspect(text: Str, rule: ShopRule) -> Inspection {
+pub fn inspect(text: Str, rule: ShopRule, wanted: Clearances = Clearances {}) -> Inspection {
   claim result.rule == rule
 
   // Each open contour is rejected at its last point.
@@ -101,14 +103,16 @@ pub fn inspect(text: Str, rule: ShopRule) -> Inspection {
   }
 
   layout = blocks.split(text.lines())
-  part = Part.from_blocks(layout.blocks, needs_root: false)
+  part = Part.from_blocks(layout.blocks, needs_root: wanted.root_gap is not none)
   unsound = rules.rejections(part, rule)
-  rejections = merged(layout.rejections, part.unreadable, unsound)
+  cramped = clearances.rejections(part, wanted, unsound)
+  rejections = merged(layout.rejections, part.unreadable, unsound, cramped)
   proof all_are_deserved(rejections, unsound, part, rule)
 
   // Without this, the proof of the `covers` claims is slow, and small edits lose it.
   proof no_line_is_lost(text.lines(), layout.blocks, part, rejections)
-  Inspection { part, rule, rejections, unchecked: all_unchecked(layout.blocks, part) }
+  unchecked = all_unchecked(layout.blocks, part)
+  Inspection { part, rule, clearances: wanted, rejections, unchecked }
 }
 
 // The blocks have all of the text's data, and the part accounts for all of the blocks'.
@@ -128,18 +132,24 @@ proof fn all_are_deserved(all: [Rejection], unsound: [Rejection], part: Part, ru
   claim every it in all { is_unreadable(it) or is_deserved(it, part, rule) }
 }
 
+// The sort is stable, so the rejections of one line stay in this order.
 fn merged(
   misplaced: [Rejection],
   unreadable: [Rejection],
   unsound: [Rejection],
+  cramped: [Rejection],
 ) -> List<Rejection> {
   claim every it in misplaced { result.has(it) }
   claim every it in unreadable { result.has(it) }
   claim every it in unsound { result.has(it) }
-  claim every it in result { misplaced.has(it) or unreadable.has(it) or unsound.has(it) }
-  claim result.size == misplaced.size + unreadable.size + unsound.size
+  claim every it in cramped { result.has(it) }
+  claim every it in result {
+    misplaced.has(it) or unreadable.has(it) or unsound.has(it) or cramped.has(it)
+  }
 
-  (misplaced + unreadable + unsound).sorted_by(it => it.line)
+  claim result.size == misplaced.size + unreadable.size + unsound.size + cramped.size
+
+  (misplaced + unreadable + unsound + cramped).sorted_by(it => it.line)
 }
 
 fn all_unchecked(all: [Block], part: Part) -> List<Unchecked> {

@@ -1,6 +1,7 @@
 // The command: reads one NC1 file, prints its report, and exits with the verdict.
 import cli
 import io
+import ./clearances { Clearance, Clearances }
 import ./faces { Edge, ShopRule }
 import ./inspection
 import ./report
@@ -14,13 +15,18 @@ const output_lost: u8 = 3
 // In the file, the top edge is marked o, the center line s, and the bottom edge u.
 data Options {
   file: cli.File,
-  web: Edge,            // where the shop measures the web from (faces v and h)
-  top_flange: Edge,     // where it measures the top flange from (face o)
-  bottom_flange: Edge,  // where it measures the bottom flange from (face u)
+  web: Edge,             // where the shop measures the web from (faces v and h)
+  top_flange: Edge,      // where it measures the top flange from (face o)
+  bottom_flange: Edge,   // where it measures the bottom flange from (face u)
+  root_gap: Clearance?,  // keep each hole's rim MM millimeters from where web and flange join
 }
 
 Options is cli.Cli {
-  file as "FILE", web as "--web", top_flange as "--top-flange", bottom_flange as "--bottom-flange"
+  file as "FILE",
+  web as "--web",
+  top_flange as "--top-flange",
+  bottom_flange as "--bottom-flange",
+  root_gap as "--root-gap MM"
 }
 
 // Older CAD programs write Latin-1.
@@ -38,7 +44,7 @@ spec fn is_rule_of(given: Options, rule: ShopRule) -> Bool {
 
 fn main() -> u8 {
   // What's inspected is the file that the command line names, by the rule that it gives.
-  claim before inspection.inspect(text, used) {
+  claim before inspection.inspect(text, used, _) {
     any cli.read<Options>(_, _, _, _, _) returned given {
       is_rule_of(given, used) and any io.read(path, _) returned contents {
         path == given.file.path() and text == decode(contents)
@@ -51,7 +57,7 @@ fn main() -> u8 {
   // That inspection's report is printed, and the exit code is its verdict.
   claim not inspection.inspect called
     or (result == 3 and io.write_stdout failed _)
-    or any inspection.inspect(_, _) returned found {
+    or any inspection.inspect(_, _, _) returned found {
       io.printed() == report.render(found).bytes
         and result == if found.rejections.is_empty() { 0 } else { 1 }
     }
@@ -61,7 +67,7 @@ fn main() -> u8 {
 
   // A script that drills on exit code 0 never drills a rejected file.
   claim if result == 0 {
-    any inspection.inspect(_, _) returned found { found.rejections.is_empty() }
+    any inspection.inspect(_, _, _) returned found { found.rejections.is_empty() }
   }
 
   options = cli.read<Options>("dstv-inspect", reject_repeats: true) catch e { return cli.report(e) }
@@ -72,7 +78,8 @@ fn main() -> u8 {
     bottom_flange: options.bottom_flange,
   }
 
-  found = inspection.inspect(decode(bytes), rule)
+  wanted = Clearances { root_gap: options.root_gap }
+  found = inspection.inspect(decode(bytes), rule, wanted)
   io.write_stdout(report.render(found)) catch e {
     return io.report(output_lost, "dstv-inspect: the report is incomplete: {e}")
   }

@@ -90,9 +90,9 @@ test "a sound beam is accepted, and listed by face" with scenarios {
 }
 
 // `ending` is the report from one of its blank lines on.
-fn expect_verdict(contents: Str, exit_code: Int, ending: Str) {
+fn expect_verdict(contents: Str, exit_code: Int, ending: Str, options: Str = "") {
   with_file(contents, () => {
-    run = run_command("beam.nc1 --web top --top-flange center --bottom-flange center")
+    run = run_command("beam.nc1 --web top --top-flange center --bottom-flange center {options}")
     expect run.stdout.last_bytes(ending.size + 3) == "\n\n{ending}\n"
     expect run.exit_code == exit_code
   })
@@ -239,6 +239,69 @@ test "a circle that's written as three equal points is rejected, and isn't liste
     REJECTED for 1 problem
     """
   expect_verdict(beam(unfolded(blocks)), 1, ending)
+}
+
+test "a hole or a slot that's too near the root is rejected" with scenarios {
+  blocks = "BO | v 100o 62 22 | v 200o 61.99 22 | h 300o 300 22 0l 45 0 90 | o 100s 150 22"
+    + " | o 200s 194.75 22 | u 100s 110 26 | u 300s 75 22 0l 150 0 90 | o 400s 150m 0"
+  ending = """
+    Rejected
+      line 28: the hole at x 200.00, y 61.99 is too near the root: 10.99 mm, where it needs 11.00
+      line 29: the hole at x 300.00, y 300.00 is too near the root: 4.00 mm, where it needs 11.00
+      line 30: the hole at x 100.00, y 150.00 is too near the root: 0.00 mm, where it needs 11.00
+      line 32: the hole at x 100.00, y 110.00 is too near the root: 6.25 mm, where it needs 13.00
+      line 33: the hole at x 300.00, y 75.00 is too near the root: 0.00 mm, where it needs 11.00
+
+    REJECTED for 5 problems
+    """
+  expect_verdict(beam(unfolded(blocks)), 1, ending, "--root-gap 0")
+}
+
+test "a root gap needs a web that has a thickness" with scenarios {
+  with_file(beam("BO\n  v 100o 200 22", header_with(14, "0")), () => {
+    expect run_command("beam.nc1 {rule}").exit_code == 0
+    expect run_command("beam.nc1 {rule} --root-gap 2") == CommandResult {
+      exit_code: 1,
+      stdout: """
+        Clearances
+          root gap 2.00 mm
+
+        Face v: web, to be marked from its top edge (o)
+          holes
+            line       x       y  mark  diameter
+              27  100.00  200.00     o     22.00
+
+        Face o: top flange, to be marked from its center line (s)
+          no holes or contours
+
+        Face u: bottom flange, to be marked from its bottom edge (u)
+          no holes or contours
+
+        Unchecked
+          line 27: without a usable header, no hole is compared with its face
+
+        Rejected
+          line 14: the web thickness has to be above 0
+
+        REJECTED for 1 problem, with 1 item unchecked
+
+        """,
+    }
+  })
+}
+
+test "a clearance is one number from 0 to 100, with at most two decimals" with scenarios {
+  option = "--root-gap"
+  with_file(beam(""), () => {
+    for good in ["0", "100", "99.99", "2.500", "25e-1"] {
+      expect run_command("beam.nc1 {rule} {option} {good}").exit_code == 0
+    }
+
+    for bad in ["2.555", "100.01", "-0.01", "1,5", "nan", "", "1 {option} 1"] {
+      run = run_command("beam.nc1 {rule} {option} {bad}")
+      expect run.exit_code == 2 and run.stdout == "" and run.stderr.contains(option)
+    }
+  })
 }
 
 const sound_example: [u8] = embed "../examples/sound.nc1"

@@ -6,6 +6,9 @@ pub type Number = Exact where -1_000_000 <= it <= 1_000_000
 pub type NotNegative = Number where it >= 0
 pub type Positive = Number where it > 0
 
+// Clearances are given, compared and reported to two decimals.
+pub type Hundredths = Decimal(2)
+
 // The failure of every reader of a line. Its caller adds the line's number.
 pub data Unreadable { why: Text }
 

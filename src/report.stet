@@ -1,9 +1,10 @@
 // Words an inspection for the shop checker.
 import printf
 import unicode
+import ./clearances { Clearances }
 import ./contours { Contour, Point }
 import ./faces { Edge, Face, Position }
-import ./findings { Boundary, Doubt, Gap, Reason }
+import ./findings { Boundary, Doubt, Gap, Obstacle, Reason }
 import ./header { Header }
 import ./holes { Hole }
 import ./inspection { Inspection }
@@ -28,6 +29,7 @@ fn report_lines(inspection: Inspection) -> List<Text> {
 
   var lines = List<Text>()
   if inspection.part.header is some(header) { lines += header_section(header) }
+  lines += clearances_section(inspection.clearances)
   for face in Face.all { lines += face_section(inspection, face) }
   lines += section(
     "Unchecked",
@@ -60,6 +62,12 @@ fn header_section(header: Header) -> List<Text> {
       + "flanges {show(size.flange_width)} by {show(size.flange_thickness)}",
   ]
   section("Piece {header.piece}", facts + header.remarks.map(text => "remark: {text}"))
+}
+
+fn clearances_section(given: Clearances) -> List<Text> {
+  var lines = List<Text>()
+  if given.root_gap is some(gap) { lines.push("root gap {gap} mm") }
+  section("Clearances", lines)
 }
 
 fn face_section(inspection: Inspection, face: Face) -> List<Text> {
@@ -149,6 +157,14 @@ fn reason_text(reason: Reason) -> Text {
       "the hole at {place(at)} is off the {at.face.title}: " + "it reaches {boundary_text(crossed)}"
     :maybe_off_face(at, doubt) =>
       "the hole at {place(at)} may be off the {at.face.title}: {doubt_text(doubt)}"
+    :too_near(at, it) => "the hole at {place(at)} is too near {obstacle_text(it.obstacle)}: "
+      + "{it.distance} mm, where it needs {it.need}"
+  }
+}
+
+fn obstacle_text(obstacle: Obstacle) -> Text {
+  match obstacle {
+    :root => "the root"
   }
 }
 

@@ -25,7 +25,13 @@ pub fn header_with(line: Int, text: Str) -> List<Text> {
   fields
 }
 
-// The same, with the angles of the web's start and end, and then the flanges', on lines 18 to 21.
+// A UPN200, whose flanges are 75 by 11.5. Its web is 8.5 thick, and its root radius is 11.5.
+pub const channel_fields: List<Text> = header_fields[..6]
+  + "UPN200 U 2000 200 75 11.5 8.5 11.5".words().map(field => Text(field))
+  + header_fields[14..]
+
+// The header's fields, with the angles of the web's start and end, and then the flanges', on lines
+// 18 to 21.
 pub fn header_with_angles(angles: Str, fields: [Text] = header_fields) -> List<Text> {
   fields[..16] + angles.words().map(angle => Text(angle)) + fields[20..]
 }

@@ -274,7 +274,7 @@ pub spec fn is_deserved(rejection: Rejection, part: Part, rule: ShopRule) -> Boo
         and expected == shop_edge(rule, face)
     }
     :off_face(_, _) | :maybe_off_face(_, _) => blames_hole(rejection, part)
-    :malformed(_) | :unsupported_shape(_) => false
+    :malformed(_) | :unsupported_shape(_) | :too_near(_, _) => false
   }
 }
 

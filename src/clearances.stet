@@ -1,0 +1,75 @@
+// The room that a hole needs around it, once it's known to be on the steel.
+import ./findings { Rejection, Shortfall }
+import ./header { Header }
+import ./holes { Hole }
+import ./numbers { Exact, Hundredths }
+import ./part { Part }
+
+pub type Clearance = Hundredths where 0 <= it <= 100, "has to be from 0 to 100"
+
+// Only those that are given are checked.
+pub data Clearances { root_gap: Clearance? = none }
+
+// `earlier` has the rejections of the holes that are off their faces or in doubt.
+pub fn rejections(part: Part, wanted: Clearances, earlier: [Rejection]) -> List<Rejection> {
+  if wanted == Clearances {} { return [] }
+  header = part.header else return []
+  holes = measured_holes(part.holes, earlier)
+
+  var found = List<Rejection>()
+  if wanted.root_gap is some(gap) { found += near_root(holes, gap, header) }
+  found
+}
+
+// The others take no part in any clearance, even as neighbors.
+fn measured_holes(holes: [Hole], earlier: [Rejection]) -> List<Hole> {
+  misplaced = earlier.filter(it => it.reason is :off_face(_, _) | :maybe_off_face(_, _))
+  lines = Set.of(misplaced.map(it => it.line))
+  holes.filter(hole => {
+    hole.kind != :center_mark and not lines.has(hole.at.line) and not countersinks_one(hole, holes)
+  })
+}
+
+// Such a countersink is the mouth of that hole, and not a hole of its own.
+fn countersinks_one(hole: Hole, holes: [Hole]) -> Bool {
+  hole.kind == :countersink and holes.any(other => {
+    other.at.x == hole.at.x
+      and other.at.y == hole.at.y
+      and other.at.face.plate == hole.at.face.plate
+      and other.kind is :plain | :thread | :left_thread
+  })
+}
+
+fn too_near(hole: Hole, shortfall: Shortfall) -> Rejection {
+  Rejection { line: hole.at.line, reason: :too_near(hole.at, shortfall) }
+}
+
+// Halving first would round twice.
+fn rounded_half(doubled: Exact) -> Hundredths {
+  Hundredths.from_ratio(doubled.units, 2_000_000, :half_up) else panic("it has fewer digits")
+}
+
+fn near_root(holes: [Hole], gap: Clearance, header: Header) -> List<Rejection> {
+  holes.filter_map(hole => {
+    distance = root_distance(hole, header)
+    need = rounded_half(hole.diameter) + gap
+    if distance >= need { return none }
+    too_near(hole, Shortfall { obstacle: :root, distance, need })
+  })
+}
+
+// The root runs the beam's whole length, so only y matters.
+fn root_distance(hole: Hole, header: Header) -> Hundredths {
+  (size, extent) = (header.dimensions, hole.extent())
+  doubled = if hole.at.face.plate == :web {
+    (min(extent.bottom, size.height - extent.top) - size.flange_thickness) * 2
+  } else {
+    match header.shape {
+      :i_section => max(extent.bottom * 2 - size.flange_width, size.flange_width - extent.top * 2)
+        - header.web_thickness
+      :channel => (extent.bottom - header.web_thickness) * 2
+    }
+  }
+
+  rounded_half(max(doubled - header.root_radius * 2, 0))
+}

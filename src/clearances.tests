@@ -1,0 +1,65 @@
+import ./faces { ShopRule }
+import ./findings { Obstacle }
+import ./inspection { inspect }
+import ./samples { beam, channel_fields, header_fields, header_with, header_with_angles, unfolded }
+
+const shop_rule = ShopRule { web: :top, top_flange: :center, bottom_flange: :center }
+
+// Each one's line, obstacle, distance and need. The first of the blocks' lines is line 26.
+fn shortfalls(
+  blocks: Str,
+  wanted: Clearances,
+  fields: [Text] = header_fields,
+) -> List<(Int, Obstacle, Hundredths, Hundredths)> {
+  inspect(beam(unfolded(blocks), fields), shop_rule, wanted).rejections.filter_map(rejection => {
+    :too_near(_, it) = rejection.reason else return none
+    (rejection.line, it.obstacle, it.distance, it.need)
+  })
+}
+
+const root_gap = Clearances { root_gap: 2 }
+
+// The root reaches 51 mm into the web, and from y 116.25 to 183.75 on a flange.
+test "a distance to the root is rounded once, halves up" {
+  (enough, short) = each(
+    ("v 100o 63.995", "v 100o 63.994999"),
+    ("h 100o 336.005", "h 100o 336.005001"),
+    ("o 100s 103.255", "o 100s 103.255001"),
+    ("u 100s 196.745", "u 100s 196.744999"),
+  )
+  expect shortfalls("BO | {enough} 22 | {short} 22", root_gap) == [(28, :root, 12.99, 13)]
+  expect shortfalls("BO | o 100s 103.255 22", root_gap, header_with(14, "13.500001"))
+    == [(27, :root, 12.99, 13)]
+}
+
+test "and so is the need" {
+  expect shortfalls("BO | v 100o 64 22.009999 | v 100o 64 22.01", root_gap)
+    == [(28, :root, 13, 13.01)]
+}
+
+test "a channel's root is along y 0 of its flanges" {
+  blocks = "BO | o 100s 31 18 | o 100s 30.99 18 | u 100s 10 18 | u 100s 66 18 | v 100o 167 18"
+  expect shortfalls(blocks, root_gap, channel_fields)
+    == [(28, :root, 10.99, 11), (29, :root, 0, 11), (31, :root, 10, 11)]
+}
+
+test "the root counts even where it's cut away" {
+  web = "AK | v 200o 0 | 2000 0 | 2000 400 | 200 400 | 200 0"
+  flange = "AK | u 0s 0 | 2000 0 | 2000 300 | 0 300 | 0 0"
+  expect shortfalls("BO | u 100s 150 22 | {web} | {flange}", root_gap) == [(27, :root, 0, 13)]
+}
+
+test "marks, and holes that are off their face or in doubt, need no clearance" {
+  blocks = "BO | o 900s 150m 22 | o 1995s 150 22 | o 100s 150 22 | o 900u 150 22"
+  expect shortfalls(blocks, root_gap, header_with_angles("45 0 0 0")) == [(30, :root, 0, 13)]
+}
+
+test "nor does the countersink of a hole on the same plate, whichever comes first" {
+  (sink, hole) = ("v 100o 64s 36 8", "{each("v", "h")} 100o 64{each("", "g", "l")} 22")
+  expect shortfalls(each("BO | {sink} | {hole}", "BO | {hole} | BO | {sink}"), root_gap) == []
+}
+
+test "any other countersink is a hole like the rest" {
+  other = each("v 100.01o 64 22", "v 100o 64.01 22", "o 100s 64 22", "v 100o 64m 0", "v 100o 64s 9")
+  expect shortfalls("BO | v 100o 64s 36 8 | {other}", root_gap) == [(27, :root, 13, 20)]
+}
