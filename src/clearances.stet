@@ -1,14 +1,16 @@
 // The room that a hole needs around it, once it's known to be on the steel.
+import ./faces { Plate }
 import ./findings { Rejection, Shortfall }
 import ./header { Header }
 import ./holes { Hole }
-import ./numbers { Exact, Hundredths }
+import ./numbers { Exact, Hundredths, NotNegative }
 import ./part { Part }
+import ./tracks { Track }
 
 pub type Clearance = Hundredths where 0 <= it <= 100, "has to be from 0 to 100"
 
-// Only those that are given are checked.
-pub data Clearances { root_gap: Clearance? = none }
+// Only those that are given are checked. The root gap is in millimeters, and the rest in diameters.
+pub data Clearances { root_gap: Clearance? = none, spacing: Clearance? = none }
 
 // `earlier` has the rejections of the holes that are off their faces or in doubt.
 pub fn rejections(part: Part, wanted: Clearances, earlier: [Rejection]) -> List<Rejection> {
@@ -18,6 +20,7 @@ pub fn rejections(part: Part, wanted: Clearances, earlier: [Rejection]) -> List<
 
   var found = List<Rejection>()
   if wanted.root_gap is some(gap) { found += near_root(holes, gap, header) }
+  if wanted.spacing is some(factor) { found += near_others(holes, factor) }
   found
 }
 
@@ -49,6 +52,11 @@ fn rounded_half(doubled: Exact) -> Hundredths {
   Hundredths.from_ratio(doubled.units, 2_000_000, :half_up) else panic("it has fewer digits")
 }
 
+fn diameters(factor: Clearance, diameter: NotNegative) -> Hundredths {
+  Hundredths.from_ratio(factor.units * diameter.units, 100_000_000, :half_up)
+    else panic("it has fewer digits")
+}
+
 fn near_root(holes: [Hole], gap: Clearance, header: Header) -> List<Rejection> {
   holes.filter_map(hole => {
     distance = root_distance(hole, header)
@@ -72,4 +80,35 @@ fn root_distance(hole: Hole, header: Header) -> Hundredths {
   }
 
   rounded_half(max(doubled - header.root_radius * 2, 0))
+}
+
+// What spacing asks of a hole, worked out once, since each is compared with all the others.
+data Spaced { line: Int, plate: Plate, need: Hundredths, track: Track }
+
+fn near_others(holes: [Hole], factor: Clearance) -> List<Rejection> {
+  all = holes.map(hole => Spaced {
+    line: hole.at.line,
+    plate: hole.at.face.plate,
+    need: diameters(factor, hole.diameter),
+    track: Track(hole),
+  })
+
+  var found = List<Rejection>()
+  for index, hole in holes {
+    if first_too_near(all[index], all[..index]) is some(it) { found.push(too_near(hole, it)) }
+  }
+
+  found
+}
+
+fn first_too_near(hole: Spaced, earlier: [Spaced]) -> Shortfall? {
+  for other in earlier {
+    need = max(hole.need, other.need)
+    if other.plate == hole.plate
+        and hole.track.distance_under(need, other.track) is some(distance) {
+      return Shortfall { obstacle: :hole(other.line), distance, need }
+    }
+  }
+
+  none
 }

@@ -63,3 +63,47 @@ test "any other countersink is a hole like the rest" {
   other = each("v 100.01o 64 22", "v 100o 64.01 22", "o 100s 64 22", "v 100o 64m 0", "v 100o 64s 9")
   expect shortfalls("BO | v 100o 64s 36 8 | {other}", root_gap) == [(27, :root, 13, 20)]
 }
+
+const spacing = Clearances { spacing: 2.5 }
+
+// In thousandths of a millimeter.
+type Shift = Int where 0 <= it <= 1_000_000
+
+// Floating point puts many of these halves just below where they are.
+test "a distance between holes is rounded halves up, wherever they are" (shift: Shift) {
+  x = Exact.units(shift * 1000) + 100
+  first = "BO | v {x}o 200 22"
+  for other in ["{x + 54.995}o 200", "{x}o 254.995", "{x - 32.997}o 243.996"] {
+    expect shortfalls("{first} | v {other} 22", spacing) == []
+  }
+
+  expect shortfalls("{first} | v {x + 54.994999}o 200 22", spacing) == [(28, :hole(27), 54.99, 55)]
+}
+
+test "the need is rounded once, halves up, and goes by the larger hole" {
+  expect shortfalls("BO | v 100o 200 10 | v 155o 200 22.001999", spacing) == []
+  (first, second) = each(("10", "22.002"), ("22.002", "10"))
+  expect shortfalls("BO | v 100o 200 {first} | v 155o 200 {second}", spacing)
+    == [(28, :hole(27), 55, 55.01)]
+}
+
+test "a slot's rectangle is filled, and slots may cross far from their ends" {
+  (slot, other) = each(
+    ("v 100o 50 22 0l 300 300 0", "v 250o 200 22"),
+    ("v 100o 50 22 0l 300 300 0", "v 240o 200 22 0l 20 10 30"),
+    ("v 100o 200 22 0l 300 0 0", "v 250o 50 22 0l 300 0 90"),
+  )
+  expect shortfalls(each("BO | {slot} | {other}", "BO | {other} | {slot}"), spacing)
+    == [(28, :hole(27), 0, 55)]
+}
+
+test "the neighbor that's named is the first, even if it's farther, or too near another itself" {
+  blocks = "BO | v 100o 200 22 | v 150o 200 22 | v 200o 200 22 | v 199o 200 22"
+  expect shortfalls(blocks, spacing)
+    == [(28, :hole(27), 50, 55), (29, :hole(28), 50, 55), (30, :hole(28), 49, 55)]
+}
+
+test "a hole that takes no part isn't a neighbor either" {
+  other = each("v 420o 340m 22", "v 420o 370 22", "v 405o 350 22", "v 420o 350s 36")
+  expect shortfalls("BO | {other} | v 420o 350 22", spacing, header_with_angles("45 0 0 0")) == []
+}

@@ -20,7 +20,7 @@ pub type Doubt =
   | notches(contour_line: Int)
 
 // What a hole has to keep its distance from.
-pub type Obstacle = | root
+pub type Obstacle = root | hole(line: Int)
 
 pub data Shortfall { obstacle: Obstacle, distance: Hundredths, need: Hundredths }
 

@@ -19,6 +19,7 @@ data Options {
   top_flange: Edge,      // where it measures the top flange from (face o)
   bottom_flange: Edge,   // where it measures the bottom flange from (face u)
   root_gap: Clearance?,  // keep each hole's rim MM millimeters from where web and flange join
+  spacing: Clearance?,   // keep holes K times the larger diameter apart
 }
 
 Options is cli.Cli {
@@ -26,7 +27,8 @@ Options is cli.Cli {
   web as "--web",
   top_flange as "--top-flange",
   bottom_flange as "--bottom-flange",
-  root_gap as "--root-gap MM"
+  root_gap as "--root-gap MM",
+  spacing as "--spacing K"
 }
 
 // Older CAD programs write Latin-1.
@@ -78,7 +80,7 @@ fn main() -> u8 {
     bottom_flange: options.bottom_flange,
   }
 
-  wanted = Clearances { root_gap: options.root_gap }
+  wanted = Clearances { root_gap: options.root_gap, spacing: options.spacing }
   found = inspection.inspect(decode(bytes), rule, wanted)
   io.write_stdout(report.render(found)) catch e {
     return io.report(output_lost, "dstv-inspect: the report is incomplete: {e}")

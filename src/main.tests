@@ -290,8 +290,25 @@ test "a root gap needs a web that has a thickness" with scenarios {
   })
 }
 
+test "a hole that's too near an earlier one of its web or flange is rejected" with scenarios {
+  blocks = "BO | v 100o 150 22 | v 100o 200 22 | h 100o 190 22 | v 500o 200 26 | v 560o 200 14"
+    + " | v 800o 200 22 0l 100 0 0 | v 850o 240 22 | v 1200o 200s 36 8 | v 1200o 200 22"
+    + " | v 1260o 200 22 | v 1260o 210m 0 | o 100s 75 22 | u 100s 75 22 | BO | u 100s 75 22"
+  ending = """
+    Rejected
+      line 28: the hole at x 100.00, y 200.00 is too near the hole on line 27: 50.00 mm, where it needs 55.00
+      line 29: the hole at x 100.00, y 190.00 is too near the hole on line 27: 40.00 mm, where it needs 55.00
+      line 31: the hole at x 560.00, y 200.00 is too near the hole on line 30: 60.00 mm, where it needs 65.00
+      line 33: the hole at x 850.00, y 240.00 is too near the hole on line 32: 40.00 mm, where it needs 55.00
+      line 41: the hole at x 100.00, y 75.00 is too near the hole on line 39: 0.00 mm, where it needs 55.00
+
+    REJECTED for 5 problems
+    """
+  expect_verdict(beam(unfolded(blocks)), 1, ending, "--spacing 2.5")
+}
+
 test "a clearance is one number from 0 to 100, with at most two decimals" with scenarios {
-  option = "--root-gap"
+  option = each("--root-gap", "--spacing")
   with_file(beam(""), () => {
     for good in ["0", "100", "99.99", "2.500", "25e-1"] {
       expect run_command("beam.nc1 {rule} {option} {good}").exit_code == 0

@@ -13,6 +13,9 @@ pub data Corner { spot: Spot, radius: F64 = 0 }
 // its chord, either way. The last digit keeps floating point from putting just 0.02 over that.
 pub const radius_rounding = 0.020_000_001
 
+// More than floating point gets wrong, and far less than a file's last decimal.
+pub const float_noise = 0.000_000_001
+
 // `turn` is 1 for counterclockwise, and -1 for clockwise.
 data Arc { center: Spot, radius: F64, turn: F64 }
 data Side { start: Spot, end: Spot, arc: Arc? = none }
@@ -72,6 +75,16 @@ pub fn Outline.comes_within(self, reach: F64, start: Spot, end: Spot) -> Bool {
 // Whether the two outlines pass less than `reach` from each other.
 pub fn Outline.comes_near(self, reach: F64, other: Outline) -> Bool {
   @sides.any(side => other.sides.any(facing => side.distance_to_side(facing) < reach))
+}
+
+// How near the two lines come, even if one outline is inside the other.
+pub fn Outline.distance_to(self, other: Outline) -> F64 {
+  var least = F64.infinity()
+  for side in @sides {
+    for facing in other.sides { least = min(least, side.distance_to_side(facing)) }
+  }
+
+  least
 }
 
 // Two arcs are closest at an end of either, where they cross, or in line with both centers.

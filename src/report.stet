@@ -67,6 +67,7 @@ fn header_section(header: Header) -> List<Text> {
 fn clearances_section(given: Clearances) -> List<Text> {
   var lines = List<Text>()
   if given.root_gap is some(gap) { lines.push("root gap {gap} mm") }
+  if given.spacing is some(factor) { lines.push("spacing {factor} diameters") }
   section("Clearances", lines)
 }
 
@@ -165,6 +166,7 @@ fn reason_text(reason: Reason) -> Text {
 fn obstacle_text(obstacle: Obstacle) -> Text {
   match obstacle {
     :root => "the root"
+    :hole(line) => "the hole on line {line}"
   }
 }
 

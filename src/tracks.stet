@@ -1,0 +1,31 @@
+// Measures from a hole's track: the spot, line or filled rectangle that the drill's center covers.
+import vectors { vec2 }
+import ./holes { Center, Extent, Hole }
+import ./numbers { Hundredths }
+import ./outline { Corner, Outline, Spot, float_noise }
+
+pub type Track { extent: Extent, start: Spot, outline: Outline }
+
+pub fn Track.new(hole: Hole) -> Track {
+  corners = hole.centers().map(center => Corner { spot: vec2(F64(center.x), F64(center.y)) })
+  Track { extent: hole.extent(), start: corners[0].spot, outline: Outline(corners) }
+}
+
+// Halves go up, even those that floating point has left a hair short.
+fn rounded(distance: F64) -> Hundredths {
+  count =
+    ((distance + float_noise) * 100).round().to_int() else panic("a distance between Numbers fits")
+  Hundredths.units(count)
+}
+
+// The distance to the other track, if it's less than `limit`.
+pub fn Track.distance_under(self, limit: Hundredths, other: Track) -> Hundredths? {
+  // Nearly all pairs are settled here, with no geometry.
+  (a, b) = (@extent, other.extent)
+  gap = max(max(a.left - b.right, b.left - a.right), max(a.bottom - b.top, b.bottom - a.top))
+  if gap.units >= limit.units * 10_000 { return none }
+
+  is_nested = @outline.encloses(other.start) or other.outline.encloses(@start)
+  distance: Hundredths = if is_nested { 0 } else { rounded(@outline.distance_to(other.outline)) }
+  if distance < limit { distance } else { none }
+}
