@@ -1,16 +1,22 @@
 // The room that a hole needs around it, once it's known to be on the steel.
-import ./faces { Plate }
-import ./findings { Rejection, Shortfall }
+import ./contours { Contour }
+import ./faces { End, Face, Plate }
+import ./findings { Obstacle, Rejection, Shortfall }
 import ./header { Header }
 import ./holes { Hole }
 import ./numbers { Exact, Hundredths, NotNegative }
 import ./part { Part }
+import ./rules { Cuts }
 import ./tracks { Track }
 
 pub type Clearance = Hundredths where 0 <= it <= 100, "has to be from 0 to 100"
 
 // Only those that are given are checked. The root gap is in millimeters, and the rest in diameters.
-pub data Clearances { root_gap: Clearance? = none, spacing: Clearance? = none }
+pub data Clearances {
+  edge_distance: Clearance? = none,
+  root_gap: Clearance? = none,
+  spacing: Clearance? = none,
+}
 
 // `earlier` has the rejections of the holes that are off their faces or in doubt.
 pub fn rejections(part: Part, wanted: Clearances, earlier: [Rejection]) -> List<Rejection> {
@@ -19,6 +25,10 @@ pub fn rejections(part: Part, wanted: Clearances, earlier: [Rejection]) -> List<
   holes = measured_holes(part.holes, earlier)
 
   var found = List<Rejection>()
+  if wanted.edge_distance is some(factor) {
+    found += near_edges(holes, factor, header, part.contours)
+  }
+
   if wanted.root_gap is some(gap) { found += near_root(holes, gap, header) }
   if wanted.spacing is some(factor) { found += near_others(holes, factor) }
   found
@@ -47,6 +57,10 @@ fn too_near(hole: Hole, shortfall: Shortfall) -> Rejection {
   Rejection { line: hole.at.line, reason: :too_near(hole.at, shortfall) }
 }
 
+fn rounded(value: Exact) -> Hundredths {
+  Hundredths.from_decimal(value, :half_up) else panic("it has fewer digits")
+}
+
 // Halving first would round twice.
 fn rounded_half(doubled: Exact) -> Hundredths {
   Hundredths.from_ratio(doubled.units, 2_000_000, :half_up) else panic("it has fewer digits")
@@ -55,6 +69,50 @@ fn rounded_half(doubled: Exact) -> Hundredths {
 fn diameters(factor: Clearance, diameter: NotNegative) -> Hundredths {
   Hundredths.from_ratio(factor.units * diameter.units, 100_000_000, :half_up)
     else panic("it has fewer digits")
+}
+
+data Measure { obstacle: Obstacle, distance: Hundredths }
+
+fn near_edges(
+  holes: [Hole],
+  factor: Clearance,
+  header: Header,
+  contours: [Contour],
+) -> List<Rejection> {
+  drawn = Cuts(contours, :drawn)
+  holes.filter_map(hole => {
+    Measure { obstacle, distance } = nearest_edge(hole, header, drawn)
+    need = diameters(factor, hole.diameter)
+    if distance >= need { return none }
+    too_near(hole, Shortfall { obstacle, distance, need })
+  })
+}
+
+// Of several that are equally near, it's the first.
+fn nearest_edge(hole: Hole, header: Header, drawn: Cuts) -> Measure {
+  beam_edges(hole, header, drawn).min_by(it => it.distance) else panic("a beam has edges")
+}
+
+fn beam_edges(hole: Hole, header: Header, cuts: Cuts) -> List<Measure> {
+  (size, extent, face) = (header.dimensions, hole.extent(), hole.at.face)
+  top = if face.plate == :web { size.height } else { size.flange_width }
+  [
+    to_end(:start, extent.left, face, header, cuts),
+    to_end(:end, size.length - extent.right, face, header, cuts),
+    Measure { obstacle: :bottom_edge, distance: rounded(extent.bottom) },
+    Measure { obstacle: :top_edge, distance: rounded(top - extent.top) },
+  ]
+}
+
+// `uncut` is how far the hole is from that end of the uncut beam.
+fn to_end(end: End, uncut: Exact, face: Face, header: Header, cuts: Cuts) -> Measure {
+  if not cuts.leaves_undrawn(end, face, header) {
+    return Measure { obstacle: :beam_end(end), distance: rounded(uncut) }
+  }
+
+  stretch = header.cut_at(end).stretch(header.dimensions)
+    else panic("a cut that may take the whole beam leaves this hole in doubt")
+  Measure { obstacle: :angled_cut(end), distance: rounded(uncut - stretch) }
 }
 
 fn near_root(holes: [Hole], gap: Clearance, header: Header) -> List<Rejection> {

@@ -107,3 +107,44 @@ test "a hole that takes no part isn't a neighbor either" {
   other = each("v 420o 340m 22", "v 420o 370 22", "v 405o 350 22", "v 420o 350s 36")
   expect shortfalls("BO | {other} | v 420o 350 22", spacing, header_with_angles("45 0 0 0")) == []
 }
+
+const edge_distance = Clearances { edge_distance: 2 }
+
+test "a distance to each of the beam's edges is rounded halves up" {
+  (enough, short, obstacle) = each(
+    ("v 43.995o 200", "v 43.994999o 200", Obstacle.beam_end(:start)),
+    ("u 1956.005s 75", "u 1956.005001s 75", Obstacle.beam_end(:end)),
+    ("h 100o 43.995", "h 100o 43.994999", Obstacle.bottom_edge),
+    ("v 100o 356.005", "v 100o 356.005001", Obstacle.top_edge),
+    ("o 100s 256.005", "o 100s 256.005001", Obstacle.top_edge),
+  )
+  expect shortfalls("BO | {enough} 22 | {short} 22", edge_distance) == [(28, obstacle, 43.99, 44)]
+}
+
+test "edges that are equally near once they're rounded go by the order start, end, bottom, top" {
+  (hole, obstacle) = each(
+    ("o 20.004s 20 22 0l 1959.996 260 0", Obstacle.beam_end(:start)),
+    ("o 20.005s 20 22 0l 1959.995 260 0", Obstacle.beam_end(:end)),
+    ("o 100s 20.004 22 0l 0 260 0", Obstacle.bottom_edge),
+    ("o 100s 20.005 22 0l 0 259.995 0", Obstacle.top_edge),
+  )
+  expect shortfalls("BO | {hole}", edge_distance) == [(27, obstacle, 20, 44)]
+}
+
+test "an angled end that no contour draws is as near as its stretch" {
+  blocks = "BO | v 443o 200 22 | v 444o 200 22 | o 1656s 75 22 | o 1657s 75 22"
+  expect shortfalls(blocks, edge_distance, header_with_angles("-45 0 0 45"))
+    == [(27, :angled_cut(:start), 43, 44), (30, :angled_cut(:end), 43, 44)]
+  expect shortfalls(blocks, edge_distance, header_with_angles(each("90 0 0 0", "0 0 0 89.999999")))
+    == []
+}
+
+test "one that a contour draws has no stretch" {
+  web = "AK | v 0o 0 | 2000 0 | 2000 400 | 0 400 | 0 0"
+  blocks = "BO | v 43o 200 22 | u 43s 75 22 | v 1657o 200 22 | u 1657s 75 22 | {web}"
+  expect shortfalls(blocks, edge_distance, header_with_angles("90 0 0 45")) == [
+    (27, :beam_end(:start), 43, 44),
+    (28, :beam_end(:start), 43, 44),
+    (30, :angled_cut(:end), 43, 44),
+  ]
+}

@@ -20,7 +20,13 @@ pub type Doubt =
   | notches(contour_line: Int)
 
 // What a hole has to keep its distance from.
-pub type Obstacle = root | hole(line: Int)
+pub type Obstacle =
+  | beam_end(End)
+  | angled_cut(End)
+  | bottom_edge
+  | top_edge
+  | root
+  | hole(line: Int)
 
 pub data Shortfall { obstacle: Obstacle, distance: Hundredths, need: Hundredths }
 

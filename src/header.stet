@@ -1,5 +1,6 @@
 // Reads the ST block, which has one field on each line.
 import ./blocks { Block, Line }
+import ./faces { End }
 import ./fields { starts_with_position }
 import ./findings { Rejection, malformed }
 import ./numbers { Exact, Number, Positive }
@@ -53,6 +54,10 @@ pub data Header {
   skewed_cut_lines: List<Int>,
   // The free text at the end, without its blank lines.
   remarks: List<Text>,
+}
+
+pub fn Header.cut_at(self, end: End) -> EndCut {
+  if end == :start { @start_cut } else { @end_cut }
 }
 
 const required_fields = 20

@@ -15,11 +15,12 @@ const output_lost: u8 = 3
 // In the file, the top edge is marked o, the center line s, and the bottom edge u.
 data Options {
   file: cli.File,
-  web: Edge,             // where the shop measures the web from (faces v and h)
-  top_flange: Edge,      // where it measures the top flange from (face o)
-  bottom_flange: Edge,   // where it measures the bottom flange from (face u)
-  root_gap: Clearance?,  // keep each hole's rim MM millimeters from where web and flange join
-  spacing: Clearance?,   // keep holes K times the larger diameter apart
+  web: Edge,                  // where the shop measures the web from (faces v and h)
+  top_flange: Edge,           // where it measures the top flange from (face o)
+  bottom_flange: Edge,        // where it measures the bottom flange from (face u)
+  edge_distance: Clearance?,  // keep each hole's center K diameters from every edge and contour
+  root_gap: Clearance?,       // keep each hole's rim MM millimeters from where web and flange join
+  spacing: Clearance?,        // keep holes K times the larger diameter apart
 }
 
 Options is cli.Cli {
@@ -27,6 +28,7 @@ Options is cli.Cli {
   web as "--web",
   top_flange as "--top-flange",
   bottom_flange as "--bottom-flange",
+  edge_distance as "--edge-distance K",
   root_gap as "--root-gap MM",
   spacing as "--spacing K"
 }
@@ -80,7 +82,12 @@ fn main() -> u8 {
     bottom_flange: options.bottom_flange,
   }
 
-  wanted = Clearances { root_gap: options.root_gap, spacing: options.spacing }
+  wanted = Clearances {
+    edge_distance: options.edge_distance,
+    root_gap: options.root_gap,
+    spacing: options.spacing,
+  }
+
   found = inspection.inspect(decode(bytes), rule, wanted)
   io.write_stdout(report.render(found)) catch e {
     return io.report(output_lost, "dstv-inspect: the report is incomplete: {e}")

@@ -1,6 +1,6 @@
 // These tests run the real main on a simulated machine.
 import server/scenarios { CommandResult, run_command, start_command }
-import ./samples { beam, header_with, header_with_angles, unfolded }
+import ./samples { beam, channel_fields, header_with, header_with_angles, unfolded }
 
 const rule = "--web top --top-flange center --bottom-flange bottom"
 
@@ -307,8 +307,48 @@ test "a hole that's too near an earlier one of its web or flange is rejected" wi
   expect_verdict(beam(unfolded(blocks)), 1, ending, "--spacing 2.5")
 }
 
+test "a hole gets a rejection for each clearance, after any other" with scenarios {
+  blocks = "BO | o 60s 45 18 | o 20u 25 18 | u 5s 45 18 | u 30s 45 18 | u 500s 37.5 18"
+  ending = """
+    Rejected
+      line 28: marked as measured from the bottom edge (u), but the shop measures the top flange from its center line (s)
+      line 28: the hole at x 20.00, y 25.00 is too near the beam's start: 20.00 mm, where it needs 27.00
+      line 28: the hole at x 20.00, y 25.00 is too near the root: 5.00 mm, where it needs 11.50
+      line 28: the hole at x 20.00, y 25.00 is too near the hole on line 27: 44.72 mm, where it needs 54.00
+      line 29: the hole at x 5.00, y 45.00 is off the bottom flange: it reaches past the beam's start at x 0.00
+
+    REJECTED for 5 problems
+    """
+  options = "--edge-distance 1.5 --root-gap 2.5 --spacing 3"
+  expect_verdict(beam(unfolded(blocks), channel_fields), 1, ending, options)
+}
+
+test "holes that just have their clearances are accepted, and those are listed" with scenarios {
+  blocks = "BO | v 33o 64 22 | v 33o 119 22 | v 100o 267 22 | o 233s 103.25 22"
+    + " | u 233s 103.25 22 | v 1937o 336 22 0l 30 0 0"
+    + " | AK | v 0o 0 0 | 2000 0 0 | 2000 400 0 | 200 400 0 | 200 320 -20 | 180 300 0"
+    + " | 0 300 0 | 0 0 0"
+  with_file(beam(unfolded(blocks)), () => {
+    plain = "beam.nc1 --web top --top-flange center --bottom-flange center"
+    (piece, some(faces)) = run_command(plain).stdout.cut_text("\n\n") else panic("it has sections")
+    expect faces.ends_with("\n\nACCEPTED\n")
+    expect run_command("{plain} --spacing 2.5 --edge-distance 1.5 --root-gap 2") == CommandResult {
+      stdout: """
+        {piece}
+
+        Clearances
+          edge distance 1.50 diameters
+          root gap 2.00 mm
+          spacing 2.50 diameters
+
+        {faces}
+        """,
+    }
+  })
+}
+
 test "a clearance is one number from 0 to 100, with at most two decimals" with scenarios {
-  option = each("--root-gap", "--spacing")
+  option = each("--edge-distance", "--root-gap", "--spacing")
   with_file(beam(""), () => {
     for good in ["0", "100", "99.99", "2.500", "25e-1"] {
       expect run_command("beam.nc1 {rule} {option} {good}").exit_code == 0

@@ -66,6 +66,7 @@ fn header_section(header: Header) -> List<Text> {
 
 fn clearances_section(given: Clearances) -> List<Text> {
   var lines = List<Text>()
+  if given.edge_distance is some(factor) { lines.push("edge distance {factor} diameters") }
   if given.root_gap is some(gap) { lines.push("root gap {gap} mm") }
   if given.spacing is some(factor) { lines.push("spacing {factor} diameters") }
   section("Clearances", lines)
@@ -165,6 +166,10 @@ fn reason_text(reason: Reason) -> Text {
 
 fn obstacle_text(obstacle: Obstacle) -> Text {
   match obstacle {
+    :beam_end(which) => "the beam's {which.name}"
+    :angled_cut(which) => "the angled cut at the beam's {which.name}"
+    :bottom_edge => "the bottom edge"
+    :top_edge => "the top edge"
     :root => "the root"
     :hole(line) => "the hole on line {line}"
   }

@@ -217,7 +217,7 @@ fn crossed_by_drill(center: Center, diameter: Number, plate: Plate, size: Dimens
 }
 
 // A part's closed contours, in one reading. An open one has no inside, and is rejected already.
-type Cuts { contours: [Contour], reading: Reading, all: List<Cut> }
+pub type Cuts { contours: [Contour], reading: Reading, all: List<Cut> }
   claim every contour in @contours {
     if returns_to_start(contour) {
       Cut(contour, @reading) returns _
@@ -232,7 +232,7 @@ type Cuts { contours: [Contour], reading: Reading, all: List<Cut> }
     }
   }
 
-fn Cuts.new(contours: [Contour], reading: Reading) -> Cuts {
+pub fn Cuts.new(contours: [Contour], reading: Reading) -> Cuts {
   claim result.contours == contours and result.reading == reading
 
   Cuts { contours, reading, all: contours.filter(is_closed).map(contour => Cut(contour, reading)) }
@@ -318,18 +318,20 @@ fn first_doubt(hole: Hole, header: Header, drawn: Cuts, sharp: Cuts?) -> Doubt? 
   :notches(try cuts.first_failed(hole, header.dimensions))
 }
 
-fn is_in_undrawn_cut(hole: Hole, end: End, header: Header, cuts: Cuts) -> Bool {
-  claim result != clears_end(hole, end, header, cuts.contours)
-
-  cut = if end == :start { header.start_cut } else { header.end_cut }
+// Whether that end is angled, and no contour says where it cuts this face.
+pub fn Cuts.leaves_undrawn(self, end: End, face: Face, header: Header) -> Bool {
+  cut = header.cut_at(end)
   if cut.web == 0 and cut.flanges == 0 { return false }
 
   // The web's outline is the beam seen from the side, which doesn't show the flanges' angle.
-  if cuts.outlines(hole.at.face) or (cut.flanges == 0 and cuts.outlines(:web_front)) {
-    return false
-  }
+  not (@outlines(face) or (cut.flanges == 0 and @outlines(:web_front)))
+}
 
-  stretch = cut.stretch(header.dimensions) else return true
+fn is_in_undrawn_cut(hole: Hole, end: End, header: Header, cuts: Cuts) -> Bool {
+  claim result != clears_end(hole, end, header, cuts.contours)
+
+  if not cuts.leaves_undrawn(end, hole.at.face, header) { return false }
+  stretch = header.cut_at(end).stretch(header.dimensions) else return true
   hole.centers().any(center => {
     distance = if end == :start { center.x } else { header.dimensions.length - center.x }
     (distance - stretch + stretch_tolerance) * 2 < hole.diameter
