@@ -2,11 +2,11 @@
 import ./contours { Contour }
 import ./faces { End, Face, Plate }
 import ./findings { Obstacle, Rejection, Shortfall }
-import ./header { Header }
+import ./header { Dimensions, Header }
 import ./holes { Hole }
 import ./numbers { Exact, Hundredths, NotNegative }
 import ./part { Part }
-import ./rules { Cuts }
+import ./rules { Cuts, sharp_cuts }
 import ./tracks { Track }
 
 pub type Clearance = Hundredths where 0 <= it <= 100, "has to be from 0 to 100"
@@ -79,18 +79,41 @@ fn near_edges(
   header: Header,
   contours: [Contour],
 ) -> List<Rejection> {
-  drawn = Cuts(contours, :drawn)
+  (drawn, sharp) = (Cuts(contours, :drawn), sharp_cuts(contours))
   holes.filter_map(hole => {
-    Measure { obstacle, distance } = nearest_edge(hole, header, drawn)
+    Measure { obstacle, distance } = nearest_edge(hole, header, drawn, sharp)
     need = diameters(factor, hole.diameter)
     if distance >= need { return none }
     too_near(hole, Shortfall { obstacle, distance, need })
   })
 }
 
-// Of several that are equally near, it's the first.
-fn nearest_edge(hole: Hole, header: Header, drawn: Cuts) -> Measure {
-  beam_edges(hole, header, drawn).min_by(it => it.distance) else panic("a beam has edges")
+// On a tie, the beam's edges come first, and then the contours in the file's order.
+fn nearest_edge(hole: Hole, header: Header, drawn: Cuts, sharp: Cuts?) -> Measure {
+  var all = beam_edges(hole, header, drawn) + contour_edges(hole, header.dimensions, drawn)
+  if sharp is some(cuts) { all += contour_edges(hole, header.dimensions, cuts) }
+  all.min_by(it => (it.distance, contour_line(it.obstacle) else 0)) else panic("a beam has edges")
+}
+
+fn contour_line(obstacle: Obstacle) -> Int? {
+  if obstacle is :outer_contour(line) | :inner_contour(line) { line } else { none }
+}
+
+fn contour_edges(hole: Hole, size: Dimensions, cuts: Cuts) -> List<Measure> {
+  (plate, track, has_outline) = (hole.at.face.plate, Track(hole), cuts.outlines(hole.at.face))
+  cuts.all.filter_map(cut => {
+    if cut.plate != plate and has_outline { return none }
+    distance = if cut.plate == plate {
+      cut.distance_to(track)
+    } else {
+      try cut.distance_along(plate, track, size)
+    }
+
+    match cut.side {
+      :outer => Measure { obstacle: :outer_contour(cut.line), distance }
+      :inner => Measure { obstacle: :inner_contour(cut.line), distance }
+    }
+  })
 }
 
 fn beam_edges(hole: Hole, header: Header, cuts: Cuts) -> List<Measure> {

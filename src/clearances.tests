@@ -148,3 +148,46 @@ test "one that a contour draws has no stretch" {
     (30, :angled_cut(:end), 43, 44),
   ]
 }
+
+// The web's start rises at 45 degrees, so it meets the middles of the flanges at x 12 and 388.
+const sawn_web = "AK | v 0o 0 | 2000 0 | 2000 400 | 400 400 | 0 0"
+
+test "a flange's hole is measured to the web's outline along x, and not square to it" {
+  blocks = "BO | o 431.995s 75 22 | o 431.994999s 75 22 | u 85s 75 22 0l 30 0 180 | {sawn_web}"
+  expect shortfalls(blocks, edge_distance)
+    == [(28, :outer_contour(30), 43.99, 44), (29, :outer_contour(30), 43, 44)]
+}
+
+test "unless the flange has a closed outline of its own" {
+  flange = "AK | o 0s 0 | 2000 0 | 2000 300 | 0 300"
+  expect shortfalls("BO | o 400s 75 22 | {sawn_web} | {flange} | 0 0", edge_distance) == []
+  expect shortfalls("BO | o 400s 75 22 | {sawn_web} | {flange}", edge_distance)
+    == [(27, :outer_contour(28), 12, 44)]
+}
+
+test "a flange ends where half of its thickness is gone, and not at the web's cut-outs" {
+  y = each("393.36", "393.35", "393.34")
+  web = "AK | v 0o 0 | 2000 0 | 2000 400 | 200 400 | 200 {y} | 0 {y} | 0 0"
+  opening = "IK | v 250o 300 | 300 300 | 250 400 | 250 300"
+  found =
+    shortfalls("BO | o 230s 75 22 | {web} | {opening}", edge_distance, header_with(13, "13.3"))
+  expect found == if y == "393.36" { [] } else { [(27, Obstacle.outer_contour(28), 30, 44)] }
+}
+
+test "of contours that are equally near, the first is named, in whichever reading" {
+  notched = "IK | v 100o 100 | 200 100 | 270 200t 5 | 200 300 | 100 300 | 100 100"
+  round = "IK | h 380o 150 50 | 380 250 50 | 380 150"
+  blocks = each("{notched} | {round}", "{round} | {notched}")
+  expect shortfalls("BO | v 300o 200 22 | {blocks}", edge_distance)
+    == [(27, :inner_contour(28), 30, 44)]
+}
+
+test "a contour counts without its notches too" {
+  dented = "IK | v 100o 100 | 200 100 | 150 200w 5 | 200 300 | 100 300 | 100 100"
+  expect shortfalls("BO | v 240o 200 22 | {dented}", edge_distance)
+    == [(27, :inner_contour(28), 40, 44)]
+}
+
+test "an open contour isn't an edge" {
+  expect shortfalls("BO | v 220o 200 22 | IK | v 100o 100 | 200 100 | 200 300", edge_distance) == []
+}

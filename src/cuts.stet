@@ -1,10 +1,12 @@
-// Finds holes in steel that a contour cuts away.
+// Finds holes in steel that a contour cuts away, and measures how near the others come to it.
 import vectors { vec2 }
 import ./contours { Contour, Reading, Side }
 import ./faces { Plate }
 import ./header { Dimensions }
 import ./holes { Hole }
+import ./numbers { Hundredths }
 import ./outline { Corner, Outline, Spot }
+import ./tracks { Track }
 
 // Arcs are worked out in floating point, so a hole may overlap a contour by this many millimeters.
 // That lets one that just touches it pass.
@@ -65,20 +67,32 @@ pub fn Cut.is_apart_from(self, other: Cut) -> Bool {
 }
 
 // The web's outer contour is the beam seen from the side, flanges and all. There, a flange's hole
-// is a level line halfway through that flange.
-pub fn Cut.lacks_flange_at(self, hole: Hole, size: Dimensions) -> Bool {
-  if @plate != :web or @side != :outer { return false }
+// is a level line halfway through that flange. No other contour shows another plate.
+fn Cut.level_of(self, flange: Plate, size: Dimensions) -> F64? {
+  if @plate != :web or @side != :outer { return none }
 
   half = F64(size.flange_thickness) / 2
-  y = match hole.at.face.plate {
-    :web => return false
+  match flange {
+    :web => none
     :top_flange => F64(size.height) - half
     :bottom_flange => half
   }
+}
+
+pub fn Cut.lacks_flange_at(self, hole: Hole, size: Dimensions) -> Bool {
+  y = @level_of(hole.at.face.plate, size) else return false
 
   // The line stops short, so that it's `slack` away from a contour that it overlaps by `slack`.
   reach = max(F64(hole.diameter) / 2 - 2 * slack, 0)
   xs = hole.centers().map(center => center.x).sorted()
   (left, right) = (vec2(F64(xs[0]) - reach, y), vec2(F64(xs[xs.size - 1]) + reach, y))
   @outline.comes_within(slack, left, right) or not @outline.encloses(left)
+}
+
+// From a hole of its own plate.
+pub fn Cut.distance_to(self, track: Track) -> Hundredths { track.distance_to(@outline) }
+
+// From a flange's hole to where this cuts that flange, if it's the web's outer contour, and does.
+pub fn Cut.distance_along(self, flange: Plate, track: Track, size: Dimensions) -> Hundredths? {
+  track.distance_along(try @level_of(flange, size), @outline)
 }

@@ -25,6 +25,8 @@ pub type Obstacle =
   | angled_cut(End)
   | bottom_edge
   | top_edge
+  | outer_contour(line: Int)
+  | inner_contour(line: Int)
   | root
   | hole(line: Int)
 

@@ -307,6 +307,47 @@ test "a hole that's too near an earlier one of its web or flange is rejected" wi
   expect_verdict(beam(unfolded(blocks)), 1, ending, "--spacing 2.5")
 }
 
+test "a hole that's too near an edge or a contour is rejected for the nearest" with scenarios {
+  blocks = "BO | v 32.99o 150 22 | v 1945o 200 22 0l 30 0 0 | h 210o 290 22 | v 900o 275 22"
+    + " | u 500s 270 26 | u 30s 30 22 | u 1000s 20 18"
+    + " | AK | v 0o 0 0 | 2000 0 0 | 2000 400 0 | 200 400 0 | 200 320 -20 | 180 300 0"
+    + " | 0 300 0 | 0 0 0 | IK | v 900o 150 50 | 900 250 50 | 900 150 0"
+  ending = """
+    Rejected
+      line 27: the hole at x 32.99, y 150.00 is too near the beam's start: 32.99 mm, where it needs 33.00
+      line 28: the hole at x 1945.00, y 200.00 is too near the beam's end: 25.00 mm, where it needs 33.00
+      line 29: the hole at x 210.00, y 290.00 is too near the outer contour from line 34: 22.43 mm, where it needs 33.00
+      line 30: the hole at x 900.00, y 275.00 is too near the cut-out from line 43: 25.00 mm, where it needs 33.00
+      line 31: the hole at x 500.00, y 270.00 is too near the top edge: 30.00 mm, where it needs 39.00
+      line 32: the hole at x 30.00, y 30.00 is too near the beam's start: 30.00 mm, where it needs 33.00
+      line 33: the hole at x 1000.00, y 20.00 is too near the bottom edge: 20.00 mm, where it needs 27.00
+
+    REJECTED for 7 problems
+    """
+  expect_verdict(beam(unfolded(blocks)), 1, ending, "--edge-distance 1.5")
+}
+
+test "a cope in the web, a notch and an angled end are edges too" with scenarios {
+  blocks = "BO | o 220s 75 22 | u 220s 75 22 | u 1680s 75 22 | v 1680o 200 22 | v 215o 285 22"
+    + " | o 205s 225 22 | AK | v 0o 0 0 | 2000 0 0 | 2000 400 0 | 200 400 0 | 200 320 0"
+    + " | 200 300t -10 | 180 300 0 | 0 300 0 | 0 0 0"
+  ending = """
+    Unchecked
+      line 21: holes aren't compared with this angled end cut, unless a contour draws it
+      line 39: the notch isn't compared with the contour's points
+
+    Rejected
+      line 27: the hole at x 220.00, y 75.00 is too near the outer contour from line 33: 20.00 mm, where it needs 26.40
+      line 29: the hole at x 1680.00, y 75.00 is too near the angled cut at the beam's end: 20.00 mm, where it needs 26.40
+      line 31: the hole at x 215.00, y 285.00 is too near the outer contour from line 33: 21.21 mm, where it needs 26.40
+      line 32: the hole at x 205.00, y 225.00 may be off the top flange: the web's outer contour from line 33 leaves the flange out there
+
+    REJECTED for 4 problems, with 2 items unchecked
+    """
+  fields = header_with_angles("0 0 0 45")
+  expect_verdict(beam(unfolded(blocks), fields), 1, ending, "--edge-distance 1.2")
+}
+
 test "a hole gets a rejection for each clearance, after any other" with scenarios {
   blocks = "BO | o 60s 45 18 | o 20u 25 18 | u 5s 45 18 | u 30s 45 18 | u 500s 37.5 18"
   ending = """

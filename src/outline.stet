@@ -87,6 +87,31 @@ pub fn Outline.distance_to(self, other: Outline) -> F64 {
   least
 }
 
+// Each x at which the outline crosses or touches the level line at `y`. A side that runs along the
+// line gives just its ends.
+pub fn Outline.crossings(self, y: F64) -> List<F64> {
+  var found = List<F64>()
+  for side in @sides {
+    (start, chord) = (side.start, side.end - side.start)
+    if (start.y - y).abs() <= float_noise { found.push(start.x) }
+    if side.arc is some(arc) {
+      found += arc.circle_crossings(y).filter(x => chord.cross(vec2(x, y) - start) * arc.turn < 0)
+    } else if (start.y < y) != (side.end.y < y) {
+      found.push(start.x + chord.x * (y - start.y) / chord.y)
+    }
+  }
+
+  found
+}
+
+fn Arc.circle_crossings(self, y: F64) -> List<F64> {
+  depth = @radius - (y - @center.y).abs()
+  if depth < -float_noise { return [] }
+  if depth <= float_noise { return [@center.x] }
+  aside = (depth * (2 * @radius - depth)).sqrt()
+  [@center.x - aside, @center.x + aside]
+}
+
 // Two arcs are closest at an end of either, where they cross, or in line with both centers.
 fn Side.distance_to_side(self, other: Side) -> F64 {
   facing = other.arc else return @distance_to_path(other)

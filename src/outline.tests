@@ -123,3 +123,30 @@ test "two arcs can cross or touch far from their ends" {
   other = Outline([corner(x, -50, 50), corner(x, 50, 50)])
   expect circle.comes_near(gap + 0.0001, other) and not circle.comes_near(gap - 0.0001, other)
 }
+
+test "a level line meets an outline just where a walk along it does" (
+  shape: [(GridSpot, Grid); 4],
+  level: Grid,
+  is_between: Bool,
+) {
+  corners = shape.map(((at, radius)) => Corner { spot: at.spot(), radius: F64(radius) * 1.5 })
+  (outline, spots) = (Outline(corners), walked(corners))
+  y = F64(level) + if is_between { 0.5 } else { 0 }
+  crossings = outline.crossings(y)
+  for x in crossings { expect outline.comes_within(0.0001, vec2(x, y), vec2(x, y)) }
+
+  // The steps are at most 0.09 long.
+  for index, spot in spots {
+    next = spots[(index + 1) % spots.size]
+    if min(spot.y, next.y) < y - 0.000001 and max(spot.y, next.y) >= y {
+      expect crossings.any(x => (x - spot.x).abs() <= 0.09)
+    }
+  }
+}
+
+test "a level line may just touch a corner or an arc" {
+  y = each(0.1, 0.3, 388.15)
+  shape = Outline([corner(0, y + 50, 50), corner(100, y + 50), corner(200, y), corner(200, y + 99)])
+  expect shape.crossings(y).sorted().map(x => x.round()).filter(x => x != 200) == [50.0]
+  expect shape.crossings(y).has(200) and shape.crossings(y - 0.000001) == []
+}

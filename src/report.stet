@@ -170,6 +170,8 @@ fn obstacle_text(obstacle: Obstacle) -> Text {
     :angled_cut(which) => "the angled cut at the beam's {which.name}"
     :bottom_edge => "the bottom edge"
     :top_edge => "the top edge"
+    :outer_contour(line) => "the outer contour from line {line}"
+    :inner_contour(line) => "the cut-out from line {line}"
     :root => "the root"
     :hole(line) => "the hole on line {line}"
   }

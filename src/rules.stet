@@ -133,10 +133,7 @@ fn holes_off_faces(part: Part) -> List<Rejection> {
 
   header = part.header else return []
   drawn = Cuts(part.contours, :drawn)
-
-  // Without a notch, the second reading would only repeat the first.
-  has_notch = part.contours.any(contour => is_closed(contour) and contour.notches.size > 0)
-  sharp: Cuts? = if has_notch { Cuts(part.contours, :sharp) } else { none }
+  sharp = sharp_cuts(part.contours)
   var found = List<Rejection>()
   for index, hole in part.holes {
     invariant every it in found {
@@ -217,7 +214,7 @@ fn crossed_by_drill(center: Center, diameter: Number, plate: Plate, size: Dimens
 }
 
 // A part's closed contours, in one reading. An open one has no inside, and is rejected already.
-pub type Cuts { contours: [Contour], reading: Reading, all: List<Cut> }
+pub type Cuts { contours: [Contour], reading: Reading, pub readonly all: List<Cut> }
   claim every contour in @contours {
     if returns_to_start(contour) {
       Cut(contour, @reading) returns _
@@ -236,6 +233,12 @@ pub fn Cuts.new(contours: [Contour], reading: Reading) -> Cuts {
   claim result.contours == contours and result.reading == reading
 
   Cuts { contours, reading, all: contours.filter(is_closed).map(contour => Cut(contour, reading)) }
+}
+
+// Without a notch, the second reading would only repeat the first.
+pub fn sharp_cuts(contours: [Contour]) -> Cuts? {
+  has_notch = contours.any(contour => is_closed(contour) and contour.notches.size > 0)
+  if has_notch { Cuts(contours, :sharp) } else { none }
 }
 
 spec fn are_both_readings(drawn: Cuts, sharp: Cuts?) -> Bool {
@@ -272,7 +275,7 @@ fn Cuts.crossed_by(self, hole: Hole) -> Boundary? {
   }
 }
 
-fn Cuts.outlines(self, face: Face) -> Bool {
+pub fn Cuts.outlines(self, face: Face) -> Bool {
   claim result == has_outline(face, @contours)
 
   @all.any(cut => cut.side == :outer and cut.plate == face.plate)

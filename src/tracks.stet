@@ -29,3 +29,13 @@ pub fn Track.distance_under(self, limit: Hundredths, other: Track) -> Hundredths
   distance: Hundredths = if is_nested { 0 } else { rounded(@outline.distance_to(other.outline)) }
   if distance < limit { distance } else { none }
 }
+
+pub fn Track.distance_to(self, outline: Outline) -> Hundredths {
+  rounded(outline.distance_to(@outline))
+}
+
+// How far along x it is to where the outline meets the level line at `y`, if it does.
+pub fn Track.distance_along(self, y: F64, outline: Outline) -> Hundredths? {
+  (left, right) = (F64(@extent.left), F64(@extent.right))
+  rounded(try outline.crossings(y).map(x => (x - x.clamp(left, right)).abs()).min())
+}
