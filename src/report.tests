@@ -1,8 +1,9 @@
 // Writes whole files from generated steps, and compares the report with what a plain model expects.
 import ./faces { ShopRule }
 import ./inspection { inspect }
+import ./numbers { Hundredths }
 import ./samples { beam, header_with, header_with_angles }
-import ./shapes { Drawing, Drill, Saws, Vertex, beam_length, notch }
+import ./shapes { Drawing, Drill, Saws, Sweep, Vertex, beam_length, notch }
 
 // Coordinates are in steps of 25 mm, so that holes often touch an edge or a contour exactly.
 type Column = Int where -1 <= it <= 21
@@ -285,6 +286,103 @@ fn Model.misplaced(self, hole: Drilled) -> Finding? {
   @off_face(hole) else @lacks_flange(hole) else @near_angled_end(hole) else @near_notch(hole)
 }
 
+// Clearances in steps of a quarter, so that many holes have just what they need.
+type Quarters = Int where 0 <= it <= 24
+data Wanted { edge: Quarters? = none, root: Quarters? = none, spacing: Quarters? = none }
+
+fn Wanted.clearances(self) -> Clearances {
+  Clearances {
+    edge_distance: @edge.map(count => Hundredths.units(count * 25)),
+    root_gap: @root.map(count => Hundredths.units(count * 25)),
+    spacing: @spacing.map(count => Hundredths.units(count * 25)),
+  }
+}
+
+fn hundredths(millimeters: F64) -> Hundredths {
+  Hundredths.from_float(millimeters, :half_up) else panic("the shapes are small")
+}
+
+// The program keeps a slot's corners to 6 decimals, so a distance that's as near as that to a half
+// may be rounded either way.
+fn lacking(hole: Drilled, what: Str, distance: F64, need: F64) -> Finding? {
+  if hundredths(distance) >= hundredths(need) { return none }
+  start = "the hole at x {hole.x}.00, y {hole.y}.00 is too near {what}"
+  texts = [-0.000002, 0.000002].map(error => {
+    "{start}: {hundredths(distance + error)} mm, where it needs {hundredths(need)}"
+  })
+
+  Finding { line: hole.line, texts }
+}
+
+// In the ticket's order.
+fn Model.edges_around(self, hole: Drilled) -> List<(Text, F64)> {
+  (left, right, bottom, top) = hole.drill.bounds(hole.x, hole.y)
+  var edges = List<(Text, F64)>()
+  ends = [("start", @saws.start, left), ("end", @saws.end, F64(beam_length) - right)]
+  for (name, saw, distance) in ends {
+    is_drawn = @has_outline(hole.face) or (@has_outline(:web_front) and saw.flanges == 0)
+    if is_drawn or (saw.web == 0 and saw.flanges == 0) {
+      edges.push(("the beam's {name}", distance))
+    } else {
+      edges.push(("the angled cut at the beam's {name}", distance - saw.stretch()))
+    }
+  }
+
+  edges.push(("the bottom edge", bottom))
+  edges.push(("the top edge", if is_web(hole.face) { 400 - top } else { 300 - top }))
+  for it in @closed {
+    what = if it.drawing.code() == "AK" { "outer contour" } else { "cut-out" }
+    name = "the {what} from line {it.line}"
+    if shares_plate(it.face, hole.face) {
+      edges.push((name, it.drawing.distance_to(hole.drill, hole.x, hole.y, it.has_notch)))
+    } else if is_web(it.face) and not @has_outline(hole.face) {
+      for x in it.drawing.flange_ends(it.has_notch) { edges.push((name, max(left - x, x - right))) }
+    }
+  }
+
+  edges
+}
+
+fn Model.near_edge(self, hole: Drilled, factor: F64) -> Finding? {
+  (name, distance) = try @edges_around(hole).min_by(edge => hundredths(edge.1))
+  lacking(hole, name, distance, factor * F64(hole.drill.bit.diameter))
+}
+
+fn near_root(hole: Drilled, gap: F64) -> Finding? {
+  (_, _, bottom, top) = hole.drill.bounds(hole.x, hole.y)
+  distance = if is_web(hole.face) {
+    min(bottom - 51, 349 - top)
+  } else {
+    max(116.25 - top, bottom - 183.75)
+  }
+
+  lacking(hole, "the root", max(distance, 0), F64(hole.drill.bit.diameter) / 2 + gap)
+}
+
+fn near_other(hole: Drilled, earlier: [Drilled], factor: F64) -> Finding? {
+  for other in earlier.filter(other => shares_plate(other.face, hole.face)) {
+    distance = hole.drill.distance_to(hole.x, hole.y, other.drill, other.x, other.y)
+    need = factor * F64(max(hole.drill.bit.diameter, other.drill.bit.diameter))
+    if lacking(hole, "the hole on line {other.line}", distance, need) is some(it) { return it }
+  }
+
+  none
+}
+
+fn Model.cramped(self, wanted: Wanted) -> List<Finding> {
+  holes = @holes.filter(hole => hole.drill.bit != :mark and @misplaced(hole) is none)
+  var found = List<Finding?>()
+  for index, hole in holes {
+    if wanted.edge is some(count) { found.push(@near_edge(hole, F64(count) / 4)) }
+    if wanted.root is some(count) { found.push(near_root(hole, F64(count) / 4)) }
+    if wanted.spacing is some(count) {
+      found.push(near_other(hole, holes[..index], F64(count) / 4))
+    }
+  }
+
+  found.filter_map(it => it)
+}
+
 // The lines under the heading that starts with `title`, with single spaces.
 fn lines_under(report: Str, title: Str) -> List<Text> {
   found = report.split_text("\n\n").first_where(part => part.starts_with(title)) else return []
@@ -305,7 +403,7 @@ fn expect_findings(report: Str, title: Str, findings: [Finding]) {
   }
 }
 
-fn expect_report_of(rule: ShopRule, saws: Saws, steps: [Step]) {
+fn expect_report_of(rule: ShopRule, saws: Saws, steps: [Step], wanted: Wanted = Wanted {}) {
   var model = Model { rule, saws }
   for index, angle in saws.angles() {
     text = "holes aren't compared with this angled end cut, unless a contour draws it"
@@ -316,11 +414,13 @@ fn expect_report_of(rule: ShopRule, saws: Saws, steps: [Step]) {
 
   for step in steps { model.apply(step) }
   expected = model.expected
-  rejected = expected.rejected + model.holes.filter_map(hole => model.misplaced(hole))
+  rejected = expected.rejected
+    + model.holes.filter_map(hole => model.misplaced(hole))
+    + model.cramped(wanted)
 
   angles = saws.angles().map(angle => "{angle}").join(" ")
   fields = header_with_angles(angles, header_with(10, "{beam_length}"))
-  report = render(inspect(beam(model.lines.join("\n"), fields), rule))
+  report = render(inspect(beam(model.lines.join("\n"), fields), rule, wanted.clearances()))
   expect_findings(report, "Rejected", rejected)
   expect_findings(report, "Unchecked", expected.unchecked)
   expect report.contains("\nACCEPTED") == rejected.is_empty()
@@ -354,6 +454,40 @@ test "and so does one with holes on every face, between two contours" (
 
   steps.push(:contour(after.0, after.1, if after.2 { :notched } else { :plain }))
   expect_report_of(rule, saws else Saws {}, steps)
+}
+
+test "so does one with clearances" (
+  rule: ShopRule,
+  steps: List<Step>,
+  saws: Saws?,
+  wanted: Wanted,
+) {
+  expect_report_of(rule, saws else Saws {}, steps, wanted)
+}
+
+// Few generated holes are on the steel, so these are mostly for a bolt, and all over each face.
+test "and one with all three, for two kinds of hole on every face, around two contours" (
+  contours: [(Pen, Drawing, Bool); 2],
+  sweeps: [Sweep?; 2],
+  saws: Saws?,
+  quarters: [Quarters; 3],
+) {
+  drills = [Drill { bit: :bolt, sweep: sweeps[0] }, Drill { bit: :pipe, sweep: sweeps[1] }]
+  var steps = List<Step>()
+  for index, (pen, drawing, has_notch) in contours {
+    for face in Face.all {
+      for x in 2 + index..=18 by 3 + index {
+        for y in 2..=14 by 3 + index {
+          steps.push(:hole(Letters { face, mark: none }, x, y, drills[index]))
+        }
+      }
+    }
+
+    steps.push(:contour(pen, drawing, if has_notch { :notched } else { :plain }))
+  }
+
+  wanted = Wanted { edge: quarters[0], root: quarters[1], spacing: quarters[2] }
+  expect_report_of(shop_rule, saws else Saws {}, steps, wanted)
 }
 
 const every_kind_of_block = """

@@ -171,10 +171,11 @@ pub fn Saws.angles(self) -> List<Int> {
 
 fn slope(fives: Fives) -> F64 { F64(fives.abs() * 5).to_radians().tan() }
 
+pub fn Saw.stretch(self) -> F64 { 400 * slope(@web) + 300 * slope(@flanges) }
+
 // Whether the cut, leaning one way or another, takes steel that's this far from its end.
 pub fn Saw.may_reach(self, distance: F64) -> Bool {
-  max(@web.abs(), @flanges.abs()) * 5 >= 90
-    or 400 * slope(@web) + 300 * slope(@flanges) > distance + 0.001
+  max(@web.abs(), @flanges.abs()) * 5 >= 90 or @stretch() > distance + 0.001
 }
 
 // A cut-out is a rectangle, a circle or anything between, and a tilted one rises by 3 in 4.
@@ -313,6 +314,52 @@ pub fn Drawing.notch_takes_flange(self, drill: Drill, x: Int) -> Bool {
   short = 0.001 - drill.clearance()
   @shape is :outer(_)
     and @detour_cuts(line_pad(vec2(left + short, 12.0), vec2(right - short, 12.0)), 0.001)
+}
+
+// What the drill's center covers.
+fn Drill.track(self, x: Int, y: Int) -> Pad { Pad { ..@pad(x, y), radius: 0 } }
+
+// The least and the greatest x, and then y, of the drill's center.
+pub fn Drill.bounds(self, x: Int, y: Int) -> (F64, F64, F64, F64) {
+  (track, right, up) = (@track(x, y), vec2(1.0, 0.0), vec2(0.0, 1.0))
+  (-track.reach(-right), track.reach(right), -track.reach(-up), track.reach(up))
+}
+
+pub fn Drill.distance_to(self, x: Int, y: Int, other: Drill, other_x: Int, other_y: Int) -> F64 {
+  max(@track(x, y).gap_to(other.track(other_x, other_y)), 0)
+}
+
+// From a hole that's on the steel. A notch only adds the two lines that join it to its neighbors.
+pub fn Drawing.distance_to(self, drill: Drill, x: Int, y: Int, has_notch: Bool) -> F64 {
+  track = drill.track(x, y)
+  var least = match @shape {
+    :outer(sheet) =>
+      min(sheet.pad().margin_around(track), sheet.cope()?.gap_to(track) else F64.infinity())
+    :inner(cut_out) => cut_out.pad().gap_to(track)
+  }
+
+  if has_notch {
+    for end in @vertices()[1..3] {
+      least = min(least, line_pad(end.spot(), notch.spot()).gap_to(track))
+    }
+  }
+
+  least
+}
+
+// Where this, as the web's outline, cuts the middle of the bottom flange, which it has to reach.
+pub fn Drawing.flange_ends(self, has_notch: Bool) -> List<F64> {
+  :outer(sheet) = @shape else return []
+  radius = F64(sheet.radius * step)
+  inset = if radius == 0 { 0.0 } else { radius * (1 - (1 - 12 / radius).asin().cos()) }
+  var ends: List<F64> = [F64(sheet.left * step) + inset, F64(sheet_right) - inset]
+  for end in @vertices()[1..3] {
+    if has_notch and end.y > 12 {
+      ends.push(notch.spot().mix(end.spot(), F64(12 - notch.y) / F64(end.y - notch.y)).x)
+    }
+  }
+
+  ends
 }
 
 // An outer contour of any size and place, which has the shape that a cut-out would have.
