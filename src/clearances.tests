@@ -1,7 +1,9 @@
 import ./faces { ShopRule }
+import ./holes { Kind }
 import ./findings { Obstacle }
 import ./inspection { inspect }
 import ./samples { beam, channel_fields, header_fields, header_with, header_with_angles, unfolded }
+import ./shapes { Drawing }
 
 const shop_rule = ShopRule { web: :top, top_flange: :center, bottom_flange: :center }
 
@@ -190,4 +192,65 @@ test "a contour counts without its notches too" {
 
 test "an open contour isn't an edge" {
   expect shortfalls("BO | v 220o 200 22 | IK | v 100o 100 | 200 100 | 200 300", edge_distance) == []
+}
+
+// A small grid, in steps of 50 mm, makes holes at one place common.
+type Place = Int where 1 <= it <= 3
+type Degrees = Int where 0 <= it <= 90
+
+type Block =
+  | hole(face: Face, x: Place, y: Place, kind: Kind, slot: Degrees?)
+  | contour(face: Face, drawing: Drawing)
+
+fn Block.written(self) -> Text {
+  match self {
+    :hole(
+      face, x, y, kind, slot,
+    ) => "BO | {face.letter} {x * 50} {y * 50}{kind.letter else ""} {if kind == :plain { 22 } else { 30 }}"
+      + if slot is some(angle) { " 0l 40 10 {angle}" } else { "" }
+    :contour(face, drawing) => "{drawing.code()} | "
+      + drawing.vertices().map(it => "{face.letter} {it.x} {it.y} {it.radius}").join(" | ")
+  }
+}
+
+fn file_of(blocks: [Block]) -> Text { blocks.map(block => block.written()).join(" | ") }
+
+// In hundredths.
+type Small = Int where 0 <= it <= 400
+
+test "whether a file lacks a clearance doesn't depend on the order of its blocks" (
+  blocks: [Block; 4],
+  small: Small,
+) {
+  it = Hundredths.units(small)
+  for wanted in [
+    Clearances { edge_distance: it },
+    Clearances { root_gap: it },
+    Clearances { spacing: it },
+  ] {
+    is_clear = shortfalls(file_of(blocks), wanted).is_empty()
+    for at in 0..4 {
+      turned = blocks[at..] + blocks[..at]
+      expect shortfalls(file_of(turned), wanted).is_empty() == is_clear
+      expect shortfalls(file_of(turned.reversed()), wanted).is_empty() == is_clear
+    }
+  }
+}
+
+test "clearances add rejections and change no other, unless the header lacks a root" (
+  blocks: List<Block>,
+  wanted: Clearances,
+  root: (i8, i8)?,
+) {
+  (thickness, radius) = root else (13, 27)
+  var fields = header_with(14, "{thickness}")
+  fields[13] = "{radius}"
+  text = beam(unfolded(file_of(blocks)), fields)
+  (without, given) = (inspect(text, shop_rule), inspect(text, shop_rule, wanted))
+  if wanted.root_gap is not none and (thickness <= 0 or radius < 0) {
+    expect given.rejections.map(it => it.line) == [if thickness <= 0 { 14 } else { 15 }]
+  } else {
+    expect given.rejections.filter(it => it.reason is not :too_near(_, _)) == without.rejections
+    expect given.unchecked == without.unchecked
+  }
 }

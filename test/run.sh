@@ -51,6 +51,14 @@ expect_exit 1 "$PROGRAM" notched.nc1 $rule
 expect_text out 'line 25: the hole at x 108.00, y 60.00 may be off the web: the notches of'
 expect_text out 'REJECTED for 4 problems, with 1 item unchecked'
 
+# Each hole is measured to every contour, both ways, and to every hole before it. They're 4 mm apart.
+# A last one repeats the first that's clear of the notch.
+awk '$0 == "AK" { print "  v 116o 60 3" } { print }' notched.nc1 > crowded.nc1
+expect_exit 1 "$PROGRAM" crowded.nc1 $rule --edge-distance 2 --root-gap 7.5 --spacing 1.33
+expect_text out 'line 26: the hole at x 112.00, y 60.00 is too near the outer contour from line 20025: 2.00 mm'
+expect_text out 'line 20024: the hole at x 116.00, y 60.00 is too near the hole on line 27: 0.00 mm'
+expect_text out 'REJECTED for 6 problems, with 1 item unchecked'
+
 expect_exit 2 "$PROGRAM" missing $rule
 expect_text err 'no such file or folder'
 
