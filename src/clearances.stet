@@ -6,7 +6,15 @@ import ./header { Dimensions, Header }
 import ./holes { Hole }
 import ./numbers { Exact, Hundredths, NotNegative }
 import ./part { Part }
-import ./rules { Cuts, sharp_cuts }
+import ./rules { Cuts, are_both_readings, sharp_cuts }
+import ./shortfalls {
+  blames_edge, blames_root, blames_spacing, crowding, spacing_need, takes_part, is_at_beam_edge,
+  is_at_contour, is_at_edge, is_mouth_of_another, is_true_shortfall, is_undrawn, keeps_from_beam,
+  keeps_from_contours, keeps_from_edges, keeps_spacing, lacks_edge_distance, lacks_root_gap,
+  lacks_spacing, reports_edge, reports_root, reports_shortfalls, reports_spacing, root_need,
+  taking_part, times_diameter, to_beam_end, to_contour, to_hundredths, to_root,
+}
+import ./soundness { reports_doubt, reports_hole }
 import ./tracks { Track }
 
 pub type Clearance = Hundredths where 0 <= it <= 100, "has to be from 0 to 100"
@@ -20,6 +28,13 @@ pub data Clearances {
 
 // `earlier` has the rejections of the holes that are off their faces or in doubt.
 pub fn rejections(part: Part, wanted: Clearances, earlier: [Rejection]) -> List<Rejection> {
+  claim reports_shortfalls(result, taking_part(part.holes, earlier), part, wanted)
+  claim every it in result {
+    is_true_shortfall(it, taking_part(part.holes, earlier), part, wanted)
+  }
+
+  claim every it in result { it.reason is :too_near(_, _) }
+
   if wanted == Clearances {} { return [] }
   header = part.header else return []
   holes = measured_holes(part.holes, earlier)
@@ -36,8 +51,21 @@ pub fn rejections(part: Part, wanted: Clearances, earlier: [Rejection]) -> List<
 
 // The others take no part in any clearance, even as neighbors.
 fn measured_holes(holes: [Hole], earlier: [Rejection]) -> List<Hole> {
+  claim identical(result, taking_part(holes, earlier))
+
   misplaced = earlier.filter(it => it.reason is :off_face(_, _) | :maybe_off_face(_, _))
   lines = Set.of(misplaced.map(it => it.line))
+  prove every hole in holes {
+    lines.has(hole.at.line) == (reports_hole(earlier, hole) or reports_doubt(earlier, hole))
+  }
+
+  proof filter_same(
+    holes,
+    hole => hole.kind != :center_mark
+      and not lines.has(hole.at.line)
+      and not is_mouth_of_another(hole, holes),
+    hole => takes_part(hole, holes, earlier),
+  )
   holes.filter(hole => {
     hole.kind != :center_mark and not lines.has(hole.at.line) and not countersinks_one(hole, holes)
   })
@@ -45,6 +73,8 @@ fn measured_holes(holes: [Hole], earlier: [Rejection]) -> List<Hole> {
 
 // Such a countersink is the mouth of that hole, and not a hole of its own.
 fn countersinks_one(hole: Hole, holes: [Hole]) -> Bool {
+  claim result == is_mouth_of_another(hole, holes)
+
   hole.kind == :countersink and holes.any(other => {
     other.at.x == hole.at.x
       and other.at.y == hole.at.y
@@ -58,6 +88,8 @@ fn too_near(hole: Hole, shortfall: Shortfall) -> Rejection {
 }
 
 fn rounded(value: Exact) -> Hundredths {
+  claim result.units == to_hundredths(value.units)
+
   Hundredths.from_decimal(value, :half_up) else panic("it has fewer digits")
 }
 
@@ -67,6 +99,8 @@ fn rounded_half(doubled: Exact) -> Hundredths {
 }
 
 fn diameters(factor: Clearance, diameter: NotNegative) -> Hundredths {
+  claim result.units == times_diameter(factor, diameter.units)
+
   Hundredths.from_ratio(factor.units * diameter.units, 100_000_000, :half_up)
     else panic("it has fewer digits")
 }
@@ -79,17 +113,46 @@ fn near_edges(
   header: Header,
   contours: [Contour],
 ) -> List<Rejection> {
+  claim every hole in holes {
+    reports_edge(result, hole)
+      or keeps_from_edges(hole, times_diameter(factor, hole.diameter.units), header, contours)
+  }
+
+  claim every it in result { blames_edge(it, holes, factor, header, contours) }
+
   (drawn, sharp) = (Cuts(contours, :drawn), sharp_cuts(contours))
-  holes.filter_map(hole => {
-    Measure { obstacle, distance } = nearest_edge(hole, header, drawn, sharp)
-    need = diameters(factor, hole.diameter)
-    if distance >= need { return none }
-    too_near(hole, Shortfall { obstacle, distance, need })
-  })
+  holes.filter_map(hole => too_near(hole, try edge_shortfall(hole, factor, header, drawn, sharp)))
+}
+
+fn edge_shortfall(
+  hole: Hole,
+  factor: Clearance,
+  header: Header,
+  drawn: Cuts,
+  sharp: Cuts?,
+) -> Shortfall? {
+  proved require are_both_readings(drawn, sharp)
+
+  claim match result {
+    none =>
+      keeps_from_edges(hole, times_diameter(factor, hole.diameter.units), header, drawn.contours)
+    some(it) => it.obstacle is not :root | :hole(_)
+      and lacks_edge_distance(hole, it, factor, header, drawn.contours)
+  }
+
+  Measure { obstacle, distance } = nearest_edge(hole, header, drawn, sharp)
+  need = diameters(factor, hole.diameter)
+  if distance >= need { return none }
+  Shortfall { obstacle, distance, need }
 }
 
 // On a tie, the beam's edges come first, and then the contours in the file's order.
 fn nearest_edge(hole: Hole, header: Header, drawn: Cuts, sharp: Cuts?) -> Measure {
+  proved require are_both_readings(drawn, sharp)
+
+  claim is_at_edge(hole, result.obstacle, result.distance, header, drawn.contours)
+  claim keeps_from_edges(hole, result.distance.units, header, drawn.contours)
+
   var all = beam_edges(hole, header, drawn) + contour_edges(hole, header.dimensions, drawn)
   if sharp is some(cuts) { all += contour_edges(hole, header.dimensions, cuts) }
   all.min_by(it => (it.distance, contour_line(it.obstacle) else 0)) else panic("a beam has edges")
@@ -100,6 +163,16 @@ fn contour_line(obstacle: Obstacle) -> Int? {
 }
 
 fn contour_edges(hole: Hole, size: Dimensions, cuts: Cuts) -> List<Measure> {
+  claim every it in result {
+    is_at_contour(hole, it.obstacle, it.distance, size, cuts.contours, cuts.reading)
+  }
+
+  claim every contour in cuts.contours {
+    if to_contour(hole, contour, size, cuts.contours, cuts.reading) is some(distance) {
+      any it in result { it.distance == distance }
+    }
+  }
+
   (plate, track, has_outline) = (hole.at.face.plate, Track(hole), cuts.outlines(hole.at.face))
   cuts.all.filter_map(cut => {
     if cut.plate != plate and has_outline { return none }
@@ -117,6 +190,14 @@ fn contour_edges(hole: Hole, size: Dimensions, cuts: Cuts) -> List<Measure> {
 }
 
 fn beam_edges(hole: Hole, header: Header, cuts: Cuts) -> List<Measure> {
+  claim every it in result {
+    is_at_beam_edge(hole, it.obstacle, it.distance.units, header, cuts.contours)
+  }
+
+  claim any it in result {
+    keeps_from_beam(hole, it.distance.units, header, cuts.contours)
+  }
+
   (size, extent, face) = (header.dimensions, hole.extent(), hole.at.face)
   top = if face.plate == :web { size.height } else { size.flange_width }
   [
@@ -129,6 +210,12 @@ fn beam_edges(hole: Hole, header: Header, cuts: Cuts) -> List<Measure> {
 
 // `uncut` is how far the hole is from that end of the uncut beam.
 fn to_end(end: End, uncut: Exact, face: Face, header: Header, cuts: Cuts) -> Measure {
+  claim if is_undrawn(end, face, header, cuts.contours) {
+    result.obstacle == :angled_cut(end)
+  } else {
+    result.obstacle == :beam_end(end)
+  }
+
   if not cuts.leaves_undrawn(end, face, header) {
     return Measure { obstacle: :beam_end(end), distance: rounded(uncut) }
   }
@@ -139,6 +226,12 @@ fn to_end(end: End, uncut: Exact, face: Face, header: Header, cuts: Cuts) -> Mea
 }
 
 fn near_root(holes: [Hole], gap: Clearance, header: Header) -> List<Rejection> {
+  claim every hole in holes {
+    reports_root(result, hole) or to_root(hole, header) >= root_need(hole, gap)
+  }
+
+  claim every it in result { blames_root(it, holes, gap, header) }
+
   holes.filter_map(hole => {
     distance = root_distance(hole, header)
     need = rounded_half(hole.diameter) + gap
@@ -149,6 +242,8 @@ fn near_root(holes: [Hole], gap: Clearance, header: Header) -> List<Rejection> {
 
 // The root runs the beam's whole length, so only y matters.
 fn root_distance(hole: Hole, header: Header) -> Hundredths {
+  claim result.units == to_root(hole, header)
+
   (size, extent) = (header.dimensions, hole.extent())
   doubled = if hole.at.face.plate == :web {
     (min(extent.bottom, size.height - extent.top) - size.flange_thickness) * 2
@@ -164,30 +259,68 @@ fn root_distance(hole: Hole, header: Header) -> Hundredths {
 }
 
 // What spacing asks of a hole, worked out once, since each is compared with all the others.
-data Spaced { line: Int, plate: Plate, need: Hundredths, track: Track }
+data Room { plate: Plate, need: Hundredths, track: Track }
 
-fn near_others(holes: [Hole], factor: Clearance) -> List<Rejection> {
-  all = holes.map(hole => Spaced {
-    line: hole.at.line,
+type Spacing { holes: [Hole], factor: Clearance, rooms: List<Room> }
+  claim @rooms.size == @holes.size
+  claim every index, room in @rooms {
+    room.plate == @holes[index].at.face.plate
+      and room.need.units == times_diameter(@factor, @holes[index].diameter.units)
+      and Track(@holes[index]) returns _
+      and identical(room.track, Track(@holes[index]))
+  }
+
+fn Spacing.new(holes: [Hole], factor: Clearance) -> Spacing {
+  claim result.holes == holes and result.factor == factor
+
+  rooms = holes.map(hole => Room {
     plate: hole.at.face.plate,
     need: diameters(factor, hole.diameter),
     track: Track(hole),
   })
 
+  Spacing { holes, factor, rooms }
+}
+
+fn near_others(holes: [Hole], factor: Clearance) -> List<Rejection> {
+  claim every index, hole in holes {
+    reports_spacing(result, hole) or keeps_spacing(hole, holes[..index], factor)
+  }
+
+  claim every it in result { blames_spacing(it, holes, factor) }
+
+  spacing = Spacing(holes, factor)
   var found = List<Rejection>()
-  for index, hole in holes {
-    if first_too_near(all[index], all[..index]) is some(it) { found.push(too_near(hole, it)) }
+  for at, hole in holes {
+    invariant every it in found { blames_spacing(it, holes, factor) }
+    invariant every index in 0..at {
+      reports_spacing(found, holes[index]) or keeps_spacing(holes[index], holes[..index], factor)
+    }
+
+    if spacing.first_too_near(at) is some(it) { found.push(too_near(hole, it)) }
   }
 
   found
 }
 
-fn first_too_near(hole: Spaced, earlier: [Spaced]) -> Shortfall? {
-  for other in earlier {
-    need = max(hole.need, other.need)
-    if other.plate == hole.plate
-        and hole.track.distance_under(need, other.track) is some(distance) {
-      return Shortfall { obstacle: :hole(other.line), distance, need }
+// The first hole before the one at this index that's too near it.
+fn Spacing.first_too_near(self, at: Size) -> Shortfall? {
+  require at < @holes.size
+
+  claim match result {
+    none => keeps_spacing(@holes[at], @holes[..at], @factor)
+    some(it) => it.obstacle is :hole(_) and lacks_spacing(@holes[at], it, @factor, @holes[..at])
+  }
+
+  room = @rooms[at]
+  for index, other in @rooms[..at] {
+    invariant every done in @holes[..index] { crowding(@holes[at], done, @factor) is none }
+
+    need = max(room.need, other.need)
+    prove need.units == spacing_need(@holes[at], @holes[index], @factor)
+    if other.plate == room.plate
+        and room.track.distance_under(need, other.track) is some(distance) {
+      return Shortfall { obstacle: :hole(@holes[index].at.line), distance, need }
     }
   }
 

@@ -94,5 +94,7 @@ pub fn Cut.distance_to(self, track: Track) -> Hundredths { track.distance_to(@ou
 
 // From a flange's hole to where this cuts that flange, if it's the web's outer contour, and does.
 pub fn Cut.distance_along(self, flange: Plate, track: Track, size: Dimensions) -> Hundredths? {
+  claim if @plate != :web or @side != :outer { result is none }
+
   track.distance_along(try @level_of(flange, size), @outline)
 }

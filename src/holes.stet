@@ -40,6 +40,15 @@ pub fn Hole.centers(self) -> List<Center> {
 pub data Extent { left: Exact, right: Exact, bottom: Exact, top: Exact }
 
 pub fn Hole.extent(self) -> Extent {
+  claim every center in @centers() {
+    result.left <= center.x <= result.right and result.bottom <= center.y <= result.top
+  }
+
+  claim any center in @centers() { center.x == result.left }
+  claim any center in @centers() { center.x == result.right }
+  claim any center in @centers() { center.y == result.bottom }
+  claim any center in @centers() { center.y == result.top }
+
   var extent = Extent { left: @at.x, right: @at.x, bottom: @at.y, top: @at.y }
   for center in @centers() {
     extent = Extent {

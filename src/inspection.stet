@@ -9,8 +9,10 @@ import ./coverage {
 }
 import ./faces { ShopRule }
 import ./findings { Rejection, Unchecked }
+import ./holes { Hole }
 import ./part { Part }
 import ./rules
+import ./shortfalls { is_true_shortfall, reports_shortfalls, takes_part, taking_part }
 import ./soundness {
   clears_contours, drill_fits, has_wrong_mark, is_beyond_doubt, is_deserved, is_over_beam,
   is_unreadable, leaves_start, reports_doubt, reports_hole, reports_mark, reports_open,
@@ -29,7 +31,7 @@ pub data Inspection {
 pub fn Inspection.is_accepted(self) -> Bool { @rejections.is_empty() }
 
 pub fn inspect(text: Str, rule: ShopRule, wanted: Clearances = Clearances {}) -> Inspection {
-  claim result.rule == rule
+  claim result.rule == rule and result.clearances == wanted
 
   // Each open contour is rejected at its last point.
   claim every contour in result.part.contours {
@@ -66,6 +68,14 @@ pub fn inspect(text: Str, rule: ShopRule, wanted: Clearances = Clearances {}) ->
     }
   }
 
+  // Each hole that takes part in clearances is rejected for each one that it lacks.
+  claim reports_shortfalls(
+    result.rejections,
+    taking_part(result.part.holes, result.rejections),
+    result.part,
+    wanted,
+  )
+
   // Each unsupported block is reported, whatever else the file holds.
   claim every index, line in text.lines() {
     if opens_block(line) and not is_understood(line.trim_end()) {
@@ -94,7 +104,16 @@ pub fn inspect(text: Str, rule: ShopRule, wanted: Clearances = Clearances {}) ->
   claim every contour in result.part.contours { leaves_start(contour) }
 
   // Nothing that could be read is rejected unless it has the fault that's named.
-  claim every it in result.rejections { is_unreadable(it) or is_deserved(it, result.part, rule) }
+  claim every it in result.rejections {
+    is_unreadable(it)
+      or is_deserved(it, result.part, rule)
+      or is_true_shortfall(
+        it,
+        taking_part(result.part.holes, result.rejections),
+        result.part,
+        wanted,
+      )
+  }
 
   // An accepted file has a header, and never sends the drill to a spot where there's no beam.
   claim if result.is_accepted() {
@@ -107,7 +126,10 @@ pub fn inspect(text: Str, rule: ShopRule, wanted: Clearances = Clearances {}) ->
   unsound = rules.rejections(part, rule)
   cramped = clearances.rejections(part, wanted, unsound)
   rejections = merged(layout.rejections, part.unreadable, unsound, cramped)
-  proof all_are_deserved(rejections, unsound, part, rule)
+  proof same_holes_take_part(part.holes, rejections, unsound, cramped)
+  spec measured = taking_part(part.holes, unsound)
+  proof all_are_deserved(rejections, unsound, cramped, measured, part, rule, wanted)
+  proof shortfalls_stay_reported(rejections, cramped, measured, part, wanted)
 
   // Without this, the proof of the `covers` claims is slow, and small edits lose it.
   proof no_line_is_lost(text.lines(), layout.blocks, part, rejections)
@@ -125,11 +147,53 @@ proof fn no_line_is_lost(lines: [Str], all: [Block], part: Part, rejections: [Re
 }
 
 // The search for this reaches its limit among all that `inspect` knows.
-proof fn all_are_deserved(all: [Rejection], unsound: [Rejection], part: Part, rule: ShopRule) {
+proof fn all_are_deserved(
+  all: [Rejection],
+  unsound: [Rejection],
+  cramped: [Rejection],
+  measured: [Hole],
+  part: Part,
+  rule: ShopRule,
+  wanted: Clearances,
+) {
   require every it in unsound { is_deserved(it, part, rule) }
-  require every it in all { is_unreadable(it) or unsound.has(it) }
+  require every it in cramped { is_true_shortfall(it, measured, part, wanted) }
+  require every it in all { is_unreadable(it) or unsound.has(it) or cramped.has(it) }
 
-  claim every it in all { is_unreadable(it) or is_deserved(it, part, rule) }
+  claim every it in all {
+    is_unreadable(it)
+      or is_deserved(it, part, rule)
+      or is_true_shortfall(it, measured, part, wanted)
+  }
+}
+
+// Only `unsound` has rejections for where a hole is.
+proof fn same_holes_take_part(
+  holes: [Hole],
+  all: [Rejection],
+  unsound: [Rejection],
+  cramped: [Rejection],
+) {
+  require every it in unsound { all.has(it) }
+  require every it in cramped { it.reason is :too_near(_, _) }
+  require every it in all { is_unreadable(it) or unsound.has(it) or cramped.has(it) }
+
+  claim identical(taking_part(holes, all), taking_part(holes, unsound))
+
+  filter_same(holes, hole => takes_part(hole, holes, all), hole => takes_part(hole, holes, unsound))
+}
+
+proof fn shortfalls_stay_reported(
+  all: [Rejection],
+  cramped: [Rejection],
+  measured: [Hole],
+  part: Part,
+  wanted: Clearances,
+) {
+  require reports_shortfalls(cramped, measured, part, wanted)
+  require every it in cramped { all.has(it) }
+
+  claim reports_shortfalls(all, measured, part, wanted)
 }
 
 // The sort is stable, so the rejections of one line stay in this order.

@@ -46,13 +46,22 @@ spec fn is_rule_of(given: Options, rule: ShopRule) -> Bool {
     and rule.bottom_flange == given.bottom_flange
 }
 
+spec fn are_clearances_of(given: Options, wanted: Clearances) -> Bool {
+  wanted.edge_distance == given.edge_distance
+    and wanted.root_gap == given.root_gap
+    and wanted.spacing == given.spacing
+}
+
 fn main() -> u8 {
-  // What's inspected is the file that the command line names, by the rule that it gives.
-  claim before inspection.inspect(text, used, _) {
+  // What's inspected is the file that the command line names, by the rule and the clearances that
+  // it gives.
+  claim before inspection.inspect(text, used, wanted) {
     any cli.read<Options>(_, _, _, _, _) returned given {
-      is_rule_of(given, used) and any io.read(path, _) returned contents {
-        path == given.file.path() and text == decode(contents)
-      }
+      is_rule_of(given, used)
+        and are_clearances_of(given, wanted)
+        and any io.read(path, _) returned contents {
+          path == given.file.path() and text == decode(contents)
+        }
     }
   }
 

@@ -7,6 +7,7 @@ import ./header { Dimensions, Header }
 import ./holes { Center, Hole }
 import ./numbers { Exact, Number }
 import ./part { Part }
+import ./shortfalls { is_undrawn }
 import ./soundness {
   blames_hole, clears_contours, clears_end, cuts_away, drill_fits, drill_passes, fails_contour,
   has_notches, has_outline, has_wrong_mark, is_beyond_doubt, is_deserved, is_first_doubt,
@@ -214,7 +215,11 @@ fn crossed_by_drill(center: Center, diameter: Number, plate: Plate, size: Dimens
 }
 
 // A part's closed contours, in one reading. An open one has no inside, and is rejected already.
-pub type Cuts { contours: [Contour], reading: Reading, pub readonly all: List<Cut> }
+pub type Cuts {
+  pub readonly contours: [Contour],
+  pub readonly reading: Reading,
+  pub readonly all: List<Cut>,
+}
   claim every contour in @contours {
     if returns_to_start(contour) {
       Cut(contour, @reading) returns _
@@ -237,11 +242,14 @@ pub fn Cuts.new(contours: [Contour], reading: Reading) -> Cuts {
 
 // Without a notch, the second reading would only repeat the first.
 pub fn sharp_cuts(contours: [Contour]) -> Cuts? {
+  claim (result is not none) == has_notches(contours)
+  claim if result is some(it) { it.reading == :sharp and it.contours == contours }
+
   has_notch = contours.any(contour => is_closed(contour) and contour.notches.size > 0)
   if has_notch { Cuts(contours, :sharp) } else { none }
 }
 
-spec fn are_both_readings(drawn: Cuts, sharp: Cuts?) -> Bool {
+pub spec fn are_both_readings(drawn: Cuts, sharp: Cuts?) -> Bool {
   drawn.reading == :drawn
     and (sharp is not none) == has_notches(drawn.contours)
     and if sharp is some(it) { it.reading == :sharp and it.contours == drawn.contours }
@@ -323,6 +331,8 @@ fn first_doubt(hole: Hole, header: Header, drawn: Cuts, sharp: Cuts?) -> Doubt? 
 
 // Whether that end is angled, and no contour says where it cuts this face.
 pub fn Cuts.leaves_undrawn(self, end: End, face: Face, header: Header) -> Bool {
+  claim result == is_undrawn(end, face, header, @contours)
+
   cut = header.cut_at(end)
   if cut.web == 0 and cut.flanges == 0 { return false }
 

@@ -20,6 +20,8 @@ fn rounded(distance: F64) -> Hundredths {
 
 // The distance to the other track, if it's less than `limit`.
 pub fn Track.distance_under(self, limit: Hundredths, other: Track) -> Hundredths? {
+  claim if result is some(distance) { distance < limit }
+
   // Nearly all pairs are settled here, with no geometry.
   (a, b) = (@extent, other.extent)
   gap = max(max(a.left - b.right, b.left - a.right), max(a.bottom - b.top, b.bottom - a.top))
