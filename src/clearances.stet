@@ -8,11 +8,11 @@ import ./numbers { Exact, Hundredths, NotNegative }
 import ./part { Part }
 import ./rules { Cuts, are_both_readings, sharp_cuts }
 import ./shortfalls {
-  blames_edge, blames_root, blames_spacing, crowding, spacing_need, takes_part, is_at_beam_edge,
-  is_at_contour, is_at_edge, is_mouth_of_another, is_true_shortfall, is_undrawn, keeps_from_beam,
-  keeps_from_contours, keeps_from_edges, keeps_spacing, lacks_edge_distance, lacks_root_gap,
-  lacks_spacing, reports_edge, reports_root, reports_shortfalls, reports_spacing, root_need,
-  taking_part, times_diameter, to_beam_end, to_contour, to_hundredths, to_root,
+  blames_edge, blames_root, blames_spacing, crowding, has_root, is_at_beam_edge, is_at_contour,
+  is_at_edge, is_bolt_over_web, is_mouth_of_another, is_true_shortfall, is_undrawn, keeps_from_beam,
+  keeps_from_edges, keeps_spacing, lacks_edge_distance, lacks_spacing, reports_edge, reports_root,
+  reports_shortfalls, reports_spacing, root_need, spacing_need, takes_part, taking_part,
+  times_diameter, to_contour, to_hundredths, to_root,
 }
 import ./soundness { reports_doubt, reports_hole }
 import ./tracks { Track }
@@ -34,6 +34,11 @@ pub fn rejections(part: Part, wanted: Clearances, earlier: [Rejection]) -> List<
   }
 
   claim every it in result { it.reason is :too_near(_, _) }
+  claim if wanted.root_gap is not none and part.header is some(header) and has_root(header) {
+    if earlier.is_empty() and result.is_empty() {
+      every hole in part.holes { not is_bolt_over_web(hole, header) }
+    }
+  }
 
   if wanted == Clearances {} { return [] }
   header = part.header else return []
@@ -231,6 +236,9 @@ fn near_root(holes: [Hole], gap: Clearance, header: Header) -> List<Rejection> {
   }
 
   claim every it in result { blames_root(it, holes, gap, header) }
+  claim if has_root(header) and result.is_empty() {
+    every hole in holes { not is_bolt_over_web(hole, header) }
+  }
 
   holes.filter_map(hole => {
     distance = root_distance(hole, header)
@@ -243,6 +251,7 @@ fn near_root(holes: [Hole], gap: Clearance, header: Header) -> List<Rejection> {
 // The root runs the beam's whole length, so only y matters.
 fn root_distance(hole: Hole, header: Header) -> Hundredths {
   claim result.units == to_root(hole, header)
+  claim if has_root(header) and is_bolt_over_web(hole, header) { result.units < root_need(hole, 0) }
 
   (size, extent) = (header.dimensions, hole.extent())
   doubled = if hole.at.face.plate == :web {

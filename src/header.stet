@@ -4,6 +4,7 @@ import ./faces { End }
 import ./fields { starts_with_position }
 import ./findings { Rejection, malformed }
 import ./numbers { Exact, Number, Positive }
+import ./shortfalls { has_root }
 import ./soundness { is_unreadable }
 
 // Both shapes have one web, with a flange above it and one below.
@@ -66,6 +67,7 @@ const free_text_fields = 4
 // Fails with the first fault, since a missing line would shift every field after it.
 pub fn parse(block: Block, needs_root: Bool) -> Header fails Rejection {
   claim if fails rejection { is_unreadable(rejection) }
+  claim if succeeds and needs_root { has_root(result) }
 
   fields = block.body
   if fields.size < required_fields {

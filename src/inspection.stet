@@ -12,7 +12,9 @@ import ./findings { Rejection, Unchecked }
 import ./holes { Hole }
 import ./part { Part }
 import ./rules
-import ./shortfalls { is_true_shortfall, reports_shortfalls, takes_part, taking_part }
+import ./shortfalls {
+  is_bolt_over_web, is_true_shortfall, reports_shortfalls, takes_part, taking_part,
+}
 import ./soundness {
   clears_contours, drill_fits, has_wrong_mark, is_beyond_doubt, is_deserved, is_over_beam,
   is_unreadable, leaves_start, reports_doubt, reports_hole, reports_mark, reports_open,
@@ -119,6 +121,13 @@ pub fn inspect(text: Str, rule: ShopRule, wanted: Clearances = Clearances {}) ->
   claim if result.is_accepted() {
     result.part.header is some(header)
       and every hole in result.part.holes { is_over_beam(hole.at, header.dimensions) }
+  }
+
+  // With any root gap, even 0, it never has a bolt's hole drilled through a flange into the web.
+  claim if result.is_accepted()
+      and wanted.root_gap is not none
+      and result.part.header is some(header) {
+    every hole in result.part.holes { not is_bolt_over_web(hole, header) }
   }
 
   layout = blocks.split(text.lines())

@@ -7,6 +7,7 @@ import ./fields { Carried }
 import ./findings { Rejection, malformed }
 import ./header { Header }
 import ./holes { Hole }
+import ./shortfalls { has_root }
 import ./soundness { is_unreadable, leaves_start }
 
 // All that could be read, and a rejection for each line that couldn't.
@@ -44,12 +45,15 @@ pub fn Part.from_blocks(blocks: [Block], needs_root: Bool) -> Part {
     result.header is not none or result.unreadable.size > 0
   }
 
+  claim if needs_root and result.header is some(header) { has_root(header) }
   claim accounts_for(result, blocks)
   claim every it in result.unreadable { is_unreadable(it) }
   claim every contour in result.contours { leaves_start(contour) }
 
   var part = Part {}
   for index, block in blocks {
+    invariant if needs_root and part.header is some(header) { has_root(header) }
+
     match block.code {
       "ST" if index == 0 => part.read_header(block, needs_root)
       "BO" => part.read_holes(block)

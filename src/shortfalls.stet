@@ -7,7 +7,7 @@ import ./cuts { Cut }
 import ./faces { End, Face }
 import ./findings { Obstacle, Rejection, Shortfall }
 import ./header { Dimensions, Header }
-import ./holes { Hole }
+import ./holes { Center, Hole }
 import ./numbers { Hundredths }
 import ./part { Part }
 import ./soundness {
@@ -47,6 +47,32 @@ pub spec fn times_diameter(factor: Clearance, diameter: Int) -> Int {
 
 spec fn names(rejection: Rejection, hole: Hole) -> Bool {
   rejection.line == hole.at.line and rejection.reason is :too_near(at, _) and at == hole.at
+}
+
+pub spec fn has_root(header: Header) -> Bool {
+  header.web_thickness > 0 and header.root_radius >= 0
+}
+
+// A drill that comes through the flange here goes more than 0.01 mm into the web behind it.
+spec fn hits_web(center: Center, hole: Hole, header: Header) -> Bool {
+  left = if header.shape is :channel {
+    0
+  } else {
+    header.dimensions.flange_width.units - header.web_thickness.units
+  }
+
+  right = left + 2 * header.web_thickness.units
+  hole.at.face is :top_flange | :bottom_flange
+    and 2 * center.y.units + hole.diameter.units > left + 20_000
+    and 2 * center.y.units - hole.diameter.units < right - 20_000
+}
+
+// A hole that's under 0.01 mm across may need a gap that rounds to 0.
+pub spec fn is_bolt_over_web(hole: Hole, header: Header) -> Bool {
+  opaque
+  hole.kind is :plain | :thread | :left_thread
+    and hole.diameter >= 0.01
+    and any center in hole.centers() { hits_web(center, hole, header) }
 }
 
 pub spec fn root_need(hole: Hole, gap: Clearance) -> Int {
