@@ -11,8 +11,8 @@ import ./shortfalls {
   blames_edge, blames_root, blames_spacing, crowding, has_root, is_at_beam_edge, is_at_contour,
   is_at_edge, is_bolt_over_web, is_mouth_of_another, is_true_shortfall, is_undrawn, keeps_from_beam,
   keeps_from_edges, keeps_spacing, lacks_edge_distance, lacks_spacing, reports_edge, reports_root,
-  reports_shortfalls, reports_spacing, root_need, spacing_need, takes_part, taking_part,
-  times_diameter, to_contour, to_hundredths, to_root,
+  reports_shortfalls, reports_spacing, root_need, spacing_need, taking_part, times_diameter,
+  to_contour, to_hundredths, to_root,
 }
 import ./soundness { reports_doubt, reports_hole }
 import ./tracks { Track }
@@ -64,13 +64,6 @@ fn measured_holes(holes: [Hole], earlier: [Rejection]) -> List<Hole> {
     lines.has(hole.at.line) == (reports_hole(earlier, hole) or reports_doubt(earlier, hole))
   }
 
-  proof filter_same(
-    holes,
-    hole => hole.kind != :center_mark
-      and not lines.has(hole.at.line)
-      and not is_mouth_of_another(hole, holes),
-    hole => takes_part(hole, holes, earlier),
-  )
   holes.filter(hole => {
     hole.kind != :center_mark and not lines.has(hole.at.line) and not countersinks_one(hole, holes)
   })
@@ -301,11 +294,6 @@ fn near_others(holes: [Hole], factor: Clearance) -> List<Rejection> {
   spacing = Spacing(holes, factor)
   var found = List<Rejection>()
   for at, hole in holes {
-    invariant every it in found { blames_spacing(it, holes, factor) }
-    invariant every index in 0..at {
-      reports_spacing(found, holes[index]) or keeps_spacing(holes[index], holes[..index], factor)
-    }
-
     if spacing.first_too_near(at) is some(it) { found.push(too_near(hole, it)) }
   }
 

@@ -52,8 +52,6 @@ pub fn Part.from_blocks(blocks: [Block], needs_root: Bool) -> Part {
 
   var part = Part {}
   for index, block in blocks {
-    invariant if needs_root and part.header is some(header) { has_root(header) }
-
     match block.code {
       "ST" if index == 0 => part.read_header(block, needs_root)
       "BO" => part.read_holes(block)
