@@ -2,9 +2,14 @@
 
 ## Open questions for the owner
 
-- **Should a countersink that's a slot be let off its clearances?** It is, like any other, if it starts
-  at the x and y of a plain or threaded hole. That holds even if that hole is round, so that the rest
-  of the slot is never measured.
+- **Should `--waive` lift anything but a clearance?** The ticket says that the rejections on a waived
+  line no longer count, but of the rules below it only changes 7. So only a lack of clearance is
+  waived, and any other rejection on the line stands:
+  - an open contour, a wrong mark, a hole off its face or a line that can't be read, by rules 1, 2, 3
+    and 5;
+  - a hole in doubt, by rule 3, since it may really be off the steel;
+  - an unusable header, an unsupported shape, a block out of place or a missing EN, by rules 3 and 5,
+    since the file then can't be read and checked as one whole part.
 
 ## Rules that must always hold
 
@@ -19,10 +24,12 @@
    rejected file, and a line that can't be read gets the file rejected.
 6. Every hole and contour that was read is listed under its own face, with the file's numbers.
 7. When I give a clearance, a file with a hole that lacks it is never accepted, in whatever order its
-   holes and blocks come.
+   holes and blocks come, unless I waive that hole's line.
 8. A hole that has its clearances is never rejected for them.
 9. The clearance options never get a rejected file accepted, and without them no clearance is checked
    or reported.
+10. Whatever is waived is still shown, with its line and reason.
+11. Waiving a line changes nothing that's reported for another.
 
 ## Other rules
 
@@ -60,5 +67,11 @@
 - Two edges tie if their distances are the same once they're rounded.
 - A countersink is only let off its clearances at exactly the x and y of its hole. That hole may come
   before it or after, may have a left thread, and may be rejected itself.
+- A countersink that's a slot has to match its hole's slot number for number, so 30.00 matches 30, but
+  an angle of 360 doesn't match 0. A slot of 0 by 0 is still a slot.
 - A hole with a wrong mark still has its clearances checked, and still counts as a neighbor.
 - Along a flange, the web's outer contour counts wherever it crosses or just touches the flange's middle.
+- A line to waive is written in digits alone, so `027` is 27, and `+27` and `27.0` are refused.
+- Of two holes that are too near each other, it's the later one's line that has to be waived.
+- A waived line with a rejection that stands is listed under "Waived" as `only a lack of clearance can
+  be waived`, after any rejections of its own that were.
