@@ -78,6 +78,7 @@ fn countersinks_one(hole: Hole, holes: [Hole]) -> Bool {
       and other.at.y == hole.at.y
       and other.at.face.plate == hole.at.face.plate
       and other.kind is :plain | :thread | :left_thread
+      and (hole.slot is none or hole.slot == other.slot)
   })
 }
 

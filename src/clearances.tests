@@ -66,6 +66,26 @@ test "any other countersink is a hole like the rest" {
   expect shortfalls("BO | v 100o 64s 36 8 | {other}", root_gap) == [(27, :root, 13, 20)]
 }
 
+test "a countersink of a slot is let off if it's round, or the same slot" {
+  sink = "v 100o 64s 36 8{each("", "l 30 5 10", "l 30.00 5.0 10.000")}"
+  slot = "v 100o 64 22 0l 30 5 10"
+  expect shortfalls(each("BO | {sink} | {slot}", "BO | {slot} | {sink}"), root_gap) == []
+  expect shortfalls("BO | v 100o 64 22 | {slot} | {sink}", root_gap) == []
+}
+
+test "any other countersink that's a slot is measured" {
+  (sink, hole) = each(
+    ("30 5 10", ""),
+    ("0 0 0", ""),
+    ("30 5 10", "l 30.000001 5 10"),
+    ("30 5 10", "l 30 4 10"),
+    ("30 5 10", "l 30 5 11"),
+    ("30 5 10", "l 30 5 370"),
+  )
+  expect shortfalls("BO | v 100o 64s 36 8l {sink} | v 100o 64 22 0{hole}", root_gap)
+    == [(27, :root, 13, 20)]
+}
+
 const spacing = Clearances { spacing: 2.5 }
 
 // In thousandths of a millimeter.

@@ -364,6 +364,22 @@ test "a hole gets a rejection for each clearance, after any other" with scenario
   expect_verdict(beam(unfolded(blocks), channel_fields), 1, ending, options)
 }
 
+test "a countersink that's a slot is measured, unless its hole is the same slot" with scenarios {
+  blocks = "BO | v 100o 200 22 | v 100o 200s 22 0l 1880 0 0"
+    + " | o 500s 75 22 0l 30 0 0 | o 500s 75s 36 8l 30.00 0 0"
+    + " | u 500s 75 22 0l 30 0 0 | u 500s 75s 36 8"
+    + " | u 900s 75 22 0l 30 0 0 | u 900s 75s 36 8l 40 0 0"
+  ending = """
+    Rejected
+      line 28: the hole at x 100.00, y 200.00 is too near the beam's end: 20.00 mm, where it needs 26.40
+      line 28: the hole at x 100.00, y 200.00 is too near the hole on line 27: 0.00 mm, where it needs 55.00
+      line 34: the hole at x 900.00, y 75.00 is too near the hole on line 33: 0.00 mm, where it needs 90.00
+
+    REJECTED for 3 problems
+    """
+  expect_verdict(beam(unfolded(blocks)), 1, ending, "--edge-distance 1.2 --spacing 2.5")
+}
+
 test "holes that just have their clearances are accepted, and those are listed" with scenarios {
   blocks = "BO | v 33o 64 22 | v 33o 119 22 | v 100o 267 22 | o 233s 103.25 22"
     + " | u 233s 103.25 22 | v 1937o 336 22 0l 30 0 0"

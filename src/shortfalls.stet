@@ -15,12 +15,22 @@ import ./soundness {
 }
 import ./tracks { Track }
 
+// A round countersink suits any hole, but one that's a slot only suits the same slot.
+spec fn suits(sink: Hole, hole: Hole) -> Bool {
+  outer = sink.slot else return true
+  inner = hole.slot else return false
+  outer.length.units == inner.length.units
+    and outer.width.units == inner.width.units
+    and outer.angle.units == inner.angle.units
+}
+
 pub spec fn is_mouth_of_another(hole: Hole, all: [Hole]) -> Bool {
   hole.kind is :countersink and any other in all {
     other.kind is :plain | :thread | :left_thread
       and shares_plate(other.at.face, hole.at.face)
       and other.at.x == hole.at.x
       and other.at.y == hole.at.y
+      and suits(hole, other)
   }
 }
 
