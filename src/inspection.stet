@@ -20,20 +20,33 @@ import ./soundness {
   is_unreadable, leaves_start, reports_doubt, reports_hole, reports_mark, reports_open,
   returns_to_start,
 }
+import ./waivers { Waivers }
 
-// Both lists are in the order of the file's lines.
+// Both lists are in the order of the file's lines. The rejections include those that are waived.
 pub data Inspection {
   part: Part,
   rule: ShopRule,
   clearances: Clearances,
+  waivers: Waivers,
   rejections: List<Rejection>,
   unchecked: List<Unchecked>,
 }
 
-pub fn Inspection.is_accepted(self) -> Bool { @rejections.is_empty() }
+pub fn Inspection.waived(self) -> List<Rejection> { @rejections.filter(it => @waivers.lifts(it)) }
 
-pub fn inspect(text: Str, rule: ShopRule, wanted: Clearances = Clearances {}) -> Inspection {
-  claim result.rule == rule and result.clearances == wanted
+pub fn Inspection.standing(self) -> List<Rejection> {
+  @rejections.filter(it => not @waivers.lifts(it))
+}
+
+pub fn Inspection.is_accepted(self) -> Bool { @rejections.all(it => @waivers.lifts(it)) }
+
+pub fn inspect(
+  text: Str,
+  rule: ShopRule,
+  wanted: Clearances = Clearances {},
+  waivers: Waivers = Waivers {},
+) -> Inspection {
+  claim result.rule == rule and result.clearances == wanted and identical(result.waivers, waivers)
 
   // Each open contour is rejected at its last point.
   claim every contour in result.part.contours {
@@ -123,11 +136,14 @@ pub fn inspect(text: Str, rule: ShopRule, wanted: Clearances = Clearances {}) ->
       and every hole in result.part.holes { is_over_beam(hole.at, header.dimensions) }
   }
 
-  // With any root gap, even 0, it never has a bolt's hole drilled through a flange into the web.
+  // With any root gap, even 0, it never has a bolt's hole drilled through a flange into the web,
+  // unless that hole's line is waived.
   claim if result.is_accepted()
       and wanted.root_gap is not none
       and result.part.header is some(header) {
-    every hole in result.part.holes { not is_bolt_over_web(hole, header) }
+    every hole in result.part.holes {
+      waivers.lines.has(hole.at.line) or not is_bolt_over_web(hole, header)
+    }
   }
 
   layout = blocks.split(text.lines())
@@ -143,7 +159,7 @@ pub fn inspect(text: Str, rule: ShopRule, wanted: Clearances = Clearances {}) ->
   // Without this, the proof of the `covers` claims is slow, and small edits lose it.
   proof no_line_is_lost(text.lines(), layout.blocks, part, rejections)
   unchecked = all_unchecked(layout.blocks, part)
-  Inspection { part, rule, clearances: wanted, rejections, unchecked }
+  Inspection { part, rule, clearances: wanted, waivers, rejections, unchecked }
 }
 
 // The blocks have all of the text's data, and the part accounts for all of the blocks'.

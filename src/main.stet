@@ -5,6 +5,7 @@ import ./clearances { Clearance, Clearances }
 import ./faces { Edge, ShopRule }
 import ./inspection
 import ./report
+import ./waivers { Waivers }
 
 const accepted: u8 = 0
 const rejected: u8 = 1
@@ -21,6 +22,7 @@ data Options {
   edge_distance: Clearance?,  // keep each hole's center K diameters from every edge and contour
   root_gap: Clearance?,       // keep each hole's rim MM millimeters from where web and flange join
   spacing: Clearance?,        // keep holes K times the larger diameter apart
+  waive: Waivers?,            // let the holes on these lines, such as 31,27, lack their clearances
 }
 
 Options is cli.Cli {
@@ -30,7 +32,8 @@ Options is cli.Cli {
   bottom_flange as "--bottom-flange",
   edge_distance as "--edge-distance K",
   root_gap as "--root-gap MM",
-  spacing as "--spacing K"
+  spacing as "--spacing K",
+  waive as "--waive LINES"
 }
 
 // Older CAD programs write Latin-1.
@@ -52,13 +55,18 @@ spec fn are_clearances_of(given: Options, wanted: Clearances) -> Bool {
     and wanted.spacing == given.spacing
 }
 
+spec fn are_waivers_of(given: Options, used: Waivers) -> Bool {
+  if given.waive is some(it) { identical(used, it) } else { used.lines.is_empty() }
+}
+
 fn main() -> u8 {
-  // What's inspected is the file that the command line names, by the rule and the clearances that
-  // it gives.
-  claim before inspection.inspect(text, used, wanted) {
+  // What's inspected is the file that the command line names, by the rule, the clearances and the
+  // waivers that it gives.
+  claim before inspection.inspect(text, used, wanted, waivers) {
     any cli.read<Options>(_, _, _, _, _) returned given {
       is_rule_of(given, used)
         and are_clearances_of(given, wanted)
+        and are_waivers_of(given, waivers)
         and any io.read(path, _) returned contents {
           path == given.file.path() and text == decode(contents)
         }
@@ -70,17 +78,20 @@ fn main() -> u8 {
   // That inspection's report is printed, and the exit code is its verdict.
   claim not inspection.inspect called
     or (result == 3 and io.write_stdout failed _)
-    or any inspection.inspect(_, _, _) returned found {
+    or any inspection.inspect(_, _, _, _) returned found {
       io.printed() == report.render(found).bytes
-        and result == if found.rejections.is_empty() { 0 } else { 1 }
+        and result == if found.is_accepted() { 0 } else { 1 }
     }
 
   // Only bad options, or a file that can't be read, keep it from being inspected.
   claim inspection.inspect called or cli.read<Options> failed _ or io.read failed _
 
-  // A script that drills on exit code 0 never drills a rejected file.
+  // A script that drills on exit code 0 never drills a file with a rejection, unless that's for a
+  // clearance on a waived line.
   claim if result == 0 {
-    any inspection.inspect(_, _, _) returned found { found.rejections.is_empty() }
+    any inspection.inspect(_, _, _, waivers) returned found {
+      every it in found.rejections { it.reason is :too_near(_, _) and waivers.lines.has(it.line) }
+    }
   }
 
   options = cli.read<Options>("dstv-inspect", reject_repeats: true) catch e { return cli.report(e) }
@@ -97,7 +108,7 @@ fn main() -> u8 {
     spacing: options.spacing,
   }
 
-  found = inspection.inspect(decode(bytes), rule, wanted)
+  found = inspection.inspect(decode(bytes), rule, wanted, options.waive else Waivers {})
   io.write_stdout(report.render(found)) catch e {
     return io.report(output_lost, "dstv-inspect: the report is incomplete: {e}")
   }

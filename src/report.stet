@@ -17,7 +17,7 @@ pub fn render(inspection: Inspection) -> Text {
 }
 
 fn report_lines(inspection: Inspection) -> List<Text> {
-  // Every finding has a line in the report, which starts with its line in the file.
+  // Every finding, waived or not, has a line in the report, which starts with its line in the file.
   claim every it in inspection.rejections {
     result.has("  line {it.line}: {reason_text(it.reason)}")
   }
@@ -25,7 +25,7 @@ fn report_lines(inspection: Inspection) -> List<Text> {
   claim every it in inspection.unchecked { result.has("  line {it.line}: {gap_text(it.gap)}") }
 
   claim result.last() is some(last)
-    and last.starts_with(if inspection.rejections.is_empty() { "ACCEPTED" } else { "REJECTED" })
+    and last.starts_with(if inspection.is_accepted() { "ACCEPTED" } else { "REJECTED" })
 
   var lines = List<Text>()
   if inspection.part.header is some(header) { lines += header_section(header) }
@@ -35,9 +35,10 @@ fn report_lines(inspection: Inspection) -> List<Text> {
     "Unchecked",
     inspection.unchecked.map(it => "line {it.line}: {gap_text(it.gap)}"),
   )
+  lines += section("Waived", waiver_notes(inspection).map(it => "line {it.line}: {it.text}"))
   lines += section(
     "Rejected",
-    inspection.rejections.map(it => "line {it.line}: {reason_text(it.reason)}"),
+    inspection.standing().map(it => "line {it.line}: {reason_text(it.reason)}"),
   )
   lines.push(verdict(inspection))
   lines
@@ -134,16 +135,40 @@ fn titled_table(title: Str, headings: List<Text>, rows: List<List<Text>>) -> Lis
   lines
 }
 
+data Note { line: Int, text: Text }
+
+// What came of each line that was given. The sort is stable, so one line's notes stay in this
+// order.
+fn waiver_notes(inspection: Inspection) -> List<Note> {
+  with_rejection = Set.of(inspection.rejections.map(it => it.line))
+  still_rejected = Set.of(inspection.standing().map(it => it.line))
+  lifted = inspection.waived().map(it => Note { line: it.line, text: reason_text(it.reason) })
+  others = inspection.waivers.lines.filter_map(line => {
+    if not with_rejection.has(line) { return Note { line, text: "nothing to waive" } }
+    if not still_rejected.has(line) { return none }
+    Note { line, text: "only a lack of clearance can be waived" }
+  })
+
+  (lifted + others).sorted_by(it => it.line)
+}
+
 fn verdict(inspection: Inspection) -> Text {
   var text = "ACCEPTED"
   if not inspection.is_accepted() {
-    text = "REJECTED for {inspection.rejections.size.with_noun("problem", "problems")}"
+    text = "REJECTED for {inspection.standing().size.with_noun("problem", "problems")}"
   }
 
-  if not inspection.unchecked.is_empty() {
-    text += ", with {inspection.unchecked.size.with_noun("item", "items")} unchecked"
+  (waived, unchecked) = (inspection.waived().size, inspection.unchecked.size)
+  var counts = List<Text>()
+  if waived > 0 {
+    counts.push("{waived.with_noun("problem", "problems")} waived")
   }
 
+  if unchecked > 0 {
+    counts.push("{unchecked.with_noun("item", "items")} unchecked")
+  }
+
+  if not counts.is_empty() { text += ", with {counts.join(" and ")}" }
   text
 }
 
