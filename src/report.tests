@@ -4,6 +4,7 @@ import ./inspection { inspect }
 import ./numbers { Hundredths }
 import ./samples { beam, header_with, header_with_angles }
 import ./shapes { Drawing, Drill, Saws, Sweep, Vertex, beam_length, notch }
+import ./waivers { Waivers }
 
 // Coordinates are in steps of 25 mm, so that holes often touch an edge or a contour exactly.
 type Column = Int where -1 <= it <= 21
@@ -403,7 +404,42 @@ fn expect_findings(report: Str, title: Str, findings: [Finding]) {
   }
 }
 
-fn expect_report_of(rule: ShopRule, saws: Saws, steps: [Step], wanted: Wanted = Wanted {}) {
+// `faults` are the rejections that aren't for a clearance.
+fn waiver_findings(waived: [Int], faults: [Finding], cramped: [Finding]) -> List<Finding> {
+  var found = List<Finding>()
+  for line in Set.of(waived) {
+    lifted = cramped.filter(it => it.line == line)
+    found += lifted
+    if faults.any(it => it.line == line) {
+      found.push(Finding { line, texts: ["only a lack of clearance can be waived"] })
+    } else if lifted.is_empty() {
+      found.push(Finding { line, texts: ["nothing to waive"] })
+    }
+  }
+
+  found
+}
+
+fn expected_verdict(rejected: Int, waived: Int, unchecked: Int) -> Text {
+  problems = if rejected == 1 { "1 problem" } else { "{rejected} problems" }
+  start = if rejected == 0 { "ACCEPTED" } else { "REJECTED for {problems}" }
+  lifted = if waived == 1 { "1 problem waived" } else { "{waived} problems waived" }
+  left = if unchecked == 1 { "1 item unchecked" } else { "{unchecked} items unchecked" }
+  match (waived, unchecked) {
+    (0, 0) => start
+    (_, 0) => "{start}, with {lifted}"
+    (0, _) => "{start}, with {left}"
+    else => "{start}, with {lifted} and {left}"
+  }
+}
+
+fn expect_report_of(
+  rule: ShopRule,
+  saws: Saws,
+  steps: [Step],
+  wanted: Wanted = Wanted {},
+  waived: [Int] = [],
+) {
   var model = Model { rule, saws }
   for index, angle in saws.angles() {
     text = "holes aren't compared with this angled end cut, unless a contour draws it"
@@ -414,16 +450,21 @@ fn expect_report_of(rule: ShopRule, saws: Saws, steps: [Step], wanted: Wanted = 
 
   for step in steps { model.apply(step) }
   expected = model.expected
-  rejected = expected.rejected
-    + model.holes.filter_map(hole => model.misplaced(hole))
-    + model.cramped(wanted)
+  faults = expected.rejected + model.holes.filter_map(hole => model.misplaced(hole))
+  cramped = model.cramped(wanted)
+  rejected = faults + cramped.filter(it => not waived.has(it.line))
 
   angles = saws.angles().map(angle => "{angle}").join(" ")
   fields = header_with_angles(angles, header_with(10, "{beam_length}"))
-  report = render(inspect(beam(model.lines.join("\n"), fields), rule, wanted.clearances()))
+  text = beam(model.lines.join("\n"), fields)
+  report = render(inspect(text, rule, wanted.clearances(), Waivers { lines: Set.of(waived) }))
   expect_findings(report, "Rejected", rejected)
+  expect_findings(report, "Waived", waiver_findings(waived, faults, cramped))
   expect_findings(report, "Unchecked", expected.unchecked)
   expect report.contains("\nACCEPTED") == rejected.is_empty()
+
+  lifted = cramped.count(it => waived.has(it.line))
+  expect report.ends_with("\n{expected_verdict(rejected.size, lifted, expected.unchecked.size)}\n")
   for face in Face.all {
     title = "Face {face.letter}: {face_name(face)}, to be marked from its {edge_name(model.right_edge(face))}"
     listed =
@@ -490,6 +531,29 @@ test "and one with all three, for two kinds of hole on every face, around two co
   expect_report_of(shop_rule, saws else Saws {}, steps, wanted)
 }
 
+// From the header's last lines to past the end of most generated files.
+type WaivedLine = Int where 24 <= it <= 50
+
+// Bolts that are 25 or 50 mm apart, and as near to the beam's start, lack many of the clearances.
+type Near = Int where 1 <= it <= 4
+
+test "and one with some lines waived, or all of them" (
+  bolts: List<(Letters, Near, Near)>,
+  others: List<Step>,
+  wanted: Wanted,
+  chosen: List<WaivedLine>?,
+) {
+  drill = Drill { bit: :bolt, sweep: none }
+  steps = bolts.map(((letters, x, y)) => Step.hole(letters, x, y + 1, drill)) + others
+  waived: List<Int> = if chosen is some(lines) {
+    lines.map(line => Int(line))
+  } else {
+    List.filled_by(200, index => index + 1)
+  }
+
+  expect_report_of(shop_rule, Saws {}, steps, wanted, waived)
+}
+
 const every_kind_of_block = """
   BO
     v 450.00o 280.00s 24.00 5.00
@@ -535,4 +599,27 @@ test "a damaged file still gets a report, which names lines that it has" (
   text = Text.from_latin1(bytes)
   report = render(inspect(text, shop_rule))
   expect named_lines(report, "Rejected").all(line => 1 <= line <= text.lines().size)
+}
+
+// The report without its verdict, the headings that come and go, and what it says of this line.
+fn apart_from(line: Int, report: Str) -> List<Text> {
+  sections = report.split_text("\n\n")
+  sections[..sections.size - 1].flat_map(section => {
+    lines = section.lines()
+    lines[1..].filter(it => not it.starts_with("  line {line}: ")).map(it => "{lines[0]}:{it}")
+  })
+}
+
+test "waiving one more line changes nothing that's reported for another" (
+  before: List<WaivedLine>,
+  line: WaivedLine,
+  wanted: Wanted,
+) {
+  bolts = "BO\n  v 30o 150 22\n  60 150 22\n  90u 150 22\n  5o 150 22\n  o 20s 110 22\n  60 90"
+  text = beam("{bolts}\n{every_kind_of_block}")
+  var waivers = Waivers { lines: Set.of(before.map(it => Int(it))) }
+  without = render(inspect(text, shop_rule, wanted.clearances(), waivers))
+  waivers.lines.add(line)
+  expect apart_from(line, render(inspect(text, shop_rule, wanted.clearances(), waivers)))
+    == apart_from(line, without)
 }

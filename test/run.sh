@@ -59,6 +59,14 @@ expect_text out 'line 26: the hole at x 112.00, y 60.00 is too near the outer co
 expect_text out 'line 20024: the hole at x 116.00, y 60.00 is too near the hole on line 27: 0.00 mm'
 expect_text out 'REJECTED for 6 problems, with 1 item unchecked'
 
+# Every line is waived. The two shortfalls go, and the four holes that may not be on the steel stay.
+expect_exit 1 "$PROGRAM" crowded.nc1 $rule --edge-distance 2 --root-gap 7.5 --spacing 1.33 \
+  --waive "$(awk '{ printf "%d,", NR } END { print 999999999 }' crowded.nc1)"
+expect_text out 'line 25: only a lack of clearance can be waived'
+expect_text out 'line 20024: the hole at x 116.00, y 60.00 is too near the hole on line 27: 0.00 mm'
+expect_text out 'line 999999999: nothing to waive'
+expect_text out 'REJECTED for 4 problems, with 2 problems waived and 1 item unchecked'
+
 expect_exit 2 "$PROGRAM" missing $rule
 expect_text err 'no such file or folder'
 
