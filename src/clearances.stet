@@ -35,8 +35,10 @@ pub fn rejections(part: Part, wanted: Clearances, earlier: [Rejection]) -> List<
 
   claim every it in result { it.reason is :too_near(_, _) }
   claim if wanted.root_gap is not none and part.header is some(header) and has_root(header) {
-    if earlier.is_empty() and result.is_empty() {
-      every hole in part.holes { not is_bolt_over_web(hole, header) }
+    if earlier.is_empty() {
+      every hole in part.holes {
+        reports_root(result, hole) or not is_bolt_over_web(hole, header)
+      }
     }
   }
 
@@ -230,8 +232,10 @@ fn near_root(holes: [Hole], gap: Clearance, header: Header) -> List<Rejection> {
   }
 
   claim every it in result { blames_root(it, holes, gap, header) }
-  claim if has_root(header) and result.is_empty() {
-    every hole in holes { not is_bolt_over_web(hole, header) }
+  claim if has_root(header) {
+    every hole in holes {
+      reports_root(result, hole) or not is_bolt_over_web(hole, header)
+    }
   }
 
   holes.filter_map(hole => {

@@ -13,7 +13,7 @@ import ./holes { Hole }
 import ./part { Part }
 import ./rules
 import ./shortfalls {
-  is_bolt_over_web, is_true_shortfall, reports_shortfalls, takes_part, taking_part,
+  is_bolt_over_web, is_signed_off, is_true_shortfall, reports_shortfalls, takes_part, taking_part,
 }
 import ./soundness {
   clears_contours, drill_fits, has_wrong_mark, is_beyond_doubt, is_deserved, is_over_beam,
@@ -32,13 +32,23 @@ pub data Inspection {
   unchecked: List<Unchecked>,
 }
 
-pub fn Inspection.waived(self) -> List<Rejection> { @rejections.filter(it => @waivers.lifts(it)) }
+pub fn Inspection.waived(self) -> List<Rejection> {
+  claim identical(result, @rejections.filter(it => is_signed_off(it, @waivers)))
+
+  @rejections.filter(it => @waivers.lifts(it))
+}
 
 pub fn Inspection.standing(self) -> List<Rejection> {
+  claim identical(result, @rejections.filter(it => not is_signed_off(it, @waivers)))
+
   @rejections.filter(it => not @waivers.lifts(it))
 }
 
-pub fn Inspection.is_accepted(self) -> Bool { @rejections.all(it => @waivers.lifts(it)) }
+pub fn Inspection.is_accepted(self) -> Bool {
+  claim result == every it in @rejections { is_signed_off(it, @waivers) }
+
+  @rejections.all(it => @waivers.lifts(it))
+}
 
 pub fn inspect(
   text: Str,
@@ -158,6 +168,9 @@ pub fn inspect(
 
   // Without this, the proof of the `covers` claims is slow, and small edits lose it.
   proof no_line_is_lost(text.lines(), layout.blocks, part, rejections)
+  proof only_shortfalls_go(
+    rejections, layout.rejections, part.unreadable, unsound, part, rule, waivers,
+  )
   unchecked = all_unchecked(layout.blocks, part)
   Inspection { part, rule, clearances: wanted, waivers, rejections, unchecked }
 }
@@ -219,6 +232,30 @@ proof fn shortfalls_stay_reported(
   require every it in cramped { all.has(it) }
 
   claim reports_shortfalls(all, measured, part, wanted)
+}
+
+proof fn only_shortfalls_go(
+  all: [Rejection],
+  misplaced: [Rejection],
+  unreadable: [Rejection],
+  unsound: [Rejection],
+  part: Part,
+  rule: ShopRule,
+  waivers: Waivers,
+) {
+  require every it in misplaced { all.has(it) and is_unreadable(it) }
+  require every it in unreadable { all.has(it) and is_unreadable(it) }
+  require every it in unsound { all.has(it) and is_deserved(it, part, rule) }
+
+  claim if every it in all { is_signed_off(it, waivers) } {
+    misplaced.is_empty() and unreadable.is_empty() and unsound.is_empty()
+  }
+
+  if misplaced.size > 0 { prove not is_signed_off(misplaced[0], waivers) }
+  if unreadable.size > 0 { prove not is_signed_off(unreadable[0], waivers) }
+  if unsound.size > 0 {
+    prove not is_signed_off(unsound[0], waivers) by { unfold is_deserved(unsound[0], part, rule) }
+  }
 }
 
 // The sort is stable, so the rejections of one line stay in this order.

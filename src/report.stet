@@ -31,17 +31,31 @@ fn report_lines(inspection: Inspection) -> List<Text> {
   if inspection.part.header is some(header) { lines += header_section(header) }
   lines += clearances_section(inspection.clearances)
   for face in Face.all { lines += face_section(inspection, face) }
-  lines += section(
-    "Unchecked",
-    inspection.unchecked.map(it => "line {it.line}: {gap_text(it.gap)}"),
-  )
-  lines += section("Waived", waiver_notes(inspection).map(it => "line {it.line}: {it.text}"))
-  lines += section(
-    "Rejected",
-    inspection.standing().map(it => "line {it.line}: {reason_text(it.reason)}"),
-  )
+  lines += unchecked_section(inspection)
+  lines += waived_section(inspection)
+  lines += rejected_section(inspection)
   lines.push(verdict(inspection))
   lines
+}
+
+fn unchecked_section(inspection: Inspection) -> List<Text> {
+  claim every it in inspection.unchecked { result.has("  line {it.line}: {gap_text(it.gap)}") }
+
+  section("Unchecked", inspection.unchecked.map(it => "line {it.line}: {gap_text(it.gap)}"))
+}
+
+fn waived_section(inspection: Inspection) -> List<Text> {
+  claim every it in inspection.waived() { result.has("  line {it.line}: {reason_text(it.reason)}") }
+
+  section("Waived", waiver_notes(inspection).map(it => "line {it.line}: {it.text}"))
+}
+
+fn rejected_section(inspection: Inspection) -> List<Text> {
+  claim every it in inspection.standing() {
+    result.has("  line {it.line}: {reason_text(it.reason)}")
+  }
+
+  section("Rejected", inspection.standing().map(it => "line {it.line}: {reason_text(it.reason)}"))
 }
 
 fn section(title: Str, lines: [Text]) -> List<Text> {
@@ -140,6 +154,10 @@ data Note { line: Int, text: Text }
 // What came of each line that was given. The sort is stable, so one line's notes stay in this
 // order.
 fn waiver_notes(inspection: Inspection) -> List<Note> {
+  claim every it in inspection.waived() {
+    any note in result { note.line == it.line and note.text == reason_text(it.reason) }
+  }
+
   with_rejection = Set.of(inspection.rejections.map(it => it.line))
   still_rejected = Set.of(inspection.standing().map(it => it.line))
   lifted = inspection.waived().map(it => Note { line: it.line, text: reason_text(it.reason) })

@@ -14,6 +14,7 @@ import ./soundness {
   has_notches, has_outline, reports_doubt, reports_hole, returns_to_start, shares_plate,
 }
 import ./tracks { Track }
+import ./waivers { Waivers }
 
 // A round countersink suits any hole, but one that's a slot only suits the same slot.
 spec fn suits(sink: Hole, hole: Hole) -> Bool {
@@ -384,4 +385,8 @@ pub spec fn is_true_shortfall(
       and blames_edge(rejection, holes, factor, header, part.contours))
     or (wanted.root_gap is some(gap) and blames_root(rejection, holes, gap, header))
     or (wanted.spacing is some(factor) and blames_spacing(rejection, holes, factor))
+}
+
+pub spec fn is_signed_off(rejection: Rejection, waivers: Waivers) -> Bool {
+  rejection.reason is :too_near(_, _) and waivers.lines.has(rejection.line)
 }
