@@ -13,10 +13,11 @@ import ./holes { Hole }
 import ./part { Part }
 import ./rules
 import ./shortfalls {
-  is_bolt_over_web, is_signed_off, is_true_shortfall, reports_shortfalls, takes_part, taking_part,
+  are_clear_or_waived, is_bolt_over_web, is_signed_off, is_true_shortfall, reports_shortfalls,
+  takes_part, taking_part,
 }
 import ./soundness {
-  clears_contours, drill_fits, has_wrong_mark, is_beyond_doubt, is_deserved, is_over_beam,
+  clears_contours, drill_fits, has_wrong_mark, is_beyond_doubt, is_deserved, is_over_beam, is_sound,
   is_unreadable, leaves_start, reports_doubt, reports_hole, reports_mark, reports_open,
   returns_to_start,
 }
@@ -156,6 +157,18 @@ pub fn inspect(
     }
   }
 
+  // Whatever is waived, an accepted file is sound, and only the holes on those lines lack
+  // clearances.
+  claim if result.is_accepted() { is_sound(result.part, rule) }
+  claim if result.is_accepted() {
+    are_clear_or_waived(
+      taking_part(result.part.holes, result.rejections),
+      result.part,
+      wanted,
+      waivers,
+    )
+  }
+
   layout = blocks.split(text.lines())
   part = Part.from_blocks(layout.blocks, needs_root: wanted.root_gap is not none)
   unsound = rules.rejections(part, rule)
@@ -173,6 +186,23 @@ pub fn inspect(
   )
   unchecked = all_unchecked(layout.blocks, part)
   Inspection { part, rule, clearances: wanted, waivers, rejections, unchecked }
+}
+
+// Waivers change nothing that's found. They only say which rejections count.
+pub proof fn waivers_change_no_finding(
+  text: Str,
+  rule: ShopRule,
+  wanted: Clearances,
+  a: Waivers,
+  b: Waivers,
+) {
+  claim if inspect(text, rule, wanted, a) returns first {
+    if inspect(text, rule, wanted, b) returns second {
+      identical(first.part, second.part)
+        and identical(first.rejections, second.rejections)
+        and identical(first.unchecked, second.unchecked)
+    }
+  }
 }
 
 // The blocks have all of the text's data, and the part accounts for all of the blocks'.

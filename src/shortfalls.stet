@@ -340,6 +340,26 @@ pub spec fn reports_shortfalls(
   }
 }
 
+// Each of these holes has each clearance that's wanted, unless its line is waived.
+pub spec fn are_clear_or_waived(
+  holes: [Hole],
+  part: Part,
+  wanted: Clearances,
+  waivers: Waivers,
+) -> Bool {
+  opaque
+  header = part.header else return false
+  every index, hole in holes {
+    if not waivers.lines.has(hole.at.line) {
+      (if wanted.edge_distance is some(factor) {
+        keeps_from_edges(hole, times_diameter(factor, hole.diameter.units), header, part.contours)
+      })
+        and (if wanted.root_gap is some(gap) { to_root(hole, header) >= root_need(hole, gap) })
+        and (if wanted.spacing is some(factor) { keeps_spacing(hole, holes[..index], factor) })
+    }
+  }
+}
+
 pub spec fn blames_edge(
   rejection: Rejection,
   holes: [Hole],

@@ -282,6 +282,20 @@ pub spec fn is_unreadable(rejection: Rejection) -> Bool {
   rejection.reason is :malformed(_) | :unsupported_shape(_)
 }
 
+// Every line was read, every contour is closed, no mark is wrong, and every hole is on the steel.
+pub spec fn is_sound(part: Part, rule: ShopRule) -> Bool {
+  opaque
+  header = part.header else return false
+  part.unreadable.is_empty()
+    and every contour in part.contours { returns_to_start(contour) }
+    and every at in part.positions() { not has_wrong_mark(at, rule) }
+    and every hole in part.holes {
+      every center in hole.centers() { drill_fits(center, hole, header.dimensions) }
+        and clears_contours(hole, part.contours, :drawn)
+        and is_beyond_doubt(hole, header, part.contours)
+    }
+}
+
 pub spec fn is_over_beam(at: Position, size: Dimensions) -> Bool {
   0 <= at.x <= size.length and 0 <= at.y <= max(size.height, size.flange_width)
 }
