@@ -421,10 +421,15 @@ fn waiver_findings(waived: [Int], faults: [Finding], cramped: [Finding]) -> List
 }
 
 fn expected_verdict(rejected: Int, waived: Int, unchecked: Int) -> Text {
-  problems = if rejected == 1 { "1 problem" } else { "{rejected} problems" }
+  problems = if rejected == 1 { "1 problem" } else { "{rejected.with_commas()} problems" }
   start = if rejected == 0 { "ACCEPTED" } else { "REJECTED for {problems}" }
-  lifted = if waived == 1 { "1 problem waived" } else { "{waived} problems waived" }
-  left = if unchecked == 1 { "1 item unchecked" } else { "{unchecked} items unchecked" }
+  lifted = if waived == 1 { "1 problem waived" } else { "{waived.with_commas()} problems waived" }
+  left = if unchecked == 1 {
+    "1 item unchecked"
+  } else {
+    "{unchecked.with_commas()} items unchecked"
+  }
+
   match (waived, unchecked) {
     (0, 0) => start
     (_, 0) => "{start}, with {lifted}"
@@ -583,6 +588,13 @@ test "a shallow hole isn't listed as a through one, and an angled end cut is nam
   expect lines_under(report, "Face v").has("27 100.00 100.00 o 22.00 0.005 deep")
   expect lines_under(report, "Unchecked")
     == ["line 18: holes aren't compared with this angled end cut, unless a contour draws it"]
+}
+
+test "the verdict writes each of its counts with commas" {
+  text = beam("BO" + "\n  v 30 200 22".repeat(2000))
+  waivers = Waivers { lines: Set.of(List.filled_by(1000, index => 27 + index)) }
+  expect render(inspect(text, shop_rule, Clearances { edge_distance: 2 }, waivers)).lines().last()
+    == "REJECTED for 1,000 problems, with 1,000 problems waived and 2,000 items unchecked"
 }
 
 test "a file that's cut short anywhere is rejected" {
