@@ -1,16 +1,5 @@
 # Notes
 
-## Open questions for the owner
-
-- **Should `--waive` lift anything but a clearance?** The ticket says that the rejections on a waived
-  line no longer count, but of the rules below it only changes 7. So only a lack of clearance is
-  waived, and any other rejection on the line stands:
-  - an open contour, a wrong mark, a hole off its face or a line that can't be read, by rules 1, 2, 3
-    and 5;
-  - a hole in doubt, by rule 3, since it may really be off the steel;
-  - an unusable header, an unsupported shape, a block out of place or a missing EN, by rules 3 and 5,
-    since the file then can't be read and checked as one whole part.
-
 ## Rules that must always hold
 
 1. A file with a contour that doesn't return to its start is never accepted.
