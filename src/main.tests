@@ -506,6 +506,18 @@ test "waiving the earlier of two near holes leaves the later one rejected" with 
   expect_verdict(beam(unfolded(blocks)), 1, ending, "--spacing 2.5 --waive 27")
 }
 
+test "a waiver shows every neighbor that it lets off" with scenarios {
+  blocks = "BO | v 600o 200 22 | v 1105o 200 22 | v 1000o 200 200"
+  ending = """
+    Waived
+      line 29: the hole at x 1000.00, y 200.00 is too near the hole on line 27: 400.00 mm, where it needs 500.00
+      line 29: the hole at x 1000.00, y 200.00 is too near the hole on line 28: 105.00 mm, where it needs 500.00
+
+    ACCEPTED, with 2 problems waived
+    """
+  expect_verdict(beam(unfolded(blocks)), 0, ending, "--spacing 2.5 --waive 29")
+}
+
 test "a wrong mark stands, though the clearance on its line is waived" with scenarios {
   ending = """
     Waived
