@@ -290,9 +290,7 @@ fn Spacing.new(holes: [Hole], factor: Clearance) -> Spacing {
 }
 
 fn near_others(holes: [Hole], factor: Clearance) -> List<Rejection> {
-  claim every index, hole in holes {
-    reports_spacing(result, hole) or keeps_spacing(hole, holes[..index], factor)
-  }
+  claim every index, hole in holes { reports_spacing(result, hole, holes[..index], factor) }
 
   claim every it in result { blames_spacing(it, holes, factor) }
 

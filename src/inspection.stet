@@ -94,7 +94,8 @@ pub fn inspect(
     }
   }
 
-  // Each hole that takes part in clearances is rejected for each one that it lacks.
+  // Each hole that takes part in clearances is rejected for each one that it lacks. Every pair
+  // that's too near is named, whatever is waived.
   claim reports_shortfalls(
     result.rejections,
     taking_part(result.part.holes, result.rejections),

@@ -360,14 +360,12 @@ fn near_root(hole: Drilled, gap: F64) -> Finding? {
   lacking(hole, "the root", max(distance, 0), F64(hole.drill.bit.diameter) / 2 + gap)
 }
 
-fn near_other(hole: Drilled, earlier: [Drilled], factor: F64) -> Finding? {
-  for other in earlier.filter(other => shares_plate(other.face, hole.face)) {
+fn near_others(hole: Drilled, earlier: [Drilled], factor: F64) -> List<Finding?> {
+  earlier.filter(other => shares_plate(other.face, hole.face)).map(other => {
     distance = hole.drill.distance_to(hole.x, hole.y, other.drill, other.x, other.y)
     need = factor * F64(max(hole.drill.bit.diameter, other.drill.bit.diameter))
-    if lacking(hole, "the hole on line {other.line}", distance, need) is some(it) { return it }
-  }
-
-  none
+    lacking(hole, "the hole on line {other.line}", distance, need)
+  })
 }
 
 fn Model.cramped(self, wanted: Wanted) -> List<Finding> {
@@ -376,9 +374,7 @@ fn Model.cramped(self, wanted: Wanted) -> List<Finding> {
   for index, hole in holes {
     if wanted.edge is some(count) { found.push(@near_edge(hole, F64(count) / 4)) }
     if wanted.root is some(count) { found.push(near_root(hole, F64(count) / 4)) }
-    if wanted.spacing is some(count) {
-      found.push(near_other(hole, holes[..index], F64(count) / 4))
-    }
+    if wanted.spacing is some(count) { found += near_others(hole, holes[..index], F64(count) / 4) }
   }
 
   found.filter_map(it => it)

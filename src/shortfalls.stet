@@ -306,9 +306,24 @@ pub spec fn reports_root(rejections: [Rejection], hole: Hole) -> Bool {
   }
 }
 
-pub spec fn reports_spacing(rejections: [Rejection], hole: Hole) -> Bool {
+spec fn reports_pair(rejections: [Rejection], later: Hole, earlier: Hole) -> Bool {
   any it in rejections {
-    it.line == hole.at.line and it.reason is :too_near(_, lack) and lack.obstacle is :hole(_)
+    it.line == later.at.line
+      and it.reason is :too_near(_, lack)
+      and lack.obstacle is :hole(line)
+      and line == earlier.at.line
+  }
+}
+
+// Each earlier hole that's too near is named in a rejection of this one.
+pub spec fn reports_spacing(
+  rejections: [Rejection],
+  hole: Hole,
+  earlier: [Hole],
+  factor: Clearance,
+) -> Bool {
+  every other in earlier {
+    crowding(hole, other, factor) is none or reports_pair(rejections, hole, other)
   }
 }
 
@@ -335,7 +350,7 @@ pub spec fn reports_shortfalls(
         reports_root(rejections, hole) or to_root(hole, header) >= root_need(hole, gap)
       })
       and (if wanted.spacing is some(factor) {
-        reports_spacing(rejections, hole) or keeps_spacing(hole, holes[..index], factor)
+        reports_spacing(rejections, hole, holes[..index], factor)
       })
   }
 }
