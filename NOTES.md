@@ -19,6 +19,8 @@
    or reported.
 10. Whatever is waived is still shown, with its line and reason.
 11. Waiving a line changes nothing that's reported for another.
+12. Every pair of holes that's too near, by my spacing, is named in the report, whatever I waive.
+    README.md lists the holes that take no part in spacing.
 
 ## Other rules
 

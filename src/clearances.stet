@@ -8,11 +8,11 @@ import ./numbers { Exact, Hundredths, NotNegative }
 import ./part { Part }
 import ./rules { Cuts, are_both_readings, sharp_cuts }
 import ./shortfalls {
-  blames_edge, blames_root, blames_spacing, crowding, has_root, is_at_beam_edge, is_at_contour,
-  is_at_edge, is_bolt_over_web, is_mouth_of_another, is_true_shortfall, is_undrawn, keeps_from_beam,
-  keeps_from_edges, keeps_spacing, lacks_edge_distance, lacks_spacing, reports_edge, reports_root,
-  reports_shortfalls, reports_spacing, root_need, spacing_need, taking_part, times_diameter,
-  to_contour, to_hundredths, to_root,
+  blames_edge, blames_root, blames_spacing, has_root, is_at_beam_edge, is_at_contour, is_at_edge,
+  is_bolt_over_web, is_mouth_of_another, is_true_shortfall, is_undrawn, keeps_from_beam,
+  keeps_from_edges, lacks_edge_distance, reports_edge, reports_root, reports_shortfalls,
+  reports_spacing, root_need, spacing_need, taking_part, times_diameter, to_contour, to_hundredths,
+  to_root,
 }
 import ./soundness { reports_doubt, reports_hole }
 import ./tracks { Track }
@@ -296,33 +296,31 @@ fn near_others(holes: [Hole], factor: Clearance) -> List<Rejection> {
 
   spacing = Spacing(holes, factor)
   var found = List<Rejection>()
-  for at, hole in holes {
-    if spacing.first_too_near(at) is some(it) { found.push(too_near(hole, it)) }
-  }
-
+  for at in 0..holes.size { found += spacing.rejections_at(at) }
   found
 }
 
-// The first hole before the one at this index that's too near it.
-fn Spacing.first_too_near(self, at: Size) -> Shortfall? {
+// The hole at this index gets one for each hole before it that's too near, in their order.
+fn Spacing.rejections_at(self, at: Size) -> List<Rejection> {
   require at < @holes.size
 
-  claim match result {
-    none => keeps_spacing(@holes[at], @holes[..at], @factor)
-    some(it) => it.obstacle is :hole(_) and lacks_spacing(@holes[at], it, @factor, @holes[..at])
-  }
+  claim reports_spacing(result, @holes[at], @holes[..at], @factor)
+  claim every it in result { blames_spacing(it, @holes, @factor) }
 
-  room = @rooms[at]
+  (hole, room) = (@holes[at], @rooms[at])
+  var found = List<Rejection>()
   for index, other in @rooms[..at] {
-    invariant every done in @holes[..index] { crowding(@holes[at], done, @factor) is none }
+    invariant reports_spacing(found, hole, @holes[..index], @factor)
+    invariant every it in found { blames_spacing(it, @holes, @factor) }
 
     need = max(room.need, other.need)
     prove need.units == spacing_need(@holes[at], @holes[index], @factor)
     if other.plate == room.plate
         and room.track.distance_under(need, other.track) is some(distance) {
-      return Shortfall { obstacle: :hole(@holes[index].at.line), distance, need }
+      obstacle = Obstacle.hole(@holes[index].at.line)
+      found.push(too_near(hole, Shortfall { obstacle, distance, need }))
     }
   }
 
-  none
+  found
 }

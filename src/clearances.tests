@@ -119,10 +119,14 @@ test "a slot's rectangle is filled, and slots may cross far from their ends" {
     == [(28, :hole(27), 0, 55)]
 }
 
-test "the neighbor that's named is the first, even if it's farther, or too near another itself" {
+test "each neighbor is named in line order, even if it's farther, or too near another itself" {
   blocks = "BO | v 100o 200 22 | v 150o 200 22 | v 200o 200 22 | v 199o 200 22"
-  expect shortfalls(blocks, spacing)
-    == [(28, :hole(27), 50, 55), (29, :hole(28), 50, 55), (30, :hole(28), 49, 55)]
+  expect shortfalls(blocks, spacing) == [
+    (28, :hole(27), 50, 55),
+    (29, :hole(28), 50, 55),
+    (30, :hole(28), 49, 55),
+    (30, :hole(29), 1, 55),
+  ]
 }
 
 test "a hole that takes no part isn't a neighbor either" {

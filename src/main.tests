@@ -298,11 +298,12 @@ test "a hole that's too near an earlier one of its web or flange is rejected" wi
     Rejected
       line 28: the hole at x 100.00, y 200.00 is too near the hole on line 27: 50.00 mm, where it needs 55.00
       line 29: the hole at x 100.00, y 190.00 is too near the hole on line 27: 40.00 mm, where it needs 55.00
+      line 29: the hole at x 100.00, y 190.00 is too near the hole on line 28: 10.00 mm, where it needs 55.00
       line 31: the hole at x 560.00, y 200.00 is too near the hole on line 30: 60.00 mm, where it needs 65.00
       line 33: the hole at x 850.00, y 240.00 is too near the hole on line 32: 40.00 mm, where it needs 55.00
       line 41: the hole at x 100.00, y 75.00 is too near the hole on line 39: 0.00 mm, where it needs 55.00
 
-    REJECTED for 5 problems
+    REJECTED for 6 problems
     """
   expect_verdict(beam(unfolded(blocks)), 1, ending, "--spacing 2.5")
 }

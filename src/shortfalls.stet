@@ -270,25 +270,24 @@ pub spec fn spacing_need(a: Hole, b: Hole, factor: Clearance) -> Int {
 }
 
 // How far apart the two are, if that's too near.
-pub spec fn crowding(later: Hole, earlier: Hole, factor: Clearance) -> Hundredths? {
+spec fn crowding(later: Hole, earlier: Hole, factor: Clearance) -> Hundredths? {
   if not shares_plate(later.at.face, earlier.at.face) { return none }
   need = Hundredths.units(spacing_need(later, earlier, factor))
   between(later, earlier, need)
 }
 
-pub spec fn keeps_spacing(hole: Hole, earlier: [Hole], factor: Clearance) -> Bool {
+spec fn keeps_spacing(hole: Hole, earlier: [Hole], factor: Clearance) -> Bool {
   every other in earlier { crowding(hole, other, factor) is none }
 }
 
-// The hole that's named is the first that's too near.
-pub spec fn lacks_spacing(hole: Hole, it: Shortfall, factor: Clearance, earlier: [Hole]) -> Bool {
+// The hole that's named is an earlier one that's too near.
+spec fn lacks_spacing(hole: Hole, it: Shortfall, factor: Clearance, earlier: [Hole]) -> Bool {
   opaque
-  it.distance < it.need and any index, other in earlier {
+  it.distance < it.need and any other in earlier {
     it.obstacle is :hole(line)
       and line == other.at.line
       and crowding(hole, other, factor) == it.distance
       and it.need.units == spacing_need(hole, other, factor)
-      and keeps_spacing(hole, earlier[..index], factor)
   }
 }
 
