@@ -190,6 +190,46 @@ test "holes that are clear of a notch, either way it's read, are accepted" with 
   expect_verdict(beam(unfolded(blocks)), 0, ending)
 }
 
+// The web is coped at both ends, but only the corner at its start is drilled.
+fn drilled_cope(radius: Str) -> Text {
+  "AK | v 0o 0 | 2000 0 | 2000 300 | 1800 300 | 1800 300t 30 | 1800 300 | 1800 400"
+    + " | 200 400 | 200 300 | 200 300w {radius} | 200 300 | 0 300 | 0 0"
+}
+
+test "a hole or a slot in a cope's drilled corner is rejected" with scenarios {
+  blocks = "BO | v 212o 288 22 | v 241o 300 22 | h 200o 259.01 22 | v 100o 265 22 0l 200 0 0"
+    + " | v 1788o 288 22 | v 170o 330 22 | {drilled_cope("30")}"
+  ending = """
+    Unchecked
+      line 38: the notch isn't compared with the contour's points
+      line 43: the notch isn't compared with the contour's points
+
+    Rejected
+      line 27: the hole at x 212.00, y 288.00 may be off the web: it reaches into the notch on line 43
+      line 29: the hole at x 200.00, y 259.01 may be off the web: it reaches into the notch on line 43
+      line 30: the hole at x 100.00, y 265.00 may be off the web: it reaches into the notch on line 43
+      line 32: the hole at x 170.00, y 330.00 is off the web: it reaches outside the outer contour from line 33
+
+    REJECTED for 4 problems, with 2 items unchecked
+    """
+  expect_verdict(beam(unfolded(blocks)), 1, ending)
+}
+
+test "a drilled corner is an edge of its contour" with scenarios {
+  blocks = "BO | v 250o 300 22 | v 200o 237 22 | v 1750o 300 22 | {drilled_cope("-30")}"
+  ending = """
+    Unchecked
+      line 35: the notch isn't compared with the contour's points
+      line 40: the notch isn't compared with the contour's points
+
+    Rejected
+      line 27: the hole at x 250.00, y 300.00 is too near the outer contour from line 30: 20.00 mm, where it needs 33.00
+
+    REJECTED for 1 problem, with 2 items unchecked
+    """
+  expect_verdict(beam(unfolded(blocks)), 1, ending, "--edge-distance 1.5")
+}
+
 test "a round opening whose radius was rounded up keeps its whole width" with scenarios {
   blocks = "BO | v 1172.5o 200 22 | v 827o 200 22"
     + " | IK | v 1000o 38.05 161.96 | 1000 361.95 161.96 | 1000 38.05 0"
