@@ -1,9 +1,9 @@
-import ./faces { ShopRule }
+import ./faces { Face, ShopRule }
 import ./findings { Rejection }
 import ./inspection { inspect }
 import ./numbers { Exact }
 import ./samples { beam, header_with, header_with_angles }
-import ./shapes { Drawing, Drill, Piece, Vertex, beam_length }
+import ./shapes { Drawing, Drill, Nick, Piece, Vertex, beam_length }
 
 const shop_rule = ShopRule { web: :top, top_flange: :top, bottom_flange: :top }
 
@@ -188,6 +188,45 @@ test "a hole has to pass both without a contour's notches, and with a corner at 
     expect Set.of(found.map(it => it.line)) == Set.of((drawn + sharp).map(it => it.line))
     expect found.filter(it => drawn.any(other => other.line == it.line)) == drawn
   }
+}
+
+// The notches may be anywhere on the beam, and holes are tried all over every face.
+test "no hole that's accepted is in a circle that a w line drills, and no other is blamed for one" (
+  drawing: Drawing,
+  face: Face,
+  notches: [(Notch, Nick); 3],
+  drill: Drill,
+) {
+  var contour = drawing.vertices().map(point_line), plain = copy contour
+  for (it, nick) in notches {
+    at = Int(it.before) % (contour.size + 1)
+    contour.insert(at, "{it.x * 25}o {it.y * 25}{nick.fields()}")
+    plain.insert(at, "{it.x * 25}o {it.y * 25}t")
+  }
+
+  var lines: List<Text> = ["BO"], drilled = Set<Int>()
+  for on in Face.all {
+    for x in 25..beam_length by 50 {
+      for y in 75..=325 by 50 {
+        lines.push("  {on.letter} {x}o {y}{drill.fields()}")
+        is_in_circle = notches.any(((it, nick)) => {
+          nick.cuts_into(Vertex { x: it.x * 25, y: it.y * 25 }, drill, x, y)
+        })
+
+        if on.plate == face.plate and is_in_circle { drilled.add(25 + lines.size) }
+      }
+    }
+  }
+
+  lines.push(drawing.code())
+  [with_circles, without] = [contour, plain].map(points => {
+    text = (lines + points.map(line => "  {face.letter} {line}")).join("\n")
+    inspect(beam(text, header_with(10, "{beam_length}")), shop_rule).rejections
+  }) else panic("there are two")
+
+  expect Set.of(with_circles.map(it => it.line))
+    == Set.of(without.map(it => it.line)).union(drilled)
+  expect without.all(it => with_circles.has(it))
 }
 
 // In hundredths of a millimeter.

@@ -3,7 +3,7 @@ import ./faces { ShopRule }
 import ./inspection { inspect }
 import ./numbers { Hundredths }
 import ./samples { beam, header_with, header_with_angles }
-import ./shapes { Drawing, Drill, Saws, Sweep, Vertex, beam_length, notch }
+import ./shapes { Drawing, Drill, Nick, Saws, Sweep, Vertex, beam_length, notch }
 import ./waivers { Waivers }
 
 // Coordinates are in steps of 25 mm, so that holes often touch an edge or a contour exactly.
@@ -15,7 +15,15 @@ data Letters { face: Face?, mark: Edge? }
 
 // A contour's first line names its face, and every other line is written in one way.
 data Pen { face: Face, first_mark: Edge?, repeats_face: Bool, later_mark: Edge? }
-type Quirk = plain | left_open | beveled | notched | beveled_notch | garbled | two_points
+
+type Quirk =
+  | plain
+  | left_open
+  | beveled
+  | notched(Nick)
+  | beveled_notch(Nick)
+  | garbled
+  | two_points
 
 type Step =
   | hole(letters: Letters, x: Column, y: Row, drill: Drill)
@@ -27,7 +35,7 @@ type Step =
   | blank_line
 
 data Drilled { line: Int, face: Face, x: Int, y: Int, drill: Drill }
-data Closed { line: Int, face: Face, drawing: Drawing, has_notch: Bool }
+data Closed { line: Int, face: Face, drawing: Drawing, nick: Nick? }
 
 // A hole that passes several edges may be rejected for any one of them.
 data Finding { line: Int, texts: List<Text> }
@@ -151,9 +159,9 @@ fn Model.add_unreadable_contour(edit self, pen: Pen, vertices: [Vertex], is_garb
   }
 }
 
-fn Model.add_notch(edit self, face: Face, letters: Letters, has_bevel: Bool) {
-  @write(letters, notch.x, "{notch.y}t 5" + if has_bevel { " 30 5" } else { "" })
-  row = "{@read_position(face, letters.mark, notch.x, notch.y)} 5.00 notch"
+fn Model.add_notch(edit self, face: Face, letters: Letters, nick: Nick, has_bevel: Bool) {
+  @write(letters, notch.x, "{notch.y}{nick.fields()}" + if has_bevel { " 30 5" } else { "" })
+  row = "{@read_position(face, letters.mark, notch.x, notch.y)} {nick.radius()}.00 notch"
   @expected.contour_rows.push((face, if has_bevel { "{row}, bevel" } else { row }))
   @leave_unchecked("the notch isn't compared with the contour's points")
   if has_bevel { @leave_unchecked("weld bevels aren't supported") }
@@ -174,7 +182,7 @@ fn Model.add_contour(edit self, pen: Pen, drawing: Drawing, quirk: Quirk) {
   state = if is_closed { "closed" } else { "OPEN" }
   @expected.contour_rows.push((pen.face, "{side} contour from line {start}, {state}"))
 
-  has_notch = quirk is :notched | :beveled_notch
+  nick: Nick? = if quirk is :notched(it) | :beveled_notch(it) { it } else { none }
   for index, it in vertices {
     letters = pen.letters(index)
     has_bevel = quirk == :beveled and index == 1
@@ -183,11 +191,13 @@ fn Model.add_contour(edit self, pen: Pen, drawing: Drawing, quirk: Quirk) {
     @expected.contour_rows.push((pen.face, if has_bevel { "{row} bevel" } else { row }))
     if has_bevel { @leave_unchecked("weld bevels aren't supported") }
 
-    if has_notch and index == 1 { @add_notch(pen.face, letters, quirk == :beveled_notch) }
+    if nick is some(cut) and index == 1 {
+      @add_notch(pen.face, letters, cut, quirk is :beveled_notch(_))
+    }
   }
 
   if is_closed {
-    @closed.push(Closed { line: start, face: pen.face, drawing, has_notch })
+    @closed.push(Closed { line: start, face: pen.face, drawing, nick })
   } else {
     @reject(
       "the contour is open: it ends at x {last.x}.00, y {last.y}.00, "
@@ -265,7 +275,7 @@ fn Model.near_angled_end(self, hole: Drilled) -> Finding? {
 
 fn Model.near_notch(self, hole: Drilled) -> Finding? {
   failed = try @closed.first_where(it => {
-    it.has_notch
+    it.nick is not none
       and if shares_plate(it.face, hole.face) {
         it.drawing.notch_cuts_into(hole.drill, hole.x, hole.y)
       } else {
@@ -278,13 +288,28 @@ fn Model.near_notch(self, hole: Drilled) -> Finding? {
   in_doubt(hole, "the notches of the contour from line {failed.line} may cut it away")
 }
 
+// A notch's line is the third of its block.
+fn Model.in_drilled_corner(self, hole: Drilled) -> Finding? {
+  drilled = try @closed.first_where(it => {
+    shares_plate(it.face, hole.face)
+      and it.nick is some(nick)
+      and nick.cuts_into(notch, hole.drill, hole.x, hole.y)
+  })
+
+  in_doubt(hole, "it reaches into the notch on line {drilled.line + 3}")
+}
+
 fn in_doubt(hole: Drilled, why: Str) -> Finding {
   place = "the hole at x {hole.x}.00, y {hole.y}.00"
   Finding { line: hole.line, texts: ["{place} may be off the {face_name(hole.face)}: {why}"] }
 }
 
 fn Model.misplaced(self, hole: Drilled) -> Finding? {
-  @off_face(hole) else @lacks_flange(hole) else @near_angled_end(hole) else @near_notch(hole)
+  @off_face(hole)
+    else @lacks_flange(hole)
+    else @near_angled_end(hole)
+    else @near_notch(hole)
+    else @in_drilled_corner(hole)
 }
 
 // Clearances in steps of a quarter, so that many holes have just what they need.
@@ -333,11 +358,14 @@ fn Model.edges_around(self, hole: Drilled) -> List<(Text, F64)> {
   edges.push(("the top edge", if is_web(hole.face) { 400 - top } else { 300 - top }))
   for it in @closed {
     what = if it.drawing.code() == "AK" { "outer contour" } else { "cut-out" }
-    name = "the {what} from line {it.line}"
+    (name, has_notch) = ("the {what} from line {it.line}", it.nick is not none)
     if shares_plate(it.face, hole.face) {
-      edges.push((name, it.drawing.distance_to(hole.drill, hole.x, hole.y, it.has_notch)))
+      edges.push((name, it.drawing.distance_to(hole.drill, hole.x, hole.y, has_notch)))
+      if it.nick is some(nick) and nick.distance_to(notch, hole.drill, hole.x, hole.y) is some(to) {
+        edges.push((name, to))
+      }
     } else if is_web(it.face) and not @has_outline(hole.face) {
-      for x in it.drawing.flange_ends(it.has_notch) { edges.push((name, max(left - x, x - right))) }
+      for x in it.drawing.flange_ends(has_notch) { edges.push((name, max(left - x, x - right))) }
     }
   }
 
@@ -479,22 +507,26 @@ test "a report matches a plain model" (rule: ShopRule, steps: List<Step>, saws: 
   expect_report_of(rule, saws else Saws {}, steps)
 }
 
+fn contour_step(pen: Pen, drawing: Drawing, nick: Nick?) -> Step {
+  :contour(pen, drawing, if nick is some(it) { :notched(it) } else { :plain })
+}
+
 // Generated steps seldom put a hole near a contour of its own plate, and even less often near two.
 test "and so does one with holes on every face, between two contours" (
   rule: ShopRule,
-  before: (Pen, Drawing, Bool),
-  after: (Pen, Drawing, Bool),
+  before: (Pen, Drawing, Nick?),
+  after: (Pen, Drawing, Nick?),
   drill: Drill,
   saws: Saws?,
 ) {
-  var steps: List<Step> = [:contour(before.0, before.1, if before.2 { :notched } else { :plain })]
+  var steps: List<Step> = [contour_step(before.0, before.1, before.2)]
   for face in Face.all {
     for x in 2..=18 by 4 {
       for y in 2..=14 by 4 { steps.push(:hole(Letters { face, mark: none }, x, y, drill)) }
     }
   }
 
-  steps.push(:contour(after.0, after.1, if after.2 { :notched } else { :plain }))
+  steps.push(contour_step(after.0, after.1, after.2))
   expect_report_of(rule, saws else Saws {}, steps)
 }
 
@@ -509,14 +541,14 @@ test "so does one with clearances" (
 
 // Few generated holes are on the steel, so these are mostly for a bolt, and all over each face.
 test "and one with all three, for two kinds of hole on every face, around two contours" (
-  contours: [(Pen, Drawing, Bool); 2],
+  contours: [(Pen, Drawing, Nick?); 2],
   sweeps: [Sweep?; 2],
   saws: Saws?,
   quarters: [Quarters; 3],
 ) {
   drills = [Drill { bit: :bolt, sweep: sweeps[0] }, Drill { bit: :pipe, sweep: sweeps[1] }]
   var steps = List<Step>()
-  for index, (pen, drawing, has_notch) in contours {
+  for index, (pen, drawing, nick) in contours {
     for face in Face.all {
       for x in 2 + index..=18 by 3 + index {
         for y in 2..=14 by 3 + index {
@@ -525,7 +557,7 @@ test "and one with all three, for two kinds of hole on every face, around two co
       }
     }
 
-    steps.push(:contour(pen, drawing, if has_notch { :notched } else { :plain }))
+    steps.push(contour_step(pen, drawing, nick))
   }
 
   wanted = Wanted { edge: quarters[0], root: quarters[1], spacing: quarters[2] }

@@ -271,6 +271,25 @@ fn Vertex.spot(self) -> Vec2<F64> { vec2(F64(@x), F64(@y)) }
 // Where a drawing's notch is. Its line follows the second point's.
 pub const notch = Vertex { x: 7, y: 9 }
 
+// A notch's line is marked w if it's drilled, and otherwise t. Its radius is in steps of 25 mm.
+type SignedSteps = Int where -8 <= it <= 8
+pub data Nick { is_drilled: Bool, size: SignedSteps }
+
+pub fn Nick.radius(self) -> Int { @size * step }
+
+// What follows the y on its line.
+pub fn Nick.fields(self) -> Text { "{if @is_drilled { "w" } else { "t" }} {@radius()}" }
+
+// From the drill's center to the circle that this notch cuts about a place, if it cuts one.
+pub fn Nick.distance_to(self, at: Vertex, drill: Drill, x: Int, y: Int) -> F64? {
+  if not @is_drilled { return none }
+  max(level_pad(at.x, at.y, 0, 0, 0).gap_to(drill.track(x, y)), 0) - F64(@radius().abs())
+}
+
+pub fn Nick.cuts_into(self, at: Vertex, drill: Drill, x: Int, y: Int) -> Bool {
+  @distance_to(at, drill, x, y) is some(distance) and F64(drill.bit.diameter) / 2 - distance > 0.001
+}
+
 // 1 inside a counterclockwise triangle, -1 inside a clockwise one, and 0 outside.
 fn triangle_winding(corners: [Vec2<F64>; 3], spot: Vec2<F64>) -> Int {
   lefts = [0, 1, 2].count(at => (corners[(at + 1) % 3] - corners[at]).cross(spot - corners[at]) > 0)
