@@ -21,6 +21,7 @@
 11. Waiving a line changes nothing that's reported for another.
 12. Every pair of holes that's too near, by my spacing, is named in the report, whatever I waive.
     README.md lists the holes that take no part in spacing.
+13. A file with a hole in a drilled corner is never accepted.
 
 ## Other rules
 
@@ -44,11 +45,15 @@
 - A slot's position is the center of its first end. Its length and width are the distances that the
   drill's center travels, and it's turned counterclockwise about that position.
 - An AK or IK block is one contour of at least 3 points, on one face. Notch lines aren't points.
-- When a notch line is taken as a corner, its radius and that of the line before it are ignored. A
+- When a notch line is taken as a corner, its radius and that of the line before it bend nothing. A
   block's first and last lines are neighbors.
+- A drilled corner in the web doesn't count for a flange's holes, even for their edge distance.
+- A hole on `h` that's in a drilled corner "may be off the web". Its other rejections for where it is
+  say "the back of the web".
 - A radius bends the way to the next point, counterclockwise if it's positive, by at most half a
   circle. One that's more than 0.02 mm too small for that is rejected.
 - A hole may overlap a contour by 0.001 mm, but a mark with no diameter has to stay that far from it.
+  Either may reach 0.001 mm into a drilled corner.
 - Outer contours of a flange that lie apart are its pieces, and a hole may be in any one. Where they
   touch or overlap, and always on the web, a hole has to be inside them all. A hole that's in no
   piece, with or without the notches, is rejected by the first, even if another is nearer.

@@ -16,8 +16,9 @@ pub table Side | title: Str {
 }
 
 // A radius other than 0 makes the way to the next point an arc of at most half a circle, which runs
-// counterclockwise if the radius is positive.
-pub data Point { at: Position, radius: Number, has_bevel: Bool }
+// counterclockwise if the radius is positive. Only a notch's line is drilled, if it's marked w, and
+// that cuts a circle of its radius about it.
+pub data Point { at: Position, radius: Number, has_bevel: Bool, is_drilled: Bool }
 
 // Two arcs make a circle, so three points are the fewest that can enclose anything.
 pub type Points = List<Point> where it.size >= 3
@@ -111,7 +112,8 @@ fn parse_line(line: Line, edit carried: Carried) -> (Point, Bool) {
 
   var fields = Fields(line)
   at = fields.position(edit carried)
-  is_notch = fields.accept("t") or fields.accept("w")
+  is_drilled = fields.accept("w")
+  is_notch = is_drilled or fields.accept("t")
   radius: Number = if fields.is_finished() { 0 } else { fields.number("the radius") }
 
   var has_bevel = false
@@ -120,5 +122,5 @@ fn parse_line(line: Line, edit carried: Carried) -> (Point, Bool) {
   }
 
   fields.finish()
-  (Point { at, radius, has_bevel }, is_notch)
+  (Point { at, radius, has_bevel, is_drilled }, is_notch)
 }

@@ -1,11 +1,11 @@
 // Finds holes in steel that a contour cuts away, and measures how near the others come to it.
 import vectors { vec2 }
-import ./contours { Contour, Reading, Side }
+import ./contours { Contour, Point, Reading, Side }
 import ./faces { Plate }
 import ./header { Dimensions }
 import ./holes { Hole }
-import ./numbers { Hundredths }
-import ./outline { Corner, Outline, Spot }
+import ./numbers { Hundredths, Number }
+import ./outline { Circle, Corner, Outline, Spot }
 import ./tracks { Track }
 
 // Arcs are worked out in floating point, so a hole may overlap a contour by this many millimeters.
@@ -19,6 +19,7 @@ pub type Cut {
   pub readonly plate: Plate,
   start: Spot,
   outline: Outline,
+  drilled: List<Circle>,
 }
 
 pub fn Cut.new(contour: Contour, reading: Reading) -> Cut {
@@ -37,7 +38,17 @@ pub fn Cut.new(contour: Contour, reading: Reading) -> Cut {
     plate: contour.face.plate,
     start: corners[0].spot,
     outline: Outline(corners),
+    drilled: contour.notches.filter(notch => notch.is_drilled).map(circle_of),
   }
+}
+
+fn circle_of(notch: Point) -> Circle {
+  Circle { center: vec2(F64(notch.at.x), F64(notch.at.y)), radius: F64(notch.radius).abs() }
+}
+
+// Whether a drill of this diameter, on this track, overlaps the notch's circle by over `slack`.
+pub fn overlaps_circle(track: Track, diameter: Number, notch: Point) -> Bool {
+  track.reaches_into(F64(diameter) / 2 - slack, circle_of(notch))
 }
 
 // A cut goes right through its plate, so one on either face of the web applies to both.
@@ -89,8 +100,8 @@ pub fn Cut.lacks_flange_at(self, hole: Hole, size: Dimensions) -> Bool {
   @outline.comes_within(slack, left, right) or not @outline.encloses(left)
 }
 
-// From a hole of its own plate.
-pub fn Cut.distance_to(self, track: Track) -> Hundredths { track.distance_to(@outline) }
+// From a hole of its own plate, to its line or to one of its drilled corners.
+pub fn Cut.distance_to(self, track: Track) -> Hundredths { track.distance_to(@outline, @drilled) }
 
 // From a flange's hole to where this cuts that flange, if it's the web's outer contour, and does.
 pub fn Cut.distance_along(self, flange: Plate, track: Track, size: Dimensions) -> Hundredths? {

@@ -18,6 +18,7 @@ pub type Doubt =
   | missing_flange(web_contour_line: Int)
   | angled_cut(End)
   | notches(contour_line: Int)
+  | drilled_corner(notch_line: Int)
 
 // What a hole has to keep its distance from.
 pub type Obstacle =

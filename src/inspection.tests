@@ -267,7 +267,7 @@ test "a hole that's only off once notches are corners names the first contour th
   expect doubted("o 190s 250 22", "{notched_opening} | {notched_web}") == :notches(35)
 }
 
-test "a notch is the last of the reasons to reject a hole" {
+test "a notch comes after the other reasons to reject a hole" {
   expect crossed("v 50o 360 22", notched_web) == :outer_contour(28)
   expect doubted("o 100s 75 22", notched_web, "0 0 45 0") == :missing_flange(28)
   expect doubted("o 190s 75 22", notched_web, "0 0 45 0") == :angled_cut(:start)
@@ -279,4 +279,32 @@ test "a flange may still be in pieces once its notches are corners" {
     + " | AK | o 1100s 0 | 2000 0 | 1800 150t 5 | 2000 300 | 1100 300 | 1100 0"
   expect doubted(each("o 100s 150 22", "o 1500s 150 22"), pieces) is none
   expect doubted(each("o 800s 150 22", "o 1900s 150 22"), pieces) == :notches(28)
+}
+
+// The cope's corner is drilled, by the sixth of these lines.
+const drilled_web =
+  "AK | v 0o 0 | 2000 0 | 2000 400 | 200 400 | 200 300w 30 | 200 300 | 0 300 | 0 0"
+
+test "a hole or a mark may reach 0.001 mm into a drilled corner, and no more" {
+  (enough, over) = each(
+    ("v 240.999o 300 22", "v 240.998999o 300 22"),
+    ("h 224.5994o 267.2008 22", "h 224.599399o 267.2008 22"),
+    ("v 229.999o 300m 0", "v 229.998999o 300m 0"),
+  )
+  expect doubted(enough, drilled_web) is none
+  expect doubted(over, drilled_web) == :drilled_corner(33)
+}
+
+test "a drilled corner is the last doubt, and the file's first is named" {
+  expect doubted(
+    "v 190o 310 4",
+    "AK | v 0o 0 | 2000 0 | 2000 400 | 200 400 | 200 300w 30 | 0 300 | 0 0",
+  ) == :notches(28)
+  opening = "IK | h 300o 200 | 400 200 | 400 300 | 300 300w 60 | 300 300w 70 | 300 300 | 300 200"
+  expect doubted("v 235o 300 22", "{opening} | {drilled_web}") == :drilled_corner(32)
+  expect doubted("v 235o 300 22", "{drilled_web} | {opening}") == :drilled_corner(33)
+}
+
+test "an open contour drills no corner" {
+  expect rejected("BO | v 212o 288 22 | {drilled_web} | 50 50") is [(37, :open_contour(_, _))]
 }

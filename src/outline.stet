@@ -20,6 +20,8 @@ pub const float_noise = 0.000_000_001
 data Arc { center: Spot, radius: F64, turn: F64 }
 data Side { start: Spot, end: Spot, arc: Arc? = none }
 
+pub data Circle { center: Spot, radius: F64 }
+
 pub type Outline { sides: List<Side> }
 
 // The last corner is joined to the first.
@@ -85,6 +87,14 @@ pub fn Outline.distance_to(self, other: Outline) -> F64 {
   }
 
   least
+}
+
+// From the circle's rim to the outline or anything inside it. It's negative if they overlap.
+pub fn Outline.gap_to(self, circle: Circle) -> F64 {
+  if @encloses(circle.center) { return -circle.radius }
+  var least = F64.infinity()
+  for side in @sides { least = min(least, side.distance_to(circle.center)) }
+  least - circle.radius
 }
 
 // Each x at which the outline crosses or touches the level line at `y`. A side that runs along the

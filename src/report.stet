@@ -201,7 +201,7 @@ fn reason_text(reason: Reason) -> Text {
     :off_face(at, crossed) =>
       "the hole at {place(at)} is off the {at.face.title}: " + "it reaches {boundary_text(crossed)}"
     :maybe_off_face(at, doubt) =>
-      "the hole at {place(at)} may be off the {at.face.title}: {doubt_text(doubt)}"
+      "the hole at {place(at)} may be off the {doubted_title(at.face, doubt)}: {doubt_text(doubt)}"
     :too_near(at, it) => "the hole at {place(at)} is too near {obstacle_text(it.obstacle)}: "
       + "{it.distance} mm, where it needs {it.need}"
   }
@@ -220,11 +220,17 @@ fn obstacle_text(obstacle: Obstacle) -> Text {
   }
 }
 
+// A drilled corner's rejection names the web, from whichever side its hole is drilled.
+fn doubted_title(face: Face, doubt: Doubt) -> Str {
+  if doubt is :drilled_corner(_) and face == :web_back { Face.web_front.title } else { face.title }
+}
+
 fn doubt_text(doubt: Doubt) -> Text {
   match doubt {
     :missing_flange(line) => "the web's outer contour from line {line} leaves the flange out there"
     :angled_cut(which) => "no contour draws the angled cut at the beam's {which.name}"
     :notches(line) => "the notches of the contour from line {line} may cut it away"
+    :drilled_corner(line) => "it reaches into the notch on line {line}"
   }
 }
 

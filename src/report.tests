@@ -296,7 +296,8 @@ fn Model.in_drilled_corner(self, hole: Drilled) -> Finding? {
       and nick.cuts_into(notch, hole.drill, hole.x, hole.y)
   })
 
-  in_doubt(hole, "it reaches into the notch on line {drilled.line + 3}")
+  face = if is_web(hole.face) { Face.web_front } else { hole.face }
+  in_doubt(Drilled { ..hole, face }, "it reaches into the notch on line {drilled.line + 3}")
 }
 
 fn in_doubt(hole: Drilled, why: Str) -> Finding {

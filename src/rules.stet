@@ -1,6 +1,6 @@
 // The rules that a part has to keep, once it has been read.
 import ./contours { Contour, Reading }
-import ./cuts { Cut }
+import ./cuts { Cut, overlaps_circle }
 import ./faces { End, Face, Plate, Position, ShopRule }
 import ./findings { Boundary, Doubt, Reason, Rejection }
 import ./header { Dimensions, Header }
@@ -9,11 +9,13 @@ import ./numbers { Exact, Number }
 import ./part { Part }
 import ./shortfalls { is_undrawn }
 import ./soundness {
-  blames_hole, clears_contours, clears_end, cuts_away, drill_fits, drill_passes, fails_contour,
-  has_notches, has_outline, has_wrong_mark, is_beyond_doubt, is_deserved, is_first_doubt,
-  is_in_doubt, is_over_beam, keeps_flange, leaves_flange_out, names_contour, reaches_past,
-  reports_doubt, reports_hole, reports_mark, reports_open, returns_to_start, shares_plate,
+  blames_hole, clears_contours, clears_drilled_corners, clears_end, cuts_away, drill_fits,
+  drill_passes, fails_contour, has_notches, has_outline, has_wrong_mark, is_beyond_doubt,
+  is_deserved, is_first_doubt, is_first_drilled_corner, is_in_doubt, is_over_beam, keeps_flange,
+  leaves_flange_out, names_contour, reaches_past, reports_doubt, reports_hole, reports_mark,
+  reports_open, returns_to_start, shares_plate,
 }
+import ./tracks { Track }
 
 // A hole may reach this far into the stretch that an angled cut leaves in doubt.
 const stretch_tolerance: Exact = 0.001
@@ -326,7 +328,26 @@ fn first_doubt(hole: Hole, header: Header, drawn: Cuts, sharp: Cuts?) -> Doubt? 
   if is_in_undrawn_cut(hole, :start, header, drawn) { return :angled_cut(:start) }
   if is_in_undrawn_cut(hole, :end, header, drawn) { return :angled_cut(:end) }
   cuts = try sharp
-  :notches(try cuts.first_failed(hole, header.dimensions))
+  if cuts.first_failed(hole, header.dimensions) is some(line) { return :notches(line) }
+  :drilled_corner(try first_drilled_corner(hole, drawn.contours))
+}
+
+// The line of the first notch that drills away some of the hole's steel.
+fn first_drilled_corner(hole: Hole, contours: [Contour]) -> Int? {
+  claim if result is none { clears_drilled_corners(hole, contours) }
+  claim if result is some(line) { is_first_drilled_corner(line, hole, contours) }
+
+  track = Track(hole)
+  for index, contour in contours {
+    invariant clears_drilled_corners(hole, contours[..index])
+
+    if contour.face.plate != hole.at.face.plate or not is_closed(contour) { continue }
+    for notch in contour.notches {
+      if notch.is_drilled and overlaps_circle(track, hole.diameter, notch) { return notch.at.line }
+    }
+  }
+
+  none
 }
 
 // Whether that end is angled, and no contour says where it cuts this face.

@@ -1,13 +1,15 @@
 // What the claims mean by a sound part. These are written apart from the rules that they judge, and
 // share no helper or constant with them, but for `Part.positions`, `Hole.centers`,
-// `EndCut.stretch` and the geometry of a `Cut`. A number's `units` are millionths of a millimeter.
-import ./contours { Contour, Reading }
-import ./cuts { Cut }
+// `EndCut.stretch` and the floating-point geometry. A number's `units` are millionths of a
+// millimeter.
+import ./contours { Contour, Point, Reading }
+import ./cuts { Cut, overlaps_circle }
 import ./faces { Edge, End, Face, Position, ShopRule }
 import ./findings { Boundary, Doubt, Rejection }
 import ./header { Dimensions, Header }
 import ./holes { Center, Hole }
 import ./part { Part }
+import ./tracks { Track }
 
 spec fn end_line(contour: Contour) -> Int { contour.points[contour.points.size - 1].at.line }
 
@@ -80,7 +82,7 @@ pub spec fn shares_plate(a: Face, b: Face) -> Bool {
   a == b or (a is :web_front | :web_back and b is :web_front | :web_back)
 }
 
-// These three do rest on the code. The geometry is in floating point, and is only tested.
+// These do rest on the code. The geometry is in floating point, and is only tested.
 spec fn cuts_into(contour: Contour, hole: Hole, reading: Reading) -> Bool {
   Cut(contour, reading).removes_part_of(hole)
 }
@@ -91,6 +93,10 @@ spec fn lie_apart(a: Contour, b: Contour, reading: Reading) -> Bool {
 
 spec fn lacks_flange(contour: Contour, hole: Hole, size: Dimensions, reading: Reading) -> Bool {
   Cut(contour, reading).lacks_flange_at(hole, size)
+}
+
+fn is_in_circle(hole: Hole, notch: Point) -> Bool {
+  overlaps_circle(Track(hole), hole.diameter, notch)
 }
 
 // The hole is wholly inside one piece of its flange, and this contour goes around another.
@@ -203,6 +209,30 @@ pub spec fn has_notches(contours: [Contour]) -> Bool {
   any contour in contours { returns_to_start(contour) and contour.notches.size > 0 }
 }
 
+spec fn drills_away(contour: Contour, notch: Point, hole: Hole) -> Bool {
+  returns_to_start(contour)
+    and shares_plate(contour.face, hole.at.face)
+    and notch.is_drilled
+    and is_in_circle(hole, notch)
+}
+
+pub spec fn clears_drilled_corners(hole: Hole, contours: [Contour]) -> Bool {
+  every contour in contours {
+    every notch in contour.notches { not drills_away(contour, notch, hole) }
+  }
+}
+
+pub spec fn is_first_drilled_corner(line: Int, hole: Hole, contours: [Contour]) -> Bool {
+  opaque
+  any index, contour in contours {
+    clears_drilled_corners(hole, contours[..index]) and any at, notch in contour.notches {
+      notch.at.line == line
+        and drills_away(contour, notch, hole)
+        and every earlier in contour.notches[..at] { not drills_away(contour, earlier, hole) }
+    }
+  }
+}
+
 // Nothing in the file leaves it open whether the hole is on the steel.
 pub spec fn is_beyond_doubt(hole: Hole, header: Header, contours: [Contour]) -> Bool {
   opaque
@@ -213,6 +243,7 @@ pub spec fn is_beyond_doubt(hole: Hole, header: Header, contours: [Contour]) -> 
       clears_contours(hole, contours, :sharp)
         and keeps_flange(hole, header.dimensions, contours, :sharp)
     }
+    and clears_drilled_corners(hole, contours)
 }
 
 // The hole has this doubt, and none that comes before it.
@@ -230,6 +261,12 @@ pub spec fn is_first_doubt(doubt: Doubt, hole: Hole, header: Header, all: [Conto
       and clears_end(hole, :end, header, all)
       and has_notches(all)
       and fails_contour(line, hole, size, all, :sharp)
+    :drilled_corner(line) => keeps_flange(hole, size, all, :drawn)
+      and clears_end(hole, :start, header, all)
+      and clears_end(hole, :end, header, all)
+      and clears_contours(hole, all, :sharp)
+      and keeps_flange(hole, size, all, :sharp)
+      and is_first_drilled_corner(line, hole, all)
   }
 }
 

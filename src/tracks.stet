@@ -2,7 +2,7 @@
 import vectors { vec2 }
 import ./holes { Center, Extent, Hole }
 import ./numbers { Hundredths }
-import ./outline { Corner, Outline, Spot, float_noise }
+import ./outline { Circle, Corner, Outline, Spot, float_noise }
 
 pub type Track { extent: Extent, start: Spot, outline: Outline }
 
@@ -32,8 +32,16 @@ pub fn Track.distance_under(self, limit: Hundredths, other: Track) -> Hundredths
   if distance < limit { distance } else { none }
 }
 
-pub fn Track.distance_to(self, outline: Outline) -> Hundredths {
-  rounded(outline.distance_to(@outline))
+// To the nearest of the outline and the circles.
+pub fn Track.distance_to(self, outline: Outline, circles: [Circle]) -> Hundredths {
+  var least = outline.distance_to(@outline)
+  for circle in circles { least = min(least, @outline.gap_to(circle)) }
+  rounded(least)
+}
+
+// Whether anything within `reach` of the track is inside the circle.
+pub fn Track.reaches_into(self, reach: F64, circle: Circle) -> Bool {
+  @outline.gap_to(circle) < reach - float_noise
 }
 
 // How far along x it is to where the outline meets the level line at `y`, if it does.
