@@ -281,6 +281,21 @@ test "a circle that's written as three equal points is rejected, and isn't liste
   expect_verdict(beam(unfolded(blocks)), 1, ending)
 }
 
+test "a contour that crosses or touches itself is rejected" with scenarios {
+  blocks = "BO | v 100o 200 22 | AK | v 200o 0 | 2000 0 | 2000 400 | 300 400 | 300 150 | 0 150"
+    + " | 0 250 | 200 250 | 200 0 | IK | v 900o 100 | 1100 300 | 1100 100 | 900 300 | 900 100"
+    + " | IK | o 500s 50 | 600 50 | 600 100 | 550 50 | 500 100 | 500 50"
+  ending = """
+    Rejected
+      line 36: the contour meets itself: the side from here crosses or touches the side from line 33
+      line 41: the contour meets itself: the side from here crosses or touches the side from line 39
+      line 47: the contour meets itself: the side from here crosses or touches the side from line 45
+
+    REJECTED for 3 problems
+    """
+  expect_verdict(beam(unfolded(blocks)), 1, ending)
+}
+
 test "a hole or a slot that's too near the root is rejected" with scenarios {
   blocks = "BO | v 100o 62 22 | v 200o 61.99 22 | h 300o 300 22 0l 45 0 90 | o 100s 150 22"
     + " | o 200s 194.75 22 | u 100s 110 26 | u 300s 75 22 0l 150 0 90 | o 400s 150m 0"
