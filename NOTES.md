@@ -7,8 +7,8 @@
 3. A file that puts any part of a hole off its face is never accepted. README.md gives the two
    limits on where a face is taken to end.
 4. Every rejection tells me the line and the reason. A sound file isn't rejected, unless it leaves a
-   hole in one of the doubts that README.md lists, or falls short of a clearance that I give. A hole
-   that's clear of all those doubts is never rejected for them.
+   hole in one of the doubts that README.md lists, falls short of a clearance that I give, or has a
+   contour that meets itself. A hole that's clear of all those doubts is never rejected for them.
 5. Nothing is skipped in silence. Every unsupported block is reported as unchecked, even in a
    rejected file, and a line that can't be read gets the file rejected.
 6. Every hole and contour that was read is listed under its own face, with the file's numbers.
@@ -21,7 +21,7 @@
 11. Waiving a line changes nothing that's reported for another.
 12. Every pair of holes that's too near, by my spacing, is named in the report, whatever I waive.
     README.md lists the holes that take no part in spacing.
-13. A file with a hole in a drilled corner is never accepted.
+13. A file with a hole in a drilled corner, or a contour that meets itself, is never accepted.
 
 ## Other rules
 
@@ -58,6 +58,7 @@
   touch or overlap, and always on the web, a hole has to be inside them all. A hole that's in no
   piece, with or without the notches, is rejected by the first, even if another is nearer.
 - Holes aren't compared with an open contour.
+- Sides that are exactly 0.001 mm apart meet. An arc is followed to its next point, past any notch line.
 - A header or a contour that can't be read gets one rejection, for its first fault, and isn't listed.
 - A clearance is read like a number in the file, by its value, so `2.500` and `25e-1` are both 2.5.
 - Two edges tie if their distances are the same once they're rounded.

@@ -10,7 +10,7 @@ import ./tracks { Track }
 
 // Arcs are worked out in floating point, so a hole may overlap a contour by this many millimeters.
 // That lets one that just touches it pass.
-const slack = 0.001
+pub const slack = 0.001
 
 // A closed contour, in the form that holes are compared with.
 pub type Cut {

@@ -182,7 +182,10 @@ test "a hole has to pass both without a contour's notches, and with a corner at 
     corners[(at - 1).floor_mod(corners.size)].radius = 0
     corners.insert(at, Vertex { x: notch.x * 25, y: notch.y * 25 })
     notched.insert(at, "{notch.x * 25}o {notch.y * 25}t -10")
+
+    // Written as points, the corners may make the contour meet itself. As notches, they don't.
     sharp = rejections_by(code, face, (corners + [corners[0]]).map(point_line), drill)
+      .filter(it => it.reason is not :meets_itself(_))
 
     found = rejections_by(code, face, notched, drill)
     expect Set.of(found.map(it => it.line)) == Set.of((drawn + sharp).map(it => it.line))

@@ -18,8 +18,8 @@ import ./shortfalls {
 }
 import ./soundness {
   clears_contours, drill_fits, has_wrong_mark, is_beyond_doubt, is_deserved, is_over_beam, is_sound,
-  is_unreadable, leaves_start, reports_doubt, reports_hole, reports_mark, reports_open,
-  returns_to_start,
+  is_unreadable, leaves_start, reports_doubt, reports_hole, reports_mark, reports_meetings,
+  reports_open, returns_to_start,
 }
 import ./waivers { Waivers }
 
@@ -63,6 +63,9 @@ pub fn inspect(
   claim every contour in result.part.contours {
     returns_to_start(contour) or reports_open(result.rejections, contour)
   }
+
+  // Each closed contour that meets itself is rejected at the side where it first does.
+  claim reports_meetings(result.rejections, result.part.contours)
 
   // Each wrong mark is rejected at its line.
   claim every at in result.part.positions() {

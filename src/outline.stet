@@ -122,6 +122,33 @@ fn Arc.circle_crossings(self, y: F64) -> List<F64> {
   [@center.x - aside, @center.x + aside]
 }
 
+// A side that's to be compared with many others, and the corners of a box that holds it.
+pub type BoxedSide { side: Side, low: Spot, high: Spot }
+
+pub fn BoxedSide.new(corner: Corner, end: Spot) -> BoxedSide {
+  (start, side) = (corner.spot, side_from(corner, end))
+
+  // No arc is more than half a circle, so none strays farther from its chord than at its middle.
+  bulge = side.arc.map(arc => arc.radius - ((start + end) / 2 - arc.center).length()) else 0
+  BoxedSide {
+    side,
+    low: vec2(min(start.x, end.x) - bulge, min(start.y, end.y) - bulge),
+    high: vec2(max(start.x, end.x) + bulge, max(start.y, end.y) + bulge),
+  }
+}
+
+// Whether the two cross, or pass no more than `reach` from each other.
+pub fn BoxedSide.is_within(self, reach: F64, other: BoxedSide) -> Bool {
+  limit = reach + float_noise
+
+  // Nearly all pairs are settled by their boxes.
+  @low.x - other.high.x <= limit
+    and other.low.x - @high.x <= limit
+    and @low.y - other.high.y <= limit
+    and other.low.y - @high.y <= limit
+    and @side.distance_to_side(other.side) <= limit
+}
+
 // Two arcs are closest at an end of either, where they cross, or in line with both centers.
 fn Side.distance_to_side(self, other: Side) -> F64 {
   facing = other.arc else return @distance_to_path(other)

@@ -117,6 +117,23 @@ test "two outlines are as far apart as walks along them" (shapes: [[(GridSpot, G
   expect not Outline(corners[0]).comes_near(least.sqrt() - 0.09, Outline(corners[1]))
 }
 
+test "so are two sides, whose boxes hide no meeting" (sides: [(GridSpot, Grid, GridSpot); 2]) {
+  corners = sides.map(((from, radius, to)) => {
+    [Corner { spot: from.spot(), radius: F64(radius) * 1.5 }, Corner { spot: to.spot() }]
+  })
+
+  // The walk's first 200 steps take it along the side.
+  var least = F64.infinity()
+  facing = walked(corners[1])
+  for spot in walked(corners[0])[..=200] {
+    for other in facing[..=200] { least = min(least, (spot - other).length_squared()) }
+  }
+
+  boxed = corners.map(ends => BoxedSide(ends[0], ends[1].spot))
+  expect boxed[0].is_within(least.sqrt() + 0.0001, boxed[1])
+  expect not boxed[0].is_within(least.sqrt() - 0.09, boxed[1])
+}
+
 test "two arcs can cross or touch far from their ends" {
   circle = Outline([corner(0, -50, 50), corner(0, 50, 50)])
   (x, gap) = each((90.0, 0.0), (100.0, 0.0), (110.0, 10.0), (-110.0, 10.0))

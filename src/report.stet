@@ -196,6 +196,8 @@ fn reason_text(reason: Reason) -> Text {
     :unsupported_shape(code) => "the profile code '{code}' isn't supported, only I and U are"
     :open_contour(first, last) => "the contour is open: it ends at {place(last)}, "
       + "but starts at {place(first)} on line {first.line}"
+    :meets_itself(line) =>
+      "the contour meets itself: the side from here crosses or touches the side from line {line}"
     :wrong_edge(face, marked, expected) => "marked as measured from the {edge_text(marked)}, "
       + "but the shop measures the {face.title} from its {edge_text(expected)}"
     :off_face(at, crossed) =>

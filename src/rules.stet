@@ -8,12 +8,13 @@ import ./holes { Center, Hole }
 import ./numbers { Exact, Number }
 import ./part { Part }
 import ./shortfalls { is_undrawn }
+import ./sides { first_meeting }
 import ./soundness {
-  blames_hole, clears_contours, clears_drilled_corners, clears_end, cuts_away, drill_fits,
-  drill_passes, fails_contour, has_notches, has_outline, has_wrong_mark, is_beyond_doubt,
-  is_deserved, is_first_doubt, is_first_drilled_corner, is_in_doubt, is_over_beam, keeps_flange,
-  leaves_flange_out, names_contour, reaches_past, reports_doubt, reports_hole, reports_mark,
-  reports_open, returns_to_start, shares_plate,
+  blames_hole, blames_meeting, reports_meetings, clears_contours, clears_drilled_corners,
+  clears_end, cuts_away, drill_fits, drill_passes, fails_contour, has_notches, has_outline,
+  has_wrong_mark, is_beyond_doubt, is_deserved, is_first_doubt, is_first_drilled_corner,
+  is_in_doubt, is_over_beam, keeps_flange, leaves_flange_out, names_contour, reaches_past,
+  reports_doubt, reports_hole, reports_mark, reports_open, returns_to_start, shares_plate,
 }
 import ./tracks { Track }
 
@@ -25,6 +26,7 @@ pub fn rejections(part: Part, rule: ShopRule) -> List<Rejection> {
     returns_to_start(contour) or reports_open(result, contour)
   }
 
+  claim reports_meetings(result, part.contours)
   claim every at in part.positions() {
     if has_wrong_mark(at, rule) { reports_mark(result, at) }
   }
@@ -59,8 +61,9 @@ pub fn rejections(part: Part, rule: ShopRule) -> List<Rejection> {
   open = open_contours(part.contours)
   mismarked = wrong_marks(part.positions(), rule)
   misplaced = holes_off_faces(part)
+  tangled = self_meetings(part.contours)
   proof stay_deserved(open, mismarked, misplaced, part, rule)
-  open + mismarked + misplaced
+  open + mismarked + misplaced + tangled
 }
 
 // Among all that `rejections` knows, this needs the longer search.
@@ -85,6 +88,19 @@ fn open_contours(contours: [Contour]) -> List<Rejection> {
   contours.filter(contour => not is_closed(contour)).map(contour => Rejection {
     line: contour.last().line,
     reason: :open_contour(contour.first(), contour.last()),
+  })
+}
+
+fn self_meetings(contours: [Contour]) -> List<Rejection> {
+  claim reports_meetings(result, contours)
+  claim every it in result {
+    any contour in contours { blames_meeting(it, contour) }
+  }
+
+  contours.filter_map(contour => {
+    if not is_closed(contour) { return none }
+    (line, earlier_line) = try first_meeting(contour)
+    Rejection { line, reason: :meets_itself(earlier_line) }
   })
 }
 

@@ -1,7 +1,8 @@
 import ./faces { Face, ShopRule }
 import ./inspection { inspect }
+import ./numbers { Exact }
 import ./report { render }
-import ./samples { beam }
+import ./samples { beam, unfolded }
 
 const shop_rule = ShopRule { web: :top, top_flange: :top, bottom_flange: :top }
 
@@ -78,4 +79,42 @@ test "a contour of straight sides is rejected just if it meets itself, where it 
   for size in 2..=9 {
     expect_judged(if is_outer { "AK" } else { "IK" }, face, stops[..size])
   }
+}
+
+// The line of each side that's rejected, and of the one that it meets. The IK is on line 26.
+fn meetings(points: Str) -> List<(Int, Int)> {
+  inspect(beam(unfolded("IK | {points}")), shop_rule).rejections.filter_map(it => {
+    :meets_itself(earlier_line) = it.reason else return none
+    (it.line, earlier_line)
+  })
+}
+
+// In thousandths of a millimeter.
+type Shift = Int where 0 <= it <= 1_000_000
+
+test "sides meet if they're 0.001 mm apart, and no more, wherever they are" (shift: Shift) {
+  y = Exact.units(shift * 1000)
+  (start, end) = ("v 0o {y} | 100 {y} | 100 1100", "0 1100 | 0 {y}")
+  expect meetings("{start} | 50 {y + 0.001} | {end}") == [(29, 27)]
+  expect meetings("{start} | 50 {y + 0.001001} | {end}") == []
+}
+
+test "a side is left out if its ends are within 0.01 mm in both x and y" {
+  expect meetings("v 0o 0 | 100 0 | 99.99 -0.01 | 100 100 | 0 100 | 0 0") == []
+  expect meetings("v 0o 0 | 100 0 | {each("99.989999 -0.01", "99.99 -0.010001")} | 100 100 | 0 0")
+    == [(29, 27)]
+
+  // The last side overshoots the first, and a short one comes back.
+  expect meetings("v 0o 0 | 0 0 | 100 0 | 100 100 | 0 100 | 0.01 -0.01 | 0 0") == []
+}
+
+test "an arc meets a side by its bulge, even with a notch's line before its end" {
+  notch = each("", "| 100 20t 5")
+  expect meetings("v 0o 0 | 100 0 | 100 50 -50 {notch} | 0 50 | 0 0") == [(29, 27)]
+  expect meetings("v 0o 0 | 100 0 | 100 50 {each("50", "-50.1")} {notch} | 0 50 | 0 0") == []
+  expect meetings("v 0o 0 -50 | 100 0 | 100 100 -50 | 0 100 | 0 0") == [(29, 27)]
+}
+
+test "an open contour isn't rejected for meeting itself too" {
+  expect meetings("v 0o 0 | 100 100 | 100 0 | 0 100 | 0 50") == []
 }

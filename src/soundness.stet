@@ -1,5 +1,5 @@
 // What the claims mean by a sound part. These are written apart from the rules that they judge, and
-// share no helper or constant with them, but for `Part.positions`, `Hole.centers`,
+// share no helper or constant with them, but for `Part.positions`, `Hole.centers`, `legs`,
 // `EndCut.stretch` and the floating-point geometry. A number's `units` are millionths of a
 // millimeter.
 import ./contours { Contour, Point, Reading }
@@ -9,6 +9,7 @@ import ./findings { Boundary, Doubt, Rejection }
 import ./header { Dimensions, Header }
 import ./holes { Center, Hole }
 import ./part { Part }
+import ./sides { Leg, are_touching, legs }
 import ./tracks { Track }
 
 spec fn end_line(contour: Contour) -> Int { contour.points[contour.points.size - 1].at.line }
@@ -25,6 +26,62 @@ pub spec fn leaves_start(contour: Contour) -> Bool {
   any point in contour.points {
     (point.at.x.units - first.x.units).abs() > 10_000
       or (point.at.y.units - first.y.units).abs() > 10_000
+  }
+}
+
+pub spec fn long_legs(contour: Contour) -> [Leg] {
+  legs(contour).filter(leg => {
+    (leg.to.x.units - leg.from.at.x.units).abs() > 10_000
+      or (leg.to.y.units - leg.from.at.y.units).abs() > 10_000
+  })
+}
+
+// This rests on the code. The geometry is in floating point, and is only tested.
+fn touch(a: Leg, b: Leg) -> Bool { are_touching(a.shape(), b.shape()) }
+
+// The sides at these indexes touch, and aren't neighbors either way around.
+pub spec fn meet(sides: [Leg], earlier: Int, later: Int) -> Bool {
+  0 <= earlier < later < sides.size
+    and 1 < later - earlier < sides.size - 1
+    and touch(sides[earlier], sides[later])
+}
+
+spec fn none_meet_before(sides: [Leg], end: Int) -> Bool {
+  every later in 0..end {
+    every earlier in 0..later { not meet(sides, earlier, later) }
+  }
+}
+
+pub spec fn is_simple(contour: Contour) -> Bool {
+  opaque
+  none_meet_before(long_legs(contour), long_legs(contour).size)
+}
+
+// The side from `line` is the first that meets an earlier one, and the other is the first it meets.
+pub spec fn is_first_meeting(contour: Contour, line: Int, earlier_line: Int) -> Bool {
+  opaque
+  sides = long_legs(contour)
+  any later, side in sides {
+    side.from.at.line == line and none_meet_before(sides, later) and any earlier, other in sides {
+      other.from.at.line == earlier_line
+        and meet(sides, earlier, later)
+        and every before in 0..earlier { not meet(sides, before, later) }
+    }
+  }
+}
+
+// The rejection is of this closed contour, where it first meets itself.
+pub spec fn blames_meeting(rejection: Rejection, contour: Contour) -> Bool {
+  returns_to_start(contour)
+    and rejection.reason is :meets_itself(earlier_line)
+    and is_first_meeting(contour, rejection.line, earlier_line)
+}
+
+pub spec fn reports_meetings(rejections: [Rejection], contours: [Contour]) -> Bool {
+  every contour in contours {
+    if returns_to_start(contour) {
+      is_simple(contour) or any it in rejections { blames_meeting(it, contour) }
+    }
   }
 }
 
@@ -303,6 +360,7 @@ pub spec fn is_deserved(rejection: Rejection, part: Part, rule: ShopRule) -> Boo
         and first == contour.points[0].at
         and last == contour.points[contour.points.size - 1].at
     }
+    :meets_itself(_) => any contour in part.contours { blames_meeting(rejection, contour) }
     :wrong_edge(face, marked, expected) => any at in part.positions() {
       has_wrong_mark(at, rule)
         and rejection.line == at.line
@@ -319,12 +377,13 @@ pub spec fn is_unreadable(rejection: Rejection) -> Bool {
   rejection.reason is :malformed(_) | :unsupported_shape(_)
 }
 
-// Every line was read, every contour is closed, no mark is wrong, and every hole is on the steel.
+// Every line was read, every contour is closed and doesn't meet itself, no mark is wrong, and every
+// hole is on the steel.
 pub spec fn is_sound(part: Part, rule: ShopRule) -> Bool {
   opaque
   header = part.header else return false
   part.unreadable.is_empty()
-    and every contour in part.contours { returns_to_start(contour) }
+    and every contour in part.contours { returns_to_start(contour) and is_simple(contour) }
     and every at in part.positions() { not has_wrong_mark(at, rule) }
     and every hole in part.holes {
       every center in hole.centers() { drill_fits(center, hole, header.dimensions) }

@@ -67,6 +67,19 @@ expect_text out 'line 20024: the hole at x 116.00, y 60.00 is too near the hole 
 expect_text out 'line 999999999: nothing to waive'
 expect_text out 'REJECTED for 4 problems, with 2 problems waived and 1 item unchecked'
 
+# Each side is compared with every earlier one. Of these 20,000, none meets one until the very end.
+{
+  sed '/^BO$/,$d' large.nc1
+  awk 'BEGIN {
+    print "AK"
+    for (i = 0; i <= 20000; i++) print "  v " (i * 5) "o " (i % 2 * 10)
+    print "  100000 400\n  5 400\n  5 5\n  0 0\nEN"
+  }'
+} > tangled.nc1
+expect_exit 1 "$PROGRAM" tangled.nc1 $rule
+expect_text out 'line 20025: the contour meets itself: the side from here crosses or touches the side from line 23'
+expect_text out 'REJECTED for 1 problem'
+
 expect_exit 2 "$PROGRAM" missing $rule
 expect_text err 'no such file or folder'
 

@@ -1,0 +1,62 @@
+// Finds where a contour meets itself. Such a contour doesn't say which steel is left.
+import vectors { vec2 }
+import ./contours { Contour, Point }
+import ./cuts { slack }
+import ./faces { Position }
+import ./outline { BoxedSide, Corner }
+import ./soundness { is_first_meeting, is_simple, long_legs, meet }
+
+// The side of a contour from one of its points to the next.
+pub data Leg { from: Point, to: Position }
+
+pub fn Leg.shape(self) -> BoxedSide {
+  start = Corner { spot: vec2(F64(@from.at.x), F64(@from.at.y)), radius: F64(@from.radius) }
+  BoxedSide(start, vec2(F64(@to.x), F64(@to.y)))
+}
+
+pub fn are_touching(a: BoxedSide, b: BoxedSide) -> Bool { a.is_within(slack, b) }
+
+pub fn legs(contour: Contour) -> List<Leg> {
+  claim result.size == contour.points.size - 1
+  claim every at, leg in result {
+    leg.from == contour.points[at] and leg.to == contour.points[at + 1].at
+  }
+
+  points = contour.points
+  List.filled_by(points.size - 1, at => Leg { from: points[at], to: points[at + 1].at })
+}
+
+// A point that's written twice makes no side, so the sides around it are neighbors.
+fn sides_of(contour: Contour) -> List<Leg> {
+  claim identical(result, long_legs(contour))
+
+  legs(contour).filter(leg => not leg.from.at.is_same_place(leg.to))
+}
+
+// The lines of the first side that meets an earlier one, and of the first that it meets.
+pub fn first_meeting(contour: Contour) -> (Int, Int)? {
+  claim match result {
+    none => is_simple(contour)
+    some((line, earlier_line)) => is_first_meeting(contour, line, earlier_line)
+  }
+
+  sides = sides_of(contour)
+  shapes = sides.map(leg => leg.shape())
+  for later, shape in shapes {
+    invariant every done in 0..later {
+      every earlier in 0..done { not meet(sides, earlier, done) }
+    }
+
+    // The last side and the first are neighbors too.
+    first = if later == sides.size - 1 { 1 } else { 0 }
+    for earlier in first..later - 1 {
+      invariant every done in 0..earlier { not meet(sides, done, later) }
+
+      if are_touching(shapes[earlier], shape) {
+        return (sides[later].from.at.line, sides[earlier].from.at.line)
+      }
+    }
+  }
+
+  none
+}
