@@ -1,6 +1,6 @@
 // These tests run the real main on a simulated machine.
 import server/scenarios { CommandResult, run_command, start_command }
-import ./samples { beam, channel_fields, header_with, header_with_angles, unfolded }
+import ./samples { beam, channel_fields, header_fields, header_with, header_with_angles, unfolded }
 
 const rule = "--web top --top-flange center --bottom-flange bottom"
 
@@ -310,6 +310,23 @@ test "a hole or a slot that's too near the root is rejected" with scenarios {
     REJECTED for 5 problems
     """
   expect_verdict(beam(unfolded(blocks)), 1, ending, "--root-gap 0")
+}
+
+test "a header with a line too many is rejected, and no hole is compared with it" with scenarios {
+  (fields, hole) = each(
+    (header_fields[..9] + header_fields[8..], "o 500s 350 22"),
+    (header_fields[..20] + ["45"], "o 1950s 250 22"),
+  )
+  ending = """
+    Unchecked
+      line {fields.size + 3}: without a usable header, no hole is compared with its face
+
+    Rejected
+      line 22: this number follows the header's 20 fields, so they may be out of step
+
+    REJECTED for 1 problem, with 1 item unchecked
+    """
+  expect_verdict(beam("BO\n  {hole}", fields), 1, ending)
 }
 
 test "a root gap needs a web that has a thickness" with scenarios {
