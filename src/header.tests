@@ -91,3 +91,41 @@ test "free text may look a little like a block or a hole" {
   text = each("AK", "v 2", "h 300 x 150", "100 200 22", "use 2 3")
   expect parsed(header_with(22, text)).remarks == [text]
 }
+
+type Place = Int where 0 <= it < 20
+type Remark = blank | words | number(i16)
+
+fn Remark.written(self) -> Text {
+  match self {
+    :blank => ""
+    :words => "2 coats"
+    :number(value) => "{value}"
+  }
+}
+
+// Only with three lines of free text does the header still have 24, and then nothing gives it away.
+test "a header with a line too many, anywhere among its fields, is never read" (
+  at: Place,
+  extra: Remark?,
+  free_text: [Remark; 4],
+) {
+  var fields = header_fields[..20] + free_text[..each(0, 1, 2, 4)].map(it => it.written())
+  fields.insert(at, extra?.written() else fields[at])
+  expect parsed(fields) fails Rejection { .. }
+}
+
+test "a sound header is read, unless it's short or long and its free text starts with a number" (
+  free_text: [Remark; 4],
+  comment_at: Place?,
+) {
+  count = each(0..=6)
+  var fields =
+    header_fields[..20] + (free_text[..] + [:blank, :blank])[..count].map(it => it.written())
+  if comment_at is some(at) { fields.insert(at, "** 45") }
+  if count is not 0 | 4 and free_text[0] is :number(_) {
+    expect parsed(fields) fails Rejection { line, .. }
+      and line == if comment_at is none { 22 } else { 23 }
+  } else {
+    expect Header { ..parsed(fields), remarks: [] } == parsed(header_fields)
+  }
+}
