@@ -8,7 +8,8 @@
    limits on where a face is taken to end.
 4. Every rejection tells me the line and the reason. A sound file isn't rejected, unless it leaves a
    hole in one of the doubts that README.md lists, falls short of a clearance that I give, or has a
-   contour that meets itself. A hole that's clear of all those doubts is never rejected for them.
+   contour that meets itself or a header that may be out of step. A hole that's clear of all those
+   doubts is never rejected for them.
 5. Nothing is skipped in silence. Every unsupported block is reported as unchecked, even in a
    rejected file, and a line that can't be read gets the file rejected.
 6. Every hole and contour that was read is listed under its own face, with the file's numbers.
@@ -34,7 +35,8 @@
 - Lines end with LF or CR LF. A line with a lone CR in it is rejected, even if it's a comment.
 - The header needs its first 20 fields. Its four lines of free text may be left out.
 - Free text that starts like a coordinate, with a face's letter and two numbers, is rejected.
-- A number has at most 6 decimals, and lies within 1,000,000 of 0.
+- A number has at most 6 decimals, and lies within 1,000,000 of 0. So `20270106` on a header's 21st
+  line is free text, and doesn't show that the header is out of step.
 - A line that leaves out its face or its mark takes the last one in its block. A new face drops the mark.
 - A wrong mark is rejected on the line that writes it, and not on those that inherit it.
 - One edge rule holds for a face's holes and its contours alike.

@@ -100,6 +100,16 @@ pub fn parse(block: Block, needs_root: Bool) -> Header fails Rejection {
     if angle != 0 { skewed_cut_lines.push(cut.number) }
   }
 
+  // A line too many pushes the last angle into the free text, and shifts the fields before it.
+  if fields.size != required_fields + free_text_fields
+      and fields.get(required_fields) is some(next)
+      and is_number(next) {
+    fail malformed(
+      next.number,
+      "this number follows the header's {required_fields} fields, so they may be out of step",
+    )
+  }
+
   for index, field in fields {
     if index >= required_fields + free_text_fields and not field.text.is_empty() {
       fail malformed(field.number, "the header has already ended, so a block code is missing")
@@ -153,6 +163,11 @@ fn parse_dimensions(length: Line, height: Line, width: Line, thickness: Line) ->
 
 fn number(field: Line, name: Str) -> Number {
   numbers.parse(field.text, name) catch e { fail malformed(field.number, e.why) }
+}
+
+fn is_number(field: Line) -> Bool {
+  _ = numbers.parse(field.text, "it") catch _ { return false }
+  true
 }
 
 fn positive(field: Line, name: Str) -> Positive {

@@ -129,3 +129,14 @@ test "a sound header is read, unless it's short or long and its free text starts
     expect Header { ..parsed(fields), remarks: [] } == parsed(header_fields)
   }
 }
+
+test "a number after the fields is a fault like any other, so the earliest is named" {
+  expect parsed(header_with(21, "x")[..20] + ["45"]) fails Rejection { line: 21, .. }
+  later = each("v 100o 100 22", ",,,more").split(',').map(text => Text(text))
+  expect parsed(header_fields[..20] + ["-4.5"] + later) fails Rejection { line: 22, .. }
+}
+
+test "free text that couldn't be a field's number isn't taken for one" {
+  text = each("20270106", "1,5", "4 5")
+  expect parsed(header_fields[..20] + [text]).remarks == [text]
+}
