@@ -296,6 +296,29 @@ test "a contour that crosses or touches itself is rejected" with scenarios {
   expect_verdict(beam(unfolded(blocks)), 1, ending)
 }
 
+test "an outline beyond the beam is rejected once, and holes are still compared" with scenarios {
+  blocks = "BO | o 500s 20 22 | o 500s 200 22"
+    + " | AK | o 0s -150 | 2000 -150 | 2000 150 | 0 150 | 0 -150"
+    + " | AK | v 0o 0 | 2001 0 | 2001.01 400 | 0 400 | 0 0"
+  ending = """
+    Rejected
+      line 28: the hole at x 500.00, y 200.00 is off the top flange: it reaches outside the outer contour from line 29
+      line 30: the point at x 0.00, y -150.00 is more than 1 mm outside the uncut beam
+      line 38: the point at x 2001.01, y 400.00 is more than 1 mm outside the uncut beam
+
+    REJECTED for 3 problems
+    """
+  expect_verdict(beam(unfolded(blocks)), 1, ending)
+}
+
+test "a sound file may come near to each of those faults" with scenarios {
+  blocks = "BO | v 500o 200 22 | AK | v -1o -1 | 2001 -1 | 2001 -1 | 2001 401 | -1 401 | -1 -1.00"
+    + " | IK | v 900o 150 50 | 900 250 50 | 900 150"
+    + " | IK | u 900s -20 | 1000 -20 | 1000 40 | 900 40 | 900.01 -20.01"
+  fields = header_fields[..20] + ["45", "** a comment", "", "", ""]
+  expect_verdict(beam(unfolded(blocks), fields), 0, "ACCEPTED")
+}
+
 test "a hole or a slot that's too near the root is rejected" with scenarios {
   blocks = "BO | v 100o 62 22 | v 200o 61.99 22 | h 300o 300 22 0l 45 0 90 | o 100s 150 22"
     + " | o 200s 194.75 22 | u 100s 110 26 | u 300s 75 22 0l 150 0 90 | o 400s 150m 0"
