@@ -19,7 +19,7 @@ import ./shortfalls {
 import ./soundness {
   clears_contours, drill_fits, has_wrong_mark, is_beyond_doubt, is_deserved, is_over_beam, is_sound,
   is_unreadable, leaves_start, reports_doubt, reports_hole, reports_mark, reports_meetings,
-  reports_open, returns_to_start,
+  reports_open, returns_to_start, stays_on_beam,
 }
 import ./waivers { Waivers }
 
@@ -149,6 +149,11 @@ pub fn inspect(
   claim if result.is_accepted() {
     result.part.header is some(header)
       and every hole in result.part.holes { is_over_beam(hole.at, header.dimensions) }
+  }
+
+  // Nor does it have an outline that's measured from somewhere else, and so leaves the beam.
+  claim if result.is_accepted() and result.part.header is some(header) {
+    every contour in result.part.contours { stays_on_beam(contour, header.dimensions) }
   }
 
   // With any root gap, even 0, it never has a bolt's hole drilled through a flange into the web,

@@ -3,7 +3,7 @@ import ./faces { ShopRule }
 import ./inspection { inspect }
 import ./numbers { Hundredths }
 import ./samples { beam, header_with, header_with_angles }
-import ./shapes { Drawing, Drill, Nick, Saws, Sweep, Vertex, beam_length, notch }
+import ./shapes { Drawing, Drill, Nick, Saws, Sweep, Vertex, beam_length, first_beyond_beam, notch }
 import ./waivers { Waivers }
 
 // Coordinates are in steps of 25 mm, so that holes often touch an edge or a contour exactly.
@@ -190,6 +190,9 @@ fn Model.add_contour(edit self, pen: Pen, drawing: Drawing, quirk: Quirk) {
     row = "{@read_position(pen.face, letters.mark, it.x, it.y)} {it.radius}.00"
     @expected.contour_rows.push((pen.face, if has_bevel { "{row} bevel" } else { row }))
     if has_bevel { @leave_unchecked("weld bevels aren't supported") }
+    if is_closed and @block == "AK" and index == first_beyond_beam(vertices, is_web(pen.face)) {
+      @reject("the point at x {it.x}.00, y {it.y}.00 is more than 1 mm outside the uncut beam")
+    }
 
     if nick is some(cut) and index == 1 {
       @add_notch(pen.face, letters, cut, quirk is :beveled_notch(_))

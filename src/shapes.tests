@@ -157,6 +157,12 @@ pub fn Drill.passed_edges(self, x: Int, y: Int, is_web: Bool) -> List<Text> {
   limits.filter(it => pad.reach(it.0) > F64(it.1) + 0.0000005).map(it => it.2)
 }
 
+// The index of the first of an outer contour's points that's more than 1 mm outside the beam.
+pub fn first_beyond_beam(vertices: [Vertex], is_web: Bool) -> Int? {
+  top = if is_web { 400 } else { 300 }
+  vertices.find_where(it => max(max(-it.x, it.x - beam_length), max(-it.y, it.y - top)) > 1)
+}
+
 // The angles of one end, in steps of 5 degrees.
 type Fives = Int where -20 <= it <= 20
 pub data Saw { web: Fives = 0, flanges: Fives = 0 }

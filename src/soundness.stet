@@ -135,6 +135,20 @@ pub spec fn drill_passes(center: Center, hole: Hole, size: Dimensions, edge: Bou
   }
 }
 
+// Whether the place is within 1 mm of its face of the uncut beam, in both x and y.
+spec fn is_near_beam(at: Position, size: Dimensions) -> Bool {
+  top = if at.face is :web_front | :web_back { size.height } else { size.flange_width }
+  -1_000_000 <= at.x.units <= size.length.units + 1_000_000
+    and -1_000_000 <= at.y.units <= top.units + 1_000_000
+}
+
+// Only a closed outer contour has to stay on the beam.
+pub spec fn stays_on_beam(contour: Contour, size: Dimensions) -> Bool {
+  if contour.side is :outer and returns_to_start(contour) {
+    every point in contour.points { is_near_beam(point.at, size) }
+  }
+}
+
 pub spec fn shares_plate(a: Face, b: Face) -> Bool {
   a == b or (a is :web_front | :web_back and b is :web_front | :web_back)
 }
