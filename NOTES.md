@@ -8,8 +8,8 @@
    limits on where a face is taken to end.
 4. Every rejection tells me the line and the reason. A sound file isn't rejected, unless it leaves a
    hole in one of the doubts that README.md lists, falls short of a clearance that I give, or has a
-   contour that meets itself or a header that may be out of step. A hole that's clear of all those
-   doubts is never rejected for them.
+   contour that meets itself, an outline beyond the beam or a header that may be out of step. A hole
+   that's clear of all those doubts is never rejected for them.
 5. Nothing is skipped in silence. Every unsupported block is reported as unchecked, even in a
    rejected file, and a line that can't be read gets the file rejected.
 6. Every hole and contour that was read is listed under its own face, with the file's numbers.
@@ -22,7 +22,8 @@
 11. Waiving a line changes nothing that's reported for another.
 12. Every pair of holes that's too near, by my spacing, is named in the report, whatever I waive.
     README.md lists the holes that take no part in spacing.
-13. A file with a hole in a drilled corner, or a contour that meets itself, is never accepted.
+13. A file with a hole in a drilled corner, a contour that meets itself, or an outline beyond the beam
+    is never accepted.
 
 ## Other rules
 

@@ -3,7 +3,7 @@ import ./findings { Rejection }
 import ./inspection { inspect }
 import ./numbers { Exact }
 import ./samples { beam, header_with, header_with_angles }
-import ./shapes { Drawing, Drill, Nick, Piece, Vertex, beam_length }
+import ./shapes { Drawing, Drill, Nick, Piece, Vertex, beam_length, first_beyond_beam }
 
 const shop_rule = ShopRule { web: :top, top_flange: :top, bottom_flange: :top }
 
@@ -81,14 +81,15 @@ test "a flange's hole is rejected just where the web's outline lacks that flange
 
 // Outlines that meet disagree about one piece of steel, so there a hole has to be inside both.
 fn expect_holes_in_pieces(face: Str, pieces: [Piece], drill: Drill) {
-  var lines = List<Text>()
+  var lines = List<Text>(), misplaced = List<Text>()
   for piece in pieces {
+    points = piece.vertices().map(it => "  {face} {point_line(it)}")
     lines.push("AK")
-    for it in piece.vertices() { lines.push("  {face} {it.x}o {it.y} {it.radius}") }
+    lines += points
+    if first_beyond_beam(piece.vertices(), face == "v") is some(at) { misplaced.push(points[at]) }
   }
 
   lines.push("BO")
-  var misplaced = List<Text>()
   for (middle, y) in pieces.map(piece => piece.middle()) {
     for x in [middle, middle + 25, middle + 75] {
       lines.push("  {face} {x}o {y}{drill.fields()}")
@@ -162,7 +163,10 @@ fn rejections_by(code: Str, face: Str, contour: [Text], drill: Drill) -> List<Re
 
   lines.push(code)
   lines += contour.map(line => "  {face} {line}")
+
+  // Notch lines move the line of a point that's beyond the beam, and aren't judged as points are.
   inspect(beam(lines.join("\n"), header_with(10, "{beam_length}")), shop_rule).rejections
+    .filter(it => it.reason is not :beyond_beam(_))
 }
 
 fn point_line(it: Vertex) -> Text { "{it.x}o {it.y} {it.radius}" }

@@ -38,6 +38,7 @@ pub type Reason =
   | unsupported_shape(code: Text)
   | open_contour(first: Position, last: Position)
   | meets_itself(earlier_line: Int)
+  | beyond_beam(at: Position)
   | wrong_edge(face: Face, marked: Edge, expected: Edge)
   | off_face(at: Position, crossed: Boundary)
   | maybe_off_face(at: Position, doubt: Doubt)

@@ -19,7 +19,7 @@ import ./shortfalls {
 import ./soundness {
   clears_contours, drill_fits, has_wrong_mark, is_beyond_doubt, is_deserved, is_over_beam, is_sound,
   is_unreadable, leaves_start, reports_doubt, reports_hole, reports_mark, reports_meetings,
-  reports_open, returns_to_start, stays_on_beam,
+  reports_open, reports_outlines, returns_to_start, stays_on_beam,
 }
 import ./waivers { Waivers }
 
@@ -66,6 +66,9 @@ pub fn inspect(
 
   // Each closed contour that meets itself is rejected at the side where it first does.
   claim reports_meetings(result.rejections, result.part.contours)
+
+  // Each closed outer contour that leaves the beam is rejected at the point where it first does.
+  claim reports_outlines(result.rejections, result.part)
 
   // Each wrong mark is rejected at its line.
   claim every at in result.part.positions() {

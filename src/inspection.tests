@@ -308,3 +308,37 @@ test "a drilled corner is the last doubt, and the file's first is named" {
 test "an open contour drills no corner" {
   expect rejected("BO | v 212o 288 22 | {drilled_web} | 50 50") is [(37, :open_contour(_, _))]
 }
+
+test "an outline's points may be 1 mm outside the beam each way, and no more" {
+  (face, top) = each(("v 500o", 400), ("h 500o", 400), ("o 500s", 300), ("u 500u", 300))
+  (enough, over) = each(
+    ("-1 -1", "-1.000001 0"),
+    ("0 -1", "0 -1.000001"),
+    ("2001 0", "2001.000001 0"),
+    ("2001 {top + 1}", "0 {top + 1}.000001"),
+  )
+  expect rejected("AK | {face} 100 | {enough} | 600 200 | 500 100") == []
+  expect rejected("AK | {face} 100 | {over} | {over} | 600 200 | 500 100")
+    is [(28, :beyond_beam(_))]
+}
+
+test "notch lines, an arc's bulge and cut-outs may be beyond the beam" {
+  contour = each(
+    "AK | v 0o 0 | 100 -50{each("t", "w")} 5 | 200 0 | 0 200 | 0 0",
+    "AK | v 0o 0 100 | 200 0 | 0 200 | 0 0",
+    "IK | v -50o -50 | 200 0 | 0 500 | -50 -50",
+  )
+  expect rejected(contour) == []
+}
+
+test "an outline is only compared with the beam if it's closed, and the header is usable" {
+  outline = "AK | v 0o 0 | 200 -50 | 0 200"
+  expect rejected(outline) is [(29, :open_contour(_, _))]
+  expect inspect(beam(unfolded("{outline} | 0 0"), header_with(9, "RO")), shop_rule).rejections
+    is [Rejection { line: 9, .. }]
+}
+
+test "on one line, meeting itself and leaving the beam come last, in that order" {
+  expect rejected("AK | v 0o 0 | 100 100 | 100u -50 | 0o 100 | 0 0")
+    is [(29, :wrong_edge(_, _, _)), (29, :meets_itself(27)), (29, :beyond_beam(_))]
+}

@@ -633,6 +633,9 @@ test "no rejection but for a clearance can be waived" with scenarios {
   (contents, line, reason) = each(
     (beam(unfolded("IK | v 100o 100 | 200 100 | 200 200")), 29, "the contour is open"),
     (beam(unfolded("IK | v 0o 0 | 90 90 | 90 0 | 0 90 | 0 0")), 29, "the contour meets itself"),
+    (beam(unfolded("AK | v 0o 0 | 90 0 | 0 402 | 0 0")), 29, "outside the uncut beam"),
+    (beam(hole, header_fields[..20] + ["45"]), 22, "they may be out of step"),
+    (beam(unfolded("BO | v 250o 300 22 | {drilled_cope("50")}")), 27, "reaches into the notch"),
     (beam("BO\n  v 50u 200 22"), 27, "marked as measured from the bottom edge"),
     (beam("BO\n  v 5o 200 22"), 27, "is off the web"),
     (beam(hole, header_with_angles("45 0 0 0")), 27, "may be off the web"),

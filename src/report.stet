@@ -198,6 +198,7 @@ fn reason_text(reason: Reason) -> Text {
       + "but starts at {place(first)} on line {first.line}"
     :meets_itself(line) =>
       "the contour meets itself: the side from here crosses or touches the side from line {line}"
+    :beyond_beam(at) => "the point at {place(at)} is more than 1 mm outside the uncut beam"
     :wrong_edge(face, marked, expected) => "marked as measured from the {edge_text(marked)}, "
       + "but the shop measures the {face.title} from its {edge_text(expected)}"
     :off_face(at, crossed) =>

@@ -10,16 +10,20 @@ import ./part { Part }
 import ./shortfalls { is_undrawn }
 import ./sides { first_meeting }
 import ./soundness {
-  blames_hole, blames_meeting, reports_meetings, clears_contours, clears_drilled_corners,
-  clears_end, cuts_away, drill_fits, drill_passes, fails_contour, has_notches, has_outline,
-  has_wrong_mark, is_beyond_doubt, is_deserved, is_first_doubt, is_first_drilled_corner,
-  is_in_doubt, is_over_beam, keeps_flange, leaves_flange_out, names_contour, reaches_past,
-  reports_doubt, reports_hole, reports_mark, reports_open, returns_to_start, shares_plate,
+  blames_hole, blames_meeting, blames_outline, reports_outlines, stays_on_beam, reports_meetings,
+  clears_contours, clears_drilled_corners, clears_end, cuts_away, drill_fits, drill_passes,
+  fails_contour, has_notches, has_outline, has_wrong_mark, is_beyond_doubt, is_deserved,
+  is_first_doubt, is_first_drilled_corner, is_in_doubt, is_over_beam, keeps_flange,
+  leaves_flange_out, names_contour, reaches_past, reports_doubt, reports_hole, reports_mark,
+  reports_open, returns_to_start, shares_plate,
 }
 import ./tracks { Track }
 
 // A hole may reach this far into the stretch that an angled cut leaves in doubt.
 const stretch_tolerance: Exact = 0.001
+
+// An outer contour's points may be this far outside the uncut beam.
+const outline_tolerance: Exact = 1
 
 pub fn rejections(part: Part, rule: ShopRule) -> List<Rejection> {
   claim every contour in part.contours {
@@ -27,6 +31,7 @@ pub fn rejections(part: Part, rule: ShopRule) -> List<Rejection> {
   }
 
   claim reports_meetings(result, part.contours)
+  claim reports_outlines(result, part)
   claim every at in part.positions() {
     if has_wrong_mark(at, rule) { reports_mark(result, at) }
   }
@@ -61,18 +66,26 @@ pub fn rejections(part: Part, rule: ShopRule) -> List<Rejection> {
   open = open_contours(part.contours)
   mismarked = wrong_marks(part.positions(), rule)
   misplaced = holes_off_faces(part)
-  tangled = self_meetings(part.contours)
-  proof stay_deserved(open, mismarked, misplaced, part, rule)
-  open + mismarked + misplaced + tangled
+  misshapen = self_meetings(part.contours) + outlines_beyond_beam(part)
+  proof stay_deserved(open, mismarked, misplaced, misshapen, part, rule)
+  open + mismarked + misplaced + misshapen
 }
 
 // Among all that `rejections` knows, this needs the longer search.
-proof fn stay_deserved(a: [Rejection], b: [Rejection], c: [Rejection], part: Part, rule: ShopRule) {
+proof fn stay_deserved(
+  a: [Rejection],
+  b: [Rejection],
+  c: [Rejection],
+  d: [Rejection],
+  part: Part,
+  rule: ShopRule,
+) {
   require every it in a { is_deserved(it, part, rule) }
   require every it in b { is_deserved(it, part, rule) }
   require every it in c { is_deserved(it, part, rule) }
+  require every it in d { is_deserved(it, part, rule) }
 
-  claim every it in a + b + c { is_deserved(it, part, rule) }
+  claim every it in a + b + c + d { is_deserved(it, part, rule) }
 }
 
 pub fn is_closed(contour: Contour) -> Bool {
@@ -102,6 +115,34 @@ fn self_meetings(contours: [Contour]) -> List<Rejection> {
     (line, earlier_line) = try first_meeting(contour)
     Rejection { line, reason: :meets_itself(earlier_line) }
   })
+}
+
+// Such an outline was measured from the wrong edge, and the holes may have been too.
+fn outlines_beyond_beam(part: Part) -> List<Rejection> {
+  claim reports_outlines(result, part)
+  claim every it in result {
+    part.header is some(header)
+      and any contour in part.contours { blames_outline(it, contour, header.dimensions) }
+  }
+
+  header = part.header else return []
+  part.contours.filter_map(contour => beyond_beam(contour, header.dimensions))
+}
+
+fn beyond_beam(contour: Contour, size: Dimensions) -> Rejection? {
+  claim match result {
+    none => stays_on_beam(contour, size)
+    some(it) => blames_outline(it, contour, size)
+  }
+
+  if contour.side != :outer or not is_closed(contour) { return none }
+  point = try contour.points.first_where(point => {
+    top = if point.at.face.plate == :web { size.height } else { size.flange_width }
+    max(-point.at.x, point.at.x - size.length) > outline_tolerance
+      or max(-point.at.y, point.at.y - top) > outline_tolerance
+  })
+
+  Rejection { line: point.at.line, reason: :beyond_beam(point.at) }
 }
 
 // A wrong mark is rejected where it's written, and not again on each line that inherits it.

@@ -149,6 +149,25 @@ pub spec fn stays_on_beam(contour: Contour, size: Dimensions) -> Bool {
   }
 }
 
+// The rejection is of this closed outer contour, at its first point that's beyond the beam.
+pub spec fn blames_outline(rejection: Rejection, contour: Contour, size: Dimensions) -> Bool {
+  contour.side is :outer and returns_to_start(contour) and any index, point in contour.points {
+    rejection.line == point.at.line
+      and rejection.reason is :beyond_beam(at)
+      and at == point.at
+      and not is_near_beam(at, size)
+      and every earlier in contour.points[..index] { is_near_beam(earlier.at, size) }
+  }
+}
+
+pub spec fn reports_outlines(rejections: [Rejection], part: Part) -> Bool {
+  header = part.header else return true
+  every contour in part.contours {
+    stays_on_beam(contour, header.dimensions)
+      or any it in rejections { blames_outline(it, contour, header.dimensions) }
+  }
+}
+
 pub spec fn shares_plate(a: Face, b: Face) -> Bool {
   a == b or (a is :web_front | :web_back and b is :web_front | :web_back)
 }
@@ -375,6 +394,8 @@ pub spec fn is_deserved(rejection: Rejection, part: Part, rule: ShopRule) -> Boo
         and last == contour.points[contour.points.size - 1].at
     }
     :meets_itself(_) => any contour in part.contours { blames_meeting(rejection, contour) }
+    :beyond_beam(_) => part.header is some(header)
+      and any contour in part.contours { blames_outline(rejection, contour, header.dimensions) }
     :wrong_edge(face, marked, expected) => any at in part.positions() {
       has_wrong_mark(at, rule)
         and rejection.line == at.line
