@@ -4,8 +4,8 @@
 
 1. A file with a contour that doesn't return to its start is never accepted.
 2. A file with a coordinate that's marked from the wrong edge, by my shop's rule, is never accepted.
-3. A file that puts any part of a hole off its face is never accepted. README.md gives the two
-   limits on where a face is taken to end.
+3. A file that puts any part of a hole off its face is never accepted. README.md lists the known
+   limits, by which such a hole can still pass.
 4. Every rejection tells me the line and the reason. A sound file isn't rejected, unless it leaves a
    hole in one of the doubts that README.md lists, falls short of a clearance that I give, or has a
    contour that meets itself, an outline beyond the beam or a header that may be out of step. A hole
