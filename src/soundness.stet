@@ -151,6 +151,7 @@ pub spec fn stays_on_beam(contour: Contour, size: Dimensions) -> Bool {
 
 // The rejection is of this closed outer contour, at its first point that's beyond the beam.
 pub spec fn blames_outline(rejection: Rejection, contour: Contour, size: Dimensions) -> Bool {
+  opaque
   contour.side is :outer and returns_to_start(contour) and any index, point in contour.points {
     rejection.line == point.at.line
       and rejection.reason is :beyond_beam(at)
@@ -307,6 +308,7 @@ spec fn drills_away(contour: Contour, notch: Point, hole: Hole) -> Bool {
 }
 
 pub spec fn clears_drilled_corners(hole: Hole, contours: [Contour]) -> Bool {
+  opaque
   every contour in contours {
     every notch in contour.notches { not drills_away(contour, notch, hole) }
   }
