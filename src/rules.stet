@@ -10,12 +10,12 @@ import ./part { Part }
 import ./shortfalls { is_undrawn }
 import ./sides { first_meeting }
 import ./soundness {
-  blames_hole, blames_meeting, blames_outline, reports_outlines, stays_on_beam, reports_meetings,
-  clears_contours, clears_drilled_corners, clears_end, cuts_away, drill_fits, drill_passes,
-  fails_contour, has_notches, has_outline, has_wrong_mark, is_beyond_doubt, is_deserved,
-  is_first_doubt, is_first_drilled_corner, is_in_doubt, is_over_beam, keeps_flange,
-  leaves_flange_out, names_contour, reaches_past, reports_doubt, reports_hole, reports_mark,
-  reports_open, returns_to_start, shares_plate,
+  blames_hole, blames_meeting, blames_outline, clears_contours, clears_drilled_corners, clears_end,
+  cuts_away, drill_fits, drill_passes, fails_contour, has_notches, has_outline, has_wrong_mark,
+  is_beyond_doubt, is_deserved, is_first_doubt, is_first_drilled_corner, is_in_doubt, is_over_beam,
+  keeps_flange, leaves_flange_out, names_contour, reaches_past, reports_doubt, reports_hole,
+  reports_mark, reports_meetings, reports_open, reports_outlines, returns_to_start, shares_plate,
+  stays_on_beam,
 }
 import ./tracks { Track }
 
