@@ -4,7 +4,7 @@ import ./samples { beam, channel_fields, header_fields, header_with, header_with
 
 const rule = "--web top --top-flange center --bottom-flange bottom"
 
-fn with_file(contents: [u8], scene: fn()) {
+pub fn with_file(contents: [u8], scene: fn()) {
   scenarios.run(main, autostart: false, files: [("beam.nc1", contents)], scene)
 }
 
