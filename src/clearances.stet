@@ -1,12 +1,12 @@
 // The room that a hole needs around it, once it's known to be on the steel.
 import ./contours { Contour }
+import ./cuts { Cuts, are_both_readings, sharp_cuts }
 import ./faces { End, Face, Plate }
 import ./findings { Obstacle, Rejection, Shortfall }
 import ./header { Dimensions, Header }
 import ./holes { Hole }
 import ./numbers { Exact, Hundredths, NotNegative }
 import ./part { Part }
-import ./rules { Cuts, are_both_readings, sharp_cuts }
 import ./shortfalls {
   blames_edge, blames_root, blames_spacing, has_root, is_at_beam_edge, is_at_contour, is_at_edge,
   is_bolt_over_web, is_mouth_of_another, is_true_shortfall, is_undrawn, keeps_from_beam,

@@ -7,7 +7,7 @@ import ./fields { Carried, Fields }
 import ./findings { Rejection, malformed }
 import ./numbers { Number }
 import ./outline { radius_rounding }
-import ./soundness { leaves_start }
+import ./soundness { leaves_start, returns_to_start }
 
 // An outer contour is the face's outline, and an inner one is a cut-out.
 pub table Side | title: Str {
@@ -35,6 +35,12 @@ pub data Contour {
 
 pub fn Contour.first(self) -> Position { @points[0].at }
 pub fn Contour.last(self) -> Position { @points[@points.size - 1].at }
+
+pub fn Contour.is_closed(self) -> Bool {
+  claim result == returns_to_start(self)
+
+  @last().is_same_place(@first())
+}
 
 // A contour as its points draw it, or with each notch's line as a sharp corner too.
 pub type Reading = drawn | sharp

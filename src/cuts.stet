@@ -1,11 +1,17 @@
 // Finds holes in steel that a contour cuts away, and measures how near the others come to it.
 import vectors { vec2 }
 import ./contours { Contour, Point, Reading, Side }
-import ./faces { Plate }
-import ./header { Dimensions }
+import ./faces { End, Face, Plate }
+import ./findings { Boundary }
+import ./header { Dimensions, Header }
 import ./holes { Hole }
 import ./numbers { Hundredths, Number }
 import ./outline { Circle, Corner, Outline, Spot }
+import ./shortfalls { is_undrawn }
+import ./soundness {
+  clears_contours, cuts_away, fails_contour, has_notches, has_outline, keeps_flange,
+  leaves_flange_out, names_contour, returns_to_start, shares_plate,
+}
 import ./tracks { Track }
 
 // Arcs are worked out in floating point, so a hole may overlap a contour by this many millimeters.
@@ -108,4 +114,118 @@ pub fn Cut.distance_along(self, flange: Plate, track: Track, size: Dimensions) -
   claim if @plate != :web or @side != :outer { result is none }
 
   track.distance_along(try @level_of(flange, size), @outline)
+}
+
+// A part's closed contours, in one reading. An open one has no inside, and is rejected already.
+pub type Cuts {
+  pub readonly contours: [Contour],
+  pub readonly reading: Reading,
+  pub readonly all: List<Cut>,
+}
+  claim every contour in @contours {
+    if returns_to_start(contour) {
+      Cut(contour, @reading) returns _
+        and any cut in @all { identical(cut, Cut(contour, @reading)) }
+    }
+  }
+  claim every cut in @all {
+    any contour in @contours {
+      returns_to_start(contour)
+        and Cut(contour, @reading) returns _
+        and identical(cut, Cut(contour, @reading))
+    }
+  }
+
+pub fn Cuts.new(contours: [Contour], reading: Reading) -> Cuts {
+  claim result.contours == contours and result.reading == reading
+
+  closed = contours.filter(contour => contour.is_closed())
+  Cuts { contours, reading, all: closed.map(contour => Cut(contour, reading)) }
+}
+
+// Without a notch, the second reading would only repeat the first.
+pub fn sharp_cuts(contours: [Contour]) -> Cuts? {
+  claim (result is not none) == has_notches(contours)
+  claim if result is some(it) { it.reading == :sharp and it.contours == contours }
+
+  has_notch = contours.any(contour => contour.is_closed() and contour.notches.size > 0)
+  if has_notch { Cuts(contours, :sharp) } else { none }
+}
+
+pub spec fn are_both_readings(drawn: Cuts, sharp: Cuts?) -> Bool {
+  drawn.reading == :drawn
+    and (sharp is not none) == has_notches(drawn.contours)
+    and if sharp is some(it) { it.reading == :sharp and it.contours == drawn.contours }
+}
+
+pub fn Cuts.crossed_by(self, hole: Hole) -> Boundary? {
+  claim if result is none { clears_contours(hole, @contours, @reading) }
+  claim if result is some(crossed) {
+    any contour in @contours {
+      names_contour(crossed, contour)
+        and shares_plate(contour.face, hole.at.face)
+        and cuts_away(contour, hole, @contours, @reading)
+    }
+  }
+
+  // A flange may be cut into pieces, each with its own outer contour, and a hole needs only one.
+  // The web holds them together, and so can't be in pieces itself.
+  plate = hole.at.face.plate
+  homes = @all.filter(cut => {
+    plate != :web and cut.plate == plate and cut.side == :outer and not cut.removes_part_of(hole)
+  })
+
+  cut = try @all.first_where(cut => {
+    cut.removes_part_of(hole)
+      and not (cut.side == :outer and homes.any(home => home.is_apart_from(cut)))
+  })
+
+  match cut.side {
+    :outer => :outer_contour(cut.line)
+    :inner => :inner_contour(cut.line)
+  }
+}
+
+pub fn Cuts.outlines(self, face: Face) -> Bool {
+  claim result == has_outline(face, @contours)
+
+  @all.any(cut => cut.side == :outer and cut.plate == face.plate)
+}
+
+// The line of the web's first outline that lacks the hole's flange. A flange's own outline says
+// where it's cut. Without one, the file doesn't say whether the flange goes with the web or stays.
+pub fn Cuts.lacking_flange(self, hole: Hole, size: Dimensions) -> Int? {
+  claim if result is none { keeps_flange(hole, size, @contours, @reading) }
+  claim if result is some(line) {
+    any contour in @contours {
+      contour.line == line and leaves_flange_out(contour, hole, size, @contours, @reading)
+    }
+  }
+
+  if @outlines(hole.at.face) { return none }
+  @all.first_where(cut => cut.lacks_flange_at(hole, size))?.line
+}
+
+// The line of the first contour that cuts into the hole, or lacks its flange.
+pub fn Cuts.first_failed(self, hole: Hole, size: Dimensions) -> Int? {
+  claim if result is none {
+    clears_contours(hole, @contours, @reading) and keeps_flange(hole, size, @contours, @reading)
+  }
+
+  claim if result is some(line) { fails_contour(line, hole, size, @contours, @reading) }
+
+  lacking = @lacking_flange(hole, size)
+  some(:outer_contour(line) | :inner_contour(line)) = @crossed_by(hole) else return lacking
+  min(line, lacking else line)
+}
+
+// Whether that end is angled, and no contour says where it cuts this face.
+pub fn Cuts.leaves_undrawn(self, end: End, face: Face, header: Header) -> Bool {
+  claim result == is_undrawn(end, face, header, @contours)
+
+  cut = header.cut_at(end)
+  if cut.web == 0 and cut.flanges == 0 { return false }
+
+  // The web's outline is the beam seen from the side, which doesn't show the flanges' angle.
+  not (@outlines(face) or (cut.flanges == 0 and @outlines(:web_front)))
 }

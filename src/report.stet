@@ -9,7 +9,6 @@ import ./header { Header }
 import ./holes { Hole }
 import ./inspection { Inspection }
 import ./numbers { show }
-import ./rules
 
 pub fn render(inspection: Inspection) -> Text {
   // The file's own text is in these lines, and mustn't be able to redraw the terminal.
@@ -114,7 +113,7 @@ fn contour_table(contour: Contour) -> List<Text> {
   labeled.sort_by(((point, _)) => point.at.line)
   rows = labeled.map(((point, label)) => position_cells(point.at) + [show(point.radius), label])
 
-  state = if rules.is_closed(contour) { "closed" } else { "OPEN" }
+  state = if contour.is_closed() { "closed" } else { "OPEN" }
   titled_table(
     "{contour.side.title} from line {contour.line}, {state}",
     ["line", "x", "y", "mark", "radius", ""],

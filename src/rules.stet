@@ -1,21 +1,18 @@
 // The rules that a part has to keep, once it has been read.
-import ./contours { Contour, Reading }
-import ./cuts { Cut, overlaps_circle }
-import ./faces { End, Face, Plate, Position, ShopRule }
+import ./contours { Contour }
+import ./cuts { Cuts, are_both_readings, overlaps_circle, sharp_cuts }
+import ./faces { End, Plate, Position, ShopRule }
 import ./findings { Boundary, Doubt, Reason, Rejection }
 import ./header { Dimensions, Header }
 import ./holes { Center, Hole }
 import ./numbers { Exact, Number }
 import ./part { Part }
-import ./shortfalls { is_undrawn }
 import ./sides { first_meeting }
 import ./soundness {
   blames_hole, blames_meeting, blames_outline, clears_contours, clears_drilled_corners, clears_end,
-  cuts_away, drill_fits, drill_passes, fails_contour, has_notches, has_outline, has_wrong_mark,
-  is_beyond_doubt, is_deserved, is_first_doubt, is_first_drilled_corner, is_in_doubt, is_over_beam,
-  keeps_flange, leaves_flange_out, names_contour, reaches_past, reports_doubt, reports_hole,
-  reports_mark, reports_meetings, reports_open, reports_outlines, returns_to_start, shares_plate,
-  stays_on_beam,
+  drill_fits, drill_passes, has_wrong_mark, is_beyond_doubt, is_deserved, is_first_doubt,
+  is_first_drilled_corner, is_in_doubt, is_over_beam, reaches_past, reports_doubt, reports_hole,
+  reports_mark, reports_meetings, reports_open, reports_outlines, returns_to_start, stays_on_beam,
 }
 import ./tracks { Track }
 
@@ -88,17 +85,11 @@ proof fn stay_deserved(
   claim every it in a + b + c + d { is_deserved(it, part, rule) }
 }
 
-pub fn is_closed(contour: Contour) -> Bool {
-  claim result == returns_to_start(contour)
-
-  contour.last().is_same_place(contour.first())
-}
-
 fn open_contours(contours: [Contour]) -> List<Rejection> {
   claim every contour in contours { returns_to_start(contour) or reports_open(result, contour) }
   claim result.size == contours.count(contour => not returns_to_start(contour))
 
-  contours.filter(contour => not is_closed(contour)).map(contour => Rejection {
+  contours.filter(contour => not contour.is_closed()).map(contour => Rejection {
     line: contour.last().line,
     reason: :open_contour(contour.first(), contour.last()),
   })
@@ -111,7 +102,7 @@ fn self_meetings(contours: [Contour]) -> List<Rejection> {
   }
 
   contours.filter_map(contour => {
-    if not is_closed(contour) { return none }
+    if not contour.is_closed() { return none }
     (line, earlier_line) = try first_meeting(contour)
     Rejection { line, reason: :meets_itself(earlier_line) }
   })
@@ -135,7 +126,7 @@ fn beyond_beam(contour: Contour, size: Dimensions) -> Rejection? {
     some(it) => blames_outline(it, contour, size)
   }
 
-  if contour.side != :outer or not is_closed(contour) { return none }
+  if contour.side != :outer or not contour.is_closed() { return none }
   point = try contour.points.first_where(point => {
     top = if point.at.face.plate == :web { size.height } else { size.flange_width }
     max(-point.at.x, point.at.x - size.length) > outline_tolerance
@@ -273,108 +264,6 @@ fn crossed_by_drill(center: Center, diameter: Number, plate: Plate, size: Dimens
   none
 }
 
-// A part's closed contours, in one reading. An open one has no inside, and is rejected already.
-pub type Cuts {
-  pub readonly contours: [Contour],
-  pub readonly reading: Reading,
-  pub readonly all: List<Cut>,
-}
-  claim every contour in @contours {
-    if returns_to_start(contour) {
-      Cut(contour, @reading) returns _
-        and any cut in @all { identical(cut, Cut(contour, @reading)) }
-    }
-  }
-  claim every cut in @all {
-    any contour in @contours {
-      returns_to_start(contour)
-        and Cut(contour, @reading) returns _
-        and identical(cut, Cut(contour, @reading))
-    }
-  }
-
-pub fn Cuts.new(contours: [Contour], reading: Reading) -> Cuts {
-  claim result.contours == contours and result.reading == reading
-
-  Cuts { contours, reading, all: contours.filter(is_closed).map(contour => Cut(contour, reading)) }
-}
-
-// Without a notch, the second reading would only repeat the first.
-pub fn sharp_cuts(contours: [Contour]) -> Cuts? {
-  claim (result is not none) == has_notches(contours)
-  claim if result is some(it) { it.reading == :sharp and it.contours == contours }
-
-  has_notch = contours.any(contour => is_closed(contour) and contour.notches.size > 0)
-  if has_notch { Cuts(contours, :sharp) } else { none }
-}
-
-pub spec fn are_both_readings(drawn: Cuts, sharp: Cuts?) -> Bool {
-  drawn.reading == :drawn
-    and (sharp is not none) == has_notches(drawn.contours)
-    and if sharp is some(it) { it.reading == :sharp and it.contours == drawn.contours }
-}
-
-fn Cuts.crossed_by(self, hole: Hole) -> Boundary? {
-  claim if result is none { clears_contours(hole, @contours, @reading) }
-  claim if result is some(crossed) {
-    any contour in @contours {
-      names_contour(crossed, contour)
-        and shares_plate(contour.face, hole.at.face)
-        and cuts_away(contour, hole, @contours, @reading)
-    }
-  }
-
-  // A flange may be cut into pieces, each with its own outer contour, and a hole needs only one.
-  // The web holds them together, and so can't be in pieces itself.
-  plate = hole.at.face.plate
-  homes = @all.filter(cut => {
-    plate != :web and cut.plate == plate and cut.side == :outer and not cut.removes_part_of(hole)
-  })
-
-  cut = try @all.first_where(cut => {
-    cut.removes_part_of(hole)
-      and not (cut.side == :outer and homes.any(home => home.is_apart_from(cut)))
-  })
-
-  match cut.side {
-    :outer => :outer_contour(cut.line)
-    :inner => :inner_contour(cut.line)
-  }
-}
-
-pub fn Cuts.outlines(self, face: Face) -> Bool {
-  claim result == has_outline(face, @contours)
-
-  @all.any(cut => cut.side == :outer and cut.plate == face.plate)
-}
-
-// The line of the web's first outline that lacks the hole's flange. A flange's own outline says
-// where it's cut. Without one, the file doesn't say whether the flange goes with the web or stays.
-fn Cuts.lacking_flange(self, hole: Hole, size: Dimensions) -> Int? {
-  claim if result is none { keeps_flange(hole, size, @contours, @reading) }
-  claim if result is some(line) {
-    any contour in @contours {
-      contour.line == line and leaves_flange_out(contour, hole, size, @contours, @reading)
-    }
-  }
-
-  if @outlines(hole.at.face) { return none }
-  @all.first_where(cut => cut.lacks_flange_at(hole, size))?.line
-}
-
-// The line of the first contour that cuts into the hole, or lacks its flange.
-fn Cuts.first_failed(self, hole: Hole, size: Dimensions) -> Int? {
-  claim if result is none {
-    clears_contours(hole, @contours, @reading) and keeps_flange(hole, size, @contours, @reading)
-  }
-
-  claim if result is some(line) { fails_contour(line, hole, size, @contours, @reading) }
-
-  lacking = @lacking_flange(hole, size)
-  some(:outer_contour(line) | :inner_contour(line)) = @crossed_by(hole) else return lacking
-  min(line, lacking else line)
-}
-
 fn first_doubt(hole: Hole, header: Header, drawn: Cuts, sharp: Cuts?) -> Doubt? {
   proved require are_both_readings(drawn, sharp)
 
@@ -398,24 +287,13 @@ fn first_drilled_corner(hole: Hole, contours: [Contour]) -> Int? {
   for index, contour in contours {
     invariant clears_drilled_corners(hole, contours[..index])
 
-    if contour.face.plate != hole.at.face.plate or not is_closed(contour) { continue }
+    if contour.face.plate != hole.at.face.plate or not contour.is_closed() { continue }
     for notch in contour.notches {
       if notch.is_drilled and overlaps_circle(track, hole.diameter, notch) { return notch.at.line }
     }
   }
 
   none
-}
-
-// Whether that end is angled, and no contour says where it cuts this face.
-pub fn Cuts.leaves_undrawn(self, end: End, face: Face, header: Header) -> Bool {
-  claim result == is_undrawn(end, face, header, @contours)
-
-  cut = header.cut_at(end)
-  if cut.web == 0 and cut.flanges == 0 { return false }
-
-  // The web's outline is the beam seen from the side, which doesn't show the flanges' angle.
-  not (@outlines(face) or (cut.flanges == 0 and @outlines(:web_front)))
 }
 
 fn is_in_undrawn_cut(hole: Hole, end: End, header: Header, cuts: Cuts) -> Bool {
