@@ -1,12 +1,10 @@
 // The room that a hole needs around it, once it's known to be on the steel.
-import ./contours { Contour }
-import ./cuts { Cuts, are_both_readings, sharp_cuts }
+import ./cuts { Cuts }
 import ./faces { End, Face, Plate }
 import ./findings { Obstacle, Rejection, Shortfall }
 import ./header { Dimensions, Header }
 import ./holes { Hole }
 import ./numbers { Exact, Hundredths, NotNegative }
-import ./part { Part }
 import ./shortfalls {
   blames_edge, blames_root, blames_spacing, has_root, is_at_beam_edge, is_at_contour, is_at_edge,
   is_bolt_over_web, is_mouth_of_another, is_true_shortfall, is_undrawn, keeps_from_beam,
@@ -15,6 +13,7 @@ import ./shortfalls {
   to_root,
 }
 import ./soundness { reports_doubt, reports_hole }
+import ./steel { Steel }
 import ./tracks { Track }
 
 pub type Clearance = Hundredths where 0 <= it <= 100, "has to be from 0 to 100"
@@ -27,7 +26,8 @@ pub data Clearances {
 }
 
 // `earlier` has the rejections of the holes that are off their faces or in doubt.
-pub fn rejections(part: Part, wanted: Clearances, earlier: [Rejection]) -> List<Rejection> {
+pub fn rejections(steel: Steel, wanted: Clearances, earlier: [Rejection]) -> List<Rejection> {
+  spec part = steel.part
   claim reports_shortfalls(result, taking_part(part.holes, earlier), part, wanted)
   claim every it in result {
     is_true_shortfall(it, taking_part(part.holes, earlier), part, wanted)
@@ -43,13 +43,11 @@ pub fn rejections(part: Part, wanted: Clearances, earlier: [Rejection]) -> List<
   }
 
   if wanted == Clearances {} { return [] }
-  header = part.header else return []
-  holes = measured_holes(part.holes, earlier)
+  header = steel.part.header else return []
+  holes = measured_holes(steel.part.holes, earlier)
 
   var found = List<Rejection>()
-  if wanted.edge_distance is some(factor) {
-    found += near_edges(holes, factor, header, part.contours)
-  }
+  if wanted.edge_distance is some(factor) { found += near_edges(holes, factor, header, steel) }
 
   if wanted.root_gap is some(gap) { found += near_root(holes, gap, header) }
   if wanted.spacing is some(factor) { found += near_others(holes, factor) }
@@ -108,54 +106,48 @@ fn diameters(factor: Clearance, diameter: NotNegative) -> Hundredths {
 
 data Measure { obstacle: Obstacle, distance: Hundredths }
 
-fn near_edges(
-  holes: [Hole],
-  factor: Clearance,
-  header: Header,
-  contours: [Contour],
-) -> List<Rejection> {
+fn near_edges(holes: [Hole], factor: Clearance, header: Header, steel: Steel) -> List<Rejection> {
   claim every hole in holes {
     reports_edge(result, hole)
-      or keeps_from_edges(hole, times_diameter(factor, hole.diameter.units), header, contours)
+      or keeps_from_edges(
+        hole,
+        times_diameter(factor, hole.diameter.units),
+        header,
+        steel.part.contours,
+      )
   }
 
-  claim every it in result { blames_edge(it, holes, factor, header, contours) }
+  claim every it in result { blames_edge(it, holes, factor, header, steel.part.contours) }
 
-  (drawn, sharp) = (Cuts(contours, :drawn), sharp_cuts(contours))
-  holes.filter_map(hole => too_near(hole, try edge_shortfall(hole, factor, header, drawn, sharp)))
+  holes.filter_map(hole => too_near(hole, try edge_shortfall(hole, factor, header, steel)))
 }
 
-fn edge_shortfall(
-  hole: Hole,
-  factor: Clearance,
-  header: Header,
-  drawn: Cuts,
-  sharp: Cuts?,
-) -> Shortfall? {
-  proved require are_both_readings(drawn, sharp)
-
+fn edge_shortfall(hole: Hole, factor: Clearance, header: Header, steel: Steel) -> Shortfall? {
   claim match result {
-    none =>
-      keeps_from_edges(hole, times_diameter(factor, hole.diameter.units), header, drawn.contours)
+    none => keeps_from_edges(
+      hole,
+      times_diameter(factor, hole.diameter.units),
+      header,
+      steel.part.contours,
+    )
     some(it) => it.obstacle is not :root | :hole(_)
-      and lacks_edge_distance(hole, it, factor, header, drawn.contours)
+      and lacks_edge_distance(hole, it, factor, header, steel.part.contours)
   }
 
-  Measure { obstacle, distance } = nearest_edge(hole, header, drawn, sharp)
+  Measure { obstacle, distance } = nearest_edge(hole, header, steel)
   need = diameters(factor, hole.diameter)
   if distance >= need { return none }
   Shortfall { obstacle, distance, need }
 }
 
 // On a tie, the beam's edges come first, and then the contours in the file's order.
-fn nearest_edge(hole: Hole, header: Header, drawn: Cuts, sharp: Cuts?) -> Measure {
-  proved require are_both_readings(drawn, sharp)
+fn nearest_edge(hole: Hole, header: Header, steel: Steel) -> Measure {
+  claim is_at_edge(hole, result.obstacle, result.distance, header, steel.part.contours)
+  claim keeps_from_edges(hole, result.distance.units, header, steel.part.contours)
 
-  claim is_at_edge(hole, result.obstacle, result.distance, header, drawn.contours)
-  claim keeps_from_edges(hole, result.distance.units, header, drawn.contours)
-
-  var all = beam_edges(hole, header, drawn) + contour_edges(hole, header.dimensions, drawn)
-  if sharp is some(cuts) { all += contour_edges(hole, header.dimensions, cuts) }
+  var all =
+    beam_edges(hole, header, steel.drawn) + contour_edges(hole, header.dimensions, steel.drawn)
+  if steel.sharp is some(cuts) { all += contour_edges(hole, header.dimensions, cuts) }
   all.min_by(it => (it.distance, contour_line(it.obstacle) else 0)) else panic("a beam has edges")
 }
 

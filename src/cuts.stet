@@ -9,8 +9,8 @@ import ./numbers { Hundredths, Number }
 import ./outline { Circle, Corner, Outline, Spot }
 import ./shortfalls { is_undrawn }
 import ./soundness {
-  clears_contours, cuts_away, fails_contour, has_notches, has_outline, keeps_flange,
-  leaves_flange_out, names_contour, returns_to_start, shares_plate,
+  clears_contours, cuts_away, fails_contour, has_outline, keeps_flange, leaves_flange_out,
+  names_contour, returns_to_start, shares_plate,
 }
 import ./tracks { Track }
 
@@ -141,21 +141,6 @@ pub fn Cuts.new(contours: [Contour], reading: Reading) -> Cuts {
 
   closed = contours.filter(contour => contour.is_closed())
   Cuts { contours, reading, all: closed.map(contour => Cut(contour, reading)) }
-}
-
-// Without a notch, the second reading would only repeat the first.
-pub fn sharp_cuts(contours: [Contour]) -> Cuts? {
-  claim (result is not none) == has_notches(contours)
-  claim if result is some(it) { it.reading == :sharp and it.contours == contours }
-
-  has_notch = contours.any(contour => contour.is_closed() and contour.notches.size > 0)
-  if has_notch { Cuts(contours, :sharp) } else { none }
-}
-
-pub spec fn are_both_readings(drawn: Cuts, sharp: Cuts?) -> Bool {
-  drawn.reading == :drawn
-    and (sharp is not none) == has_notches(drawn.contours)
-    and if sharp is some(it) { it.reading == :sharp and it.contours == drawn.contours }
 }
 
 pub fn Cuts.crossed_by(self, hole: Hole) -> Boundary? {

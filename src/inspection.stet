@@ -21,6 +21,7 @@ import ./soundness {
   is_unreadable, leaves_start, reports_doubt, reports_hole, reports_mark, reports_meetings,
   reports_open, reports_outlines, returns_to_start, stays_on_beam,
 }
+import ./steel { Steel }
 import ./waivers { Waivers }
 
 // Both lists are in the order of the file's lines. The rejections include those that are waived.
@@ -183,8 +184,9 @@ pub fn inspect(
 
   layout = blocks.split(text.lines())
   part = Part.from_blocks(layout.blocks, needs_root: wanted.root_gap is not none)
-  unsound = rules.rejections(part, rule)
-  cramped = clearances.rejections(part, wanted, unsound)
+  steel = Steel(part)
+  unsound = rules.rejections(steel, rule)
+  cramped = clearances.rejections(steel, wanted, unsound)
   rejections = merged(layout.rejections, part.unreadable, unsound, cramped)
   proof same_holes_take_part(part.holes, rejections, unsound, cramped)
   spec measured = taking_part(part.holes, unsound)

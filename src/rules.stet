@@ -1,6 +1,6 @@
 // The rules that a part has to keep, once it has been read.
 import ./contours { Contour }
-import ./cuts { Cuts, are_both_readings, overlaps_circle, sharp_cuts }
+import ./cuts { Cuts, overlaps_circle }
 import ./faces { End, Plate, Position, ShopRule }
 import ./findings { Boundary, Doubt, Reason, Rejection }
 import ./header { Dimensions, Header }
@@ -14,6 +14,7 @@ import ./soundness {
   is_first_drilled_corner, is_in_doubt, is_over_beam, reaches_past, reports_doubt, reports_hole,
   reports_mark, reports_meetings, reports_open, reports_outlines, returns_to_start, stays_on_beam,
 }
+import ./steel { Steel }
 import ./tracks { Track }
 
 // A hole may reach this far into the stretch that an angled cut leaves in doubt.
@@ -22,49 +23,49 @@ const stretch_tolerance: Exact = 0.001
 // An outer contour's points may be this far outside the uncut beam.
 const outline_tolerance: Exact = 1
 
-pub fn rejections(part: Part, rule: ShopRule) -> List<Rejection> {
-  claim every contour in part.contours {
+pub fn rejections(steel: Steel, rule: ShopRule) -> List<Rejection> {
+  claim every contour in steel.part.contours {
     returns_to_start(contour) or reports_open(result, contour)
   }
 
-  claim reports_meetings(result, part.contours)
-  claim reports_outlines(result, part)
-  claim every at in part.positions() {
+  claim reports_meetings(result, steel.part.contours)
+  claim reports_outlines(result, steel.part)
+  claim every at in steel.part.positions() {
     if has_wrong_mark(at, rule) { reports_mark(result, at) }
   }
 
-  claim if part.header is some(header) {
-    every hole in part.holes {
+  claim if steel.part.header is some(header) {
+    every hole in steel.part.holes {
       reports_hole(result, hole)
         or every center in hole.centers() { drill_fits(center, hole, header.dimensions) }
     }
   }
 
-  claim if part.header is not none {
-    every hole in part.holes {
-      reports_hole(result, hole) or clears_contours(hole, part.contours, :drawn)
+  claim if steel.part.header is not none {
+    every hole in steel.part.holes {
+      reports_hole(result, hole) or clears_contours(hole, steel.part.contours, :drawn)
     }
   }
 
-  claim if part.header is some(header) {
-    every hole in part.holes {
+  claim if steel.part.header is some(header) {
+    every hole in steel.part.holes {
       reports_hole(result, hole)
         or reports_doubt(result, hole)
-        or is_beyond_doubt(hole, header, part.contours)
+        or is_beyond_doubt(hole, header, steel.part.contours)
     }
   }
 
-  claim if part.header is some(header) and result.is_empty() {
-    every hole in part.holes { is_over_beam(hole.at, header.dimensions) }
+  claim if steel.part.header is some(header) and result.is_empty() {
+    every hole in steel.part.holes { is_over_beam(hole.at, header.dimensions) }
   }
 
-  claim every it in result { is_deserved(it, part, rule) }
+  claim every it in result { is_deserved(it, steel.part, rule) }
 
-  open = open_contours(part.contours)
-  mismarked = wrong_marks(part.positions(), rule)
-  misplaced = holes_off_faces(part)
-  misshapen = self_meetings(part.contours) + outlines_beyond_beam(part)
-  proof stay_deserved(open, mismarked, misplaced, misshapen, part, rule)
+  open = open_contours(steel.part.contours)
+  mismarked = wrong_marks(steel.part.positions(), rule)
+  misplaced = holes_off_faces(steel)
+  misshapen = self_meetings(steel.part.contours) + outlines_beyond_beam(steel.part)
+  proof stay_deserved(open, mismarked, misplaced, misshapen, steel.part, rule)
   open + mismarked + misplaced + misshapen
 }
 
@@ -152,52 +153,50 @@ fn wrong_marks(positions: [Position], rule: ShopRule) -> List<Rejection> {
   })
 }
 
-fn holes_off_faces(part: Part) -> List<Rejection> {
-  claim if part.header is some(header) {
-    every hole in part.holes {
+fn holes_off_faces(steel: Steel) -> List<Rejection> {
+  claim if steel.part.header is some(header) {
+    every hole in steel.part.holes {
       reports_hole(result, hole)
         or every center in hole.centers() { drill_fits(center, hole, header.dimensions) }
     }
   }
 
-  claim if part.header is not none {
-    every hole in part.holes {
-      reports_hole(result, hole) or clears_contours(hole, part.contours, :drawn)
+  claim if steel.part.header is not none {
+    every hole in steel.part.holes {
+      reports_hole(result, hole) or clears_contours(hole, steel.part.contours, :drawn)
     }
   }
 
-  claim if part.header is some(header) {
-    every hole in part.holes {
+  claim if steel.part.header is some(header) {
+    every hole in steel.part.holes {
       reports_hole(result, hole)
         or reports_doubt(result, hole)
-        or is_beyond_doubt(hole, header, part.contours)
+        or is_beyond_doubt(hole, header, steel.part.contours)
     }
   }
 
-  claim if part.header is some(header) and result.is_empty() {
-    every hole in part.holes { is_over_beam(hole.at, header.dimensions) }
+  claim if steel.part.header is some(header) and result.is_empty() {
+    every hole in steel.part.holes { is_over_beam(hole.at, header.dimensions) }
   }
 
   claim every it in result {
-    it.reason is :off_face(_, _) | :maybe_off_face(_, _) and blames_hole(it, part)
+    it.reason is :off_face(_, _) | :maybe_off_face(_, _) and blames_hole(it, steel.part)
   }
 
-  header = part.header else return []
-  drawn = Cuts(part.contours, :drawn)
-  sharp = sharp_cuts(part.contours)
+  header = steel.part.header else return []
   var found = List<Rejection>()
-  for index, hole in part.holes {
+  for index, hole in steel.part.holes {
     invariant every it in found {
-      it.reason is :off_face(_, _) | :maybe_off_face(_, _) and blames_hole(it, part)
+      it.reason is :off_face(_, _) | :maybe_off_face(_, _) and blames_hole(it, steel.part)
     }
 
-    invariant every done in part.holes[..index] {
+    invariant every done in steel.part.holes[..index] {
       reports_hole(found, done)
         or reports_doubt(found, done)
-        or is_beyond_doubt(done, header, part.contours)
+        or is_beyond_doubt(done, header, steel.part.contours)
     }
 
-    if misplacement(hole, header, drawn, sharp) is some(reason) {
+    if misplacement(hole, header, steel) is some(reason) {
       found.push(Rejection { line: hole.at.line, reason })
     }
   }
@@ -206,27 +205,25 @@ fn holes_off_faces(part: Part) -> List<Rejection> {
 }
 
 // A hole gets at most one rejection for where it is.
-fn misplacement(hole: Hole, header: Header, drawn: Cuts, sharp: Cuts?) -> Reason? {
-  proved require are_both_readings(drawn, sharp)
-
+fn misplacement(hole: Hole, header: Header, steel: Steel) -> Reason? {
   claim match result {
     some(:off_face(at, boundary)) =>
-      at == hole.at and reaches_past(hole, boundary, header.dimensions, drawn.contours)
+      at == hole.at and reaches_past(hole, boundary, header.dimensions, steel.part.contours)
     some(:maybe_off_face(at, doubt)) =>
-      at == hole.at and is_in_doubt(hole, doubt, header, drawn.contours)
+      at == hole.at and is_in_doubt(hole, doubt, header, steel.part.contours)
     some(_) => false
-    none =>
-      is_beyond_doubt(hole, header, drawn.contours) and is_over_beam(hole.at, header.dimensions)
+    none => is_beyond_doubt(hole, header, steel.part.contours)
+      and is_over_beam(hole.at, header.dimensions)
   }
 
   claim if result is not some(:off_face(_, _)) {
-    clears_contours(hole, drawn.contours, :drawn)
+    clears_contours(hole, steel.part.contours, :drawn)
       and every center in hole.centers() { drill_fits(center, hole, header.dimensions) }
   }
 
   if crossed_beam_edge(hole, header.dimensions) is some(edge) { return :off_face(hole.at, edge) }
-  if drawn.crossed_by(hole) is some(contour) { return :off_face(hole.at, contour) }
-  :maybe_off_face(hole.at, try first_doubt(hole, header, drawn, sharp))
+  if steel.drawn.crossed_by(hole) is some(contour) { return :off_face(hole.at, contour) }
+  :maybe_off_face(hole.at, try first_doubt(hole, header, steel))
 }
 
 // The face of the uncut beam is a rectangle, so a slot is on it if the drill is at each corner.
@@ -264,18 +261,21 @@ fn crossed_by_drill(center: Center, diameter: Number, plate: Plate, size: Dimens
   none
 }
 
-fn first_doubt(hole: Hole, header: Header, drawn: Cuts, sharp: Cuts?) -> Doubt? {
-  proved require are_both_readings(drawn, sharp)
+fn first_doubt(hole: Hole, header: Header, steel: Steel) -> Doubt? {
+  claim if result is none { is_beyond_doubt(hole, header, steel.part.contours) }
+  claim if result is some(doubt) { is_first_doubt(doubt, hole, header, steel.part.contours) }
 
-  claim if result is none { is_beyond_doubt(hole, header, drawn.contours) }
-  claim if result is some(doubt) { is_first_doubt(doubt, hole, header, drawn.contours) }
+  if steel.drawn.lacking_flange(hole, header.dimensions) is some(line) {
+    return :missing_flange(line)
+  }
 
-  if drawn.lacking_flange(hole, header.dimensions) is some(line) { return :missing_flange(line) }
-  if is_in_undrawn_cut(hole, :start, header, drawn) { return :angled_cut(:start) }
-  if is_in_undrawn_cut(hole, :end, header, drawn) { return :angled_cut(:end) }
-  cuts = try sharp
-  if cuts.first_failed(hole, header.dimensions) is some(line) { return :notches(line) }
-  :drilled_corner(try first_drilled_corner(hole, drawn.contours))
+  if is_in_undrawn_cut(hole, :start, header, steel.drawn) { return :angled_cut(:start) }
+  if is_in_undrawn_cut(hole, :end, header, steel.drawn) { return :angled_cut(:end) }
+  if steel.sharp is some(cuts) and cuts.first_failed(hole, header.dimensions) is some(line) {
+    return :notches(line)
+  }
+
+  :drilled_corner(try first_drilled_corner(hole, steel.part.contours))
 }
 
 // The line of the first notch that drills away some of the hole's steel.
