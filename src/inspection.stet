@@ -17,9 +17,9 @@ import ./shortfalls {
   takes_part, taking_part,
 }
 import ./soundness {
-  clears_contours, drill_fits, has_wrong_mark, is_beyond_doubt, is_deserved, is_over_beam, is_sound,
+  clears_contours, drill_fits, has_wrong_mark, is_beyond_doubt, is_deserved, is_sound,
   is_unreadable, leaves_start, reports_doubt, reports_hole, reports_mark, reports_meetings,
-  reports_open, reports_outlines, returns_to_start, stays_on_beam,
+  reports_open, reports_outlines, returns_to_start,
 }
 import ./steel { Steel }
 import ./waivers { Waivers }
@@ -147,17 +147,6 @@ pub fn inspect(
         result.part,
         wanted,
       )
-  }
-
-  // An accepted file has a header, and never sends the drill to a spot where there's no beam.
-  claim if result.is_accepted() {
-    result.part.header is some(header)
-      and every hole in result.part.holes { is_over_beam(hole.at, header.dimensions) }
-  }
-
-  // Nor does it have an outline that's measured from somewhere else, and so leaves the beam.
-  claim if result.is_accepted() and result.part.header is some(header) {
-    every contour in result.part.contours { stays_on_beam(contour, header.dimensions) }
   }
 
   // With any root gap, even 0, it never has a bolt's hole drilled through a flange into the web,

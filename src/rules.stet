@@ -11,8 +11,8 @@ import ./sides { first_meeting }
 import ./soundness {
   blames_hole, blames_meeting, blames_outline, clears_contours, clears_drilled_corners, clears_end,
   drill_fits, drill_passes, has_wrong_mark, is_beyond_doubt, is_deserved, is_first_doubt,
-  is_first_drilled_corner, is_in_doubt, is_over_beam, reaches_past, reports_doubt, reports_hole,
-  reports_mark, reports_meetings, reports_open, reports_outlines, returns_to_start, stays_on_beam,
+  is_first_drilled_corner, is_in_doubt, reaches_past, reports_doubt, reports_hole, reports_mark,
+  reports_meetings, reports_open, reports_outlines, returns_to_start, stays_on_beam,
 }
 import ./steel { Steel }
 import ./tracks { Track }
@@ -53,10 +53,6 @@ pub fn rejections(steel: Steel, rule: ShopRule) -> List<Rejection> {
         or reports_doubt(result, hole)
         or is_beyond_doubt(hole, header, steel.part.contours)
     }
-  }
-
-  claim if steel.part.header is some(header) and result.is_empty() {
-    every hole in steel.part.holes { is_over_beam(hole.at, header.dimensions) }
   }
 
   claim every it in result { is_deserved(it, steel.part, rule) }
@@ -175,10 +171,6 @@ fn holes_off_faces(steel: Steel) -> List<Rejection> {
     }
   }
 
-  claim if steel.part.header is some(header) and result.is_empty() {
-    every hole in steel.part.holes { is_over_beam(hole.at, header.dimensions) }
-  }
-
   claim every it in result {
     it.reason is :off_face(_, _) | :maybe_off_face(_, _) and blames_hole(it, steel.part)
   }
@@ -213,7 +205,6 @@ fn misplacement(hole: Hole, header: Header, steel: Steel) -> Reason? {
       at == hole.at and is_in_doubt(hole, doubt, header, steel.part.contours)
     some(_) => false
     none => is_beyond_doubt(hole, header, steel.part.contours)
-      and is_over_beam(hole.at, header.dimensions)
   }
 
   claim if result is not some(:off_face(_, _)) {
@@ -229,7 +220,6 @@ fn misplacement(hole: Hole, header: Header, steel: Steel) -> Reason? {
 // The face of the uncut beam is a rectangle, so a slot is on it if the drill is at each corner.
 fn crossed_beam_edge(hole: Hole, size: Dimensions) -> Boundary? {
   claim (result is none) == every center in hole.centers() { drill_fits(center, hole, size) }
-  claim if result is none { is_over_beam(hole.at, size) }
   claim if result is some(edge) {
     any center in hole.centers() { drill_passes(center, hole, size, edge) }
   }

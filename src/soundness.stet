@@ -414,13 +414,15 @@ pub spec fn is_unreadable(rejection: Rejection) -> Bool {
   rejection.reason is :malformed(_) | :unsupported_shape(_)
 }
 
-// Every line was read, every contour is closed and doesn't meet itself, no mark is wrong, and every
-// hole is on the steel.
+// Every line was read, every contour is closed and doesn't meet itself, no outline is beyond the
+// beam, no mark is wrong, and every hole is on the steel.
 pub spec fn is_sound(part: Part, rule: ShopRule) -> Bool {
   opaque
   header = part.header else return false
   part.unreadable.is_empty()
-    and every contour in part.contours { returns_to_start(contour) and is_simple(contour) }
+    and every contour in part.contours {
+      returns_to_start(contour) and is_simple(contour) and stays_on_beam(contour, header.dimensions)
+    }
     and every at in part.positions() { not has_wrong_mark(at, rule) }
     and every hole in part.holes {
       every center in hole.centers() { drill_fits(center, hole, header.dimensions) }
@@ -429,8 +431,14 @@ pub spec fn is_sound(part: Part, rule: ShopRule) -> Bool {
     }
 }
 
-pub spec fn is_over_beam(at: Position, size: Dimensions) -> Bool {
-  0 <= at.x <= size.length and 0 <= at.y <= max(size.height, size.flange_width)
+// The harm to rule out, worded without the rules: the drill is sent to a spot where there's no
+// beam.
+pub proof fn sound_holes_are_over_the_beam(part: Part, rule: ShopRule) {
+  require is_sound(part, rule)
+
+  claim part.header is some(Header { dimensions: size, .. }) and every hole in part.holes {
+    0 <= hole.at.x <= size.length and 0 <= hole.at.y <= max(size.height, size.flange_width)
+  }
 }
 
 pub spec fn reports_open(rejections: [Rejection], contour: Contour) -> Bool {
