@@ -17,9 +17,8 @@ import ./shortfalls {
   takes_part, taking_part,
 }
 import ./soundness {
-  clears_contours, drill_fits, has_wrong_mark, is_beyond_doubt, is_deserved, is_sound,
-  is_unreadable, leaves_start, reports_doubt, reports_hole, reports_mark, reports_meetings,
-  reports_open, reports_outlines, returns_to_start,
+  is_deserved, is_sound, is_unreadable, leaves_start, reports_holes_off_faces, reports_meetings,
+  reports_open_contours, reports_outlines, reports_wrong_marks,
 }
 import ./steel { Steel }
 import ./waivers { Waivers }
@@ -52,6 +51,9 @@ pub fn Inspection.is_accepted(self) -> Bool {
   @rejections.all(it => @waivers.lifts(it))
 }
 
+// The holes that take part in clearances.
+spec fn measured(it: Inspection) -> [Hole] { taking_part(it.part.holes, it.rejections) }
+
 pub fn inspect(
   text: Str,
   rule: ShopRule,
@@ -60,65 +62,23 @@ pub fn inspect(
 ) -> Inspection {
   claim result.rule == rule and result.clearances == wanted and identical(result.waivers, waivers)
 
-  // Each open contour is rejected at its last point.
-  claim every contour in result.part.contours {
-    returns_to_start(contour) or reports_open(result.rejections, contour)
+  // An accepted file is sound, whatever is waived.
+  claim if result.is_accepted() { is_sound(result.part, rule) }
+
+  // In an accepted file, only the holes on waived lines lack clearances.
+  claim if result.is_accepted() {
+    are_clear_or_waived(measured(result), result.part, wanted, waivers)
   }
 
-  // Each closed contour that meets itself is rejected at the side where it first does.
-  claim reports_meetings(result.rejections, result.part.contours)
-
-  // Each closed outer contour that leaves the beam is rejected at the point where it first does.
-  claim reports_outlines(result.rejections, result.part)
-
-  // Each wrong mark is rejected at its line.
-  claim every at in result.part.positions() {
-    if has_wrong_mark(at, rule) { reports_mark(result.rejections, at) }
-  }
-
-  // Each hole that reaches past the uncut beam is rejected at its line.
-  claim if result.part.header is some(header) {
+  // In an accepted file, with any root gap, even 0, no bolt's hole is drilled through a flange into
+  // the web, unless that hole's line is waived.
+  claim if result.is_accepted()
+      and wanted.root_gap is not none
+      and result.part.header is some(header) {
     every hole in result.part.holes {
-      reports_hole(result.rejections, hole)
-        or every center in hole.centers() { drill_fits(center, hole, header.dimensions) }
+      waivers.lines.has(hole.at.line) or not is_bolt_over_web(hole, header)
     }
   }
-
-  // So is each hole that any closed contour cuts into, wherever in the file that contour is, unless
-  // the contour only goes around another piece of the hole's flange.
-  claim if result.part.header is not none {
-    every hole in result.part.holes {
-      reports_hole(result.rejections, hole) or clears_contours(hole, result.part.contours, :drawn)
-    }
-  }
-
-  // And so is each hole that the file leaves in doubt.
-  claim if result.part.header is some(header) {
-    every hole in result.part.holes {
-      reports_hole(result.rejections, hole)
-        or reports_doubt(result.rejections, hole)
-        or is_beyond_doubt(hole, header, result.part.contours)
-    }
-  }
-
-  // Each hole that takes part in clearances is rejected for each one that it lacks. Every pair
-  // that's too near is named, whatever is waived.
-  claim reports_shortfalls(
-    result.rejections,
-    taking_part(result.part.holes, result.rejections),
-    result.part,
-    wanted,
-  )
-
-  // Each unsupported block is reported, whatever else the file holds.
-  claim every index, line in text.lines() {
-    if opens_block(line) and not is_understood(line.trim_end()) {
-      reports_block(result.unchecked, index + 1, line.trim_end())
-    }
-  }
-
-  // So is each coordinate with no mark, and each bevel, notch and angled end cut.
-  claim reports_details(result.unchecked, result.part)
 
   // In an accepted file, no text stands outside the blocks, or in a second header, and no block
   // passes for the data of an unsupported one.
@@ -128,47 +88,34 @@ pub fn inspect(
     }
   }
 
-  // Each data line of a BO block is read as a hole, or else rejected.
-  claim covers_hole_lines(result.part.holes, result.rejections, text.lines())
-
-  // Each AK or IK block is read whole, as an outer or an inner contour, or else rejected.
-  claim covers_contour_blocks(result.part.contours, result.rejections, text.lines())
-
-  // One whose points are all at one place is never read, so it's rejected.
-  claim every contour in result.part.contours { leaves_start(contour) }
+  // In any file, each fault is rejected at its line, and so is each lack of a clearance.
+  claim reports_open_contours(result.rejections, result.part.contours)
+  claim reports_meetings(result.rejections, result.part.contours)
+  claim reports_outlines(result.rejections, result.part)
+  claim reports_wrong_marks(result.rejections, result.part.positions(), rule)
+  claim reports_holes_off_faces(result.rejections, result.part)
+  claim reports_shortfalls(result.rejections, measured(result), result.part, wanted)
 
   // Nothing that could be read is rejected unless it has the fault that's named.
   claim every it in result.rejections {
     is_unreadable(it)
       or is_deserved(it, result.part, rule)
-      or is_true_shortfall(
-        it,
-        taking_part(result.part.holes, result.rejections),
-        result.part,
-        wanted,
-      )
+      or is_true_shortfall(it, measured(result), result.part, wanted)
   }
 
-  // With any root gap, even 0, it never has a bolt's hole drilled through a flange into the web,
-  // unless that hole's line is waived.
-  claim if result.is_accepted()
-      and wanted.root_gap is not none
-      and result.part.header is some(header) {
-    every hole in result.part.holes {
-      waivers.lines.has(hole.at.line) or not is_bolt_over_web(hole, header)
+  // Nothing is skipped. Each data line of a BO block is read as a hole, and each AK or IK block as
+  // a whole contour, or else it's rejected, as one whose points are all at one place is.
+  claim covers_hole_lines(result.part.holes, result.rejections, text.lines())
+  claim covers_contour_blocks(result.part.contours, result.rejections, text.lines())
+  claim every contour in result.part.contours { leaves_start(contour) }
+
+  // What can't be judged is reported as unchecked, whatever else the file holds. That's each
+  // coordinate with no mark, each bevel, notch and angled end cut, and each unsupported block.
+  claim reports_details(result.unchecked, result.part)
+  claim every index, line in text.lines() {
+    if opens_block(line) and not is_understood(line.trim_end()) {
+      reports_block(result.unchecked, index + 1, line.trim_end())
     }
-  }
-
-  // Whatever is waived, an accepted file is sound, and only the holes on those lines lack
-  // clearances.
-  claim if result.is_accepted() { is_sound(result.part, rule) }
-  claim if result.is_accepted() {
-    are_clear_or_waived(
-      taking_part(result.part.holes, result.rejections),
-      result.part,
-      wanted,
-      waivers,
-    )
   }
 
   layout = blocks.split(text.lines())

@@ -11,8 +11,9 @@ import ./sides { first_meeting }
 import ./soundness {
   blames_hole, blames_meeting, blames_outline, clears_contours, clears_drilled_corners, clears_end,
   drill_fits, drill_passes, has_wrong_mark, is_beyond_doubt, is_deserved, is_first_doubt,
-  is_first_drilled_corner, is_in_doubt, reaches_past, reports_doubt, reports_hole, reports_mark,
-  reports_meetings, reports_open, reports_outlines, returns_to_start, stays_on_beam,
+  is_first_drilled_corner, is_in_doubt, reaches_past, reports_doubt, reports_hole,
+  reports_holes_off_faces, reports_meetings, reports_open_contours, reports_outlines,
+  reports_wrong_marks, returns_to_start, stays_on_beam,
 }
 import ./steel { Steel }
 import ./tracks { Track }
@@ -24,37 +25,11 @@ const stretch_tolerance: Exact = 0.001
 const outline_tolerance: Exact = 1
 
 pub fn rejections(steel: Steel, rule: ShopRule) -> List<Rejection> {
-  claim every contour in steel.part.contours {
-    returns_to_start(contour) or reports_open(result, contour)
-  }
-
+  claim reports_open_contours(result, steel.part.contours)
   claim reports_meetings(result, steel.part.contours)
   claim reports_outlines(result, steel.part)
-  claim every at in steel.part.positions() {
-    if has_wrong_mark(at, rule) { reports_mark(result, at) }
-  }
-
-  claim if steel.part.header is some(header) {
-    every hole in steel.part.holes {
-      reports_hole(result, hole)
-        or every center in hole.centers() { drill_fits(center, hole, header.dimensions) }
-    }
-  }
-
-  claim if steel.part.header is not none {
-    every hole in steel.part.holes {
-      reports_hole(result, hole) or clears_contours(hole, steel.part.contours, :drawn)
-    }
-  }
-
-  claim if steel.part.header is some(header) {
-    every hole in steel.part.holes {
-      reports_hole(result, hole)
-        or reports_doubt(result, hole)
-        or is_beyond_doubt(hole, header, steel.part.contours)
-    }
-  }
-
+  claim reports_wrong_marks(result, steel.part.positions(), rule)
+  claim reports_holes_off_faces(result, steel.part)
   claim every it in result { is_deserved(it, steel.part, rule) }
 
   open = open_contours(steel.part.contours)
@@ -83,7 +58,7 @@ proof fn stay_deserved(
 }
 
 fn open_contours(contours: [Contour]) -> List<Rejection> {
-  claim every contour in contours { returns_to_start(contour) or reports_open(result, contour) }
+  claim reports_open_contours(result, contours)
   claim result.size == contours.count(contour => not returns_to_start(contour))
 
   contours.filter(contour => not contour.is_closed()).map(contour => Rejection {
@@ -135,10 +110,7 @@ fn beyond_beam(contour: Contour, size: Dimensions) -> Rejection? {
 
 // A wrong mark is rejected where it's written, and not again on each line that inherits it.
 fn wrong_marks(positions: [Position], rule: ShopRule) -> List<Rejection> {
-  claim every at in positions {
-    if has_wrong_mark(at, rule) { reports_mark(result, at) }
-  }
-
+  claim reports_wrong_marks(result, positions, rule)
   claim result.size == positions.count(at => has_wrong_mark(at, rule))
 
   positions.filter_map(at => {
@@ -150,27 +122,7 @@ fn wrong_marks(positions: [Position], rule: ShopRule) -> List<Rejection> {
 }
 
 fn holes_off_faces(steel: Steel) -> List<Rejection> {
-  claim if steel.part.header is some(header) {
-    every hole in steel.part.holes {
-      reports_hole(result, hole)
-        or every center in hole.centers() { drill_fits(center, hole, header.dimensions) }
-    }
-  }
-
-  claim if steel.part.header is not none {
-    every hole in steel.part.holes {
-      reports_hole(result, hole) or clears_contours(hole, steel.part.contours, :drawn)
-    }
-  }
-
-  claim if steel.part.header is some(header) {
-    every hole in steel.part.holes {
-      reports_hole(result, hole)
-        or reports_doubt(result, hole)
-        or is_beyond_doubt(hole, header, steel.part.contours)
-    }
-  }
-
+  claim reports_holes_off_faces(result, steel.part)
   claim every it in result {
     it.reason is :off_face(_, _) | :maybe_off_face(_, _) and blames_hole(it, steel.part)
   }

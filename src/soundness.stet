@@ -441,14 +441,24 @@ pub proof fn sound_holes_are_over_the_beam(part: Part, rule: ShopRule) {
   }
 }
 
-pub spec fn reports_open(rejections: [Rejection], contour: Contour) -> Bool {
-  any it in rejections {
-    it.line == end_line(contour) and it.reason is :open_contour(_, _)
+pub spec fn reports_open_contours(rejections: [Rejection], contours: [Contour]) -> Bool {
+  every contour in contours {
+    returns_to_start(contour) or any it in rejections {
+      it.line == end_line(contour) and it.reason is :open_contour(_, _)
+    }
   }
 }
 
-pub spec fn reports_mark(rejections: [Rejection], at: Position) -> Bool {
-  any it in rejections { it.line == at.line and it.reason is :wrong_edge(_, _, _) }
+pub spec fn reports_wrong_marks(
+  rejections: [Rejection],
+  positions: [Position],
+  rule: ShopRule,
+) -> Bool {
+  every at in positions {
+    if has_wrong_mark(at, rule) {
+      any it in rejections { it.line == at.line and it.reason is :wrong_edge(_, _, _) }
+    }
+  }
 }
 
 pub spec fn reports_hole(rejections: [Rejection], hole: Hole) -> Bool {
@@ -458,5 +468,17 @@ pub spec fn reports_hole(rejections: [Rejection], hole: Hole) -> Bool {
 pub spec fn reports_doubt(rejections: [Rejection], hole: Hole) -> Bool {
   any it in rejections {
     it.line == hole.at.line and it.reason is :maybe_off_face(_, _)
+  }
+}
+
+// Each hole that reaches past the uncut beam, or that a closed contour cuts into, is rejected as
+// off its face. Any other that's in doubt is rejected too.
+pub spec fn reports_holes_off_faces(rejections: [Rejection], part: Part) -> Bool {
+  header = part.header else return true
+  every hole in part.holes {
+    reports_hole(rejections, hole)
+      or (every center in hole.centers() { drill_fits(center, hole, header.dimensions) }
+        and clears_contours(hole, part.contours, :drawn)
+        and (reports_doubt(rejections, hole) or is_beyond_doubt(hole, header, part.contours)))
   }
 }
