@@ -1,28 +1,14 @@
-// The rules that a part has to keep, once it has been read.
-import ./contours { Contour }
-import ./cuts { Cuts, overlaps_circle }
-import ./faces { End, Plate, Position, ShopRule }
-import ./findings { Boundary, Doubt, Reason, Rejection }
-import ./header { Dimensions, Header }
-import ./holes { Center, Hole }
-import ./numbers { Exact, Number }
-import ./part { Part }
-import ./sides { first_meeting }
+// Gathers the rules that a part has to keep, whatever clearances are given.
+import ./contour_rules { open_contours, outlines_beyond_beam, self_meetings }
+import ./faces { ShopRule }
+import ./findings { Rejection }
+import ./hole_rules { holes_off_faces }
+import ./mark_rules { wrong_marks }
 import ./soundness {
-  blames_hole, blames_meeting, blames_outline, clears_contours, clears_drilled_corners, clears_end,
-  drill_fits, drill_passes, has_wrong_mark, is_beyond_doubt, is_deserved, is_first_doubt,
-  is_first_drilled_corner, is_in_doubt, reaches_past, reports_doubt, reports_hole,
-  reports_holes_off_faces, reports_meetings, reports_open_contours, reports_outlines,
-  reports_wrong_marks, returns_to_start, stays_on_beam,
+  is_deserved, reports_holes_off_faces, reports_meetings, reports_open_contours, reports_outlines,
+  reports_wrong_marks,
 }
 import ./steel { Steel }
-import ./tracks { Track }
-
-// A hole may reach this far into the stretch that an angled cut leaves in doubt.
-const stretch_tolerance: Exact = 0.001
-
-// An outer contour's points may be this far outside the uncut beam.
-const outline_tolerance: Exact = 1
 
 pub fn rejections(steel: Steel, rule: ShopRule) -> List<Rejection> {
   claim reports_open_contours(result, steel.part.contours)
@@ -32,219 +18,11 @@ pub fn rejections(steel: Steel, rule: ShopRule) -> List<Rejection> {
   claim reports_holes_off_faces(result, steel.part)
   claim every it in result { is_deserved(it, steel.part, rule) }
 
-  open = open_contours(steel.part.contours)
-  mismarked = wrong_marks(steel.part.positions(), rule)
-  misplaced = holes_off_faces(steel)
-  misshapen = self_meetings(steel.part.contours) + outlines_beyond_beam(steel.part)
-  proof stay_deserved(open, mismarked, misplaced, misshapen, steel.part, rule)
-  open + mismarked + misplaced + misshapen
-}
-
-// Among all that `rejections` knows, this needs the longer search.
-proof fn stay_deserved(
-  a: [Rejection],
-  b: [Rejection],
-  c: [Rejection],
-  d: [Rejection],
-  part: Part,
-  rule: ShopRule,
-) {
-  require every it in a { is_deserved(it, part, rule) }
-  require every it in b { is_deserved(it, part, rule) }
-  require every it in c { is_deserved(it, part, rule) }
-  require every it in d { is_deserved(it, part, rule) }
-
-  claim every it in a + b + c + d { is_deserved(it, part, rule) }
-}
-
-fn open_contours(contours: [Contour]) -> List<Rejection> {
-  claim reports_open_contours(result, contours)
-  claim result.size == contours.count(contour => not returns_to_start(contour))
-
-  contours.filter(contour => not contour.is_closed()).map(contour => Rejection {
-    line: contour.last().line,
-    reason: :open_contour(contour.first(), contour.last()),
-  })
-}
-
-fn self_meetings(contours: [Contour]) -> List<Rejection> {
-  claim reports_meetings(result, contours)
-  claim every it in result {
-    any contour in contours { blames_meeting(it, contour) }
-  }
-
-  contours.filter_map(contour => {
-    if not contour.is_closed() { return none }
-    (line, earlier_line) = try first_meeting(contour)
-    Rejection { line, reason: :meets_itself(earlier_line) }
-  })
-}
-
-// Such an outline was measured from the wrong edge, and the holes may have been too.
-fn outlines_beyond_beam(part: Part) -> List<Rejection> {
-  claim reports_outlines(result, part)
-  claim every it in result {
-    part.header is some(header)
-      and any contour in part.contours { blames_outline(it, contour, header.dimensions) }
-  }
-
-  header = part.header else return []
-  part.contours.filter_map(contour => beyond_beam(contour, header.dimensions))
-}
-
-fn beyond_beam(contour: Contour, size: Dimensions) -> Rejection? {
-  claim match result {
-    none => stays_on_beam(contour, size)
-    some(it) => blames_outline(it, contour, size)
-  }
-
-  if contour.side != :outer or not contour.is_closed() { return none }
-  point = try contour.points.first_where(point => {
-    top = if point.at.face.plate == :web { size.height } else { size.flange_width }
-    max(-point.at.x, point.at.x - size.length) > outline_tolerance
-      or max(-point.at.y, point.at.y - top) > outline_tolerance
-  })
-
-  Rejection { line: point.at.line, reason: :beyond_beam(point.at) }
-}
-
-// A wrong mark is rejected where it's written, and not again on each line that inherits it.
-fn wrong_marks(positions: [Position], rule: ShopRule) -> List<Rejection> {
-  claim reports_wrong_marks(result, positions, rule)
-  claim result.size == positions.count(at => has_wrong_mark(at, rule))
-
-  positions.filter_map(at => {
-    :written(marked) = at.mark else return none
-    expected = rule.edge(at.face)
-    if marked == expected { return none }
-    Rejection { line: at.line, reason: :wrong_edge(at.face, marked, expected) }
-  })
-}
-
-fn holes_off_faces(steel: Steel) -> List<Rejection> {
-  claim reports_holes_off_faces(result, steel.part)
-  claim every it in result {
-    it.reason is :off_face(_, _) | :maybe_off_face(_, _) and blames_hole(it, steel.part)
-  }
-
-  header = steel.part.header else return []
-  var found = List<Rejection>()
-  for index, hole in steel.part.holes {
-    invariant every it in found {
-      it.reason is :off_face(_, _) | :maybe_off_face(_, _) and blames_hole(it, steel.part)
-    }
-
-    invariant every done in steel.part.holes[..index] {
-      reports_hole(found, done)
-        or reports_doubt(found, done)
-        or is_beyond_doubt(done, header, steel.part.contours)
-    }
-
-    if misplacement(hole, header, steel) is some(reason) {
-      found.push(Rejection { line: hole.at.line, reason })
-    }
-  }
-
-  found
-}
-
-// A hole gets at most one rejection for where it is.
-fn misplacement(hole: Hole, header: Header, steel: Steel) -> Reason? {
-  claim match result {
-    some(:off_face(at, boundary)) =>
-      at == hole.at and reaches_past(hole, boundary, header.dimensions, steel.part.contours)
-    some(:maybe_off_face(at, doubt)) =>
-      at == hole.at and is_in_doubt(hole, doubt, header, steel.part.contours)
-    some(_) => false
-    none => is_beyond_doubt(hole, header, steel.part.contours)
-  }
-
-  claim if result is not some(:off_face(_, _)) {
-    clears_contours(hole, steel.part.contours, :drawn)
-      and every center in hole.centers() { drill_fits(center, hole, header.dimensions) }
-  }
-
-  if crossed_beam_edge(hole, header.dimensions) is some(edge) { return :off_face(hole.at, edge) }
-  if steel.drawn.crossed_by(hole) is some(contour) { return :off_face(hole.at, contour) }
-  :maybe_off_face(hole.at, try first_doubt(hole, header, steel))
-}
-
-// The face of the uncut beam is a rectangle, so a slot is on it if the drill is at each corner.
-fn crossed_beam_edge(hole: Hole, size: Dimensions) -> Boundary? {
-  claim (result is none) == every center in hole.centers() { drill_fits(center, hole, size) }
-  claim if result is some(edge) {
-    any center in hole.centers() { drill_passes(center, hole, size, edge) }
-  }
-
-  for center in hole.centers() {
-    if crossed_by_drill(center, hole.diameter, hole.at.face.plate, size) is some(crossed) {
-      return crossed
-    }
-  }
-
-  none
-}
-
-// Distances are doubled, since halving the diameter could round.
-fn crossed_by_drill(center: Center, diameter: Number, plate: Plate, size: Dimensions) -> Boundary? {
-  if center.x * 2 < diameter { return :start }
-  if (size.length - center.x) * 2 < diameter { return :end(size.length) }
-
-  if plate == :web {
-    bottom = size.flange_thickness
-    top = size.height - size.flange_thickness
-    if (center.y - bottom) * 2 < diameter { return :bottom_flange(bottom) }
-    if (top - center.y) * 2 < diameter { return :top_flange(top) }
-  } else {
-    if center.y * 2 < diameter { return :bottom_edge }
-    if (size.flange_width - center.y) * 2 < diameter { return :top_edge(size.flange_width) }
-  }
-
-  none
-}
-
-fn first_doubt(hole: Hole, header: Header, steel: Steel) -> Doubt? {
-  claim if result is none { is_beyond_doubt(hole, header, steel.part.contours) }
-  claim if result is some(doubt) { is_first_doubt(doubt, hole, header, steel.part.contours) }
-
-  if steel.drawn.lacking_flange(hole, header.dimensions) is some(line) {
-    return :missing_flange(line)
-  }
-
-  if is_in_undrawn_cut(hole, :start, header, steel.drawn) { return :angled_cut(:start) }
-  if is_in_undrawn_cut(hole, :end, header, steel.drawn) { return :angled_cut(:end) }
-  if steel.sharp is some(cuts) and cuts.first_failed(hole, header.dimensions) is some(line) {
-    return :notches(line)
-  }
-
-  :drilled_corner(try first_drilled_corner(hole, steel.part.contours))
-}
-
-// The line of the first notch that drills away some of the hole's steel.
-fn first_drilled_corner(hole: Hole, contours: [Contour]) -> Int? {
-  claim if result is none { clears_drilled_corners(hole, contours) }
-  claim if result is some(line) { is_first_drilled_corner(line, hole, contours) }
-
-  track = Track(hole)
-  for index, contour in contours {
-    invariant clears_drilled_corners(hole, contours[..index])
-
-    if contour.face.plate != hole.at.face.plate or not contour.is_closed() { continue }
-    for notch in contour.notches {
-      if notch.is_drilled and overlaps_circle(track, hole.diameter, notch) { return notch.at.line }
-    }
-  }
-
-  none
-}
-
-fn is_in_undrawn_cut(hole: Hole, end: End, header: Header, cuts: Cuts) -> Bool {
-  claim result != clears_end(hole, end, header, cuts.contours)
-
-  if not cuts.leaves_undrawn(end, hole.at.face, header) { return false }
-  stretch = header.cut_at(end).stretch(header.dimensions) else return true
-  hole.centers().any(center => {
-    distance = if end == :start { center.x } else { header.dimensions.length - center.x }
-    (distance - stretch + stretch_tolerance) * 2 < hole.diameter
-  })
+  // The rejections of one line are reported in this order.
+  part = steel.part
+  open_contours(part.contours)
+    + wrong_marks(part.positions(), rule)
+    + holes_off_faces(steel)
+    + self_meetings(part.contours)
+    + outlines_beyond_beam(part)
 }

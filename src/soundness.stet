@@ -21,6 +21,23 @@ pub spec fn returns_to_start(contour: Contour) -> Bool {
     and -10_000 <= last.y.units - first.y.units <= 10_000
 }
 
+// The rejection is of this open contour, at its last point.
+pub spec fn blames_open_end(rejection: Rejection, contour: Contour) -> Bool {
+  not returns_to_start(contour)
+    and rejection.line == end_line(contour)
+    and rejection.reason is :open_contour(first, last)
+    and first == contour.points[0].at
+    and last == contour.points[contour.points.size - 1].at
+}
+
+pub spec fn reports_open_contours(rejections: [Rejection], contours: [Contour]) -> Bool {
+  every contour in contours {
+    returns_to_start(contour) or any it in rejections {
+      it.line == end_line(contour) and it.reason is :open_contour(_, _)
+    }
+  }
+}
+
 pub spec fn leaves_start(contour: Contour) -> Bool {
   first = contour.points[0].at
   any point in contour.points {
@@ -95,6 +112,28 @@ spec fn shop_edge(rule: ShopRule, face: Face) -> Edge {
 
 pub spec fn has_wrong_mark(at: Position, rule: ShopRule) -> Bool {
   at.mark is :written(edge) and edge != shop_edge(rule, at.face)
+}
+
+// The rejection is of this position's wrong mark, and names the right one.
+pub spec fn blames_mark(rejection: Rejection, at: Position, rule: ShopRule) -> Bool {
+  has_wrong_mark(at, rule)
+    and rejection.line == at.line
+    and rejection.reason is :wrong_edge(face, marked, expected)
+    and face == at.face
+    and at.mark == :written(marked)
+    and expected == shop_edge(rule, face)
+}
+
+pub spec fn reports_wrong_marks(
+  rejections: [Rejection],
+  positions: [Position],
+  rule: ShopRule,
+) -> Bool {
+  every at in positions {
+    if has_wrong_mark(at, rule) {
+      any it in rejections { it.line == at.line and it.reason is :wrong_edge(_, _, _) }
+    }
+  }
 }
 
 // Whether the drill, at this center, is wholly on the face of the uncut beam.
@@ -389,22 +428,11 @@ pub spec fn blames_hole(rejection: Rejection, part: Part) -> Bool {
 pub spec fn is_deserved(rejection: Rejection, part: Part, rule: ShopRule) -> Bool {
   opaque
   match rejection.reason {
-    :open_contour(first, last) => any contour in part.contours {
-      not returns_to_start(contour)
-        and rejection.line == end_line(contour)
-        and first == contour.points[0].at
-        and last == contour.points[contour.points.size - 1].at
-    }
+    :open_contour(_, _) => any contour in part.contours { blames_open_end(rejection, contour) }
     :meets_itself(_) => any contour in part.contours { blames_meeting(rejection, contour) }
     :beyond_beam(_) => part.header is some(header)
       and any contour in part.contours { blames_outline(rejection, contour, header.dimensions) }
-    :wrong_edge(face, marked, expected) => any at in part.positions() {
-      has_wrong_mark(at, rule)
-        and rejection.line == at.line
-        and face == at.face
-        and at.mark == :written(marked)
-        and expected == shop_edge(rule, face)
-    }
+    :wrong_edge(_, _, _) => any at in part.positions() { blames_mark(rejection, at, rule) }
     :off_face(_, _) | :maybe_off_face(_, _) => blames_hole(rejection, part)
     :malformed(_) | :unsupported_shape(_) | :too_near(_, _) => false
   }
@@ -438,26 +466,6 @@ pub proof fn sound_holes_are_over_the_beam(part: Part, rule: ShopRule) {
 
   claim part.header is some(Header { dimensions: size, .. }) and every hole in part.holes {
     0 <= hole.at.x <= size.length and 0 <= hole.at.y <= max(size.height, size.flange_width)
-  }
-}
-
-pub spec fn reports_open_contours(rejections: [Rejection], contours: [Contour]) -> Bool {
-  every contour in contours {
-    returns_to_start(contour) or any it in rejections {
-      it.line == end_line(contour) and it.reason is :open_contour(_, _)
-    }
-  }
-}
-
-pub spec fn reports_wrong_marks(
-  rejections: [Rejection],
-  positions: [Position],
-  rule: ShopRule,
-) -> Bool {
-  every at in positions {
-    if has_wrong_mark(at, rule) {
-      any it in rejections { it.line == at.line and it.reason is :wrong_edge(_, _, _) }
-    }
   }
 }
 
