@@ -10,11 +10,14 @@ import ./coverage {
 import ./faces { ShopRule }
 import ./findings { Rejection, Unchecked }
 import ./holes { Hole }
+import ./merging {
+  Found, all_are_deserved, only_shortfalls_go, same_holes_take_part, shortfalls_stay_reported,
+}
 import ./part { Part }
 import ./rules
 import ./shortfalls {
   are_clear_or_waived, is_bolt_over_web, is_signed_off, is_true_shortfall, reports_shortfalls,
-  takes_part, taking_part,
+  taking_part,
 }
 import ./soundness {
   is_deserved, is_sound, is_unreadable, leaves_start, reports_holes_off_faces, reports_meetings,
@@ -123,17 +126,16 @@ pub fn inspect(
   steel = Steel(part)
   unsound = rules.rejections(steel, rule)
   cramped = clearances.rejections(steel, wanted, unsound)
-  rejections = merged(layout.rejections, part.unreadable, unsound, cramped)
-  proof same_holes_take_part(part.holes, rejections, unsound, cramped)
-  spec measured = taking_part(part.holes, unsound)
-  proof all_are_deserved(rejections, unsound, cramped, measured, part, rule, wanted)
-  proof shortfalls_stay_reported(rejections, cramped, measured, part, wanted)
+  found = Found { stray: layout.rejections, unreadable: part.unreadable, unsound, cramped }
+  rejections = found.in_line_order()
+  proof same_holes_take_part(rejections, found, part.holes)
+  spec holes = taking_part(part.holes, unsound)
+  proof all_are_deserved(rejections, found, holes, part, rule, wanted)
+  proof shortfalls_stay_reported(rejections, found, holes, part, wanted)
 
   // Without this, the proof of the `covers` claims is slow, and small edits lose it.
   proof no_line_is_lost(text.lines(), layout.blocks, part, rejections)
-  proof only_shortfalls_go(
-    rejections, layout.rejections, part.unreadable, unsound, part, rule, waivers,
-  )
+  proof only_shortfalls_go(rejections, found, part, rule, waivers)
   unchecked = all_unchecked(layout.blocks, part)
   Inspection { part, rule, clearances: wanted, waivers, rejections, unchecked }
 }
@@ -162,96 +164,6 @@ proof fn no_line_is_lost(lines: [Str], all: [Block], part: Part, rejections: [Re
 
   claim covers_hole_lines(part.holes, rejections, lines)
   claim covers_contour_blocks(part.contours, rejections, lines)
-}
-
-// The search for this reaches its limit among all that `inspect` knows.
-proof fn all_are_deserved(
-  all: [Rejection],
-  unsound: [Rejection],
-  cramped: [Rejection],
-  measured: [Hole],
-  part: Part,
-  rule: ShopRule,
-  wanted: Clearances,
-) {
-  require every it in unsound { is_deserved(it, part, rule) }
-  require every it in cramped { is_true_shortfall(it, measured, part, wanted) }
-  require every it in all { is_unreadable(it) or unsound.has(it) or cramped.has(it) }
-
-  claim every it in all {
-    is_unreadable(it)
-      or is_deserved(it, part, rule)
-      or is_true_shortfall(it, measured, part, wanted)
-  }
-}
-
-// Only `unsound` has rejections for where a hole is.
-proof fn same_holes_take_part(
-  holes: [Hole],
-  all: [Rejection],
-  unsound: [Rejection],
-  cramped: [Rejection],
-) {
-  require every it in unsound { all.has(it) }
-  require every it in cramped { it.reason is :too_near(_, _) }
-  require every it in all { is_unreadable(it) or unsound.has(it) or cramped.has(it) }
-
-  claim identical(taking_part(holes, all), taking_part(holes, unsound))
-
-  filter_same(holes, hole => takes_part(hole, holes, all), hole => takes_part(hole, holes, unsound))
-}
-
-proof fn shortfalls_stay_reported(
-  all: [Rejection],
-  cramped: [Rejection],
-  measured: [Hole],
-  part: Part,
-  wanted: Clearances,
-) {
-  require reports_shortfalls(cramped, measured, part, wanted)
-  require every it in cramped { all.has(it) }
-
-  claim reports_shortfalls(all, measured, part, wanted)
-}
-
-// None of these three lists has a shortfall, so with any waivers, an accepted file leaves them
-// empty.
-proof fn only_shortfalls_go(
-  all: [Rejection],
-  misplaced: [Rejection],
-  unreadable: [Rejection],
-  unsound: [Rejection],
-  part: Part,
-  rule: ShopRule,
-  waivers: Waivers,
-) {
-  require every it in misplaced { all.has(it) and is_unreadable(it) }
-  require every it in unreadable { all.has(it) and is_unreadable(it) }
-  require every it in unsound { all.has(it) and is_deserved(it, part, rule) }
-
-  claim if every it in all { is_signed_off(it, waivers) } {
-    misplaced.is_empty() and unreadable.is_empty() and unsound.is_empty()
-  }
-}
-
-// The sort is stable, so the rejections of one line stay in this order.
-fn merged(
-  misplaced: [Rejection],
-  unreadable: [Rejection],
-  unsound: [Rejection],
-  cramped: [Rejection],
-) -> List<Rejection> {
-  claim every it in misplaced { result.has(it) }
-  claim every it in unreadable { result.has(it) }
-  claim every it in unsound { result.has(it) }
-  claim every it in cramped { result.has(it) }
-  claim every it in result {
-    misplaced.has(it) or unreadable.has(it) or unsound.has(it) or cramped.has(it)
-  }
-
-  claim result.size == misplaced.size + unreadable.size + unsound.size + cramped.size
-
-  (misplaced + unreadable + unsound + cramped).sorted_by(it => it.line)
 }
 
 fn all_unchecked(all: [Block], part: Part) -> List<Unchecked> {
