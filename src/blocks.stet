@@ -71,7 +71,7 @@ pub fn split(lines: [Str]) -> Layout {
     if is_code(text.trim_end()) {
       blocks.push(Block { line: number, code: text.trim_end() })
     } else if not is_comment(text) {
-      if misplacement(text, blocks.last()?.code) is some(why) {
+      if why_stray(text, blocks.last()?.code) is some(why) {
         rejections.push(malformed(number, why))
       }
 
@@ -83,7 +83,7 @@ pub fn split(lines: [Str]) -> Layout {
 }
 
 // Says why a line that isn't a code or a comment can't stand in the block that it's in.
-fn misplacement(text: Str, block_code: Str?) -> Str? {
+fn why_stray(text: Str, block_code: Str?) -> Str? {
   if text.is_blank() { return none }
   code = block_code else return "this line comes before the ST that starts the part"
   if code == "EN" { return "this line comes after the EN that ends the part" }

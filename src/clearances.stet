@@ -58,8 +58,8 @@ pub fn rejections(steel: Steel, wanted: Clearances, earlier: [Rejection]) -> Lis
 fn measured_holes(holes: [Hole], earlier: [Rejection]) -> List<Hole> {
   claim identical(result, taking_part(holes, earlier))
 
-  misplaced = earlier.filter(it => it.reason is :off_face(_, _) | :maybe_off_face(_, _))
-  lines = Set.of(misplaced.map(it => it.line))
+  off_face = earlier.filter(it => it.reason is :off_face(_, _) | :maybe_off_face(_, _))
+  lines = Set.of(off_face.map(it => it.line))
   prove every hole in holes {
     lines.has(hole.at.line) == (reports_hole(earlier, hole) or reports_doubt(earlier, hole))
   }
@@ -175,7 +175,7 @@ fn contour_edges(hole: Hole, size: Dimensions, cuts: Cuts) -> List<Measure> {
       try cut.distance_along(plate, track, size)
     }
 
-    match cut.side {
+    match cut.kind {
       :outer => Measure { obstacle: :outer_contour(cut.line), distance }
       :inner => Measure { obstacle: :inner_contour(cut.line), distance }
     }

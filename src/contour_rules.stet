@@ -57,7 +57,7 @@ fn beyond_beam(contour: Contour, size: Dimensions) -> Rejection? {
     some(it) => blames_outline(it, contour, size)
   }
 
-  if contour.side != :outer or not contour.is_closed() { return none }
+  if contour.kind != :outer or not contour.is_closed() { return none }
   point = try contour.points.first_where(point => {
     top = if point.at.face.plate == :web { size.height } else { size.flange_width }
     max(-point.at.x, point.at.x - size.length) > outline_tolerance

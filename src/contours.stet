@@ -10,9 +10,9 @@ import ./outline { radius_rounding }
 import ./soundness { leaves_start, returns_to_start }
 
 // An outer contour is the face's outline, and an inner one is a cut-out.
-pub table Side | title: Str {
-  outer        | "outer contour"
-  inner        | "inner contour"
+pub table ContourKind | title: Str {
+  outer               | "outer contour"
+  inner               | "inner contour"
 }
 
 // A radius other than 0 makes the way to the next point an arc of at most half a circle, which runs
@@ -25,7 +25,7 @@ pub type Points = List<Point> where it.size >= 3
 
 pub data Contour {
   line: Int,
-  side: Side,
+  kind: ContourKind,
   face: Face,
   points: Points,
   // A line marked t or w describes the notch that the points around it cut. Some files give a
@@ -63,8 +63,8 @@ pub fn Contour.corners(self, reading: Reading) -> List<Point> {
 }
 
 // Fails with the first fault, since a contour that lacks a point has a different shape.
-pub fn parse(block: Block, side: Side) -> Contour fails Rejection {
-  claim if succeeds { result.side == side and has_all_points(result, block) }
+pub fn parse(block: Block, kind: ContourKind) -> Contour fails Rejection {
+  claim if succeeds { result.kind == kind and has_all_points(result, block) }
   claim if succeeds { leaves_start(result) }
   claim if fails rejection {
     has_line(block, rejection.line) and rejection.reason is :malformed(_)
@@ -105,7 +105,7 @@ pub fn parse(block: Block, side: Side) -> Contour fails Rejection {
     }
   }
 
-  Contour { line: block.line, side, face: points[0].at.face, points, notches }
+  Contour { line: block.line, kind: kind, face: points[0].at.face, points, notches }
 }
 
 fn arc_reaches(point: Point, next: Position) -> Bool {

@@ -1,7 +1,7 @@
 // What the claims mean by skipping nothing: each line of the text is read, rejected or reported as
 // unchecked. These are written apart from the readers that they judge. Lines count from 1.
 import ./blocks { Block }
-import ./contours { Contour, Point, Side }
+import ./contours { Contour, Point, ContourKind }
 import ./findings { Gap, Rejection, Unchecked }
 import ./holes { Hole }
 import ./part { Part }
@@ -107,8 +107,8 @@ spec fn lists_point(contour: Contour, number: Int) -> Bool {
   has_point(contour.points, number) or has_point(contour.notches, number)
 }
 
-pub spec fn opens_contour(code: Str, side: Side) -> Bool {
-  (code == "AK" and side is :outer) or (code == "IK" and side is :inner)
+pub spec fn opens_contour(code: Str, kind: ContourKind) -> Bool {
+  (code == "AK" and kind is :outer) or (code == "IK" and kind is :inner)
 }
 
 // The contour is the block that line `start` opens, with none of its data lines left out.
@@ -153,8 +153,8 @@ pub spec fn accounts_for_holes(part: Part, block: Block) -> Bool {
   }
 }
 
-pub spec fn accounts_for_contour(part: Part, block: Block, side: Side) -> Bool {
-  any contour in part.contours { contour.side == side and has_all_points(contour, block) }
+pub spec fn accounts_for_contour(part: Part, block: Block, kind: ContourKind) -> Bool {
+  any contour in part.contours { contour.kind == kind and has_all_points(contour, block) }
     or any it in part.unreadable { has_line(block, it.line) and it.reason is :malformed(_) }
 }
 
@@ -163,8 +163,8 @@ pub spec fn accounts_for(part: Part, blocks: [Block]) -> Bool {
     if block.code == "BO" { accounts_for_holes(part, block) }
   }
     and every block in blocks {
-      every side: Side {
-        if opens_contour(block.code, side) { accounts_for_contour(part, block, side) }
+      every kind: ContourKind {
+        if opens_contour(block.code, kind) { accounts_for_contour(part, block, kind) }
       }
     }
 }
@@ -185,10 +185,10 @@ pub spec fn covers_contour_blocks(
   lines: [Str],
 ) -> Bool {
   every index, line in lines {
-    every side: Side {
-      if opens_contour(line.trim_end(), side) {
+    every kind: ContourKind {
+      if opens_contour(line.trim_end(), kind) {
         rejects_block(rejections, lines, index + 1) or any contour in contours {
-          contour.side == side and is_whole_block(contour, lines, index + 1)
+          contour.kind == kind and is_whole_block(contour, lines, index + 1)
         }
       }
     }

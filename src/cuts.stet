@@ -1,6 +1,6 @@
 // Finds holes in steel that a contour cuts away, and measures how near the others come to it.
 import vectors { vec2 }
-import ./contours { Contour, Point, Reading, Side }
+import ./contours { Contour, Point, Reading, ContourKind }
 import ./faces { End, Face, Plate }
 import ./findings { Boundary }
 import ./header { Dimensions, Header }
@@ -21,7 +21,7 @@ pub const slack = 0.001
 // A closed contour, in the form that holes are compared with.
 pub type Cut {
   pub readonly line: Int,
-  pub readonly side: Side,
+  pub readonly kind: ContourKind,
   pub readonly plate: Plate,
   start: Spot,
   outline: Outline,
@@ -30,7 +30,7 @@ pub type Cut {
 
 pub fn Cut.new(contour: Contour, reading: Reading) -> Cut {
   claim result.line == contour.line
-    and result.side == contour.side
+    and result.kind == contour.kind
     and result.plate == contour.face.plate
 
   corners = contour.corners(reading).map(point => Corner {
@@ -40,7 +40,7 @@ pub fn Cut.new(contour: Contour, reading: Reading) -> Cut {
 
   Cut {
     line: contour.line,
-    side: contour.side,
+    kind: contour.kind,
     plate: contour.face.plate,
     start: corners[0].spot,
     outline: Outline(corners),
@@ -69,7 +69,7 @@ pub fn Cut.removes_part_of(self, hole: Hole) -> Bool {
   }
 
   // The two don't cross, so they're apart, or one is wholly inside the other.
-  match @side {
+  match @kind {
     :outer => not @outline.encloses(centers[0])
     :inner => @outline.encloses(centers[0])
       or Outline(centers.map(spot => Corner { spot })).encloses(@start)
@@ -86,7 +86,7 @@ pub fn Cut.is_apart_from(self, other: Cut) -> Bool {
 // The web's outer contour is the beam seen from the side, flanges and all. There, a flange's hole
 // is a level line halfway through that flange. No other contour shows another plate.
 fn Cut.level_of(self, flange: Plate, size: Dimensions) -> F64? {
-  if @plate != :web or @side != :outer { return none }
+  if @plate != :web or @kind != :outer { return none }
 
   half = F64(size.flange_thickness) / 2
   match flange {
@@ -111,7 +111,7 @@ pub fn Cut.distance_to(self, track: Track) -> Hundredths { track.distance_to(@ou
 
 // From a flange's hole to where this cuts that flange, if it's the web's outer contour, and does.
 pub fn Cut.distance_along(self, flange: Plate, track: Track, size: Dimensions) -> Hundredths? {
-  claim if @plate != :web or @side != :outer { result is none }
+  claim if @plate != :web or @kind != :outer { result is none }
 
   track.distance_along(try @level_of(flange, size), @outline)
 }
@@ -157,15 +157,15 @@ pub fn Cuts.crossed_by(self, hole: Hole) -> Boundary? {
   // The web holds them together, and so can't be in pieces itself.
   plate = hole.at.face.plate
   homes = @all.filter(cut => {
-    plate != :web and cut.plate == plate and cut.side == :outer and not cut.removes_part_of(hole)
+    plate != :web and cut.plate == plate and cut.kind == :outer and not cut.removes_part_of(hole)
   })
 
   cut = try @all.first_where(cut => {
     cut.removes_part_of(hole)
-      and not (cut.side == :outer and homes.any(home => home.is_apart_from(cut)))
+      and not (cut.kind == :outer and homes.any(home => home.is_apart_from(cut)))
   })
 
-  match cut.side {
+  match cut.kind {
     :outer => :outer_contour(cut.line)
     :inner => :inner_contour(cut.line)
   }
@@ -174,7 +174,7 @@ pub fn Cuts.crossed_by(self, hole: Hole) -> Boundary? {
 pub fn Cuts.outlines(self, face: Face) -> Bool {
   claim result == has_outline(face, @contours)
 
-  @all.any(cut => cut.side == :outer and cut.plate == face.plate)
+  @all.any(cut => cut.kind == :outer and cut.plate == face.plate)
 }
 
 // The line of the web's first outline that lacks the hole's flange. A flange's own outline says

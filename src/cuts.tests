@@ -16,18 +16,18 @@ test "a hole is rejected just where a plain model has it off the steel" (
   for it in drawing.vertices() { lines.push("  v {it.x}o {it.y} {it.radius}") }
   lines.push("BO")
 
-  var misplaced = List<Text>()
+  var rejected = List<Text>()
   for x in 0..=beam_length by 25 {
     for y in 25..=375 by 25 {
       lines.push("  v {x}o {y}{drill.fields()}")
       if drill.passed_edges(x, y, true).size > 0 or drawing.cuts_into(drill, x, y) {
-        misplaced.push(lines[lines.size - 1])
+        rejected.push(lines[lines.size - 1])
       }
     }
   }
 
   found = inspect(beam(lines.join("\n"), header_with(10, "{beam_length}")), shop_rule)
-  expect found.rejections.map(it => lines[it.line - 26]) == misplaced
+  expect found.rejections.map(it => lines[it.line - 26]) == rejected
 }
 
 // A stretch of the beam, in steps of 25 mm, which may run to either end.
@@ -81,12 +81,12 @@ test "a flange's hole is rejected just where the web's outline lacks that flange
 
 // Outlines that meet disagree about one piece of steel, so there a hole has to be inside both.
 fn expect_holes_in_pieces(face: Str, pieces: [Piece], drill: Drill) {
-  var lines = List<Text>(), misplaced = List<Text>()
+  var lines = List<Text>(), rejected = List<Text>()
   for piece in pieces {
     points = piece.vertices().map(it => "  {face} {point_line(it)}")
     lines.push("AK")
     lines += points
-    if first_beyond_beam(piece.vertices(), face == "v") is some(at) { misplaced.push(points[at]) }
+    if first_beyond_beam(piece.vertices(), face == "v") is some(at) { rejected.push(points[at]) }
   }
 
   lines.push("BO")
@@ -99,13 +99,13 @@ fn expect_holes_in_pieces(face: Str, pieces: [Piece], drill: Drill) {
       })
 
       if drill.passed_edges(x, y, face == "v").size > 0 or not is_on_steel {
-        misplaced.push(lines[lines.size - 1])
+        rejected.push(lines[lines.size - 1])
       }
     }
   }
 
   found = inspect(beam(lines.join("\n"), header_with(10, "{beam_length}")), shop_rule)
-  expect found.rejections.map(it => lines[it.line - 26]) == misplaced
+  expect found.rejections.map(it => lines[it.line - 26]) == rejected
 }
 
 // Most generated holes are too big for a piece, so a bolt's is always tried.

@@ -36,7 +36,7 @@ pub fn holes_off_faces(steel: Steel) -> List<Rejection> {
         or is_beyond_doubt(done, header, steel.part.contours)
     }
 
-    if misplacement(hole, header, steel) is some(reason) {
+    if why_off_face(hole, header, steel) is some(reason) {
       found.push(Rejection { line: hole.at.line, reason })
     }
   }
@@ -45,7 +45,7 @@ pub fn holes_off_faces(steel: Steel) -> List<Rejection> {
 }
 
 // A hole gets at most one rejection for where it is.
-fn misplacement(hole: Hole, header: Header, steel: Steel) -> Reason? {
+fn why_off_face(hole: Hole, header: Header, steel: Steel) -> Reason? {
   claim match result {
     some(:off_face(at, boundary)) =>
       at == hole.at and reaches_past(hole, boundary, header.dimensions, steel.part.contours)

@@ -18,6 +18,8 @@ pub const float_noise = 0.000_000_001
 
 // `turn` is 1 for counterclockwise, and -1 for clockwise.
 data Arc { center: Spot, radius: F64, turn: F64 }
+
+// A straight line or an arc, from one corner to the next.
 data Side { start: Spot, end: Spot, arc: Arc? = none }
 
 pub data Circle { center: Spot, radius: F64 }

@@ -1,6 +1,6 @@
 // Reads the blocks of a file into the part that they describe.
 import ./blocks { Block }
-import ./contours { Contour, Side }
+import ./contours { Contour, ContourKind }
 import ./coverage { accounts_for, accounts_for_contour, accounts_for_holes, opens_contour }
 import ./faces { Position }
 import ./fields { Carried }
@@ -95,9 +95,9 @@ fn Part.read_holes(edit self, block: Block) {
   }
 }
 
-fn Part.read_contour(edit self, block: Block, side: Side) {
+fn Part.read_contour(edit self, block: Block, kind: ContourKind) {
   claim builds_on(self, old self)
-  claim accounts_for_contour(self, block, side)
+  claim accounts_for_contour(self, block, kind)
 
-  @contours.push(contours.parse(block, side)) catch rejection { @unreadable.push(rejection) }
+  @contours.push(contours.parse(block, kind)) catch rejection { @unreadable.push(rejection) }
 }

@@ -115,7 +115,7 @@ fn contour_table(contour: Contour) -> List<Text> {
 
   state = if contour.is_closed() { "closed" } else { "OPEN" }
   titled_table(
-    "{contour.side.title} from line {contour.line}, {state}",
+    "{contour.kind.title} from line {contour.line}, {state}",
     ["line", "x", "y", "mark", "radius", ""],
     rows,
   )

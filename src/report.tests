@@ -178,9 +178,9 @@ fn Model.add_contour(edit self, pen: Pen, drawing: Drawing, quirk: Quirk) {
 
   (start, first, last) = (@line(), vertices[0], vertices[vertices.size - 1])
   is_closed = first.x == last.x and first.y == last.y
-  side = if @block == "AK" { "outer" } else { "inner" }
+  kind = if @block == "AK" { "outer" } else { "inner" }
   state = if is_closed { "closed" } else { "OPEN" }
-  @expected.contour_rows.push((pen.face, "{side} contour from line {start}, {state}"))
+  @expected.contour_rows.push((pen.face, "{kind} contour from line {start}, {state}"))
 
   nick: Nick? = if quirk is :notched(it) | :beveled_notch(it) { it } else { none }
   for index, it in vertices {
@@ -308,7 +308,7 @@ fn in_doubt(hole: Drilled, why: Str) -> Finding {
   Finding { line: hole.line, texts: ["{place} may be off the {face_name(hole.face)}: {why}"] }
 }
 
-fn Model.misplaced(self, hole: Drilled) -> Finding? {
+fn Model.off_or_in_doubt(self, hole: Drilled) -> Finding? {
   @off_face(hole)
     else @lacks_flange(hole)
     else @near_angled_end(hole)
@@ -401,7 +401,7 @@ fn near_others(hole: Drilled, earlier: [Drilled], factor: F64) -> List<Finding?>
 }
 
 fn Model.cramped(self, wanted: Wanted) -> List<Finding> {
-  holes = @holes.filter(hole => hole.drill.bit != :mark and @misplaced(hole) is none)
+  holes = @holes.filter(hole => hole.drill.bit != :mark and @off_or_in_doubt(hole) is none)
   var found = List<Finding?>()
   for index, hole in holes {
     if wanted.edge is some(count) { found.push(@near_edge(hole, F64(count) / 4)) }
@@ -483,7 +483,7 @@ fn expect_report_of(
 
   for step in steps { model.apply(step) }
   expected = model.expected
-  faults = expected.rejected + model.holes.filter_map(hole => model.misplaced(hole))
+  faults = expected.rejected + model.holes.filter_map(hole => model.off_or_in_doubt(hole))
   cramped = model.cramped(wanted)
   rejected = faults + cramped.filter(it => not waived.has(it.line))
 

@@ -193,7 +193,7 @@ pub spec fn to_contour(
   if shares_plate(contour.face, hole.at.face) { return across(contour, reading, hole) }
 
   if has_outline(hole.at.face, all) { return none }
-  if contour.side is :inner or not shares_plate(contour.face, :web_front) { return none }
+  if contour.kind is :inner or not shares_plate(contour.face, :web_front) { return none }
   along(contour, reading, hole, size)
 }
 
@@ -207,7 +207,7 @@ pub spec fn is_at_contour(
 ) -> Bool {
   opaque
   any contour in all {
-    to_contour(hole, contour, size, all, reading) == distance and match contour.side {
+    to_contour(hole, contour, size, all, reading) == distance and match contour.kind {
       :outer => obstacle is :outer_contour(line) and line == contour.line
       :inner => obstacle is :inner_contour(line) and line == contour.line
     }

@@ -4,33 +4,33 @@ import ./contours { Contour, Point }
 import ./cuts { slack }
 import ./faces { Position }
 import ./outline { BoxedSide, Corner }
-import ./soundness { is_first_meeting, is_simple, long_legs, meet }
+import ./soundness { is_first_meeting, is_simple, long_sides, meet }
 
-// The side of a contour from one of its points to the next.
-pub data Leg { from: Point, to: Position }
+// A contour's side as the file writes it, from one point to the next.
+pub data WrittenSide { from: Point, to: Position }
 
-pub fn Leg.shape(self) -> BoxedSide {
+pub fn WrittenSide.shape(self) -> BoxedSide {
   start = Corner { spot: vec2(F64(@from.at.x), F64(@from.at.y)), radius: F64(@from.radius) }
   BoxedSide(start, vec2(F64(@to.x), F64(@to.y)))
 }
 
 pub fn are_touching(a: BoxedSide, b: BoxedSide) -> Bool { a.is_within(slack, b) }
 
-pub fn legs(contour: Contour) -> List<Leg> {
+pub fn written_sides(contour: Contour) -> List<WrittenSide> {
   claim result.size == contour.points.size - 1
-  claim every at, leg in result {
-    leg.from == contour.points[at] and leg.to == contour.points[at + 1].at
+  claim every at, side in result {
+    side.from == contour.points[at] and side.to == contour.points[at + 1].at
   }
 
   points = contour.points
-  List.filled_by(points.size - 1, at => Leg { from: points[at], to: points[at + 1].at })
+  List.filled_by(points.size - 1, at => WrittenSide { from: points[at], to: points[at + 1].at })
 }
 
 // A point that's written twice makes no side, so the sides around it are neighbors.
-fn sides_of(contour: Contour) -> List<Leg> {
-  claim identical(result, long_legs(contour))
+fn sides_of(contour: Contour) -> List<WrittenSide> {
+  claim identical(result, long_sides(contour))
 
-  legs(contour).filter(leg => not leg.from.at.is_same_place(leg.to))
+  written_sides(contour).filter(side => not side.from.at.is_same_place(side.to))
 }
 
 // The lines of the first side that meets an earlier one, and of the first that it meets.
@@ -41,7 +41,7 @@ pub fn first_meeting(contour: Contour) -> (Int, Int)? {
   }
 
   sides = sides_of(contour)
-  shapes = sides.map(leg => leg.shape())
+  shapes = sides.map(side => side.shape())
   for later, shape in shapes {
     invariant every done in 0..later {
       every earlier in 0..done { not meet(sides, earlier, done) }

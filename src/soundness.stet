@@ -1,5 +1,5 @@
 // What the claims mean by a sound part. These are written apart from the rules that they judge, and
-// share no helper or constant with them, but for `Part.positions`, `Hole.centers`, `legs`,
+// share no helper or constant with them, but for `Part.positions`, `Hole.centers`, `written_sides`,
 // `EndCut.stretch` and the floating-point geometry. A number's `units` are millionths of a
 // millimeter.
 import ./contours { Contour, Point, Reading }
@@ -9,7 +9,7 @@ import ./findings { Boundary, Doubt, Rejection }
 import ./header { Dimensions, Header }
 import ./holes { Center, Hole }
 import ./part { Part }
-import ./sides { Leg, are_touching, legs }
+import ./sides { WrittenSide, are_touching, written_sides }
 import ./tracks { Track }
 
 spec fn end_line(contour: Contour) -> Int { contour.points[contour.points.size - 1].at.line }
@@ -46,24 +46,24 @@ pub spec fn leaves_start(contour: Contour) -> Bool {
   }
 }
 
-pub spec fn long_legs(contour: Contour) -> [Leg] {
-  legs(contour).filter(leg => {
-    (leg.to.x.units - leg.from.at.x.units).abs() > 10_000
-      or (leg.to.y.units - leg.from.at.y.units).abs() > 10_000
+pub spec fn long_sides(contour: Contour) -> [WrittenSide] {
+  written_sides(contour).filter(side => {
+    (side.to.x.units - side.from.at.x.units).abs() > 10_000
+      or (side.to.y.units - side.from.at.y.units).abs() > 10_000
   })
 }
 
 // This rests on the code. The geometry is in floating point, and is only tested.
-fn touch(a: Leg, b: Leg) -> Bool { are_touching(a.shape(), b.shape()) }
+fn touch(a: WrittenSide, b: WrittenSide) -> Bool { are_touching(a.shape(), b.shape()) }
 
 // The sides at these indexes touch, and aren't neighbors either way around.
-pub spec fn meet(sides: [Leg], earlier: Int, later: Int) -> Bool {
+pub spec fn meet(sides: [WrittenSide], earlier: Int, later: Int) -> Bool {
   0 <= earlier < later < sides.size
     and 1 < later - earlier < sides.size - 1
     and touch(sides[earlier], sides[later])
 }
 
-spec fn none_meet_before(sides: [Leg], end: Int) -> Bool {
+spec fn none_meet_before(sides: [WrittenSide], end: Int) -> Bool {
   every later in 0..end {
     every earlier in 0..later { not meet(sides, earlier, later) }
   }
@@ -71,13 +71,13 @@ spec fn none_meet_before(sides: [Leg], end: Int) -> Bool {
 
 pub spec fn is_simple(contour: Contour) -> Bool {
   opaque
-  none_meet_before(long_legs(contour), long_legs(contour).size)
+  none_meet_before(long_sides(contour), long_sides(contour).size)
 }
 
 // The side from `line` is the first that meets an earlier one, and the other is the first it meets.
 pub spec fn is_first_meeting(contour: Contour, line: Int, earlier_line: Int) -> Bool {
   opaque
-  sides = long_legs(contour)
+  sides = long_sides(contour)
   any later, side in sides {
     side.from.at.line == line and none_meet_before(sides, later) and any earlier, other in sides {
       other.from.at.line == earlier_line
@@ -183,7 +183,7 @@ spec fn is_near_beam(at: Position, size: Dimensions) -> Bool {
 
 // Only a closed outer contour has to stay on the beam.
 pub spec fn stays_on_beam(contour: Contour, size: Dimensions) -> Bool {
-  if contour.side is :outer and returns_to_start(contour) {
+  if contour.kind is :outer and returns_to_start(contour) {
     every point in contour.points { is_near_beam(point.at, size) }
   }
 }
@@ -191,7 +191,7 @@ pub spec fn stays_on_beam(contour: Contour, size: Dimensions) -> Bool {
 // The rejection is of this closed outer contour, at its first point that's beyond the beam.
 pub spec fn blames_outline(rejection: Rejection, contour: Contour, size: Dimensions) -> Bool {
   opaque
-  contour.side is :outer and returns_to_start(contour) and any index, point in contour.points {
+  contour.kind is :outer and returns_to_start(contour) and any index, point in contour.points {
     rejection.line == point.at.line
       and rejection.reason is :beyond_beam(at)
       and at == point.at
@@ -231,8 +231,8 @@ fn is_in_circle(hole: Hole, notch: Point) -> Bool {
 
 // The hole is wholly inside one piece of its flange, and this contour goes around another.
 spec fn is_other_piece(contour: Contour, hole: Hole, all: [Contour], reading: Reading) -> Bool {
-  hole.at.face is :top_flange | :bottom_flange and contour.side is :outer and any home in all {
-    home.side is :outer
+  hole.at.face is :top_flange | :bottom_flange and contour.kind is :outer and any home in all {
+    home.kind is :outer
       and home.face == hole.at.face
       and returns_to_start(home)
       and not cuts_into(home, hole, reading)
@@ -252,7 +252,7 @@ pub spec fn clears_contours(hole: Hole, contours: [Contour], reading: Reading) -
 }
 
 pub spec fn names_contour(boundary: Boundary, contour: Contour) -> Bool {
-  match contour.side {
+  match contour.kind {
     :outer => boundary is :outer_contour(line) and line == contour.line
     :inner => boundary is :inner_contour(line) and line == contour.line
   }
@@ -268,7 +268,7 @@ pub spec fn reaches_past(hole: Hole, boundary: Boundary, size: Dimensions, all: 
 }
 
 spec fn outlines(contour: Contour, face: Face) -> Bool {
-  contour.side is :outer and returns_to_start(contour) and shares_plate(contour.face, face)
+  contour.kind is :outer and returns_to_start(contour) and shares_plate(contour.face, face)
 }
 
 pub spec fn has_outline(face: Face, contours: [Contour]) -> Bool {
