@@ -1,13 +1,13 @@
 // Reads an AK or an IK block, which is one contour. Each line is
 // `[face] x [mark] y [notch] [radius] [up to two bevels, each an angle and a depth]`.
 import ./blocks { Block, Line }
-import ./coverage { has_all_points, has_line, has_point }
+import ./coverage { has_all_nodes, has_line, has_node }
 import ./faces { Face, Position }
 import ./fields { Carried, Fields }
 import ./findings { Rejection, malformed }
 import ./numbers { Number }
 import ./outline { radius_rounding }
-import ./soundness { leaves_start, returns_to_start }
+import ./soundness { first_point, last_point, leaves_start, points_of, returns_to_start }
 
 // An outer contour is the face's outline, and an inner one is a cut-out.
 pub table ContourKind | title: Str {
@@ -15,26 +15,43 @@ pub table ContourKind | title: Str {
   inner               | "inner contour"
 }
 
-// A radius other than 0 makes the way to the next point an arc of at most half a circle, which runs
-// counterclockwise if the radius is positive. Only a notch's line is drilled, if it's marked w, and
-// that cuts a circle of its radius about it.
-pub data Point { at: Position, radius: Number, has_bevel: Bool, is_drilled: Bool }
+// A line marked t or w isn't a point, but describes the notch that the points around it cut. Some
+// files give a corner by that line alone, so the cut may or may not pass through it. A w line also
+// drills a circle of its radius.
+pub type Role = point | notch | drilled_notch
 
-// Two arcs make a circle, so three points are the fewest that can enclose anything.
-pub type Points = List<Point> where it.size >= 3
+// One line of a contour. A point's radius, if it isn't 0, makes the way to the next point an arc of
+// at most half a circle, which runs counterclockwise if the radius is positive.
+pub data Node { at: Position, role: Role, radius: Number, has_bevel: Bool }
 
-pub data Contour {
-  line: Int,
-  kind: ContourKind,
-  face: Face,
-  points: Points,
-  // A line marked t or w describes the notch that the points around it cut. Some files give a
-  // corner by that line alone, so the cut may or may not pass through it.
-  notches: List<Point>,
+pub fn Node.is_point(self) -> Bool { @role == :point }
+pub fn Node.is_notch(self) -> Bool { @role != :point }
+
+// In the file's order. Two arcs make a circle, so three points are the fewest that can enclose
+// anything.
+pub type Nodes = List<Node> where it.count(node => node.is_point()) >= 3
+
+pub data Contour { line: Int, kind: ContourKind, face: Face, nodes: Nodes }
+
+pub fn Contour.points(self) -> List<Node> {
+  claim identical(result, points_of(self))
+
+  @nodes.filter(node => node.is_point())
 }
 
-pub fn Contour.first(self) -> Position { @points[0].at }
-pub fn Contour.last(self) -> Position { @points[@points.size - 1].at }
+pub fn Contour.first(self) -> Position {
+  claim result == first_point(self)
+
+  @nodes.first_where(node => node.is_point())?.at else panic("a contour has points")
+}
+
+pub fn Contour.last(self) -> Position {
+  claim result == last_point(self)
+
+  @nodes.last_where(node => node.is_point())?.at else panic("a contour has points")
+}
+
+pub fn Contour.has_notch(self) -> Bool { @nodes.any(node => node.is_notch()) }
 
 pub fn Contour.is_closed(self) -> Bool {
   claim result == returns_to_start(self)
@@ -46,50 +63,38 @@ pub fn Contour.is_closed(self) -> Bool {
 pub type Reading = drawn | sharp
 
 // Where the cut goes, in turn. The last corner is joined to the first.
-pub fn Contour.corners(self, reading: Reading) -> List<Point> {
-  if reading == :drawn { return @points }
+pub fn Contour.corners(self, reading: Reading) -> List<Node> {
+  if reading == :drawn { return @points() }
 
   // The way to a notch is straight, and so is the way on from it.
-  var corners = @points.map(point => (point, false)) + @notches.map(notch => (notch, true))
-  corners.sort_by(((point, _)) => point.at.line)
-  List.filled_by(corners.size, index => {
-    (point, is_notch) = corners[index]
-    if is_notch or corners[(index + 1) % corners.size].1 {
-      Point { ..point, radius: 0 }
-    } else {
-      point
-    }
+  List.filled_by(@nodes.size, index => {
+    (node, next) = (@nodes[index], @nodes[(index + 1) % @nodes.size])
+    if node.is_notch() or next.is_notch() { Node { ..node, radius: 0 } } else { node }
   })
 }
 
 // Fails with the first fault, since a contour that lacks a point has a different shape.
 pub fn parse(block: Block, kind: ContourKind) -> Contour fails Rejection {
-  claim if succeeds { result.kind == kind and has_all_points(result, block) }
+  claim if succeeds { result.kind == kind and has_all_nodes(result, block) }
   claim if succeeds { leaves_start(result) }
   claim if fails rejection {
     has_line(block, rejection.line) and rejection.reason is :malformed(_)
   }
 
-  var carried = Carried(), points = List<Point>(), notches = List<Point>()
-  var block_face: Face? = none
+  var carried = Carried(), nodes = List<Node>()
   lines = block.data_lines()
   for index, line in lines {
-    invariant every done in lines[..index] {
-      has_point(points, done.number) or has_point(notches, done.number)
-    }
+    invariant every done in lines[..index] { has_node(nodes, done.number) }
 
-    (point, is_notch) = parse_line(line, edit carried) catch e {
-      fail malformed(line.number, e.why)
-    }
-
-    if block_face is some(face) and face != point.at.face {
+    node = parse_line(line, edit carried) catch e { fail malformed(line.number, e.why) }
+    if nodes.first() is some(first) and first.at.face != node.at.face {
       fail malformed(line.number, "the contour moves to another face")
     }
 
-    block_face = point.at.face
-    if is_notch { notches.push(point) } else { points.push(point) }
+    nodes.push(node)
   }
 
+  points = nodes.filter(node => node.is_point())
   if points.size < 3 {
     fail malformed(block.line, "a closed contour needs at least 3 points")
   }
@@ -105,21 +110,20 @@ pub fn parse(block: Block, kind: ContourKind) -> Contour fails Rejection {
     }
   }
 
-  Contour { line: block.line, kind: kind, face: points[0].at.face, points, notches }
+  Contour { line: block.line, kind: kind, face: points[0].at.face, nodes }
 }
 
-fn arc_reaches(point: Point, next: Position) -> Bool {
+fn arc_reaches(point: Node, next: Position) -> Bool {
   chord = F64(next.x - point.at.x).hypot(F64(next.y - point.at.y))
   point.radius == 0 or F64(point.radius).abs() + radius_rounding >= chord / 2
 }
 
-fn parse_line(line: Line, edit carried: Carried) -> (Point, Bool) {
-  claim if succeeds { result.0.at.line == line.number }
+fn parse_line(line: Line, edit carried: Carried) -> Node {
+  claim if succeeds { result.at.line == line.number }
 
   var fields = Fields(line)
   at = fields.position(edit carried)
-  is_drilled = fields.accept("w")
-  is_notch = is_drilled or fields.accept("t")
+  role = parse_role(edit fields)
   radius: Number = if fields.is_finished() { 0 } else { fields.number("the radius") }
 
   var has_bevel = false
@@ -128,5 +132,10 @@ fn parse_line(line: Line, edit carried: Carried) -> (Point, Bool) {
   }
 
   fields.finish()
-  (Point { at, radius, has_bevel, is_drilled }, is_notch)
+  Node { at, role, radius, has_bevel }
+}
+
+fn parse_role(edit fields: Fields) -> Role {
+  if fields.accept("w") { return :drilled_notch }
+  if fields.accept("t") { :notch } else { :point }
 }

@@ -1,7 +1,7 @@
 // What the claims mean by skipping nothing: each line of the text is read, rejected or reported as
 // unchecked. These are written apart from the readers that they judge. Lines count from 1.
 import ./blocks { Block }
-import ./contours { Contour, Point, ContourKind }
+import ./contours { Contour, ContourKind, Node }
 import ./findings { Gap, Rejection, Unchecked }
 import ./holes { Hole }
 import ./part { Part }
@@ -31,10 +31,10 @@ spec fn reports_gap(unchecked: [Unchecked], line: Int, gap: Gap) -> Bool {
 }
 
 pub spec fn reports_gaps_of(unchecked: [Unchecked], contour: Contour) -> Bool {
-  every notch in contour.notches { reports_gap(unchecked, notch.at.line, :notch) }
-    and every point in contour.points + contour.notches {
-      if point.has_bevel { reports_gap(unchecked, point.at.line, :bevel) }
-    }
+  every node in contour.nodes {
+    (if node.role is not :point { reports_gap(unchecked, node.at.line, :notch) })
+      and (if node.has_bevel { reports_gap(unchecked, node.at.line, :bevel) })
+  }
 }
 
 pub spec fn reports_details(unchecked: [Unchecked], part: Part) -> Bool {
@@ -99,12 +99,8 @@ spec fn reports_unreadable(rejections: [Rejection], number: Int) -> Bool {
   any it in rejections { it.line == number and it.reason is :malformed(_) }
 }
 
-pub spec fn has_point(points: [Point], number: Int) -> Bool {
-  any point in points { point.at.line == number }
-}
-
-spec fn lists_point(contour: Contour, number: Int) -> Bool {
-  has_point(contour.points, number) or has_point(contour.notches, number)
+pub spec fn has_node(nodes: [Node], number: Int) -> Bool {
+  any node in nodes { node.at.line == number }
 }
 
 pub spec fn opens_contour(code: Str, kind: ContourKind) -> Bool {
@@ -114,7 +110,7 @@ pub spec fn opens_contour(code: Str, kind: ContourKind) -> Bool {
 // The contour is the block that line `start` opens, with none of its data lines left out.
 spec fn is_whole_block(contour: Contour, lines: [Str], start: Int) -> Bool {
   contour.line == start and every number in 1..=lines.size {
-    if is_data_of(lines, start, number) { lists_point(contour, number) }
+    if is_data_of(lines, start, number) { has_node(contour.nodes, number) }
   }
 }
 
@@ -128,9 +124,9 @@ pub spec fn has_line(block: Block, number: Int) -> Bool {
   number == block.line or any line in block.body { line.number == number }
 }
 
-pub spec fn has_all_points(contour: Contour, block: Block) -> Bool {
+pub spec fn has_all_nodes(contour: Contour, block: Block) -> Bool {
   contour.line == block.line
-    and every line in block.body { line.text.is_empty() or lists_point(contour, line.number) }
+    and every line in block.body { line.text.is_empty() or has_node(contour.nodes, line.number) }
 }
 
 pub spec fn is_split_of(blocks: [Block], lines: [Str]) -> Bool {
@@ -154,7 +150,7 @@ pub spec fn accounts_for_holes(part: Part, block: Block) -> Bool {
 }
 
 pub spec fn accounts_for_contour(part: Part, block: Block, kind: ContourKind) -> Bool {
-  any contour in part.contours { contour.kind == kind and has_all_points(contour, block) }
+  any contour in part.contours { contour.kind == kind and has_all_nodes(contour, block) }
     or any it in part.unreadable { has_line(block, it.line) and it.reason is :malformed(_) }
 }
 

@@ -1,6 +1,6 @@
 // Finds holes in steel that a contour cuts away, and measures how near the others come to it.
 import vectors { vec2 }
-import ./contours { Contour, Point, Reading, ContourKind }
+import ./contours { Contour, ContourKind, Node, Reading }
 import ./faces { End, Face, Plate }
 import ./findings { Boundary }
 import ./header { Dimensions, Header }
@@ -44,16 +44,16 @@ pub fn Cut.new(contour: Contour, reading: Reading) -> Cut {
     plate: contour.face.plate,
     start: corners[0].spot,
     outline: Outline(corners),
-    drilled: contour.notches.filter(notch => notch.is_drilled).map(circle_of),
+    drilled: contour.nodes.filter(node => node.role == :drilled_notch).map(circle_of),
   }
 }
 
-fn circle_of(notch: Point) -> Circle {
+fn circle_of(notch: Node) -> Circle {
   Circle { center: vec2(F64(notch.at.x), F64(notch.at.y)), radius: F64(notch.radius).abs() }
 }
 
 // Whether a drill of this diameter, on this track, overlaps the notch's circle by over `slack`.
-pub fn overlaps_circle(track: Track, diameter: Number, notch: Point) -> Bool {
+pub fn overlaps_circle(track: Track, diameter: Number, notch: Node) -> Bool {
   track.reaches_into(F64(diameter) / 2 - slack, circle_of(notch))
 }
 

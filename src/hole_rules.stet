@@ -126,8 +126,10 @@ fn first_drilled_corner(hole: Hole, contours: [Contour]) -> Int? {
     invariant clears_drilled_corners(hole, contours[..index])
 
     if contour.face.plate != hole.at.face.plate or not contour.is_closed() { continue }
-    for notch in contour.notches {
-      if notch.is_drilled and overlaps_circle(track, hole.diameter, notch) { return notch.at.line }
+    for notch in contour.nodes {
+      if notch.role == :drilled_notch and overlaps_circle(track, hole.diameter, notch) {
+        return notch.at.line
+      }
     }
   }
 

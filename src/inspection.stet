@@ -201,7 +201,8 @@ fn header_gaps(part: Part) -> List<Unchecked> {
 fn contour_gaps(contour: Contour) -> List<Unchecked> {
   claim reports_gaps_of(result, contour)
 
-  beveled = (contour.points + contour.notches).filter(point => point.has_bevel)
-  contour.notches.map(notch => Unchecked { line: notch.at.line, gap: :notch })
-    + beveled.map(point => Unchecked { line: point.at.line, gap: :bevel })
+  notches = contour.nodes.filter(node => node.is_notch())
+  beveled = contour.nodes.filter(node => node.has_bevel)
+  notches.map(node => Unchecked { line: node.at.line, gap: :notch })
+    + beveled.map(node => Unchecked { line: node.at.line, gap: :bevel })
 }

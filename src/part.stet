@@ -22,22 +22,15 @@ pub data Part {
 pub fn Part.positions(self) -> List<Position> {
   claim every hole in @holes { result.has(hole.at) }
   claim every contour in @contours {
-    every point in contour.points { result.has(point.at) }
-  }
-
-  claim every contour in @contours {
-    every notch in contour.notches { result.has(notch.at) }
+    every node in contour.nodes { result.has(node.at) }
   }
 
   claim every at in result {
-    any hole in @holes { hole.at == at } or any contour in @contours {
-      contour.points.any(point => point.at == at) or contour.notches.any(notch => notch.at == at)
-    }
+    any hole in @holes { hole.at == at }
+      or any contour in @contours { contour.nodes.any(node => node.at == at) }
   }
 
-  @holes.map(hole => hole.at)
-    + @contours.flat_map(contour => contour.points.map(point => point.at))
-    + @contours.flat_map(contour => contour.notches.map(notch => notch.at))
+  @holes.map(hole => hole.at) + @contours.flat_map(contour => contour.nodes.map(node => node.at))
 }
 
 pub fn Part.from_blocks(blocks: [Block], needs_root: Bool) -> Part {

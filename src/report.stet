@@ -2,7 +2,7 @@
 import printf
 import unicode
 import ./clearances { Clearances }
-import ./contours { Contour, Point }
+import ./contours { Contour, Node }
 import ./faces { Edge, Face, Position }
 import ./findings { Boundary, Doubt, Gap, Obstacle, Reason }
 import ./header { Header }
@@ -108,11 +108,7 @@ fn hole_table(holes: [Hole]) -> List<Text> {
 }
 
 fn contour_table(contour: Contour) -> List<Text> {
-  var labeled = contour.points.map(point => (point, if point.has_bevel { "bevel" } else { "" }))
-  labeled += contour.notches.map(it => (it, if it.has_bevel { "notch, bevel" } else { "notch" }))
-  labeled.sort_by(((point, _)) => point.at.line)
-  rows = labeled.map(((point, label)) => position_cells(point.at) + [show(point.radius), label])
-
+  rows = contour.nodes.map(it => position_cells(it.at) + [show(it.radius), node_details(it)])
   state = if contour.is_closed() { "closed" } else { "OPEN" }
   titled_table(
     "{contour.kind.title} from line {contour.line}, {state}",
@@ -135,6 +131,15 @@ fn hole_details(hole: Hole) -> Text {
   }
 
   details.join(", ")
+}
+
+fn node_details(node: Node) -> Text {
+  match (node.is_notch(), node.has_bevel) {
+    (true, true) => "notch, bevel"
+    (true, false) => "notch"
+    (false, true) => "bevel"
+    (false, false) => ""
+  }
 }
 
 // The last column holds words, and the others hold numbers.

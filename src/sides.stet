@@ -1,13 +1,13 @@
 // Finds where a contour meets itself. Such a contour doesn't say which steel is left.
 import vectors { vec2 }
-import ./contours { Contour, Point }
+import ./contours { Contour, Node }
 import ./cuts { slack }
 import ./faces { Position }
 import ./outline { BoxedSide, Corner }
-import ./soundness { is_first_meeting, is_simple, long_sides, meet }
+import ./soundness { is_first_meeting, is_simple, long_sides, meet, points_of }
 
 // A contour's side as the file writes it, from one point to the next.
-pub data WrittenSide { from: Point, to: Position }
+pub data WrittenSide { from: Node, to: Position }
 
 pub fn WrittenSide.shape(self) -> BoxedSide {
   start = Corner { spot: vec2(F64(@from.at.x), F64(@from.at.y)), radius: F64(@from.radius) }
@@ -17,12 +17,12 @@ pub fn WrittenSide.shape(self) -> BoxedSide {
 pub fn are_touching(a: BoxedSide, b: BoxedSide) -> Bool { a.is_within(slack, b) }
 
 pub fn written_sides(contour: Contour) -> List<WrittenSide> {
-  claim result.size == contour.points.size - 1
+  claim result.size == points_of(contour).size - 1
   claim every at, side in result {
-    side.from == contour.points[at] and side.to == contour.points[at + 1].at
+    side.from == points_of(contour)[at] and side.to == points_of(contour)[at + 1].at
   }
 
-  points = contour.points
+  points = contour.points()
   List.filled_by(points.size - 1, at => WrittenSide { from: points[at], to: points[at + 1].at })
 }
 

@@ -2,7 +2,7 @@
 // share no helper or constant with them, but for `Part.positions`, `Hole.centers`, `written_sides`,
 // `EndCut.stretch` and the floating-point geometry. A number's `units` are millionths of a
 // millimeter.
-import ./contours { Contour, Point, Reading }
+import ./contours { Contour, Node, Reading }
 import ./cuts { Cut, overlaps_circle }
 import ./faces { Edge, End, Face, Position, ShopRule }
 import ./findings { Boundary, Doubt, Rejection }
@@ -12,11 +12,21 @@ import ./part { Part }
 import ./sides { WrittenSide, are_touching, written_sides }
 import ./tracks { Track }
 
-spec fn end_line(contour: Contour) -> Int { contour.points[contour.points.size - 1].at.line }
+pub spec fn points_of(contour: Contour) -> [Node] {
+  claim result.size >= 3
+
+  contour.nodes.filter(node => node.role is :point)
+}
+
+pub spec fn first_point(contour: Contour) -> Position { points_of(contour)[0].at }
+
+pub spec fn last_point(contour: Contour) -> Position {
+  points_of(contour)[points_of(contour).size - 1].at
+}
 
 pub spec fn returns_to_start(contour: Contour) -> Bool {
-  first = contour.points[0].at
-  last = contour.points[contour.points.size - 1].at
+  first = first_point(contour)
+  last = last_point(contour)
   -10_000 <= last.x.units - first.x.units <= 10_000
     and -10_000 <= last.y.units - first.y.units <= 10_000
 }
@@ -24,23 +34,23 @@ pub spec fn returns_to_start(contour: Contour) -> Bool {
 // The rejection is of this open contour, at its last point.
 pub spec fn blames_open_end(rejection: Rejection, contour: Contour) -> Bool {
   not returns_to_start(contour)
-    and rejection.line == end_line(contour)
+    and rejection.line == last_point(contour).line
     and rejection.reason is :open_contour(first, last)
-    and first == contour.points[0].at
-    and last == contour.points[contour.points.size - 1].at
+    and first == first_point(contour)
+    and last == last_point(contour)
 }
 
 pub spec fn reports_open_contours(rejections: [Rejection], contours: [Contour]) -> Bool {
   every contour in contours {
     returns_to_start(contour) or any it in rejections {
-      it.line == end_line(contour) and it.reason is :open_contour(_, _)
+      it.line == last_point(contour).line and it.reason is :open_contour(_, _)
     }
   }
 }
 
 pub spec fn leaves_start(contour: Contour) -> Bool {
-  first = contour.points[0].at
-  any point in contour.points {
+  first = first_point(contour)
+  any point in points_of(contour) {
     (point.at.x.units - first.x.units).abs() > 10_000
       or (point.at.y.units - first.y.units).abs() > 10_000
   }
@@ -184,19 +194,19 @@ spec fn is_near_beam(at: Position, size: Dimensions) -> Bool {
 // Only a closed outer contour has to stay on the beam.
 pub spec fn stays_on_beam(contour: Contour, size: Dimensions) -> Bool {
   if contour.kind is :outer and returns_to_start(contour) {
-    every point in contour.points { is_near_beam(point.at, size) }
+    every point in points_of(contour) { is_near_beam(point.at, size) }
   }
 }
 
 // The rejection is of this closed outer contour, at its first point that's beyond the beam.
 pub spec fn blames_outline(rejection: Rejection, contour: Contour, size: Dimensions) -> Bool {
   opaque
-  contour.kind is :outer and returns_to_start(contour) and any index, point in contour.points {
+  contour.kind is :outer and returns_to_start(contour) and any index, point in points_of(contour) {
     rejection.line == point.at.line
       and rejection.reason is :beyond_beam(at)
       and at == point.at
       and not is_near_beam(at, size)
-      and every earlier in contour.points[..index] { is_near_beam(earlier.at, size) }
+      and every earlier in points_of(contour)[..index] { is_near_beam(earlier.at, size) }
   }
 }
 
@@ -225,7 +235,7 @@ spec fn lacks_flange(contour: Contour, hole: Hole, size: Dimensions, reading: Re
   Cut(contour, reading).lacks_flange_at(hole, size)
 }
 
-fn is_in_circle(hole: Hole, notch: Point) -> Bool {
+fn is_in_circle(hole: Hole, notch: Node) -> Bool {
   overlaps_circle(Track(hole), hole.diameter, notch)
 }
 
@@ -336,30 +346,32 @@ pub spec fn fails_contour(
 }
 
 pub spec fn has_notches(contours: [Contour]) -> Bool {
-  any contour in contours { returns_to_start(contour) and contour.notches.size > 0 }
+  any contour in contours {
+    returns_to_start(contour) and any node in contour.nodes { node.role is not :point }
+  }
 }
 
-spec fn drills_away(contour: Contour, notch: Point, hole: Hole) -> Bool {
+spec fn drills_away(contour: Contour, notch: Node, hole: Hole) -> Bool {
   returns_to_start(contour)
     and shares_plate(contour.face, hole.at.face)
-    and notch.is_drilled
+    and notch.role is :drilled_notch
     and is_in_circle(hole, notch)
 }
 
 pub spec fn clears_drilled_corners(hole: Hole, contours: [Contour]) -> Bool {
   opaque
   every contour in contours {
-    every notch in contour.notches { not drills_away(contour, notch, hole) }
+    every notch in contour.nodes { not drills_away(contour, notch, hole) }
   }
 }
 
 pub spec fn is_first_drilled_corner(line: Int, hole: Hole, contours: [Contour]) -> Bool {
   opaque
   any index, contour in contours {
-    clears_drilled_corners(hole, contours[..index]) and any at, notch in contour.notches {
+    clears_drilled_corners(hole, contours[..index]) and any at, notch in contour.nodes {
       notch.at.line == line
         and drills_away(contour, notch, hole)
-        and every earlier in contour.notches[..at] { not drills_away(contour, earlier, hole) }
+        and every earlier in contour.nodes[..at] { not drills_away(contour, earlier, hole) }
     }
   }
 }

@@ -17,7 +17,7 @@ pub type Steel {
 pub fn Steel.new(part: Part) -> Steel {
   claim identical(result.part, part)
 
-  has_notch = part.contours.any(contour => contour.is_closed() and contour.notches.size > 0)
+  has_notch = part.contours.any(contour => contour.is_closed() and contour.has_notch())
   Steel {
     part,
     drawn: Cuts(part.contours, :drawn),
