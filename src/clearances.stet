@@ -192,12 +192,11 @@ fn beam_edges(hole: Hole, header: Header, cuts: Cuts) -> List<Measure> {
   }
 
   (size, extent, face) = (header.dimensions, hole.extent(), hole.at.face)
-  top = if face.plate == :web { size.height } else { size.flange_width }
   [
     to_end(:start, extent.left, face, header, cuts),
     to_end(:end, size.length - extent.right, face, header, cuts),
     Measure { obstacle: :bottom_edge, distance: rounded(extent.bottom) },
-    Measure { obstacle: :top_edge, distance: rounded(top - extent.top) },
+    Measure { obstacle: :top_edge, distance: rounded(size.top_of(face.plate) - extent.top) },
   ]
 }
 

@@ -59,7 +59,7 @@ fn beyond_beam(contour: Contour, size: Dimensions) -> Rejection? {
 
   if contour.kind != :outer or not contour.is_closed() { return none }
   point = try contour.points().first_where(point => {
-    top = if point.at.face.plate == :web { size.height } else { size.flange_width }
+    top = size.top_of(point.at.face.plate)
     max(-point.at.x, point.at.x - size.length) > outline_tolerance
       or max(-point.at.y, point.at.y - top) > outline_tolerance
   })

@@ -6,7 +6,7 @@ import ./faces { Face, Position }
 import ./fields { Carried, Fields }
 import ./findings { Rejection, malformed }
 import ./numbers { Number }
-import ./outline { radius_rounding }
+import ./outline { Corner, radius_rounding, spot_of }
 import ./soundness { first_point, last_point, leaves_start, points_of, returns_to_start }
 
 // An outer contour is the face's outline, and an inner one is a cut-out.
@@ -26,6 +26,8 @@ pub data Node { at: Position, role: Role, radius: Number, has_bevel: Bool }
 
 pub fn Node.is_point(self) -> Bool { @role == :point }
 pub fn Node.is_notch(self) -> Bool { @role != :point }
+
+pub fn Node.corner(self) -> Corner { Corner { spot: spot_of(@at.x, @at.y), radius: F64(@radius) } }
 
 // In the file's order. Two arcs make a circle, so three points are the fewest that can enclose
 // anything.
@@ -63,13 +65,14 @@ pub fn Contour.is_closed(self) -> Bool {
 pub type Reading = drawn | sharp
 
 // Where the cut goes, in turn. The last corner is joined to the first.
-pub fn Contour.corners(self, reading: Reading) -> List<Node> {
-  if reading == :drawn { return @points() }
+pub fn Contour.corners(self, reading: Reading) -> List<Corner> {
+  if reading == :drawn { return @points().map(point => point.corner()) }
 
   // The way to a notch is straight, and so is the way on from it.
   List.filled_by(@nodes.size, index => {
     (node, next) = (@nodes[index], @nodes[(index + 1) % @nodes.size])
-    if node.is_notch() or next.is_notch() { Node { ..node, radius: 0 } } else { node }
+    corner = node.corner()
+    if node.is_notch() or next.is_notch() { Corner { ..corner, radius: 0 } } else { corner }
   })
 }
 

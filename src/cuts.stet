@@ -6,17 +6,13 @@ import ./findings { Boundary }
 import ./header { Dimensions, Header }
 import ./holes { Hole }
 import ./numbers { Hundredths, Number }
-import ./outline { Circle, Corner, Outline, Spot }
+import ./outline { Circle, Corner, Outline, Spot, slack, spot_of }
 import ./shortfalls { is_undrawn }
 import ./soundness {
   clears_contours, cuts_away, fails_contour, has_outline, keeps_flange, leaves_flange_out,
   names_contour, returns_to_start, shares_plate,
 }
 import ./tracks { Track }
-
-// Arcs are worked out in floating point, so a hole may overlap a contour by this many millimeters.
-// That lets one that just touches it pass.
-pub const slack = 0.001
 
 // A closed contour, in the form that holes are compared with.
 pub type Cut {
@@ -33,11 +29,7 @@ pub fn Cut.new(contour: Contour, reading: Reading) -> Cut {
     and result.kind == contour.kind
     and result.plate == contour.face.plate
 
-  corners = contour.corners(reading).map(point => Corner {
-    spot: vec2(F64(point.at.x), F64(point.at.y)),
-    radius: F64(point.radius),
-  })
-
+  corners = contour.corners(reading)
   Cut {
     line: contour.line,
     kind: contour.kind,
@@ -49,7 +41,7 @@ pub fn Cut.new(contour: Contour, reading: Reading) -> Cut {
 }
 
 fn circle_of(notch: Node) -> Circle {
-  Circle { center: vec2(F64(notch.at.x), F64(notch.at.y)), radius: F64(notch.radius).abs() }
+  Circle { center: spot_of(notch.at.x, notch.at.y), radius: F64(notch.radius).abs() }
 }
 
 // Whether a drill of this diameter, on this track, overlaps the notch's circle by over `slack`.

@@ -1,6 +1,6 @@
 // Reads the ST block, which has one field on each line.
 import ./blocks { Block, Line }
-import ./faces { End }
+import ./faces { End, Plate }
 import ./fields { starts_with_position }
 import ./findings { Rejection, malformed }
 import ./numbers { Exact, Number, Positive }
@@ -18,6 +18,11 @@ pub data Dimensions {
   height: Positive,
   flange_width: Positive,
   flange_thickness: Positive,
+}
+
+// The y of a plate's top edge on the uncut beam. The web's is that of the whole beam.
+pub fn Dimensions.top_of(self, plate: Plate) -> Positive {
+  if plate == :web { @height } else { @flange_width }
 }
 
 // The angles of one end, in degrees from square. We don't know which way a sign leans.

@@ -2,8 +2,11 @@
 // hole in the rounded corner of a cope lies between the two.
 import math { pi, tau }
 import vectors { Vec2, vec2 }
+import ./numbers { Exact }
 
 pub type Spot = Vec2<F64>
+
+pub fn spot_of(x: Exact, y: Exact) -> Spot { vec2(F64(x), F64(y)) }
 
 // The radius belongs to the side that leaves this corner. It's 0 for a straight one, positive for a
 // counterclockwise arc and negative for a clockwise one. No arc is more than half a circle.
@@ -12,6 +15,11 @@ pub data Corner { spot: Spot, radius: F64 = 0 }
 // Rounding a half circle's ends and radius to two decimals can leave the radius 0.02 mm from half
 // its chord, either way. The last digit keeps floating point from putting just 0.02 over that.
 pub const radius_rounding = 0.020_000_001
+
+// Arcs are worked out in floating point, so shapes count as touching within this many millimeters.
+// A hole may touch a contour or a drilled corner, and so may overlap it by this much. Two sides
+// that come this near meet, and two pieces of a flange that come nearer aren't apart.
+pub const slack = 0.001
 
 // More than floating point gets wrong, and far less than a file's last decimal.
 pub const float_noise = 0.000_000_001

@@ -1,18 +1,13 @@
 // Finds where a contour meets itself. Such a contour doesn't say which steel is left.
-import vectors { vec2 }
 import ./contours { Contour, Node }
-import ./cuts { slack }
 import ./faces { Position }
-import ./outline { BoxedSide, Corner }
+import ./outline { BoxedSide, slack, spot_of }
 import ./soundness { is_first_meeting, is_simple, long_sides, meet, points_of }
 
 // A contour's side as the file writes it, from one point to the next.
 pub data WrittenSide { from: Node, to: Position }
 
-pub fn WrittenSide.shape(self) -> BoxedSide {
-  start = Corner { spot: vec2(F64(@from.at.x), F64(@from.at.y)), radius: F64(@from.radius) }
-  BoxedSide(start, vec2(F64(@to.x), F64(@to.y)))
-}
+pub fn WrittenSide.shape(self) -> BoxedSide { BoxedSide(@from.corner(), spot_of(@to.x, @to.y)) }
 
 pub fn are_touching(a: BoxedSide, b: BoxedSide) -> Bool { a.is_within(slack, b) }
 

@@ -1,13 +1,12 @@
 // Measures from a hole's track: the spot, line or filled rectangle that the drill's center covers.
-import vectors { vec2 }
-import ./holes { Center, Extent, Hole }
+import ./holes { Extent, Hole }
 import ./numbers { Hundredths }
-import ./outline { Circle, Corner, Outline, Spot, float_noise }
+import ./outline { Circle, Corner, Outline, Spot, float_noise, spot_of }
 
 pub type Track { extent: Extent, start: Spot, outline: Outline }
 
 pub fn Track.new(hole: Hole) -> Track {
-  corners = hole.centers().map(center => Corner { spot: vec2(F64(center.x), F64(center.y)) })
+  corners = hole.centers().map(center => Corner { spot: spot_of(center.x, center.y) })
   Track { extent: hole.extent(), start: corners[0].spot, outline: Outline(corners) }
 }
 
