@@ -1,6 +1,6 @@
 // The room that a hole needs around it, once it's known to be on the steel.
 import ./cuts { Cuts }
-import ./faces { End, Face, Plate }
+import ./faces { End, Face }
 import ./findings { Obstacle, Rejection, Shortfall }
 import ./header { Dimensions, Header }
 import ./holes { Hole }
@@ -172,7 +172,7 @@ fn contour_edges(hole: Hole, size: Dimensions, cuts: Cuts) -> List<Measure> {
     distance = if cut.plate == plate {
       cut.distance_to(track)
     } else {
-      try cut.distance_along(plate, track, size)
+      try cut.distance_along(track, size)
     }
 
     match cut.kind {
@@ -257,12 +257,12 @@ fn root_distance(hole: Hole, header: Header) -> Hundredths {
 }
 
 // What spacing asks of a hole, worked out once, since each is compared with all the others.
-data Room { plate: Plate, need: Hundredths, track: Track }
+data Room { need: Hundredths, track: Track }
 
 type Spacing { holes: [Hole], factor: Clearance, rooms: List<Room> }
   claim @rooms.size == @holes.size
   claim every index, room in @rooms {
-    room.plate == @holes[index].at.face.plate
+    room.track.plate == @holes[index].at.face.plate
       and room.need.units == times_diameter(@factor, @holes[index].diameter.units)
       and Track(@holes[index]) returns _
       and identical(room.track, Track(@holes[index]))
@@ -271,11 +271,7 @@ type Spacing { holes: [Hole], factor: Clearance, rooms: List<Room> }
 fn Spacing.new(holes: [Hole], factor: Clearance) -> Spacing {
   claim result.holes == holes and result.factor == factor
 
-  rooms = holes.map(hole => Room {
-    plate: hole.at.face.plate,
-    need: diameters(factor, hole.diameter),
-    track: Track(hole),
-  })
+  rooms = holes.map(hole => Room { need: diameters(factor, hole.diameter), track: Track(hole) })
 
   Spacing { holes, factor, rooms }
 }
@@ -306,7 +302,7 @@ fn Spacing.rejections_at(self, at: Size) -> List<Rejection> {
 
     need = max(room.need, other.need)
     prove need.units == spacing_need(@holes[at], @holes[index], @factor)
-    if other.plate == room.plate
+    if other.track.plate == room.track.plate
         and room.track.distance_under(need, other.track) is some(distance) {
       obstacle = Obstacle.hole(@holes[index].at.line)
       found.push(too_near(hole, Shortfall { obstacle, distance, need }))

@@ -5,8 +5,8 @@ import ./faces { End, Face, Plate }
 import ./findings { Boundary }
 import ./header { Dimensions, Header }
 import ./holes { Hole }
-import ./numbers { Hundredths, Number }
-import ./outline { Circle, Corner, Outline, Spot, slack, spot_of }
+import ./numbers { Hundredths }
+import ./outline { Circle, Outline, Spot, slack, spot_of }
 import ./shortfalls { is_undrawn }
 import ./soundness {
   clears_contours, cuts_away, fails_contour, has_outline, keeps_flange, leaves_flange_out,
@@ -44,27 +44,22 @@ fn circle_of(notch: Node) -> Circle {
   Circle { center: spot_of(notch.at.x, notch.at.y), radius: F64(notch.radius).abs() }
 }
 
-// Whether a drill of this diameter, on this track, overlaps the notch's circle by over `slack`.
-pub fn overlaps_circle(track: Track, diameter: Number, notch: Node) -> Bool {
-  track.reaches_into(F64(diameter) / 2 - slack, circle_of(notch))
+// Whether the drill, on this track, overlaps the notch's circle by over `slack`.
+pub fn overlaps_circle(track: Track, notch: Node) -> Bool {
+  track.reaches_into(track.drill_radius - slack, circle_of(notch))
 }
 
 // A cut goes right through its plate, so one on either face of the web applies to both.
-pub fn Cut.removes_part_of(self, hole: Hole) -> Bool {
-  if hole.at.face.plate != @plate { return false }
+pub fn Cut.removes_part_of(self, track: Track) -> Bool {
+  if track.plate != @plate { return false }
 
-  // Even a mark with no diameter has to stay off the line of the cut.
-  reach = max(F64(hole.diameter) / 2 - slack, slack)
-  centers = hole.centers().map(center => vec2(F64(center.x), F64(center.y)))
-  for index, center in centers {
-    if @outline.comes_within(reach, center, centers[(index + 1) % centers.size]) { return true }
-  }
+  // Even a center mark with no diameter has to stay off the line of the cut.
+  if @outline.comes_near(max(track.drill_radius - slack, slack), track.outline) { return true }
 
   // The two don't cross, so they're apart, or one is wholly inside the other.
   match @kind {
-    :outer => not @outline.encloses(centers[0])
-    :inner => @outline.encloses(centers[0])
-      or Outline(centers.map(spot => Corner { spot })).encloses(@start)
+    :outer => not @outline.encloses(track.start)
+    :inner => @outline.encloses(track.start) or track.outline.encloses(@start)
   }
 }
 
@@ -88,13 +83,13 @@ fn Cut.level_of(self, flange: Plate, size: Dimensions) -> F64? {
   }
 }
 
-pub fn Cut.lacks_flange_at(self, hole: Hole, size: Dimensions) -> Bool {
-  y = @level_of(hole.at.face.plate, size) else return false
+pub fn Cut.lacks_flange_at(self, track: Track, size: Dimensions) -> Bool {
+  y = @level_of(track.plate, size) else return false
 
   // The line stops short, so that it's `slack` away from a contour that it overlaps by `slack`.
-  reach = max(F64(hole.diameter) / 2 - 2 * slack, 0)
-  xs = hole.centers().map(center => center.x).sorted()
-  (left, right) = (vec2(F64(xs[0]) - reach, y), vec2(F64(xs[xs.size - 1]) + reach, y))
+  reach = max(track.drill_radius - 2 * slack, 0)
+  left = vec2(F64(track.extent.left) - reach, y)
+  right = vec2(F64(track.extent.right) + reach, y)
   @outline.comes_within(slack, left, right) or not @outline.encloses(left)
 }
 
@@ -102,10 +97,10 @@ pub fn Cut.lacks_flange_at(self, hole: Hole, size: Dimensions) -> Bool {
 pub fn Cut.distance_to(self, track: Track) -> Hundredths { track.distance_to(@outline, @drilled) }
 
 // From a flange's hole to where this cuts that flange, if it's the web's outer contour, and does.
-pub fn Cut.distance_along(self, flange: Plate, track: Track, size: Dimensions) -> Hundredths? {
+pub fn Cut.distance_along(self, track: Track, size: Dimensions) -> Hundredths? {
   claim if @plate != :web or @kind != :outer { result is none }
 
-  track.distance_along(try @level_of(flange, size), @outline)
+  track.distance_along(try @level_of(track.plate, size), @outline)
 }
 
 // A part's closed contours, in one reading. An open one has no inside, and is rejected already.
@@ -147,13 +142,13 @@ pub fn Cuts.crossed_by(self, hole: Hole) -> Boundary? {
 
   // A flange may be cut into pieces, each with its own outer contour, and a hole needs only one.
   // The web holds them together, and so can't be in pieces itself.
-  plate = hole.at.face.plate
+  (plate, track) = (hole.at.face.plate, Track(hole))
   homes = @all.filter(cut => {
-    plate != :web and cut.plate == plate and cut.kind == :outer and not cut.removes_part_of(hole)
+    plate != :web and cut.plate == plate and cut.kind == :outer and not cut.removes_part_of(track)
   })
 
   cut = try @all.first_where(cut => {
-    cut.removes_part_of(hole)
+    cut.removes_part_of(track)
       and not (cut.kind == :outer and homes.any(home => home.is_apart_from(cut)))
   })
 
@@ -180,7 +175,8 @@ pub fn Cuts.lacking_flange(self, hole: Hole, size: Dimensions) -> Int? {
   }
 
   if @outlines(hole.at.face) { return none }
-  @all.first_where(cut => cut.lacks_flange_at(hole, size))?.line
+  track = Track(hole)
+  @all.first_where(cut => cut.lacks_flange_at(track, size))?.line
 }
 
 // The line of the first contour that cuts into the hole, or lacks its flange.

@@ -127,9 +127,7 @@ fn first_drilled_corner(hole: Hole, contours: [Contour]) -> Int? {
 
     if contour.face.plate != hole.at.face.plate or not contour.is_closed() { continue }
     for notch in contour.nodes {
-      if notch.role == :drilled_notch and overlaps_circle(track, hole.diameter, notch) {
-        return notch.at.line
-      }
+      if notch.role == :drilled_notch and overlaps_circle(track, notch) { return notch.at.line }
     }
   }
 

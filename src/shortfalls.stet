@@ -174,7 +174,7 @@ fn across(contour: Contour, reading: Reading, hole: Hole) -> Hundredths? {
 }
 
 fn along(contour: Contour, reading: Reading, hole: Hole, size: Dimensions) -> Hundredths? {
-  Cut(contour, reading).distance_along(hole.at.face.plate, Track(hole), size)
+  Cut(contour, reading).distance_along(Track(hole), size)
 }
 
 fn between(later: Hole, earlier: Hole, limit: Hundredths) -> Hundredths? {

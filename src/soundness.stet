@@ -224,7 +224,7 @@ pub spec fn shares_plate(a: Face, b: Face) -> Bool {
 
 // These do rest on the code. The geometry is in floating point, and is only tested.
 spec fn cuts_into(contour: Contour, hole: Hole, reading: Reading) -> Bool {
-  Cut(contour, reading).removes_part_of(hole)
+  Cut(contour, reading).removes_part_of(Track(hole))
 }
 
 spec fn lie_apart(a: Contour, b: Contour, reading: Reading) -> Bool {
@@ -232,12 +232,10 @@ spec fn lie_apart(a: Contour, b: Contour, reading: Reading) -> Bool {
 }
 
 spec fn lacks_flange(contour: Contour, hole: Hole, size: Dimensions, reading: Reading) -> Bool {
-  Cut(contour, reading).lacks_flange_at(hole, size)
+  Cut(contour, reading).lacks_flange_at(Track(hole), size)
 }
 
-fn is_in_circle(hole: Hole, notch: Node) -> Bool {
-  overlaps_circle(Track(hole), hole.diameter, notch)
-}
+fn is_in_circle(hole: Hole, notch: Node) -> Bool { overlaps_circle(Track(hole), notch) }
 
 // The hole is wholly inside one piece of its flange, and this contour goes around another.
 spec fn is_other_piece(contour: Contour, hole: Hole, all: [Contour], reading: Reading) -> Bool {

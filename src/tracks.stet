@@ -1,13 +1,28 @@
 // Measures from a hole's track: the spot, line or filled rectangle that the drill's center covers.
+import ./faces { Plate }
 import ./holes { Extent, Hole }
 import ./numbers { Hundredths }
 import ./outline { Circle, Corner, Outline, Spot, float_noise, spot_of }
 
-pub type Track { extent: Extent, start: Spot, outline: Outline }
+pub type Track {
+  pub readonly plate: Plate,
+  pub readonly drill_radius: F64,
+  pub readonly extent: Extent,
+  pub readonly start: Spot,
+  pub readonly outline: Outline,
+}
 
 pub fn Track.new(hole: Hole) -> Track {
+  claim result.plate == hole.at.face.plate
+
   corners = hole.centers().map(center => Corner { spot: spot_of(center.x, center.y) })
-  Track { extent: hole.extent(), start: corners[0].spot, outline: Outline(corners) }
+  Track {
+    plate: hole.at.face.plate,
+    drill_radius: F64(hole.diameter) / 2,
+    extent: hole.extent(),
+    start: corners[0].spot,
+    outline: Outline(corners),
+  }
 }
 
 // Halves go up, even those that floating point has left a hair short.
