@@ -6,13 +6,27 @@ import ./findings { Boundary }
 import ./header { Dimensions, Header }
 import ./holes { Hole }
 import ./numbers { Hundredths }
-import ./outline { Circle, Outline, Spot, slack, spot_of }
+import ./outline { Circle, Corner, Outline, Spot, slack }
 import ./shortfalls { is_undrawn }
 import ./soundness {
-  clears_contours, cuts_away, fails_contour, has_outline, keeps_flange, leaves_flange_out,
-  names_contour, returns_to_start, shares_plate,
+  clears_contours, clears_drilled_corners, cuts_away, fails_contour, has_outline,
+  is_first_drilled_corner, keeps_flange, leaves_flange_out, names_contour, returns_to_start,
+  shares_plate,
 }
 import ./tracks { Track }
+
+// The circle that a w line cuts.
+pub type DrilledCorner { line: Int, circle: Circle }
+
+pub fn DrilledCorner.new(notch: Node) -> DrilledCorner {
+  Corner { spot, radius } = notch.corner()
+  DrilledCorner { line: notch.at.line, circle: Circle { center: spot, radius: radius.abs() } }
+}
+
+// Whether the drill, on this track, overlaps the circle by over `slack`.
+pub fn DrilledCorner.removes_part_of(self, track: Track) -> Bool {
+  track.reaches_into(track.drill_radius - slack, @circle)
+}
 
 // A closed contour, in the form that holes are compared with.
 pub type Cut {
@@ -21,7 +35,7 @@ pub type Cut {
   pub readonly plate: Plate,
   start: Spot,
   outline: Outline,
-  drilled: List<Circle>,
+  drilled: List<DrilledCorner>,
 }
 
 pub fn Cut.new(contour: Contour, reading: Reading) -> Cut {
@@ -30,23 +44,15 @@ pub fn Cut.new(contour: Contour, reading: Reading) -> Cut {
     and result.plate == contour.face.plate
 
   corners = contour.corners(reading)
+  drilled = contour.nodes.filter(node => node.role == :drilled_notch)
   Cut {
     line: contour.line,
     kind: contour.kind,
     plate: contour.face.plate,
     start: corners[0].spot,
     outline: Outline(corners),
-    drilled: contour.nodes.filter(node => node.role == :drilled_notch).map(circle_of),
+    drilled: drilled.map(notch => DrilledCorner(notch)),
   }
-}
-
-fn circle_of(notch: Node) -> Circle {
-  Circle { center: spot_of(notch.at.x, notch.at.y), radius: F64(notch.radius).abs() }
-}
-
-// Whether the drill, on this track, overlaps the notch's circle by over `slack`.
-pub fn overlaps_circle(track: Track, notch: Node) -> Bool {
-  track.reaches_into(track.drill_radius - slack, circle_of(notch))
 }
 
 // A cut goes right through its plate, so one on either face of the web applies to both.
@@ -61,6 +67,11 @@ pub fn Cut.removes_part_of(self, track: Track) -> Bool {
     :outer => not @outline.encloses(track.start)
     :inner => @outline.encloses(track.start) or track.outline.encloses(@start)
   }
+}
+
+fn Cut.first_drilled_corner(self, track: Track) -> Int? {
+  if track.plate != @plate { return none }
+  @drilled.first_where(corner => corner.removes_part_of(track))?.line
 }
 
 // Whether the two neither touch nor lie one inside the other.
@@ -94,7 +105,9 @@ pub fn Cut.lacks_flange_at(self, track: Track, size: Dimensions) -> Bool {
 }
 
 // From a hole of its own plate, to its line or to one of its drilled corners.
-pub fn Cut.distance_to(self, track: Track) -> Hundredths { track.distance_to(@outline, @drilled) }
+pub fn Cut.distance_to(self, track: Track) -> Hundredths {
+  track.distance_to(@outline, @drilled.map(corner => corner.circle))
+}
 
 // From a flange's hole to where this cuts that flange, if it's the web's outer contour, and does.
 pub fn Cut.distance_along(self, track: Track, size: Dimensions) -> Hundredths? {
@@ -190,6 +203,19 @@ pub fn Cuts.first_failed(self, hole: Hole, size: Dimensions) -> Int? {
   lacking = @lacking_flange(hole, size)
   some(:outer_contour(line) | :inner_contour(line)) = @crossed_by(hole) else return lacking
   min(line, lacking else line)
+}
+
+// The line of the file's first drilled corner that takes some of the hole's steel.
+pub fn Cuts.first_drilled_corner(self, hole: Hole) -> Int? {
+  claim if result is none { clears_drilled_corners(hole, @contours) }
+  claim if result is some(line) { is_first_drilled_corner(line, hole, @contours) }
+
+  track = Track(hole)
+  for cut in @all {
+    if cut.first_drilled_corner(track) is some(line) { return line }
+  }
+
+  none
 }
 
 // Whether that end is angled, and no contour says where it cuts this face.

@@ -1,18 +1,15 @@
 // The rules for where a hole is: all of it is on its face, and nothing leaves that in doubt.
-import ./contours { Contour }
-import ./cuts { Cuts, overlaps_circle }
+import ./cuts { Cuts }
 import ./faces { End, Plate }
 import ./findings { Boundary, Doubt, Reason, Rejection }
 import ./header { Dimensions, Header }
 import ./holes { Center, Hole }
 import ./numbers { Exact, Number }
 import ./soundness {
-  blames_hole, clears_contours, clears_drilled_corners, clears_end, drill_fits, drill_passes,
-  is_beyond_doubt, is_first_doubt, is_first_drilled_corner, is_in_doubt, reaches_past,
-  reports_doubt, reports_hole, reports_holes_off_faces,
+  blames_hole, clears_contours, clears_end, drill_fits, drill_passes, is_beyond_doubt,
+  is_first_doubt, is_in_doubt, reaches_past, reports_doubt, reports_hole, reports_holes_off_faces,
 }
 import ./steel { Steel }
-import ./tracks { Track }
 
 // A hole may reach this far into the stretch that an angled cut leaves in doubt.
 const stretch_tolerance: Exact = 0.001
@@ -113,25 +110,7 @@ fn first_doubt(hole: Hole, header: Header, steel: Steel) -> Doubt? {
     return :notches(line)
   }
 
-  :drilled_corner(try first_drilled_corner(hole, steel.part.contours))
-}
-
-// The line of the first notch that drills away some of the hole's steel.
-fn first_drilled_corner(hole: Hole, contours: [Contour]) -> Int? {
-  claim if result is none { clears_drilled_corners(hole, contours) }
-  claim if result is some(line) { is_first_drilled_corner(line, hole, contours) }
-
-  track = Track(hole)
-  for index, contour in contours {
-    invariant clears_drilled_corners(hole, contours[..index])
-
-    if contour.face.plate != hole.at.face.plate or not contour.is_closed() { continue }
-    for notch in contour.nodes {
-      if notch.role == :drilled_notch and overlaps_circle(track, notch) { return notch.at.line }
-    }
-  }
-
-  none
+  :drilled_corner(try steel.drawn.first_drilled_corner(hole))
 }
 
 fn is_in_undrawn_cut(hole: Hole, end: End, header: Header, cuts: Cuts) -> Bool {

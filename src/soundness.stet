@@ -3,7 +3,7 @@
 // `EndCut.stretch` and the floating-point geometry. A number's `units` are millionths of a
 // millimeter.
 import ./contours { Contour, Node, Reading }
-import ./cuts { Cut, overlaps_circle }
+import ./cuts { Cut, DrilledCorner }
 import ./faces { Edge, End, Face, Position, ShopRule }
 import ./findings { Boundary, Doubt, Rejection }
 import ./header { Dimensions, Header }
@@ -235,7 +235,9 @@ spec fn lacks_flange(contour: Contour, hole: Hole, size: Dimensions, reading: Re
   Cut(contour, reading).lacks_flange_at(Track(hole), size)
 }
 
-fn is_in_circle(hole: Hole, notch: Node) -> Bool { overlaps_circle(Track(hole), notch) }
+fn is_in_circle(hole: Hole, notch: Node) -> Bool {
+  DrilledCorner(notch).removes_part_of(Track(hole))
+}
 
 // The hole is wholly inside one piece of its flange, and this contour goes around another.
 spec fn is_other_piece(contour: Contour, hole: Hole, all: [Contour], reading: Reading) -> Bool {
