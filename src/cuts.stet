@@ -153,9 +153,13 @@ pub fn Cuts.crossed_by(self, hole: Hole) -> Boundary? {
     }
   }
 
+  // A track costs too much to build for a plate that has no contour.
+  plate = hole.at.face.plate
+  if not @all.any(cut => cut.plate == plate) { return none }
+  track = Track(hole)
+
   // A flange may be cut into pieces, each with its own outer contour, and a hole needs only one.
   // The web holds them together, and so can't be in pieces itself.
-  (plate, track) = (hole.at.face.plate, Track(hole))
   homes = @all.filter(cut => {
     plate != :web and cut.plate == plate and cut.kind == :outer and not cut.removes_part_of(track)
   })
@@ -187,7 +191,7 @@ pub fn Cuts.lacking_flange(self, hole: Hole, size: Dimensions) -> Int? {
     }
   }
 
-  if @outlines(hole.at.face) { return none }
+  if @outlines(hole.at.face) or not @outlines(:web_front) { return none }
   track = Track(hole)
   @all.first_where(cut => cut.lacks_flange_at(track, size))?.line
 }

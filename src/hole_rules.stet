@@ -106,10 +106,10 @@ fn first_doubt(hole: Hole, header: Header, steel: Steel) -> Doubt? {
 
   if is_in_undrawn_cut(hole, :start, header, steel.drawn) { return :angled_cut(:start) }
   if is_in_undrawn_cut(hole, :end, header, steel.drawn) { return :angled_cut(:end) }
-  if steel.sharp is some(cuts) and cuts.first_failed(hole, header.dimensions) is some(line) {
-    return :notches(line)
-  }
 
+  // The last two doubts both come from notch lines, and a part with no sharp reading has none.
+  sharp = try steel.sharp
+  if sharp.first_failed(hole, header.dimensions) is some(line) { return :notches(line) }
   :drilled_corner(try steel.drawn.first_drilled_corner(hole))
 }
 

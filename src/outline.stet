@@ -36,10 +36,9 @@ pub type Outline { sides: List<Side> }
 
 // The last corner is joined to the first.
 pub fn Outline.new(corners: [Corner]) -> Outline {
-  var sides = List<Side>()
-  for index, corner in corners {
-    sides.push(side_from(corner, corners[(index + 1) % corners.size].spot))
-  }
+  sides = List.filled_by(corners.size, index => {
+    side_from(corners[index], corners[(index + 1) % corners.size].spot)
+  })
 
   Outline { sides }
 }
@@ -86,7 +85,7 @@ pub fn Outline.comes_within(self, reach: F64, start: Spot, end: Spot) -> Bool {
 
 // Whether the two outlines pass less than `reach` from each other.
 pub fn Outline.comes_near(self, reach: F64, other: Outline) -> Bool {
-  @sides.any(side => other.sides.any(facing => side.distance_to_side(facing) < reach))
+  other.sides.any(facing => @sides.any(side => side.distance_to_side(facing) < reach))
 }
 
 // How near the two lines come, even if one outline is inside the other.
@@ -159,11 +158,14 @@ pub fn BoxedSide.is_within(self, reach: F64, other: BoxedSide) -> Bool {
     and @side.distance_to_side(other.side) <= limit
 }
 
-// Two arcs are closest at an end of either, where they cross, or in line with both centers.
-fn Side.distance_to_side(self, other: Side) -> F64 {
+inline fn Side.distance_to_side(self, other: Side) -> F64 {
   facing = other.arc else return @distance_to_path(other)
   arc = @arc else return other.distance_to_path(self)
+  @distance_to_arc(arc, other, facing)
+}
 
+// Two arcs are closest at an end of either, where they cross, or in line with both centers.
+fn Side.distance_to_arc(self, arc: Arc, other: Side, facing: Arc) -> F64 {
   var spots: List<Spot> = [@start, @end, other.start, other.end]
   between = facing.center - arc.center
   span = between.length()

@@ -15,11 +15,12 @@ pub type Track {
 pub fn Track.new(hole: Hole) -> Track {
   claim result.plate == hole.at.face.plate
 
-  corners = hole.centers().map(center => Corner { spot: spot_of(center.x, center.y) })
+  centers = hole.centers()
+  corners = centers.map(center => Corner { spot: spot_of(center.x, center.y) })
   Track {
     plate: hole.at.face.plate,
     drill_radius: F64(hole.diameter) / 2,
-    extent: hole.extent(),
+    extent: Extent.around(centers),
     start: corners[0].spot,
     outline: Outline(corners),
   }
@@ -33,7 +34,7 @@ fn rounded(distance: F64) -> Hundredths {
 }
 
 // The distance to the other track, if it's less than `limit`.
-pub fn Track.distance_under(self, limit: Hundredths, other: Track) -> Hundredths? {
+pub inline fn Track.distance_under(self, limit: Hundredths, other: Track) -> Hundredths? {
   claim if result is some(distance) { distance < limit }
 
   // Nearly all pairs are settled here, with no geometry.
