@@ -8,9 +8,9 @@ import ./numbers { Exact, Hundredths, NotNegative }
 import ./shortfalls {
   blames_edge, blames_root, blames_spacing, has_root, is_at_beam_edge, is_at_contour, is_at_edge,
   is_bolt_over_web, is_mouth_of_another, is_true_shortfall, is_undrawn, keeps_from_beam,
-  keeps_from_edges, lacks_edge_distance, reports_edge, reports_root, reports_shortfalls,
-  reports_spacing, root_need, spacing_need, taking_part, times_diameter, to_contour, to_hundredths,
-  to_root,
+  keeps_from_edges, lacks_edge_distance, reports_bolts_over_web, reports_edge, reports_root,
+  reports_shortfalls, reports_spacing, root_need, spacing_need, taking_part, times_diameter,
+  to_contour, to_hundredths, to_root,
 }
 import ./soundness { reports_doubt, reports_hole }
 import ./steel { Steel }
@@ -34,22 +34,15 @@ pub fn rejections(steel: Steel, wanted: Clearances, earlier: [Rejection]) -> Lis
   }
 
   claim every it in result { it.reason is :too_near(_, _) }
-  claim if wanted.root_gap is not none and part.header is some(header) and has_root(header) {
-    if earlier.is_empty() {
-      every hole in part.holes {
-        reports_root(result, hole) or not is_bolt_over_web(hole, header)
-      }
-    }
-  }
+  claim if earlier.is_empty() { reports_bolts_over_web(result, part, wanted) }
 
   if wanted == Clearances {} { return [] }
-  header = steel.part.header else return []
   holes = measured_holes(steel.part.holes, earlier)
 
   var found = List<Rejection>()
-  if wanted.edge_distance is some(factor) { found += near_edges(holes, factor, header, steel) }
+  if wanted.edge_distance is some(factor) { found += near_edges(holes, factor, steel) }
 
-  if wanted.root_gap is some(gap) { found += near_root(holes, gap, header) }
+  if wanted.root_gap is some(gap) { found += near_root(holes, gap, steel.header) }
   if wanted.spacing is some(factor) { found += near_others(holes, factor) }
   found
 }
@@ -106,48 +99,50 @@ fn diameters(factor: Clearance, diameter: NotNegative) -> Hundredths {
 
 data Measure { obstacle: Obstacle, distance: Hundredths }
 
-fn near_edges(holes: [Hole], factor: Clearance, header: Header, steel: Steel) -> List<Rejection> {
+fn near_edges(holes: [Hole], factor: Clearance, steel: Steel) -> List<Rejection> {
   claim every hole in holes {
     reports_edge(result, hole)
       or keeps_from_edges(
         hole,
         times_diameter(factor, hole.diameter.units),
-        header,
+        steel.header,
         steel.part.contours,
       )
   }
 
-  claim every it in result { blames_edge(it, holes, factor, header, steel.part.contours) }
+  claim every it in result {
+    blames_edge(it, holes, factor, steel.header, steel.part.contours)
+  }
 
-  holes.filter_map(hole => too_near(hole, try edge_shortfall(hole, factor, header, steel)))
+  holes.filter_map(hole => too_near(hole, try edge_shortfall(hole, factor, steel)))
 }
 
-fn edge_shortfall(hole: Hole, factor: Clearance, header: Header, steel: Steel) -> Shortfall? {
+fn edge_shortfall(hole: Hole, factor: Clearance, steel: Steel) -> Shortfall? {
   claim match result {
     none => keeps_from_edges(
       hole,
       times_diameter(factor, hole.diameter.units),
-      header,
+      steel.header,
       steel.part.contours,
     )
     some(it) => it.obstacle is not :root | :hole(_)
-      and lacks_edge_distance(hole, it, factor, header, steel.part.contours)
+      and lacks_edge_distance(hole, it, factor, steel.header, steel.part.contours)
   }
 
-  Measure { obstacle, distance } = nearest_edge(hole, header, steel)
+  Measure { obstacle, distance } = nearest_edge(hole, steel)
   need = diameters(factor, hole.diameter)
   if distance >= need { return none }
   Shortfall { obstacle, distance, need }
 }
 
 // On a tie, the beam's edges come first, and then the contours in the file's order.
-fn nearest_edge(hole: Hole, header: Header, steel: Steel) -> Measure {
-  claim is_at_edge(hole, result.obstacle, result.distance, header, steel.part.contours)
-  claim keeps_from_edges(hole, result.distance.units, header, steel.part.contours)
+fn nearest_edge(hole: Hole, steel: Steel) -> Measure {
+  claim is_at_edge(hole, result.obstacle, result.distance, steel.header, steel.part.contours)
+  claim keeps_from_edges(hole, result.distance.units, steel.header, steel.part.contours)
 
-  var all =
-    beam_edges(hole, header, steel.drawn) + contour_edges(hole, header.dimensions, steel.drawn)
-  if steel.sharp is some(cuts) { all += contour_edges(hole, header.dimensions, cuts) }
+  var all = beam_edges(hole, steel.header, steel.drawn)
+    + contour_edges(hole, steel.header.dimensions, steel.drawn)
+  if steel.sharp is some(cuts) { all += contour_edges(hole, steel.header.dimensions, cuts) }
   all.min_by(it => (it.distance, contour_line(it.obstacle) else 0)) else panic("a beam has edges")
 }
 

@@ -20,7 +20,6 @@ pub fn holes_off_faces(steel: Steel) -> List<Rejection> {
     it.reason is :off_face(_, _) | :maybe_off_face(_, _) and blames_hole(it, steel.part)
   }
 
-  header = steel.part.header else return []
   var found = List<Rejection>()
   for index, hole in steel.part.holes {
     invariant every it in found {
@@ -30,10 +29,10 @@ pub fn holes_off_faces(steel: Steel) -> List<Rejection> {
     invariant every done in steel.part.holes[..index] {
       reports_hole(found, done)
         or reports_doubt(found, done)
-        or is_beyond_doubt(done, header, steel.part.contours)
+        or is_beyond_doubt(done, steel.header, steel.part.contours)
     }
 
-    if why_off_face(hole, header, steel) is some(reason) {
+    if why_off_face(hole, steel) is some(reason) {
       found.push(Rejection { line: hole.at.line, reason })
     }
   }
@@ -42,24 +41,27 @@ pub fn holes_off_faces(steel: Steel) -> List<Rejection> {
 }
 
 // A hole gets at most one rejection for where it is.
-fn why_off_face(hole: Hole, header: Header, steel: Steel) -> Reason? {
+fn why_off_face(hole: Hole, steel: Steel) -> Reason? {
   claim match result {
     some(:off_face(at, boundary)) =>
-      at == hole.at and reaches_past(hole, boundary, header.dimensions, steel.part.contours)
+      at == hole.at and reaches_past(hole, boundary, steel.header.dimensions, steel.part.contours)
     some(:maybe_off_face(at, doubt)) =>
-      at == hole.at and is_in_doubt(hole, doubt, header, steel.part.contours)
+      at == hole.at and is_in_doubt(hole, doubt, steel.header, steel.part.contours)
     some(_) => false
-    none => is_beyond_doubt(hole, header, steel.part.contours)
+    none => is_beyond_doubt(hole, steel.header, steel.part.contours)
   }
 
   claim if result is not some(:off_face(_, _)) {
     clears_contours(hole, steel.part.contours, :drawn)
-      and every center in hole.centers() { drill_fits(center, hole, header.dimensions) }
+      and every center in hole.centers() { drill_fits(center, hole, steel.header.dimensions) }
   }
 
-  if crossed_beam_edge(hole, header.dimensions) is some(edge) { return :off_face(hole.at, edge) }
+  if crossed_beam_edge(hole, steel.header.dimensions) is some(edge) {
+    return :off_face(hole.at, edge)
+  }
+
   if steel.drawn.crossed_by(hole) is some(contour) { return :off_face(hole.at, contour) }
-  :maybe_off_face(hole.at, try first_doubt(hole, header, steel))
+  :maybe_off_face(hole.at, try first_doubt(hole, steel))
 }
 
 // The face of the uncut beam is a rectangle, so a slot is on it if the drill is at each corner.
@@ -96,20 +98,22 @@ fn crossed_by_drill(center: Center, diameter: Number, plate: Plate, size: Dimens
   none
 }
 
-fn first_doubt(hole: Hole, header: Header, steel: Steel) -> Doubt? {
-  claim if result is none { is_beyond_doubt(hole, header, steel.part.contours) }
-  claim if result is some(doubt) { is_first_doubt(doubt, hole, header, steel.part.contours) }
+fn first_doubt(hole: Hole, steel: Steel) -> Doubt? {
+  claim if result is none { is_beyond_doubt(hole, steel.header, steel.part.contours) }
+  claim if result is some(doubt) {
+    is_first_doubt(doubt, hole, steel.header, steel.part.contours)
+  }
 
-  if steel.drawn.lacking_flange(hole, header.dimensions) is some(line) {
+  if steel.drawn.lacking_flange(hole, steel.header.dimensions) is some(line) {
     return :missing_flange(line)
   }
 
-  if is_in_undrawn_cut(hole, :start, header, steel.drawn) { return :angled_cut(:start) }
-  if is_in_undrawn_cut(hole, :end, header, steel.drawn) { return :angled_cut(:end) }
+  if is_in_undrawn_cut(hole, :start, steel.header, steel.drawn) { return :angled_cut(:start) }
+  if is_in_undrawn_cut(hole, :end, steel.header, steel.drawn) { return :angled_cut(:end) }
 
   // The last two doubts both come from notch lines, and a part with no sharp reading has none.
   sharp = try steel.sharp
-  if sharp.first_failed(hole, header.dimensions) is some(line) { return :notches(line) }
+  if sharp.first_failed(hole, steel.header.dimensions) is some(line) { return :notches(line) }
   :drilled_corner(try steel.drawn.first_drilled_corner(hole))
 }
 

@@ -14,7 +14,7 @@ import ./merging {
   Found, all_are_deserved, only_shortfalls_go, same_holes_take_part, shortfalls_stay_reported,
 }
 import ./part { Part }
-import ./rules
+import ./rules { Judgment, judge }
 import ./shortfalls {
   are_clear_or_waived, is_bolt_over_web, is_signed_off, is_true_shortfall, reports_shortfalls,
   taking_part,
@@ -23,7 +23,6 @@ import ./soundness {
   is_deserved, is_sound, is_unreadable, leaves_start, reports_holes_off_faces, reports_meetings,
   reports_open_contours, reports_outlines, reports_wrong_marks,
 }
-import ./steel { Steel }
 import ./waivers { Waivers }
 
 // Both lists are in the order of the file's lines. The rejections include those that are waived.
@@ -123,9 +122,7 @@ pub fn inspect(
 
   layout = blocks.split(text.lines())
   part = Part.from_blocks(layout.blocks, needs_root: wanted.root_gap is not none)
-  steel = Steel(part)
-  unsound = rules.rejections(steel, rule)
-  cramped = clearances.rejections(steel, wanted, unsound)
+  Judgment { unsound, cramped } = judge(part, rule, wanted)
   found = Found { stray: layout.rejections, unreadable: part.unreadable, unsound, cramped }
   rejections = found.in_line_order()
   proof same_holes_take_part(rejections, found, part.holes)

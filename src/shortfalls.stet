@@ -305,6 +305,19 @@ pub spec fn reports_root(rejections: [Rejection], hole: Hole) -> Bool {
   }
 }
 
+// With any root gap, each bolt's hole that's drilled through a flange into the web is rejected.
+pub spec fn reports_bolts_over_web(
+  rejections: [Rejection],
+  part: Part,
+  wanted: Clearances,
+) -> Bool {
+  if wanted.root_gap is not none and part.header is some(header) and has_root(header) {
+    every hole in part.holes {
+      reports_root(rejections, hole) or not is_bolt_over_web(hole, header)
+    }
+  }
+}
+
 spec fn reports_pair(rejections: [Rejection], later: Hole, earlier: Hole) -> Bool {
   any it in rejections {
     it.line == later.at.line
