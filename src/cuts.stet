@@ -9,9 +9,9 @@ import ./numbers { Hundredths }
 import ./outline { Circle, Corner, Outline, Spot, slack }
 import ./shortfalls { is_undrawn }
 import ./soundness {
-  clears_contours, clears_drilled_corners, cuts_away, fails_contour, has_outline,
-  is_first_drilled_corner, keeps_flange, leaves_flange_out, names_contour, returns_to_start,
-  shares_plate,
+  clears_contours, clears_drilled_corners, closed_contours, cuts_away, drilled_notches, drills_away,
+  fails_contour, first_drills_away, has_outline, is_first_drilled_corner, is_other_piece,
+  keeps_flange, leaves_flange_out, names_contour, returns_to_start, shares_plate,
 }
 import ./tracks { Track }
 
@@ -38,10 +38,20 @@ pub type Cut {
   drilled: List<DrilledCorner>,
 }
 
+// The cut has the contour's drilled corners, in their order, and in its plate.
+spec fn drills_as(cut: Cut, contour: Contour) -> Bool {
+  opaque
+  notches = drilled_notches(contour)
+  cut.plate == contour.face.plate
+    and cut.drilled.size == notches.size
+    and every index, notch in notches { identical(cut.drilled[index], DrilledCorner(notch)) }
+}
+
 pub fn Cut.new(contour: Contour, reading: Reading) -> Cut {
   claim result.line == contour.line
     and result.kind == contour.kind
     and result.plate == contour.face.plate
+  claim drills_as(result, contour)
 
   corners = contour.corners(reading)
   drilled = contour.nodes.filter(node => node.role == :drilled_notch)
@@ -72,6 +82,19 @@ pub fn Cut.removes_part_of(self, track: Track) -> Bool {
 fn Cut.first_drilled_corner(self, track: Track) -> Int? {
   if track.plate != @plate { return none }
   @drilled.first_where(corner => corner.removes_part_of(track))?.line
+}
+
+proof fn finds_drilled_corner(cut: Cut, contour: Contour, hole: Hole) {
+  require drills_as(cut, contour)
+
+  claim if Track(hole) returns track {
+    if cut.first_drilled_corner(track) returns found {
+      match found {
+        none => not drills_away(contour, hole)
+        some(line) => first_drills_away(line, contour, hole)
+      }
+    }
+  }
 }
 
 // Whether the two neither touch nor lie one inside the other.
@@ -135,6 +158,9 @@ pub type Cuts {
         and identical(cut, Cut(contour, @reading))
     }
   }
+  // They're in the file's order.
+  claim @all.size == closed_contours(@contours).size
+  claim every index, cut in @all { drills_as(cut, closed_contours(@contours)[index]) }
 
 pub fn Cuts.new(contours: [Contour], reading: Reading) -> Cuts {
   claim result.contours == contours and result.reading == reading
@@ -163,6 +189,14 @@ pub fn Cuts.crossed_by(self, hole: Hole) -> Boundary? {
   homes = @all.filter(cut => {
     plate != :web and cut.plate == plate and cut.kind == :outer and not cut.removes_part_of(track)
   })
+
+  // Without this, the proof needs the longer search.
+  prove every contour in @contours {
+    if returns_to_start(contour) and contour.kind is :outer {
+      is_other_piece(contour, hole, @contours, @reading)
+        == any home in homes { home.is_apart_from(Cut(contour, @reading)) }
+    }
+  }
 
   cut = try @all.first_where(cut => {
     cut.removes_part_of(track)
@@ -215,7 +249,11 @@ pub fn Cuts.first_drilled_corner(self, hole: Hole) -> Int? {
   claim if result is some(line) { is_first_drilled_corner(line, hole, @contours) }
 
   track = Track(hole)
-  for cut in @all {
+  spec closed = closed_contours(@contours)
+  for index, cut in @all {
+    invariant every done in 0..index { not drills_away(closed[done], hole) }
+
+    proof finds_drilled_corner(cut, closed[index], hole)
     if cut.first_drilled_corner(track) is some(line) { return line }
   }
 

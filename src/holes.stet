@@ -49,15 +49,8 @@ pub fn Hole.extent(self) -> Extent {
   claim any center in @centers() { center.y == result.bottom }
   claim any center in @centers() { center.y == result.top }
 
-  Extent.around(@centers())
-}
-
-pub fn Extent.around(centers: [Center]) -> Extent {
-  require centers.size > 0
-
-  Center { x, y } = centers[0]
-  var extent = Extent { left: x, right: x, bottom: y, top: y }
-  for center in centers {
+  var extent = Extent { left: @at.x, right: @at.x, bottom: @at.y, top: @at.y }
+  for center in @centers() {
     extent = Extent {
       left: min(extent.left, center.x),
       right: max(extent.right, center.x),

@@ -11,7 +11,8 @@ import ./faces { ShopRule }
 import ./findings { Rejection, Unchecked }
 import ./holes { Hole }
 import ./merging {
-  Found, all_are_deserved, only_shortfalls_go, same_holes_take_part, shortfalls_stay_reported,
+  Found, all_are_deserved, clear_unless_waived, only_shortfalls_go, same_holes_take_part,
+  shortfalls_stay_reported,
 }
 import ./part { Part }
 import ./rules { Judgment, judge }
@@ -129,6 +130,7 @@ pub fn inspect(
   spec holes = taking_part(part.holes, unsound)
   proof all_are_deserved(rejections, found, holes, part, rule, wanted)
   proof shortfalls_stay_reported(rejections, found, holes, part, wanted)
+  proof clear_unless_waived(rejections, holes, part, wanted, waivers)
 
   // Without this, the proof of the `covers` claims is slow, and small edits lose it.
   proof no_line_is_lost(text.lines(), layout.blocks, part, rejections)

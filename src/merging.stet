@@ -6,7 +6,8 @@ import ./findings { Rejection }
 import ./holes { Hole }
 import ./part { Part }
 import ./shortfalls {
-  is_signed_off, is_true_shortfall, reports_shortfalls, takes_part, taking_part,
+  are_clear_or_waived, is_signed_off, is_true_shortfall, reports_shortfalls, takes_part,
+  taking_part,
 }
 import ./soundness { is_deserved, is_unreadable }
 import ./waivers { Waivers }
@@ -89,6 +90,21 @@ pub proof fn shortfalls_stay_reported(
   require every it in found.cramped { all.has(it) }
 
   claim reports_shortfalls(all, measured, part, wanted)
+}
+
+// Every lack of a clearance is rejected, so if every rejection is waived, so is every lack.
+pub proof fn clear_unless_waived(
+  all: [Rejection],
+  measured: [Hole],
+  part: Part,
+  wanted: Clearances,
+  waivers: Waivers,
+) {
+  require reports_shortfalls(all, measured, part, wanted)
+
+  claim if part.header is not none and every it in all { is_signed_off(it, waivers) } {
+    are_clear_or_waived(measured, part, wanted, waivers)
+  }
 }
 
 // Only `cramped` has shortfalls, so with any waivers, an accepted file leaves the others empty.

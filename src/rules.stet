@@ -36,7 +36,8 @@ pub fn judge(part: Part, rule: ShopRule, wanted: Clearances) -> Judgment {
 
   // Without a usable header, there's nothing to compare a hole with.
   faults = contour_and_mark_faults(part, rule)
-  steel = Steel.of(part) else return Judgment { unsound: faults, cramped: [] }
+  header = part.header else return Judgment { unsound: faults, cramped: [] }
+  steel = Steel(part, header)
   unsound = faults + holes_off_faces(steel)
   Judgment { cramped: clearances.rejections(steel, wanted, unsound), unsound }
 }

@@ -240,7 +240,7 @@ fn is_in_circle(hole: Hole, notch: Node) -> Bool {
 }
 
 // The hole is wholly inside one piece of its flange, and this contour goes around another.
-spec fn is_other_piece(contour: Contour, hole: Hole, all: [Contour], reading: Reading) -> Bool {
+pub spec fn is_other_piece(contour: Contour, hole: Hole, all: [Contour], reading: Reading) -> Bool {
   hole.at.face is :top_flange | :bottom_flange and contour.kind is :outer and any home in all {
     home.kind is :outer
       and home.face == hole.at.face
@@ -252,6 +252,7 @@ spec fn is_other_piece(contour: Contour, hole: Hole, all: [Contour], reading: Re
 
 pub spec fn cuts_away(contour: Contour, hole: Hole, all: [Contour], reading: Reading) -> Bool {
   returns_to_start(contour)
+    and shares_plate(contour.face, hole.at.face)
     and cuts_into(contour, hole, reading)
     and not is_other_piece(contour, hole, all, reading)
 }
@@ -351,28 +352,43 @@ pub spec fn has_notches(contours: [Contour]) -> Bool {
   }
 }
 
-spec fn drills_away(contour: Contour, notch: Node, hole: Hole) -> Bool {
-  returns_to_start(contour)
-    and shares_plate(contour.face, hole.at.face)
-    and notch.role is :drilled_notch
-    and is_in_circle(hole, notch)
+pub spec fn closed_contours(contours: [Contour]) -> [Contour] {
+  contours.filter(contour => returns_to_start(contour))
+}
+
+pub spec fn drilled_notches(contour: Contour) -> [Node] {
+  contour.nodes.filter(node => node.role is :drilled_notch)
+}
+
+// One of the contour's drilled corners takes some of the hole's steel.
+pub spec fn drills_away(contour: Contour, hole: Hole) -> Bool {
+  opaque
+  shares_plate(contour.face, hole.at.face)
+    and any notch in drilled_notches(contour) { is_in_circle(hole, notch) }
+}
+
+// The drilled corner on this line is the contour's first that takes some of the hole's steel.
+pub spec fn first_drills_away(line: Int, contour: Contour, hole: Hole) -> Bool {
+  opaque
+  notches = drilled_notches(contour)
+  shares_plate(contour.face, hole.at.face) and any index, notch in notches {
+    notch.at.line == line
+      and is_in_circle(hole, notch)
+      and every earlier in 0..index { not is_in_circle(hole, notches[earlier]) }
+  }
 }
 
 pub spec fn clears_drilled_corners(hole: Hole, contours: [Contour]) -> Bool {
   opaque
-  every contour in contours {
-    every notch in contour.nodes { not drills_away(contour, notch, hole) }
-  }
+  every contour in closed_contours(contours) { not drills_away(contour, hole) }
 }
 
 pub spec fn is_first_drilled_corner(line: Int, hole: Hole, contours: [Contour]) -> Bool {
   opaque
-  any index, contour in contours {
-    clears_drilled_corners(hole, contours[..index]) and any at, notch in contour.nodes {
-      notch.at.line == line
-        and drills_away(contour, notch, hole)
-        and every earlier in contour.nodes[..at] { not drills_away(contour, earlier, hole) }
-    }
+  closed = closed_contours(contours)
+  any index, contour in closed {
+    first_drills_away(line, contour, hole)
+      and every earlier in 0..index { not drills_away(closed[earlier], hole) }
   }
 }
 
@@ -391,6 +407,7 @@ pub spec fn is_beyond_doubt(hole: Hole, header: Header, contours: [Contour]) -> 
 
 // The hole has this doubt, and none that comes before it.
 pub spec fn is_first_doubt(doubt: Doubt, hole: Hole, header: Header, all: [Contour]) -> Bool {
+  opaque
   size = header.dimensions
   match doubt {
     :missing_flange(line) => any contour in all {
@@ -477,7 +494,9 @@ pub proof fn sound_holes_are_over_the_beam(part: Part, rule: ShopRule) {
   require is_sound(part, rule)
 
   claim part.header is some(Header { dimensions: size, .. }) and every hole in part.holes {
-    0 <= hole.at.x <= size.length and 0 <= hole.at.y <= max(size.height, size.flange_width)
+    if hole.centers() returns _ {
+      0 <= hole.at.x <= size.length and 0 <= hole.at.y <= max(size.height, size.flange_width)
+    }
   }
 }
 

@@ -17,11 +17,9 @@ pub type Steel {
   claim if @sharp is some(it) { it.reading == :sharp and it.contours == @part.contours }
   claim (@sharp is not none) == has_notches(@part.contours)
 
-pub fn Steel.of(part: Part) -> Steel? {
-  claim (result is none) == (part.header is none)
-  claim if result is some(steel) { identical(steel.part, part) }
+pub fn Steel.new(part: Part, header: Header) -> Steel {
+  proved require part.header is some(it) and identical(it, header)
 
-  header = try part.header
   has_notch = part.contours.any(contour => contour.is_closed() and contour.has_notch())
   Steel {
     part,

@@ -15,12 +15,11 @@ pub type Track {
 pub fn Track.new(hole: Hole) -> Track {
   claim result.plate == hole.at.face.plate
 
-  centers = hole.centers()
-  corners = centers.map(center => Corner { spot: spot_of(center.x, center.y) })
+  corners = hole.centers().map(center => Corner { spot: spot_of(center.x, center.y) })
   Track {
     plate: hole.at.face.plate,
     drill_radius: F64(hole.diameter) / 2,
-    extent: Extent.around(centers),
+    extent: hole.extent(),
     start: corners[0].spot,
     outline: Outline(corners),
   }
