@@ -1,6 +1,6 @@
 // The room that a hole needs around it, once it's known to be on the steel.
 import ./cuts { Cuts }
-import ./faces { End, Face }
+import ./faces { End, Face, Plate }
 import ./findings { Obstacle, Rejection, Shortfall }
 import ./header { Dimensions, Header }
 import ./holes { Hole }
@@ -14,7 +14,7 @@ import ./shortfalls {
 }
 import ./soundness { reports_doubt, reports_hole }
 import ./steel { Steel }
-import ./tracks { Track }
+import ./tracks { BoxedTrack, Track }
 
 pub type Clearance = Hundredths where 0 <= it <= 100, "has to be from 0 to 100"
 
@@ -167,7 +167,7 @@ fn contour_edges(hole: Hole, size: Dimensions, cuts: Cuts) -> List<Measure> {
     distance = if cut.plate == plate {
       cut.distance_to(track)
     } else {
-      try cut.distance_along(track, size)
+      try cut.distance_along(hole, size)
     }
 
     match cut.kind {
@@ -252,21 +252,25 @@ fn root_distance(hole: Hole, header: Header) -> Hundredths {
 }
 
 // What spacing asks of a hole, worked out once, since each is compared with all the others.
-data Room { need: Hundredths, track: Track }
+data Room { plate: Plate, need: Hundredths, boxed: BoxedTrack }
 
 type Spacing { holes: [Hole], factor: Clearance, rooms: List<Room> }
   claim @rooms.size == @holes.size
   claim every index, room in @rooms {
-    room.track.plate == @holes[index].at.face.plate
+    room.plate == @holes[index].at.face.plate
       and room.need.units == times_diameter(@factor, @holes[index].diameter.units)
-      and Track(@holes[index]) returns _
-      and identical(room.track, Track(@holes[index]))
+      and BoxedTrack(@holes[index]) returns _
+      and identical(room.boxed, BoxedTrack(@holes[index]))
   }
 
 fn Spacing.new(holes: [Hole], factor: Clearance) -> Spacing {
   claim result.holes == holes and result.factor == factor
 
-  rooms = holes.map(hole => Room { need: diameters(factor, hole.diameter), track: Track(hole) })
+  rooms = holes.map(hole => Room {
+    plate: hole.at.face.plate,
+    need: diameters(factor, hole.diameter),
+    boxed: BoxedTrack(hole),
+  })
 
   Spacing { holes, factor, rooms }
 }
@@ -297,8 +301,8 @@ fn Spacing.rejections_at(self, at: Size) -> List<Rejection> {
 
     need = max(room.need, other.need)
     prove need.units == spacing_need(@holes[at], @holes[index], @factor)
-    if other.track.plate == room.track.plate
-        and room.track.distance_under(need, other.track) is some(distance) {
+    if other.plate == room.plate
+        and room.boxed.distance_under(need, other.boxed) is some(distance) {
       obstacle = Obstacle.hole(@holes[index].at.line)
       found.push(too_near(hole, Shortfall { obstacle, distance, need }))
     }

@@ -117,13 +117,13 @@ fn Cut.level_of(self, flange: Plate, size: Dimensions) -> F64? {
   }
 }
 
-pub fn Cut.lacks_flange_at(self, track: Track, size: Dimensions) -> Bool {
-  y = @level_of(track.plate, size) else return false
+pub fn Cut.lacks_flange_at(self, hole: Hole, size: Dimensions) -> Bool {
+  y = @level_of(hole.at.face.plate, size) else return false
 
   // The line stops short, so that it's `slack` away from a contour that it overlaps by `slack`.
-  reach = max(track.drill_radius - 2 * slack, 0)
-  left = vec2(F64(track.extent.left) - reach, y)
-  right = vec2(F64(track.extent.right) + reach, y)
+  reach = max(F64(hole.diameter) / 2 - 2 * slack, 0)
+  extent = hole.extent()
+  (left, right) = (vec2(F64(extent.left) - reach, y), vec2(F64(extent.right) + reach, y))
   @outline.comes_within(slack, left, right) or not @outline.encloses(left)
 }
 
@@ -133,10 +133,11 @@ pub fn Cut.distance_to(self, track: Track) -> Hundredths {
 }
 
 // From a flange's hole to where this cuts that flange, if it's the web's outer contour, and does.
-pub fn Cut.distance_along(self, track: Track, size: Dimensions) -> Hundredths? {
+pub fn Cut.distance_along(self, hole: Hole, size: Dimensions) -> Hundredths? {
   claim if @plate != :web or @kind != :outer { result is none }
 
-  track.distance_along(try @level_of(track.plate, size), @outline)
+  y = try @level_of(hole.at.face.plate, size)
+  tracks.distance_along(hole.extent(), y, @outline)
 }
 
 // A part's closed contours, in one reading. An open one has no inside, and is rejected already.
@@ -225,9 +226,8 @@ pub fn Cuts.lacking_flange(self, hole: Hole, size: Dimensions) -> Int? {
     }
   }
 
-  if @outlines(hole.at.face) or not @outlines(:web_front) { return none }
-  track = Track(hole)
-  @all.first_where(cut => cut.lacks_flange_at(track, size))?.line
+  if @outlines(hole.at.face) { return none }
+  @all.first_where(cut => cut.lacks_flange_at(hole, size))?.line
 }
 
 // The line of the first contour that cuts into the hole, or lacks its flange.

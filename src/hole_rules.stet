@@ -7,7 +7,8 @@ import ./holes { Center, Hole }
 import ./numbers { Exact, Number }
 import ./soundness {
   blames_hole, clears_contours, clears_end, drill_fits, drill_passes, is_beyond_doubt,
-  is_first_doubt, is_in_doubt, reaches_past, reports_doubt, reports_hole, reports_holes_off_faces,
+  is_first_doubt, is_in_doubt, only_notches_drill, reaches_past, reports_doubt, reports_hole,
+  reports_holes_off_faces,
 }
 import ./steel { Steel }
 
@@ -112,6 +113,7 @@ fn first_doubt(hole: Hole, steel: Steel) -> Doubt? {
   if is_in_undrawn_cut(hole, :end, steel.header, steel.drawn) { return :angled_cut(:end) }
 
   // The last two doubts both come from notch lines, and a part with no sharp reading has none.
+  proof only_notches_drill(hole, steel.part.contours)
   sharp = try steel.sharp
   if sharp.first_failed(hole, steel.header.dimensions) is some(line) { return :notches(line) }
   :drilled_corner(try steel.drawn.first_drilled_corner(hole))

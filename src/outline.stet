@@ -91,8 +91,8 @@ pub fn Outline.comes_near(self, reach: F64, other: Outline) -> Bool {
 // How near the two lines come, even if one outline is inside the other.
 pub fn Outline.distance_to(self, other: Outline) -> F64 {
   var least = F64.infinity()
-  for side in @sides {
-    for facing in other.sides { least = min(least, side.distance_to_side(facing)) }
+  for facing in other.sides {
+    for side in @sides { least = min(least, side.distance_to_side(facing)) }
   }
 
   least

@@ -13,7 +13,7 @@ import ./part { Part }
 import ./soundness {
   has_notches, has_outline, reports_doubt, reports_hole, returns_to_start, shares_plate,
 }
-import ./tracks { Track }
+import ./tracks { BoxedTrack, Track }
 import ./waivers { Waivers }
 
 // A round countersink suits any hole, but one that's a slot only suits the same slot.
@@ -174,11 +174,11 @@ fn across(contour: Contour, reading: Reading, hole: Hole) -> Hundredths? {
 }
 
 fn along(contour: Contour, reading: Reading, hole: Hole, size: Dimensions) -> Hundredths? {
-  Cut(contour, reading).distance_along(Track(hole), size)
+  Cut(contour, reading).distance_along(hole, size)
 }
 
 fn between(later: Hole, earlier: Hole, limit: Hundredths) -> Hundredths? {
-  Track(later).distance_under(limit, Track(earlier))
+  BoxedTrack(later).distance_under(limit, BoxedTrack(earlier))
 }
 
 // It's none if the contour doesn't count for the hole.

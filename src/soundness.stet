@@ -232,7 +232,7 @@ spec fn lie_apart(a: Contour, b: Contour, reading: Reading) -> Bool {
 }
 
 spec fn lacks_flange(contour: Contour, hole: Hole, size: Dimensions, reading: Reading) -> Bool {
-  Cut(contour, reading).lacks_flange_at(Track(hole), size)
+  Cut(contour, reading).lacks_flange_at(hole, size)
 }
 
 fn is_in_circle(hole: Hole, notch: Node) -> Bool {
@@ -381,6 +381,10 @@ pub spec fn first_drills_away(line: Int, contour: Contour, hole: Hole) -> Bool {
 pub spec fn clears_drilled_corners(hole: Hole, contours: [Contour]) -> Bool {
   opaque
   every contour in closed_contours(contours) { not drills_away(contour, hole) }
+}
+
+pub proof fn only_notches_drill(hole: Hole, contours: [Contour]) {
+  claim has_notches(contours) or clears_drilled_corners(hole, contours)
 }
 
 pub spec fn is_first_drilled_corner(line: Int, hole: Hole, contours: [Contour]) -> Bool {

@@ -7,7 +7,6 @@ import ./outline { Circle, Corner, Outline, Spot, float_noise, spot_of }
 pub type Track {
   pub readonly plate: Plate,
   pub readonly drill_radius: F64,
-  pub readonly extent: Extent,
   pub readonly start: Spot,
   pub readonly outline: Outline,
 }
@@ -19,7 +18,6 @@ pub fn Track.new(hole: Hole) -> Track {
   Track {
     plate: hole.at.face.plate,
     drill_radius: F64(hole.diameter) / 2,
-    extent: hole.extent(),
     start: corners[0].spot,
     outline: Outline(corners),
   }
@@ -32,17 +30,25 @@ fn rounded(distance: F64) -> Hundredths {
   Hundredths.units(count)
 }
 
+// A track that's to be compared with many others, and the box that holds it.
+pub type BoxedTrack { track: Track, extent: Extent }
+
+pub fn BoxedTrack.new(hole: Hole) -> BoxedTrack {
+  BoxedTrack { track: Track(hole), extent: hole.extent() }
+}
+
 // The distance to the other track, if it's less than `limit`.
-pub inline fn Track.distance_under(self, limit: Hundredths, other: Track) -> Hundredths? {
+pub fn BoxedTrack.distance_under(self, limit: Hundredths, other: BoxedTrack) -> Hundredths? {
   claim if result is some(distance) { distance < limit }
 
   // Nearly all pairs are settled here, with no geometry.
-  (a, b) = (@extent, other.extent)
-  gap = max(max(a.left - b.right, b.left - a.right), max(a.bottom - b.top, b.bottom - a.top))
-  if gap.units >= limit.units * 10_000 { return none }
+  (a, b, far) = (@extent, other.extent, limit.units * 10_000)
+  if max(a.left - b.right, b.left - a.right).units >= far { return none }
+  if max(a.bottom - b.top, b.bottom - a.top).units >= far { return none }
 
-  is_nested = @outline.encloses(other.start) or other.outline.encloses(@start)
-  distance: Hundredths = if is_nested { 0 } else { rounded(@outline.distance_to(other.outline)) }
+  (own, theirs) = (@track.outline, other.track.outline)
+  is_nested = own.encloses(other.track.start) or theirs.encloses(@track.start)
+  distance: Hundredths = if is_nested { 0 } else { rounded(own.distance_to(theirs)) }
   if distance < limit { distance } else { none }
 }
 
@@ -58,8 +64,9 @@ pub fn Track.reaches_into(self, reach: F64, circle: Circle) -> Bool {
   @outline.gap_to(circle) < reach - float_noise
 }
 
-// How far along x it is to where the outline meets the level line at `y`, if it does.
-pub fn Track.distance_along(self, y: F64, outline: Outline) -> Hundredths? {
-  (left, right) = (F64(@extent.left), F64(@extent.right))
+// How far along x it is from a track's extent to where the outline meets the level line at `y`, if
+// it does.
+pub fn distance_along(extent: Extent, y: F64, outline: Outline) -> Hundredths? {
+  (left, right) = (F64(extent.left), F64(extent.right))
   rounded(try outline.crossings(y).map(x => (x - x.clamp(left, right)).abs()).min())
 }
