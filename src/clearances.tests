@@ -1,11 +1,10 @@
-import ./faces { ShopRule }
 import ./holes { Kind }
 import ./findings { Obstacle }
 import ./inspection { inspect }
-import ./samples { beam, channel_fields, header_fields, header_with, header_with_angles, unfolded }
+import ./samples {
+  beam, channel_fields, header_fields, header_with, header_with_angles, shop_rule, unfolded,
+}
 import ./shapes { Drawing }
-
-const shop_rule = ShopRule { web: :top, top_flange: :center, bottom_flange: :center }
 
 // Each one's line, obstacle, distance and need. The first of the blocks' lines is line 26.
 fn shortfalls(

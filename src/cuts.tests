@@ -1,11 +1,17 @@
-import ./faces { Face, ShopRule }
+import ./faces { Face }
 import ./findings { Rejection }
 import ./inspection { inspect }
 import ./numbers { Exact }
-import ./samples { beam, header_with, header_with_angles }
+import ./samples { beam, header_with, header_with_angles, placed, shop_rule }
 import ./shapes { Drawing, Drill, Nick, Piece, Vertex, beam_length, first_beyond_beam }
 
-const shop_rule = ShopRule { web: :top, top_flange: :top, bottom_flange: :top }
+fn hole_line(face: Str, x: Int, y: Int, drill: Drill) -> Text {
+  placed(face, x, y) + drill.fields()
+}
+
+fn point_lines(face: Str, vertices: [Vertex]) -> List<Text> {
+  vertices.map(it => "{placed(face, it.x, it.y)} {it.radius}")
+}
 
 // Tries the hole all over the web, so that every run meets each side and corner of the contour.
 test "a hole is rejected just where a plain model has it off the steel" (
@@ -13,13 +19,13 @@ test "a hole is rejected just where a plain model has it off the steel" (
   drill: Drill,
 ) {
   var lines: List<Text> = [drawing.code()]
-  for it in drawing.vertices() { lines.push("  v {it.x}o {it.y} {it.radius}") }
+  lines += point_lines("v", drawing.vertices())
   lines.push("BO")
 
   var rejected = List<Text>()
   for x in 0..=beam_length by 25 {
     for y in 25..=375 by 25 {
-      lines.push("  v {x}o {y}{drill.fields()}")
+      lines.push(hole_line("v", x, y, drill))
       if drill.passed_edges(x, y, true).size > 0 or drawing.cuts_into(drill, x, y) {
         rejected.push(lines[lines.size - 1])
       }
@@ -47,7 +53,7 @@ fn bitten_web(face: Str, bite: Stretch, is_top: Bool) -> List<Text> {
   points.push(points[0])
 
   var lines: List<Text> = ["AK"]
-  lines += points.map(((x, y)) => "  {face} {x}o {y}")
+  lines += points.map(((x, y)) => placed(face, x, y))
   lines
 }
 
@@ -63,7 +69,7 @@ test "a flange's hole is rejected just where the web's outline lacks that flange
   var doubtful = List<Text>()
   for face in ["o", "u"] {
     for x in 0..=beam_length by 25 {
-      lines.push("  {face} {x}o 150{drill.fields()}")
+      lines.push(hole_line(face, x, 150, drill))
       (low, high) = drill.extent(x)
       is_past_end = min(low, F64(beam_length) - high) < drill.clearance()
       is_over_bite = max(F64(left) - high, low - F64(right)) < drill.clearance()
@@ -83,7 +89,7 @@ test "a flange's hole is rejected just where the web's outline lacks that flange
 fn expect_holes_in_pieces(face: Str, pieces: [Piece], drill: Drill) {
   var lines = List<Text>(), rejected = List<Text>()
   for piece in pieces {
-    points = piece.vertices().map(it => "  {face} {point_line(it)}")
+    points = point_lines(face, piece.vertices())
     lines.push("AK")
     lines += points
     if first_beyond_beam(piece.vertices(), face == "v") is some(at) { rejected.push(points[at]) }
@@ -92,7 +98,7 @@ fn expect_holes_in_pieces(face: Str, pieces: [Piece], drill: Drill) {
   lines.push("BO")
   for (middle, y) in pieces.map(piece => piece.middle()) {
     for x in [middle, middle + 25, middle + 75] {
-      lines.push("  {face} {x}o {y}{drill.fields()}")
+      lines.push(hole_line(face, x, y, drill))
       homes = pieces.filter(piece => piece.holds(drill, x, y))
       is_on_steel = pieces.all(piece => {
         homes.has(piece) or (face != "v" and homes.any(home => home.is_apart_from(piece)))
@@ -130,7 +136,7 @@ test "no hole that's accepted is in what a saw takes off, whichever way it leans
 ) {
   var lines: List<Text> = ["BO"]
   for (face, y) in [("v", 35), ("h", 365), ("o", 11), ("o", 289), ("u", 11), ("u", 289)] {
-    for x in 11..=1989 by 23 { lines.push("  {face} {x}o {y} 22") }
+    for x in 11..=1989 by 23 { lines.push(placed(face, x, y) + " 22") }
   }
 
   angles = if is_start { "{web} 0 {flanges} 0" } else { "0 {web} 0 {flanges}" }
@@ -157,19 +163,17 @@ data Notch { before: u8, x: Station, y: Station }
 fn rejections_by(code: Str, face: Str, contour: [Text], drill: Drill) -> List<Rejection> {
   var lines: List<Text> = ["BO"]
   for x in 25..beam_length by 50 {
-    for y in 75..=325 by 50 { lines.push("  {face} {x}o {y}{drill.fields()}") }
-    lines.push("  u {x}o 150{drill.fields()}")
+    for y in 75..=325 by 50 { lines.push(hole_line(face, x, y, drill)) }
+    lines.push(hole_line("u", x, 150, drill))
   }
 
   lines.push(code)
-  lines += contour.map(line => "  {face} {line}")
+  lines.extend(contour)
 
   // Notch lines move the line of a point that's beyond the beam, and aren't judged as points are.
   inspect(beam(lines.join("\n"), header_with(10, "{beam_length}")), shop_rule).rejections
     .filter(it => it.reason is not :beyond_beam(_))
 }
-
-fn point_line(it: Vertex) -> Text { "{it.x}o {it.y} {it.radius}" }
 
 // The other tests check contours that have no notches, so this one can rest on those.
 test "a hole has to pass both without a contour's notches, and with a corner at each" (
@@ -179,16 +183,16 @@ test "a hole has to pass both without a contour's notches, and with a corner at 
   is_web: Bool,
 ) {
   (code, face) = (drawing.code(), if is_web { "h" } else { "o" })
-  var corners = drawing.vertices(), notched = drawing.vertices().map(point_line)
+  var corners = drawing.vertices(), notched = point_lines(face, drawing.vertices())
   drawn = rejections_by(code, face, notched, drill)
   for notch in notches {
     at = Int(notch.before) % (corners.size + 1)
     corners[(at - 1).floor_mod(corners.size)].radius = 0
     corners.insert(at, Vertex { x: notch.x * 25, y: notch.y * 25 })
-    notched.insert(at, "{notch.x * 25}o {notch.y * 25}t -10")
+    notched.insert(at, placed(face, notch.x * 25, notch.y * 25) + "t -10")
 
     // Written as points, the corners may make the contour meet itself. As notches, they don't.
-    sharp = rejections_by(code, face, (corners + [corners[0]]).map(point_line), drill)
+    sharp = rejections_by(code, face, point_lines(face, corners + [corners[0]]), drill)
       .filter(it => it.reason is not :meets_itself(_))
 
     found = rejections_by(code, face, notched, drill)
@@ -204,18 +208,18 @@ test "no hole that's accepted is in a circle that a w line drills, and no other 
   notches: [(Notch, Nick); 3],
   drill: Drill,
 ) {
-  var contour = drawing.vertices().map(point_line), plain = copy contour
+  var contour = point_lines(face.letter, drawing.vertices()), plain = copy contour
   for (it, nick) in notches {
     at = Int(it.before) % (contour.size + 1)
-    contour.insert(at, "{it.x * 25}o {it.y * 25}{nick.fields()}")
-    plain.insert(at, "{it.x * 25}o {it.y * 25}t")
+    contour.insert(at, placed(face.letter, it.x * 25, it.y * 25) + nick.fields())
+    plain.insert(at, placed(face.letter, it.x * 25, it.y * 25) + "t")
   }
 
   var lines: List<Text> = ["BO"], drilled = Set<Int>()
   for on in Face.all {
     for x in 25..beam_length by 50 {
       for y in 75..=325 by 50 {
-        lines.push("  {on.letter} {x}o {y}{drill.fields()}")
+        lines.push(hole_line(on.letter, x, y, drill))
         is_in_circle = notches.any(((it, nick)) => {
           nick.cuts_into(Vertex { x: it.x * 25, y: it.y * 25 }, drill, x, y)
         })
@@ -227,7 +231,7 @@ test "no hole that's accepted is in a circle that a w line drills, and no other 
 
   lines.push(drawing.code())
   [with_circles, without] = [contour, plain].map(points => {
-    text = (lines + points.map(line => "  {face.letter} {line}")).join("\n")
+    text = (lines + points).join("\n")
     inspect(beam(text, header_with(10, "{beam_length}")), shop_rule).rejections
   }) else panic("there are two")
 

@@ -1,14 +1,14 @@
 import ./faces { Edge }
 import ./findings { Boundary, Doubt, Gap, Reason }
-import ./samples { beam, header_with, header_with_angles, unfolded }
-
-const shop_rule = ShopRule { web: :top, top_flange: :center, bottom_flange: :bottom }
+import ./samples { beam, header_with, header_with_angles, shop_rule, unfolded }
 
 // The first of the blocks' lines is line 26.
-fn inspected(blocks: Str) -> Inspection { inspect(beam(unfolded(blocks)), shop_rule) }
+fn inspected(blocks: Str, rule: ShopRule = shop_rule) -> Inspection {
+  inspect(beam(unfolded(blocks)), rule)
+}
 
-fn rejected(blocks: Str) -> List<(Int, Reason)> {
-  inspected(blocks).rejections.map(it => (it.line, it.reason))
+fn rejected(blocks: Str, rule: ShopRule = shop_rule) -> List<(Int, Reason)> {
+  inspected(blocks, rule).rejections.map(it => (it.line, it.reason))
 }
 
 fn unchecked(blocks: Str) -> List<(Int, Gap)> {
@@ -45,7 +45,7 @@ test "a contour that can't be read is rejected, and the next one is still read" 
     ("v 100o 100 | 200 100 | o 200s 200 | 100 100", 29),
     ("v 100o 100 | 200 100 5 | 200 200 | 100 100", 28),
   )
-  found = inspected("{each("AK", "IK")} | {points} | IK | u 0u 0 | 90 0 | 0 90 | 0 0")
+  found = inspected("{each("AK", "IK")} | {points} | IK | u 0s 0 | 90 0 | 0 90 | 0 0")
   expect found.rejections is [Rejection { line: at, reason: :malformed(_) }] and at == line
   expect found.part.contours.map(contour => contour.face) == [:bottom_flange]
 }
@@ -61,6 +61,7 @@ test "a bevel on a notch's line is reported too" {
 }
 
 test "each face takes just the mark that the shop's rule gives it" {
+  three_edges = ShopRule { web: :top, top_flange: :center, bottom_flange: :bottom }
   (face, right) = each(("v", "o"), ("h", "o"), ("o", "s"), ("u", "u"))
   mark = each("o", "s", "u")
   (blocks, line) = each(
@@ -69,9 +70,9 @@ test "each face takes just the mark that the shop's rule gives it" {
     ("IK | {face} 0{right} 0 | 100 0 | 100{mark} 0t 5 | 0{right} 100 | 0 0", 29),
   )
   if mark == right {
-    expect rejected(blocks) == []
+    expect rejected(blocks, three_edges) == []
   } else {
-    expect rejected(blocks) is [(at, :wrong_edge(_, marked, expected))]
+    expect rejected(blocks, three_edges) is [(at, :wrong_edge(_, marked, expected))]
       and at == line
       and marked.letter == mark
       and expected.letter == right
@@ -102,12 +103,12 @@ fn doubted(hole: Str, contours: Str = "", angles: Str = "0 0 0 0") -> Doubt? {
 }
 
 test "a hole may touch its face's edge, but not pass it" {
-  expect crossed(each("v 11o 35 22", "h 1989o 365 22", "o 11s 11 22", "u 1989u 289 22")) is none
+  expect crossed(each("v 11o 35 22", "h 1989o 365 22", "o 11s 11 22", "u 1989s 289 22")) is none
   expect crossed("v 10.99o 200 22") == :start
-  expect crossed("u 1989.01u 200 22") == :end(2000)
+  expect crossed("u 1989.01s 200 22") == :end(2000)
   expect crossed("o 100s 10.99 22") == :bottom_edge
   expect crossed("o 100s -60 22") == :bottom_edge
-  expect crossed("u 100u 289.01 22") == :top_edge(300)
+  expect crossed("u 100s 289.01 22") == :top_edge(300)
   expect crossed("v 100o 34.99 22") == :bottom_flange(24)
   expect crossed("h 100o 365.01 22") == :top_flange(376)
   expect crossed("o 0s 100 0.000001") == :start
@@ -143,7 +144,7 @@ test "a hole in a cope is off the web, from either side" {
   expect crossed("{face} 100o 350 22", coped_web) == :outer_contour(28)
   expect crossed("{face} 100o 289.01 22", coped_web) == :outer_contour(28)
   expect crossed("{face} 100o 289 22", coped_web) is none
-  expect crossed("u 100u 289 22", coped_web) is none
+  expect crossed("u 100s 289 22", coped_web) is none
 }
 
 test "a hole in a flange that only the web's outline cuts away is in doubt" {
@@ -158,7 +159,7 @@ test "a flange's own outline settles where it's cut" {
 }
 
 test "a flange is in doubt once half of its thickness is gone" {
-  (face, rim, inward) = each(("o 100s", 400, -1), ("u 100u", 0, 1))
+  (face, rim, inward) = each(("o 100s", 400, -1), ("u 100s", 0, 1))
   depth = each(11, 13)
   (cut, far) = (rim + inward * depth, 400 - rim)
   web = "AK | v 0o {far} | 2000 {far} | 2000 {rim} | 200 {rim} | 200 {cut} | 0 {cut} | 0 {far}"
@@ -175,7 +176,7 @@ test "a hole may reach 0.001 mm into the stretch of an angled cut, and no more" 
 
 test "an angle of 90 or more, or nearly that, leaves the whole beam in doubt" {
   angle = each("90", "-90", "135", "180", "-360", "1000000", "89.999999")
-  hole = each("v 11o 200 22", "o 0s 75m 0", "u 2000u 75m 0")
+  hole = each("v 11o 200 22", "o 0s 75m 0", "u 2000s 75m 0")
   expect doubted(hole, angles: each("{angle} 90 0 0", "0 0 {angle} 0")) == :angled_cut(:start)
   expect doubted(hole, angles: "0 {angle} 0 0") == :angled_cut(:end)
 }
@@ -183,7 +184,7 @@ test "an angle of 90 or more, or nearly that, leaves the whole beam in doubt" {
 test "only a closed outer contour draws an angled cut" {
   flange = "AK | o 0s 0 | 2000 0 | 2000 300 | 0 300"
   expect doubted("o 50s 75 22", "{flange} | 0 0", "90 0 90 0") is none
-  expect doubted(each("u 50u 75 22", "v 50o 75 22"), "{flange} | 0 0", "45 0 0 0")
+  expect doubted(each("u 50s 75 22", "v 50o 75 22"), "{flange} | 0 0", "45 0 0 0")
     == :angled_cut(:start)
   expect doubted("o 50s 75 22", "IK | o 900s 100 50 | 900 200 50 | 900 100", "45 0 0 0")
     == :angled_cut(:start)
@@ -310,7 +311,7 @@ test "an open contour drills no corner" {
 }
 
 test "an outline's points may be 1 mm outside the beam each way, and no more" {
-  (face, top) = each(("v 500o", 400), ("h 500o", 400), ("o 500s", 300), ("u 500u", 300))
+  (face, top) = each(("v 500o", 400), ("h 500o", 400), ("o 500s", 300), ("u 500s", 300))
   (enough, over) = each(
     ("-1 -1", "-1.000001 0"),
     ("0 -1", "0 -1.000001"),

@@ -1,8 +1,8 @@
 // These tests run the real main on a simulated machine.
 import server/scenarios { CommandResult, run_command, start_command }
-import ./samples { beam, channel_fields, header_fields, header_with, header_with_angles, unfolded }
-
-const rule = "--web top --top-flange center --bottom-flange bottom"
+import ./samples {
+  beam, channel_fields, header_fields, header_with, header_with_angles, shop_options, unfolded,
+}
 
 pub fn with_file(contents: [u8], scene: fn()) {
   scenarios.run(main, autostart: false, files: [("beam.nc1", contents)], scene)
@@ -10,7 +10,7 @@ pub fn with_file(contents: [u8], scene: fn()) {
 
 test "unsupported blocks are reported as unchecked, even in a rejected file" with scenarios {
   with_file("ST\nSI\nEN\nZ9\n", () => {
-    expect run_command("beam.nc1 {rule}") == CommandResult {
+    expect run_command("beam.nc1 {shop_options}") == CommandResult {
       exit_code: 1,
       stdout: """
         Face v: web, to be marked from its top edge (o)
@@ -19,7 +19,7 @@ test "unsupported blocks are reported as unchecked, even in a rejected file" wit
         Face o: top flange, to be marked from its center line (s)
           no holes or contours
 
-        Face u: bottom flange, to be marked from its bottom edge (u)
+        Face u: bottom flange, to be marked from its center line (s)
           no holes or contours
 
         Unchecked
@@ -50,7 +50,7 @@ test "a sound beam is accepted, and listed by face" with scenarios {
          900.00   150.00   0.00
     """
   with_file(beam(blocks, header_with(23, "ROOF BEAM")), () => {
-    expect run_command("beam.nc1 {rule}") == CommandResult {
+    expect run_command("beam.nc1 {shop_options}") == CommandResult {
       stdout: """
         Piece B12
           order 1042, drawing D7, phase 1
@@ -74,7 +74,7 @@ test "a sound beam is accepted, and listed by face" with scenarios {
             line       x      y  mark  diameter
               28  100.00  60.00     s     20.00  threaded, 12.00 deep
 
-        Face u: bottom flange, to be marked from its bottom edge (u)
+        Face u: bottom flange, to be marked from its center line (s)
           no holes or contours
 
         Face h: back of the web, to be marked from its top edge (o)
@@ -92,7 +92,7 @@ test "a sound beam is accepted, and listed by face" with scenarios {
 // `ending` is the report from one of its blank lines on.
 fn expect_verdict(contents: Str, exit_code: Int, ending: Str, options: Str = "") {
   with_file(contents, () => {
-    run = run_command("beam.nc1 --web top --top-flange center --bottom-flange center {options}")
+    run = run_command("beam.nc1 {shop_options} {options}")
     expect run.stdout.last_bytes(ending.size + 3) == "\n\n{ending}\n"
     expect run.exit_code == exit_code
   })
@@ -354,8 +354,8 @@ test "a header with a line too many is rejected, and no hole is compared with it
 
 test "a root gap needs a web that has a thickness" with scenarios {
   with_file(beam("BO\n  v 100o 200 22", header_with(14, "0")), () => {
-    expect run_command("beam.nc1 {rule}").exit_code == 0
-    expect run_command("beam.nc1 {rule} --root-gap 2") == CommandResult {
+    expect run_command("beam.nc1 {shop_options}").exit_code == 0
+    expect run_command("beam.nc1 {shop_options} --root-gap 2") == CommandResult {
       exit_code: 1,
       stdout: """
         Clearances
@@ -369,7 +369,7 @@ test "a root gap needs a web that has a thickness" with scenarios {
         Face o: top flange, to be marked from its center line (s)
           no holes or contours
 
-        Face u: bottom flange, to be marked from its bottom edge (u)
+        Face u: bottom flange, to be marked from its center line (s)
           no holes or contours
 
         Unchecked
@@ -482,7 +482,7 @@ test "holes that just have their clearances are accepted, and those are listed" 
     + " | AK | v 0o 0 0 | 2000 0 0 | 2000 400 0 | 200 400 0 | 200 320 -20 | 180 300 0"
     + " | 0 300 0 | 0 0 0"
   with_file(beam(unfolded(blocks)), () => {
-    plain = "beam.nc1 --web top --top-flange center --bottom-flange center"
+    plain = "beam.nc1 {shop_options}"
     (piece, some(faces)) = run_command(plain).stdout.cut_text("\n\n") else panic("it has sections")
     expect faces.ends_with("\n\nACCEPTED\n")
     expect run_command("{plain} --spacing 2.5 --edge-distance 1.5 --root-gap 2") == CommandResult {
@@ -504,11 +504,11 @@ test "a clearance is one number from 0 to 100, with at most two decimals" with s
   option = each("--edge-distance", "--root-gap", "--spacing")
   with_file(beam(""), () => {
     for good in ["0", "100", "99.99", "2.500", "25e-1"] {
-      expect run_command("beam.nc1 {rule} {option} {good}").exit_code == 0
+      expect run_command("beam.nc1 {shop_options} {option} {good}").exit_code == 0
     }
 
     for bad in ["2.555", "100.01", "-0.01", "1,5", "nan", "", "1 {option} 1"] {
-      run = run_command("beam.nc1 {rule} {option} {bad}")
+      run = run_command("beam.nc1 {shop_options} {option} {bad}")
       expect run.exit_code == 2 and run.stdout == "" and run.stderr.contains(option)
     }
   })
@@ -646,13 +646,13 @@ test "no rejection but for a clearance can be waived" with scenarios {
     (Text(beam(hole).trim_suffix("EN\n")), 27, "the file ends without EN"),
   )
   with_file(contents, () => {
-    plain = run_command("beam.nc1 {rule} --root-gap 0")
+    plain = run_command("beam.nc1 {shop_options} --root-gap 0")
     (start, some(end)) = plain.stdout.cut_text("\nRejected\n") else panic("it's rejected")
     expect end.starts_with("  line {line}: ") and end.contains(reason)
     expect end.contains("REJECTED for 1 problem")
 
     waived = "Waived\n  line {line}: only a lack of clearance can be waived\n"
-    expect run_command("beam.nc1 {rule} --root-gap 0 --waive {line}")
+    expect run_command("beam.nc1 {shop_options} --root-gap 0 --waive {line}")
       == CommandResult { exit_code: 1, stdout: "{start}\n{waived}\nRejected\n{end}" }
   })
 }
@@ -660,13 +660,13 @@ test "no rejection but for a clearance can be waived" with scenarios {
 test "the lines to waive are whole numbers from 1 to 999999999, given once" with scenarios {
   with_file(beam(""), () => {
     lines = "  line 1: nothing to waive\n  line 999999999: nothing to waive\n"
-    expect run_command("beam.nc1 {rule} --waive 999999999,1,01").stdout
+    expect run_command("beam.nc1 {shop_options} --waive 999999999,1,01").stdout
       .ends_with("\nWaived\n{lines}\nACCEPTED\n")
 
     numbers = ["0", "1000000000", "99999999999999999999", "-1", "+1", "1.0", "1e1", "1_0", "x"]
     lists = ["27,,28", "27,", ",27", "27,0", "'27, 28'", "27-29", "''", "", "1 --waive 1"]
     for bad in numbers[..] + lists {
-      run = run_command("beam.nc1 {rule} --waive {bad}")
+      run = run_command("beam.nc1 {shop_options} --waive {bad}")
       expect run.exit_code == 2 and run.stdout == "" and run.stderr.contains("--waive")
     }
   })
@@ -677,12 +677,11 @@ const faulty_example: [u8] = embed "../examples/faulty.nc1"
 
 test "the examples in the README" with scenarios {
   files = [("sound.nc1", sound_example), ("faulty.nc1", faulty_example)]
-  options = "--web top --top-flange center --bottom-flange center"
   scenarios.run(main, autostart: false, files: files, () => {
-    sound = run_command("sound.nc1 {options}")
+    sound = run_command("sound.nc1 {shop_options}")
     expect sound.exit_code == 0 and sound.stdout.ends_with("\nACCEPTED, with 1 item unchecked\n")
 
-    faulty = run_command("faulty.nc1 {options}")
+    faulty = run_command("faulty.nc1 {shop_options}")
     expect faulty.exit_code == 1 and faulty.stdout.contains("inner contour from line 48, OPEN")
     expect faulty.stdout.cut_text("\nRejected\n").1 == """
         line 29: the hole at x 50.00, y 330.00 is off the web: it reaches outside the outer contour from line 33
@@ -699,7 +698,19 @@ test "Latin-1 is read, and control characters aren't passed on" with scenarios {
   contents =
     beam("", header_with(5, "Tr?ger\u{1b}[2J")).bytes.map(b => if b == '?' { 0xe4 } else { b })
   with_file(contents, () => {
-    expect run_command("beam.nc1 {rule}").stdout.starts_with("Piece Träger\u{fffd}[2J\n")
+    expect run_command("beam.nc1 {shop_options}").stdout.starts_with("Piece Träger\u{fffd}[2J\n")
+  })
+}
+
+test "each of the rule's three options sets the edge for its own faces" with scenarios {
+  with_file(beam(unfolded("BO | h 100o 200 22")), () => {
+    run = run_command("beam.nc1 --web top --top-flange center --bottom-flange bottom")
+    expect run.stdout.lines().filter(line => line.starts_with("Face ")) == [
+      "Face v: web, to be marked from its top edge (o)",
+      "Face o: top flange, to be marked from its center line (s)",
+      "Face u: bottom flange, to be marked from its bottom edge (u)",
+      "Face h: back of the web, to be marked from its top edge (o)",
+    ]
   })
 }
 
@@ -709,7 +720,7 @@ test "the shop's whole rule has to be given, once" with scenarios {
       each(
         "beam.nc1 --web top --top-flange center",
         "beam.nc1 --web left --top-flange center --bottom-flange bottom",
-        "beam.nc1 {rule} --web bottom",
+        "beam.nc1 {shop_options} --web bottom",
       )
     )
     expect run.exit_code == 2 and run.stdout == ""
@@ -718,14 +729,14 @@ test "the shop's whole rule has to be given, once" with scenarios {
 
 test "a missing file exits with 2" with scenarios {
   with_file("", () => {
-    expect run_command("x {rule}")
+    expect run_command("x {shop_options}")
       == CommandResult { exit_code: 2, stderr: "dstv-inspect: \"x\": no such file or folder\n" }
   })
 }
 
 test "a report that nobody got exits with 3" with scenarios {
   with_file("", () => {
-    process = start_command("beam.nc1 {rule}")
+    process = start_command("beam.nc1 {shop_options}")
     process.close_output()
     expect process.wait_for_exit(1m) == 3
   })

@@ -2,7 +2,7 @@
 import ./faces { ShopRule }
 import ./inspection { inspect }
 import ./numbers { Hundredths }
-import ./samples { beam, header_with, header_with_angles }
+import ./samples { beam, header_with, header_with_angles, shop_rule }
 import ./shapes { Drawing, Drill, Nick, Saws, Sweep, Vertex, beam_length, first_beyond_beam, notch }
 import ./waivers { Waivers }
 
@@ -612,8 +612,6 @@ const every_kind_of_block = """
   SI
     v 200u 225 0 5 B12
   """
-
-const shop_rule = ShopRule { web: :top, top_flange: :center, bottom_flange: :center }
 
 test "a shallow hole isn't listed as a through one, and an angled end cut is named" {
   report = render(inspect(beam("BO\n  v 100o 100 22 0.005", header_with(18, "15")), shop_rule))

@@ -1,4 +1,15 @@
 // Files for the tests. The beam is 2000 long and 400 high, and its flanges are 300 by 24.
+import ./faces { ShopRule }
+
+// Every test has this rule, unless it's about another. So the right mark is o on the web (faces v
+// and h), and s on the flanges (faces o and u).
+pub const shop_rule = ShopRule { web: :top, top_flange: :center, bottom_flange: :center }
+pub const shop_options = "--web top --top-flange center --bottom-flange center"
+
+// How a hole's or a contour's line starts, with the right mark for its face.
+pub fn placed(face: Str, x: Int, y: Int) -> Text {
+  "  {face} {x}{if face is "v" | "h" { "o" } else { "s" }} {y}"
+}
 
 pub const header_fields: List<Text> = [
   "1042", "D7", "1", "B12", "S355", "2", "HEB400", "I",

@@ -1,10 +1,8 @@
-import ./faces { Face, ShopRule }
+import ./faces { Face }
 import ./inspection { inspect }
 import ./numbers { Exact }
 import ./report { render }
-import ./samples { beam, unfolded }
-
-const shop_rule = ShopRule { web: :top, top_flange: :top, bottom_flange: :top }
+import ./samples { beam, placed, shop_rule, unfolded }
 
 // On a small grid, sides often touch, overlap or have no length, and whole numbers say so exactly.
 type Grid = Int where 0 <= it <= 4
@@ -50,8 +48,11 @@ fn expected_rejection(segments: [Segment]) -> Text? {
 fn expect_judged(code: Str, face: Face, stops: [Stop]) {
   var lines: List<Text> = [code], segments = List<Segment>()
   for index, Stop { peg, notch } in stops + [stops[0]] {
-    if notch is some(it) { lines.push("  {face.letter} {it.x * 50}o {it.y * 50}t 5") }
-    lines.push("  {face.letter} {peg.x * 50}o {peg.y * 50}")
+    if notch is some(it) {
+      lines.push(placed(face.letter, it.x * 50, it.y * 50) + "t 5")
+    }
+
+    lines.push(placed(face.letter, peg.x * 50, peg.y * 50))
     if index < stops.size {
       to = stops[(index + 1) % stops.size].peg
       if to != peg {

@@ -1,14 +1,12 @@
 // Whole reports, word for word, for files that each show several rules at once.
 import server/scenarios { CommandResult, run_command }
 import ../main { with_file }
-import ../samples { beam, header_with, unfolded }
-
-const usual_options = "--web top --top-flange center --bottom-flange center"
+import ../samples { beam, header_with, shop_options, unfolded }
 
 // The sample beam, with a quantity of 1.
 const single_beam = header_with(7, "1")
 
-fn expect_report(contents: Str, exit_code: Int, report: Str, options: Str = usual_options) {
+fn expect_report(contents: Str, exit_code: Int, report: Str, options: Str = shop_options) {
   with_file(contents, () => {
     expect run_command("beam.nc1 {options}") == CommandResult { exit_code, stdout: "{report}\n" }
   })
@@ -315,7 +313,7 @@ test "a waiver is refused for a wrong mark and for a hole off its face" with sce
     beam(unfolded(blocks), single_beam),
     1,
     report,
-    "{usual_options} --edge-distance 1.2 --waive 28,27",
+    "{shop_options} --edge-distance 1.2 --waive 28,27",
   )
 }
 
