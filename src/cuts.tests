@@ -1,9 +1,20 @@
 import ./faces { Face }
 import ./findings { Rejection }
-import ./inspection { inspect }
+import ./inspection { Inspection, inspect }
 import ./numbers { Exact }
-import ./samples { beam, header_with, header_with_angles, placed, shop_rule }
-import ./shapes { Drawing, Drill, Nick, Piece, Vertex, beam_length, first_beyond_beam }
+import ./samples { beam, header_lines, header_with_angles, last_line_of, placed, shop_rule }
+import ./shapes {
+  Drawing, Drill, Nick, Piece, Vertex, beam_length, first_beyond_beam, short_beam_fields,
+}
+
+fn on_short_beam(lines: [Text]) -> Inspection {
+  inspect(beam(lines.join("\n"), short_beam_fields), shop_rule)
+}
+
+// The text of each rejection's line, among those that follow the header.
+fn rejected_lines(found: Inspection, lines: [Text]) -> List<Text> {
+  found.rejections.map(it => lines[it.line - header_lines - 1])
+}
 
 fn hole_line(face: Str, x: Int, y: Int, drill: Drill) -> Text {
   placed(face, x, y) + drill.fields()
@@ -32,8 +43,7 @@ test "a hole is rejected just where a plain model has it off the steel" (
     }
   }
 
-  found = inspect(beam(lines.join("\n"), header_with(10, "{beam_length}")), shop_rule)
-  expect found.rejections.map(it => lines[it.line - 26]) == rejected
+  expect rejected_lines(on_short_beam(lines), lines) == rejected
 }
 
 // A stretch of the beam, in steps of 25 mm, which may run to either end.
@@ -80,8 +90,8 @@ test "a flange's hole is rejected just where the web's outline lacks that flange
     }
   }
 
-  found = inspect(beam(lines.join("\n"), header_with(10, "{beam_length}")), shop_rule)
-  expect found.rejections.map(it => lines[it.line - 26]) == doubtful
+  found = on_short_beam(lines)
+  expect rejected_lines(found, lines) == doubtful
   expect found.unchecked == []
 }
 
@@ -110,8 +120,7 @@ fn expect_holes_in_pieces(face: Str, pieces: [Piece], drill: Drill) {
     }
   }
 
-  found = inspect(beam(lines.join("\n"), header_with(10, "{beam_length}")), shop_rule)
-  expect found.rejections.map(it => lines[it.line - 26]) == rejected
+  expect rejected_lines(on_short_beam(lines), lines) == rejected
 }
 
 // Most generated holes are too big for a piece, so a bolt's is always tried.
@@ -171,8 +180,7 @@ fn rejections_by(code: Str, face: Str, contour: [Text], drill: Drill) -> List<Re
   lines.extend(contour)
 
   // Notch lines move the line of a point that's beyond the beam, and aren't judged as points are.
-  inspect(beam(lines.join("\n"), header_with(10, "{beam_length}")), shop_rule).rejections
-    .filter(it => it.reason is not :beyond_beam(_))
+  on_short_beam(lines).rejections.filter(it => it.reason is not :beyond_beam(_))
 }
 
 // The other tests check contours that have no notches, so this one can rest on those.
@@ -224,16 +232,14 @@ test "no hole that's accepted is in a circle that a w line drills, and no other 
           nick.cuts_into(Vertex { x: it.x * 25, y: it.y * 25 }, drill, x, y)
         })
 
-        if on.plate == face.plate and is_in_circle { drilled.add(25 + lines.size) }
+        if on.plate == face.plate and is_in_circle { drilled.add(last_line_of(lines)) }
       }
     }
   }
 
   lines.push(drawing.code())
-  [with_circles, without] = [contour, plain].map(points => {
-    text = (lines + points).join("\n")
-    inspect(beam(text, header_with(10, "{beam_length}")), shop_rule).rejections
-  }) else panic("there are two")
+  [with_circles, without] = [contour, plain].map(points => on_short_beam(lines + points).rejections)
+    else panic("there are two")
 
   expect Set.of(with_circles.map(it => it.line))
     == Set.of(without.map(it => it.line)).union(drilled)

@@ -2,8 +2,11 @@
 import ./faces { ShopRule }
 import ./inspection { inspect }
 import ./numbers { Hundredths }
-import ./samples { beam, header_with, header_with_angles, shop_rule }
-import ./shapes { Drawing, Drill, Nick, Saws, Sweep, Vertex, beam_length, first_beyond_beam, notch }
+import ./samples { beam, header_lines, header_with, header_with_angles, last_line_of, shop_rule }
+import ./shapes {
+  Drawing, Drill, Nick, Saws, Sweep, Vertex, beam_length, first_beyond_beam, notch,
+  short_beam_fields,
+}
 import ./waivers { Waivers }
 
 // Coordinates are in steps of 25 mm, so that holes often touch an edge or a contour exactly.
@@ -60,7 +63,7 @@ type Model {
   expected: Expected = Expected {},
 }
 
-fn Model.line(self) -> Int { 25 + @lines.size }
+fn Model.line(self) -> Int { last_line_of(@lines) }
 
 fn Model.open_block(edit self, code: Str) {
   @lines.push(code)
@@ -488,7 +491,7 @@ fn expect_report_of(
   rejected = faults + cramped.filter(it => not waived.has(it.line))
 
   angles = saws.angles().map(angle => "{angle}").join(" ")
-  fields = header_with_angles(angles, header_with(10, "{beam_length}"))
+  fields = header_with_angles(angles, short_beam_fields)
   text = beam(model.lines.join("\n"), fields)
   report = render(inspect(text, rule, wanted.clearances(), Waivers { lines: Set.of(waived) }))
   expect_findings(report, "Rejected", rejected)
@@ -622,7 +625,7 @@ test "a shallow hole isn't listed as a through one, and an angled end cut is nam
 
 test "the verdict writes each of its counts with commas" {
   text = beam("BO" + "\n  v 30 200 22".repeat(2000))
-  waivers = Waivers { lines: Set.of(List.filled_by(1000, index => 27 + index)) }
+  waivers = Waivers { lines: Set.of(List.filled_by(1000, index => header_lines + 2 + index)) }
   expect render(inspect(text, shop_rule, Clearances { edge_distance: 2 }, waivers)).lines().last()
     == "REJECTED for 1,000 problems, with 1,000 problems waived and 2,000 items unchecked"
 }

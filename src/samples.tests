@@ -17,10 +17,15 @@ pub const header_fields: List<Text> = [
   "0.000", "0.000", "0.000", "0.000", "", "", "", "",
 ]
 
-// The header takes lines 1 to 25, so `blocks` starts on line 26.
+// The ST and the header's 24 fields come first, so `blocks` starts on line 26.
 pub fn beam(blocks: Str, fields: [Text] = header_fields) -> Text {
   "ST\n" + fields.map(field => "  {field}\n").join("") + "{blocks}\nEN\n"
 }
+
+pub const header_lines = 1 + header_fields.size
+
+// Where the last of these lines is in the file, if they follow the header.
+pub fn last_line_of(lines: [Text]) -> Int { header_lines + lines.size }
 
 // Blocks that are written on one line, with " | " between their lines.
 pub fn unfolded(blocks: Str) -> Text {

@@ -2,6 +2,7 @@
 // rounded rectangle, so the model needs arcs, sides and winding only at a notch, and shares nothing
 // with the code.
 import vectors { Vec2, vec2 }
+import ./samples { header_with }
 
 // Sizes are in steps of 25 mm, so that shapes often touch exactly.
 const step = 25
@@ -133,7 +134,9 @@ pub fn Drill.clearance(self) -> F64 {
   if @bit == :mark { 0.001 } else { -0.001 }
 }
 
+// The shapes are drawn on a short beam, so that they're often near both of its ends.
 pub const beam_length = 500
+pub const short_beam_fields = header_with(10, "{beam_length}")
 
 // How the report names each edge of the uncut beam that the hole passes.
 pub fn Drill.passed_edges(self, x: Int, y: Int, is_web: Bool) -> List<Text> {

@@ -2,7 +2,7 @@ import ./faces { Face }
 import ./inspection { inspect }
 import ./numbers { Exact }
 import ./report { render }
-import ./samples { beam, placed, shop_rule, unfolded }
+import ./samples { beam, last_line_of, placed, shop_rule, unfolded }
 
 // On a small grid, sides often touch, overlap or have no length, and whole numbers say so exactly.
 type Grid = Int where 0 <= it <= 4
@@ -56,7 +56,7 @@ fn expect_judged(code: Str, face: Face, stops: [Stop]) {
     if index < stops.size {
       to = stops[(index + 1) % stops.size].peg
       if to != peg {
-        segments.push(Segment { line: 25 + lines.size, from: peg, to })
+        segments.push(Segment { line: last_line_of(lines), from: peg, to })
       }
     }
   }
