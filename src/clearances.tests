@@ -2,7 +2,7 @@ import ./holes { Kind }
 import ./findings { Obstacle }
 import ./inspection { inspect }
 import ./samples {
-  beam, channel_fields, header_fields, header_with, header_with_angles, shop_rule, unfolded,
+  Shift, beam, channel_fields, header_fields, header_with, header_with_angles, shop_rule, unfolded,
 }
 import ./shapes { Drawing }
 
@@ -87,12 +87,9 @@ test "any other countersink that's a slot is measured" {
 
 const spacing = Clearances { spacing: 2.5 }
 
-// In thousandths of a millimeter.
-type Shift = Int where 0 <= it <= 1_000_000
-
 // Floating point puts many of these halves just below where they are.
 test "a distance between holes is rounded halves up, wherever they are" (shift: Shift) {
-  x = Exact.units(shift * 1000) + 100
+  x = shift.millimeters() + 100
   first = "BO | v {x}o 200 22"
   for other in ["{x + 54.995}o 200", "{x}o 254.995", "{x - 32.997}o 243.996"] {
     expect shortfalls("{first} | v {other} 22", spacing) == []

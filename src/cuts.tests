@@ -2,7 +2,7 @@ import ./faces { Face }
 import ./findings { Rejection }
 import ./inspection { Inspection, inspect }
 import ./numbers { Exact }
-import ./samples { beam, header_lines, header_with_angles, last_line_of, placed, shop_rule }
+import ./samples { Shift, beam, header_lines, header_with_angles, last_line_of, placed, shop_rule }
 import ./shapes {
   Drawing, Drill, Nick, Piece, Vertex, beam_length, first_beyond_beam, short_beam_fields,
 }
@@ -248,7 +248,6 @@ test "no hole that's accepted is in a circle that a w line drills, and no other 
 
 // In hundredths of a millimeter.
 type Radius = Int where 1200 <= it <= 15_000
-type Shift = Int where 0 <= it <= 100_000
 
 fn hundredths(count: Int) -> Exact { Exact.units(count * 10_000) }
 
@@ -259,14 +258,12 @@ test "a circle keeps its size with any radius within 0.02 mm of the true one" (
   is_clockwise: Bool,
 ) {
   (code, room) = each(("IK", 1100), ("AK", -1100))
-  middle = 50_000 + shift
+  x = shift.millimeters() + 500
   written = hundredths((radius + each(-2..=2)) * if is_clockwise { -1 } else { 1 })
-  (x, low, high) = (hundredths(middle), hundredths(20_000 - radius), hundredths(20_000 + radius))
+  (low, high) = (hundredths(20_000 - radius), hundredths(20_000 + radius))
   var lines: List<Text> = ["BO"]
   for offset in [radius + room, radius + room - room.sign()] {
-    for side in [-1, 1] {
-      lines.push("  v {hundredths(middle + side * offset)}o 200 22")
-    }
+    for side in [-1, 1] { lines.push("  v {x + hundredths(side * offset)}o 200 22") }
   }
 
   lines.extend([code, "  v {x}o {low} {written}", "  {x} {high} {written}", "  {x} {low}"])

@@ -1,5 +1,6 @@
 // Files for the tests. The beam is 2000 long and 400 high, and its flanges are 300 by 24.
 import ./faces { ShopRule }
+import ./numbers { Exact }
 
 // Every test has this rule, unless it's about another. So the right mark is o on the web (faces v
 // and h), and s on the flanges (faces o and u).
@@ -51,3 +52,9 @@ pub const channel_fields: List<Text> = header_fields[..6]
 pub fn header_with_angles(angles: Str, fields: [Text] = header_fields) -> List<Text> {
   fields[..16] + angles.words().map(angle => Text(angle)) + fields[20..]
 }
+
+// How far a generated test moves its shapes, since floating point errs differently at each place.
+type Thousandths = Int where 0 <= it <= 1_000_000
+pub data Shift { thousandths: Thousandths }
+
+pub fn Shift.millimeters(self) -> Exact { Exact.units(@thousandths * 1000) }

@@ -1,8 +1,7 @@
 import ./faces { Face }
 import ./inspection { inspect }
-import ./numbers { Exact }
 import ./report { render }
-import ./samples { beam, last_line_of, placed, shop_rule, unfolded }
+import ./samples { Shift, beam, last_line_of, placed, shop_rule, unfolded }
 
 // On a small grid, sides often touch, overlap or have no length, and whole numbers say so exactly.
 type Grid = Int where 0 <= it <= 4
@@ -90,11 +89,8 @@ fn meetings(points: Str) -> List<(Int, Int)> {
   })
 }
 
-// In thousandths of a millimeter.
-type Shift = Int where 0 <= it <= 1_000_000
-
 test "sides meet if they're 0.001 mm apart, and no more, wherever they are" (shift: Shift) {
-  y = Exact.units(shift * 1000)
+  y = shift.millimeters()
   (start, end) = ("v 0o {y} | 100 {y} | 100 1100", "0 1100 | 0 {y}")
   expect meetings("{start} | 50 {y + 0.001} | {end}") == [(29, 27)]
   expect meetings("{start} | 50 {y + 0.001001} | {end}") == []
