@@ -4,7 +4,8 @@ import ./inspection { Inspection, inspect }
 import ./numbers { Exact }
 import ./samples { Shift, beam, header_lines, header_with_angles, last_line_of, placed, shop_rule }
 import ./shapes {
-  Drawing, Drill, Nick, Piece, Vertex, beam_length, first_beyond_beam, short_beam_fields,
+  AnyNotch, Drawing, Drill, Notch, Piece, Station, Vertex, beam_length, first_beyond_beam,
+  short_beam_fields,
 }
 
 fn on_short_beam(lines: [Text]) -> Inspection {
@@ -46,8 +47,7 @@ test "a hole is rejected just where a plain model has it off the steel" (
   expect rejected_lines(on_short_beam(lines), lines) == rejected
 }
 
-// A stretch of the beam, in steps of 25 mm, which may run to either end.
-type Station = Int where 0 <= it <= 19
+// A stretch of the beam, which may run to either end.
 data Stretch { first: Station, last: Station }
 
 fn Stretch.ends(self) -> (Int, Int) { (min(@first, @last) * 25, max(@first, @last) * 25 + 25) }
@@ -165,8 +165,10 @@ test "no hole that's accepted is in what a saw takes off, whichever way it leans
   }
 }
 
+fn notch_line(face: Str, notch: Notch) -> Text { placed(face, notch.x, notch.y) + notch.fields() }
+
 // A notch's line may stand anywhere in its block, even first or last.
-data Notch { before: u8, x: Station, y: Station }
+fn index_among(lines: [Text], choice: u8) -> Int { Int(choice) % (lines.size + 1) }
 
 // The rejections of holes all over the beam, by a contour with these lines.
 fn rejections_by(code: Str, face: Str, contour: [Text], drill: Drill) -> List<Rejection> {
@@ -186,18 +188,19 @@ fn rejections_by(code: Str, face: Str, contour: [Text], drill: Drill) -> List<Re
 // The other tests check contours that have no notches, so this one can rest on those.
 test "a hole has to pass both without a contour's notches, and with a corner at each" (
   drawing: Drawing,
-  notches: [Notch; 3],
+  notches: [(AnyNotch, u8); 3],
   drill: Drill,
   is_web: Bool,
 ) {
   (code, face) = (drawing.code(), if is_web { "h" } else { "o" })
   var corners = drawing.vertices(), notched = point_lines(face, drawing.vertices())
   drawn = rejections_by(code, face, notched, drill)
-  for notch in notches {
-    at = Int(notch.before) % (corners.size + 1)
+  for (generated, choice) in notches {
+    notch = Notch { ..generated.on_grid(), is_drilled: false, radius: -10 }
+    at = index_among(notched, choice)
     corners[(at - 1).floor_mod(corners.size)].radius = 0
-    corners.insert(at, Vertex { x: notch.x * 25, y: notch.y * 25 })
-    notched.insert(at, placed(face, notch.x * 25, notch.y * 25) + "t -10")
+    corners.insert(at, Vertex { x: notch.x, y: notch.y })
+    notched.insert(at, notch_line(face, notch))
 
     // Written as points, the corners may make the contour meet itself. As notches, they don't.
     sharp = rejections_by(code, face, point_lines(face, corners + [corners[0]]), drill)
@@ -213,14 +216,14 @@ test "a hole has to pass both without a contour's notches, and with a corner at 
 test "no hole that's accepted is in a circle that a w line drills, and no other is blamed for one" (
   drawing: Drawing,
   face: Face,
-  notches: [(Notch, Nick); 3],
+  notches: [(AnyNotch, u8); 3],
   drill: Drill,
 ) {
   var contour = point_lines(face.letter, drawing.vertices()), plain = copy contour
-  for (it, nick) in notches {
-    at = Int(it.before) % (contour.size + 1)
-    contour.insert(at, placed(face.letter, it.x * 25, it.y * 25) + nick.fields())
-    plain.insert(at, placed(face.letter, it.x * 25, it.y * 25) + "t")
+  for (it, choice) in notches {
+    (notch, at) = (it.on_grid(), index_among(contour, choice))
+    contour.insert(at, notch_line(face.letter, notch))
+    plain.insert(at, placed(face.letter, notch.x, notch.y) + "t")
   }
 
   var lines: List<Text> = ["BO"], drilled = Set<Int>()
@@ -228,10 +231,7 @@ test "no hole that's accepted is in a circle that a w line drills, and no other 
     for x in 25..beam_length by 50 {
       for y in 75..=325 by 50 {
         lines.push(hole_line(on.letter, x, y, drill))
-        is_in_circle = notches.any(((it, nick)) => {
-          nick.cuts_into(Vertex { x: it.x * 25, y: it.y * 25 }, drill, x, y)
-        })
-
+        is_in_circle = notches.any(((it, _)) => it.on_grid().cuts_into(drill, x, y))
         if on.plate == face.plate and is_in_circle { drilled.add(last_line_of(lines)) }
       }
     }

@@ -4,7 +4,7 @@ import ./inspection { inspect }
 import ./numbers { Hundredths }
 import ./samples { beam, header_lines, header_with, header_with_angles, last_line_of, shop_rule }
 import ./shapes {
-  Drawing, Drill, Nick, Saws, Sweep, Vertex, beam_length, first_beyond_beam, notch,
+  AnyNotch, Drawing, Drill, Notch, Saws, Sweep, Vertex, beam_length, first_beyond_beam,
   short_beam_fields,
 }
 import ./waivers { Waivers }
@@ -23,8 +23,8 @@ type Quirk =
   | plain
   | left_open
   | beveled
-  | notched(Nick)
-  | beveled_notch(Nick)
+  | notched(AnyNotch)
+  | beveled_notch(AnyNotch)
   | garbled
   | two_points
 
@@ -38,7 +38,7 @@ type Step =
   | blank_line
 
 data Drilled { line: Int, face: Face, x: Int, y: Int, drill: Drill }
-data Closed { line: Int, face: Face, drawing: Drawing, nick: Nick? }
+data Closed { line: Int, face: Face, drawing: Drawing, notch: Notch? }
 
 // A hole that passes several edges may be rejected for any one of them.
 data Finding { line: Int, texts: List<Text> }
@@ -162,9 +162,9 @@ fn Model.add_unreadable_contour(edit self, pen: Pen, vertices: [Vertex], is_garb
   }
 }
 
-fn Model.add_notch(edit self, face: Face, letters: Letters, nick: Nick, has_bevel: Bool) {
-  @write(letters, notch.x, "{notch.y}{nick.fields()}" + if has_bevel { " 30 5" } else { "" })
-  row = "{@read_position(face, letters.mark, notch.x, notch.y)} {nick.radius()}.00 notch"
+fn Model.add_notch(edit self, face: Face, letters: Letters, notch: Notch, has_bevel: Bool) {
+  @write(letters, notch.x, "{notch.y}{notch.fields()}" + if has_bevel { " 30 5" } else { "" })
+  row = "{@read_position(face, letters.mark, notch.x, notch.y)} {notch.radius}.00 notch"
   @expected.contour_rows.push((face, if has_bevel { "{row}, bevel" } else { row }))
   @leave_unchecked("the notch isn't compared with the contour's points")
   if has_bevel { @leave_unchecked("weld bevels aren't supported") }
@@ -185,7 +185,7 @@ fn Model.add_contour(edit self, pen: Pen, drawing: Drawing, quirk: Quirk) {
   state = if is_closed { "closed" } else { "OPEN" }
   @expected.contour_rows.push((pen.face, "{kind} contour from line {start}, {state}"))
 
-  nick: Nick? = if quirk is :notched(it) | :beveled_notch(it) { it } else { none }
+  notch: Notch? = if quirk is :notched(it) | :beveled_notch(it) { it.near_origin() } else { none }
   for index, it in vertices {
     letters = pen.letters(index)
     has_bevel = quirk == :beveled and index == 1
@@ -197,13 +197,13 @@ fn Model.add_contour(edit self, pen: Pen, drawing: Drawing, quirk: Quirk) {
       @reject("the point at x {it.x}.00, y {it.y}.00 is more than 1 mm outside the uncut beam")
     }
 
-    if nick is some(cut) and index == 1 {
+    if notch is some(cut) and index == 1 {
       @add_notch(pen.face, letters, cut, quirk is :beveled_notch(_))
     }
   }
 
   if is_closed {
-    @closed.push(Closed { line: start, face: pen.face, drawing, nick })
+    @closed.push(Closed { line: start, face: pen.face, drawing, notch })
   } else {
     @reject(
       "the contour is open: it ends at x {last.x}.00, y {last.y}.00, "
@@ -281,13 +281,13 @@ fn Model.near_angled_end(self, hole: Drilled) -> Finding? {
 
 fn Model.near_notch(self, hole: Drilled) -> Finding? {
   failed = try @closed.first_where(it => {
-    it.nick is not none
+    it.notch is some(notch)
       and if shares_plate(it.face, hole.face) {
-        it.drawing.notch_cuts_into(hole.drill, hole.x, hole.y)
+        it.drawing.notch_cuts_into(notch, hole.drill, hole.x, hole.y)
       } else {
         is_web(it.face)
           and not @has_outline(hole.face)
-          and it.drawing.notch_takes_flange(hole.drill, hole.x)
+          and it.drawing.notch_takes_flange(notch, hole.drill, hole.x)
       }
   })
 
@@ -298,8 +298,8 @@ fn Model.near_notch(self, hole: Drilled) -> Finding? {
 fn Model.in_drilled_corner(self, hole: Drilled) -> Finding? {
   drilled = try @closed.first_where(it => {
     shares_plate(it.face, hole.face)
-      and it.nick is some(nick)
-      and nick.cuts_into(notch, hole.drill, hole.x, hole.y)
+      and it.notch is some(notch)
+      and notch.cuts_into(hole.drill, hole.x, hole.y)
   })
 
   face = if is_web(hole.face) { Face.web_front } else { hole.face }
@@ -365,14 +365,14 @@ fn Model.edges_around(self, hole: Drilled) -> List<(Text, F64)> {
   edges.push(("the top edge", if is_web(hole.face) { 400 - top } else { 300 - top }))
   for it in @closed {
     what = if it.drawing.code() == "AK" { "outer contour" } else { "cut-out" }
-    (name, has_notch) = ("the {what} from line {it.line}", it.nick is not none)
+    name = "the {what} from line {it.line}"
     if shares_plate(it.face, hole.face) {
-      edges.push((name, it.drawing.distance_to(hole.drill, hole.x, hole.y, has_notch)))
-      if it.nick is some(nick) and nick.distance_to(notch, hole.drill, hole.x, hole.y) is some(to) {
+      edges.push((name, it.drawing.distance_to(hole.drill, hole.x, hole.y, it.notch)))
+      if it.notch is some(notch) and notch.distance_to(hole.drill, hole.x, hole.y) is some(to) {
         edges.push((name, to))
       }
     } else if is_web(it.face) and not @has_outline(hole.face) {
-      for x in it.drawing.flange_ends(has_notch) { edges.push((name, max(left - x, x - right))) }
+      for x in it.drawing.flange_ends(it.notch) { edges.push((name, max(left - x, x - right))) }
     }
   }
 
@@ -514,15 +514,15 @@ test "a report matches a plain model" (rule: ShopRule, steps: List<Step>, saws: 
   expect_report_of(rule, saws else Saws {}, steps)
 }
 
-fn contour_step(pen: Pen, drawing: Drawing, nick: Nick?) -> Step {
-  :contour(pen, drawing, if nick is some(it) { :notched(it) } else { :plain })
+fn contour_step(pen: Pen, drawing: Drawing, notch: AnyNotch?) -> Step {
+  :contour(pen, drawing, if notch is some(it) { :notched(it) } else { :plain })
 }
 
 // Generated steps seldom put a hole near a contour of its own plate, and even less often near two.
 test "and so does one with holes on every face, between two contours" (
   rule: ShopRule,
-  before: (Pen, Drawing, Nick?),
-  after: (Pen, Drawing, Nick?),
+  before: (Pen, Drawing, AnyNotch?),
+  after: (Pen, Drawing, AnyNotch?),
   drill: Drill,
   saws: Saws?,
 ) {
@@ -548,14 +548,14 @@ test "so does one with clearances" (
 
 // Few generated holes are on the steel, so these are mostly for a bolt, and all over each face.
 test "and one with all three, for two kinds of hole on every face, around two contours" (
-  contours: [(Pen, Drawing, Nick?); 2],
+  contours: [(Pen, Drawing, AnyNotch?); 2],
   sweeps: [Sweep?; 2],
   saws: Saws?,
   quarters: [Quarters; 3],
 ) {
   drills = [Drill { bit: :bolt, sweep: sweeps[0] }, Drill { bit: :pipe, sweep: sweeps[1] }]
   var steps = List<Step>()
-  for index, (pen, drawing, nick) in contours {
+  for index, (pen, drawing, notch) in contours {
     for face in Face.all {
       for x in 2 + index..=18 by 3 + index {
         for y in 2..=14 by 3 + index {
@@ -564,7 +564,7 @@ test "and one with all three, for two kinds of hole on every face, around two co
       }
     }
 
-    steps.push(contour_step(pen, drawing, nick))
+    steps.push(contour_step(pen, drawing, notch))
   }
 
   wanted = Wanted { edge: quarters[0], root: quarters[1], spacing: quarters[2] }

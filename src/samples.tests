@@ -53,6 +53,12 @@ pub fn header_with_angles(angles: Str, fields: [Text] = header_fields) -> List<T
   fields[..16] + angles.words().map(angle => Text(angle)) + fields[20..]
 }
 
+// The web is coped at both ends, but only the corner at its start is drilled.
+pub fn drilled_cope(radius: Str) -> Text {
+  "AK | v 0o 0 | 2000 0 | 2000 300 | 1800 300 | 1800 300t 30 | 1800 300 | 1800 400"
+    + " | 200 400 | 200 300 | 200 300w {radius} | 200 300 | 0 300 | 0 0"
+}
+
 // How far a generated test moves its shapes, since floating point errs differently at each place.
 type Thousandths = Int where 0 <= it <= 1_000_000
 pub data Shift { thousandths: Thousandths }

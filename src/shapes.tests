@@ -277,27 +277,37 @@ pub fn Drawing.lacks_flange(self, drill: Drill, x: Int, is_top: Bool) -> Bool {
 
 fn Vertex.spot(self) -> Vec2<F64> { vec2(F64(@x), F64(@y)) }
 
-// Where a drawing's notch is. Its line follows the second point's.
-pub const notch = Vertex { x: 7, y: 9 }
+// A notch line, which is marked w if it's drilled, and otherwise t.
+pub data Notch { x: Int, y: Int, is_drilled: Bool, radius: Int }
 
-// A notch's line is marked w if it's drilled, and otherwise t. Its radius is in steps of 25 mm.
-type SignedSteps = Int where -8 <= it <= 8
-pub data Nick { is_drilled: Bool, size: SignedSteps }
-
-pub fn Nick.radius(self) -> Int { @size * step }
+fn Notch.spot(self) -> Vec2<F64> { vec2(F64(@x), F64(@y)) }
 
 // What follows the y on its line.
-pub fn Nick.fields(self) -> Text { "{if @is_drilled { "w" } else { "t" }} {@radius()}" }
+pub fn Notch.fields(self) -> Text { "{if @is_drilled { "w" } else { "t" }} {@radius}" }
 
-// From the drill's center to the circle that this notch cuts about a place, if it cuts one.
-pub fn Nick.distance_to(self, at: Vertex, drill: Drill, x: Int, y: Int) -> F64? {
+// From the drill's center to the circle that this notch cuts, if it cuts one.
+pub fn Notch.distance_to(self, drill: Drill, x: Int, y: Int) -> F64? {
   if not @is_drilled { return none }
-  max(level_pad(at.x, at.y, 0, 0, 0).gap_to(drill.track(x, y)), 0) - F64(@radius().abs())
+  max(level_pad(@x, @y, 0, 0, 0).gap_to(drill.track(x, y)), 0) - F64(@radius.abs())
 }
 
-pub fn Nick.cuts_into(self, at: Vertex, drill: Drill, x: Int, y: Int) -> Bool {
-  @distance_to(at, drill, x, y) is some(distance) and F64(drill.bit.diameter) / 2 - distance > 0.001
+pub fn Notch.cuts_into(self, drill: Drill, x: Int, y: Int) -> Bool {
+  @distance_to(drill, x, y) is some(distance) and F64(drill.bit.diameter) / 2 - distance > 0.001
 }
+
+// A place on the short beam, in steps of 25 mm.
+pub type Station = Int where 0 <= it <= 19
+type SignedSteps = Int where -8 <= it <= 8
+
+// What a test generates to get a Notch.
+pub data AnyNotch { x: Station, y: Station, is_drilled: Bool, radius: SignedSteps }
+
+pub fn AnyNotch.on_grid(self) -> Notch {
+  Notch { x: @x * step, y: @y * step, is_drilled: @is_drilled, radius: @radius * step }
+}
+
+// The model of a Drawing can only take a notch as a corner here, and after the second point.
+pub fn AnyNotch.near_origin(self) -> Notch { Notch { ..@on_grid(), x: 7, y: 9 } }
 
 // 1 inside a counterclockwise triangle, -1 inside a clockwise one, and 0 outside.
 fn triangle_winding(corners: [Vec2<F64>; 3], spot: Vec2<F64>) -> Int {
@@ -317,7 +327,7 @@ fn bulge_winding(from: Vertex, to: Vertex, spot: Vec2<F64>) -> Int {
 }
 
 // Whether a pad that's on the steel as it's drawn is off it once the cut detours through the notch.
-fn Drawing.detour_cuts(self, pad: Pad, clearance: F64) -> Bool {
+fn Drawing.detour_cuts(self, notch: Notch, pad: Pad, clearance: F64) -> Bool {
   (from, to) = (@vertices()[1], @vertices()[2])
   if [from, to].any(end => line_pad(end.spot(), notch.spot()).gap_to(pad) < clearance) {
     return true
@@ -332,16 +342,16 @@ fn Drawing.detour_cuts(self, pad: Pad, clearance: F64) -> Bool {
   (sharp == 0) != (drawn == 0)
 }
 
-pub fn Drawing.notch_cuts_into(self, drill: Drill, x: Int, y: Int) -> Bool {
-  @detour_cuts(drill.pad(x, y), drill.clearance())
+pub fn Drawing.notch_cuts_into(self, notch: Notch, drill: Drill, x: Int, y: Int) -> Bool {
+  @detour_cuts(notch, drill.pad(x, y), drill.clearance())
 }
 
 // The same, for a hole in the bottom flange, which is a level line as the web's outline sees it.
-pub fn Drawing.notch_takes_flange(self, drill: Drill, x: Int) -> Bool {
+pub fn Drawing.notch_takes_flange(self, notch: Notch, drill: Drill, x: Int) -> Bool {
   (left, right) = drill.extent(x)
   short = 0.001 - drill.clearance()
   @shape is :outer(_)
-    and @detour_cuts(line_pad(vec2(left + short, 12.0), vec2(right - short, 12.0)), 0.001)
+    and @detour_cuts(notch, line_pad(vec2(left + short, 12.0), vec2(right - short, 12.0)), 0.001)
 }
 
 // What the drill's center covers.
@@ -358,7 +368,7 @@ pub fn Drill.distance_to(self, x: Int, y: Int, other: Drill, other_x: Int, other
 }
 
 // From a hole that's on the steel. A notch only adds the two lines that join it to its neighbors.
-pub fn Drawing.distance_to(self, drill: Drill, x: Int, y: Int, has_notch: Bool) -> F64 {
+pub fn Drawing.distance_to(self, drill: Drill, x: Int, y: Int, notch: Notch?) -> F64 {
   track = drill.track(x, y)
   var least = match @shape {
     :outer(sheet) =>
@@ -366,9 +376,9 @@ pub fn Drawing.distance_to(self, drill: Drill, x: Int, y: Int, has_notch: Bool) 
     :inner(cut_out) => cut_out.pad().gap_to(track)
   }
 
-  if has_notch {
+  if notch is some(it) {
     for end in @vertices()[1..3] {
-      least = min(least, line_pad(end.spot(), notch.spot()).gap_to(track))
+      least = min(least, line_pad(end.spot(), it.spot()).gap_to(track))
     }
   }
 
@@ -376,14 +386,14 @@ pub fn Drawing.distance_to(self, drill: Drill, x: Int, y: Int, has_notch: Bool) 
 }
 
 // Where this, as the web's outline, cuts the middle of the bottom flange, which it has to reach.
-pub fn Drawing.flange_ends(self, has_notch: Bool) -> List<F64> {
+pub fn Drawing.flange_ends(self, notch: Notch?) -> List<F64> {
   :outer(sheet) = @shape else return []
   radius = F64(sheet.radius * step)
   inset = if radius == 0 { 0.0 } else { radius * (1 - (1 - 12 / radius).asin().cos()) }
   var ends: List<F64> = [F64(sheet.left * step) + inset, F64(sheet_right) - inset]
   for end in @vertices()[1..3] {
-    if has_notch and end.y > 12 {
-      ends.push(notch.spot().mix(end.spot(), F64(12 - notch.y) / F64(end.y - notch.y)).x)
+    if notch is some(it) and end.y > 12 {
+      ends.push(it.spot().mix(end.spot(), F64(12 - it.y) / F64(end.y - it.y)).x)
     }
   }
 

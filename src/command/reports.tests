@@ -12,6 +12,87 @@ fn expect_report(contents: Str, exit_code: Int, report: Str, options: Str = shop
   })
 }
 
+test "a sound beam is accepted, and listed by face" with scenarios {
+  blocks = """
+    BO
+      v  450.00o  280.00  24.00
+      o  100.00s   60.00g 20.00  12.00
+      v 1512.00o  144.00  24.00   0.00l  100.00  0.00  10.00
+      h  700.00o  200.00m  0.00
+    IK
+      v  900.00o  150.00  50.00
+         900.00   250.00  50.00
+         900.00   150.00   0.00
+    """
+  with_file(beam(blocks, header_with(23, "ROOF BEAM")), () => {
+    expect run_command("beam.nc1 {shop_options}") == CommandResult {
+      stdout: """
+        Piece B12
+          order 1042, drawing D7, phase 1
+          HEB400 (I section), S355, quantity 2
+          2000.00 mm long, 400.00 high, flanges 300.00 by 24.00
+          remark: ROOF BEAM
+
+        Face v: web, to be marked from its top edge (o)
+          holes
+            line        x       y  mark  diameter
+              27   450.00  280.00     o     24.00
+              29  1512.00  144.00     o     24.00  slot 100.00 by 0.00 at 10.00 degrees
+          inner contour from line 31, closed
+            line       x       y  mark  radius
+              32  900.00  150.00     o   50.00
+              33  900.00  250.00         50.00
+              34  900.00  150.00          0.00
+
+        Face o: top flange, to be marked from its center line (s)
+          holes
+            line       x      y  mark  diameter
+              28  100.00  60.00     s     20.00  threaded, 12.00 deep
+
+        Face u: bottom flange, to be marked from its center line (s)
+          no holes or contours
+
+        Face h: back of the web, to be marked from its top edge (o)
+          holes
+            line       x       y  mark  diameter
+              30  700.00  200.00     o      0.00  mark only
+
+        ACCEPTED
+
+        """,
+    }
+  })
+}
+
+test "unsupported blocks are reported as unchecked, even in a rejected file" with scenarios {
+  with_file("ST\nSI\nEN\nZ9\n", () => {
+    expect run_command("beam.nc1 {shop_options}") == CommandResult {
+      exit_code: 1,
+      stdout: """
+        Face v: web, to be marked from its top edge (o)
+          no holes or contours
+
+        Face o: top flange, to be marked from its center line (s)
+          no holes or contours
+
+        Face u: bottom flange, to be marked from its center line (s)
+          no holes or contours
+
+        Unchecked
+          line 2: the SI block (numbering) isn't supported
+          line 4: the Z9 block (unknown kind) isn't supported
+
+        Rejected
+          line 1: the header has only 0 of its 20 fields
+          line 4: this block comes after the EN that ends the part
+
+        REJECTED for 2 problems, with 2 items unchecked
+
+        """,
+    }
+  })
+}
+
 test "an open contour and a wrong mark are rejected, by another shop's rule" with scenarios {
   blocks = "BO | v 150u 150 22 | o 100s 75 22 | 200 75 22 | u 100u 75 22"
     + " | IK | v 100u 100 | 300 100 | 100 300 | 100 100.02"
