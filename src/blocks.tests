@@ -41,12 +41,12 @@ test "a lone carriage return can't hide a line in a comment or an unchecked bloc
   expect rejections("ST\r\r\nEN\r") == []
 }
 
-test "a code is out of place however it's indented" {
+test "a block code is out of place however it's indented" {
   expect rejections("ST\nSI\n{each(" BO", "\tAK ", "    IK")}\nEN")
     == [malformed(3, "a block code has to start in the first column")]
 }
 
-test "nor can an indented code hide one unsupported block in another" {
+test "an indented code can't hide one unsupported block in another" {
   expect rejections("ST\nSI\n  v 1o 2 0 10 B12\n SC\n  1 2 3 4 5 6\nEN")
     == [malformed(4, "a block code has to start in the first column")]
 }

@@ -33,7 +33,7 @@ test "a distance to the root is rounded once, halves up" {
     == [(27, :root, 12.99, 13)]
 }
 
-test "and so is the need" {
+test "the need of a root gap is rounded once, halves up" {
   expect shortfalls("BO | v 100o 64 22.009999 | v 100o 64 22.01", root_gap)
     == [(28, :root, 13, 13.01)]
 }
@@ -50,17 +50,17 @@ test "the root counts even where it's cut away" {
   expect shortfalls("BO | u 100s 150 22 | {web} | {flange}", root_gap) == [(27, :root, 0, 13)]
 }
 
-test "marks, and holes that are off their face or in doubt, need no clearance" {
+test "center marks, and holes that are off their face or in doubt, need no clearance" {
   blocks = "BO | o 900s 150m 22 | o 1995s 150 22 | o 100s 150 22 | o 900u 150 22"
   expect shortfalls(blocks, root_gap, header_with_angles("45 0 0 0")) == [(30, :root, 0, 13)]
 }
 
-test "nor does the countersink of a hole on the same plate, whichever comes first" {
+test "the countersink of a hole on the same plate needs no clearance, whichever comes first" {
   (sink, hole) = ("v 100o 64s 36 8", "{each("v", "h")} 100o 64{each("", "g", "l")} 22")
   expect shortfalls(each("BO | {sink} | {hole}", "BO | {hole} | BO | {sink}"), root_gap) == []
 }
 
-test "any other countersink is a hole like the rest" {
+test "a countersink with no hole at just its place needs its clearances" {
   other = each("v 100.01o 64 22", "v 100o 64.01 22", "o 100s 64 22", "v 100o 64m 0", "v 100o 64s 9")
   expect shortfalls("BO | v 100o 64s 36 8 | {other}", root_gap) == [(27, :root, 13, 20)]
 }
@@ -72,7 +72,7 @@ test "a countersink of a slot is let off if it's round, or the same slot" {
   expect shortfalls("BO | v 100o 64 22 | {slot} | {sink}", root_gap) == []
 }
 
-test "any other countersink that's a slot is measured" {
+test "a countersink that's a slot needs its clearances, if its hole isn't the same slot" {
   (sink, hole) = each(
     ("30 5 10", ""),
     ("0 0 0", ""),
@@ -98,7 +98,7 @@ test "a distance between holes is rounded halves up, wherever they are" (shift: 
   expect shortfalls("{first} | v {x + 54.994999}o 200 22", spacing) == [(28, :hole(27), 54.99, 55)]
 }
 
-test "the need is rounded once, halves up, and goes by the larger hole" {
+test "the need of spacing is rounded once, halves up, and goes by the larger hole" {
   expect shortfalls("BO | v 100o 200 10 | v 155o 200 22.001999", spacing) == []
   (first, second) = each(("10", "22.002"), ("22.002", "10"))
   expect shortfalls("BO | v 100o 200 {first} | v 155o 200 {second}", spacing)
@@ -125,7 +125,7 @@ test "each neighbor is named in line order, even if it's farther, or too near an
   ]
 }
 
-test "a hole that takes no part isn't a neighbor either" {
+test "a hole that takes no part in clearances isn't a neighbor" {
   other = each("v 420o 340m 22", "v 420o 370 22", "v 405o 350 22", "v 420o 350s 36")
   expect shortfalls("BO | {other} | v 420o 350 22", spacing, header_with_angles("45 0 0 0")) == []
 }
@@ -161,7 +161,7 @@ test "an angled end that no contour draws is as near as its stretch" {
     == []
 }
 
-test "one that a contour draws has no stretch" {
+test "an angled end that a contour draws has no stretch" {
   web = "AK | v 0o 0 | 2000 0 | 2000 400 | 0 400 | 0 0"
   blocks = "BO | v 43o 200 22 | u 43s 75 22 | v 1657o 200 22 | u 1657s 75 22 | {web}"
   expect shortfalls(blocks, edge_distance, header_with_angles("90 0 0 45")) == [
@@ -180,7 +180,7 @@ test "a flange's hole is measured to the web's outline along x, and not square t
     == [(28, :outer_contour(30), 43.99, 44), (29, :outer_contour(30), 43, 44)]
 }
 
-test "unless the flange has a closed outline of its own" {
+test "a flange with a closed outline of its own isn't measured to the web's" {
   flange = "AK | o 0s 0 | 2000 0 | 2000 300 | 0 300"
   expect shortfalls("BO | o 400s 75 22 | {sawn_web} | {flange} | 0 0", edge_distance) == []
   expect shortfalls("BO | o 400s 75 22 | {sawn_web} | {flange}", edge_distance)
@@ -204,7 +204,7 @@ test "of contours that are equally near, the first is named, in whichever readin
     == [(27, :inner_contour(28), 30, 44)]
 }
 
-test "a contour counts without its notches too" {
+test "a contour is an edge without its notches, as well as with them" {
   dented = "IK | v 100o 100 | 200 100 | 150 200w 5 | 200 300 | 100 300 | 100 100"
   expect shortfalls("BO | v 240o 200 22 | {dented}", edge_distance)
     == [(27, :inner_contour(28), 40, 44)]

@@ -19,7 +19,7 @@ test "a contour needs three points on one face" {
   expect parsed(["v 1o 2", "3 4", "u 5 6", "1 2"]) fails Rejection { line: 4, .. }
 }
 
-test "a line that can't be read is named" {
+test "a contour's line that can't be read is named" {
   expect parsed(["v 1o 2", each("3", "3 4 x", "3 4 0 0 0 0 0 0"), "1 2"]) fails Rejection {
     line: 3,
     ..,

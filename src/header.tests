@@ -80,7 +80,7 @@ test "holes that lost their BO aren't taken for header text" {
   expect parsed(header_fields + ["v 100o 100 22"]) fails Rejection { line: 26, .. }
 }
 
-test "nor are they when the header leaves out its free text" {
+test "holes that lost their BO aren't taken for free text that the header left out" {
   stray = each("v 5000u 100 22", "o 0s 0 0", "u 0 0")
   expect parsed(header_fields[..20] + [stray]) fails Rejection { line: 22, .. }
   expect parsed(header_fields[..20] + ["BO", stray]) fails Rejection { line: 23, .. }

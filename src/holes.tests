@@ -19,7 +19,7 @@ test "a letter may touch its number or stand apart" {
   ]
 }
 
-test "kinds, depths and slots" {
+test "a hole's kind, depth and slot are read" {
   holes = parsed(["v 1s 2s 22 5", "v 1 2g 22", "v 1 2l 22", "v 1 2m 0", "v 1 2 22 0.00l 40 10 -90"])
   expect holes.map(hole => hole.kind) == [:countersink, :thread, :left_thread, :center_mark, :plain]
   expect holes[0].depth == 5
@@ -39,7 +39,7 @@ test "a face is handed on, and so is a mark until the face changes" {
     == [:missing, :written(:top), :inherited, :inherited, :missing]
 }
 
-test "a line that can't be read says why" {
+test "a hole's line that can't be read says why" {
   (text, why) = each(
     ("1o 2 3", "expected the letter of a face: v, o, u or h"),
     ("v 1x 2 3", "y has to be a number with at most 6 decimals, not 'x'"),

@@ -55,7 +55,7 @@ test "bevels and notches are reported as unchecked" {
     == [(27, :bevel), (29, :notch)]
 }
 
-test "a bevel on a notch's line is reported too" {
+test "a bevel on a notch's line is reported as well as the notch" {
   expect unchecked("AK | v 0o 0 | 200 0 | 200 50t 5 30 5 | 200 200 | 0 0")
     == [(29, :notch), (29, :bevel)]
 }
@@ -220,7 +220,7 @@ test "a hole has to keep clear of a cut-out" {
   ) == :inner_contour(28)
 }
 
-test "a hole may overlap a contour by 0.001 mm, and a mark has to stay that far away" {
+test "a hole may overlap a contour by 0.001 mm, and a center mark has to stay that far away" {
   square = "IK | v 100o 100 | 200 100 | 200 200 | 100 200 | 100 100"
   expect crossed(each("v 210.9991o 150 22", "v 200.0011o 150m 0"), square) is none
   expect crossed(each("v 210.9989o 150 22", "v 200.0009o 150m 0"), square) == :inner_contour(28)
@@ -236,7 +236,7 @@ test "an open contour is rejected without blaming the holes" {
     is [(31, :open_contour(_, _))]
 }
 
-test "a hook-shaped notch, whose cut runs around the notch's own point" {
+test "a hole is judged by a hook-shaped cut that runs around its notch's own point" {
   notched = "AK | v 200o 0 | 2000 0 | 2000 400 | 0 400 | 0 100 | 190 100 -10 | 200 100w -10"
     + " | 200 110 -10 | 200 90 | 200 0"
   expect crossed("v 215o 100 10", notched) is none
@@ -286,7 +286,7 @@ test "a flange may still be in pieces once its notches are corners" {
 const drilled_web =
   "AK | v 0o 0 | 2000 0 | 2000 400 | 200 400 | 200 300w 30 | 200 300 | 0 300 | 0 0"
 
-test "a hole or a mark may reach 0.001 mm into a drilled corner, and no more" {
+test "a hole or a center mark may reach 0.001 mm into a drilled corner, and no more" {
   (enough, over) = each(
     ("v 240.999o 300 22", "v 240.998999o 300 22"),
     ("h 224.5994o 267.2008 22", "h 224.599399o 267.2008 22"),

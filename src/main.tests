@@ -18,7 +18,7 @@ pub fn expect_verdict(contents: Str, exit_code: Int, ending: Str, options: Str =
 const sound_example: [u8] = embed "../examples/sound.nc1"
 const faulty_example: [u8] = embed "../examples/faulty.nc1"
 
-test "the examples in the README" with scenarios {
+test "the README's examples give the reports that it shows" with scenarios {
   files = [("sound.nc1", sound_example), ("faulty.nc1", faulty_example)]
   scenarios.run(main, autostart: false, files: files, () => {
     sound = run_command("sound.nc1 {shop_options}")

@@ -117,7 +117,9 @@ test "two outlines are as far apart as walks along them" (shapes: [[(GridSpot, G
   expect not Outline(corners[0]).comes_near(least.sqrt() - 0.09, Outline(corners[1]))
 }
 
-test "so are two sides, whose boxes hide no meeting" (sides: [(GridSpot, Grid, GridSpot); 2]) {
+test "two sides are as far apart as walks along them, and their boxes hide no meeting" (
+  sides: [(GridSpot, Grid, GridSpot); 2],
+) {
   corners = sides.map(((from, radius, to)) => {
     [Corner { spot: from.spot(), radius: F64(radius) * 1.5 }, Corner { spot: to.spot() }]
   })

@@ -17,7 +17,7 @@ fn contour_step(pen: Pen, drawing: Drawing, notch: AnyNotch?) -> Step {
 }
 
 // Generated steps seldom put a hole near a contour of its own plate, and even less often near two.
-test "and so does one with holes on every face, between two contours" (
+test "a report matches the model with holes on every face, between two contours" (
   rule: ShopRule,
   before: (Pen, Drawing, AnyNotch?),
   after: (Pen, Drawing, AnyNotch?),
@@ -35,7 +35,7 @@ test "and so does one with holes on every face, between two contours" (
   expect_report_of(rule, saws else Saws {}, steps)
 }
 
-test "so does one with clearances" (
+test "a report matches the model with clearances" (
   rule: ShopRule,
   steps: List<Step>,
   saws: Saws?,
@@ -45,7 +45,7 @@ test "so does one with clearances" (
 }
 
 // Few generated holes are on the steel, so these are mostly for a bolt, and all over each face.
-test "and one with all three, for two kinds of hole on every face, around two contours" (
+test "a report matches the model with all clearances, for holes on every face near two contours" (
   contours: [(Pen, Drawing, AnyNotch?); 2],
   sweeps: [Sweep?; 2],
   saws: Saws?,
@@ -75,7 +75,7 @@ type WaivedLine = Int where 24 <= it <= 50
 // Bolts that are 25 or 50 mm apart, and as near to the beam's start, lack many of the clearances.
 type Near = Int where 1 <= it <= 4
 
-test "and one with some lines waived, or all of them" (
+test "a report matches the model with some lines waived, or all of them" (
   bolts: List<(Letters, Near, Near)>,
   others: List<Step>,
   wanted: Wanted,

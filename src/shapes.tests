@@ -129,7 +129,7 @@ pub fn Drill.extent(self, x: Int) -> (F64, F64) {
   (-pad.reach(vec2(-1.0, 0.0)), pad.reach(vec2(1.0, 0.0)))
 }
 
-// A hole may overlap a contour by 0.001 mm, but a mark has to stay that far from it.
+// A hole may overlap a contour by 0.001 mm, but a center mark has to stay that far from it.
 pub fn Drill.clearance(self) -> F64 {
   if @bit == :mark { 0.001 } else { -0.001 }
 }

@@ -55,7 +55,7 @@ test "an outline beyond the beam is rejected once, and holes are still compared"
   expect_verdict(beam(unfolded(blocks)), 1, ending)
 }
 
-test "a sound file may come near to each of those faults" with scenarios {
+test "a sound file may come near to each fault of a contour or a header" with scenarios {
   blocks = "BO | v 500o 200 22 | AK | v -1o -1 | 2001 -1 | 2001 -1 | 2001 401 | -1 401 | -1 -1.00"
     + " | IK | v 900o 150 50 | 900 250 50 | 900 150"
     + " | IK | u 900s -20 | 1000 -20 | 1000 40 | 900 40 | 900.01 -20.01"
