@@ -18,7 +18,8 @@ pub fn expect_verdict(contents: Str, exit_code: Int, ending: Str, options: Str =
 const sound_example: [u8] = embed "../examples/sound.nc1"
 const faulty_example: [u8] = embed "../examples/faulty.nc1"
 
-test "the README's examples give the reports that it shows" with scenarios {
+test "the README's faulty beam is rejected as it shows, and its sound one is accepted"
+    with scenarios {
   files = [("sound.nc1", sound_example), ("faulty.nc1", faulty_example)]
   scenarios.run(main, autostart: false, files: files, () => {
     sound = run_command("sound.nc1 {shop_options}")
@@ -34,6 +35,26 @@ test "the README's examples give the reports that it shows" with scenarios {
       REJECTED for 3 problems, with 1 item unchecked
 
       """
+  })
+}
+
+test "the README's clearances reject two holes, and its waiver lets both off" with scenarios {
+  command = "beam.nc1 {shop_options} --edge-distance 2.5 --root-gap 2 --spacing 2.5"
+  findings = """
+      line 28: the hole at x 50.00, y 150.00 is too near the beam's start: 50.00 mm, where it needs 55.00
+      line 29: the hole at x 50.00, y 230.00 is too near the beam's start: 50.00 mm, where it needs 55.00
+
+    """
+  with_file(sound_example, () => {
+    cramped = run_command(command)
+    expect cramped.exit_code == 1
+    expect cramped.stdout.cut_text("\nRejected\n").1
+      == "{findings}\nREJECTED for 2 problems, with 1 item unchecked\n"
+
+    waived = run_command("{command} --waive 28,29")
+    expect waived.exit_code == 0
+    expect waived.stdout.cut_text("\nWaived\n").1
+      == "{findings}\nACCEPTED, with 2 problems waived and 1 item unchecked\n"
   })
 }
 
