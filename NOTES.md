@@ -14,7 +14,7 @@ README.md explains the words that are used here.
    the beam or a header that may be out of step. A hole is never rejected for a doubt that it's clear
    of, or for a clearance that it has.
 5. Every rejection is shown with its line and its reason, even if I waive it. That includes one for
-   every pair of holes that's too near, by my spacing. README.md lists the holes that need none.
+   every pair of holes that's too near, by my spacing. README.md lists the holes that need no clearance.
 6. Nothing is skipped in silence. Every unsupported block is reported as unchecked, even in a
    rejected file, and a line that can't be read gets the file rejected.
 7. Every hole and contour that was read is listed under its own face, with the file's numbers.
