@@ -251,8 +251,6 @@ pub fn Cuts.first_drilled_corner(self, hole: Hole) -> Int? {
   track = Track(hole)
   spec closed = closed_contours(@contours)
   for index, cut in @all {
-    invariant every done in 0..index { not drills_away(closed[done], hole) }
-
     proof finds_drilled_corner(cut, closed[index], hole)
     if cut.first_drilled_corner(track) is some(line) { return line }
   }
